@@ -1,0 +1,78 @@
+// How alike two wordings are. This only ever chooses the advice, and never hides a difference.
+import unicode
+
+pub type Likeness =
+  | cosmetic   // Only capitals, spacing or punctuation differ.
+  | respelled  // A usual abbreviation is used, or words are run together.
+  | longer     // All the expected words are there, in order, along with others.
+  | shorter    // Some of the expected words are left out.
+  | different
+
+pub fn likeness(expected: Str, found: Str) -> Likeness {
+  (wanted, got) = (words(expected), words(found))
+  if wanted == got { return :cosmetic }
+  if wanted.is_empty() or got.is_empty() { return :different }
+
+  full_wanted = wanted.map(word => spelled_out(word))
+  full_got = got.map(word => spelled_out(word))
+  if full_wanted.join("") == full_got.join("") { return :respelled }
+  if appear_in_order(full_wanted, full_got) { return :longer }
+  if appear_in_order(full_got, full_wanted) { :shorter } else { :different }
+}
+
+// The words of a text in lower case, without the punctuation between them.
+pub fn words(text: Str) -> List<Text> {
+  var chars = List<Char>()
+  for char in unicode.lower(text).chars { chars.push(char) }
+
+  var plain = ""
+  for at, char in chars {
+    is_kept = not is_separator(char) or is_in_number(chars, at)
+    plain.push_char(if is_kept { char } else { ' ' })
+  }
+
+  unicode.words(plain).map(word => Text(word))
+}
+
+// The full-width marks are what a Chinese keyboard types.
+fn is_separator(char: Char) -> Bool {
+  char is '.' | ',' | ';' | ':' | '-' | '(' | ')' | '。' | '，' | '、' | '；' | '：' | '（' | '）'
+}
+
+// The marks in "1.5 MM" and "-18 C" change the meaning, while the one in "NO.5" doesn't.
+fn is_in_number(chars: [Char], at: Size) -> Bool {
+  if not (chars.get(at + 1) else ' ').is_digit() { return false }
+  before = chars.get(at - 1) else ' '
+  match chars[at] {
+    '-' => true
+    '.' => not unicode.is_letter(before)
+    else => before.is_digit()
+  }
+}
+
+// Banks accept these abbreviations (ISBP 821, A1).
+fn spelled_out(word: Str) -> Text {
+  match word {
+    "&" => "and"
+    "co" => "company"
+    "corp" => "corporation"
+    "inc" => "incorporated"
+    "ind" => "industry"
+    "intl" | "int'l" => "international"
+    "kg" | "kgs" => "kilograms"
+    "ltd" => "limited"
+    "mfr" => "manufacturer"
+    "mt" => "metrictons"
+    "pcs" => "pieces"
+    else => word
+  }
+}
+
+fn appear_in_order(some_words: [Text], all_words: [Text]) -> Bool {
+  var matched = 0
+  for word in all_words {
+    if matched < some_words.size and some_words[matched] == word { matched += 1 }
+  }
+
+  matched == some_words.size
+}

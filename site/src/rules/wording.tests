@@ -1,0 +1,25 @@
+test "capitals, spacing and punctuation are cosmetic" {
+  expect likeness("LUMEN CO., LTD.", "Lumen Co.,Ltd") == :cosmetic
+  expect likeness("YANTIAN, CHINA", "YANTIAN，\u{3000}CHINA ") == :cosmetic
+  expect likeness("NO.5 KEJI ROAD\nSHENZHEN", "No. 5 Keji Road, Shenzhen") == :cosmetic
+}
+
+test "punctuation in a number is never cosmetic" {
+  expect likeness("CABLE 1.5 MM", "CABLE 15 MM") == :different
+  expect likeness("CABLE 1.5 MM", "CABLE 1,5 MM") == :different
+  expect likeness("CABLE .5 MM", "CABLE 5 MM") == :different
+  expect likeness("KEPT AT -18 C", "KEPT AT 18 C") == :different
+}
+
+test "abbreviations and joined words are respellings" {
+  expect likeness("LUMEN CO., LTD.", "LUMEN COMPANY LIMITED") == :respelled
+  expect likeness("HONG KONG", "HONGKONG") == :respelled
+}
+
+test "added, dropped, changed and reordered words are told apart" {
+  expect likeness("HAMBURG", "HAMBURG, GERMANY") == :longer
+  expect likeness("LED PANEL 40W", "LED PANEL") == :shorter
+  expect likeness("LED PANEL 40W", "LED PANEL 48W") == :different
+  expect likeness("STEEL ON COPPER", "COPPER ON STEEL") == :different
+  expect likeness("HAMBURG", "-") == :different
+}

@@ -48,3 +48,7 @@ pub fn measure(quantity: Number, unit: Str) -> Text { "{show(quantity)} {unit}".
 pub fn line_value(quantity: Figure, price: Figure) -> Figure? {
   Figure.of(try quantity.mul_to_places(price, 2, :half_up))
 }
+
+pub fn show_entered(figure: Figure?, places: Size = 0) -> Text {
+  show(figure else return "", places: places)
+}

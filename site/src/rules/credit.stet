@@ -1,0 +1,109 @@
+// A letter of credit's terms, as far as the clerk has entered them.
+import json { Json }
+import time { Date }
+import ./deadline { Days }
+import ./figures { Figure }
+import ./tally { Percent, Tolerance }
+import ./terms { Kind, Subject, Term }
+import ./wording
+
+pub type Count = Int where 0 <= it <= 999, "Enter a whole number from 0 to 999."
+
+pub data Copies { originals: Count? = none, copies: Count? = none }
+
+// A tolerance as it's entered. If both sides are blank, the credit states none.
+pub data StatedTolerance { plus: Percent? = none, minus: Percent? = none }
+
+pub data Item {
+  key id: Text,
+  description: Text = "",
+  quantity: Figure? = none,
+  unit: Text = "",
+  price: Figure? = none,
+}
+
+// A document that's counted and listed, but whose content isn't compared.
+pub data Enclosure { key id: Text, name: Text = "", required: Copies = Copies {} }
+
+pub data Credit {
+  terms: Map<Term, Text> = Map(),
+  issuing_bank: Text = "",
+  issued_on: Date? = none,
+  expiry: Date? = none,
+  latest_shipment: Date? = none,
+  // UCP 600, 14(c) allows 21 days unless the credit says otherwise.
+  period: Days? = 21,
+  amount: Figure? = none,
+  amount_tolerance: StatedTolerance = StatedTolerance {},
+  quantity_tolerance: StatedTolerance = StatedTolerance {},
+  allows_partial: Bool = true,
+  allows_transshipment: Bool = true,
+  items: List<Item> = [],
+  required: Map<Kind, Copies> = Map(),
+  enclosures: List<Enclosure> = [],
+  // UCP 600, 28(f) asks for 110% unless the credit says otherwise.
+  cover_percent: Count? = 110,
+  wants_number_on_all: Bool = false,
+  conditions: Text = "",
+}
+
+pub Copies is Json
+pub Credit is Json
+
+pub fn Credit.term(self, term: Term) -> Text { @terms.get(term) else "" }
+
+pub fn Credit.item(self, id: Str) -> Item? { @items.first_where(item => item.id == id) }
+
+// The deadline and the limits can't be checked without an invoice and a bill of lading.
+pub fn is_always_required(kind: Kind) -> Bool { kind is :invoice | :bill_of_lading }
+
+pub fn Credit.calls_for(self, kind: Kind) -> Bool {
+  is_always_required(kind) or @required.has(kind)
+}
+
+pub fn Credit.copies_of(self, kind: Kind) -> Copies { @required.get(kind) else Copies {} }
+
+// What every document has to say about a subject, or nothing if the credit leaves it open. An
+// item's quantity is for the whole order, so it isn't something that one shipment has to repeat.
+pub fn Credit.says(self, subject: Subject) -> Text {
+  match subject {
+    :term(term) => @term(term)
+    :description(id) => @item(id)?.description else ""
+    :unit(id) => @item(id)?.unit else ""
+    :price(id) => figures.show_entered(@item(id)?.price, places: 2)
+    :packages | :gross_weight | :quantity(_) => ""
+  }
+}
+
+pub fn Credit.money(self, amount: figures.Number) -> Text {
+  figures.money(@term(:currency), amount)
+}
+
+fn StatedTolerance.or_else(self, usual: Tolerance) -> Tolerance {
+  if @plus is none and @minus is none { return usual }
+  Tolerance { plus: @plus else 0, minus: @minus else 0 }
+}
+
+// Unless it says otherwise, a credit may be drawn 5% short, and never over (UCP 600, 30(c)).
+pub fn Credit.tolerance_on_amount(self) -> Tolerance {
+  claim result.plus == (@amount_tolerance.plus else 0)
+
+  @amount_tolerance.or_else(Tolerance { minus: 5 })
+}
+
+// Unless the credit says otherwise, goods that are weighed or measured get 5% either way, and goods
+// that are counted get nothing (UCP 600, 30(b)).
+pub fn Credit.tolerance_on(self, item: Item) -> Tolerance {
+  claim result.plus <= (@quantity_tolerance.plus else 5)
+
+  usual = if is_measured(item.unit) { Tolerance { plus: 5, minus: 5 } } else { Tolerance {} }
+  @quantity_tolerance.or_else(usual)
+}
+
+const measures: List<Text> = [
+  "kg", "kgs", "kilograms", "lb", "lbs", "mt", "mts", "tons", "tonnes", "metric tons",
+  "m", "meters", "metres", "yds", "yards", "sqm", "m2", "cbm", "m3", "liters", "litres",
+]
+
+// A unit that isn't recognized is taken as counted, which is the stricter reading.
+fn is_measured(unit: Str) -> Bool { measures.has(wording.words(unit).join(" ")) }

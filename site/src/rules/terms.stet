@@ -79,3 +79,7 @@ table need_for_term(kind: Kind, term: Term) -> Need {
   :invoice or :packing_list | :origin                                   => :optional
   _                         | _                                         => :absent
 }
+
+pub fn Subject.is_figure(self) -> Bool {
+  self is :packages | :gross_weight | :quantity(_) | :price(_)
+}

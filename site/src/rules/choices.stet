@@ -1,0 +1,107 @@
+// What can be done about a difference. Only the clerk knows whether the document or the credit is
+// the one that's wrong, so there's a usual choice, which the clerk can change within limits.
+import ./differences { Difference }
+import ./dossier { Dossier }
+import ./shipment { Choice, Decision }
+import ./wording { Likeness }
+
+pub fn likeness(difference: Difference) -> Likeness {
+  if difference.subject.is_figure() { return :different }
+  wording.likeness(difference.expected, difference.found)
+}
+
+pub fn offered(dossier: Dossier, difference: Difference) -> List<Choice> {
+  Choice.all.filter(choice => is_offered(dossier, difference, choice))
+}
+
+fn is_offered(dossier: Dossier, difference: Difference, choice: Choice) -> Bool {
+  match choice {
+    :correct => true
+    :amend => may_amend(dossier, difference)
+    :keep => may_keep(difference)
+  }
+}
+
+fn may_amend(dossier: Dossier, difference: Difference) -> Bool {
+  if difference.source is not none or likeness(difference) == :cosmetic { return false }
+  match difference.subject {
+    :term(:credit_number) => false
+    :term(term) if term.is_port() => is_where_the_ship_went(dossier, difference)
+    else => true
+  }
+}
+
+fn is_where_the_ship_went(dossier: Dossier, difference: Difference) -> Bool {
+  on_the_bill = dossier.shipment.says(:bill_of_lading, difference.subject)
+  wording.likeness(on_the_bill, difference.found) == :cosmetic
+}
+
+// Whether a bank might accept the text as it is.
+fn may_keep(difference: Difference) -> Bool {
+  how = likeness(difference)
+  if how is :cosmetic | :respelled { return true }
+  match difference.subject {
+    // Only the invoice has to repeat the credit's description (UCP 600, 14(e) and 18(c)).
+    :description(_) => difference.kind != :invoice or how == :longer
+    :term(term) => names_a_range(difference) or (not term.is_strict and how != :different)
+    else => false
+  }
+}
+
+// A credit may say "ANY CHINESE PORT", and the documents then have to name the real one.
+pub fn names_a_range(difference: Difference) -> Bool {
+  is_about_a_port(difference) and wording.words(difference.expected).has("any")
+}
+
+pub fn is_about_a_port(difference: Difference) -> Bool {
+  difference.subject is :term(term) and term.is_port()
+}
+
+fn usual(dossier: Dossier, difference: Difference) -> Choice {
+  if likeness(difference) == :cosmetic { return :keep }
+
+  // Retyping a document can't change where the ship went.
+  is_other_port = is_about_a_port(difference) and not may_keep(difference)
+  if is_other_port and may_amend(dossier, difference) { :amend } else { :correct }
+}
+
+pub fn chosen(dossier: Dossier, difference: Difference) -> Choice {
+  claim is_offered(dossier, difference, result)
+
+  // No saved decision lets a wrong figure through.
+  claim if difference.subject.is_figure() { result != :keep }
+
+  // The buyer is never asked to settle a disagreement between the seller's own documents.
+  claim if difference.source is not none { result != :amend }
+
+  for decision in dossier.shipment.decisions {
+    if is_about(decision, difference) and is_offered(dossier, difference, decision.choice) {
+      return decision.choice
+    }
+  }
+
+  usual(dossier, difference)
+}
+
+// The choice applies to every document that has the same difference. A credit can only be amended
+// to one text, so asking for this one withdraws any request for another.
+pub fn decide(edit dossier: Dossier, difference: Difference, choice: Choice) {
+  edit decisions = dossier.shipment.decisions
+  decisions.retain(other => not is_about(other, difference))
+  if choice == :amend {
+    decisions.retain(other => other.subject != difference.subject or other.choice != :amend)
+  }
+
+  decisions.push(Decision {
+    subject: difference.subject,
+    expected: difference.expected,
+    found: difference.found,
+    choice,
+  })
+}
+
+fn is_about(decision: Decision, difference: Difference) -> Bool {
+  decision.subject == difference.subject
+    and decision.expected == difference.expected
+    and decision.found == difference.found
+}

@@ -1,0 +1,67 @@
+import ./helpers { today }
+import ./sample
+import ./terms { Kind, Term }
+
+fn saying(kind: Kind, term: Term, text: Str) -> Dossier {
+  var dossier = sample.compliant(today)
+  dossier.shipment.document_to_edit(kind).terms[term] = text
+  dossier
+}
+
+fn first(dossier: Dossier) -> Difference { differences.find_all(dossier)[0] }
+
+fn all_chosen(dossier: Dossier) -> List<Choice> {
+  differences.find_all(dossier).map(difference => chosen(dossier, difference))
+}
+
+test "a cosmetic difference is kept, and a misspelled name can't be" {
+  expect all_chosen(saying(:invoice, :applicant, "Nordlicht Handels GmbH Hamburg")) == [:keep]
+  misspelled = saying(:invoice, :applicant, "NORDLIGHT HANDELS GMBH, HAMBURG")
+  expect all_chosen(misspelled) == [:correct]
+  expect offered(misspelled, first(misspelled)) == [:correct, :amend]
+}
+
+test "a consignee with words left out can't be kept, and a credit's number can't be amended" {
+  to_order = saying(:bill_of_lading, :consignee, "TO ORDER")
+  expect offered(to_order, first(to_order)) == [:correct, :amend]
+  misquoted = saying(:invoice, :credit_number, "ELB-LC-204871")
+  expect offered(misquoted, first(misquoted)) == [:correct]
+}
+
+test "another port needs the buyer only if the bill of lading shows it" {
+  var dossier = saying(:invoice, :loading_port, "SHEKOU, CHINA")
+  expect offered(dossier, first(dossier)) == [:correct]
+  dossier.shipment.document_to_edit(:bill_of_lading).terms[:loading_port] = "SHEKOU, CHINA"
+  expect all_chosen(dossier) == [:amend, :amend]
+}
+
+test "a port within a range may be kept, once the clerk says so" {
+  var dossier = sample.compliant(today)
+  dossier.credit.terms[:loading_port] = "ANY CHINESE PORT"
+  expect all_chosen(dossier) == List.filled(5, Choice.correct)
+  decide(edit dossier, first(dossier), :keep)
+  expect all_chosen(dossier) == List.filled(5, Choice.keep)
+}
+
+test "goods may be described in general terms everywhere but on the invoice" {
+  var dossier = sample.compliant(today)
+  dossier.shipment.line_to_edit(:bill_of_lading, "panels").description = "LAMPS"
+  dossier.shipment.line_to_edit(:invoice, "panels").description = "LAMPS"
+  decide(edit dossier, first(dossier), :keep)
+  expect all_chosen(dossier) == [:keep, :correct]
+}
+
+test "a decision lapses when the text changes" {
+  var dossier = saying(:invoice, :applicant, "NORDLICHT HANDELS GMBH")
+  decide(edit dossier, first(dossier), :keep)
+  expect all_chosen(dossier) == [:keep]
+  dossier.shipment.document_to_edit(:invoice).terms[:applicant] = "NORDLICHT GMBH"
+  expect all_chosen(dossier) == [:correct]
+}
+
+test "a term is amended to only one text" {
+  var dossier = saying(:invoice, :applicant, "SUEDLICHT AG")
+  dossier.shipment.document_to_edit(:packing_list).terms[:applicant] = "WESTLICHT AG"
+  for difference in differences.find_all(dossier) { decide(edit dossier, difference, :amend) }
+  expect all_chosen(dossier) == [:correct, :amend]
+}

@@ -38,6 +38,7 @@ pub data Credit {
   quantity_tolerance: StatedTolerance = StatedTolerance {},
   allows_partial: Bool = true,
   allows_transshipment: Bool = true,
+  allows_claused_bill: Bool = false,
   items: List<Item> = [],
   required: Map<Kind, Copies> = Map(),
   enclosures: List<Enclosure> = [],

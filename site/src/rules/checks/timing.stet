@@ -1,0 +1,76 @@
+// Checks the dates of shipment, of presentation and of each document.
+import time { Date, days_between }
+import ../dates
+import ../deadline { Days }
+import ../dossier { Dossier }
+import ../finding { Change, Finding, are_settled }
+import ../terms { listing_order }
+
+pub fn check(dossier: Dossier, today: Date) -> List<Finding> {
+  claim if are_settled(result) and dossier.deadline() is some(last_day) {
+    dossier.presentation_day(today) <= last_day
+  }
+
+  claim if are_settled(result) and dossier.shipment.shipped_on is some(shipped_on) {
+    shipped_on <= (dossier.credit.latest_shipment else shipped_on)
+  }
+
+  day = dossier.presentation_day(today)
+  var found = List<Finding>()
+  if late_shipment(dossier) is some(finding) { found.push(finding) }
+  if expired(dossier, day) is some(finding) { found.push(finding) }
+  if stale(dossier, day) is some(finding) { found.push(finding) }
+  found + postdated(dossier, day)
+}
+
+fn late_shipment(dossier: Dossier) -> Finding? {
+  (shipped_on, latest) = (try dossier.shipment.shipped_on, try dossier.credit.latest_shipment)
+  if shipped_on <= latest { return none }
+  lateness = dates.days(days_between(latest, shipped_on))
+  Finding {
+    place: :document(:bill_of_lading),
+    title: "Late shipment",
+    detail: "The goods went on board on {dates.show(shipped_on)}, {lateness} after the latest date "
+      + "of {dates.show(latest)}. A bill of lading must never be backdated.",
+    article: "20(a)",
+  }.needing(:latest_shipment(shipped_on))
+}
+
+fn expired(dossier: Dossier, day: Date) -> Finding? {
+  expiry = try dossier.credit.expiry
+  if day <= expiry { return none }
+  Finding {
+    place: :credit,
+    title: "Credit expired",
+    detail: "The credit ends on {dates.show(expiry)}, and the documents would reach the bank on "
+      + "{dates.show(day)}.",
+    article: "6(e)",
+  }.needing(:expiry(day))
+}
+
+fn stale(dossier: Dossier, day: Date) -> Finding? {
+  (shipped_on, period) = (try dossier.shipment.shipped_on, try dossier.credit.period)
+  age = days_between(shipped_on, day)
+  if age <= period { return none }
+  Finding {
+    place: :credit,
+    title: "Late presentation",
+    detail: "The documents would reach the bank {dates.days(age)} after shipment, and the credit "
+      + "allows {period}.",
+    article: "14(c)",
+  }.needing(Days.of(age).map(days => Change.period(days)))
+}
+
+fn postdated(dossier: Dossier, day: Date) -> List<Finding> {
+  listing_order.filter_map(kind => {
+    date = try dossier.shipment.document(kind).date
+    if date <= day or not dossier.credit.calls_for(kind) { return none }
+    Finding {
+      place: :document(kind),
+      title: "Dated after presentation",
+      detail: "The {kind.noun} is dated {dates.show(date)}, but would be presented on "
+        + "{dates.show(day)}. Correct its date, or present later.",
+      article: "14(i)",
+    }
+  })
+}

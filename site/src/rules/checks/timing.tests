@@ -1,0 +1,38 @@
+import ../helpers { day, outline, today }
+import ../sample
+
+test "the deadline itself is in time, and the next day isn't" {
+  dossier = sample.compliant(today)
+  expect check(dossier, day("2027-01-23")) == []
+  expect outline(check(dossier, day("2027-01-24"))) == [(:amend, "Late presentation")]
+}
+
+test "an expiry cuts the period short" {
+  var dossier = sample.compliant(today)
+  dossier.credit.expiry = day("2027-01-10")
+  expect check(dossier, day("2027-01-10")) == []
+  expect outline(check(dossier, day("2027-01-11"))) == [(:amend, "Credit expired")]
+}
+
+test "a plan that has passed doesn't excuse late documents" {
+  var dossier = sample.compliant(today)
+  dossier.shipment.planned_day = today
+  changes = check(dossier, day("2027-02-01")).filter_map(found => found.change)
+  expect changes == [:expiry(day("2027-02-01")), :period(30)]
+}
+
+test "goods may be shipped on the latest date, and not after" {
+  var dossier = sample.compliant(today)
+  dossier.shipment.shipped_on = day("2027-01-05")
+  expect check(dossier, today) == []
+  dossier.shipment.shipped_on = day("2027-01-06")
+  expect outline(check(dossier, today)) == [(:amend, "Late shipment")]
+}
+
+test "a mistyped year and a postdated invoice are the clerk's to fix" {
+  var dossier = sample.compliant(today)
+  dossier.shipment.shipped_on = day("2017-01-02")
+  dossier.shipment.document_to_edit(:invoice).date = day("2027-01-09")
+  expect outline(check(dossier, today))
+    == [(:correct, "Late presentation"), (:correct, "Dated after presentation")]
+}

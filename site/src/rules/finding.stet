@@ -1,0 +1,49 @@
+// Something that the check noticed, and who has to act on it.
+import time { Date }
+import ./deadline { Days }
+import ./differences { Difference }
+import ./figures { Figure }
+import ./terms { Kind, Subject }
+
+// A change to the credit, which only the buyer can ask the issuing bank for.
+pub type Change =
+  | expiry(Date)
+  | latest_shipment(Date)
+  | period(Days)
+  | amount(Figure)
+  | quantity(id: Text, quantity: Figure)
+  | wording(subject: Subject, text: Text)
+  | allow_partial
+  | allow_transshipment
+  | allow_claused_bill
+
+pub type Remedy =
+  | amend    // The buyer has to have the credit amended.
+  | correct  // The clerk can put the document right.
+  | enter    // The form lacks something that the check needs.
+  | keep     // The wording differs, but may be presented as it is.
+
+// The part of the form that a finding is about.
+pub type Place = credit | earlier | document(Kind) | enclosures
+
+pub data Finding {
+  remedy: Remedy = :correct,
+  place: Place,
+  title: Text,
+  detail: Text = "",
+  // This is the article of UCP 600 that a bank would cite.
+  article: Text = "",
+  change: Change? = none,
+  difference: Difference? = none,
+}
+
+// Makes a finding the buyer's. The change is none if no credit could hold it, as with a period of
+// ten years. That's surely a slip in the form, so the finding then stays with the clerk.
+pub fn Finding.needing(take self, take change: Change?) -> Finding {
+  Finding { ..self, remedy: if change is none { :correct } else { :amend }, change }
+}
+
+pub fn Finding.is_open(self) -> Bool { @remedy != :keep }
+
+// Whether these findings leave nothing in the way of presenting.
+pub fn are_settled(findings: [Finding]) -> Bool { findings.all(finding => not finding.is_open()) }

@@ -55,6 +55,12 @@ pub fn Credit.term(self, term: Term) -> Text { @terms.get(term) else "" }
 
 pub fn Credit.item(self, id: Str) -> Item? { @items.first_where(item => item.id == id) }
 
+// Descriptions are long, so an item goes by its position, as in "item 2".
+pub fn Credit.name_of(self, id: Str) -> Text {
+  position = @items.find_where(item => item.id == id) else return "a removed item"
+  "item {position + 1}"
+}
+
 // The deadline and the limits can't be checked without an invoice and a bill of lading.
 pub fn is_always_required(kind: Kind) -> Bool { kind is :invoice | :bill_of_lading }
 

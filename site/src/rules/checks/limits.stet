@@ -1,0 +1,106 @@
+// Checks all the shipments together against the credit's amount and quantities.
+import ../credit { Item }
+import ../dossier { Dossier }
+import ../figures { Figure, Number, measure }
+import ../finding { Change, Finding, are_settled }
+import ../tally { Tally }
+import ../terms { Kind }
+import ../totals { amount_tally, quantity_tally }
+
+pub fn check(dossier: Dossier) -> List<Finding> {
+  claim if are_settled(result) { dossier.credit.allows_partial or dossier.earlier.is_empty() }
+  claim if are_settled(result) and amount_tally(dossier) is some(tally) {
+    is_allowed(dossier, tally)
+  }
+
+  claim every item in dossier.credit.items {
+    if are_settled(result) and quantity_tally(dossier, item) is some(tally) {
+      is_allowed(dossier, tally)
+    }
+  }
+
+  var found = dossier.credit.items.filter_map(item => check_quantity(dossier, item))
+  if check_amount(dossier) is some(finding) { found.push(finding) }
+  if second_shipment(dossier) is some(finding) { found.push(finding) }
+  found
+}
+
+// Falling short is fine as long as the rest may follow.
+pub fn is_allowed(dossier: Dossier, tally: Tally) -> Bool {
+  match tally.standing() {
+    :short => dossier.credit.allows_partial
+    :complete => true
+    :over => false
+  }
+}
+
+fn check_quantity(dossier: Dossier, item: Item) -> Finding? {
+  tally = try quantity_tally(dossier, item)
+  if is_allowed(dossier, tally) { return none }
+  is_over = tally.standing() == :over
+  finding = Finding {
+    place: :document(:invoice),
+    title: "{if is_over { "Too much" } else { "Too little" }} shipped of {dossier.credit.name_of(item.id)}",
+    detail: explain(tally, number => measure(number, item.unit)),
+    article: "30",
+  }
+
+  readings = Kind.all.filter_map(kind => totals.quantity_by(dossier, kind, item))
+  if readings.any(current => is_allowed(dossier, Tally { ..tally, current })) {
+    return doubted(finding)
+  }
+
+  finding.needing(cure(tally, total => :quantity(item.id, total)))
+}
+
+fn check_amount(dossier: Dossier) -> Finding? {
+  tally = try amount_tally(dossier)
+  if is_allowed(dossier, tally) { return none }
+  finding = Finding {
+    place: :document(:invoice),
+    title: if tally.standing() == :over { "Credit overdrawn" } else { "Credit underdrawn" },
+    detail: explain(tally, number => dossier.credit.money(number)),
+    article: "30",
+  }
+
+  readings = Kind.all.filter_map(kind => totals.value_by(dossier, kind))
+  if readings.any(current => is_allowed(dossier, Tally { ..tally, current })) {
+    return doubted(finding)
+  }
+
+  finding.needing(cure(tally, total => :amount(total)))
+}
+
+// An amendment costs time and fees, so the buyer isn't troubled over what may be a typing mistake.
+fn doubted(take finding: Finding) -> Finding {
+  finding.detail.add(" The figures don't all agree, and correcting them may settle this.")
+  finding
+}
+
+fn cure(tally: Tally, raise_to: fn(Figure) -> Change) -> Change? {
+  if tally.standing() == :short { :allow_partial } else { raise_to(try Figure.of(tally.total())) }
+}
+
+fn explain(tally: Tally, show: fn(Number) -> Text) -> Text {
+  sum = if tally.earlier == 0 {
+    "This shipment is {show(tally.current)}"
+  } else {
+    "{show(tally.earlier)} earlier and {show(tally.current)} now make {show(tally.total())}"
+  }
+
+  if tally.standing() == :over {
+    return "{sum}, which is {show(tally.total() - tally.most())} over the limit of {show(tally.most())}."
+  }
+
+  "{sum}. With partial shipments prohibited, the least allowed is {show(tally.least())}."
+}
+
+fn second_shipment(dossier: Dossier) -> Finding? {
+  if dossier.credit.allows_partial or dossier.earlier.is_empty() { return none }
+  Finding {
+    place: :earlier,
+    title: "Partial shipment prohibited",
+    detail: "The credit allows one shipment, and this is number {dossier.earlier.size + 1}.",
+    article: "31",
+  }.needing(:allow_partial)
+}

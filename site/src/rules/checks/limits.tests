@@ -1,0 +1,56 @@
+import ../choices
+import ../differences
+import ../helpers { outline, today }
+import ../sample
+
+// The sample has shipped 6,000 of at most 10,500 panels, and drawn 99,600 of at most 196,350.
+fn shipping(panels: Figure, downlights: Figure, total: Figure) -> Dossier {
+  var dossier = sample.compliant(today)
+  for kind in Kind.all {
+    dossier.shipment.line_to_edit(kind, "panels").quantity = panels
+    dossier.shipment.line_to_edit(kind, "downlights").quantity = downlights
+  }
+
+  dossier.shipment.total = total
+  dossier
+}
+
+test "the last piece and the last cent of the tolerance may be used" {
+  expect check(shipping(4_500, 13_000, 96_750)) == []
+}
+
+test "one more piece needs both limits raised" {
+  found = check(shipping(4_501, 13_000, 96_762.4))
+  expect found.filter_map(one => one.change) == [:quantity("panels", 10_501), :amount(196_362.4)]
+  expect found[0].detail
+    == "6,000 PCS earlier and 4,501 PCS now make 10,501 PCS, which is 1 PCS over the limit of 10,500 PCS."
+}
+
+test "an extra zero on the invoice alone is the clerk's to fix" {
+  var dossier = shipping(4_000, 7_000, 518_050)
+  dossier.shipment.line_to_edit(:invoice, "panels").quantity = 40_000
+  expect outline(check(dossier))
+    == [(:correct, "Too much shipped of item 1"), (:correct, "Credit overdrawn")]
+}
+
+test "a higher price overdraws the credit for good only if it was agreed" {
+  var dossier = shipping(4_000, 7_000, 102_050)
+  dossier.shipment.line_to_edit(:invoice, "panels").price = 20
+  expect outline(check(dossier)) == [(:correct, "Credit overdrawn")]
+  choices.decide(edit dossier, differences.find_all(dossier)[0], :amend)
+  expect outline(check(dossier)) == [(:amend, "Credit overdrawn")]
+}
+
+test "with partial shipments prohibited, a second one is refused even if it completes the order" {
+  var dossier = shipping(4_000, 12_000, 87_400)
+  dossier.credit.allows_partial = false
+  expect outline(check(dossier)) == [(:amend, "Partial shipment prohibited")]
+}
+
+test "with partial shipments prohibited, the only one has to reach the tolerance" {
+  var dossier = shipping(9_499, 21_000, 183_937.6)
+  dossier.credit.allows_partial = false
+  dossier.earlier.clear()
+  expect outline(check(dossier)) == [(:amend, "Too little shipped of item 1")]
+  expect check(dossier)[0].change == :allow_partial
+}

@@ -1,0 +1,64 @@
+// Adds this shipment to the earlier ones, and works out what its invoice should come to.
+import ./choices
+import ./credit { Item }
+import ./differences
+import ./dossier { Dossier }
+import ./figures { Figure, Number, line_value }
+import ./tally { Tally }
+import ./terms { Kind }
+
+pub fn amount_tally(dossier: Dossier) -> Tally? {
+  Tally {
+    stated: try dossier.credit.amount,
+    tolerance: dossier.credit.tolerance_on_amount(),
+    earlier: dossier.earlier.sum(drawing => or_zero(drawing.amount)),
+    current: or_zero(dossier.shipment.total),
+  }
+}
+
+pub fn quantity_tally(dossier: Dossier, item: Item) -> Tally? {
+  Tally {
+    stated: try item.quantity,
+    tolerance: dossier.credit.tolerance_on(item),
+    earlier: dossier.earlier.sum(drawing => or_zero(drawing.quantity(item.id))),
+    current: or_zero(dossier.shipment.invoiced(item.id)),
+  }
+}
+
+// A blank counts for nothing in a running total. It's reported separately, as something to enter.
+pub fn or_zero(figure: Figure?) -> Number { figure else 0 }
+
+// How much of an item was shipped if this document is to be believed, or else the invoice.
+pub fn quantity_by(dossier: Dossier, kind: Kind, item: Item) -> Figure? {
+  is_stated = differences.is_stated(dossier, kind, :quantity(item.id))
+  dossier.shipment.document(if is_stated { kind } else { :invoice }).line(item.id).quantity
+}
+
+// What the invoice's own lines add up to.
+pub fn invoice_sum(dossier: Dossier) -> Number? {
+  invoice = dossier.shipment.document(:invoice)
+  add_up(dossier, item => (invoice.line(item.id).quantity, invoice.line(item.id).price))
+}
+
+// What the invoice would come to with this document's quantities, at the prices that were agreed.
+pub fn value_by(dossier: Dossier, kind: Kind) -> Number? {
+  add_up(dossier, item => (quantity_by(dossier, kind, item), agreed_price(dossier, item)))
+}
+
+fn agreed_price(dossier: Dossier, item: Item) -> Figure? {
+  if differences.find(dossier, :invoice, :price(item.id)) is some(difference) {
+    if choices.chosen(dossier, difference) == :correct { return item.price }
+  }
+
+  dossier.shipment.document(:invoice).line(item.id).price
+}
+
+fn add_up(dossier: Dossier, quantity_and_price: fn(Item) -> (Figure?, Figure?)) -> Number? {
+  var sum = or_zero(dossier.shipment.charges) - or_zero(dossier.shipment.deduction)
+  for item in dossier.credit.items {
+    (quantity, price) = quantity_and_price(item)
+    if quantity != 0 { sum += try line_value(try quantity, try price) }
+  }
+
+  sum
+}

@@ -51,6 +51,24 @@ pub data Credit {
 pub Copies is Json
 pub Credit is Json
 
+fn Copies.count(self) -> Int { (@originals else 0) + (@copies else 0) }
+
+// An original may stand in for a copy, but not the other way round (UCP 600, 17(d)).
+pub fn Copies.covers(self, wanted: Copies) -> Bool {
+  (@originals else 0) >= (wanted.originals else 0) and @count() >= wanted.count()
+}
+
+// Fills in the number of originals if the credit gives none, or asks for nothing at all.
+pub fn Copies.or_originals(self, usual: Count) -> Copies {
+  if @originals is none or @count() == 0 { Copies { ..self, originals: usual } } else { self }
+}
+
+pub fn Copies.describe(self) -> Text {
+  originals = (@originals else 0).with_noun("original", "originals")
+  copies = @copies else 0
+  if copies == 0 { originals } else { "{originals} and {copies.with_noun("copy", "copies")}" }
+}
+
 pub fn Credit.term(self, term: Term) -> Text { @terms.get(term) else "" }
 
 pub fn Credit.item(self, id: Str) -> Item? { @items.first_where(item => item.id == id) }

@@ -51,7 +51,8 @@ pub data Shipment {
   is_on_board: Bool = true,
   is_clean: Bool = true,
   routing: Routing = :direct,
-  // This is from the insurance certificate.
+  // These are from the insurance certificate.
+  covered_from: Date? = none,
   insured: Figure? = none,
   // The rest is what the clerk has and intends.
   enclosures_in_hand: List<Text> = [],

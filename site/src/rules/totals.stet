@@ -34,7 +34,13 @@ pub fn quantity_by(dossier: Dossier, kind: Kind, item: Item) -> Figure? {
   dossier.shipment.document(if is_stated { kind } else { :invoice }).line(item.id).quantity
 }
 
-// What the invoice's own lines add up to.
+// Whether the invoice has all the quantities and prices that its sum needs.
+pub fn is_priced(dossier: Dossier) -> Bool {
+  lines = dossier.credit.items.map(item => dossier.shipment.document(:invoice).line(item.id))
+  lines.all(line => line.quantity == 0 or (line.quantity is not none and line.price is not none))
+}
+
+// What the invoice's own lines add up to. It's none if one is incomplete, or impossibly large.
 pub fn invoice_sum(dossier: Dossier) -> Number? {
   invoice = dossier.shipment.document(:invoice)
   add_up(dossier, item => (invoice.line(item.id).quantity, invoice.line(item.id).price))

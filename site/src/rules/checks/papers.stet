@@ -1,0 +1,130 @@
+// Checks what's particular to each document, and that there are enough of them.
+import ../credit { Copies }
+import ../dates
+import ../dossier { Dossier }
+import ../figures { Number }
+import ../finding { Finding }
+import ../terms { Kind, listing_order }
+import ../totals { or_zero }
+
+pub fn check(dossier: Dossier) -> List<Finding> {
+  single = [
+    wrong_total(dossier),
+    counted_twice(dossier),
+    not_on_board(dossier),
+    claused(dossier),
+    transshipped(dossier),
+    underinsured(dossier),
+    insured_late(dossier),
+  ]
+
+  single.filter_map(found => found) + listing_order.filter_map(kind => too_few(dossier, kind))
+}
+
+fn wrong_total(dossier: Dossier) -> Finding? {
+  (credit, total) = (dossier.credit, try dossier.shipment.total)
+  sum = totals.invoice_sum(dossier)
+  if sum == Number(total) or not totals.is_priced(dossier) { return none }
+  shown_sum = sum.map(amount => credit.money(amount)) else "more than any credit can hold"
+  Finding {
+    place: :document(:invoice),
+    title: "Invoice doesn't add up",
+    detail: "Its total is {credit.money(total)}, but its lines come to {shown_sum}.",
+    article: "14(d)",
+  }
+}
+
+fn counted_twice(dossier: Dossier) -> Finding? {
+  number = Text(dossier.shipment.document(:invoice).number.trim())
+  is_used = dossier.earlier.any(drawing => drawing.reference.trim().equals_no_case_ascii(number))
+  if number.is_empty() or not is_used { return none }
+  Finding {
+    place: :earlier,
+    title: "Invoice counted twice",
+    detail: "Invoice {number} is also among the earlier shipments.",
+  }
+}
+
+fn not_on_board(dossier: Dossier) -> Finding? {
+  if dossier.shipment.is_on_board { return none }
+  Finding {
+    place: :document(:bill_of_lading),
+    title: "No on-board notation",
+    detail: "Ask the carrier to add a dated “shipped on board” notation.",
+    article: "20(a)",
+  }
+}
+
+fn claused(dossier: Dossier) -> Finding? {
+  if dossier.shipment.is_clean or dossier.credit.allows_claused_bill { return none }
+  Finding {
+    place: :document(:bill_of_lading),
+    title: "Claused bill of lading",
+    detail: "The carrier noted a defect in the goods or their packing. Banks take only clean bills, "
+      + "unless the credit says otherwise.",
+    article: "27",
+  }.needing(:allow_claused_bill)
+}
+
+fn transshipped(dossier: Dossier) -> Finding? {
+  if dossier.credit.allows_transshipment or dossier.shipment.routing != :loose { return none }
+  Finding {
+    place: :document(:bill_of_lading),
+    title: "Transshipment prohibited",
+    detail: "The goods change ships, which this credit allows only if they're in containers.",
+    article: "20(c)",
+  }.needing(:allow_transshipment)
+}
+
+fn underinsured(dossier: Dossier) -> Finding? {
+  (credit, shipment) = (dossier.credit, dossier.shipment)
+  (insured, percent) = (try shipment.insured, try credit.cover_percent)
+
+  // Cover is on the whole value, before any advance payment is taken off. It's rounded up to a
+  // cent.
+  value = (try shipment.total) + or_zero(shipment.deduction)
+  least =
+    value.mul_to_places(Number.units(percent * 100), 2, :up) else panic("a figure is small enough")
+  if insured >= least or not credit.calls_for(:insurance) { return none }
+  Finding {
+    place: :document(:insurance),
+    title: "Underinsured",
+    detail: "The cover is {credit.money(insured)}. Ask the insurer for at least "
+      + "{credit.money(least)}, which is {percent}% of {credit.money(value)}.",
+    article: "28(f)",
+  }
+}
+
+fn insured_late(dossier: Dossier) -> Finding? {
+  covered_from = try (dossier.shipment.covered_from else dossier.shipment.document(:insurance).date)
+  shipped_on = try dossier.shipment.shipped_on
+  if covered_from <= shipped_on or not dossier.credit.calls_for(:insurance) { return none }
+  Finding {
+    place: :document(:insurance),
+    title: "Insured after shipment",
+    detail: "The cover starts on {dates.show(covered_from)}. Ask the insurer to make it effective "
+      + "from {dates.show(shipped_on)} or earlier.",
+    article: "28(e)",
+  }
+}
+
+// At least one original is needed unless the credit asks only for copies, and a bill of lading goes
+// as a full set unless the credit gives a number (UCP 600, 17(a) and 20(a)).
+pub fn needed(dossier: Dossier, kind: Kind) -> Copies {
+  issued = if kind == :bill_of_lading { dossier.shipment.originals_issued else 1 } else { 1 }
+  dossier.credit.copies_of(kind).or_originals(max(issued, 1))
+}
+
+fn too_few(dossier: Dossier, kind: Kind) -> Finding? {
+  (wanted, in_hand) = (needed(dossier, kind), dossier.shipment.document(kind).in_hand)
+  if in_hand.originals is none or in_hand.covers(wanted) or not dossier.credit.calls_for(kind) {
+    return none
+  }
+
+  Finding {
+    place: :document(kind),
+    title: "Too few originals or copies",
+    detail: "The bank needs {wanted.describe()}, and you have {in_hand.describe()}.",
+    article: "17",
+  }
+}

@@ -69,6 +69,10 @@ pub fn Copies.describe(self) -> Text {
   if copies == 0 { originals } else { "{originals} and {copies.with_noun("copy", "copies")}" }
 }
 
+pub fn Enclosure.title(self) -> Text {
+  if @name.is_blank() { "Unnamed document" } else { @name }
+}
+
 pub fn Credit.term(self, term: Term) -> Text { @terms.get(term) else "" }
 
 pub fn Credit.item(self, id: Str) -> Item? { @items.first_where(item => item.id == id) }
@@ -77,6 +81,11 @@ pub fn Credit.item(self, id: Str) -> Item? { @items.first_where(item => item.id 
 pub fn Credit.name_of(self, id: Str) -> Text {
   position = @items.find_where(item => item.id == id) else return "a removed item"
   "item {position + 1}"
+}
+
+pub fn Credit.label_of(self, subject: Subject) -> Text {
+  id = subject.item_id() else return subject.label()
+  "{subject.label()} of {@name_of(id)}"
 }
 
 // The deadline and the limits can't be checked without an invoice and a bill of lading.

@@ -83,3 +83,22 @@ table need_for_term(kind: Kind, term: Term) -> Need {
 pub fn Subject.is_figure(self) -> Bool {
   self is :packages | :gross_weight | :quantity(_) | :price(_)
 }
+
+pub fn Subject.item_id(self) -> Str? {
+  match self {
+    :description(id) | :unit(id) | :quantity(id) | :price(id) => id
+    :term(_) | :packages | :gross_weight => none
+  }
+}
+
+pub fn Subject.label(self) -> Str {
+  match self {
+    :term(term) => term.label
+    :packages => "Packages"
+    :gross_weight => "Gross weight"
+    :description(_) => "Description"
+    :unit(_) => "Unit"
+    :quantity(_) => "Quantity"
+    :price(_) => "Unit price"
+  }
+}

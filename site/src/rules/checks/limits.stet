@@ -10,12 +10,12 @@ import ../totals { amount_tally, quantity_tally }
 pub fn check(dossier: Dossier) -> List<Finding> {
   claim if are_settled(result) { dossier.credit.allows_partial or dossier.earlier.is_empty() }
   claim if are_settled(result) and amount_tally(dossier) is some(tally) {
-    is_allowed(dossier, tally)
+    tally.standing() != :over
   }
 
   claim every item in dossier.credit.items {
     if are_settled(result) and quantity_tally(dossier, item) is some(tally) {
-      is_allowed(dossier, tally)
+      tally.standing() != :over
     }
   }
 
@@ -26,7 +26,7 @@ pub fn check(dossier: Dossier) -> List<Finding> {
 }
 
 // Falling short is fine as long as the rest may follow.
-pub fn is_allowed(dossier: Dossier, tally: Tally) -> Bool {
+fn is_allowed(dossier: Dossier, tally: Tally) -> Bool {
   match tally.standing() {
     :short => dossier.credit.allows_partial
     :complete => true
@@ -34,9 +34,14 @@ pub fn is_allowed(dossier: Dossier, tally: Tally) -> Bool {
   }
 }
 
+// A figure that hasn't been entered yet isn't a short shipment.
+fn passes(dossier: Dossier, tally: Tally, entered: Figure?) -> Bool {
+  is_allowed(dossier, tally) or (entered is none and tally.standing() == :short)
+}
+
 fn check_quantity(dossier: Dossier, item: Item) -> Finding? {
   tally = try quantity_tally(dossier, item)
-  if is_allowed(dossier, tally) { return none }
+  if passes(dossier, tally, dossier.shipment.invoiced(item.id)) { return none }
   is_over = tally.standing() == :over
   finding = Finding {
     place: :document(:invoice),
@@ -55,7 +60,7 @@ fn check_quantity(dossier: Dossier, item: Item) -> Finding? {
 
 fn check_amount(dossier: Dossier) -> Finding? {
   tally = try amount_tally(dossier)
-  if is_allowed(dossier, tally) { return none }
+  if passes(dossier, tally, dossier.shipment.total) { return none }
   finding = Finding {
     place: :document(:invoice),
     title: if tally.standing() == :over { "Credit overdrawn" } else { "Credit underdrawn" },

@@ -1,0 +1,73 @@
+// Turns every difference into a finding, with advice on it.
+import ../choices
+import ../differences { Difference }
+import ../dossier { Dossier }
+import ../finding { Finding }
+import ../wording { Likeness }
+
+pub fn check(dossier: Dossier) -> List<Finding> {
+  claim every difference in differences.find_all(dossier) {
+    any found in result { found.difference == difference }
+  }
+
+  differences.find_all(dossier).map(difference => report(dossier, difference))
+}
+
+fn report(dossier: Dossier, difference: Difference) -> Finding {
+  claim result.difference == difference
+
+  finding = Finding {
+    place: :document(difference.kind),
+    title: "{dossier.credit.label_of(difference.subject)} differs",
+    detail: advice(difference),
+    article: article(difference),
+    difference,
+  }
+
+  match choices.chosen(dossier, difference) {
+    :correct => finding
+    :keep => Finding { ..finding, remedy: :keep }
+    :amend => finding.needing(:wording(difference.subject, text_to_ask_for(dossier, difference)))
+  }
+}
+
+// Documents may punctuate a port in different ways, and the credit should follow the carrier's.
+fn text_to_ask_for(dossier: Dossier, difference: Difference) -> Text {
+  if not choices.is_about_a_port(difference) { return difference.found }
+  dossier.shipment.says(:bill_of_lading, difference.subject)
+}
+
+fn advice(difference: Difference) -> Text {
+  likeness = choices.likeness(difference)
+  if likeness is :cosmetic | :respelled { return describe(likeness) }
+  if choices.names_a_range(difference) {
+    return "The credit names a range of ports. Present this as it is if it's one of them."
+  }
+
+  if difference.subject is :description(_) and difference.kind != :invoice {
+    return "This document may use general terms, as long as they don't conflict with the credit."
+  }
+
+  if difference.source is some(other) {
+    return "The {other.noun} says otherwise. Correct whichever of the two is wrong."
+  }
+
+  describe(likeness)
+}
+
+table describe(likeness: Likeness) -> Str {
+  :cosmetic  => "Only capitals, spacing or punctuation differ. Banks seldom object, but may."
+  :respelled => "This looks like an abbreviation or another spelling of the same words."
+  :longer    => "Words are added. That's acceptable only if they don't change the meaning."
+  :shorter   => "Some of the credit's words are left out."
+  :different => "This isn't what the credit says."
+}
+
+fn article(difference: Difference) -> Text {
+  if difference.subject is :description(_) {
+    return if difference.kind == :invoice { "18(c)" } else { "14(e)" }
+  }
+
+  is_route = difference.kind == :bill_of_lading and choices.is_about_a_port(difference)
+  if is_route { "20(a)" } else { "14(d)" }
+}

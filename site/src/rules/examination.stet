@@ -1,0 +1,91 @@
+// Runs every check, and decides whether the documents may go to the bank.
+import time { Date, days_between }
+import ./checks/gaps
+import ./checks/limits
+import ./checks/papers
+import ./checks/texts
+import ./checks/timing
+import ./credit { Item }
+import ./differences
+import ./dossier { Dossier }
+import ./finding { Finding, are_settled }
+import ./totals { or_zero }
+
+pub fn examine(dossier: Dossier, today: Date) -> List<Finding> {
+  // Every difference is reported, however harmless it looks and whatever the clerk has decided.
+  claim every difference in differences.find_all(dossier) {
+    any found in result { found.difference == difference }
+  }
+
+  claim if are_settled(result) { is_in_time(dossier, dossier.presentation_day(today)) }
+  claim if are_settled(result) { is_within_amount(dossier) }
+  claim if are_settled(result) { is_within_quantities(dossier) }
+  claim if are_settled(result) { dossier.credit.allows_partial or dossier.earlier.is_empty() }
+
+  late = timing.check(dossier, today)
+  excessive = limits.check(dossier)
+  missing = gaps.check(dossier)
+  joined(joined(late, excessive), joined(texts.check(dossier) + papers.check(dossier), missing))
+}
+
+fn joined(first: [Finding], second: [Finding]) -> List<Finding> {
+  claim are_settled(result) == (are_settled(first) and are_settled(second))
+
+  first + second
+}
+
+pub type Verdict = needs_amendment | needs_correction | incomplete | ready
+
+// The slowest remedy comes first, since that's the one to start on.
+pub fn verdict(findings: [Finding]) -> Verdict {
+  claim (result == :ready) == are_settled(findings)
+
+  if findings.any(found => found.remedy == :amend) { return :needs_amendment }
+  if findings.any(found => found.remedy == :correct) { return :needs_correction }
+  if findings.any(found => found.remedy == :enter) { :incomplete } else { :ready }
+}
+
+// Documents that may be presented on `day`. Only `clear` makes one, and a cover schedule can't be
+// written without it.
+pub type Cleared { pub readonly dossier: Dossier, pub readonly day: Date }
+  claim is_in_time(@dossier, @day)
+  claim is_within_amount(@dossier)
+  claim is_within_quantities(@dossier)
+  claim @dossier.credit.allows_partial or @dossier.earlier.is_empty()
+
+pub fn clear(dossier: Dossier, today: Date) -> Cleared? {
+  claim (result is not none) == are_settled(examine(dossier, today))
+  claim if result is some(cleared) { cleared.day >= today and identical(cleared.dossier, dossier) }
+
+  if not are_settled(examine(dossier, today)) { return none }
+  Cleared { dossier, day: dossier.presentation_day(today) }
+}
+
+// These say what would get a presentation refused, without relying on the checks' own arithmetic.
+
+spec fn is_in_time(dossier: Dossier, day: Date) -> Bool {
+  expiry = dossier.credit.expiry else return false
+  period = dossier.credit.period else return false
+  shipped_on = dossier.shipment.shipped_on else return false
+  day <= expiry
+    and days_between(shipped_on, day) <= period
+    and shipped_on <= (dossier.credit.latest_shipment else shipped_on)
+}
+
+spec fn is_within_amount(dossier: Dossier) -> Bool {
+  amount = dossier.credit.amount else return false
+  total = dossier.shipment.total else return false
+  drawn = dossier.earlier.sum(drawing => or_zero(drawing.amount)).units + total.units
+  drawn * 100 <= amount.units * (100 + (dossier.credit.amount_tolerance.plus else 0))
+}
+
+spec fn is_within_quantities(dossier: Dossier) -> Bool {
+  every item in dossier.credit.items { is_within_quantity(dossier, item) }
+}
+
+spec fn is_within_quantity(dossier: Dossier, item: Item) -> Bool {
+  ordered = item.quantity else return false
+  earlier = dossier.earlier.sum(drawing => or_zero(drawing.quantity(item.id)))
+  shipped = earlier.units + or_zero(dossier.shipment.invoiced(item.id)).units
+  shipped * 100 <= ordered.units * (100 + dossier.credit.tolerance_on(item).plus)
+}

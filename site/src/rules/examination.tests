@@ -1,0 +1,41 @@
+import ./helpers { outline, today }
+import ./sample
+import ./shipment { Shipment }
+
+test "compliant documents are cleared" {
+  expect examine(sample.compliant(today), today) == []
+  expect clear(sample.compliant(today), today)?.day == today
+}
+
+test "the sample's mistakes are divided between the buyer and the clerk" {
+  found = examine(sample.flawed(today), today)
+  expect outline(found) == [
+    (:amend, "Late shipment"),
+    (:amend, "Too much shipped of item 1"),
+    (:keep, "Beneficiary differs"),
+    (:correct, "Description of item 1 differs"),
+    (:correct, "Underinsured"),
+  ]
+  expect verdict(found) == :needs_amendment
+}
+
+test "a harmless difference is reported without holding anything up" {
+  var dossier = sample.compliant(today)
+  dossier.shipment.document_to_edit(:invoice).terms[:loading_port] = "Yantian, China"
+  expect outline(examine(dossier, today)) == [(:keep, "Port of loading differs")]
+  expect clear(dossier, today) is not none
+}
+
+test "a blank form is incomplete, and isn't taken for a short shipment" {
+  expect verdict(examine(Dossier {}, today)) == :incomplete
+  var dossier = Dossier { ..sample.compliant(today), earlier: [], shipment: Shipment {} }
+  dossier.credit.allows_partial = false
+  expect verdict(examine(dossier, today)) == :incomplete
+}
+
+test "whatever is entered, a finding is the buyer's just when it has a change" (
+  dossier: Dossier,
+  day: Date,
+) {
+  expect examine(dossier, day).all(found => (found.remedy == :amend) == (found.change is not none))
+}

@@ -77,6 +77,12 @@ pub fn Credit.term(self, term: Term) -> Text { @terms.get(term) else "" }
 
 pub fn Credit.item(self, id: Str) -> Item? { @items.first_where(item => item.id == id) }
 
+pub fn Credit.change_item(edit self, id: Str, change: fn(edit Item)) {
+  for edit item in @items {
+    if item.id == id { change(edit item) }
+  }
+}
+
 // Descriptions are long, so an item goes by its position, as in "item 2".
 pub fn Credit.name_of(self, id: Str) -> Text {
   position = @items.find_where(item => item.id == id) else return "a removed item"

@@ -7,4 +7,6 @@ const months: List<Text> = [
 
 pub fn show(date: Date) -> Text { "{date.day} {months[date.month - 1]} {date.year}" }
 
+pub fn show_entered(date: Date?) -> Text { show(date else return "") }
+
 pub fn days(count: Int) -> Text { count.with_noun("day", "days") }

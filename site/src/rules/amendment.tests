@@ -1,0 +1,83 @@
+import ./choices
+import ./differences
+import ./helpers { day, today }
+import ./sample
+import ./terms { Kind, Term }
+import ./totals
+
+test "only the buyer's findings are asked for" {
+  expect changes_needed(sample.flawed(today), today)
+    == [:latest_shipment(day("2027-01-02")), :quantity("panels", 10_800)]
+}
+
+test "deadlines that would pass while waiting are extended too" {
+  changes = changes_needed(sample.flawed(today), day("2027-01-24"))
+  expect changes == [
+    :expiry(day("2027-01-31")), :latest_shipment(day("2027-01-02")), :quantity("panels", 10_800),
+    :period(29),
+  ]
+}
+
+test "a near deadline is no reason for an amendment by itself" {
+  expect changes_needed(sample.compliant(today), day("2027-01-23")) == []
+}
+
+test "a new amount is given with its increase" {
+  expect describe(sample.compliant(today).credit, :amount(200_000.5)) == Request {
+    field: "32B",
+    name: "Amount",
+    now_reads: "USD 187,000.00",
+    should_read: "USD 200,000.50",
+    note: "This is an increase of USD 13,000.50.",
+  }
+}
+
+type Mishap =
+  | ship_later(u8)
+  | ship_panels(u16)
+  | reprice(u8)
+  | reword(Kind, Term, Text)
+  | redescribe(Kind, Text)
+  | prohibit_partial
+  | forget_earlier
+  | transship
+  | clause
+
+fn suffer(edit dossier: Dossier, mishap: Mishap) {
+  match mishap {
+    :ship_later(days) => dossier.shipment.shipped_on = today.plus_days(days)
+    :ship_panels(count) => for kind in Kind.all {
+      dossier.shipment.line_to_edit(kind, "panels").quantity = Number(count)
+    }
+    :reprice(price) => dossier.shipment.line_to_edit(:invoice, "panels").price = Number(price)
+    :reword(kind, term, text) => dossier.shipment.document_to_edit(kind).terms[term] = text
+    :redescribe(kind, text) => dossier.shipment.line_to_edit(kind, "panels").description = text
+    :prohibit_partial => dossier.credit.allows_partial = false
+    :forget_earlier => dossier.earlier.clear()
+    :transship => (dossier.credit.allows_transshipment, dossier.shipment.routing) = (false, :loose)
+    :clause => dossier.shipment.is_clean = false
+  }
+}
+
+fn needs_buyer(take dossier: Dossier, changes: [Change], day: Date) -> Bool {
+  for change in changes { apply(edit dossier.credit, change) }
+  examine(dossier, day).any(found => found.remedy == :amend)
+}
+
+test "one amendment is enough, and every change in it is needed" (mishaps: [Mishap; 4], delay: u8) {
+  var dossier = sample.compliant(today)
+  for mishap in mishaps { suffer(edit dossier, mishap) }
+  dossier.shipment.total = totals.invoice_sum(dossier) else panic("the invoice is complete")
+  for difference in differences.find_all(dossier) {
+    choices.decide(edit dossier, difference, :amend)
+  }
+
+  asked_on = today.plus_days(delay) else panic("that's this year")
+  arrival = asked_on.plus_days(7) else panic("that's this year")
+  changes = changes_needed(dossier, asked_on)
+  expect changes.is_empty() == not needs_buyer(dossier, [], asked_on)
+  expect changes.is_empty() or not needs_buyer(dossier, changes, arrival)
+  for left_out in changes {
+    expect needs_buyer(dossier, changes.filter(change => change != left_out), arrival)
+  }
+}

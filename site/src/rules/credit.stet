@@ -75,6 +75,13 @@ pub fn Enclosure.title(self) -> Text {
 
 pub fn Credit.term(self, term: Term) -> Text { @terms.get(term) else "" }
 
+pub fn Credit.title(self) -> Text {
+  if @term(:credit_number).is_blank() { "New credit" } else { @term(:credit_number).trim() }
+}
+
+// The applicant's name, without the address that follows it.
+pub fn Credit.buyer(self) -> Text { @term(:applicant).trim().cut('\n').0 }
+
 pub fn Credit.item(self, id: Str) -> Item? { @items.first_where(item => item.id == id) }
 
 pub fn Credit.change_item(edit self, id: Str, change: fn(edit Item)) {

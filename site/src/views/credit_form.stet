@@ -1,0 +1,102 @@
+// The form for the credit's terms. The hints give each term's field in a SWIFT MT700.
+import ../desk
+import ../rules/credit { Credit }
+import ../rules/terms { Term }
+import ./fields { Card, Checkbox, CountField, DateField, MoneyField, TextField, ToleranceFields }
+
+pub view CreditForm(credit: Credit) {
+  <Parties credit={credit}/>
+  <Voyage credit={credit}/>
+}
+
+view Parties(credit: Credit) {
+  <Card
+    title="Parties and amount"
+    about="Copy the credit letter for letter, including its own mistakes."
+  >
+    <div class="fields">
+      <TermField credit={credit} term={:credit_number}/>
+      <TextField
+        label="Issuing bank"
+        text={credit.issuing_bank}
+        hint="The message's sender"
+        on.change={desk.change(it => it.credit.issuing_bank = value)}
+      />
+      <TermField credit={credit} term={:applicant} example="the buyer"/>
+      <TermField credit={credit} term={:beneficiary} example="your company"/>
+      <div class="pair">
+        <TermField credit={credit} term={:currency}/>
+        <MoneyField
+          label="Amount"
+          amount={credit.amount}
+          on.change={desk.change(it => it.credit.amount = value)}
+        />
+      </div>
+      <ToleranceFields
+        name="Amount"
+        tolerance={credit.amount_tolerance}
+        hint="Field 39A. “About” means 10 and 10."
+        on.change={desk.change(it => it.credit.amount_tolerance = value)}
+      />
+    </div>
+  </Card>
+}
+
+view Voyage(credit: Credit) {
+  <Card title="Dates and voyage">
+    <div class="fields">
+      <DateField
+        label="Date of issue"
+        date={credit.issued_on}
+        hint="Field 31C"
+        on.change={desk.change(it => it.credit.issued_on = value)}
+      />
+      <DateField
+        label="Expiry date"
+        date={credit.expiry}
+        hint="Field 31D. If it expires abroad, allow for the courier."
+        on.change={desk.change(it => it.credit.expiry = value)}
+      />
+      <DateField
+        label="Latest date of shipment"
+        date={credit.latest_shipment}
+        hint="Field 44C"
+        on.change={desk.change(it => it.credit.latest_shipment = value)}
+      />
+      <CountField
+        label="Days to present"
+        count={credit.period}
+        hint="Field 48, counted from shipment. It's 21 if not stated."
+        on.change={desk.change(it => it.credit.period = value)}
+      />
+      <TermField credit={credit} term={:loading_port}/>
+      <TermField credit={credit} term={:discharge_port}/>
+    </div>
+    <div class="options">
+      <Checkbox
+        label="Partial shipments allowed"
+        is_checked={credit.allows_partial}
+        on.change={desk.change(it => it.credit.allows_partial = value)}
+      />
+      <Checkbox
+        label="Transshipment allowed"
+        is_checked={credit.allows_transshipment}
+        on.change={desk.change(it => it.credit.allows_transshipment = value)}
+      />
+      <Checkbox
+        label="Claused bill of lading allowed"
+        is_checked={credit.allows_claused_bill}
+        on.change={desk.change(it => it.credit.allows_claused_bill = value)}
+      />
+    </div>
+  </Card>
+}
+
+pub view TermField(credit: Credit, term: Term, example: Str = "") {
+  <TextField
+    label={term.label}
+    text={credit.term(term)}
+    hint={if example == "" { "Field {term.field}" } else { "Field {term.field}, {example}" }}
+    on.change={desk.change(it => it.credit.terms[term] = value)}
+  />
+}

@@ -1,0 +1,162 @@
+// The kinds of field that the forms are made of. Each one reports every change as it's made.
+import time { Date }
+import ../rules/credit { Count, StatedTolerance }
+import ../rules/figures { Figure }
+
+pub view TextField(label: Str, text: Text, hint: Str = "", on.change: Text) {
+  <div class="field">
+    <label>
+      {label}
+      <textarea rows="1" spellcheck="false" value={text} on.input={on.change(value)}></textarea>
+    </label>
+    <Hint text={hint}/>
+  </div>
+}
+
+pub view DateField(label: Str, date: Date?, hint: Str = "", on.change: Date?) {
+  <div class="field">
+    <label>
+      {label} <input type="date" max="9999-12-31" value={date} on.input={on.change(value)}/>
+    </label>
+    <Hint text={hint}/>
+  </div>
+}
+
+// Text that isn't a figure counts as a blank, so that an old figure is never checked in its place.
+pub view FigureField(
+  label: Str,
+  figure: Figure?,
+  places: Size = 0,
+  most_places: Size = 4,
+  most: Figure? = none,
+  hint: Str = "",
+  on.change: Figure?,
+) {
+  // What was last typed is shown for as long as it stands for the current figure.
+  var typed: Text? = none
+  live text = if @typed is some(typed) and read_entry(typed, most_places, most) == figure {
+    typed
+  } else {
+    figures.show_entered(figure, places: places)
+  }
+
+  live is_unreadable = figure is none and not @text.is_blank()
+
+  <div class="field">
+    <label>
+      {label}
+      <input
+        inputmode="decimal"
+        autocomplete="off"
+        aria-invalid={@is_unreadable}
+        value={@text}
+        on.input={
+          @typed = value
+          on.change(read_entry(value, most_places, most))
+        }
+        on.blur={if not @is_unreadable { @typed = none }}
+      />
+    </label>
+    if @is_unreadable {
+      <small class="danger" role="alert">{how_to_write(most_places, most)}</small>
+    } else {
+      <Hint text={hint}/>
+    }
+  </div>
+}
+
+fn read_entry(text: Str, places: Size, most: Figure?) -> Figure? {
+  figure = try figures.parse(text, places)
+  if figure <= (most else figure) { figure } else { none }
+}
+
+fn how_to_write(places: Size, most: Figure?) -> Text {
+  if most is some(limit) { return "Enter a whole number up to {figures.show(limit)}." }
+  if places == 0 {
+    "Enter a whole number."
+  } else {
+    "Enter a number such as 1,250.50, with up to {places} decimals."
+  }
+}
+
+pub view MoneyField(label: Str, amount: Figure?, hint: Str = "", on.change: Figure?) {
+  <FigureField
+    label={label}
+    figure={amount}
+    places={2}
+    most_places={2}
+    hint={hint}
+    on.change={on.change(value)}
+  />
+}
+
+pub view CountField(
+  label: Str,
+  count: Count?,
+  most: Count = 999,
+  hint: Str = "",
+  on.change: Count?,
+) {
+  <FigureField
+    label={label}
+    figure={count.map(whole => as_figure(whole))}
+    most_places={0}
+    most={as_figure(most)}
+    hint={hint}
+    on.change={on.change(value.map(figure => Count(figure.to_int(:down))))}
+  />
+}
+
+fn as_figure(count: Count) -> Figure { figures.Number(count) }
+
+pub view ToleranceFields(
+  name: Str,
+  tolerance: StatedTolerance,
+  hint: Str,
+  on.change: StatedTolerance,
+) {
+  <div class="field">
+    <div class="pair">
+      <CountField
+        label="{name} over, %"
+        count={tolerance.plus}
+        most={99}
+        on.change={on.change(StatedTolerance { ..tolerance, plus: value })}
+      />
+      <CountField
+        label="{name} under, %"
+        count={tolerance.minus}
+        most={99}
+        on.change={on.change(StatedTolerance { ..tolerance, minus: value })}
+      />
+    </div>
+    <Hint text={hint}/>
+  </div>
+}
+
+pub view Checkbox(label: Str, is_checked: Bool, is_disabled: Bool = false, on.change: Bool) {
+  <label>
+    <input
+      type="checkbox"
+      checked={is_checked}
+      disabled={is_disabled}
+      on.change={on.change(checked)}
+    />
+    {label}
+  </label>
+}
+
+view Hint(text: Str) {
+  if text != "" { <small class="muted">{text}</small> }
+}
+
+// A titled part of a form.
+pub view Card(title: Str, about: Str = "", children: view()) {
+  <section class="panel stack">
+    <hgroup>
+      <h2>{title}</h2>
+      if about != "" { <p>{about}</p> }
+    </hgroup>
+    children()
+  </section>
+}

@@ -1,0 +1,29 @@
+// One credit, with a tab for each step of the work.
+import widgets/tabs
+import ../navigation { Step }
+import ../rules/dossier { Dossier }
+import ./credit_form { CreditForm }
+
+pub view Workspace(dossier: Dossier) {
+  <header class="heading screen-only">
+    <hgroup>
+      <h1>{dossier.credit.title()}</h1>
+      <p>{dossier.credit.buyer()}</p>
+    </hgroup>
+  </header>
+  <tabs.Tabs
+    id="steps"
+    class="steps screen-only"
+    aria-label="Steps"
+    items={Step.all}
+    selected={navigation.step}
+    on.select={navigation.show(value)}
+  >
+    view label(step) { {step.label} }
+  </tabs.Tabs>
+  <tabs.Panel id="steps">
+    match navigation.step {
+      :credit => <div class="stack"><CreditForm credit={dossier.credit}/></div>
+    }
+  </tabs.Panel>
+}

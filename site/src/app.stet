@@ -1,4 +1,5 @@
 import icons { Icon }
+import widgets/dialog
 import ./desk
 import ./navigation
 import ./rules/dossier { Dossier }
@@ -16,4 +17,5 @@ view Page() {
       <button on.click={desk.add(Dossier {}, :credit)}>"Enter a credit"</button>
     }
   </main>
+  <dialog.ConfirmDialog/>
 }

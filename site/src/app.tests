@@ -29,3 +29,30 @@ test "a figure that can't be read is pointed out, and the old one isn't kept" {
   tab.reload()
   expect tab.value("Amount") == ""
 }
+
+test "removing an item asks first, and leaves the others as they were" {
+  tab = open_tab("/")
+  tab.click("Enter a credit")
+  tab.click("Add an item")
+  tab.type("Description", "BOLTS")
+  tab.click("Add an item")
+  tab.type(css(".entry + .entry .removable textarea"), "NUTS")
+  tab.click("Remove item 1")
+  tab.click("Cancel")
+  expect tab.count(css(".entry")) == 2
+  tab.click("Remove item 1")
+  tab.click("Remove")
+  expect tab.value("Description") == "NUTS"
+}
+
+test "insurance and other documents can be called for" {
+  tab = open_tab("/")
+  tab.click("Enter a credit")
+  expect not tab.is_visible("Insurance cover, %")
+  tab.click(role(:checkbox, "Insurance certificate"))
+  tab.click("Add another document")
+  tab.type("Other document", "Inspection report")
+  tab.reload()
+  expect tab.value("Insurance cover, %") == "110"
+  expect tab.value("Other document") == "Inspection report"
+}

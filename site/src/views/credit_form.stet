@@ -3,10 +3,14 @@ import ../desk
 import ../rules/credit { Credit }
 import ../rules/terms { Term }
 import ./fields { Card, Checkbox, CountField, DateField, MoneyField, TextField, ToleranceFields }
+import ./goods_form { GoodsForm }
+import ./requirements_form { RequirementsForm }
 
 pub view CreditForm(credit: Credit) {
   <Parties credit={credit}/>
   <Voyage credit={credit}/>
+  <GoodsForm credit={credit}/>
+  <RequirementsForm credit={credit}/>
 }
 
 view Parties(credit: Credit) {

@@ -1,6 +1,8 @@
 // The kinds of field that the forms are made of. Each one reports every change as it's made.
+import icons { Icon }
 import time { Date }
-import ../rules/credit { Count, StatedTolerance }
+import widgets/dialog
+import ../rules/credit { Copies, Count, StatedTolerance }
 import ../rules/figures { Figure }
 
 pub view TextField(label: Str, text: Text, hint: Str = "", on.change: Text) {
@@ -159,4 +161,33 @@ pub view Card(title: Str, about: Str = "", children: view()) {
     </hgroup>
     children()
   </section>
+}
+
+pub view CopiesFields(copies: Copies, suffix: Str = "", on.change: Copies) {
+  <div class="pair">
+    <CountField
+      label="Originals{suffix}"
+      count={copies.originals}
+      on.change={on.change(Copies { ..copies, originals: value })}
+    />
+    <CountField
+      label="Copies{suffix}"
+      count={copies.copies}
+      on.change={on.change(Copies { ..copies, copies: value })}
+    />
+  </div>
+}
+
+pub view RemoveButton(name: Str, on.remove) {
+  <button
+    class="ghost icon"
+    aria-label="Remove {name}"
+    on.click={
+      if await dialog.confirm("Remove {name}?", accept: "Remove", is_destructive: true) {
+        await on.remove()
+      }
+    }
+  >
+    <Icon name={icons.x}/>
+  </button>
 }

@@ -29,7 +29,7 @@ h2 { font-size: 1.25rem }
 .masthead svg { margin-inline-end: 0.5rem }
 .masthead a { color: #fff; font: 600 1.1rem var(--font-heading); text-decoration: none }
 
-.heading { display: flex; align-items: start; justify-content: space-between; gap: 1rem; margin-bottom: 0.75rem }
+.heading { display: flex; flex-wrap: wrap; align-items: start; justify-content: space-between; gap: 1rem; margin-bottom: 0.75rem }
 .heading h1 { font-size: 1.9rem; overflow-wrap: anywhere }
 .heading p { min-height: 1lh }
 
@@ -61,6 +61,60 @@ h2 { font-size: 1.25rem }
 .field { display: grid; align-content: start; gap: 0.25rem; min-width: 0 }
 .field :is(input, textarea) { width: 100%; min-width: 0; font-family: var(--font-typed) }
 .field textarea { min-height: 0; resize: none }
+
+.entry { display: grid; gap: 0.75rem; min-width: 0; padding: 0.5rem 1rem 1rem; border: 1px solid var(--border); border-radius: var(--radius) }
+.entry legend { margin: 0; padding-inline: 0.4rem; color: var(--muted-foreground); font-size: 0.75rem; letter-spacing: 0.05em; text-transform: uppercase }
+.removable { display: grid; grid-template-columns: 1fr auto; align-items: end; gap: 0.5rem }
+.requirement { display: grid; grid-template-columns: repeat(auto-fit, minmax(min(16rem, 100%), 1fr)); align-items: center; gap: 0.5rem 1.25rem; padding-bottom: 0.9rem; border-bottom: 1px solid var(--border) }
+
+/* Each remedy has one color, wherever it appears. */
+.tone-amend { --tone: var(--amend) }
+.tone-correct { --tone: var(--correct) }
+.tone-keep { --tone: var(--keep) }
+.tone-enter { --tone: var(--enter) }
+.tone-ready { --tone: var(--ready) }
+
+.tag {
+  padding: 0.1rem 0.5rem;
+  border-radius: 1rem;
+  background: color-mix(in srgb, var(--tone) 13%, transparent);
+  color: var(--tone);
+  font: 600 0.78rem/1.4 var(--font-sans);
+  white-space: nowrap;
+}
+
+.stamp {
+  width: fit-content;
+  padding: 0.4rem 0.8rem;
+  border: 4px double;
+  border-radius: 6px;
+  color: var(--tone);
+  font: 700 1rem var(--font-typed);
+  letter-spacing: 0.1em;
+  text-transform: uppercase;
+  rotate: -3deg;
+}
+
+.comparison {
+  display: grid;
+  grid-template-columns: auto 1fr;
+  align-items: baseline;
+  gap: 0.3rem 1rem;
+  padding: 0.6rem 0.8rem;
+  border-radius: var(--radius);
+  background: var(--desk);
+}
+.comparison dt { color: var(--muted-foreground); font-size: 0.8rem }
+.comparison dd { margin: 0; font: 0.875rem/1.5 var(--font-typed); overflow-wrap: anywhere; white-space: break-spaces }
+.comparison .expected { --tone: var(--ready) }
+.comparison mark {
+  padding: 0;
+  border-radius: 0;
+  background: color-mix(in srgb, var(--tone) 22%, transparent);
+  box-shadow: 0 2px var(--tone);
+  color: inherit;
+  font-weight: 700;
+}
 
 @media print {
   .screen-only { display: none }

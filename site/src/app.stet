@@ -2,7 +2,7 @@ import icons { Icon }
 import widgets/dialog
 import ./desk
 import ./navigation
-import ./rules/dossier { Dossier }
+import ./views/home { Home }
 import ./views/workspace { Workspace }
 
 view Page() {
@@ -14,7 +14,7 @@ view Page() {
     if desk.dossiers.get(navigation.open_id) is some(dossier) {
       <Workspace key={navigation.open_id} dossier={dossier}/>
     } else if not desk.is_loading {
-      <button on.click={desk.add(Dossier {}, :credit)}>"Enter a credit"</button>
+      <Home/>
     }
   </main>
   <dialog.ConfirmDialog/>

@@ -1,0 +1,20 @@
+// What the page tests share.
+import json
+import test_tabs { BrowserTab, open_tab }
+import ../rules/dossier { Dossier }
+import ../rules/helpers { day }
+
+// A test's clock starts on this day. The sample was then shipped on 23 February, so its deadline is
+// 16 March, and its credit expires on the 23rd.
+pub const today = day("2027-03-01")
+
+pub fn save(tab: BrowserTab, id: Str, dossier: Dossier) {
+  tab.store_file("credits/{id}", json.encode(dossier).bytes)
+}
+
+pub fn open_saved(dossier: Dossier, step: Str) -> BrowserTab {
+  tab = open_tab("/")
+  save(tab, "saved", dossier)
+  tab.visit("/?credit=saved&step={step}")
+  tab
+}

@@ -1,0 +1,56 @@
+// The saved credits, with the nearest deadline first.
+import fields
+import time { Date }
+import extra/data_table { column }
+import ../desk
+import ../rules/dates
+import ../rules/dossier { Dossier }
+import ../rules/examination { Verdict, examine }
+import ./status
+
+data Row { id: Text, number: Text, buyer: Text, amount: Text, deadline: Date?, verdict: Verdict }
+Row is fields.Fields
+
+fn row_for(id: Str, dossier: Dossier, today: Date) -> Row {
+  credit = dossier.credit
+  Row {
+    id,
+    number: credit.title(),
+    buyer: credit.buyer(),
+    amount: credit.amount.map(amount => credit.money(amount)) else "",
+    // Until the goods are shipped, the expiry is the only limit that's known.
+    deadline: dossier.deadline() else credit.expiry,
+    verdict: examination.verdict(examine(dossier, today)),
+  }
+}
+
+pub view CreditList() {
+  live rows = desk.dossiers.map((id, dossier) => row_for(id, dossier, desk.today))
+  live columns = [
+    column("number", "Credit"),
+    column("buyer", "Buyer", cell_class: "wrap"),
+    column("amount", "Amount", sortable: false, numeric: true),
+    column("deadline", "Present by"),
+    column("verdict", "Status"),
+  ]
+  live table =
+    data_table.table(@rows, row => row.id, @columns, default_sort: "deadline", is_paged: false)
+
+  <data_table.Table table={@table} label="Your credits">
+    view cell(row, field) {
+      match field {
+        "number" => <a class="row-link" href="/?credit={row.id}&step=check">{row.number}</a>
+        "deadline" => if row.deadline is some(day) {
+          <span>
+            "{dates.show(day)} "
+            <small class="muted">"· {status.countdown(desk.today, day)}"</small>
+          </span>
+        }
+        "verdict" => <span class="tag {status.tone_of(row.verdict)}">
+          {status.title_of(row.verdict)}
+        </span>
+        else => "{@table.cell_text(row, field)}"
+      }
+    }
+  </data_table.Table>
+}

@@ -15,9 +15,10 @@
   --ready: light-dark(#1e7148, #74d3a1);
 }
 
-body { background: var(--desk) }
+html, body { background: var(--desk) }
 main { max-width: 78rem; margin-inline: auto; padding: 1.5rem clamp(0.75rem, 3vw, 2rem) 4rem }
-h2 { font-size: 1.25rem }
+h2 { font-family: var(--font-heading); font-size: 1.3rem }
+button:not([class], [role], [aria-pressed], th *) { border: 1px solid var(--input); background: var(--sheet) }
 
 .masthead {
   display: flex;
@@ -33,7 +34,7 @@ h2 { font-size: 1.25rem }
 .heading h1 { font-size: 1.9rem; overflow-wrap: anywhere }
 .heading p { min-height: 1lh }
 
-.steps { counter-reset: step }
+.steps { margin-bottom: 1.25rem; counter-reset: step }
 .steps [role=tab]::before {
   content: counter(step) / "";
   counter-increment: step;
@@ -44,6 +45,10 @@ h2 { font-size: 1.25rem }
   line-height: calc(1.4rem - 2px);
 }
 .steps [aria-selected=true]::before { background: var(--primary); border-color: transparent; color: var(--primary-foreground) }
+
+.sheets { flex-wrap: wrap; gap: 0.4rem; border: 0; box-shadow: none }
+.sheets [role=tab] { padding: 0 0.75rem; min-height: 2rem; border: 1px solid var(--border); border-radius: 1rem; background: var(--sheet); box-shadow: none }
+.sheets [aria-selected=true] { border-color: var(--primary); box-shadow: inset 0 0 0 1px var(--primary) }
 
 .panel {
   min-width: 0;
@@ -60,7 +65,10 @@ h2 { font-size: 1.25rem }
 .options { display: flex; flex-wrap: wrap; gap: 0.6rem 1.5rem }
 .field { display: grid; align-content: start; gap: 0.25rem; min-width: 0 }
 .field :is(input, textarea) { width: 100%; min-width: 0; font-family: var(--font-typed) }
-.field textarea { min-height: 0; resize: none }
+.field textarea { min-height: 2rem; padding-block: 5px; line-height: 20px; resize: none }
+.field small { margin: 0 }
+.field .comparison { grid-template-columns: 1fr; gap: 0 }
+.telex { padding: 0.75rem; border-radius: var(--radius); background: var(--desk); font: 0.85rem/1.5 var(--font-typed); overflow-wrap: anywhere; white-space: pre-wrap }
 
 .entry { display: grid; gap: 0.75rem; min-width: 0; padding: 0.5rem 1rem 1rem; border: 1px solid var(--border); border-radius: var(--radius) }
 .entry legend { margin: 0; padding-inline: 0.4rem; color: var(--muted-foreground); font-size: 0.75rem; letter-spacing: 0.05em; text-transform: uppercase }
@@ -118,6 +126,6 @@ h2 { font-size: 1.25rem }
 
 @media print {
   .screen-only { display: none }
-  body { background: none }
+  html, body { background: none }
   main { padding: 0 }
 }

@@ -4,7 +4,7 @@ import time { Date }
 import ./deadline { Days }
 import ./figures { Figure }
 import ./tally { Percent, Tolerance }
-import ./terms { Kind, Subject, Term }
+import ./terms { Kind, Subject, Term, listing_order }
 import ./wording
 
 pub type Count = Int where 0 <= it <= 999, "Enter a whole number from 0 to 999."
@@ -73,6 +73,8 @@ pub fn Enclosure.title(self) -> Text {
   if @name.is_blank() { "Unnamed document" } else { @name }
 }
 
+pub fn Enclosure.needed(self) -> Copies { @required.or_originals(1) }
+
 pub fn Credit.term(self, term: Term) -> Text { @terms.get(term) else "" }
 
 pub fn Credit.title(self) -> Text {
@@ -107,6 +109,8 @@ pub fn is_always_required(kind: Kind) -> Bool { kind is :invoice | :bill_of_ladi
 pub fn Credit.calls_for(self, kind: Kind) -> Bool {
   is_always_required(kind) or @required.has(kind)
 }
+
+pub fn Credit.documents(self) -> List<Kind> { listing_order.filter(kind => @calls_for(kind)) }
 
 pub fn Credit.copies_of(self, kind: Kind) -> Copies { @required.get(kind) else Copies {} }
 

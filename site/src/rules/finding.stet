@@ -26,6 +26,15 @@ pub type Remedy =
 // The part of the form that a finding is about.
 pub type Place = credit | earlier | document(Kind) | enclosures
 
+pub fn Place.title(self) -> Text {
+  match self {
+    :credit => "Credit"
+    :earlier => "Earlier shipments"
+    :document(kind) => kind.title
+    :enclosures => "Others"
+  }
+}
+
 pub data Finding {
   remedy: Remedy = :correct,
   place: Place,

@@ -1,5 +1,15 @@
 // Two wordings, one above the other, with the parts that differ marked.
 import diff { ChangeKind }
+import ../rules/differences { Difference }
+
+pub view DifferenceView(difference: Difference) {
+  <Comparison
+    source={difference.source?.title else "Credit"}
+    expected={difference.expected}
+    document={difference.kind.title}
+    found={difference.found}
+  />
+}
 
 pub view Comparison(source: Str, expected: Str, document: Str, found: Str) {
   <dl class="comparison">

@@ -3,6 +3,8 @@ import widgets/tabs
 import ../navigation { Step }
 import ../rules/dossier { Dossier }
 import ./credit_form { CreditForm }
+import ./documents_form { DocumentsForm }
+import ./earlier_form { EarlierForm }
 
 pub view Workspace(dossier: Dossier) {
   <header class="heading screen-only">
@@ -21,9 +23,11 @@ pub view Workspace(dossier: Dossier) {
   >
     view label(step) { {step.label} }
   </tabs.Tabs>
-  <tabs.Panel id="steps">
+  <tabs.Panel id="steps" class="stack">
     match navigation.step {
-      :credit => <div class="stack"><CreditForm credit={dossier.credit}/></div>
+      :credit => <CreditForm credit={dossier.credit}/>
+      :earlier => <EarlierForm dossier={dossier}/>
+      :documents => <DocumentsForm dossier={dossier}/>
     }
   </tabs.Panel>
 }

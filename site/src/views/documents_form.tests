@@ -1,0 +1,37 @@
+import test_tabs { css, role }
+import ../rules/sample
+import ./browsing { open_saved, today }
+
+with test_tabs
+
+test "a difference is marked as it's typed, even a single space" {
+  tab = open_saved(sample.compliant(today), "documents")
+  expect tab.count(css("mark")) == 0
+  tab.type("Port of discharge", "BREMEN, GERMANY")
+  expect tab.texts(css(".expected mark")) == ["HAMBURG"]
+  expect tab.texts(css(".found mark")) == ["BREMEN"]
+  tab.type("Port of discharge", "HAMBURG, GERMANY ")
+  expect tab.count(css(".found mark")) == 1
+}
+
+test "each document keeps its own entries" {
+  tab = open_saved(sample.compliant(today), "documents")
+  tab.type("Packages", "1,101")
+  tab.type("Gross weight, kg", "heavy")
+  tab.click(css("[role=tab]", text: "Bill of lading"))
+  expect tab.value("Packages") == "1,100"
+  expect tab.value("Gross weight, kg") == "12,460"
+  tab.back()
+  expect tab.texts(css(".comparison > *"))
+    == ["Bill of lading", "1,100", "Commercial invoice", "1,101"]
+}
+
+test "a document that's no longer called for loses its tab" {
+  tab = open_saved(sample.compliant(today), "documents")
+  tab.click(css("[role=tab]", text: "Packing list"))
+  tab.click(css("[role=tab]", text: "Credit"))
+  tab.click(role(:checkbox, "Packing list"))
+  tab.back()
+  expect tab.count(css(".sheets [role=tab]")) == 5
+  expect tab.value("Number") == "BW-1152"
+}

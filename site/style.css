@@ -58,6 +58,14 @@ button:not([class], [role], [aria-pressed], th *) { border: 1px solid var(--inpu
   background: var(--sheet);
 }
 
+.with-side { display: grid; grid-template-columns: minmax(0, 1fr); align-items: start; gap: 1.25rem }
+@media screen and (min-width: 60rem) {
+  .with-side { grid-template-columns: minmax(0, 1fr) 23rem }
+}
+
+.verdict { display: flex; flex-wrap: wrap; align-items: center; gap: 1rem 1.75rem }
+.verdict .stamp + p { flex: 1 1 16rem; font-size: 1.05rem }
+
 /* Forms. What's copied from a document is set like a telex, so that 0 and O can be told apart. */
 .fields { display: grid; grid-template-columns: repeat(auto-fill, minmax(min(19rem, 100%), 1fr)); gap: 1rem 1.25rem }
 .fields.compact { grid-template-columns: repeat(auto-fit, minmax(9rem, 1fr)) }

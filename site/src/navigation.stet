@@ -7,6 +7,7 @@ pub table Step | label: Str {
   credit       | "Credit"
   earlier      | "Earlier shipments"
   documents    | "Documents"
+  check        | "Check"
 }
 
 pub live open_id = router.query("credit") else ""

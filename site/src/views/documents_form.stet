@@ -4,9 +4,10 @@ import ../desk
 import ../navigation
 import ../rules/credit { Credit }
 import ../rules/dossier { Dossier }
-import ../rules/finding { Place }
+import ../rules/finding { Finding, Place }
 import ./document_form { DocumentForm }
 import ./fields { Card, Checkbox }
+import ./status { FindingCount }
 
 pub fn sheets(credit: Credit) -> List<Place> {
   compared = credit.documents().map(kind => Place.document(kind))
@@ -19,7 +20,7 @@ pub fn open_sheet(credit: Credit) -> Place {
   if sheets(credit).has(navigation.sheet) { navigation.sheet } else { :document(:invoice) }
 }
 
-pub view DocumentsForm(dossier: Dossier) {
+pub view DocumentsForm(dossier: Dossier, findings: List<Finding>) {
   <tabs.Tabs
     id="sheets"
     class="sheets"
@@ -28,7 +29,10 @@ pub view DocumentsForm(dossier: Dossier) {
     selected={open_sheet(dossier.credit)}
     on.select={navigation.go_to(value)}
   >
-    view label(place) { {place.title()} }
+    view label(place) {
+      {place.title()}
+      <FindingCount findings={findings.filter(found => found.place == place)}/>
+    }
   </tabs.Tabs>
   <tabs.Panel id="sheets" class="stack">
     if open_sheet(dossier.credit) is :document(kind) {

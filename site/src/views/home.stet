@@ -23,7 +23,7 @@ view StartButtons() {
   <button class="primary" on.click={desk.add(Dossier {}, :credit)}>
     <Icon name={icons.plus}/>"Enter a credit"
   </button>
-  <button on.click={desk.add(sample.flawed(desk.today), :credit)}>"Try a sample"</button>
+  <button on.click={desk.add(sample.flawed(desk.today), :check)}>"Try a sample"</button>
 }
 
 view Welcome() {

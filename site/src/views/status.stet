@@ -1,7 +1,8 @@
-// The words and colors for a verdict and a deadline.
+// The words and colors for a verdict, a remedy and a deadline.
 import time { Date, days_between }
 import ../rules/dates
 import ../rules/examination { Verdict }
+import ../rules/finding { Finding, Remedy }
 
 pub table title_of(verdict: Verdict) -> Str {
   :needs_amendment  => "Needs amendment"
@@ -25,4 +26,25 @@ pub fn countdown(today: Date, deadline: Date) -> Text {
 
 pub view Stamp(verdict: Verdict) {
   <p class="stamp {tone_of(verdict)}" role="status">{title_of(verdict)}</p>
+}
+
+pub table heading_for(remedy: Remedy) -> Str {
+  :amend   => "The buyer has to amend"
+  :correct => "You can fix"
+  :enter   => "Still to enter"
+  :keep    => "Worded differently, presented as it is"
+}
+
+pub table tone_for(remedy: Remedy) -> Literal {
+  :amend   => "tone-amend"
+  :correct => "tone-correct"
+  :enter   => "tone-enter"
+  :keep    => "tone-keep"
+}
+
+// How many findings there are, in the color of the gravest.
+pub view FindingCount(findings: List<Finding>) {
+  gravest = findings.min_by(found => Int(found.remedy)) else return
+
+  <span class="tag {tone_for(gravest.remedy)}">"{findings.size}"</span>
 }

@@ -1,12 +1,20 @@
 // One credit, with a tab for each step of the work.
 import widgets/tabs
+import ../desk
 import ../navigation { Step }
 import ../rules/dossier { Dossier }
+import ../rules/examination { examine }
+import ../rules/finding { Finding }
 import ./credit_form { CreditForm }
-import ./documents_form { DocumentsForm }
+import ./documents_form { DocumentsForm, open_sheet }
 import ./earlier_form { EarlierForm }
+import ./progress { WithProgress }
+import ./report { Report }
+import ./status { FindingCount }
 
 pub view Workspace(dossier: Dossier) {
+  live findings = examine(dossier, desk.today)
+
   <header class="heading screen-only">
     <hgroup>
       <h1>{dossier.credit.title()}</h1>
@@ -21,13 +29,31 @@ pub view Workspace(dossier: Dossier) {
     selected={navigation.step}
     on.select={navigation.show(value)}
   >
-    view label(step) { {step.label} }
+    view label(step) {
+      {step.label}
+      if step == :check { <FindingCount findings={@findings}/> }
+    }
   </tabs.Tabs>
   <tabs.Panel id="steps" class="stack">
-    match navigation.step {
-      :credit => <CreditForm credit={dossier.credit}/>
-      :earlier => <EarlierForm dossier={dossier}/>
-      :documents => <DocumentsForm dossier={dossier}/>
-    }
+    <OpenStep dossier={dossier} findings={@findings}/>
   </tabs.Panel>
+}
+
+view OpenStep(dossier: Dossier, findings: List<Finding>) {
+  match navigation.step {
+    :credit => <WithProgress dossier={dossier} findings={findings} place={:credit}>
+      <CreditForm credit={dossier.credit}/>
+    </WithProgress>
+    :earlier => <WithProgress dossier={dossier} findings={findings} place={:earlier}>
+      <EarlierForm dossier={dossier}/>
+    </WithProgress>
+    :documents => <WithProgress
+      dossier={dossier}
+      findings={findings}
+      place={open_sheet(dossier.credit)}
+    >
+      <DocumentsForm dossier={dossier} findings={findings}/>
+    </WithProgress>
+    :check => <Report dossier={dossier} findings={findings}/>
+  }
 }

@@ -1,0 +1,80 @@
+// The findings, grouped by who has to act.
+import ../desk
+import ../navigation
+import ../rules/choices
+import ../rules/differences { Difference }
+import ../rules/dossier { Dossier }
+import ../rules/finding { Finding, Place, Remedy }
+import ./comparison { DifferenceView }
+import ./status { heading_for, tone_for }
+
+pub view FindingGroup(dossier: Dossier, findings: List<Finding>, remedy: Remedy) {
+  live listed = findings.filter(found => found.remedy == remedy)
+
+  if @listed.is_empty() { return }
+  <section class="panel findings {tone_for(remedy)}" tabindex="-1">
+    <h2>"{heading_for(remedy)} " <span class="tag">"{@listed.size}"</span></h2>
+    if remedy == :enter {
+      <Gaps gaps={@listed}/>
+    } else {
+      for found in @listed key "{found.place.title()}/{found.title}" {
+        <FindingRow dossier={dossier} found={found}/>
+      }
+    }
+  </section>
+}
+
+view FindingRow(dossier: Dossier, found: Finding) {
+  <article>
+    <header>
+      <h3>{found.title}</h3>
+      <PlaceLink place={found.place}/>
+      if found.article != "" {
+        <small class="muted">"UCP 600, article {found.article}"</small>
+      }
+    </header>
+    <p>{found.detail}</p>
+    if found.difference is some(difference) {
+      <DifferenceView difference={difference}/>
+      <Choices dossier={dossier} difference={difference}/>
+    }
+  </article>
+}
+
+view Choices(dossier: Dossier, difference: Difference) {
+  live offered = choices.offered(dossier, difference)
+
+  // A choice moves its row to another group, so a double click would land on a different row.
+  if @offered.size < 2 { return }
+  <div class="segmented" role="group" aria-label="What to do">
+    for choice in @offered {
+      <button
+        class="small"
+        aria-pressed={choices.chosen(dossier, difference) == choice}
+        on.click={
+          if event.click_count < 2 {
+            desk.change(it => choices.decide(edit it, difference, choice))
+          }
+        }
+      >
+        {choice.label}
+      </button>
+    }
+  </div>
+}
+
+view Gaps(gaps: List<Finding>) {
+  for at, gap in gaps key at {
+    if at > 0 and gaps[at - 1].place == gap.place { continue }
+    <article>
+      <header><PlaceLink place={gap.place}/></header>
+      <p>{gaps.filter(other => other.place == gap.place).map(other => other.title).join(" · ")}</p>
+    </article>
+  }
+}
+
+view PlaceLink(place: Place) {
+  <button class="link" aria-label="Go to {place.title()}" on.click={navigation.go_to(place)}>
+    {place.title()}
+  </button>
+}

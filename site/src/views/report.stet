@@ -1,0 +1,27 @@
+// The Check step: the verdict, and the reasons for it.
+import ../rules/dossier { Dossier }
+import ../rules/examination { Verdict, verdict }
+import ../rules/finding { Finding, Remedy }
+import ./findings { FindingGroup }
+import ./status { Stamp }
+
+table advice(verdict: Verdict) -> Str {
+  :needs_amendment  => "Some of this can't be put right on paper. The buyer has to amend the credit."
+  :needs_correction => "Nothing found so far needs the buyer. Correct the documents before you present."
+  :incomplete       => "Nothing is wrong so far, but the check isn't finished until the rest is entered."
+  :ready            => "Nothing that you entered stands in the way. Check signatures and endorsements by eye."
+}
+
+pub view Report(dossier: Dossier, findings: List<Finding>) {
+  <div class="panel verdict">
+    <Stamp verdict={verdict(findings)}/>
+    <p>{advice(verdict(findings))}</p>
+  </div>
+  <div class="with-side">
+    <div class="stack">
+      for remedy in Remedy.all {
+        <FindingGroup dossier={dossier} findings={findings} remedy={remedy}/>
+      }
+    </div>
+  </div>
+}

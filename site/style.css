@@ -132,6 +132,26 @@ button:not([class], [role], [aria-pressed], th *) { border: 1px solid var(--inpu
   font-weight: 700;
 }
 
+/* The bars that show time and balances. */
+.deadline { display: flex; flex-wrap: wrap; align-items: center; gap: 0 0.75rem }
+.deadline strong { font: 700 1.9rem var(--font-heading) }
+.gauge, .key { --faint: color-mix(in srgb, var(--keep) 35%, var(--sheet)) }
+.gauge { display: grid; gap: 0.4rem }
+.gauge p { display: flex; align-items: end; justify-content: space-between; gap: 1rem; font-size: 0.85rem; overflow-wrap: anywhere }
+.gauge b { white-space: nowrap }
+.track { position: relative; height: 0.7rem; background: var(--desk) }
+.track i { position: absolute; inset-block: 0 }
+.track .bar { background: var(--faint) }
+.track .current, .is-binding .bar { background: var(--keep) }
+.track .line { inset-block: -3px; width: 2px; margin-left: -1px; background: var(--foreground) }
+.is-over .current { background: var(--amend) }
+.is-over b { color: var(--amend) }
+.key { display: flex; gap: 1rem; color: var(--muted-foreground); font-size: 0.78rem }
+.key span::before { content: ""; display: inline-block; width: 0.65rem; height: 0.65rem; margin-inline-end: 0.35rem }
+.key .key-earlier::before { background: var(--faint) }
+.key .key-current::before { background: var(--keep) }
+.key .key-line::before { width: 2px; background: var(--foreground) }
+
 @media print {
   .screen-only { display: none }
   html, body { background: none }

@@ -2,6 +2,8 @@
 import ../rules/dossier { Dossier }
 import ../rules/examination { Verdict, verdict }
 import ../rules/finding { Finding, Remedy }
+import ./balance_card { BalanceCard }
+import ./deadline_card { DeadlineCard }
 import ./findings { FindingGroup }
 import ./status { Stamp }
 
@@ -19,9 +21,16 @@ pub view Report(dossier: Dossier, findings: List<Finding>) {
   </div>
   <div class="with-side">
     <div class="stack">
+      if findings.is_empty() {
+        <p class="panel empty">"Everything that you entered matches, letter for letter."</p>
+      }
       for remedy in Remedy.all {
         <FindingGroup dossier={dossier} findings={findings} remedy={remedy}/>
       }
+    </div>
+    <div class="stack">
+      <DeadlineCard dossier={dossier}/>
+      <BalanceCard dossier={dossier}/>
     </div>
   </div>
 }

@@ -58,6 +58,12 @@ pub fn Copies.covers(self, wanted: Copies) -> Bool {
   (@originals else 0) >= (wanted.originals else 0) and @count() >= wanted.count()
 }
 
+// What to send from these, with originals making up for any copies that are lacking.
+pub fn Copies.pick(self, wanted: Copies) -> Copies {
+  copies = min(@copies else 0, wanted.copies else 0)
+  Copies { originals: min(wanted.count() - copies, @originals else 0), copies }
+}
+
 // Fills in the number of originals if the credit gives none, or asks for nothing at all.
 pub fn Copies.or_originals(self, usual: Count) -> Copies {
   if @originals is none or @count() == 0 { Copies { ..self, originals: usual } } else { self }

@@ -1,0 +1,136 @@
+// The two letters that a check can end in: a cover schedule for the bank, or an amendment request
+// for the buyer.
+import fields
+import time { Date }
+import ./amendment { Request }
+import ./checks/papers
+import ./credit { Copies, Credit }
+import ./dates
+import ./dossier { Dossier }
+import ./examination { Cleared }
+import ./finding { Change }
+import ./totals
+
+// One line of a cover schedule.
+pub data Enclosed { line: Int, name: Text, number: Text, originals: Int, copies: Int }
+pub Enclosed is fields.Fields
+
+pub type Body = documents(List<Enclosed>) | requests(List<Request>)
+
+pub data Letter {
+  title: Text,
+  sender: Text,
+  recipient: Text,
+  date: Date,
+  facts: List<(Text, Text)>,
+  opening: Text,
+  body: Body,
+  closing: Text,
+}
+
+pub fn cover_schedule(cleared: Cleared) -> Letter {
+  dossier = cleared.dossier
+  Letter {
+    title: "Cover schedule",
+    sender: dossier.credit.term(:beneficiary),
+    recipient: if dossier.presenting_bank.is_blank() {
+      dossier.credit.issuing_bank
+    } else {
+      dossier.presenting_bank
+    },
+    date: cleared.day,
+    facts: credit_facts(dossier.credit) + drawing_facts(dossier),
+    opening: "We present the following documents under this credit, and ask for payment according "
+      + "to its terms.",
+    body: :documents(enclosed(dossier)),
+    closing: "Please tell us of any discrepancy at once.\n{dossier.instructions}".trim(),
+  }
+}
+
+pub fn amendment_request(credit: Credit, changes: [Change], today: Date) -> Letter {
+  Letter {
+    title: "Amendment request",
+    sender: credit.term(:beneficiary),
+    recipient: credit.term(:applicant),
+    date: today,
+    facts: credit_facts(credit),
+    opening: "We cannot present complying documents under this credit as it stands. Please instruct "
+      + "the issuing bank to amend it as follows.",
+    body: :requests(changes.map(change => amendment.describe(credit, change))),
+    closing: "All other terms remain unchanged. Please send us a copy of the amendment (SWIFT MT707) "
+      + "as soon as it is issued.",
+  }
+}
+
+fn credit_facts(credit: Credit) -> List<(Text, Text)> {
+  var facts: List<(Text, Text)> = [
+    ("Credit number", credit.title()),
+    ("Issuing bank", credit.issuing_bank),
+  ]
+  if credit.issued_on is some(date) { facts.push(("Date of issue", dates.show(date))) }
+  facts
+}
+
+fn drawing_facts(dossier: Dossier) -> List<(Text, Text)> {
+  tally = totals.amount_tally(dossier) else panic("a cleared credit has an amount")
+  [
+    ("Credit amount", dossier.credit.money(tally.stated)),
+    ("Drawn earlier", dossier.credit.money(tally.earlier)),
+    ("This drawing", dossier.credit.money(tally.current)),
+    ("Shipped on board", dates.show_entered(dossier.shipment.shipped_on)),
+    ("Last day to present", dates.show_entered(dossier.deadline())),
+  ]
+}
+
+fn enclosed(dossier: Dossier) -> List<Enclosed> {
+  var lines = List<Enclosed>()
+  for kind in dossier.credit.documents() {
+    document = dossier.shipment.document(kind)
+    enclose(
+      edit lines,
+      kind.title,
+      document.number,
+      document.in_hand.pick(papers.needed(dossier, kind)),
+    )
+  }
+
+  for other in dossier.credit.enclosures { enclose(edit lines, other.title(), "", other.needed()) }
+
+  lines
+}
+
+fn enclose(edit lines: List<Enclosed>, name: Str, number: Str, set: Copies) {
+  (originals, copies) = (set.originals else 0, set.copies else 0)
+  lines.push(Enclosed { line: lines.size + 1, name, number, originals, copies })
+}
+
+// The letter as plain text, to paste into an email.
+pub fn Letter.plain_text(self) -> Text {
+  paragraphs: List<Text> = [
+    "{@title.upper_ascii()}\nTo: {@recipient}\nDate: {dates.show(@date)}",
+    @facts.map(((name, value)) => "{name}: {value}").join("\n"),
+    @opening,
+    body_text(@body),
+    @closing,
+    "Yours faithfully,\n{@sender}",
+  ]
+
+  paragraphs.join("\n\n")
+}
+
+fn body_text(body: Body) -> Text {
+  var text = ""
+  match body {
+    :documents(lines) => for one in lines {
+      set = Copies { originals: one.originals, copies: one.copies }
+      text.add("{one.line}. {"{one.name} {one.number}".trim()}: {set.describe()}\n")
+    }
+    :requests(requests) => for at, request in requests {
+      text.add("{at + 1}. Field {request.field}, {request.name}\n")
+      text.add("   Now reads: {request.now_reads}\n   Should read: {request.should_read}\n")
+      if request.note != "" { text.add("   {request.note}\n") }
+    }
+  }
+
+  text.trim()
+}

@@ -1,0 +1,73 @@
+import ./helpers { today }
+import ./sample
+
+fn schedule_text(dossier: Dossier) -> Text {
+  cover_schedule(examination.clear(dossier, today) else panic("it isn't compliant")).plain_text()
+}
+
+test "a cover schedule gives the drawing and lists every document" {
+  expect schedule_text(sample.compliant(today)) == """
+    COVER SCHEDULE
+    To: Pearl River Bank, Shenzhen Branch
+    Date: 8 Jan 2027
+
+    Credit number: ELB-LC-204817
+    Issuing bank: ELBUFER BANK AG, HAMBURG
+    Date of issue: 30 Oct 2026
+    Credit amount: USD 187,000.00
+    Drawn earlier: USD 99,600.00
+    This drawing: USD 71,650.00
+    Shipped on board: 2 Jan 2027
+    Last day to present: 23 Jan 2027
+
+    We present the following documents under this credit, and ask for payment according to its terms.
+
+    1. Commercial invoice BW-1152: 2 originals and 2 copies
+    2. Packing list BW-1152-PL: 2 originals and 2 copies
+    3. Bill of lading YTNHAM408216: 3 originals and 2 copies
+    4. Insurance certificate MC-773190: 1 original and 1 copy
+    5. Certificate of origin CO-4403-5518: 1 original and 1 copy
+    6. Draft at sight: 2 originals
+
+    Please tell us of any discrepancy at once.
+
+    Yours faithfully,
+    SHENZHEN BRIGHTWELL LIGHTING CO., LTD.
+    """
+}
+
+test "a schedule lists no copies that the clerk doesn't have" {
+  var dossier = sample.compliant(today)
+  dossier.shipment.document_to_edit(:invoice).in_hand = Copies { originals: 9, copies: 1 }
+  expect schedule_text(dossier).contains("BW-1152: 3 originals and 1 copy\n")
+}
+
+test "an amendment request quotes each field before and after" {
+  credit = sample.compliant(today).credit
+  changes: List<Change> = [
+    :expiry(today),
+    :allow_claused_bill,
+    :period(29),
+    :wording(:price("panels"), "12.455"),
+    :wording(:term(:loading_port), "SHEKOU"),
+  ]
+  letter = amendment_request(credit, changes, today)
+  expect letter.recipient == "NORDLICHT HANDELS GMBH, HAMBURG"
+  expect body_text(letter.body) == """
+    1. Field 31D, Date of expiry
+       Now reads: 30 Jan 2027
+       Should read: 8 Jan 2027
+    2. Field 47A, Claused bill of lading
+       Now reads: Not allowed
+       Should read: Allowed
+    3. Field 48, Period for presentation
+       Now reads: 21 days after shipment
+       Should read: 29 days after shipment
+    4. Field 45A, Unit price of LED PANEL LIGHT 600X600MM 40W 4000K
+       Now reads: USD 12.40
+       Should read: USD 12.455
+    5. Field 44E, Port of loading
+       Now reads: YANTIAN, CHINA
+       Should read: SHEKOU
+    """
+}

@@ -17,6 +17,7 @@
 
 html, body { background: var(--desk) }
 main { max-width: 78rem; margin-inline: auto; padding: 1.5rem clamp(0.75rem, 3vw, 2rem) 4rem }
+p { margin: 0 }
 h2 { font-family: var(--font-heading); font-size: 1.3rem }
 button:not([class], [role], [aria-pressed], th *) { border: 1px solid var(--input); background: var(--sheet) }
 
@@ -152,7 +153,9 @@ button:not([class], [role], [aria-pressed], th *) { border: 1px solid var(--inpu
 .key .key-current::before { background: var(--keep) }
 .key .key-line::before { width: 2px; background: var(--foreground) }
 
+@page { margin: 18mm }
 @media print {
+  .with-side { display: block }
   .screen-only { display: none }
   html, body { background: none }
   main { padding: 0 }

@@ -1,5 +1,6 @@
 import icons { Icon }
 import widgets/dialog
+import widgets/toasts
 import ./desk
 import ./navigation
 import ./views/home { Home }
@@ -18,4 +19,5 @@ view Page() {
     }
   </main>
   <dialog.ConfirmDialog/>
+  <toasts.ToastList/>
 }

@@ -8,6 +8,7 @@ pub table Step | label: Str {
   earlier      | "Earlier shipments"
   documents    | "Documents"
   check        | "Check"
+  letter       | "Letter"
 }
 
 pub live open_id = router.query("credit") else ""

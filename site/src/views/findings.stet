@@ -44,18 +44,13 @@ view FindingRow(dossier: Dossier, found: Finding) {
 view Choices(dossier: Dossier, difference: Difference) {
   live offered = choices.offered(dossier, difference)
 
-  // A choice moves its row to another group, so a double click would land on a different row.
   if @offered.size < 2 { return }
   <div class="segmented" role="group" aria-label="What to do">
     for choice in @offered {
       <button
         class="small"
         aria-pressed={choices.chosen(dossier, difference) == choice}
-        on.click={
-          if event.click_count < 2 {
-            desk.change(it => choices.decide(edit it, difference, choice))
-          }
-        }
+        on.click={desk.change(it => choices.decide(edit it, difference, choice))}
       >
         {choice.label}
       </button>

@@ -1,4 +1,5 @@
 // The Check step: the verdict, and the reasons for it.
+import ../navigation
 import ../rules/dossier { Dossier }
 import ../rules/examination { Verdict, verdict }
 import ../rules/finding { Finding, Remedy }
@@ -18,6 +19,15 @@ pub view Report(dossier: Dossier, findings: List<Finding>) {
   <div class="panel verdict">
     <Stamp verdict={verdict(findings)}/>
     <p>{advice(verdict(findings))}</p>
+    if verdict(findings) is :ready | :needs_amendment {
+      <button class="primary" on.click={navigation.show(:letter)}>
+        if verdict(findings) == :ready {
+          "See the cover schedule"
+        } else {
+          "See the amendment request"
+        }
+      </button>
+    }
   </div>
   <div class="with-side">
     <div class="stack">

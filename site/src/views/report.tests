@@ -53,8 +53,10 @@ test "a double click decides only one difference" {
   var dossier = sample.compliant(today)
   dossier.shipment.line_to_edit(:bill_of_lading, "panels").description = "LIGHTING"
   dossier.shipment.line_to_edit(:bill_of_lading, "downlights").description = "BANANAS"
-  test_tabs.browser_only()
   tab = open_saved(dossier, "check")
+
+  // Asking about layout moves the test to a real browser, where the rows do shift.
+  expect not tab.overflows_horizontally(css("html"))
   tab.double_click(css("article:first-of-type button", text: "Present as it is"))
   expect tab.texts(css(".tone-correct .found")) == ["BANANAS"]
 }

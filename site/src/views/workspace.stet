@@ -8,6 +8,7 @@ import ../rules/finding { Finding }
 import ./credit_form { CreditForm }
 import ./documents_form { DocumentsForm, open_sheet }
 import ./earlier_form { EarlierForm }
+import ./outcome { Outcome }
 import ./progress { WithProgress }
 import ./report { Report }
 import ./status { FindingCount }
@@ -55,5 +56,6 @@ view OpenStep(dossier: Dossier, findings: List<Finding>) {
       <DocumentsForm dossier={dossier} findings={findings}/>
     </WithProgress>
     :check => <Report dossier={dossier} findings={findings}/>
+    :letter => <Outcome dossier={dossier} findings={findings}/>
   }
 }

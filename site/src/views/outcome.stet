@@ -11,6 +11,7 @@ import ../rules/finding { Change, Finding }
 import ../rules/letters { Letter }
 import ./fields { Card, CountField, TextField }
 import ./findings { FindingGroup }
+import ./follow_up { AfterAmendment, AfterPresenting }
 import ./letter_sheet { LetterSheet }
 
 pub view Outcome(dossier: Dossier, findings: List<Finding>) {
@@ -55,6 +56,7 @@ view CoverSchedule(cleared: Cleared, findings: List<Finding>) {
         <SendButtons letter={@letter}/>
       </Card>
       <FindingGroup dossier={cleared.dossier} findings={findings} remedy={:keep}/>
+      <AfterPresenting dossier={cleared.dossier}/>
     </div>
   </div>
 }
@@ -81,6 +83,7 @@ view AmendmentRequest(dossier: Dossier, changes: List<Change>, findings: List<Fi
         />
         <SendButtons letter={@letter}/>
       </Card>
+      <AfterAmendment dossier={dossier} changes={changes}/>
       <FindingGroup dossier={dossier} findings={findings} remedy={:keep}/>
     </div>
   </div>

@@ -1,0 +1,49 @@
+import test_tabs { css }
+import ../rules/sample
+import ./browsing { open_saved, save, today }
+
+with test_tabs
+
+test "the sample goes from amendment through correction to its next shipment" {
+  tab = open_saved(sample.flawed(today), "letter")
+  tab.click("Apply to the credit")
+  tab.click("Amend")
+  expect tab.texts(css("h3"))
+    == ["Description of item 1 differs", "Underinsured", "Beneficiary differs"]
+
+  tab.click("Go to Commercial invoice")
+  tab.type(css(".entry:first-of-type > .field textarea"), "LED PANEL LIGHT 600X600MM 40W 4000K")
+  tab.click(css("[role=tab]", showing: "Insurance"))
+  tab.type("Insured amount", "89,727")
+  tab.click("Letter")
+  expect tab.texts(css(".letter h2")) == ["Cover schedule"]
+
+  tab.click("Start the next shipment")
+  tab.click("Close it")
+  expect tab.value(css(".entry + .entry textarea")) == "BW-1152"
+  tab.click(css("[role=tab]", showing: "Check"))
+  expect tab.texts(css(".balance small")) == [
+    "181,170.00 + 0.00 of 196,350.00 (with +5%)",
+    "10,800 + 0 of 11,340 (with +5%)",
+    "15,000 + 0 of 21,000 (with +5%)",
+  ]
+}
+
+test "canceling leaves the credit unamended" {
+  tab = open_saved(sample.flawed(today), "letter")
+  tab.click("Apply to the credit")
+  tab.click("Cancel")
+  expect tab.count(css(".letter li")) == 2
+}
+
+test "a shipment that another tab has closed isn't closed twice" {
+  var dossier = sample.compliant(today)
+  tab = open_saved(dossier, "letter")
+  tab.click("Start the next shipment")
+  drawings.start_next(edit dossier, "second")
+  save(tab, "saved", dossier)
+  tab.click("Close it")
+  expect tab.is_visible("The credit has changed meanwhile, so nothing was done.")
+  tab.click("Earlier shipments")
+  expect tab.count(css(".entry")) == 2
+}

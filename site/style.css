@@ -78,7 +78,7 @@ button:not([class], [role], [aria-pressed], th *) { border: 1px solid var(--inpu
 .field small { margin: 0 }
 .field .comparison { grid-template-columns: 1fr; gap: 0 }
 .telex { padding: 0.75rem; border-radius: var(--radius); background: var(--desk); font: 0.85rem/1.5 var(--font-typed); overflow-wrap: anywhere; white-space: pre-wrap }
-
+.telex.message { min-height: 14rem; max-height: 50dvh }
 .entry { display: grid; gap: 0.75rem; min-width: 0; padding: 0.5rem 1rem 1rem; border: 1px solid var(--border); border-radius: var(--radius) }
 .entry legend { margin: 0; padding-inline: 0.4rem; color: var(--muted-foreground); font-size: 0.75rem; letter-spacing: 0.05em; text-transform: uppercase }
 .removable { display: grid; grid-template-columns: 1fr auto; align-items: end; gap: 0.5rem }

@@ -46,6 +46,9 @@ pub data Credit {
   cover_percent: Count? = 110,
   wants_number_on_all: Bool = false,
   conditions: Text = "",
+  // These are fields 45A and 46A of a pasted SWIFT message.
+  goods_as_sent: Text = "",
+  documents_as_sent: Text = "",
 }
 
 pub Copies is Json

@@ -11,6 +11,7 @@ pub view GoodsForm(credit: Credit) {
     title="Goods"
     about="Field 45A. Give the quantities for the whole credit, and not just for this shipment."
   >
+    if credit.goods_as_sent != "" { <p class="telex">{credit.goods_as_sent}</p> }
     for item in credit.items { <ItemFields item={item} name={credit.name_of(item.id)}/> }
     <div><button on.click={add_item()}><Icon name={icons.plus}/>"Add an item"</button></div>
     <div class="fields">

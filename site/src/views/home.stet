@@ -6,6 +6,7 @@ import ../rules/sample
 import ./comparison { Comparison }
 import ./credit_list { CreditList }
 import ./status { Stamp }
+import ./swift_dialog { SwiftButton }
 
 pub view Home() {
   if desk.dossiers.is_empty() {
@@ -23,6 +24,7 @@ view StartButtons() {
   <button class="primary" on.click={desk.add(Dossier {}, :credit)}>
     <Icon name={icons.plus}/>"Enter a credit"
   </button>
+  <SwiftButton/>
   <button on.click={desk.add(sample.flawed(desk.today), :check)}>"Try a sample"</button>
 }
 

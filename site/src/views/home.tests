@@ -25,3 +25,15 @@ test "credits are listed by deadline, with their status" {
     "Needs amendment",
   ]
 }
+
+test "a pasted message starts a credit, and other text is refused" {
+  tab = open_tab("/")
+  tab.click("Paste a SWIFT message")
+  tab.type("Text of the MT700", "Dear Ms Chen")
+  tab.click("Fill in the form")
+  expect tab.has_text(css("dialog [role=alert]"), "No credit number was found.")
+  tab.type("Text of the MT700", ":20:LC-9\n:32B:EUR1250,5\n:45A:40 CARTONS OF BOLTS")
+  tab.click("Fill in the form")
+  expect tab.value("Amount") == "1,250.50"
+  expect tab.has_text(css(".telex"), "40 CARTONS OF BOLTS")
+}

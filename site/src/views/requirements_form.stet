@@ -12,6 +12,7 @@ pub view RequirementsForm(credit: Credit) {
     title="Documents required"
     about="Field 46A. With no number, that's one original, or the full set of a bill of lading."
   >
+    if credit.documents_as_sent != "" { <p class="telex">{credit.documents_as_sent}</p> }
     for kind in listing_order { <Requirement credit={credit} kind={kind}/> }
     for enclosure in credit.enclosures { <EnclosureFields enclosure={enclosure}/> }
     <div>

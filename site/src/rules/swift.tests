@@ -1,0 +1,51 @@
+import ./helpers { day }
+
+const message = """
+  \{1:F01PRBKCNBS}\{4:
+  :27:1/1
+  :20:LC-5501
+  :31C:270105
+  :31D:270415CHINA
+  :50:ACME IMPORTS
+  12 DOCK ROAD
+  :59:/4411002
+  SHENZHEN BOLT CO
+  :32B:USD48250,5
+  :39A:10/05
+  :43P:NOT ALLOWED
+  :43T:ALLOWED
+  :44E:SHEKOU
+  :44F:DURBAN
+  :44C:270331
+  :45A:500 CARTONS OF BOLTS
+  :46A:+PACKING LIST
+  :48:15
+  -}
+  """
+
+fn read_or_panic(text: Str) -> Credit { read_credit(text) else panic("that's a credit") }
+
+test "a message fills in the credit, whatever its line endings" {
+  credit = read_or_panic(message.replace("\n", each("\n", "\r\n")))
+  expect credit.term(:applicant) == "ACME IMPORTS\n12 DOCK ROAD"
+  expect credit.term(:beneficiary) == "SHENZHEN BOLT CO"
+  expect (credit.term(:loading_port), credit.term(:discharge_port)) == ("SHEKOU", "DURBAN")
+  expect credit.money(credit.amount else 0) == "USD 48,250.50"
+  expect credit.amount_tolerance == StatedTolerance { plus: 10, minus: 5 }
+  expect credit.expiry == day("2027-04-15") and credit.latest_shipment == day("2027-03-31")
+  expect credit.period == 15
+  expect credit.allows_transshipment and not credit.allows_partial
+  expect credit.documents() == [:invoice, :packing_list, :bill_of_lading]
+  expect credit.conditions == "31D: 270415CHINA\n45A: 500 CARTONS OF BOLTS\n46A: +PACKING LIST"
+}
+
+test "a field that can't be read is left for the clerk, and not guessed" {
+  credit = read_or_panic(":20:A\n:44C:270231\n:48:TEN DAYS\n:43P:CONDITIONAL\n:32B:USD1,000")
+  expect credit.latest_shipment is none and credit.period is none and credit.amount is none
+  expect not credit.allows_partial
+  expect credit.conditions == "44C: 270231\n48: TEN DAYS\n43P: CONDITIONAL\n32B: USD1,000"
+}
+
+test "no text in a field makes the reader panic" (text: Text) {
+  expect read_credit(":{each("31D", "32B", "39A", "48", "59")}:{text}\n:20:A") is not none
+}

@@ -6,6 +6,8 @@ import ./navigation
 import ./views/home { Home }
 import ./views/workspace { Workspace }
 
+claim before desk.delete(_) { dialog.confirm returned true }
+
 view Page() {
   <header class="masthead screen-only">
     <a href="/"><Icon name={icons.stamp}/>"Export Payment Document Check"</a>

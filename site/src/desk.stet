@@ -31,3 +31,8 @@ pub fn add(take dossier: Dossier, step: Step) {
 
 // Changes the open dossier, and saves it.
 pub fn change(make_change: fn(edit Dossier)) { @saved.change(navigation.open_id, make_change) }
+
+pub fn delete(id: Str) {
+  @saved.remove(id)
+  navigation.close()
+}

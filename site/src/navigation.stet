@@ -23,6 +23,8 @@ fn sheet_named(name: Str) -> Place {
 
 pub fn open(id: Str, step: Step) { router.push("/?credit={id}&step={step.name}") }
 
+pub fn close() { router.replace("/") }
+
 pub fn show(step: Step) { open(@open_id, step) }
 
 pub fn go_to(place: Place) {

@@ -35,3 +35,17 @@ pub fn Dossier.deadline(self) -> Date? {
 pub fn Dossier.presentation_day(self, today: Date) -> Date {
   deadline.presentation_day(today, @shipment.planned_day, @shipment.shipped_on)
 }
+
+pub fn Dossier.from_file(text: Str) -> Dossier? {
+  dossier = try json.try_decode<Dossier>(text)
+
+  // Every field has a default, so some other program's JSON would read as a blank dossier.
+  if dossier == Dossier {} or not dossier.has_distinct_ids() { none } else { dossier }
+}
+
+fn Dossier.has_distinct_ids(self) -> Bool {
+  ids = @credit.items.map(item => item.id)
+    + @credit.enclosures.map(enclosure => enclosure.id)
+    + @earlier.map(drawing => drawing.id)
+  Set.of(ids).size == ids.size
+}

@@ -5,6 +5,7 @@ import ../rules/dossier { Dossier }
 import ../rules/sample
 import ./comparison { Comparison }
 import ./credit_list { CreditList }
+import ./files { OpenFileButton }
 import ./status { Stamp }
 import ./swift_dialog { SwiftButton }
 
@@ -26,6 +27,7 @@ view StartButtons() {
   </button>
   <SwiftButton/>
   <button on.click={desk.add(sample.flawed(desk.today), :check)}>"Try a sample"</button>
+  <OpenFileButton/>
 }
 
 view Welcome() {

@@ -8,6 +8,7 @@ import ../rules/finding { Finding }
 import ./credit_form { CreditForm }
 import ./documents_form { DocumentsForm, open_sheet }
 import ./earlier_form { EarlierForm }
+import ./files { CreditMenu }
 import ./outcome { Outcome }
 import ./progress { WithProgress }
 import ./report { Report }
@@ -21,6 +22,7 @@ pub view Workspace(dossier: Dossier) {
       <h1>{dossier.credit.title()}</h1>
       <p>{dossier.credit.buyer()}</p>
     </hgroup>
+    <CreditMenu dossier={dossier}/>
   </header>
   <tabs.Tabs
     id="steps"

@@ -26,7 +26,12 @@ pub fn changes_needed(dossier: Dossier, today: Date) -> List<Change> {
   changes.sorted_by(change => describe(dossier.credit, change).field)
 }
 
-pub fn apply(edit credit: Credit, change: Change) {
+// Amends the credit just as the buyer was asked to.
+pub fn grant_request(edit dossier: Dossier) {
+  for change in replace(edit dossier.shipment.requested, []) { apply(edit dossier.credit, change) }
+}
+
+fn apply(edit credit: Credit, change: Change) {
   match change {
     :expiry(date) => credit.expiry = date
     :latest_shipment(date) => credit.latest_shipment = date
@@ -46,7 +51,8 @@ fn reword(edit credit: Credit, subject: Subject, text: Str) {
     :description(id) => credit.change_item(id, item => item.description = text)
     :unit(id) => credit.change_item(id, item => item.unit = text)
     :price(id) => credit.change_item(id, item => item.price = figures.parse(text, 4))
-    :packages | :gross_weight | :quantity(_) => panic("a credit has no text for this subject")
+    // A credit has no text for these.
+    :packages | :gross_weight | :quantity(_) => {}
   }
 }
 

@@ -1,4 +1,5 @@
 // Something that the check noticed, and who has to act on it.
+import json { Json }
 import time { Date }
 import ./deadline { Days }
 import ./differences { Difference }
@@ -16,6 +17,8 @@ pub type Change =
   | allow_partial
   | allow_transshipment
   | allow_claused_bill
+
+pub Change is Json
 
 pub type Remedy =
   | amend    // The buyer has to have the credit amended.

@@ -3,6 +3,7 @@ import json { Json }
 import time { Date }
 import ./credit { Copies, Count }
 import ./figures { Figure, show_entered }
+import ./finding { Change }
 import ./terms { Kind, Subject, Term }
 
 // What a document says about one of the credit's items.
@@ -59,6 +60,8 @@ pub data Shipment {
   checked_conditions: Text = "",
   decisions: List<Decision> = [],
   planned_day: Date? = none,
+  // A request's dates move as the days pass, so the one that went to the buyer is kept.
+  requested: List<Change> = [],
 }
 
 pub Shipment is Json

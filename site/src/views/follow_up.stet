@@ -11,24 +11,36 @@ import ../rules/finding { Change }
 import ./fields { Card }
 
 pub view AfterAmendment(dossier: Dossier, changes: List<Change>) {
-  <Card
-    title="When your bank advises it"
-    about="If the amendment differs from your request, edit the credit instead."
-  >
-    <div><button on.click={apply_amendment(dossier, changes)}>"Apply to the credit"</button></div>
-  </Card>
+  if dossier.shipment.requested != changes {
+    <Card title="Once it's sent" about="Keep a record of what this letter asks for.">
+      <div>
+        <button on.click={desk.change(it => it.shipment.requested = changes)}>
+          "Mark as sent"
+        </button>
+      </div>
+    </Card>
+  }
+  if not dossier.shipment.requested.is_empty() {
+    <Card
+      title="What you asked for"
+      about="If the amendment differs from this, edit the credit instead."
+    >
+      for at, change in dossier.shipment.requested key at {
+        request = amendment.describe(dossier.credit, change)
+        <p class="requested">"{request.name}: " <strong>{request.should_read}</strong></p>
+      }
+      <div><button on.click={apply_amendment(dossier)}>"Apply to the credit"</button></div>
+    </Card>
+  }
 }
 
-action apply_amendment(seen: Dossier, changes: List<Change>) {
+action apply_amendment(seen: Dossier) {
   skip if running
 
   detail = "Do this only once your bank has advised every change. The buyer's promise isn't enough."
   if not await dialog.confirm("Amend the credit?", detail: detail, accept: "Amend") { return }
   if has_changed_since(seen) { return }
-  desk.change(it => {
-    for change in changes { amendment.apply(edit it.credit, change) }
-  })
-
+  desk.change(amendment.grant_request)
   navigation.show(:check)
 }
 

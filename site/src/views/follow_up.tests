@@ -1,4 +1,4 @@
-import test_tabs { css }
+import test_tabs { css, wait }
 import ../rules/sample
 import ./browsing { open_saved, save, today }
 
@@ -6,6 +6,7 @@ with test_tabs
 
 test "the sample goes from amendment through correction to its next shipment" {
   tab = open_saved(sample.flawed(today), "letter")
+  tab.click("Mark as sent")
   tab.click("Apply to the credit")
   tab.click("Amend")
   expect tab.texts(css("h3"))
@@ -31,6 +32,7 @@ test "the sample goes from amendment through correction to its next shipment" {
 
 test "canceling leaves the credit unamended" {
   tab = open_saved(sample.flawed(today), "letter")
+  tab.click("Mark as sent")
   tab.click("Apply to the credit")
   tab.click("Cancel")
   expect tab.count(css(".letter li")) == 2
@@ -46,4 +48,17 @@ test "a shipment that another tab has closed isn't closed twice" {
   expect tab.is_visible("The credit has changed meanwhile, so nothing was done.")
   tab.click("Earlier shipments")
   expect tab.count(css(".entry")) == 2
+}
+
+test "an amendment that arrives days later has the dates that were asked for" {
+  var dossier = sample.flawed(today)
+  dossier.credit.expiry = today
+  tab = open_saved(dossier, "letter")
+  tab.click("Mark as sent")
+  wait(25h)
+  expect tab.texts(css(".letter li strong"))[0] == "9 Mar 2027"
+  expect tab.texts(css(".requested strong"))[0] == "8 Mar 2027"
+  tab.click("Apply to the credit")
+  tab.click("Amend")
+  expect tab.texts(css(".deadline strong")) == ["8 Mar 2027"]
 }

@@ -43,6 +43,8 @@ fn may_keep(difference: Difference) -> Bool {
   match difference.subject {
     // Only the invoice has to repeat the credit's description (UCP 600, 14(e) and 18(c)).
     :description(_) => difference.kind != :invoice or how == :longer
+    // The shipper needn't be the beneficiary, and is often its export agent (UCP 600, 14(k)).
+    :term(:beneficiary) if difference.kind == :bill_of_lading => true
     :term(term) => names_a_range(difference) or (not term.is_strict and how != :different)
     else => false
   }

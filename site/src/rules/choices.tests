@@ -65,3 +65,9 @@ test "a term is amended to only one text" {
   for difference in differences.find_all(dossier) { decide(edit dossier, difference, :amend) }
   expect all_chosen(dossier) == [:correct, :amend]
 }
+
+test "an export agent may be the shipper, but can't issue the invoice" {
+  kind = each(Kind.bill_of_lading, Kind.invoice)
+  dossier = saying(kind, :beneficiary, "FUTIAN EXPORT AGENCY")
+  expect offered(dossier, first(dossier)).has(:keep) == (kind == :bill_of_lading)
+}

@@ -129,12 +129,10 @@ view SubjectInput(document: Document, kind: Kind, subject: Subject) {
   }
 }
 
-// Each document has its own names for the parties.
+// Some documents have their own name for the beneficiary.
 table label_on(kind: Kind, subject: Subject) -> Text {
-  :bill_of_lading | :term(:beneficiary) => "Shipper"
-  :insurance      | :term(:beneficiary) => "Insured party"
-  _               | :term(:beneficiary) => "Seller"
-  _               | :term(:applicant)   => "Buyer"
+  :bill_of_lading | :term(:beneficiary) => "Shipper (beneficiary)"
+  :insurance      | :term(:beneficiary) => "Insured party (beneficiary)"
   _               | :gross_weight       => "Gross weight, kg"
   _               | _                   => subject.label()
 }

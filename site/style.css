@@ -18,8 +18,14 @@
 html, body { background: var(--desk) }
 main { max-width: 78rem; margin-inline: auto; padding: 1.5rem clamp(0.75rem, 3vw, 2rem) 4rem }
 p { margin: 0 }
+hgroup p { margin-top: 0.2rem }
+tr { --row-background: var(--sheet) }
+thead th { background: var(--sheet) }
 h2 { font-family: var(--font-heading); font-size: 1.3rem }
-button:not([class], [role], [aria-pressed], th *) { border: 1px solid var(--input); background: var(--sheet) }
+button:not([class], [role], [aria-pressed], th *) {
+  border: 1px solid var(--input);
+  background: var(--sheet);
+}
 
 .masthead {
   display: flex;
@@ -31,7 +37,15 @@ button:not([class], [role], [aria-pressed], th *) { border: 1px solid var(--inpu
 .masthead svg { margin-inline-end: 0.5rem }
 .masthead a { color: #fff; font: 600 1.1rem var(--font-heading); text-decoration: none }
 
-.heading { display: flex; flex-wrap: wrap; align-items: start; justify-content: space-between; gap: 1rem; margin-bottom: 0.75rem }
+.heading {
+  display: flex;
+  flex-wrap: wrap;
+  align-items: start;
+  justify-content: space-between;
+  gap: 1rem;
+  margin-bottom: 0.75rem;
+}
+.heading hgroup { flex: 1 }
 .heading h1 { font-size: 1.9rem; overflow-wrap: anywhere }
 .heading p { min-height: 1lh }
 
@@ -45,11 +59,31 @@ button:not([class], [role], [aria-pressed], th *) { border: 1px solid var(--inpu
   font-size: 0.75rem;
   line-height: calc(1.4rem - 2px);
 }
-.steps [aria-selected=true]::before { background: var(--primary); border-color: transparent; color: var(--primary-foreground) }
+.steps [aria-selected=true]::before {
+  background: var(--primary);
+  border-color: transparent;
+  color: var(--primary-foreground);
+}
+
+@media (max-width: 36rem) {
+  .steps { justify-content: space-between; gap: 0.4rem }
+  .steps [role=tab] { gap: 0.2rem; font-size: 0.8rem }
+  .steps [role=tab]::before { display: none }
+}
 
 .sheets { flex-wrap: wrap; gap: 0.4rem; border: 0; box-shadow: none }
-.sheets [role=tab] { padding: 0 0.75rem; min-height: 2rem; border: 1px solid var(--border); border-radius: 1rem; background: var(--sheet); box-shadow: none }
-.sheets [aria-selected=true] { border-color: var(--primary); box-shadow: inset 0 0 0 1px var(--primary) }
+.sheets [role=tab] {
+  padding: 0 0.75rem;
+  min-height: 2rem;
+  border: 1px solid var(--border);
+  border-radius: 1rem;
+  background: var(--sheet);
+  box-shadow: none;
+}
+.sheets [aria-selected=true] {
+  border-color: var(--primary);
+  box-shadow: inset 0 0 0 1px var(--primary);
+}
 
 .panel {
   min-width: 0;
@@ -59,7 +93,12 @@ button:not([class], [role], [aria-pressed], th *) { border: 1px solid var(--inpu
   background: var(--sheet);
 }
 
-.with-side { display: grid; grid-template-columns: minmax(0, 1fr); align-items: start; gap: 1.25rem }
+.with-side {
+  display: grid;
+  grid-template-columns: minmax(0, 1fr);
+  align-items: start;
+  gap: 1.25rem;
+}
 @media screen and (min-width: 60rem) {
   .with-side { grid-template-columns: minmax(0, 1fr) 23rem }
 }
@@ -68,7 +107,11 @@ button:not([class], [role], [aria-pressed], th *) { border: 1px solid var(--inpu
 .verdict .stamp + p { flex: 1 1 16rem; font-size: 1.05rem }
 
 /* Forms. What's copied from a document is set like a telex, so that 0 and O can be told apart. */
-.fields { display: grid; grid-template-columns: repeat(auto-fill, minmax(min(19rem, 100%), 1fr)); gap: 1rem 1.25rem }
+.fields {
+  display: grid;
+  grid-template-columns: repeat(auto-fill, minmax(min(19rem, 100%), 1fr));
+  gap: 1rem 1.25rem;
+}
 .fields.compact { grid-template-columns: repeat(auto-fit, minmax(9rem, 1fr)) }
 .pair { display: grid; grid-template-columns: 1fr 1fr; gap: 0.75rem }
 .options { display: flex; flex-wrap: wrap; gap: 0.6rem 1.5rem }
@@ -77,12 +120,40 @@ button:not([class], [role], [aria-pressed], th *) { border: 1px solid var(--inpu
 .field textarea { min-height: 2rem; padding-block: 5px; line-height: 20px; resize: none }
 .field small { margin: 0 }
 .field .comparison { grid-template-columns: 1fr; gap: 0 }
-.telex { padding: 0.75rem; border-radius: var(--radius); background: var(--desk); font: 0.85rem/1.5 var(--font-typed); overflow-wrap: anywhere; white-space: pre-wrap }
+.telex {
+  padding: 0.75rem;
+  border-radius: var(--radius);
+  background: var(--desk);
+  font: 0.85rem/1.5 var(--font-typed);
+  overflow-wrap: anywhere;
+  white-space: pre-wrap;
+}
 .telex.message { min-height: 14rem; max-height: 50dvh }
-.entry { display: grid; gap: 0.75rem; min-width: 0; padding: 0.5rem 1rem 1rem; border: 1px solid var(--border); border-radius: var(--radius) }
-.entry legend { margin: 0; padding-inline: 0.4rem; color: var(--muted-foreground); font-size: 0.75rem; letter-spacing: 0.05em; text-transform: uppercase }
+.entry {
+  display: grid;
+  gap: 0.75rem;
+  min-width: 0;
+  padding: 0.5rem 1rem 1rem;
+  border: 1px solid var(--border);
+  border-radius: var(--radius);
+}
+.entry legend {
+  margin: 0;
+  padding-inline: 0.4rem;
+  color: var(--muted-foreground);
+  font-size: 0.75rem;
+  letter-spacing: 0.05em;
+  text-transform: uppercase;
+}
 .removable { display: grid; grid-template-columns: 1fr auto; align-items: end; gap: 0.5rem }
-.requirement { display: grid; grid-template-columns: repeat(auto-fit, minmax(min(16rem, 100%), 1fr)); align-items: center; gap: 0.5rem 1.25rem; padding-bottom: 0.9rem; border-bottom: 1px solid var(--border) }
+.requirement {
+  display: grid;
+  grid-template-columns: repeat(auto-fit, minmax(min(16rem, 100%), 1fr));
+  align-items: center;
+  gap: 0.5rem 1.25rem;
+  padding-bottom: 0.9rem;
+  border-bottom: 1px solid var(--border);
+}
 
 /* Each remedy has one color, wherever it appears. */
 .tone-amend { --tone: var(--amend) }
@@ -122,7 +193,12 @@ button:not([class], [role], [aria-pressed], th *) { border: 1px solid var(--inpu
   background: var(--desk);
 }
 .comparison dt { color: var(--muted-foreground); font-size: 0.8rem }
-.comparison dd { margin: 0; font: 0.875rem/1.5 var(--font-typed); overflow-wrap: anywhere; white-space: break-spaces }
+.comparison dd {
+  margin: 0;
+  font: 0.875rem/1.5 var(--font-typed);
+  overflow-wrap: anywhere;
+  white-space: break-spaces;
+}
 .comparison .expected { --tone: var(--ready) }
 .comparison mark {
   padding: 0;
@@ -138,7 +214,14 @@ button:not([class], [role], [aria-pressed], th *) { border: 1px solid var(--inpu
 .deadline strong { font: 700 1.9rem var(--font-heading) }
 .gauge, .key { --faint: color-mix(in srgb, var(--keep) 35%, var(--sheet)) }
 .gauge { display: grid; gap: 0.4rem }
-.gauge p { display: flex; align-items: end; justify-content: space-between; gap: 1rem; font-size: 0.85rem; overflow-wrap: anywhere }
+.gauge p {
+  display: flex;
+  align-items: end;
+  justify-content: space-between;
+  gap: 1rem;
+  font-size: 0.85rem;
+  overflow-wrap: anywhere;
+}
 .gauge b { white-space: nowrap }
 .track { position: relative; height: 0.7rem; background: var(--desk) }
 .track i { position: absolute; inset-block: 0 }
@@ -148,7 +231,13 @@ button:not([class], [role], [aria-pressed], th *) { border: 1px solid var(--inpu
 .is-over .current { background: var(--amend) }
 .is-over b { color: var(--amend) }
 .key { display: flex; gap: 1rem; color: var(--muted-foreground); font-size: 0.78rem }
-.key span::before { content: ""; display: inline-block; width: 0.65rem; height: 0.65rem; margin-inline-end: 0.35rem }
+.key span::before {
+  content: "";
+  display: inline-block;
+  width: 0.65rem;
+  height: 0.65rem;
+  margin-inline-end: 0.35rem;
+}
 .key .key-earlier::before { background: var(--faint) }
 .key .key-current::before { background: var(--keep) }
 .key .key-line::before { width: 2px; background: var(--foreground) }

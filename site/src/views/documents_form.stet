@@ -30,7 +30,7 @@ pub view DocumentsForm(dossier: Dossier, findings: List<Finding>) {
     on.select={navigation.go_to(value)}
   >
     view label(place) {
-      {place.title()}
+      {tab_label(place)}
       <FindingCount findings={findings.filter(found => found.place == place)}/>
     }
   </tabs.Tabs>
@@ -41,6 +41,12 @@ pub view DocumentsForm(dossier: Dossier, findings: List<Finding>) {
       <Checklist dossier={dossier}/>
     }
   </tabs.Panel>
+}
+
+table tab_label(place: Place) -> Text {
+  :document(:invoice)   => "Invoice"
+  :document(:insurance) => "Insurance"
+  else                  => place.title()
 }
 
 view Checklist(dossier: Dossier) {

@@ -10,11 +10,26 @@
 .welcome h1 + p { color: var(--muted-foreground); font-size: 1.15rem }
 .row { --gap: 0.5rem }
 
-figure { margin: 0; padding: clamp(1rem, 3vw, 2.25rem); box-shadow: 8px 8px 0 -1px var(--sheet), 8px 8px var(--border), 0 24px 48px #0002; rotate: 1deg }
+figure {
+  margin: 0;
+  padding: clamp(1rem, 3vw, 2.25rem);
+  box-shadow: 8px 8px 0 -1px var(--sheet), 8px 8px var(--border), 0 24px 48px #0002;
+  rotate: 1deg;
+}
 figure :global(.stamp) { margin-inline-start: auto }
-figure :global(dd) { font-size: 1.05rem }
 
-.promises { display: grid; grid-template-columns: repeat(auto-fit, minmax(15rem, 1fr)); gap: 2rem; margin-top: 1.5rem }
+.promises {
+  display: grid;
+  grid-template-columns: repeat(auto-fit, minmax(15rem, 1fr));
+  gap: 2rem;
+  margin-top: 1.5rem;
+}
 .promises > div { display: block; padding-top: 1rem; border-top: 2px solid var(--primary) }
-.promises dt { display: flex; align-items: center; gap: 0.5rem; color: var(--foreground); font: 600 1.2rem var(--font-heading) }
+.promises dt {
+  display: flex;
+  align-items: center;
+  gap: 0.5rem;
+  color: var(--foreground);
+  font: 600 1.2rem var(--font-heading);
+}
 .promises dd { margin: 0.4rem 0 0; color: var(--muted-foreground) }

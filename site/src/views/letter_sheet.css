@@ -13,13 +13,24 @@ h2 { margin-top: 0.3rem; font-size: 1.9rem }
 h3 { margin: 0; font: inherit; font-weight: 700 }
 .addressing { display: flex; flex-wrap: wrap; justify-content: space-between; gap: 0 2rem }
 
-dl { display: grid; grid-template-columns: min(10rem, 38%) 1fr; align-items: baseline; gap: 0.1rem 0.5rem }
+dl {
+  display: grid;
+  grid-template-columns: min(10rem, 38%) 1fr;
+  align-items: baseline;
+  gap: 0.1rem 0.5rem;
+}
 dt { color: #5b574f; font: inherit }
 dd { margin: 0; font: 0.875rem/1.5 var(--font-typed) }
 li { margin-block: 0.8rem }
 li, footer { break-inside: avoid }
-.signature { width: fit-content; margin-top: 3.5rem; padding-top: 0.3rem; border-top: 1px solid; font-size: 0.85rem }
+.signature {
+  width: fit-content;
+  margin-top: 3.5rem;
+  padding-top: 0.3rem;
+  border-top: 1px solid;
+  font-size: 0.85rem;
+}
 
 @media print {
-  .letter { padding: 0; box-shadow: none }
+  .letter { padding: 0; box-shadow: none; font-size: 11pt }
 }

@@ -26,11 +26,15 @@ pub view Outcome(dossier: Dossier, findings: List<Finding>) {
   } else if @can_quote and not @changes.is_empty() {
     <AmendmentRequest dossier={dossier} changes={@changes} findings={findings}/>
   } else {
-    <Card title="There's no letter yet" about="It will be here once these are dealt with.">
+    <Card
+      title="There's no letter yet"
+      about="It will be here once there's nothing left to fix or enter."
+    >
       <div><button on.click={navigation.show(:check)}>"Back to the check"</button></div>
     </Card>
     <FindingGroup dossier={dossier} findings={findings} remedy={:correct}/>
     <FindingGroup dossier={dossier} findings={findings} remedy={:enter}/>
+    <FindingGroup dossier={dossier} findings={findings} remedy={:keep}/>
   }
 }
 

@@ -50,3 +50,11 @@ test "there's no request while its totals are incomplete" {
   tab = open_saved(dossier, "letter")
   expect tab.is_visible("There's no letter yet")
 }
+
+test "only the letter is printed" {
+  tab = open_saved(sample.flawed(today), "letter")
+  expect tab.is_visible("Beneficiary differs") and tab.is_visible("Documents")
+  tab.set_printing(true)
+  expect tab.is_visible("Amendment request")
+  expect not tab.is_visible("Beneficiary differs") and not tab.is_visible("Documents")
+}

@@ -1,4 +1,5 @@
 // One credit, with a tab for each step of the work.
+import icons { Icon }
 import widgets/tabs
 import ../desk
 import ../navigation { Step }
@@ -22,7 +23,10 @@ pub view Workspace(dossier: Dossier) {
       <h1>{dossier.credit.title()}</h1>
       <p>{dossier.credit.buyer()}</p>
     </hgroup>
-    <CreditMenu dossier={dossier}/>
+    <div class="row">
+      <a class="button ghost" href="/" aria-label="All credits"><Icon name={icons.list}/><span class="wide-only">"All credits"</span></a>
+      <CreditMenu dossier={dossier}/>
+    </div>
   </header>
   <tabs.Tabs
     id="steps"

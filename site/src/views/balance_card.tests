@@ -22,3 +22,10 @@ test "a blank credit has no gauges, and says what it needs" {
   expect tab.is_visible("This needs the credit's amount.")
   expect tab.texts(css(".tone-enter .link")) == ["Credit", "Commercial invoice", "Bill of lading"]
 }
+
+test "the quantities' tolerance is separate from the amount's" {
+  tab = open_saved(sample.flawed(today), "credit")
+  tab.type("Quantity over, %", "10")
+  tab.click(css("[role=tab]", showing: "Check"))
+  expect tab.texts(css(".balance b")) == ["15,180.00 USD left", "200 PCS left", "7,000 PCS left"]
+}

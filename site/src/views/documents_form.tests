@@ -35,3 +35,16 @@ test "a document that's no longer called for loses its tab" {
   expect tab.count(css(".sheets [role=tab]")) == 5
   expect tab.value("Number") == "BW-1152"
 }
+
+test "other documents and conditions hold things up until they're ticked" {
+  tab = open_saved(sample.compliant(today), "credit")
+  tab.type("Other conditions", "ALL DOCUMENTS IN ENGLISH")
+  tab.click("Documents")
+  tab.click(css("[role=tab]", showing: "Others"))
+  tab.click("Draft at sight: 2 originals in hand")
+  expect tab.texts(css(".note"))
+    == ["To enter: Draft at sight", "To enter: Your check of the other conditions"]
+  tab.click("The documents meet these conditions")
+  tab.click("Draft at sight: 2 originals in hand")
+  expect tab.texts(css(".note")) == []
+}

@@ -24,7 +24,9 @@ pub view Workspace(dossier: Dossier) {
       <p>{dossier.credit.buyer()}</p>
     </hgroup>
     <div class="row">
-      <a class="button ghost" href="/" aria-label="All credits"><Icon name={icons.list}/><span class="wide-only">"All credits"</span></a>
+      <a class="button ghost" href="/" aria-label="All credits">
+        <Icon name={icons.list}/><span class="wide-only">"All credits"</span>
+      </a>
       <CreditMenu dossier={dossier}/>
     </div>
   </header>

@@ -73,3 +73,11 @@ test "an invoice can't also be an earlier shipment" {
   dossier.earlier[0].reference = "bw-1152 "
   expect outline(check(dossier)) == [(:correct, "Invoice counted twice")]
 }
+
+test "the least cover is rounded up to a cent" {
+  var dossier = sample.compliant(today)
+  dossier.shipment.charges = 0.01
+  dossier.shipment.total = 71_650.01
+  dossier.shipment.insured = 78_815.01
+  expect check(dossier)[0].detail.contains("at least USD 78,815.02")
+}

@@ -18,6 +18,7 @@ pub fn examine(dossier: Dossier, today: Date) -> List<Finding> {
   }
 
   claim if are_settled(result) { is_in_time(dossier, dossier.presentation_day(today)) }
+  claim if are_settled(result) { is_history_complete(dossier) }
   claim if are_settled(result) { is_within_amount(dossier) }
   claim if are_settled(result) { is_within_quantities(dossier) }
   claim if are_settled(result) { dossier.credit.allows_partial or dossier.earlier.is_empty() }
@@ -49,6 +50,7 @@ pub fn verdict(findings: [Finding]) -> Verdict {
 // written without it.
 pub type Cleared { pub readonly dossier: Dossier, pub readonly day: Date }
   claim is_in_time(@dossier, @day)
+  claim is_history_complete(@dossier)
   claim is_within_amount(@dossier)
   claim is_within_quantities(@dossier)
   claim @dossier.credit.allows_partial or @dossier.earlier.is_empty()
@@ -70,6 +72,14 @@ spec fn is_in_time(dossier: Dossier, day: Date) -> Bool {
   day <= expiry
     and days_between(shipped_on, day) <= period
     and shipped_on <= (dossier.credit.latest_shipment else shipped_on)
+}
+
+// The sums below count a blank as zero, so they mean something only if there are no blanks.
+spec fn is_history_complete(dossier: Dossier) -> Bool {
+  every drawing in dossier.earlier {
+    drawing.amount is not none
+      and every item in dossier.credit.items { drawing.quantity(item.id) is not none }
+  }
 }
 
 spec fn is_within_amount(dossier: Dossier) -> Bool {

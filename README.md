@@ -44,10 +44,10 @@ The menu saves a credit to a file, as a backup or for a colleague.
 **Differences in wording are always shown, even when they look harmless.**
 - *Proved:* if a field of a required document and the credit's are both filled in, and differ by even
   one character, that's among the findings, whatever the clerk has decided about it. If two documents
-  disagree, at least one has a finding. A price, quantity, weight or number of packages that's found
-  to differ can't be presented as it is.
+  disagree, at least one has a finding. "Present as it is" is never the choice in force for a price,
+  a quantity, a weight or a number of packages.
 - *Only tested:* which fields each document has, turning figures into text to compare them, judging
-  how harmless a difference looks, and drawing and marking it.
+  how harmless a difference looks, that the other choices hold up the schedule, and drawing it.
 
 It's also proved that deleting a credit follows a yes to a question. All the proofs are about calls
 that don't panic, as a sum too large to hold would.

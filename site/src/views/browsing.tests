@@ -1,6 +1,6 @@
 // What the page tests share.
 import json
-import test_tabs { BrowserTab, open_tab }
+import test_tabs { BrowserTab, css, open_tab }
 import ../rules/dossier { Dossier }
 import ../rules/helpers { day }
 
@@ -18,3 +18,7 @@ pub fn open_saved(dossier: Dossier, step: Str) -> BrowserTab {
   tab.visit("/?credit=saved&step={step}")
   tab
 }
+
+pub fn show_step(tab: BrowserTab, label: Str) { tab.click(css(".steps [role=tab]", showing: label)) }
+
+pub fn stamp(tab: BrowserTab) -> Text { tab.texts(css(".stamp")).join("").lower_ascii() }

@@ -1,10 +1,8 @@
-import test_tabs { BrowserTab, css, open_tab }
+import test_tabs { css, open_tab }
 import ../rules/sample
-import ./browsing { open_saved, today }
+import ./browsing { open_saved, stamp, today }
 
 with test_tabs
-
-fn stamp(tab: BrowserTab) -> Text { tab.texts(css(".stamp")).join("").lower_ascii() }
 
 test "the sample's findings are divided between the buyer and the clerk" {
   tab = open_tab("/")

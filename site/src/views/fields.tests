@@ -1,0 +1,75 @@
+import test_tabs { BrowserTab, css, role }
+import ../rules/helpers { bulk }
+import ../rules/sample
+import ./browsing { open_saved, show_step, stamp, today }
+
+with test_tabs
+
+// Each place that has something still to enter, followed by what that is.
+fn still_to_enter(tab: BrowserTab) -> List<Text> {
+  show_step(tab, "Check")
+  tab.texts(css(".findings.tone-enter article > *"))
+}
+
+fn letter(tab: BrowserTab) -> Text? {
+  show_step(tab, "Letter")
+  tab.texts(css(".letter h2")).first()
+}
+
+test "a weight that can't be read stays in its field, and holds up the schedule" {
+  tab = open_saved(sample.compliant(today), "documents")
+  tab.type("Gross weight, kg", "12,640 KGS")
+  show_step(tab, "Check")
+  tab.reload()
+  expect stamp(tab) == "incomplete"
+  expect still_to_enter(tab) == ["Commercial invoice", "Gross weight (can't be read)"]
+  expect letter(tab) is none
+
+  show_step(tab, "Documents")
+  expect tab.value("Gross weight, kg") == "12,640 KGS"
+  expect tab.has_text(css(".field [role=alert]"), "Enter a number")
+  tab.type("Gross weight, kg", "12,640")
+  expect tab.texts(css(".comparison dd")) == ["12,460", "12,640"]
+  expect stamp(tab) == "needs correction"
+
+  for mended in ["12,460", ""] {
+    tab.type("Gross weight, kg", "12,640 KGS")
+    tab.type("Gross weight, kg", mended)
+    expect stamp(tab) == "ready to present"
+  }
+}
+
+test "packages that can't be read are saved to a file, and count while their document does" {
+  tab = open_saved(sample.compliant(today), "documents&sheet=packing_list")
+  tab.type("Packages", "1,010 CTNS")
+  tab.click("More")
+  tab.click("Save to a file")
+  file = tab.downloads()[0]
+  tab.click("All credits")
+  tab.add_file(file.name, "application/json", file.body)
+  tab.type(css("input[type=file]"), file.name)
+  expect letter(tab) is none
+  tab.click("Go to Packing list")
+  expect tab.value("Packages") == "1,010 CTNS"
+
+  show_step(tab, "Credit")
+  tab.click(role(:checkbox, "Packing list"))
+  expect stamp(tab) == "ready to present"
+  tab.click(role(:checkbox, "Packing list"))
+  expect stamp(tab) == "incomplete"
+}
+
+test "a tolerance that can't be read isn't taken for the usual one" {
+  tab = open_saved(bulk(today, 104, "MT"), "credit")
+  tab.type("Amount over, %", "5")
+  tab.type("Quantity over, %", "3%")
+  expect still_to_enter(tab) == ["Credit", "Quantity over, % (can't be read)"]
+  expect letter(tab) is none
+
+  show_step(tab, "Credit")
+  tab.type("Quantity over, %", "3")
+  show_step(tab, "Check")
+  expect tab.texts(css(".tone-amend article p"))
+    == ["This shipment is 104 MT, which is 1 MT over the limit of 103 MT."]
+  expect letter(tab) == "Amendment request"
+}

@@ -1,6 +1,7 @@
 import test_tabs { BrowserTab, css, role }
 import ../rules/helpers { bulk }
 import ../rules/sample
+import ../rules/terms { Kind }
 import ./browsing { open_saved, show_step, stamp, today }
 
 with test_tabs
@@ -72,4 +73,58 @@ test "a tolerance that can't be read isn't taken for the usual one" {
   expect tab.texts(css(".tone-amend article p"))
     == ["This shipment is 104 MT, which is 1 MT over the limit of 103 MT."]
   expect letter(tab) == "Amendment request"
+}
+
+const figure_field = "input[inputmode]"
+
+fn forms() -> List<Text> {
+  Kind.all.map(kind => "documents&sheet={kind.name}") + ["credit", "earlier"]
+}
+
+// Finds the figure fields by the Tab key, so that one that's added later is tried too.
+fn visit_figures(tab: BrowserTab, visit: fn(Int, Str)) {
+  focused = css("{figure_field}:focus")
+  tab.focus(css(".steps [aria-selected=true]"))
+  for number in 1..=tab.count(css(figure_field)) {
+    tab.press("tab")
+    while tab.count(focused) == 0 { tab.press("tab") }
+    visit(number, focused)
+  }
+}
+
+test "any one figure that can't be read is listed once, at its place, until it's corrected" {
+  set_time_limit(120s)
+  tab = open_saved(sample.compliant(today), each(forms()))
+  visit_figures(tab, (_, field) => {
+    readable = tab.value(field)
+    tab.type(field, "about {readable}")
+    expect stamp(tab) == "incomplete"
+    expect tab.texts(css(".note")) is [note] and note.ends_with("(can't be read)")
+    expect tab.has_text(css(".note"), tab.name_of(field).cut(',').0)
+    tab.type(field, readable)
+    expect stamp(tab) == "ready to present"
+  })
+}
+
+test "every figure field has its own text after a reload, readable or not" {
+  set_time_limit(120s)
+  tab = open_saved(sample.compliant(today), each(forms()))
+  for suffix in [" KGS", ""] {
+    visit_figures(tab, (number, field) => tab.type(field, "{number}{suffix}"))
+    tab.reload()
+    visit_figures(tab, (number, field) => {
+      expect tab.value(field).replace(".00", "") == "{number}{suffix}"
+    })
+
+    complaints = tab.count(css(".field [role=alert]"))
+    expect complaints == if suffix == "" { 0 } else { tab.count(css(figure_field)) }
+  }
+}
+
+test "figures that can't be read hold up a request too, unless they're on the documents" {
+  set_time_limit(120s)
+  form = each(forms())
+  tab = open_saved(sample.flawed(today), form)
+  visit_figures(tab, (_, field) => tab.type(field, "?"))
+  expect (letter(tab) == "Amendment request") == form.starts_with("documents")
 }

@@ -14,7 +14,7 @@ view Page() {
     <span class="wide-only"><Icon name={icons.lock}/>"Nothing leaves this browser"</span>
   </header>
   <main>
-    if desk.dossiers.get(navigation.open_id) is some(dossier) {
+    if desk.open_dossier is some(dossier) {
       <Workspace key={navigation.open_id} dossier={dossier}/>
     } else if not desk.is_loading {
       <Home/>

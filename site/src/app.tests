@@ -29,6 +29,9 @@ test "a figure that can't be read is pointed out, and the old one isn't kept" {
   expect tab.texts(css(".field [role=alert]"))
     == ["Enter a number such as 1,250.50, with up to 2 decimals.", "Enter a whole number up to 99."]
   tab.reload()
+  expect tab.value("Amount") == "12,50"
+  tab.type("Amount", "")
+  tab.reload()
   expect tab.value("Amount") == ""
 }
 

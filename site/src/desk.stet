@@ -9,6 +9,7 @@ import ./rules/dossier { Dossier }
 live saved = storage.records<Dossier>("credits")
 
 pub live dossiers = @saved.all
+pub live open_dossier = @dossiers.get(navigation.open_id)
 pub live is_loading = @saved.is_loading
 
 pub var today = local_today()

@@ -5,6 +5,7 @@ import ./credit { Credit }
 import ./deadline { Days }
 import ./figures { Figure }
 import ./shipment { Shipment }
+import ./unreadable { Field }
 
 // An earlier partial shipment, with its quantities by item.
 pub data Drawing {
@@ -22,6 +23,8 @@ pub data Dossier {
   presenting_bank: Text = "",
   instructions: Text = "",
   days_for_amendment: Days? = 7,
+  // What was typed in place of a figure, wherever it can't be read as one.
+  unreadable: Map<Field, Text> = Map(),
 }
 
 pub Dossier is Json { is_saved = true }

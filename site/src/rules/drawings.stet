@@ -9,6 +9,7 @@ pub fn start_next(edit dossier: Dossier, drawing_id: Str) {
   claim identical(dossier.credit, old dossier.credit)
 
   presented = replace(edit dossier.shipment, Shipment {})
+  dossier.unreadable.retain((field, _) => field.place() is not :document(_))
   dossier.earlier.push(Drawing {
     id: drawing_id,
     reference: presented.document(:invoice).number,

@@ -19,6 +19,8 @@ pub fn open_saved(dossier: Dossier, step: Str) -> BrowserTab {
   tab
 }
 
-pub fn show_step(tab: BrowserTab, label: Str) { tab.click(css(".steps [role=tab]", showing: label)) }
+pub fn show_step(tab: BrowserTab, label: Str) {
+  tab.click(css(".steps [role=tab]", showing: label))
+}
 
 pub fn stamp(tab: BrowserTab) -> Text { tab.texts(css(".stamp")).join("").lower_ascii() }

@@ -32,12 +32,15 @@ view Parties(credit: Credit) {
         <TermField credit={credit} term={:currency}/>
         <MoneyField
           label="Amount"
+          field={:amount}
           amount={credit.amount}
           on.change={desk.change(it => it.credit.amount = value)}
         />
       </div>
       <ToleranceFields
         name="Amount"
+        over_field={:amount_tolerance(:over)}
+        under_field={:amount_tolerance(:under)}
         tolerance={credit.amount_tolerance}
         hint="Field 39A. “About” means 10 and 10."
         on.change={desk.change(it => it.credit.amount_tolerance = value)}
@@ -69,6 +72,7 @@ view Voyage(credit: Credit) {
       />
       <CountField
         label="Days to present"
+        field={:period}
         count={credit.period}
         hint="Field 48, counted from shipment. It's 21 if not stated."
         on.change={desk.change(it => it.credit.period = value)}

@@ -31,6 +31,8 @@ pub view DocumentForm(dossier: Dossier, kind: Kind) {
         />
       </div>
       <CopiesFields
+        originals_field={:in_hand(kind, :originals)}
+        copies_field={:in_hand(kind, :copies)}
         copies={@document.in_hand}
         suffix=" in hand"
         on.change={change(kind, it => it.in_hand = value)}
@@ -106,23 +108,27 @@ view SubjectInput(document: Document, kind: Kind, subject: Subject) {
     />
     :quantity(id) => <FigureField
       label={@label}
+      field={:stated(kind, subject)}
       figure={document.line(id).quantity}
       on.change={change_line(kind, id, it => it.quantity = value)}
     />
     :price(id) => <FigureField
       label={@label}
+      field={:stated(kind, subject)}
       figure={document.line(id).price}
       places={2}
       on.change={change_line(kind, id, it => it.price = value)}
     />
     :packages => <FigureField
       label={@label}
+      field={:stated(kind, subject)}
       figure={document.packages}
       most_places={0}
       on.change={change(kind, it => it.packages = value)}
     />
     :gross_weight => <FigureField
       label={@label}
+      field={:stated(kind, subject)}
       figure={document.gross_weight}
       on.change={change(kind, it => it.gross_weight = value)}
     />

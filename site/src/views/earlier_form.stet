@@ -40,6 +40,7 @@ view DrawingFields(credit: Credit, drawing: Drawing, name: Str) {
         />
         <MoneyField
           label="Amount drawn"
+          field={:drawn(drawing.id)}
           amount={drawing.amount}
           on.change={change(drawing.id, it => it.amount = value)}
         />
@@ -53,6 +54,7 @@ view DrawingFields(credit: Credit, drawing: Drawing, name: Str) {
       for item in credit.items {
         <FigureField
           label={credit.label_of(:quantity(item.id))}
+          field={:shipped(drawing.id, item.id)}
           figure={drawing.quantity(item.id)}
           hint={item.description}
           on.change={change(drawing.id, it => it.quantities[item.id] = value)}

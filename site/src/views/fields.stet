@@ -2,8 +2,10 @@
 import icons { Icon }
 import time { Date }
 import widgets/dialog
+import ../desk
 import ../rules/credit { Copies, Count, StatedTolerance }
 import ../rules/figures { Figure }
+import ../rules/unreadable { Field }
 
 pub view TextField(label: Str, text: Text, hint: Str = "", on.change: Text) {
   <div class="field">
@@ -25,8 +27,10 @@ pub view DateField(label: Str, date: Date?, hint: Str = "", on.change: Date?) {
 }
 
 // Text that isn't a figure counts as a blank, so that an old figure is never checked in its place.
+// The text itself is saved under `field`, which is none only if no check reads the figure.
 pub view FigureField(
   label: Str,
+  field: Field?,
   figure: Figure?,
   places: Size = 0,
   most_places: Size = 4,
@@ -36,13 +40,30 @@ pub view FigureField(
 ) {
   // What was last typed is shown for as long as it stands for the current figure.
   var typed: Text? = none
-  live text = if @typed is some(typed) and read_entry(typed, most_places, most) == figure {
+  live text = if unreadable_in(field) is some(saved) {
+    saved
+  } else if @typed is some(typed) and read_entry(typed, most_places, most) == figure {
     typed
   } else {
     figures.show_entered(figure, places: places)
   }
 
   live is_unreadable = figure is none and not @text.is_blank()
+
+  fn enter(entry: Text) {
+    read = read_entry(entry, most_places, most)
+    @typed = entry
+    on.change(read)
+
+    known = field else return
+    if read is none and not entry.is_blank() {
+      // Only the saved text is shown, since another tab may correct it.
+      @typed = none
+      desk.change(it => it.unreadable[known] = entry)
+    } else if unreadable_in(known) is not none {
+      desk.change(it => _ = it.unreadable.swap_remove(known))
+    }
+  }
 
   <div class="field">
     <label>
@@ -52,10 +73,7 @@ pub view FigureField(
         autocomplete="off"
         aria-invalid={@is_unreadable}
         value={@text}
-        on.input={
-          @typed = value
-          on.change(read_entry(value, most_places, most))
-        }
+        on.input={enter(value)}
         on.blur={if not @is_unreadable { @typed = none }}
       />
     </label>
@@ -66,6 +84,8 @@ pub view FigureField(
     }
   </div>
 }
+
+fn unreadable_in(field: Field?) -> Text? { (try desk.open_dossier).unreadable.get(try field) }
 
 fn read_entry(text: Str, places: Size, most: Figure?) -> Figure? {
   figure = try figures.parse(text, places)
@@ -81,9 +101,10 @@ fn how_to_write(places: Size, most: Figure?) -> Text {
   }
 }
 
-pub view MoneyField(label: Str, amount: Figure?, hint: Str = "", on.change: Figure?) {
+pub view MoneyField(label: Str, field: Field, amount: Figure?, hint: Str = "", on.change: Figure?) {
   <FigureField
     label={label}
+    field={field}
     figure={amount}
     places={2}
     most_places={2}
@@ -94,6 +115,7 @@ pub view MoneyField(label: Str, amount: Figure?, hint: Str = "", on.change: Figu
 
 pub view CountField(
   label: Str,
+  field: Field?,
   count: Count?,
   most: Count = 999,
   hint: Str = "",
@@ -101,6 +123,7 @@ pub view CountField(
 ) {
   <FigureField
     label={label}
+    field={field}
     figure={count.map(whole => as_figure(whole))}
     most_places={0}
     most={as_figure(most)}
@@ -113,6 +136,8 @@ fn as_figure(count: Count) -> Figure { figures.Number(count) }
 
 pub view ToleranceFields(
   name: Str,
+  over_field: Field,
+  under_field: Field,
   tolerance: StatedTolerance,
   hint: Str,
   on.change: StatedTolerance,
@@ -121,12 +146,14 @@ pub view ToleranceFields(
     <div class="pair">
       <CountField
         label="{name} over, %"
+        field={over_field}
         count={tolerance.plus}
         most={99}
         on.change={on.change(StatedTolerance { ..tolerance, plus: value })}
       />
       <CountField
         label="{name} under, %"
+        field={under_field}
         count={tolerance.minus}
         most={99}
         on.change={on.change(StatedTolerance { ..tolerance, minus: value })}
@@ -163,15 +190,23 @@ pub view Card(title: Str, about: Str = "", children: view()) {
   </section>
 }
 
-pub view CopiesFields(copies: Copies, suffix: Str = "", on.change: Copies) {
+pub view CopiesFields(
+  originals_field: Field,
+  copies_field: Field,
+  copies: Copies,
+  suffix: Str = "",
+  on.change: Copies,
+) {
   <div class="pair">
     <CountField
       label="Originals{suffix}"
+      field={originals_field}
       count={copies.originals}
       on.change={on.change(Copies { ..copies, originals: value })}
     />
     <CountField
       label="Copies{suffix}"
+      field={copies_field}
       count={copies.copies}
       on.change={on.change(Copies { ..copies, copies: value })}
     />

@@ -1,4 +1,4 @@
-import test_tabs { BrowserTab, css, role }
+import test_tabs { BrowserTab, becomes_true, css, open_tab, role }
 import ../rules/helpers { bulk }
 import ../rules/sample
 import ../rules/terms { Kind }
@@ -127,4 +127,35 @@ test "figures that can't be read hold up a request too, unless they're on the do
   tab = open_saved(sample.flawed(today), form)
   visit_figures(tab, (_, field) => tab.type(field, "?"))
   expect (letter(tab) == "Amendment request") == form.starts_with("documents")
+}
+
+test "text that can't be read shows in another tab, and goes from both when it's emptied" {
+  first = open_saved(sample.compliant(today), "documents")
+  second = open_tab("/?credit=saved&step=documents")
+  first.type("Packages", "1,010 CTNS")
+  expect becomes_true(5s, () => second.value("Packages") == "1,010 CTNS")
+  second.type("Packages", "")
+  expect becomes_true(5s, () => first.value("Packages") == "")
+}
+
+test "a figure can be typed by key, though it can't be read on the way" {
+  tab = open_saved(sample.compliant(today), "documents")
+  tab.type("Gross weight, kg", "")
+  for key in ["1", "2", ",", "4", "6", "0"] { tab.press(key) }
+  expect tab.value("Gross weight, kg") == "12,460"
+  expect stamp(tab) == "ready to present"
+}
+
+test "the next shipment starts without this one's unreadable text" {
+  var dossier = sample.compliant(today)
+  dossier.shipment.document_to_edit(:origin).packages = none
+  dossier.unreadable[:stated(:origin, :packages)] = "1,010 CTNS"
+  _ = dossier.credit.required.swap_remove(:origin)
+  tab = open_saved(dossier, "letter")
+  tab.click("Start the next shipment")
+  tab.click("Close it")
+  show_step(tab, "Credit")
+  tab.click(role(:checkbox, "Certificate of origin"))
+  tab.visit("/?credit=saved&step=documents&sheet=origin")
+  expect tab.value("Packages") == ""
 }

@@ -67,7 +67,7 @@ action start_next_shipment(seen: Dossier) {
 
 // While a question is open, another tab may edit the credit, or Back may lead to a different one.
 fn has_changed_since(seen: Dossier) -> Bool {
-  if desk.dossiers.get(navigation.open_id) == seen { return false }
+  if desk.open_dossier == seen { return false }
   toasts.show("The credit has changed meanwhile, so nothing was done.", kind: :warning)
   true
 }

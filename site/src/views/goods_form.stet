@@ -18,6 +18,8 @@ pub view GoodsForm(credit: Credit) {
       <TermField credit={credit} term={:trade_term} example="such as FOB SHENZHEN"/>
       <ToleranceFields
         name="Quantity"
+        over_field={:quantity_tolerance(:over)}
+        under_field={:quantity_tolerance(:under)}
         tolerance={credit.quantity_tolerance}
         hint="If both are blank, goods sold by weight or measure get 5%."
         on.change={desk.change(it => it.credit.quantity_tolerance = value)}
@@ -48,6 +50,7 @@ view ItemFields(item: Item, name: Str) {
     <div class="fields compact">
       <FigureField
         label="Quantity"
+        field={:ordered(:quantity(item.id))}
         figure={item.quantity}
         on.change={change_item(item.id, it => it.quantity = value)}
       />
@@ -58,6 +61,7 @@ view ItemFields(item: Item, name: Str) {
       />
       <FigureField
         label="Unit price"
+        field={:ordered(:price(item.id))}
         figure={item.price}
         places={2}
         on.change={change_item(item.id, it => it.price = value)}

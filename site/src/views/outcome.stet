@@ -80,6 +80,7 @@ view AmendmentRequest(dossier: Dossier, changes: List<Change>, findings: List<Fi
         }
         <CountField
           label="Days to allow for the amendment"
+          field={none}
           count={dossier.days_for_amendment}
           most={99}
           hint="A deadline that would pass in that time is extended too."

@@ -18,18 +18,21 @@ view InvoiceFields(shipment: Shipment) {
   <div class="fields compact">
     <MoneyField
       label="Invoice total"
+      field={:total}
       amount={shipment.total}
       hint="The amount that you're drawing"
       on.change={desk.change(it => it.shipment.total = value)}
     />
     <MoneyField
       label="Charges added"
+      field={:charges}
       amount={shipment.charges}
       hint="Such as freight on its own line"
       on.change={desk.change(it => it.shipment.charges = value)}
     />
     <MoneyField
       label="Deductions"
+      field={:deduction}
       amount={shipment.deduction}
       hint="Such as an advance payment"
       on.change={desk.change(it => it.shipment.deduction = value)}
@@ -47,6 +50,7 @@ view BillFields(shipment: Shipment) {
       />
       <CountField
         label="Originals issued"
+        field={:originals_issued}
         count={shipment.originals_issued}
         on.change={desk.change(it => it.shipment.originals_issued = value)}
       />
@@ -76,6 +80,7 @@ view InsuranceFields(shipment: Shipment) {
   <div class="fields">
     <MoneyField
       label="Insured amount"
+      field={:insured}
       amount={shipment.insured}
       on.change={desk.change(it => it.shipment.insured = value)}
     />

@@ -32,6 +32,8 @@ view Requirement(credit: Credit, kind: Kind) {
     />
     if credit.calls_for(kind) {
       <CopiesFields
+        originals_field={:required(kind, :originals)}
+        copies_field={:required(kind, :copies)}
         copies={credit.copies_of(kind)}
         on.change={desk.change(it => it.credit.required[kind] = value)}
       />
@@ -65,6 +67,8 @@ view EnclosureFields(enclosure: Enclosure) {
       />
     </div>
     <CopiesFields
+      originals_field={:enclosure(enclosure.id, :originals)}
+      copies_field={:enclosure(enclosure.id, :copies)}
       copies={enclosure.required}
       on.change={save(Enclosure { ..enclosure, required: value })}
     />
@@ -101,6 +105,7 @@ view Particulars(credit: Credit) {
       if credit.calls_for(:insurance) {
         <CountField
           label="Insurance cover, %"
+          field={:cover_percent}
           count={credit.cover_percent}
           hint="Of the invoice's value. It's 110 if not stated."
           on.change={desk.change(it => it.credit.cover_percent = value)}

@@ -10,6 +10,7 @@ import ./differences
 import ./dossier { Dossier }
 import ./finding { Finding, are_settled }
 import ./totals { or_zero }
+import ./unreadable { is_readable }
 
 pub fn examine(dossier: Dossier, today: Date) -> List<Finding> {
   // Every difference is reported, however harmless it looks and whatever the clerk has decided.
@@ -18,6 +19,7 @@ pub fn examine(dossier: Dossier, today: Date) -> List<Finding> {
   }
 
   claim if are_settled(result) { is_in_time(dossier, dossier.presentation_day(today)) }
+  claim if are_settled(result) { is_readable(dossier) }
   claim if are_settled(result) { is_history_complete(dossier) }
   claim if are_settled(result) { is_within_amount(dossier) }
   claim if are_settled(result) { is_within_quantities(dossier) }
@@ -50,6 +52,7 @@ pub fn verdict(findings: [Finding]) -> Verdict {
 // written without it.
 pub type Cleared { pub readonly dossier: Dossier, pub readonly day: Date }
   claim is_in_time(@dossier, @day)
+  claim is_readable(@dossier)
   claim is_history_complete(@dossier)
   claim is_within_amount(@dossier)
   claim is_within_quantities(@dossier)

@@ -1,6 +1,7 @@
 // The fields that take a figure. Text that can't be read as one leaves the figure blank, and the
 // dossier keeps the text under its field.
 import json { Json }
+import ./credit { Credit }
 import ./dossier { Dossier }
 import ./finding { Place }
 import ./terms { Kind, Subject }
@@ -44,4 +45,61 @@ pub fn Field.place(self) -> Place {
     :originals_issued => :document(:bill_of_lading)
     :insured => :document(:insurance)
   }
+}
+
+// A field stops counting when it leaves the form, with its item, its shipment or its document.
+pub fn counts(dossier: Dossier, field: Field) -> Bool {
+  credit = dossier.credit
+  match field {
+    :amount | :amount_tolerance(_) | :quantity_tolerance(_) | :period => true
+    :total | :charges | :deduction | :originals_issued => true
+    :cover_percent | :insured => credit.calls_for(:insurance)
+    :required(kind, _) | :in_hand(kind, _) => credit.calls_for(kind)
+    :ordered(subject) => has_subject(credit, subject)
+    :stated(kind, subject) => credit.calls_for(kind) and has_subject(credit, subject)
+    :enclosure(id, _) => credit.enclosures.any(enclosure => enclosure.id == id)
+    :drawn(id) => dossier.earlier.any(drawing => drawing.id == id)
+    :shipped(id, item) =>
+      dossier.earlier.any(drawing => drawing.id == id) and has_subject(credit, :quantity(item))
+  }
+}
+
+fn has_subject(credit: Credit, subject: Subject) -> Bool {
+  id = subject.item_id() else return true
+  credit.items.any(item => item.id == id)
+}
+
+pub spec fn is_readable(dossier: Dossier) -> Bool {
+  every field, _ in dossier.unreadable { not counts(dossier, field) }
+}
+
+// Tells a field that counts from the others in its place.
+pub fn label(dossier: Dossier, field: Field) -> Text {
+  match field {
+    :amount => "Amount"
+    :amount_tolerance(side) => "Amount {side.name}, %"
+    :quantity_tolerance(side) => "Quantity {side.name}, %"
+    :period => "Days to present"
+    :cover_percent => "Insurance cover, %"
+    :ordered(subject) | :stated(_, subject) => dossier.credit.label_of(subject)
+    :required(kind, sort) => "{sort.label} required: {kind.title}"
+    :enclosure(id, sort) => "{sort.label} required: {enclosure_title(dossier.credit, id)}"
+    :drawn(id) => "Amount drawn in shipment {shipment_number(dossier, id)}"
+    :shipped(id, item) =>
+      "{dossier.credit.label_of(:quantity(item))} in shipment {shipment_number(dossier, id)}"
+    :in_hand(_, sort) => "{sort.label} in hand"
+    :total => "Invoice total"
+    :charges => "Charges added"
+    :deduction => "Deductions"
+    :originals_issued => "Originals issued"
+    :insured => "Insured amount"
+  }
+}
+
+fn enclosure_title(credit: Credit, id: Str) -> Text {
+  credit.enclosures.first_where(enclosure => enclosure.id == id)?.title() else panic("it counts")
+}
+
+fn shipment_number(dossier: Dossier, id: Str) -> Int {
+  (dossier.earlier.find_where(drawing => drawing.id == id) else panic("it counts")) + 1
 }

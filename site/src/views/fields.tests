@@ -159,3 +159,13 @@ test "the next shipment starts without this one's unreadable text" {
   tab.visit("/?credit=saved&step=documents&sheet=origin")
   expect tab.value("Packages") == ""
 }
+
+test "a place is listed once, with both what can't be read and what's blank" {
+  var dossier = sample.compliant(today)
+  dossier.credit.issuing_bank = ""
+  tab = open_saved(dossier, "documents")
+  tab.type("Number", "")
+  tab.type("Invoice total", "USD 71,650")
+  expect still_to_enter(tab)
+    == ["Commercial invoice", "Invoice total (can't be read) · Number", "Credit", "Issuing bank"]
+}

@@ -60,7 +60,7 @@ view Choices(dossier: Dossier, difference: Difference) {
 
 view Gaps(gaps: List<Finding>) {
   for at, gap in gaps key at {
-    if at > 0 and gaps[at - 1].place == gap.place { continue }
+    if gaps.find_where(other => other.place == gap.place) != at { continue }
     <article>
       <header><PlaceLink place={gap.place}/></header>
       <p>{gaps.filter(other => other.place == gap.place).map(other => other.title).join(" · ")}</p>

@@ -5,6 +5,7 @@ import ../differences
 import ../dossier { Dossier, Drawing }
 import ../finding { Finding, Place, are_settled }
 import ../terms { Kind, Subject, Term, listing_order, need }
+import ../unreadable { Field, is_readable }
 
 pub fn check(dossier: Dossier) -> List<Finding> {
   claim if are_settled(result) {
@@ -21,10 +22,24 @@ pub fn check(dossier: Dossier) -> List<Finding> {
     if are_settled(result) { is_complete(dossier.credit, drawing) }
   }
 
-  to_enter(:credit, in_credit(dossier.credit))
+  claim if are_settled(result) { is_readable(dossier) }
+
+  unreadable_figures(dossier)
+    + to_enter(:credit, in_credit(dossier))
     + to_enter(:earlier, in_earlier(dossier))
     + listing_order.flat_map(kind => to_enter(:document(kind), in_document(dossier, kind)))
     + to_enter(:enclosures, in_enclosures(dossier))
+}
+
+fn unreadable_figures(dossier: Dossier) -> List<Finding> {
+  claim are_settled(result) == is_readable(dossier)
+
+  fields = dossier.unreadable.keys().filter(field => unreadable.counts(dossier, field))
+  fields.map(field => Finding {
+    remedy: :enter,
+    place: field.place(),
+    title: "{unreadable.label(dossier, field)} (can't be read)",
+  })
 }
 
 fn to_enter(place: Place, titles: [Text]) -> List<Finding> {
@@ -33,29 +48,63 @@ fn to_enter(place: Place, titles: [Text]) -> List<Finding> {
   titles.map(title => Finding { remedy: :enter, place, title })
 }
 
-fn in_credit(credit: Credit) -> List<Text> {
+// A field whose text can't be read has no figure either, but mustn't be listed twice.
+fn is_empty<T>(dossier: Dossier, field: Field, figure: T?) -> Bool {
+  figure is none and not dossier.unreadable.has(field)
+}
+
+fn in_credit(dossier: Dossier) -> List<Text> {
+  claim if result.is_empty() and is_readable(dossier) {
+    dossier.credit.amount is not none
+      and dossier.credit.expiry is not none
+      and dossier.credit.period is not none
+      and every item in dossier.credit.items { item.quantity is not none }
+  }
+
+  credit = dossier.credit
   blank_terms = Term.all.filter(term => term.is_in_every_credit() and credit.term(term).is_blank())
   var gaps = blank_terms.map(term => Text(term.label))
   if credit.issuing_bank.is_blank() { gaps.push("Issuing bank") }
-  if credit.amount is none { gaps.push("Amount") }
+  if is_empty(dossier, :amount, credit.amount) { gaps.push("Amount") }
   if credit.expiry is none { gaps.push("Expiry date") }
-  if credit.period is none { gaps.push("Days to present") }
-  if credit.calls_for(:insurance) and credit.cover_percent is none { gaps.push("Insurance cover") }
+  if is_empty(dossier, :period, credit.period) { gaps.push("Days to present") }
+  if credit.calls_for(:insurance) and is_empty(dossier, :cover_percent, credit.cover_percent) {
+    gaps.push("Insurance cover")
+  }
+
   if credit.items.is_empty() { gaps.push("Goods") }
-  unfinished = credit.items.filter(item => item.description.is_blank() or item.quantity is none)
+  unfinished = credit.items.filter(item => {
+    item.description.is_blank() or is_empty(dossier, :ordered(:quantity(item.id)), item.quantity)
+  })
+
   gaps + unfinished.map(item => "Description and quantity of {credit.name_of(item.id)}")
 }
 
-pub fn is_complete(credit: Credit, drawing: Drawing) -> Bool {
+pub spec fn is_complete(credit: Credit, drawing: Drawing) -> Bool {
   drawing.amount is not none and credit.items.all(item => drawing.quantity(item.id) is not none)
 }
 
 fn in_earlier(dossier: Dossier) -> List<Text> {
-  if dossier.earlier.all(drawing => is_complete(dossier.credit, drawing)) { return [] }
+  claim if result.is_empty() and is_readable(dossier) {
+    every drawing in dossier.earlier { is_complete(dossier.credit, drawing) }
+  }
+
+  if not dossier.earlier.any(drawing => has_blanks(dossier, drawing)) { return [] }
   ["Each shipment's amount and quantities"]
 }
 
+fn has_blanks(dossier: Dossier, drawing: Drawing) -> Bool {
+  is_empty(dossier, :drawn(drawing.id), drawing.amount) or dossier.credit.items.any(item => {
+    is_empty(dossier, :shipped(drawing.id, item.id), drawing.quantity(item.id))
+  })
+}
+
 fn in_document(dossier: Dossier, kind: Kind) -> List<Text> {
+  claim if result.is_empty() and is_readable(dossier) {
+    (kind != :invoice or dossier.shipment.total is not none)
+      and (kind != :bill_of_lading or dossier.shipment.shipped_on is not none)
+  }
+
   if not dossier.credit.calls_for(kind) { return [] }
   (shipment, document) = (dossier.shipment, dossier.shipment.document(kind))
 
@@ -64,14 +113,24 @@ fn in_document(dossier: Dossier, kind: Kind) -> List<Text> {
 
   // Banks don't insist on a date for the others (ISBP 821, A11).
   if kind is :bill_of_lading | :insurance and document.date is none { gaps.push("Date of issue") }
-  if document.in_hand.originals is none { gaps.push("Originals in hand") }
-  if kind == :invoice and shipment.total is none { gaps.push("Invoice total") }
+  if is_empty(dossier, :in_hand(kind, :originals), document.in_hand.originals) {
+    gaps.push("Originals in hand")
+  }
+
+  if kind == :invoice and is_empty(dossier, :total, shipment.total) { gaps.push("Invoice total") }
   if kind == :bill_of_lading and shipment.shipped_on is none { gaps.push("Shipped on board") }
-  if kind == :bill_of_lading and shipment.originals_issued is none { gaps.push("Originals issued") }
-  if kind == :insurance and shipment.insured is none { gaps.push("Insured amount") }
+  if kind == :bill_of_lading and is_empty(dossier, :originals_issued, shipment.originals_issued) {
+    gaps.push("Originals issued")
+  }
+
+  if kind == :insurance and is_empty(dossier, :insured, shipment.insured) {
+    gaps.push("Insured amount")
+  }
 
   blanks = differences.subjects(dossier.credit).filter(subject => {
-    is_required(dossier, kind, subject) and document.says(subject).is_blank()
+    is_required(dossier, kind, subject)
+      and document.says(subject).is_blank()
+      and not dossier.unreadable.has(:stated(kind, subject))
   })
 
   gaps + blanks.map(subject => dossier.credit.label_of(subject))

@@ -50,3 +50,65 @@ test "conditions have to be checked again when they change" {
   dossier.credit.conditions.add(" AND SIGNED")
   expect missing(dossier) == [(:enclosures, "Your check of the other conditions")]
 }
+
+// One field of each sort that can leave the form.
+fn garbled() -> Dossier {
+  var dossier = sample.compliant(today)
+  fields: List<Field> = [
+    :ordered(:price("downlights")),
+    :required(:origin, :copies),
+    :enclosure("draft", :originals),
+    :cover_percent,
+    :drawn("first"),
+    :shipped("first", "downlights"),
+    :stated(:invoice, :quantity("downlights")),
+    :insured,
+    :in_hand(:origin, :copies),
+    :stated(:origin, :packages),
+  ]
+
+  dossier.unreadable = Map.of(fields, field => (field, Text("?")))
+  dossier
+}
+
+fn no_longer_listed(dossier: Dossier) -> List<Text> {
+  gone = missing(garbled()).filter(gap => not missing(dossier).has(gap))
+  gone.map(((_, title)) => title.replace(" (can't be read)", ""))
+}
+
+test "a figure that can't be read is listed by its place and its field" {
+  expect missing(garbled()) == [
+    (:credit, "Unit price of item 2 (can't be read)"),
+    (:credit, "Copies required: Certificate of origin (can't be read)"),
+    (:credit, "Originals required: Draft at sight (can't be read)"),
+    (:credit, "Insurance cover, % (can't be read)"),
+    (:earlier, "Amount drawn in shipment 1 (can't be read)"),
+    (:earlier, "Quantity of item 2 in shipment 1 (can't be read)"),
+    (:document(:invoice), "Quantity of item 2 (can't be read)"),
+    (:document(:insurance), "Insured amount (can't be read)"),
+    (:document(:origin), "Copies in hand (can't be read)"),
+    (:document(:origin), "Packages (can't be read)"),
+  ]
+}
+
+test "it stops counting when its item or its shipment is removed" {
+  var dossier = garbled()
+  _ = dossier.credit.items.pop()
+  expect no_longer_listed(dossier)
+    == ["Unit price of item 2", "Quantity of item 2 in shipment 1", "Quantity of item 2"]
+  expect no_longer_listed(Dossier { ..garbled(), earlier: [] })
+    == ["Amount drawn in shipment 1", "Quantity of item 2 in shipment 1"]
+}
+
+test "it stops counting when its document is no longer required" {
+  var dossier = garbled()
+  _ = dossier.credit.required.swap_remove(:origin)
+  expect no_longer_listed(dossier)
+    == ["Copies required: Certificate of origin", "Copies in hand", "Packages"]
+
+  dossier = garbled()
+  _ = dossier.credit.required.swap_remove(:insurance)
+  dossier.credit.enclosures.clear()
+  expect no_longer_listed(dossier)
+    == ["Originals required: Draft at sight", "Insurance cover, %", "Insured amount"]
+}

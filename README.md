@@ -49,6 +49,13 @@ The menu saves a credit to a file, as a backup or for a colleague.
 - *Only tested:* which fields each document has, turning figures into text to compare them, judging
   how harmless a difference looks, that the other choices hold up the schedule, and drawing it.
 
+**A figure that can't be read is never passed over.** Its text stays in its field, in the browser and
+in a saved file, and Check lists it as still to enter. On the first two steps it holds up an amendment
+request too. It stops counting when its item or shipment is removed, or its document isn't required.
+- *Proved:* documents are never cleared while such text is saved under a field that counts.
+- *Only tested:* that every field saves its text, which fields count, holding up a request, and that a
+  check waits for the figure instead of taking the usual tolerance, or zero.
+
 It's also proved that deleting a credit follows a yes to a question. All the proofs are about calls
 that don't panic, as a sum too large to hold would.
 
@@ -69,6 +76,8 @@ generated mishaps checks that one request cures all of the buyer's findings, and
   it may be a typing mistake, and stays with the clerk.
 - A request asks for the total actually shipped or drawn, and leaves the tolerance alone. It also
   extends any deadline that would pass while waiting, for which it allows seven days unless told otherwise.
+- "Days to allow for the amendment" is no part of the check. Text there that can't be read gets a
+  complaint and allows no days, but isn't saved and holds nothing up.
 - If two tabs change one credit at the same moment, the later save wins.
 
 It covers sea shipments with one invoice and one bill of lading each, and is in English. It sees only

@@ -31,6 +31,11 @@ pub Dossier is Json { is_saved = true }
 
 pub fn Drawing.quantity(self, id: Str) -> Figure? { try @quantities.get(id) }
 
+// Some blanks stand for a usual value, which mustn't be checked in place of what was typed.
+pub fn Dossier.can_read(self, fields: [Field]) -> Bool {
+  fields.all(field => not @unreadable.has(field))
+}
+
 pub fn Dossier.deadline(self) -> Date? {
   deadline.last_day(try @credit.expiry, try @shipment.shipped_on, try @credit.period)
 }

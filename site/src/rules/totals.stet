@@ -6,8 +6,12 @@ import ./dossier { Dossier }
 import ./figures { Figure, Number, line_value }
 import ./tally { Tally }
 import ./terms { Kind }
+import ./unreadable { is_readable }
 
 pub fn amount_tally(dossier: Dossier) -> Tally? {
+  claim if is_readable(dossier) { (result is none) == (dossier.credit.amount is none) }
+
+  if not dossier.can_read([:amount_tolerance(:over), :amount_tolerance(:under)]) { return none }
   Tally {
     stated: try dossier.credit.amount,
     tolerance: dossier.credit.tolerance_on_amount(),
@@ -17,6 +21,9 @@ pub fn amount_tally(dossier: Dossier) -> Tally? {
 }
 
 pub fn quantity_tally(dossier: Dossier, item: Item) -> Tally? {
+  claim if is_readable(dossier) { (result is none) == (item.quantity is none) }
+
+  if not dossier.can_read([:quantity_tolerance(:over), :quantity_tolerance(:under)]) { return none }
   Tally {
     stated: try item.quantity,
     tolerance: dossier.credit.tolerance_on(item),

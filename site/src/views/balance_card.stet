@@ -9,8 +9,10 @@ pub view BalanceCard(dossier: Dossier) {
   <Card title="All shipments together">
     if amount_tally(dossier) is some(tally) {
       <Gauge name="Amount" unit={dossier.credit.term(:currency)} places={2} tally={tally}/>
-    } else {
+    } else if dossier.credit.amount is none {
       <p class="muted">"This needs the credit's amount."</p>
+    } else {
+      <p class="muted">"The amount's tolerance can't be read."</p>
     }
     for item in dossier.credit.items {
       tally = quantity_tally(dossier, item) else continue

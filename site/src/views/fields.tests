@@ -1,4 +1,5 @@
 import test_tabs { BrowserTab, becomes_true, css, open_tab, role }
+import ../rules/dossier { Dossier }
 import ../rules/helpers { bulk }
 import ../rules/sample
 import ../rules/terms { Kind }
@@ -65,6 +66,7 @@ test "a tolerance that can't be read isn't taken for the usual one" {
   tab.type("Amount over, %", "5")
   tab.type("Quantity over, %", "3%")
   expect still_to_enter(tab) == ["Credit", "Quantity over, % (can't be read)"]
+  expect tab.texts(css(".balance b")) == ["800.00 USD left"]
   expect letter(tab) is none
 
   show_step(tab, "Credit")
@@ -92,9 +94,23 @@ fn visit_figures(tab: BrowserTab, visit: fn(Int, Str)) {
   }
 }
 
+// These papers comply, but wouldn't with a blank tolerance, charge, deduction or count of
+// originals.
+fn with_nothing_usual() -> Dossier {
+  var dossier = sample.compliant(today)
+  dossier.credit.amount = 170_000
+  dossier.credit.items[0].quantity = 9_900
+  dossier.credit.required[:bill_of_lading] = Copies { originals: 2, copies: 2 }
+  dossier.shipment.document_to_edit(:bill_of_lading).in_hand.originals = 2
+  dossier.shipment.charges = 350
+  dossier.shipment.deduction = 350
+  dossier.shipment.insured = 79_200
+  dossier
+}
+
 test "any one figure that can't be read is listed once, at its place, until it's corrected" {
   set_time_limit(120s)
-  tab = open_saved(sample.compliant(today), each(forms()))
+  tab = open_saved(with_nothing_usual(), each(forms()))
   visit_figures(tab, (_, field) => {
     readable = tab.value(field)
     tab.type(field, "about {readable}")

@@ -6,6 +6,7 @@ import ../figures { Number }
 import ../finding { Finding }
 import ../terms { Kind, listing_order }
 import ../totals { or_zero }
+import ../unreadable { Field }
 
 pub fn check(dossier: Dossier) -> List<Finding> {
   single = [
@@ -23,6 +24,7 @@ pub fn check(dossier: Dossier) -> List<Finding> {
 
 fn wrong_total(dossier: Dossier) -> Finding? {
   (credit, total) = (dossier.credit, try dossier.shipment.total)
+  if not dossier.can_read([:charges, :deduction]) { return none }
   sum = totals.invoice_sum(dossier)
   if sum == Number(total) or not totals.is_priced(dossier) { return none }
   shown_sum = sum.map(amount => credit.money(amount)) else "more than any credit can hold"
@@ -79,6 +81,7 @@ fn transshipped(dossier: Dossier) -> Finding? {
 fn underinsured(dossier: Dossier) -> Finding? {
   (credit, shipment) = (dossier.credit, dossier.shipment)
   (insured, percent) = (try shipment.insured, try credit.cover_percent)
+  if not dossier.can_read([:deduction]) { return none }
 
   // Cover is on the whole value, before any advance payment is taken off. It's rounded up to a
   // cent.
@@ -116,6 +119,8 @@ pub fn needed(dossier: Dossier, kind: Kind) -> Copies {
 }
 
 fn too_few(dossier: Dossier, kind: Kind) -> Finding? {
+  counts = [Field.required(kind, :originals), :required(kind, :copies), :in_hand(kind, :copies)]
+  if not dossier.can_read(counts) { return none }
   (wanted, in_hand) = (needed(dossier, kind), dossier.shipment.document(kind).in_hand)
   if in_hand.originals is none or in_hand.covers(wanted) or not dossier.credit.calls_for(kind) {
     return none

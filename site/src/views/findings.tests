@@ -1,0 +1,58 @@
+import test_tabs { BrowserTab, css }
+import ../rules/choices
+import ../rules/differences
+import ../rules/dossier { Dossier }
+import ../rules/sample
+import ./browsing { open_saved, stamp, today }
+
+with test_tabs
+
+// The bill of lading and the other documents load at "YANTIAN, CHINA".
+fn loading_at(in_credit: Str, on_invoice: Str) -> Dossier {
+  var dossier = sample.compliant(today)
+  dossier.credit.terms[:loading_port] = in_credit
+  dossier.shipment.document_to_edit(:invoice).terms[:loading_port] = on_invoice
+  dossier
+}
+
+// It uses the keyboard, since a second click in the same spot would be taken for a double click.
+fn keep_all_that_may_be(tab: BrowserTab) {
+  for at in reverse 1..=tab.count(css(".findings:first-child article")) {
+    button =
+      css(".findings:not(.tone-keep) article:nth-of-type({at}) button", text: "Present as it is")
+    if tab.count(button) == 1 { tab.press_in(button, "enter") }
+  }
+
+  expect tab.count(css("[aria-pressed=false]", text: "Present as it is")) == 0
+}
+
+// The pairs of wordings that the clerk has to correct.
+fn to_correct(tab: BrowserTab) -> List<Text> {
+  tab.texts(css(".findings.tone-correct .comparison > *")).chunks(4).map(pair => pair.join("|"))
+}
+
+test "two ports in the credit's range still can't contradict each other" {
+  var dossier = loading_at("ANY PORT IN CHINA", "SHANGHAI, CHINA")
+  were_both_kept = each(false, true)
+  if were_both_kept {
+    for one in differences.find_all(dossier) { choices.decide(edit dossier, one, :keep) }
+  }
+
+  tab = open_saved(dossier, "check")
+  keep_all_that_may_be(tab)
+  expect stamp(tab) == "needs correction"
+  expect to_correct(tab) == [
+    "Bill of lading|YANTIAN, CHINA|Commercial invoice|SHANGHAI, CHINA",
+    "Credit|ANY PORT IN CHINA|Commercial invoice|SHANGHAI, CHINA",
+  ]
+  expect not tab.has_text(css(".findings.tone-correct"), "as it is")
+}
+
+test "a port with words left out, or in the credit's own words, is no conflict" {
+  (on_invoice, differing) = each(("YANTIAN", 5), ("ANY PORT IN CHINA", 4))
+  tab = open_saved(loading_at("ANY PORT IN CHINA", on_invoice), "check")
+  expect stamp(tab) == "needs correction"
+  keep_all_that_may_be(tab)
+  expect stamp(tab) == "ready to present"
+  expect tab.count(css("article")) == differing
+}

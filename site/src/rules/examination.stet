@@ -9,6 +9,7 @@ import ./credit { Item }
 import ./differences
 import ./dossier { Dossier }
 import ./finding { Finding, are_settled }
+import ./ports
 import ./totals { or_zero }
 import ./unreadable { is_readable }
 
@@ -20,6 +21,7 @@ pub fn examine(dossier: Dossier, today: Date) -> List<Finding> {
 
   claim if are_settled(result) { is_in_time(dossier, dossier.presentation_day(today)) }
   claim if are_settled(result) { is_readable(dossier) }
+  claim if are_settled(result) { ports.agree(dossier) }
   claim if are_settled(result) { is_history_complete(dossier) }
   claim if are_settled(result) { is_within_amount(dossier) }
   claim if are_settled(result) { is_within_quantities(dossier) }
@@ -53,6 +55,7 @@ pub fn verdict(findings: [Finding]) -> Verdict {
 pub type Cleared { pub readonly dossier: Dossier, pub readonly day: Date }
   claim is_in_time(@dossier, @day)
   claim is_readable(@dossier)
+  claim ports.agree(@dossier)
   claim is_history_complete(@dossier)
   claim is_within_amount(@dossier)
   claim is_within_quantities(@dossier)

@@ -51,7 +51,7 @@ fn is_in_number(chars: [Char], at: Size) -> Bool {
 }
 
 // Banks accept these abbreviations (ISBP 821, A1).
-fn spelled_out(word: Str) -> Text {
+pub fn spelled_out(word: Str) -> Text {
   match word {
     "&" => "and"
     "co" => "company"

@@ -1,0 +1,89 @@
+import ./choices
+import ./examination { clear }
+import ./helpers { today }
+import ./sample
+import ./terms { Term }
+
+test may_be_one_port {
+  "YANTIAN, CHINA", "yantian/china"             => true
+  "YANTIAN, CHINA", "YAN TIAN"                  => true
+  "SHEKOU/YANTIAN", "YANTIAN"                   => true
+  "XI'AN", "XIAN（CHINA）"                      => true
+  "PIER-5, HAMBURG", "PIER 5"                   => true
+  "MAWAN INT'L TERMINAL", "MAWAN INTERNATIONAL" => true
+  "盐田，中国", "盐田"                          => true
+  "盐田，中国", "上海，中国"                    => false
+  "YANTIAN, CHINA", "SHANGHAI, CHINA"           => false
+  "YANTIAN, CHINA", "YANTIAN PORT"              => false
+  "YANTIAN, CHINA", "CHINA, YANTIAN"            => false
+  "YANTIAN, CHINA", "YANTAI, CHINA"             => false
+  "NANSHAN, CHINA", "NANSHA"                    => false
+  "YANTIAN, CHINA", "-"                         => false
+}
+
+type Harbor = unnamed | hong_kong | yantian
+type Style = plain | abbreviated | small | slashed | run_together
+data Wording { harbor: Harbor, has_terminal: Bool, style: Style }
+
+fn Wording.parts(self) -> List<Text> {
+  var parts: List<Text> = match @harbor {
+    :unnamed => ["CHINA"]
+    :hong_kong => ["HONG KONG", "CHINA"]
+    :yantian => ["YANTIAN", "CHINA"]
+  }
+
+  if @has_terminal { parts.push("INTERNATIONAL TERMINAL") }
+  parts
+}
+
+fn Wording.text(self) -> Text {
+  plain = @parts().join(", ")
+  match @style {
+    :plain => plain
+    :abbreviated => plain.replace("INTERNATIONAL", "INTL.")
+    :small => plain.lower_ascii()
+    :slashed => @parts().join("/")
+    :run_together => plain.replace("HONG KONG", "HONGKONG")
+  }
+}
+
+fn Wording.includes(self, other: Wording) -> Bool { other.parts().all(part => @parts().has(part)) }
+
+// Only the credit, the bill of lading and one other document name this port.
+fn naming(port: Term, in_credit: Str, on_bill: Str, kind: Kind, on_other: Str) -> Dossier {
+  var dossier = sample.compliant(today)
+  dossier.credit.terms[port] = in_credit
+  for any_kind in Kind.all { dossier.shipment.document_to_edit(any_kind).terms[port] = "" }
+  dossier.shipment.document_to_edit(:bill_of_lading).terms[port] = on_bill
+  dossier.shipment.document_to_edit(kind).terms[port] = on_other
+  dossier
+}
+
+fn is_cleared_once_kept(take dossier: Dossier) -> Bool {
+  for one in differences.find_all(dossier) { choices.decide(edit dossier, one, :keep) }
+  clear(dossier, today) is not none
+}
+
+test "kept ports are cleared just when one paper's says all that the other's does" (
+  on_bill: Wording,
+  on_other: Wording,
+) {
+  port = each(Term.loading_port, Term.discharge_port)
+  kind = each(Kind.all.filter(kind => kind != :bill_of_lading))
+  dossier = naming(port, "ANY PORT IN CHINA", on_bill.text(), kind, on_other.text())
+  expect is_cleared_once_kept(dossier) == (on_bill.includes(on_other) or on_other.includes(on_bill))
+}
+
+test "a document may repeat the credit, whatever its capitals, spacing and punctuation" {
+  repeated =
+    each("ANY PORT IN CHINA", "Any port in China.", "ANY PORT IN/CHINA", "ANYPORT IN CHINA")
+  expect is_cleared_once_kept(
+    naming(:loading_port, "ANY PORT IN CHINA", "YANTIAN", :invoice, repeated)
+  )
+}
+
+test "a document that isn't required conflicts with nothing" {
+  var dossier = naming(:loading_port, "ANY PORT", "YANTIAN", :origin, "SHANGHAI")
+  _ = dossier.credit.required.swap_remove(:origin)
+  expect is_cleared_once_kept(dossier)
+}

@@ -56,6 +56,12 @@ request too. It stops counting when its item or shipment is removed, or its docu
 - *Only tested:* that every field saves its text, which fields count, holding up a request, and that a
   check waits for the figure instead of taking the usual tolerance, or zero.
 
+**No document's port may conflict with the bill of lading's.** It conflicts if the two differ by more than
+capitals, spacing, punctuation, a usual abbreviation (such as INTL), or words only added or only left
+out. One that repeats the credit's own wording never does. A conflict is the clerk's to correct.
+- *Proved:* documents are never cleared while a required one conflicts, whatever the clerk has chosen.
+- *Only tested:* judging whether two wordings conflict, and showing them together.
+
 It's also proved that deleting a credit follows a yes to a question. All the proofs are about calls
 that don't panic, as a sum too large to hold would.
 

@@ -2,6 +2,7 @@
 // the one that's wrong, so there's a usual choice, which the clerk can change within limits.
 import ./differences { Difference }
 import ./dossier { Dossier }
+import ./ports
 import ./shipment { Choice, Decision }
 import ./wording { Likeness }
 
@@ -18,7 +19,7 @@ fn is_offered(dossier: Dossier, difference: Difference, choice: Choice) -> Bool 
   match choice {
     :correct => true
     :amend => may_amend(dossier, difference)
-    :keep => may_keep(difference)
+    :keep => may_keep(difference) and not is_in_conflict(dossier, difference)
   }
 }
 
@@ -59,7 +60,12 @@ pub fn is_about_a_port(difference: Difference) -> Bool {
   difference.subject is :term(term) and term.is_port()
 }
 
+pub fn is_in_conflict(dossier: Dossier, difference: Difference) -> Bool {
+  ports.conflict(dossier, difference.kind, difference.subject) is not none
+}
+
 fn usual(dossier: Dossier, difference: Difference) -> Choice {
+  if is_in_conflict(dossier, difference) { return :correct }
   if likeness(difference) == :cosmetic { return :keep }
 
   // Retyping a document can't change where the ship went.
@@ -72,6 +78,9 @@ pub fn chosen(dossier: Dossier, difference: Difference) -> Choice {
 
   // No saved decision lets a wrong figure through.
   claim if difference.subject.is_figure() { result != :keep }
+
+  // Nor does one let through a port that contradicts the bill of lading.
+  claim if is_in_conflict(dossier, difference) { result != :keep }
 
   // The buyer is never asked to settle a disagreement between the seller's own documents.
   claim if difference.source is not none { result != :amend }

@@ -30,11 +30,16 @@ pub fn examine(dossier: Dossier, today: Date) -> List<Finding> {
   late = timing.check(dossier, today)
   excessive = limits.check(dossier)
   missing = gaps.check(dossier)
-  joined(joined(late, excessive), joined(texts.check(dossier) + papers.check(dossier), missing))
+  joined(
+    joined(late, excessive),
+    joined(joined(texts.check(dossier), papers.check(dossier)), missing),
+  )
 }
 
 fn joined(first: [Finding], second: [Finding]) -> List<Finding> {
   claim are_settled(result) == (are_settled(first) and are_settled(second))
+  claim every found in first { result.has(found) }
+  claim every found in second { result.has(found) }
 
   first + second
 }

@@ -12,6 +12,12 @@ pub spec fn agree(dossier: Dossier) -> Bool {
   }
 }
 
+pub fn conflicts(dossier: Dossier) -> List<Difference> {
+  claim result.is_empty() == agree(dossier)
+
+  Term.all.flat_map(term => Kind.all.filter_map(kind => conflict(dossier, kind, :term(term))))
+}
+
 pub fn conflict(dossier: Dossier, kind: Kind, subject: Subject) -> Difference? {
   if not (subject is :term(term) and term.is_port()) { return none }
   if not is_stated(dossier, kind, subject) or not is_stated(dossier, :bill_of_lading, subject) {

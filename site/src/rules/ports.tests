@@ -1,6 +1,6 @@
 import ./choices
 import ./examination { clear }
-import ./helpers { today }
+import ./helpers { outline, today }
 import ./sample
 import ./terms { Term }
 
@@ -86,4 +86,13 @@ test "a document that isn't required conflicts with nothing" {
   var dossier = naming(:loading_port, "ANY PORT", "YANTIAN", :origin, "SHANGHAI")
   _ = dossier.credit.required.swap_remove(:origin)
   expect is_cleared_once_kept(dossier)
+}
+
+test "a conflict is shown once and can only be corrected, even while the credit's port is blank" {
+  dossier = naming(:discharge_port, each("", "ANY PORT"), "ANY GERMAN PORT", :origin, "ROTTERDAM")
+  found = examination.examine(dossier, today).filter(one => one.difference?.source is not none)
+  expect outline(found) == [(:correct, "Port of discharge conflicts with the bill of lading")]
+  for one in differences.find_all(dossier).filter(one => one.kind == :origin) {
+    expect choices.offered(dossier, one) == [:correct]
+  }
 }

@@ -2,7 +2,8 @@
 import ../choices
 import ../differences { Difference }
 import ../dossier { Dossier }
-import ../finding { Finding }
+import ../finding { Finding, are_settled }
+import ../ports
 import ../wording { Likeness }
 
 pub fn check(dossier: Dossier) -> List<Finding> {
@@ -10,7 +11,29 @@ pub fn check(dossier: Dossier) -> List<Finding> {
     any found in result { found.difference == difference }
   }
 
-  differences.find_all(dossier).map(difference => report(dossier, difference))
+  claim if are_settled(result) { ports.agree(dossier) }
+
+  // While the credit's port is blank, a conflict is among the differences too.
+  conflicts = ports.conflicts(dossier)
+  others = differences.find_all(dossier).filter(difference => not conflicts.has(difference))
+  findings = conflicts.map(conflict => report_conflict(conflict))
+    + others.map(difference => report(dossier, difference))
+  prove conflicts.is_empty() or findings[0].is_open()
+  findings
+}
+
+// The clerk has no choice to make about this.
+fn report_conflict(conflict: Difference) -> Finding {
+  claim result.difference == conflict and result.remedy == :correct
+
+  Finding {
+    place: :document(conflict.kind),
+    title: "{conflict.subject.label()} conflicts with the bill of lading",
+    detail: "Both have to name the same port, even if the credit allows several. Correct whichever "
+      + "of the two is wrong.",
+    article: "14(d)",
+    difference: conflict,
+  }
 }
 
 fn report(dossier: Dossier, difference: Difference) -> Finding {
@@ -19,7 +42,7 @@ fn report(dossier: Dossier, difference: Difference) -> Finding {
   finding = Finding {
     place: :document(difference.kind),
     title: "{dossier.credit.label_of(difference.subject)} differs",
-    detail: advice(difference),
+    detail: advice(dossier, difference),
     article: article(difference),
     difference,
   }
@@ -37,7 +60,11 @@ fn text_to_ask_for(dossier: Dossier, difference: Difference) -> Text {
   dossier.shipment.says(:bill_of_lading, difference.subject)
 }
 
-fn advice(difference: Difference) -> Text {
+fn advice(dossier: Dossier, difference: Difference) -> Text {
+  if choices.is_in_conflict(dossier, difference) {
+    return "This isn't what the credit says, and it conflicts with the bill of lading too."
+  }
+
   likeness = choices.likeness(difference)
   if likeness is :cosmetic | :respelled { return describe(likeness) }
   if choices.names_a_range(difference) {

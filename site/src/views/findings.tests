@@ -3,7 +3,7 @@ import ../rules/choices
 import ../rules/differences
 import ../rules/dossier { Dossier }
 import ../rules/sample
-import ./browsing { open_saved, stamp, today }
+import ./browsing { open_saved, show_step, stamp, today }
 
 with test_tabs
 
@@ -55,4 +55,31 @@ test "a port with words left out, or in the credit's own words, is no conflict" 
   keep_all_that_may_be(tab)
   expect stamp(tab) == "ready to present"
   expect tab.count(css("article")) == differing
+}
+
+test "the clerk decides whether a port is in the credit's range" {
+  range = each("CHINA MAIN PORT", "CHINESE PORT", "SHEKOU/YANTIAN")
+  tab = open_saved(loading_at(range, "YANTIAN, CHINA"), "check")
+  expect stamp(tab) == "needs amendment"
+  expect tab.count(
+    css("article", showing: "only if this is the credit's port or lies within its range")
+  ) == 5
+  keep_all_that_may_be(tab)
+  tab.click("See the cover schedule")
+  expect tab.texts(css(".letter h2")) == ["Cover schedule"]
+  expect tab.texts(css(".tone-keep .found")) == List.filled(5, Text("YANTIAN, CHINA"))
+
+  tab.click("Go to Bill of lading")
+  tab.type("Port of loading", "NINGBO, CHINA")
+  show_step(tab, "Check")
+  keep_all_that_may_be(tab)
+  expect tab.texts(css(".tone-keep .found")) == ["NINGBO, CHINA"]
+  expect to_correct(tab).filter(pair => pair.starts_with("Bill of lading")) == [
+    "Bill of lading|NINGBO, CHINA|Commercial invoice|YANTIAN, CHINA",
+    "Bill of lading|NINGBO, CHINA|Packing list|YANTIAN, CHINA",
+    "Bill of lading|NINGBO, CHINA|Insurance certificate|YANTIAN, CHINA",
+    "Bill of lading|NINGBO, CHINA|Certificate of origin|YANTIAN, CHINA",
+  ]
+  show_step(tab, "Letter")
+  expect tab.is_visible("There's no letter yet")
 }

@@ -12,6 +12,11 @@ pub fn likeness(difference: Difference) -> Likeness {
 }
 
 pub fn offered(dossier: Dossier, difference: Difference) -> List<Choice> {
+  // The page knows no geography, so the credit's wording alone never rules a port out.
+  claim if is_about_a_port(difference) and difference.source is none {
+    result.has(:keep) == not is_in_conflict(dossier, difference)
+  }
+
   Choice.all.filter(choice => is_offered(dossier, difference, choice))
 }
 

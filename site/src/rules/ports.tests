@@ -21,6 +21,14 @@ test may_be_one_port {
   "YANTIAN, CHINA", "-"                         => false
 }
 
+table Range | text: Str {
+  any_port  | "ANY PORT IN CHINA"
+  main_port | "CHINA MAIN PORT"
+  chinese   | "CHINESE PORT"
+  either    | "HONG KONG/YANTIAN"
+  region    | "FAR EAST"
+}
+
 type Harbor = unnamed | hong_kong | yantian
 type Style = plain | abbreviated | small | slashed | run_together
 data Wording { harbor: Harbor, has_terminal: Bool, style: Style }
@@ -65,12 +73,13 @@ fn is_cleared_once_kept(take dossier: Dossier) -> Bool {
 }
 
 test "kept ports are cleared just when one paper's says all that the other's does" (
+  range: Range,
   on_bill: Wording,
   on_other: Wording,
 ) {
   port = each(Term.loading_port, Term.discharge_port)
   kind = each(Kind.all.filter(kind => kind != :bill_of_lading))
-  dossier = naming(port, "ANY PORT IN CHINA", on_bill.text(), kind, on_other.text())
+  dossier = naming(port, range.text, on_bill.text(), kind, on_other.text())
   expect is_cleared_once_kept(dossier) == (on_bill.includes(on_other) or on_other.includes(on_bill))
 }
 

@@ -60,6 +60,7 @@ request too. It stops counting when its item or shipment is removed, or its docu
 capitals, spacing, punctuation, a usual abbreviation (such as INTL), or words only added or only left
 out. One that repeats the credit's own wording never does. A conflict is the clerk's to correct.
 - *Proved:* documents are never cleared while a required one conflicts, whatever the clerk has chosen.
+  "Present as it is" is offered for a port that differs from the credit's exactly if it doesn't conflict.
 - *Only tested:* judging whether two wordings conflict, and showing them together.
 
 It's also proved that deleting a credit follows a yes to a question. All the proofs are about calls
@@ -78,6 +79,10 @@ generated mishaps checks that one request cures all of the buyer's findings, and
 - A difference only in capitals, spacing or punctuation is shown, but doesn't hold up the schedule.
   Any other does, until it's dealt with. Differences that are kept stay on the screen beside the
   letter, and aren't printed in it.
+- The page knows no geography. Any port that differs from the credit's can be presented as it is, unless
+  it conflicts with the bill of lading's, and the clerk has to know that it's the credit's port or lies
+  within its range. A wrong port that the clerk keeps is cleared. Two names for one port, such as
+  CANTON and GUANGZHOU, conflict.
 - Going over a limit is the buyer's to amend only if it holds by every document's figures. Otherwise
   it may be a typing mistake, and stays with the clerk.
 - A request asks for the total actually shipped or drawn, and leaves the tolerance alone. It also

@@ -24,7 +24,8 @@ fn is_offered(dossier: Dossier, difference: Difference, choice: Choice) -> Bool 
   match choice {
     :correct => true
     :amend => may_amend(dossier, difference)
-    :keep => may_keep(difference) and not is_in_conflict(dossier, difference)
+    :keep => (may_keep(difference) or is_other_port(difference))
+      and not is_in_conflict(dossier, difference)
   }
 }
 
@@ -42,7 +43,7 @@ fn is_where_the_ship_went(dossier: Dossier, difference: Difference) -> Bool {
   wording.likeness(on_the_bill, difference.found) == :cosmetic
 }
 
-// Whether a bank might accept the text as it is.
+// Whether a bank might accept the text as it is, going by its words alone.
 fn may_keep(difference: Difference) -> Bool {
   how = likeness(difference)
   if how is :cosmetic | :respelled { return true }
@@ -61,6 +62,12 @@ pub fn names_a_range(difference: Difference) -> Bool {
   is_about_a_port(difference) and wording.words(difference.expected).has("any")
 }
 
+// A port that looks unlike the credit's. Only the clerk knows that "YANTIAN" is a "CHINA MAIN
+// PORT".
+pub fn is_other_port(difference: Difference) -> Bool {
+  is_about_a_port(difference) and difference.source is none and not may_keep(difference)
+}
+
 pub fn is_about_a_port(difference: Difference) -> Bool {
   difference.subject is :term(term) and term.is_port()
 }
@@ -74,8 +81,7 @@ fn usual(dossier: Dossier, difference: Difference) -> Choice {
   if likeness(difference) == :cosmetic { return :keep }
 
   // Retyping a document can't change where the ship went.
-  is_other_port = is_about_a_port(difference) and not may_keep(difference)
-  if is_other_port and may_amend(dossier, difference) { :amend } else { :correct }
+  if is_other_port(difference) and may_amend(dossier, difference) { :amend } else { :correct }
 }
 
 pub fn chosen(dossier: Dossier, difference: Difference) -> Choice {

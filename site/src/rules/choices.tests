@@ -71,3 +71,10 @@ test "an export agent may be the shipper, but can't issue the invoice" {
   dossier = saying(kind, :beneficiary, "FUTIAN EXPORT AGENCY")
   expect offered(dossier, first(dossier)).has(:keep) == (kind == :bill_of_lading)
 }
+
+test "a port that looks unlike the credit's isn't kept until the clerk says so" {
+  var dossier = saying(:invoice, :loading_port, "YANTIAN")
+  dossier.credit.terms[:loading_port] = "CHINA MAIN PORT"
+  expect all_chosen(dossier) == [:amend, :correct, :amend, :amend, :amend]
+  expect offered(dossier, first(dossier)) == [:correct, :amend, :keep]
+}

@@ -71,6 +71,11 @@ fn advice(dossier: Dossier, difference: Difference) -> Text {
     return "The credit names a range of ports. Present this as it is if it's one of them."
   }
 
+  if choices.is_other_port(difference) {
+    return "This isn't what the credit says. Presenting it unchanged is right only if this is the "
+      + "credit's port or lies within its range."
+  }
+
   if difference.subject is :description(_) and difference.kind != :invoice {
     return "This document may use general terms, as long as they don't conflict with the credit."
   }

@@ -1,6 +1,8 @@
 import ../choices
 import ../differences
-import ../helpers { outline, today }
+import ../credit { StatedTolerance }
+import ../examination { examine }
+import ../helpers { bulk, outline, today }
 import ../sample
 
 // The sample has shipped 6,000 of at most 10,500 panels, and drawn 99,600 of at most 196,350.
@@ -53,4 +55,34 @@ test "with partial shipments prohibited, the only one has to reach the tolerance
   dossier.earlier.clear()
   expect outline(check(dossier)) == [(:amend, "Too little shipped of item 1")]
   expect check(dossier)[0].change == :allow_partial
+}
+
+test "goods that are weighed or measured may be 5% short, however the unit is spelled" {
+  unit = each("MT", "M/T", "M.T.", "METRIC TON", "TON", "KILOS", "METER", "SQ.M")
+  expect examine(bulk(today, 98, unit), today) == []
+  expect examine(bulk(today, 95, unit), today) == []
+  short = check(bulk(today, 94.9, unit))[0]
+  expect short.title == "Too little shipped of item 1"
+  expect short.detail.ends_with("the least allowed is 95 {unit}.")
+}
+
+test "a finding says when it took a unit as counted" {
+  expect check(bulk(today, 98, "CTNS")).map(found => (found.title, found.detail)) == [
+    (
+      "Too little shipped of item 1",
+      "This shipment is 98 CTNS. With partial shipments prohibited, the least allowed is 100 CTNS. "
+        + "CTNS was taken as counted, so there's no tolerance.",
+    ),
+  ]
+  expect check(bulk(today, 101, "CTNS"))[0].detail.contains("CTNS was taken as counted")
+  expect check(bulk(today, 101, " "))[0].detail.contains("A blank unit was taken as counted")
+  expect not check(bulk(today, 106, "M/T"))[0].detail.contains("counted")
+}
+
+test "a stated tolerance applies to counted goods, and then the unit doesn't matter" {
+  var dossier = bulk(today, 98, "CTNS")
+  dossier.credit.quantity_tolerance = StatedTolerance { plus: 5, minus: 5 }
+  expect examine(dossier, today) == []
+  dossier.credit.quantity_tolerance = StatedTolerance { plus: 0 }
+  expect check(dossier)[0].detail.ends_with("the least allowed is 100 CTNS.")
 }

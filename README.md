@@ -74,6 +74,9 @@ generated mishaps checks that one request cures all of the buyer's findings, and
 
 - The defaults follow UCP 600: 21 days to present, 110% insurance, and 5% either way on goods that are
   weighed or measured. The articles that findings cite haven't been reviewed by a trade specialist.
+- Those units are KG, KILO, KILOGRAM, LB, MT, TON, TONNE, METRIC TON, M, MTR, METER, METRE, YD, YARD,
+  SQM, M2, CBM, M3, LITER and LITRE, singular or plural, whatever their capitals, dots, slashes or spaces.
+  Any other is counted, and gets no tolerance unless the credit states one. A finding then says so.
 - A deadline on a weekend or a holiday isn't moved, though UCP 600 may allow that. A weekend gets a warning.
 - Documents are judged as of the latest of today, the planned day and the day of shipment.
 - A difference only in capitals, spacing or punctuation is shown, but doesn't hold up the schedule.

@@ -139,8 +139,10 @@ pub fn Credit.money(self, amount: figures.Number) -> Text {
   figures.money(@term(:currency), amount)
 }
 
+fn StatedTolerance.is_stated(self) -> Bool { @plus is not none or @minus is not none }
+
 fn StatedTolerance.or_else(self, usual: Tolerance) -> Tolerance {
-  if @plus is none and @minus is none { return usual }
+  if not @is_stated() { return usual }
   Tolerance { plus: @plus else 0, minus: @minus else 0 }
 }
 
@@ -160,10 +162,24 @@ pub fn Credit.tolerance_on(self, item: Item) -> Tolerance {
   @quantity_tolerance.or_else(usual)
 }
 
+// Whether an item gets no tolerance just because of its unit.
+pub fn Credit.takes_as_counted(self, item: Item) -> Bool {
+  not @quantity_tolerance.is_stated() and not is_measured(item.unit)
+}
+
+// These are singular, and have no spaces. README.md lists them too.
 const measures: List<Text> = [
-  "kg", "kgs", "kilograms", "lb", "lbs", "mt", "mts", "tons", "tonnes", "metric tons",
-  "m", "meters", "metres", "yds", "yards", "sqm", "m2", "cbm", "m3", "liters", "litres",
+  "kg", "kilo", "kilogram", "lb", "mt", "ton", "tonne", "metricton",
+  "m", "mtr", "meter", "metre", "yd", "yard", "sqm", "m2", "cbm", "m3", "liter", "litre",
 ]
 
+// The last two are the full-width dot and slash.
+const marks_in_units: List<Text> = [".", "/", "\u{ff0e}", "\u{ff0f}"]
+
 // A unit that isn't recognized is taken as counted, which is the stricter reading.
-fn is_measured(unit: Str) -> Bool { measures.has(wording.words(unit).join(" ")) }
+fn is_measured(unit: Str) -> Bool {
+  var unmarked = Text(unit)
+  for mark in marks_in_units { unmarked = unmarked.replace(mark, "") }
+  letters = wording.words(unmarked).join("")
+  measures.has(letters.strip_suffix("s") else letters)
+}

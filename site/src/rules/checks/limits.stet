@@ -1,5 +1,5 @@
 // Checks all the shipments together against the credit's amount and quantities.
-import ../credit { Item }
+import ../credit { Credit, Item }
 import ../dossier { Dossier }
 import ../figures { Figure, Number, measure }
 import ../finding { Change, Finding, are_settled }
@@ -46,7 +46,8 @@ fn check_quantity(dossier: Dossier, item: Item) -> Finding? {
   finding = Finding {
     place: :document(:invoice),
     title: "{if is_over { "Too much" } else { "Too little" }} shipped of {dossier.credit.name_of(item.id)}",
-    detail: explain(tally, number => measure(number, item.unit)),
+    detail: explain(tally, number => measure(number, item.unit))
+      + note_on_unit(dossier.credit, item),
     article: "30",
   }
 
@@ -56,6 +57,13 @@ fn check_quantity(dossier: Dossier, item: Item) -> Finding? {
   }
 
   finding.needing(cure(tally, total => :quantity(item.id, total)))
+}
+
+// The clerk may know that a unit is a measure when the page doesn't.
+fn note_on_unit(credit: Credit, item: Item) -> Text {
+  if not credit.takes_as_counted(item) { return "" }
+  unit = if item.unit.is_blank() { "A blank unit" } else { item.unit.trim() }
+  " {unit} was taken as counted, so there's no tolerance."
 }
 
 fn check_amount(dossier: Dossier) -> Finding? {

@@ -57,8 +57,8 @@ request too. It stops counting when its item or shipment is removed, or its docu
   check waits for the figure instead of taking the usual tolerance, or zero.
 
 **No document's port may conflict with the bill of lading's.** It conflicts if the two differ by more than
-capitals, spacing, punctuation, a usual abbreviation (such as INTL), or words only added or only left
-out. One that repeats the credit's own wording never does. A conflict is the clerk's to correct.
+capitals, spacing, punctuation, a usual abbreviation, or words only added or only left out. One that
+repeats the credit's own wording never does. A conflict is the clerk's to correct.
 - *Proved:* documents are never cleared while a required one conflicts, whatever the clerk has chosen.
   "Present as it is" is offered for a port that differs from the credit's exactly if it doesn't conflict.
 - *Only tested:* judging whether two wordings conflict, and showing them together.
@@ -85,7 +85,8 @@ generated mishaps checks that one request cures all of the buyer's findings, and
 - The page knows no geography. Any port that differs from the credit's can be presented as it is, unless
   it conflicts with the bill of lading's, and the clerk has to know that it's the credit's port or lies
   within its range. A wrong port that the clerk keeps is cleared. Two names for one port, such as
-  CANTON and GUANGZHOU, conflict.
+  CANTON and GUANGZHOU, conflict. So do CN and CHINA, since the only abbreviations that it knows are the
+  usual ones in trade papers, such as INTL, CO and &.
 - Going over a limit is the buyer's to amend only if it holds by every document's figures. Otherwise
   it may be a typing mistake, and stays with the clerk.
 - A request asks for the total actually shipped or drawn, and leaves the tolerance alone. It also

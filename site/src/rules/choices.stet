@@ -62,8 +62,7 @@ pub fn names_a_range(difference: Difference) -> Bool {
   is_about_a_port(difference) and wording.words(difference.expected).has("any")
 }
 
-// A port that looks unlike the credit's. Only the clerk knows that "YANTIAN" is a "CHINA MAIN
-// PORT".
+// A port that looks unlike the credit's, though the clerk may know that it's within its range.
 pub fn is_other_port(difference: Difference) -> Bool {
   is_about_a_port(difference) and difference.source is none and not may_keep(difference)
 }

@@ -25,18 +25,14 @@ pub fn check(dossier: Dossier) -> List<Finding> {
   found
 }
 
-// Falling short is fine as long as the rest may follow.
-fn is_allowed(dossier: Dossier, tally: Tally) -> Bool {
+// Falling short is fine as long as the rest may follow, and a figure that hasn't been entered yet
+// isn't a short shipment.
+fn passes(dossier: Dossier, tally: Tally, entered: Figure?) -> Bool {
   match tally.standing() {
-    :short => dossier.credit.allows_partial
+    :short => dossier.credit.allows_partial or entered is none
     :complete => true
     :over => false
   }
-}
-
-// A figure that hasn't been entered yet isn't a short shipment.
-fn passes(dossier: Dossier, tally: Tally, entered: Figure?) -> Bool {
-  is_allowed(dossier, tally) or (entered is none and tally.standing() == :short)
 }
 
 fn check_quantity(dossier: Dossier, item: Item) -> Finding? {
@@ -51,11 +47,8 @@ fn check_quantity(dossier: Dossier, item: Item) -> Finding? {
     article: "30",
   }
 
-  readings = Kind.all.filter_map(kind => totals.quantity_by(dossier, kind, item))
-  if readings.any(current => is_allowed(dossier, Tally { ..tally, current })) {
-    return doubted(finding)
-  }
-
+  readings = Kind.all.filter_map(kind => Number(try totals.quantity_by(dossier, kind, item)))
+  if is_in_doubt(tally, readings) { return doubted(finding) }
   finding.needing(cure(tally, total => :quantity(item.id, total)))
 }
 
@@ -77,11 +70,13 @@ fn check_amount(dossier: Dossier) -> Finding? {
   }
 
   readings = Kind.all.filter_map(kind => totals.value_by(dossier, kind))
-  if readings.any(current => is_allowed(dossier, Tally { ..tally, current })) {
-    return doubted(finding)
-  }
-
+  if is_in_doubt(tally, readings) { return doubted(finding) }
   finding.needing(cure(tally, total => :amount(total)))
+}
+
+// Whether some other figure for this shipment would put the total somewhere else.
+fn is_in_doubt(tally: Tally, readings: [Number]) -> Bool {
+  readings.any(current => Tally { ..tally, current }.standing() != tally.standing())
 }
 
 // An amendment costs time and fees, so the buyer isn't troubled over what may be a typing mistake.

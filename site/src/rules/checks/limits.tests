@@ -86,3 +86,13 @@ test "a stated tolerance applies to counted goods, and then the unit doesn't mat
   dossier.credit.quantity_tolerance = StatedTolerance { plus: 0 }
   expect check(dossier)[0].detail.ends_with("the least allowed is 100 CTNS.")
 }
+
+test "a limit isn't the buyer's while one document is over it and another falls short" {
+  (invoiced, packed, quantity, amount) = each(
+    (1_000, 90, "Too much shipped of item 1", "Credit overdrawn"),
+    (10, 110, "Too little shipped of item 1", "Credit underdrawn"),
+  )
+  var dossier = bulk(today, Number(invoiced), "CTNS")
+  dossier.shipment.line_to_edit(:packing_list, "resin").quantity = Number(packed)
+  expect outline(check(dossier)) == [(:correct, quantity), (:correct, amount)]
+}

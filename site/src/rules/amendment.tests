@@ -81,3 +81,10 @@ test "one amendment is enough, and every change in it is needed" (mishaps: [Mish
     expect needs_buyer(dossier, changes.filter(change => change != left_out), arrival)
   }
 }
+
+test "a dash for a port isn't taken for where the ship went while the bill of lading has none" {
+  var dossier = sample.compliant(today)
+  dossier.shipment.document_to_edit(:bill_of_lading).terms[:loading_port] = ""
+  dossier.shipment.document_to_edit(:origin).terms[:loading_port] = "-"
+  expect changes_needed(dossier, today) == []
+}

@@ -40,7 +40,7 @@ fn may_amend(dossier: Dossier, difference: Difference) -> Bool {
 
 fn is_where_the_ship_went(dossier: Dossier, difference: Difference) -> Bool {
   on_the_bill = dossier.shipment.says(:bill_of_lading, difference.subject)
-  wording.likeness(on_the_bill, difference.found) == :cosmetic
+  not on_the_bill.is_blank() and wording.likeness(on_the_bill, difference.found) == :cosmetic
 }
 
 // Whether a bank might accept the text as it is, going by its words alone.

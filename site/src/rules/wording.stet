@@ -10,8 +10,10 @@ pub type Likeness =
 
 pub fn likeness(expected: Str, found: Str) -> Likeness {
   (wanted, got) = (words(expected), words(found))
-  if wanted == got { return :cosmetic }
+  (bare_wanted, bare_got) = (without_marks(wanted), without_marks(got))
+  if bare_wanted == bare_got { return :cosmetic }
   if wanted.is_empty() or got.is_empty() { return :different }
+  if bare_wanted.join("") == bare_got.join("") { return :respelled }
 
   full_wanted = wanted.map(word => spelled_out(word))
   full_got = got.map(word => spelled_out(word))
@@ -29,6 +31,18 @@ pub fn words(text: Str) -> List<Text> {
   for at, char in chars {
     is_kept = not is_separator(char) or is_in_number(chars, at)
     plain.push_char(if is_kept { char } else { ' ' })
+  }
+
+  unicode.words(plain).map(word => Text(word))
+}
+
+// Splits words at slashes and quotation marks too. After a digit those stay, as in 1/2" PIPE.
+fn without_marks(marked: [Text]) -> List<Text> {
+  var plain = "", follows_digit = false
+  for char in marked.join(" ").chars {
+    is_mark = char is '/' | '\u{ff0f}' | '\'' | '"' | '‘' | '’' | '“' | '”'
+    plain.push_char(if is_mark and not follows_digit { ' ' } else { char })
+    if char != ' ' { follows_digit = char.is_digit() }
   }
 
   unicode.words(plain).map(word => Text(word))

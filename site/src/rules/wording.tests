@@ -23,3 +23,40 @@ test "added, dropped, changed and reordered words are told apart" {
   expect likeness("STEEL ON COPPER", "COPPER ON STEEL") == :different
   expect likeness("HAMBURG", "-") == :different
 }
+
+test "slashes, apostrophes and quotation marks are punctuation too" {
+  expect likeness("YANTIAN, CHINA", "YANTIAN/CHINA") == :cosmetic
+  expect likeness("PEOPLE'S REPUBLIC OF CHINA", "PEOPLE’S REPUBLIC OF CHINA") == :cosmetic
+  expect likeness("MARKED “FRAGILE”", "MARKED FRAGILE") == :cosmetic
+}
+
+test "after a digit they're part of the size" {
+  expect likeness("PIPE 1/2", "PIPE 1 2") == :different
+  expect likeness("PIPE 1/2", "PIPE 12") == :different
+  expect likeness("PIPE 5'", "PIPE 5\"") == :different
+  expect likeness("PIPE 5 '", "PIPE 5 \"") == :different
+}
+
+test "a word that punctuation splits is a respelling, even if it's an abbreviation" {
+  expect likeness("MT", each("M.T.", "M/T", "M T")) == :respelled
+  expect likeness("PEOPLE'S", "PEOPLES") == :respelled
+}
+
+test "each usual abbreviation is a respelling of its word" {
+  (short, full) = each(
+    ("&", "AND"),
+    ("CO", "COMPANY"),
+    ("CORP", "CORPORATION"),
+    ("INC", "INCORPORATED"),
+    ("IND", "INDUSTRY"),
+    ("INTL", "INTERNATIONAL"),
+    ("INT'L", "INTERNATIONAL"),
+    ("KG", "KILOGRAMS"),
+    ("KGS", "KILOGRAMS"),
+    ("LTD", "LIMITED"),
+    ("MFR", "MANUFACTURER"),
+    ("MT", "METRIC TONS"),
+    ("PCS", "PIECES"),
+  )
+  expect likeness("ACME {short}", "ACME {full}") == :respelled
+}

@@ -10,8 +10,8 @@ import ./differences
 import ./dossier { Dossier }
 import ./finding { Finding, are_settled }
 import ./ports
+import ./specs/form { is_readable }
 import ./totals { or_zero }
-import ./unreadable { is_readable }
 
 pub fn examine(dossier: Dossier, today: Date) -> List<Finding> {
   // Every difference is reported, however harmless it looks and whatever the clerk has decided.

@@ -4,9 +4,9 @@ import ./credit { Item }
 import ./differences
 import ./dossier { Dossier }
 import ./figures { Figure, Number, line_value }
+import ./specs/form { is_readable }
 import ./tally { Tally }
 import ./terms { Kind }
-import ./unreadable { is_readable }
 
 pub fn amount_tally(dossier: Dossier) -> Tally? {
   claim if is_readable(dossier) { (result is none) == (dossier.credit.amount is none) }

@@ -4,6 +4,7 @@ import json { Json }
 import ./credit { Credit }
 import ./dossier { Dossier }
 import ./finding { Place }
+import ./specs/form { has_left_the_form }
 import ./terms { Kind, Subject }
 
 pub type Side = over | under
@@ -49,6 +50,8 @@ pub fn Field.place(self) -> Place {
 
 // A field stops counting when it leaves the form, with its item, its shipment or its document.
 pub fn counts(dossier: Dossier, field: Field) -> Bool {
+  claim result == not has_left_the_form(dossier, field)
+
   credit = dossier.credit
   match field {
     :amount | :amount_tolerance(_) | :quantity_tolerance(_) | :period => true
@@ -67,10 +70,6 @@ pub fn counts(dossier: Dossier, field: Field) -> Bool {
 fn has_subject(credit: Credit, subject: Subject) -> Bool {
   id = subject.item_id() else return true
   credit.items.any(item => item.id == id)
-}
-
-pub spec fn is_readable(dossier: Dossier) -> Bool {
-  every field, _ in dossier.unreadable { not counts(dossier, field) }
 }
 
 // Tells a field that counts from the others in its place.

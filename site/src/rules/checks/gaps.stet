@@ -4,8 +4,9 @@ import ../credit { Credit }
 import ../differences
 import ../dossier { Dossier, Drawing }
 import ../finding { Finding, Place, are_settled }
+import ../specs/form { is_readable }
 import ../terms { Kind, Subject, Term, listing_order, need }
-import ../unreadable { Field, is_readable }
+import ../unreadable { Field }
 
 pub fn check(dossier: Dossier) -> List<Finding> {
   claim if are_settled(result) {

@@ -1,12 +1,15 @@
 // Finds every place where a document's text isn't exactly what it should be.
 import ./credit { Credit }
 import ./dossier { Dossier }
+import ./specs/entries { differs, in_credit, is_faithful, leader, on_paper }
+import ./specs/form { is_removed }
 import ./terms { Kind, Subject, Term, need }
 
 // `source` is the document that has the expected text, or none if that's the credit.
 pub data Difference { kind: Kind, subject: Subject, source: Kind?, expected: Text, found: Text }
 
 pub fn subjects(credit: Credit) -> List<Subject> {
+  claim every subject: Subject { result.has(subject) == not is_removed(credit, subject) }
   claim every term: Term { result.has(:term(term)) }
   claim result.has(:packages) and result.has(:gross_weight)
   claim every item in credit.items {
@@ -26,6 +29,8 @@ pub fn subjects(credit: Credit) -> List<Subject> {
 
 // Whether a document that the credit calls for says anything about a subject.
 pub fn is_stated(dossier: Dossier, kind: Kind, subject: Subject) -> Bool {
+  claim result == (on_paper(dossier, kind, subject) != :blank)
+
   dossier.credit.calls_for(kind)
     and need(kind, subject) != :absent
     and not dossier.shipment.says(kind, subject).is_blank()
@@ -33,11 +38,18 @@ pub fn is_stated(dossier: Dossier, kind: Kind, subject: Subject) -> Bool {
 
 // Where the credit is silent, the documents still have to agree with each other.
 fn source_of(dossier: Dossier, subject: Subject) -> Kind? {
+  claim result == leader(dossier, subject)
+
   if not dossier.credit.says(subject).is_blank() { return none }
   Kind.all.first_where(kind => is_stated(dossier, kind, subject))
 }
 
 pub fn find(dossier: Dossier, kind: Kind, subject: Subject) -> Difference? {
+  claim (result is not none) == differs(dossier, kind, subject)
+  claim if result is some(one) {
+    one.kind == kind and one.subject == subject and is_faithful(dossier, one)
+  }
+
   if not is_stated(dossier, kind, subject) { return none }
   source = source_of(dossier, subject)
   expected = match source {
@@ -54,6 +66,10 @@ pub fn find_all(dossier: Dossier) -> List<Difference> {
     every kind: Kind {
       if find(dossier, kind, subject) is some(found) { result.has(found) }
     }
+  }
+
+  claim every one in result {
+    not is_removed(dossier.credit, one.subject) and find(dossier, one.kind, one.subject) == one
   }
 
   subjects(dossier.credit)

@@ -4,6 +4,7 @@ import ./differences { Difference }
 import ./dossier { Dossier }
 import ./ports
 import ./shipment { Choice, Decision }
+import ./specs/decisions { has_decided }
 import ./wording { Likeness }
 
 pub fn likeness(difference: Difference) -> Likeness {
@@ -95,6 +96,29 @@ pub fn chosen(dossier: Dossier, difference: Difference) -> Choice {
   // The buyer is never asked to settle a disagreement between the seller's own documents.
   claim if difference.source is not none { result != :amend }
 
+  // Only the clerk lets through more than capitals, spacing and punctuation.
+  claim if result == :keep {
+    wording.likeness(difference.expected, difference.found) == :cosmetic
+      or has_decided(dossier, difference, :keep)
+  }
+
+  // Those need no decision.
+  claim if likeness(difference) == :cosmetic and not is_in_conflict(dossier, difference) {
+    result == :keep or has_decided(dossier, difference, :correct)
+  }
+
+  // A choice that's on offer is never overruled.
+  claim every choice: Choice {
+    if has_decided(dossier, difference, choice) and is_offered(dossier, difference, choice) {
+      has_decided(dossier, difference, result)
+    }
+  }
+
+  // Only a port goes to the buyer without the clerk's say.
+  claim if result == :amend {
+    is_about_a_port(difference) or has_decided(dossier, difference, :amend)
+  }
+
   for decision in dossier.shipment.decisions {
     if is_about(decision, difference) and is_offered(dossier, difference, decision.choice) {
       return decision.choice
@@ -107,6 +131,8 @@ pub fn chosen(dossier: Dossier, difference: Difference) -> Choice {
 // The choice applies to every document that has the same difference. A credit can only be amended
 // to one text, so asking for this one withdraws any request for another.
 pub fn decide(edit dossier: Dossier, difference: Difference, choice: Choice) {
+  claim every other: Choice { has_decided(dossier, difference, other) == (other == choice) }
+
   edit decisions = dossier.shipment.decisions
   decisions.retain(other => not is_about(other, difference))
   if choice == :amend {

@@ -6,22 +6,21 @@ import ./checks/papers
 import ./checks/texts
 import ./checks/timing
 import ./credit { Item }
-import ./differences
 import ./dossier { Dossier }
 import ./finding { Finding, are_settled }
 import ./ports
+import ./specs/decisions { are_differences_kept, is_all_accepted, kept_is_accepted }
+import ./specs/entries { shows_every_difference }
 import ./specs/form { is_readable }
 import ./totals { or_zero }
 
 pub fn examine(dossier: Dossier, today: Date) -> List<Finding> {
   // Every difference is reported, however harmless it looks and whatever the clerk has decided.
-  claim every difference in differences.find_all(dossier) {
-    any found in result { found.difference == difference }
-  }
+  claim shows_every_difference(dossier, result)
 
   claim if are_settled(result) { is_in_time(dossier, dossier.presentation_day(today)) }
   claim if are_settled(result) { is_readable(dossier) }
-  claim if are_settled(result) { ports.agree(dossier) }
+  claim if are_settled(result) { ports.agree(dossier) and are_differences_kept(dossier) }
   claim if are_settled(result) { is_history_complete(dossier) }
   claim if are_settled(result) { is_within_amount(dossier) }
   claim if are_settled(result) { is_within_quantities(dossier) }
@@ -61,6 +60,7 @@ pub type Cleared { pub readonly dossier: Dossier, pub readonly day: Date }
   claim is_in_time(@dossier, @day)
   claim is_readable(@dossier)
   claim ports.agree(@dossier)
+  claim are_differences_kept(@dossier) and is_all_accepted(@dossier)
   claim is_history_complete(@dossier)
   claim is_within_amount(@dossier)
   claim is_within_quantities(@dossier)
@@ -71,6 +71,7 @@ pub fn clear(dossier: Dossier, today: Date) -> Cleared? {
   claim if result is some(cleared) { cleared.day >= today and identical(cleared.dossier, dossier) }
 
   if not are_settled(examine(dossier, today)) { return none }
+  proof kept_is_accepted(dossier)
   Cleared { dossier, day: dossier.presentation_day(today) }
 }
 

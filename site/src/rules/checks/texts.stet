@@ -2,23 +2,34 @@
 import ../choices
 import ../differences { Difference }
 import ../dossier { Dossier }
-import ../finding { Finding, are_settled }
+import ../finding { Finding, Remedy, are_settled }
 import ../ports
+import ../specs/decisions { are_differences_kept }
+import ../specs/entries { shows_every_difference }
 import ../wording { Likeness }
 
 pub fn check(dossier: Dossier) -> List<Finding> {
-  claim every difference in differences.find_all(dossier) {
-    any found in result { found.difference == difference }
-  }
-
-  claim if are_settled(result) { ports.agree(dossier) }
+  claim shows_every_difference(dossier, result)
+  claim are_settled(result) == (ports.agree(dossier) and are_differences_kept(dossier))
 
   // While the credit's port is blank, a conflict is among the differences too.
   conflicts = ports.conflicts(dossier)
-  others = differences.find_all(dossier).filter(difference => not conflicts.has(difference))
+  all = differences.find_all(dossier)
+  others = all.filter(difference => not conflicts.has(difference))
   findings = conflicts.map(conflict => report_conflict(conflict))
     + others.map(difference => report(dossier, difference))
+  prove every one in all {
+    any found in findings { found.difference == one }
+  }
+
   prove conflicts.is_empty() or findings[0].is_open()
+  prove are_differences_kept(dossier) == every one in all { choices.chosen(dossier, one) == :keep }
+  prove if conflicts.is_empty() {
+    findings.size == all.size and every at, one in all {
+      findings[at].is_open() == (choices.chosen(dossier, one) != :keep)
+    }
+  }
+
   findings
 }
 
@@ -38,6 +49,11 @@ fn report_conflict(conflict: Difference) -> Finding {
 
 fn report(dossier: Dossier, difference: Difference) -> Finding {
   claim result.difference == difference
+  claim result.remedy == match choices.chosen(dossier, difference) {
+    :correct => Remedy.correct
+    :amend => Remedy.amend
+    :keep => Remedy.keep
+  }
 
   finding = Finding {
     place: :document(difference.kind),

@@ -3,9 +3,10 @@ import ../credit { Credit }
 import ../differences { Difference }
 import ../dossier { Dossier }
 import ../figures { Figure, units_in }
+import ../finding { Finding }
 import ../shipment { Line }
 import ../terms { Kind, Subject, Term }
-import ./form { is_required }
+import ./form { is_removed, is_required }
 
 pub type Entry = blank | wording(Text) | figure(Figure)
 
@@ -87,6 +88,7 @@ pub spec fn expected(dossier: Dossier, subject: Subject) -> Entry {
 }
 
 pub spec fn differs(dossier: Dossier, kind: Kind, subject: Subject) -> Bool {
+  opaque
   found = on_paper(dossier, kind, subject)
   found != :blank and found != expected(dossier, subject)
 }
@@ -102,7 +104,23 @@ pub spec fn quotes(text: Text, entry: Entry) -> Bool {
 
 // Whether a difference has both sides right, and says where each is from.
 pub spec fn is_faithful(dossier: Dossier, difference: Difference) -> Bool {
+  opaque
   difference.source == leader(dossier, difference.subject)
     and quotes(difference.expected, expected(dossier, difference.subject))
     and quotes(difference.found, on_paper(dossier, difference.kind, difference.subject))
+}
+
+pub spec fn shows_every_difference(dossier: Dossier, findings: [Finding]) -> Bool {
+  every subject: Subject {
+    every kind: Kind {
+      if not is_removed(dossier.credit, subject) and differs(dossier, kind, subject) {
+        any found in findings {
+          found.difference is some(one)
+            and one.kind == kind
+            and one.subject == subject
+            and is_faithful(dossier, one)
+        }
+      }
+    }
+  }
 }

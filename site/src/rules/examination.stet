@@ -9,6 +9,7 @@ import ./credit { Item }
 import ./dossier { Dossier }
 import ./finding { Finding, are_settled }
 import ./ports
+import ./specs/blanks { is_filled_in }
 import ./specs/decisions { are_differences_kept, is_all_accepted, kept_is_accepted }
 import ./specs/entries { shows_every_difference }
 import ./specs/form { is_readable }
@@ -21,7 +22,7 @@ pub fn examine(dossier: Dossier, today: Date) -> List<Finding> {
   claim if are_settled(result) { is_in_time(dossier, dossier.presentation_day(today)) }
   claim if are_settled(result) { is_readable(dossier) }
   claim if are_settled(result) { ports.agree(dossier) and are_differences_kept(dossier) }
-  claim if are_settled(result) { is_history_complete(dossier) }
+  claim if are_settled(result) { is_filled_in(dossier) }
   claim if are_settled(result) { is_within_amount(dossier) }
   claim if are_settled(result) { is_within_quantities(dossier) }
   claim if are_settled(result) { dossier.credit.allows_partial or dossier.earlier.is_empty() }
@@ -61,7 +62,7 @@ pub type Cleared { pub readonly dossier: Dossier, pub readonly day: Date }
   claim is_readable(@dossier)
   claim ports.agree(@dossier)
   claim are_differences_kept(@dossier) and is_all_accepted(@dossier)
-  claim is_history_complete(@dossier)
+  claim is_filled_in(@dossier)
   claim is_within_amount(@dossier)
   claim is_within_quantities(@dossier)
   claim @dossier.credit.allows_partial or @dossier.earlier.is_empty()
@@ -87,13 +88,6 @@ spec fn is_in_time(dossier: Dossier, day: Date) -> Bool {
 }
 
 // The sums below count a blank as zero, so they mean something only if there are no blanks.
-spec fn is_history_complete(dossier: Dossier) -> Bool {
-  every drawing in dossier.earlier {
-    drawing.amount is not none
-      and every item in dossier.credit.items { drawing.quantity(item.id) is not none }
-  }
-}
-
 spec fn is_within_amount(dossier: Dossier) -> Bool {
   amount = dossier.credit.amount else return false
   total = dossier.shipment.total else return false

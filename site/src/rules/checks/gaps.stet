@@ -1,29 +1,15 @@
 // Lists what the form still lacks. The other checks pass over a blank, so this is what keeps a
 // half-filled form from looking compliant.
-import ../credit { Credit }
 import ../differences
 import ../dossier { Dossier, Drawing }
 import ../finding { Finding, Place, are_settled }
-import ../specs/form { is_readable }
+import ../specs/blanks
+import ../specs/form { is_readable, is_removed }
 import ../terms { Kind, Subject, Term, listing_order, need }
 import ../unreadable { Field }
 
 pub fn check(dossier: Dossier) -> List<Finding> {
-  claim if are_settled(result) {
-    dossier.deadline() is not none
-      and dossier.credit.amount is not none
-      and dossier.shipment.total is not none
-  }
-
-  claim every item in dossier.credit.items {
-    if are_settled(result) { item.quantity is not none }
-  }
-
-  claim every drawing in dossier.earlier {
-    if are_settled(result) { is_complete(dossier.credit, drawing) }
-  }
-
-  claim if are_settled(result) { is_readable(dossier) }
+  claim are_settled(result) == (is_readable(dossier) and blanks.is_filled_in(dossier))
 
   unreadable_figures(dossier)
     + to_enter(:credit, in_credit(dossier))
@@ -55,11 +41,8 @@ fn is_empty<T>(dossier: Dossier, field: Field, figure: T?) -> Bool {
 }
 
 fn in_credit(dossier: Dossier) -> List<Text> {
-  claim if result.is_empty() and is_readable(dossier) {
-    dossier.credit.amount is not none
-      and dossier.credit.expiry is not none
-      and dossier.credit.period is not none
-      and every item in dossier.credit.items { item.quantity is not none }
+  claim if is_readable(dossier) {
+    result.is_empty() == blanks.is_credit_complete(dossier.credit)
   }
 
   credit = dossier.credit
@@ -81,14 +64,8 @@ fn in_credit(dossier: Dossier) -> List<Text> {
   gaps + unfinished.map(item => "Description and quantity of {credit.name_of(item.id)}")
 }
 
-pub spec fn is_complete(credit: Credit, drawing: Drawing) -> Bool {
-  drawing.amount is not none and credit.items.all(item => drawing.quantity(item.id) is not none)
-}
-
 fn in_earlier(dossier: Dossier) -> List<Text> {
-  claim if result.is_empty() and is_readable(dossier) {
-    every drawing in dossier.earlier { is_complete(dossier.credit, drawing) }
-  }
+  claim if is_readable(dossier) { result.is_empty() == blanks.is_history_complete(dossier) }
 
   if not dossier.earlier.any(drawing => has_blanks(dossier, drawing)) { return [] }
   ["Each shipment's amount and quantities"]
@@ -101,14 +78,20 @@ fn has_blanks(dossier: Dossier, drawing: Drawing) -> Bool {
 }
 
 fn in_document(dossier: Dossier, kind: Kind) -> List<Text> {
-  claim if result.is_empty() and is_readable(dossier) {
-    (kind != :invoice or dossier.shipment.total is not none)
-      and (kind != :bill_of_lading or dossier.shipment.shipped_on is not none)
+  claim if is_readable(dossier) {
+    result.is_empty() == blanks.is_document_complete(dossier, kind)
   }
 
   if not dossier.credit.calls_for(kind) { return [] }
-  (shipment, document) = (dossier.shipment, dossier.shipment.document(kind))
+  in_particulars(dossier, kind) + in_wording(dossier, kind)
+}
 
+fn in_particulars(dossier: Dossier, kind: Kind) -> List<Text> {
+  claim if is_readable(dossier) and dossier.credit.calls_for(kind) {
+    result.is_empty() == blanks.has_particulars(dossier, kind)
+  }
+
+  (shipment, document) = (dossier.shipment, dossier.shipment.document(kind))
   var gaps = List<Text>()
   if kind == :invoice and document.number.is_blank() { gaps.push("Number") }
 
@@ -128,16 +111,34 @@ fn in_document(dossier: Dossier, kind: Kind) -> List<Text> {
     gaps.push("Insured amount")
   }
 
-  blanks = differences.subjects(dossier.credit).filter(subject => {
+  gaps
+}
+
+fn in_wording(dossier: Dossier, kind: Kind) -> List<Text> {
+  claim if is_readable(dossier) and dossier.credit.calls_for(kind) {
+    result.is_empty() == blanks.shows_all(dossier, kind)
+  }
+
+  unsaid = differences.subjects(dossier.credit).filter(subject => {
     is_required(dossier, kind, subject)
-      and document.says(subject).is_blank()
+      and not differences.is_stated(dossier, kind, subject)
       and not dossier.unreadable.has(:stated(kind, subject))
   })
 
-  gaps + blanks.map(subject => dossier.credit.label_of(subject))
+  prove every subject in unsaid { not is_removed(dossier.credit, subject) }
+  prove if unsaid.first() is some(subject) { not blanks.shows_all(dossier, kind) }
+  prove if is_readable(dossier) and dossier.credit.calls_for(kind) {
+    every subject in differences.subjects(dossier.credit) {
+      not dossier.unreadable.has(:stated(kind, subject))
+    }
+  }
+
+  unsaid.map(subject => dossier.credit.label_of(subject))
 }
 
 pub fn is_required(dossier: Dossier, kind: Kind, subject: Subject) -> Bool {
+  claim result == blanks.has_to_show(dossier, kind, subject)
+
   if subject == :term(:credit_number) { return dossier.credit.wants_number_on_all }
   if need(kind, subject) != :required { return false }
 
@@ -148,6 +149,8 @@ pub fn is_required(dossier: Dossier, kind: Kind, subject: Subject) -> Bool {
 }
 
 fn in_enclosures(dossier: Dossier) -> List<Text> {
+  claim result.is_empty() == blanks.is_rest_ticked(dossier)
+
   (credit, shipment) = (dossier.credit, dossier.shipment)
   absent = credit.enclosures.filter(enclosure => not shipment.enclosures_in_hand.has(enclosure.id))
   var gaps = absent.map(enclosure => enclosure.title())

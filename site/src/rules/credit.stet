@@ -3,6 +3,7 @@ import json { Json }
 import time { Date }
 import ./deadline { Days }
 import ./figures { Figure }
+import ./specs/sums { amount_margins, is_a_measure, quantity_margins }
 import ./tally { Percent, Tolerance }
 import ./terms { Kind, Subject, Term, listing_order }
 import ./wording
@@ -149,6 +150,7 @@ fn StatedTolerance.or_else(self, usual: Tolerance) -> Tolerance {
 // Unless it says otherwise, a credit may be drawn 5% short, and never over (UCP 600, 30(c)).
 pub fn Credit.tolerance_on_amount(self) -> Tolerance {
   claim result.plus == (@amount_tolerance.plus else 0)
+  claim result.minus == amount_margins(self).under
 
   @amount_tolerance.or_else(Tolerance { minus: 5 })
 }
@@ -157,6 +159,8 @@ pub fn Credit.tolerance_on_amount(self) -> Tolerance {
 // that are counted get nothing (UCP 600, 30(b)).
 pub fn Credit.tolerance_on(self, item: Item) -> Tolerance {
   claim result.plus <= (@quantity_tolerance.plus else 5)
+  claim result.plus == quantity_margins(self, item).over
+  claim result.minus == quantity_margins(self, item).under
 
   usual = if is_measured(item.unit) { Tolerance { plus: 5, minus: 5 } } else { Tolerance {} }
   @quantity_tolerance.or_else(usual)
@@ -178,8 +182,15 @@ const marks_in_units: List<Text> = [".", "/", "\u{ff0e}", "\u{ff0f}"]
 
 // A unit that isn't recognized is taken as counted, which is the stricter reading.
 fn is_measured(unit: Str) -> Bool {
+  claim result == is_a_measure(plain_unit(unit))
+
+  measures.has(plain_unit(unit))
+}
+
+// A unit in the singular and in lower case, without its dots, slashes and spaces.
+pub fn plain_unit(unit: Str) -> Text {
   var unmarked = Text(unit)
   for mark in marks_in_units { unmarked = unmarked.replace(mark, "") }
   letters = wording.words(unmarked).join("")
-  measures.has(letters.strip_suffix("s") else letters)
+  letters.strip_suffix("s") else letters
 }

@@ -5,15 +5,14 @@ import ./checks/limits
 import ./checks/papers
 import ./checks/texts
 import ./checks/timing
-import ./credit { Item }
 import ./dossier { Dossier }
 import ./finding { Finding, are_settled }
 import ./ports
-import ./specs/blanks { is_filled_in }
+import ./specs/blanks { filled_in_has_figures, is_filled_in }
 import ./specs/decisions { are_differences_kept, is_all_accepted, kept_is_accepted }
 import ./specs/entries { shows_every_difference }
 import ./specs/form { is_readable }
-import ./totals { or_zero }
+import ./specs/sums
 
 pub fn examine(dossier: Dossier, today: Date) -> List<Finding> {
   // Every difference is reported, however harmless it looks and whatever the clerk has decided.
@@ -23,10 +22,9 @@ pub fn examine(dossier: Dossier, today: Date) -> List<Finding> {
   claim if are_settled(result) { is_readable(dossier) }
   claim if are_settled(result) { ports.agree(dossier) and are_differences_kept(dossier) }
   claim if are_settled(result) { is_filled_in(dossier) }
-  claim if are_settled(result) { is_within_amount(dossier) }
-  claim if are_settled(result) { is_within_quantities(dossier) }
-  claim if are_settled(result) { dossier.credit.allows_partial or dossier.earlier.is_empty() }
+  claim if are_settled(result) { sums.keeps_limits(dossier) }
 
+  proof filled_in_has_figures(dossier)
   late = timing.check(dossier, today)
   excessive = limits.check(dossier)
   missing = gaps.check(dossier)
@@ -63,9 +61,7 @@ pub type Cleared { pub readonly dossier: Dossier, pub readonly day: Date }
   claim ports.agree(@dossier)
   claim are_differences_kept(@dossier) and is_all_accepted(@dossier)
   claim is_filled_in(@dossier)
-  claim is_within_amount(@dossier)
-  claim is_within_quantities(@dossier)
-  claim @dossier.credit.allows_partial or @dossier.earlier.is_empty()
+  claim sums.keeps_limits(@dossier) and sums.is_as_ordered(@dossier)
 
 pub fn clear(dossier: Dossier, today: Date) -> Cleared? {
   claim (result is not none) == are_settled(examine(dossier, today))
@@ -73,6 +69,8 @@ pub fn clear(dossier: Dossier, today: Date) -> Cleared? {
 
   if not are_settled(examine(dossier, today)) { return none }
   proof kept_is_accepted(dossier)
+  proof filled_in_has_figures(dossier)
+  proof sums.limits_protect_the_buyer(dossier)
   Cleared { dossier, day: dossier.presentation_day(today) }
 }
 
@@ -85,23 +83,4 @@ spec fn is_in_time(dossier: Dossier, day: Date) -> Bool {
   day <= expiry
     and days_between(shipped_on, day) <= period
     and shipped_on <= (dossier.credit.latest_shipment else shipped_on)
-}
-
-// The sums below count a blank as zero, so they mean something only if there are no blanks.
-spec fn is_within_amount(dossier: Dossier) -> Bool {
-  amount = dossier.credit.amount else return false
-  total = dossier.shipment.total else return false
-  drawn = dossier.earlier.sum(drawing => or_zero(drawing.amount)).units + total.units
-  drawn * 100 <= amount.units * (100 + (dossier.credit.amount_tolerance.plus else 0))
-}
-
-spec fn is_within_quantities(dossier: Dossier) -> Bool {
-  every item in dossier.credit.items { is_within_quantity(dossier, item) }
-}
-
-spec fn is_within_quantity(dossier: Dossier, item: Item) -> Bool {
-  ordered = item.quantity else return false
-  earlier = dossier.earlier.sum(drawing => or_zero(drawing.quantity(item.id)))
-  shipped = earlier.units + or_zero(dossier.shipment.invoiced(item.id)).units
-  shipped * 100 <= ordered.units * (100 + dossier.credit.tolerance_on(item).plus)
 }

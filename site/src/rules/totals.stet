@@ -5,11 +5,18 @@ import ./differences
 import ./dossier { Dossier }
 import ./figures { Figure, Number, line_value }
 import ./specs/form { is_readable }
+import ./specs/sums
 import ./tally { Tally }
 import ./terms { Kind }
 
 pub fn amount_tally(dossier: Dossier) -> Tally? {
   claim if is_readable(dossier) { (result is none) == (dossier.credit.amount is none) }
+  claim if result is some(tally) {
+    tally.stated == dossier.credit.amount
+      and tally.tolerance == dossier.credit.tolerance_on_amount()
+      and tally.earlier.units == sums.drawn_earlier(dossier)
+      and tally.current.units == sums.units(dossier.shipment.total)
+  }
 
   if not dossier.can_read([:amount_tolerance(:over), :amount_tolerance(:under)]) { return none }
   Tally {
@@ -22,6 +29,12 @@ pub fn amount_tally(dossier: Dossier) -> Tally? {
 
 pub fn quantity_tally(dossier: Dossier, item: Item) -> Tally? {
   claim if is_readable(dossier) { (result is none) == (item.quantity is none) }
+  claim if result is some(tally) {
+    tally.stated == item.quantity
+      and tally.tolerance == dossier.credit.tolerance_on(item)
+      and tally.earlier.units == sums.shipped_earlier(dossier, item)
+      and tally.earlier.units + tally.current.units == sums.shipped(dossier, item)
+  }
 
   if not dossier.can_read([:quantity_tolerance(:over), :quantity_tolerance(:under)]) { return none }
   Tally {

@@ -3,20 +3,16 @@ import ../credit { Credit, Item }
 import ../dossier { Dossier }
 import ../figures { Figure, Number, measure }
 import ../finding { Change, Finding, are_settled }
+import ../specs/entries { line_on }
+import ../specs/form { is_readable }
+import ../specs/sums { amount_standing, quantity_standing }
 import ../tally { Tally }
 import ../terms { Kind }
 import ../totals { amount_tally, quantity_tally }
 
 pub fn check(dossier: Dossier) -> List<Finding> {
-  claim if are_settled(result) { dossier.credit.allows_partial or dossier.earlier.is_empty() }
-  claim if are_settled(result) and amount_tally(dossier) is some(tally) {
-    tally.standing() != :over
-  }
-
-  claim every item in dossier.credit.items {
-    if are_settled(result) and quantity_tally(dossier, item) is some(tally) {
-      tally.standing() != :over
-    }
+  claim if is_readable(dossier) and sums.has_figures(dossier) {
+    are_settled(result) == sums.keeps_limits(dossier)
   }
 
   var found = dossier.credit.items.filter_map(item => check_quantity(dossier, item))
@@ -36,6 +32,14 @@ fn passes(dossier: Dossier, tally: Tally, entered: Figure?) -> Bool {
 }
 
 fn check_quantity(dossier: Dossier, item: Item) -> Finding? {
+  spec standing = quantity_standing(dossier.credit, item, sums.shipped(dossier, item))
+  spec invoiced = line_on(dossier, :invoice, item.id).quantity
+  claim if is_readable(dossier) and item.quantity is not none and invoiced is not none {
+    (result is none) == sums.is_allowed(dossier.credit, standing)
+  }
+
+  claim if result is some(found) { found.is_open() }
+
   tally = try quantity_tally(dossier, item)
   if passes(dossier, tally, dossier.shipment.invoiced(item.id)) { return none }
   is_over = tally.standing() == :over
@@ -60,6 +64,13 @@ fn note_on_unit(credit: Credit, item: Item) -> Text {
 }
 
 fn check_amount(dossier: Dossier) -> Finding? {
+  spec standing = amount_standing(dossier.credit, sums.drawn(dossier))
+  claim if is_readable(dossier) and sums.has_figures(dossier) {
+    (result is none) == sums.is_allowed(dossier.credit, standing)
+  }
+
+  claim if result is some(found) { found.is_open() }
+
   tally = try amount_tally(dossier)
   if passes(dossier, tally, dossier.shipment.total) { return none }
   finding = Finding {

@@ -4,6 +4,7 @@ import ../dossier { Dossier }
 import ../terms { Kind, Subject, Term }
 import ./entries { in_credit, line_on, on_paper }
 import ./form { is_removed, is_required, item_of }
+import ./sums { has_figures }
 
 pub spec fn is_filled_in(dossier: Dossier) -> Bool {
   is_credit_complete(dossier.credit)
@@ -97,4 +98,15 @@ pub spec fn is_rest_ticked(dossier: Dossier) -> Bool {
   (credit, shipment) = (dossier.credit, dossier.shipment)
   (credit.conditions.is_blank() or shipment.checked_conditions == credit.conditions)
     and every enclosure in credit.enclosures { shipment.enclosures_in_hand.has(enclosure.id) }
+}
+
+pub proof fn filled_in_has_figures(dossier: Dossier) {
+  claim if is_filled_in(dossier) { has_figures(dossier) }
+
+  if not is_filled_in(dossier) { return }
+  prove is_document_complete(dossier, :invoice)
+  prove every item in dossier.credit.items {
+    line_on(dossier, :invoice, item.id).quantity == 0
+      or has_to_show(dossier, :invoice, :quantity(item.id))
+  }
 }

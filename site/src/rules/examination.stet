@@ -1,5 +1,5 @@
 // Runs every check, and decides whether the documents may go to the bank.
-import time { Date, days_between }
+import time { Date }
 import ./checks/gaps
 import ./checks/limits
 import ./checks/papers
@@ -7,22 +7,17 @@ import ./checks/texts
 import ./checks/timing
 import ./dossier { Dossier }
 import ./finding { Finding, are_settled }
-import ./ports
-import ./specs/blanks { filled_in_has_figures, is_filled_in }
-import ./specs/decisions { are_differences_kept, is_all_accepted, kept_is_accepted }
+import ./specs/blanks { filled_in_has_figures }
+import ./specs/compliance { complies }
+import ./specs/decisions { is_all_accepted, kept_is_accepted }
 import ./specs/entries { shows_every_difference }
-import ./specs/form { is_readable }
-import ./specs/sums
+import ./specs/sums { is_as_ordered, limits_protect_the_buyer }
 
 pub fn examine(dossier: Dossier, today: Date) -> List<Finding> {
   // Every difference is reported, however harmless it looks and whatever the clerk has decided.
   claim shows_every_difference(dossier, result)
 
-  claim if are_settled(result) { is_in_time(dossier, dossier.presentation_day(today)) }
-  claim if are_settled(result) { is_readable(dossier) }
-  claim if are_settled(result) { ports.agree(dossier) and are_differences_kept(dossier) }
-  claim if are_settled(result) { is_filled_in(dossier) }
-  claim if are_settled(result) { sums.keeps_limits(dossier) }
+  claim are_settled(result) == complies(dossier, dossier.presentation_day(today))
 
   proof filled_in_has_figures(dossier)
   late = timing.check(dossier, today)
@@ -56,31 +51,19 @@ pub fn verdict(findings: [Finding]) -> Verdict {
 // Documents that may be presented on `day`. Only `clear` makes one, and a cover schedule can't be
 // written without it.
 pub type Cleared { pub readonly dossier: Dossier, pub readonly day: Date }
-  claim is_in_time(@dossier, @day)
-  claim is_readable(@dossier)
-  claim ports.agree(@dossier)
-  claim are_differences_kept(@dossier) and is_all_accepted(@dossier)
-  claim is_filled_in(@dossier)
-  claim sums.keeps_limits(@dossier) and sums.is_as_ordered(@dossier)
+  claim complies(@dossier, @day)
+  claim is_as_ordered(@dossier)
+  claim is_all_accepted(@dossier)
 
 pub fn clear(dossier: Dossier, today: Date) -> Cleared? {
+  claim (result is not none) == complies(dossier, dossier.presentation_day(today))
   claim (result is not none) == are_settled(examine(dossier, today))
   claim if result is some(cleared) { cleared.day >= today and identical(cleared.dossier, dossier) }
+  claim if result is some(cleared) { cleared.day == dossier.presentation_day(today) }
 
   if not are_settled(examine(dossier, today)) { return none }
   proof kept_is_accepted(dossier)
   proof filled_in_has_figures(dossier)
-  proof sums.limits_protect_the_buyer(dossier)
+  proof limits_protect_the_buyer(dossier)
   Cleared { dossier, day: dossier.presentation_day(today) }
-}
-
-// These say what would get a presentation refused, without relying on the checks' own arithmetic.
-
-spec fn is_in_time(dossier: Dossier, day: Date) -> Bool {
-  expiry = dossier.credit.expiry else return false
-  period = dossier.credit.period else return false
-  shipped_on = dossier.shipment.shipped_on else return false
-  day <= expiry
-    and days_between(shipped_on, day) <= period
-    and shipped_on <= (dossier.credit.latest_shipment else shipped_on)
 }

@@ -5,6 +5,7 @@ import ./differences
 import ./dossier { Dossier }
 import ./figures { Figure, Number, line_value }
 import ./specs/form { is_readable }
+import ./specs/particulars { adds_up, is_line_priced, too_large, value_of }
 import ./specs/sums
 import ./tally { Tally }
 import ./terms { Kind }
@@ -56,12 +57,18 @@ pub fn quantity_by(dossier: Dossier, kind: Kind, item: Item) -> Figure? {
 
 // Whether the invoice has all the quantities and prices that its sum needs.
 pub fn is_priced(dossier: Dossier) -> Bool {
+  claim result == every item in dossier.credit.items { is_line_priced(dossier, item) }
+
   lines = dossier.credit.items.map(item => dossier.shipment.document(:invoice).line(item.id))
   lines.all(line => line.quantity == 0 or (line.quantity is not none and line.price is not none))
 }
 
 // What the invoice's own lines add up to. It's none if one is incomplete, or impossibly large.
 pub fn invoice_sum(dossier: Dossier) -> Number? {
+  claim if is_priced(dossier) and dossier.shipment.total is some(total) {
+    (result == Number(total)) == adds_up(dossier)
+  }
+
   invoice = dossier.shipment.document(:invoice)
   add_up(dossier, item => (invoice.line(item.id).quantity, invoice.line(item.id).price))
 }
@@ -80,11 +87,27 @@ fn agreed_price(dossier: Dossier, item: Item) -> Figure? {
 }
 
 fn add_up(dossier: Dossier, quantity_and_price: fn(Item) -> (Figure?, Figure?)) -> Number? {
+  spec items = dossier.credit.items
+  spec extras = sums.units(dossier.shipment.charges) - sums.units(dossier.shipment.deduction)
+  claim (result is not none) == every item in items { has_value(quantity_and_price(item)) }
+  claim if result is some(total) {
+    total.units == extras + items.sum(item => line_units(quantity_and_price(item)))
+  }
+
   var sum = or_zero(dossier.shipment.charges) - or_zero(dossier.shipment.deduction)
-  for item in dossier.credit.items {
+  for at, item in dossier.credit.items {
+    invariant every done in items[..at] { has_value(quantity_and_price(done)) }
+    invariant sum.units == extras + items[..at].sum(done => line_units(quantity_and_price(done)))
+
     (quantity, price) = quantity_and_price(item)
     if quantity != 0 { sum += try line_value(try quantity, try price) }
   }
 
   sum
+}
+
+spec fn line_units(line: (Figure?, Figure?)) -> Int { value_of(line.0, line.1) }
+
+spec fn has_value(line: (Figure?, Figure?)) -> Bool {
+  (line.0 == 0 or (line.0 is not none and line.1 is not none)) and line_units(line) < too_large
 }

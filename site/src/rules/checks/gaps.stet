@@ -126,7 +126,10 @@ fn in_wording(dossier: Dossier, kind: Kind) -> List<Text> {
   })
 
   prove every subject in unsaid { not is_removed(dossier.credit, subject) }
-  prove if unsaid.first() is some(subject) { not blanks.shows_all(dossier, kind) }
+  prove if unsaid.first() is some(subject) {
+    blanks.has_to_show(dossier, kind, subject) and not blanks.shows_all(dossier, kind)
+  }
+
   prove if is_readable(dossier) and dossier.credit.calls_for(kind) {
     every subject in differences.subjects(dossier.credit) {
       not dossier.unreadable.has(:stated(kind, subject))

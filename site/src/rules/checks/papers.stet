@@ -3,12 +3,19 @@ import ../credit { Copies }
 import ../dates
 import ../dossier { Dossier }
 import ../figures { Number }
-import ../finding { Finding }
+import ../finding { Finding, are_settled }
+import ../specs/blanks { filled_in_has_figures, is_filled_in }
+import ../specs/form { is_readable, is_required }
+import ../specs/particulars
 import ../terms { Kind, listing_order }
 import ../totals { or_zero }
 import ../unreadable { Field }
 
 pub fn check(dossier: Dossier) -> List<Finding> {
+  claim if is_readable(dossier) and is_filled_in(dossier) {
+    are_settled(result) == particulars.are_papers_in_order(dossier)
+  }
+
   single = [
     wrong_total(dossier),
     counted_twice(dossier),
@@ -19,10 +26,34 @@ pub fn check(dossier: Dossier) -> List<Finding> {
     insured_late(dossier),
   ]
 
-  single.filter_map(found => found) + listing_order.filter_map(kind => too_few(dossier, kind))
+  proof filled_in_has_figures(dossier)
+  present(single) + short_sets(dossier)
+}
+
+fn present(results: [Finding?]) -> List<Finding> {
+  claim are_settled(result) == every one in results { not (one?.is_open() else false) }
+
+  results.filter_map(found => found)
+}
+
+fn short_sets(dossier: Dossier) -> List<Finding> {
+  claim if is_readable(dossier) and is_filled_in(dossier) {
+    are_settled(result) == every kind: Kind {
+      not is_required(dossier.credit, kind) or particulars.has_enough(dossier, kind)
+    }
+  }
+
+  listing_order.filter_map(kind => too_few(dossier, kind))
 }
 
 fn wrong_total(dossier: Dossier) -> Finding? {
+  claim if result is some(found) { found.remedy == :correct }
+  claim if is_readable(dossier)
+      and dossier.shipment.total is not none
+      and totals.is_priced(dossier) {
+    (result is none) == particulars.adds_up(dossier)
+  }
+
   (credit, total) = (dossier.credit, try dossier.shipment.total)
   if not dossier.can_read([:charges, :deduction]) { return none }
   sum = totals.invoice_sum(dossier)
@@ -37,6 +68,11 @@ fn wrong_total(dossier: Dossier) -> Finding? {
 }
 
 fn counted_twice(dossier: Dossier) -> Finding? {
+  claim if result is some(found) { found.remedy == :correct }
+  claim if not particulars.paper(dossier, :invoice).number.is_blank() {
+    (result is none) == particulars.is_new_invoice(dossier)
+  }
+
   number = Text(dossier.shipment.document(:invoice).number.trim())
   is_used = dossier.earlier.any(drawing => drawing.reference.trim().equals_no_case_ascii(number))
   if number.is_empty() or not is_used { return none }
@@ -79,6 +115,12 @@ fn transshipped(dossier: Dossier) -> Finding? {
 }
 
 fn underinsured(dossier: Dossier) -> Finding? {
+  claim if result is some(found) { found.remedy == :correct }
+  claim if is_readable(dossier) and is_filled_in(dossier) {
+    (result is none)
+      == (not is_required(dossier.credit, :insurance) or particulars.is_covered(dossier))
+  }
+
   (credit, shipment) = (dossier.credit, dossier.shipment)
   (insured, percent) = (try shipment.insured, try credit.cover_percent)
   if not dossier.can_read([:deduction]) { return none }
@@ -99,6 +141,12 @@ fn underinsured(dossier: Dossier) -> Finding? {
 }
 
 fn insured_late(dossier: Dossier) -> Finding? {
+  claim if result is some(found) { found.remedy == :correct }
+  claim if is_filled_in(dossier) {
+    (result is none)
+      == (not is_required(dossier.credit, :insurance) or particulars.is_covered_in_time(dossier))
+  }
+
   covered_from = try (dossier.shipment.covered_from else dossier.shipment.document(:insurance).date)
   shipped_on = try dossier.shipment.shipped_on
   if covered_from <= shipped_on or not dossier.credit.calls_for(:insurance) { return none }
@@ -119,6 +167,12 @@ pub fn needed(dossier: Dossier, kind: Kind) -> Copies {
 }
 
 fn too_few(dossier: Dossier, kind: Kind) -> Finding? {
+  claim if result is some(found) { found.remedy == :correct }
+  claim if is_readable(dossier) and is_filled_in(dossier) {
+    (result is none)
+      == (not is_required(dossier.credit, kind) or particulars.has_enough(dossier, kind))
+  }
+
   counts = [Field.required(kind, :originals), :required(kind, :copies), :in_hand(kind, :copies)]
   if not dossier.can_read(counts) { return none }
   (wanted, in_hand) = (needed(dossier, kind), dossier.shipment.document(kind).in_hand)

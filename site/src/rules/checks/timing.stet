@@ -4,15 +4,14 @@ import ../dates
 import ../deadline { Days }
 import ../dossier { Dossier }
 import ../finding { Change, Finding, are_settled }
+import ../specs/particulars { are_all_issued_by, is_in_time }
 import ../terms { listing_order }
 
 pub fn check(dossier: Dossier, today: Date) -> List<Finding> {
-  claim if are_settled(result) and dossier.deadline() is some(last_day) {
-    dossier.presentation_day(today) <= last_day
-  }
-
-  claim if are_settled(result) and dossier.shipment.shipped_on is some(shipped_on) {
-    shipped_on <= (dossier.credit.latest_shipment else shipped_on)
+  spec judged_on = dossier.presentation_day(today)
+  claim if dossier.deadline() is not none {
+    are_settled(result)
+      == (is_in_time(dossier, judged_on) and are_all_issued_by(dossier, judged_on))
   }
 
   day = dossier.presentation_day(today)
@@ -62,6 +61,8 @@ fn stale(dossier: Dossier, day: Date) -> Finding? {
 }
 
 fn postdated(dossier: Dossier, day: Date) -> List<Finding> {
+  claim are_settled(result) == are_all_issued_by(dossier, day)
+
   listing_order.filter_map(kind => {
     date = try dossier.shipment.document(kind).date
     if date <= day or not dossier.credit.calls_for(kind) { return none }

@@ -4,9 +4,11 @@ import ../dossier { Dossier }
 import ../terms { Kind, Subject, Term }
 import ./entries { in_credit, line_on, on_paper }
 import ./form { is_removed, is_required, item_of }
+import ./particulars { is_line_priced }
 import ./sums { has_figures }
 
 pub spec fn is_filled_in(dossier: Dossier) -> Bool {
+  opaque
   is_credit_complete(dossier.credit)
     and is_history_complete(dossier)
     and (every kind: Kind { is_document_complete(dossier, kind) })
@@ -101,12 +103,17 @@ pub spec fn is_rest_ticked(dossier: Dossier) -> Bool {
 }
 
 pub proof fn filled_in_has_figures(dossier: Dossier) {
-  claim if is_filled_in(dossier) { has_figures(dossier) }
+  claim if is_filled_in(dossier) {
+    dossier.deadline() is not none
+      and has_figures(dossier)
+      and every item in dossier.credit.items { is_line_priced(dossier, item) }
+  }
 
   if not is_filled_in(dossier) { return }
-  prove is_document_complete(dossier, :invoice)
+  prove is_document_complete(dossier, :invoice) and is_document_complete(dossier, :bill_of_lading)
   prove every item in dossier.credit.items {
     line_on(dossier, :invoice, item.id).quantity == 0
-      or has_to_show(dossier, :invoice, :quantity(item.id))
+      or (has_to_show(dossier, :invoice, :quantity(item.id))
+        and has_to_show(dossier, :invoice, :price(item.id)))
   }
 }

@@ -111,6 +111,7 @@ pub spec fn is_faithful(dossier: Dossier, difference: Difference) -> Bool {
 }
 
 pub spec fn shows_every_difference(dossier: Dossier, findings: [Finding]) -> Bool {
+  opaque
   every subject: Subject {
     every kind: Kind {
       if not is_removed(dossier.credit, subject) and differs(dossier, kind, subject) {

@@ -3,22 +3,29 @@
 import unicode
 import ./differences { Difference, is_stated }
 import ./dossier { Dossier }
+import ./specs/harbors {
+  are_one_port, is_conflicting, is_picked_from, letters_among, letters_in, ports_agree,
+}
 import ./terms { Kind, Subject, Term }
 import ./wording
 
-pub spec fn agree(dossier: Dossier) -> Bool {
-  every kind: Kind {
-    every term: Term { conflict(dossier, kind, :term(term)) is none }
-  }
-}
-
 pub fn conflicts(dossier: Dossier) -> List<Difference> {
-  claim result.is_empty() == agree(dossier)
+  claim result.is_empty() == ports_agree(dossier)
 
-  Term.all.flat_map(term => Kind.all.filter_map(kind => conflict(dossier, kind, :term(term))))
+  found =
+    Term.all.flat_map(term => Kind.all.filter_map(kind => conflict(dossier, kind, :term(term))))
+  prove every term: Term {
+    every kind: Kind {
+      if conflict(dossier, kind, :term(term)) is some(one) { found.has(one) }
+    }
+  }
+
+  found
 }
 
 pub fn conflict(dossier: Dossier, kind: Kind, subject: Subject) -> Difference? {
+  claim (result is not none) == is_conflicting(dossier, kind, subject)
+
   if not (subject is :term(term) and term.is_port()) { return none }
   if not is_stated(dossier, kind, subject) or not is_stated(dossier, :bill_of_lading, subject) {
     return none
@@ -34,10 +41,16 @@ pub fn conflict(dossier: Dossier, kind: Kind, subject: Subject) -> Difference? {
 }
 
 // Whether two wordings are the same but for capitals, spacing and punctuation.
-fn repeats(first: Str, second: Str) -> Bool { words(first).join("") == words(second).join("") }
+fn repeats(first: Str, second: Str) -> Bool {
+  claim result == (letters_in(first) == letters_in(second))
+
+  words(first).join("") == words(second).join("")
+}
 
 // Besides those, usual abbreviations may be used, and words may be only added or only left out.
 fn may_be_one_port(first: Str, second: Str) -> Bool {
+  claim result == are_one_port(first, second)
+
   first_words = words(first).map(word => wording.spelled_out(word))
   second_words = words(second).map(word => wording.spelled_out(word))
   repeats(first, second)
@@ -47,21 +60,45 @@ fn may_be_one_port(first: Str, second: Str) -> Bool {
 
 // No mark changes which port is meant, as one can change a size in a description of goods. So this
 // drops more of them than `wording.words` does, such as the one in "SHEKOU/YANTIAN".
-fn words(text: Str) -> List<Text> {
-  plain = unicode.lower(text).replace("&", " & ").replace("'", "").replace("’", "")
-  parts = unicode.split_where(plain, char => char != '&' and not unicode.is_word_char(char))
-  parts.filter(part => part != "").map(part => Text(part))
+pub fn words(text: Str) -> List<Text> {
+  claim result.join("") == letters_in(text)
+
+  plain = unicode.lower(text)
+  var found = List<Text>(), word = ""
+  for char in plain.chars {
+    invariant found.join("") + word + letters_among(utf8_chars(_rest)) == letters_in(text)
+
+    if char is '\'' | '’' { continue }
+    if char != '&' and unicode.is_word_char(char) {
+      word.push_char(char)
+      continue
+    }
+
+    if word != "" { found.push(replace(edit word, "")) }
+    if char == '&' { found.push("&") }
+  }
+
+  if word != "" { found.push(word) }
+  found
 }
 
 // Whether some of the words, in their order, make up these letters. Going by letters finds
 // "YAN TIAN" in "YANTIAN, CHINA".
 fn is_spelled_by_some(letters: Str, all_words: [Text]) -> Bool {
-  var reached = Set.of([0])
-  for word in all_words {
-    for at in copy reached {
-      if letters.bytes[at..].starts_with(word) { reached.add(at + word.size) }
+  claim result == (letters != "" and is_picked_from(letters, all_words))
+
+  // Each entry says whether the words so far can make up that many of the letters.
+  var reached = List.filled_by(letters.size + 1, end => end == 0)
+  for count, word in all_words {
+    invariant reached.size == letters.size + 1
+    invariant every end in 0..=letters.size {
+      reached[end] == is_picked_from(letters.bytes[..end], all_words[..count])
     }
+
+    reached = List.filled_by(reached.size, end => {
+      reached[end] or (letters.bytes[..end].ends_with(word) and reached[end - word.size])
+    })
   }
 
-  letters != "" and reached.has(letters.size)
+  letters != "" and reached[letters.size]
 }

@@ -21,6 +21,28 @@ test may_be_one_port {
   "YANTIAN, CHINA", "-"                         => false
 }
 
+table Piece  | text: Str {
+  name       | "Xian"
+  chinese    | "盐田"
+  number     | "5"
+  space      | " "
+  comma      | "，"
+  slash      | "/"
+  ampersand  | "&"
+  apostrophe | "'"
+  curly      | "’"
+}
+
+test "a word ends at any mark but an apostrophe, and an ampersand is a word" (pieces: List<Piece>) {
+  text = pieces.map(piece => piece.text).join("")
+  var spaced = text.lower_ascii().replace("&", " & ")
+  for (mark, gap) in [("，", " "), ("/", " "), ("'", ""), ("’", "")] {
+    spaced = spaced.replace(mark, gap)
+  }
+
+  expect words(text) == spaced.words().list().map(word => Text(word))
+}
+
 table Range | text: Str {
   any_port  | "ANY PORT IN CHINA"
   main_port | "CHINA MAIN PORT"

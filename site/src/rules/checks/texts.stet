@@ -6,11 +6,12 @@ import ../finding { Finding, Remedy, are_settled }
 import ../ports
 import ../specs/decisions { are_differences_kept }
 import ../specs/entries { shows_every_difference }
+import ../specs/harbors { ports_agree }
 import ../wording { Likeness }
 
 pub fn check(dossier: Dossier) -> List<Finding> {
   claim shows_every_difference(dossier, result)
-  claim are_settled(result) == (ports.agree(dossier) and are_differences_kept(dossier))
+  claim are_settled(result) == (ports_agree(dossier) and are_differences_kept(dossier))
 
   // While the credit's port is blank, a conflict is among the differences too.
   conflicts = ports.conflicts(dossier)

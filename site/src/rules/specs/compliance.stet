@@ -3,10 +3,10 @@
 // one slip would change both.
 import time { Date }
 import ../dossier { Dossier }
-import ../ports
 import ./blanks { is_filled_in }
 import ./decisions { are_differences_kept }
 import ./form { is_readable }
+import ./harbors { ports_agree }
 import ./particulars { are_all_issued_by, are_papers_in_order, is_in_time }
 import ./sums { keeps_limits }
 
@@ -16,7 +16,7 @@ pub spec fn complies(dossier: Dossier, day: Date) -> Bool {
     and is_in_time(dossier, day)
     and are_all_issued_by(dossier, day)
     and keeps_limits(dossier)
-    and ports.agree(dossier)
+    and ports_agree(dossier)
     and are_differences_kept(dossier)
     and are_papers_in_order(dossier)
 }

@@ -5,6 +5,7 @@ import ./dossier { Dossier }
 import ./ports
 import ./shipment { Choice, Decision }
 import ./specs/decisions { has_decided }
+import ./specs/entries { on_paper }
 import ./wording { Likeness }
 
 pub fn likeness(difference: Difference) -> Likeness {
@@ -114,7 +115,11 @@ pub fn chosen(dossier: Dossier, difference: Difference) -> Choice {
     }
   }
 
-  // Only a port goes to the buyer without the clerk's say.
+  // Only a port goes to the buyer without the clerk's say, and only once the carrier has named it.
+  claim if result == :amend and is_about_a_port(difference) {
+    on_paper(dossier, :bill_of_lading, difference.subject) != :blank
+  }
+
   claim if result == :amend {
     is_about_a_port(difference) or has_decided(dossier, difference, :amend)
   }

@@ -62,18 +62,24 @@ pub fn find(dossier: Dossier, kind: Kind, subject: Subject) -> Difference? {
 }
 
 pub fn find_all(dossier: Dossier) -> List<Difference> {
-  claim every subject in subjects(dossier.credit) {
-    every kind: Kind {
-      if find(dossier, kind, subject) is some(found) { result.has(found) }
-    }
-  }
-
-  claim every one in result {
-    not is_removed(dossier.credit, one.subject) and find(dossier, one.kind, one.subject) == one
-  }
+  claim are_all(dossier, result)
 
   subjects(dossier.credit)
     .flat_map(subject => Kind.all.filter_map(kind => find(dossier, kind, subject)))
+}
+
+// Whether a list has each difference that `find` gives, and no other.
+pub spec fn are_all(dossier: Dossier, listed: [Difference]) -> Bool {
+  (every one in listed {
+    not is_removed(dossier.credit, one.subject) and find(dossier, one.kind, one.subject) == one
+  })
+    and every subject: Subject {
+      every kind: Kind {
+        if not is_removed(dossier.credit, subject) and find(dossier, kind, subject) is some(one) {
+          listed.has(one)
+        }
+      }
+    }
 }
 
 // A text that differs from the credit's by as little as one character is a difference.

@@ -6,18 +6,28 @@ import ./checks/papers
 import ./checks/texts
 import ./checks/timing
 import ./dossier { Dossier }
-import ./finding { Finding, are_settled }
-import ./specs/blanks { filled_in_has_figures }
+import ./finding { Change, Finding, are_settled, asks_for, awaits_entry }
+import ./specs/blanks { filled_in_has_figures, is_filled_in }
 import ./specs/compliance { complies }
 import ./specs/decisions { is_all_accepted, kept_is_accepted }
 import ./specs/entries { shows_every_difference }
+import ./specs/form { is_readable }
+import ./specs/remedies { is_called_for }
 import ./specs/sums { is_as_ordered, limits_protect_the_buyer }
 
 pub fn examine(dossier: Dossier, today: Date) -> List<Finding> {
   // Every difference is reported, however harmless it looks and whatever the clerk has decided.
   claim shows_every_difference(dossier, result)
 
-  claim are_settled(result) == complies(dossier, dossier.presentation_day(today))
+  spec day = dossier.presentation_day(today)
+  claim are_settled(result) == complies(dossier, day)
+
+  // These say who has to act. Any other finding that's open is the clerk's to correct.
+  claim every change: Change {
+    asks_for(result, change) == is_called_for(dossier, day, change)
+  }
+
+  claim awaits_entry(result) == not (is_readable(dossier) and is_filled_in(dossier))
 
   proof filled_in_has_figures(dossier)
   late = timing.check(dossier, today)
@@ -33,6 +43,11 @@ fn joined(first: [Finding], second: [Finding]) -> List<Finding> {
   claim are_settled(result) == (are_settled(first) and are_settled(second))
   claim every found in first { result.has(found) }
   claim every found in second { result.has(found) }
+  claim every change: Change {
+    asks_for(result, change) == (asks_for(first, change) or asks_for(second, change))
+  }
+
+  claim awaits_entry(result) == (awaits_entry(first) or awaits_entry(second))
 
   first + second
 }
@@ -42,6 +57,9 @@ pub type Verdict = needs_amendment | needs_correction | incomplete | ready
 // The slowest remedy comes first, since that's the one to start on.
 pub fn verdict(findings: [Finding]) -> Verdict {
   claim (result == :ready) == are_settled(findings)
+  claim (result == :needs_amendment) == any found in findings { found.change is not none }
+  claim (result == :incomplete)
+    == (awaits_entry(findings) and every found in findings { found.remedy is :enter | :keep })
 
   if findings.any(found => found.remedy == :amend) { return :needs_amendment }
   if findings.any(found => found.remedy == :correct) { return :needs_correction }

@@ -38,6 +38,7 @@ pub fn Place.title(self) -> Text {
   }
 }
 
+// A finding is the buyer's just when it says what to ask for.
 pub data Finding {
   remedy: Remedy = :correct,
   place: Place,
@@ -47,7 +48,7 @@ pub data Finding {
   article: Text = "",
   change: Change? = none,
   difference: Difference? = none,
-}
+} where (remedy == :amend) == (change is not none)
 
 // Makes a finding the buyer's. The change is none if no credit could hold it, as with a period of
 // ten years. That's surely a slip in the form, so the finding then stays with the clerk.
@@ -59,3 +60,11 @@ pub fn Finding.is_open(self) -> Bool { @remedy != :keep }
 
 // Whether these findings leave nothing in the way of presenting.
 pub fn are_settled(findings: [Finding]) -> Bool { findings.all(finding => not finding.is_open()) }
+
+pub spec fn asks_for(findings: [Finding], change: Change) -> Bool {
+  any found in findings { found.change == change }
+}
+
+pub spec fn awaits_entry(findings: [Finding]) -> Bool {
+  any found in findings { found.remedy == :enter }
+}

@@ -3,6 +3,7 @@
 import unicode
 import ./differences { Difference, is_stated }
 import ./dossier { Dossier }
+import ./specs/entries { on_paper }
 import ./specs/harbors {
   are_one_port, is_conflicting, is_picked_from, letters_among, letters_in, ports_agree,
 }
@@ -11,6 +12,7 @@ import ./wording
 
 pub fn conflicts(dossier: Dossier) -> List<Difference> {
   claim result.is_empty() == ports_agree(dossier)
+  claim every one in result { one.source == :bill_of_lading }
 
   found =
     Term.all.flat_map(term => Kind.all.filter_map(kind => conflict(dossier, kind, :term(term))))
@@ -25,6 +27,13 @@ pub fn conflicts(dossier: Dossier) -> List<Difference> {
 
 pub fn conflict(dossier: Dossier, kind: Kind, subject: Subject) -> Difference? {
   claim (result is not none) == is_conflicting(dossier, kind, subject)
+  claim if result is some(one) {
+    one.kind == kind
+      and one.subject == subject
+      and one.source == :bill_of_lading
+      and on_paper(dossier, :bill_of_lading, subject) == :wording(one.expected)
+      and on_paper(dossier, kind, subject) == :wording(one.found)
+  }
 
   if not (subject is :term(term) and term.is_port()) { return none }
   if not is_stated(dossier, kind, subject) or not is_stated(dossier, :bill_of_lading, subject) {

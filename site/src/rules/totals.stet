@@ -4,6 +4,7 @@ import ./credit { Item }
 import ./differences
 import ./dossier { Dossier }
 import ./figures { Figure, Number, line_value }
+import ./specs/entries { line_on, on_paper }
 import ./specs/form { is_readable }
 import ./specs/particulars { adds_up, is_line_priced, too_large, value_of }
 import ./specs/sums
@@ -12,6 +13,10 @@ import ./terms { Kind }
 
 pub fn amount_tally(dossier: Dossier) -> Tally? {
   claim if is_readable(dossier) { (result is none) == (dossier.credit.amount is none) }
+  claim (result is none)
+    == (dossier.credit.amount is none
+      or dossier.unreadable.has(:amount_tolerance(:over))
+      or dossier.unreadable.has(:amount_tolerance(:under)))
   claim if result is some(tally) {
     tally.stated == dossier.credit.amount
       and tally.tolerance == dossier.credit.tolerance_on_amount()
@@ -30,6 +35,10 @@ pub fn amount_tally(dossier: Dossier) -> Tally? {
 
 pub fn quantity_tally(dossier: Dossier, item: Item) -> Tally? {
   claim if is_readable(dossier) { (result is none) == (item.quantity is none) }
+  claim (result is none)
+    == (item.quantity is none
+      or dossier.unreadable.has(:quantity_tolerance(:over))
+      or dossier.unreadable.has(:quantity_tolerance(:under)))
   claim if result is some(tally) {
     tally.stated == item.quantity
       and tally.tolerance == dossier.credit.tolerance_on(item)
@@ -51,6 +60,13 @@ pub fn or_zero(figure: Figure?) -> Number { figure else 0 }
 
 // How much of an item was shipped if this document is to be believed, or else the invoice.
 pub fn quantity_by(dossier: Dossier, kind: Kind, item: Item) -> Figure? {
+  claim result
+    == if on_paper(dossier, kind, :quantity(item.id)) is :figure(stated) {
+      some(stated)
+    } else {
+      line_on(dossier, :invoice, item.id).quantity
+    }
+
   is_stated = differences.is_stated(dossier, kind, :quantity(item.id))
   dossier.shipment.document(if is_stated { kind } else { :invoice }).line(item.id).quantity
 }

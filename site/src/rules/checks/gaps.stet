@@ -10,6 +10,7 @@ import ../unreadable { Field }
 
 pub fn check(dossier: Dossier) -> List<Finding> {
   claim are_settled(result) == (is_readable(dossier) and blanks.is_filled_in(dossier))
+  claim every found in result { found.remedy == :enter }
 
   unreadable_figures(dossier)
     + to_enter(:credit, in_credit(dossier))
@@ -20,6 +21,7 @@ pub fn check(dossier: Dossier) -> List<Finding> {
 
 fn unreadable_figures(dossier: Dossier) -> List<Finding> {
   claim are_settled(result) == is_readable(dossier)
+  claim every found in result { found.remedy == :enter }
 
   fields = dossier.unreadable.keys().filter(field => unreadable.counts(dossier, field))
   fields.map(field => Finding {
@@ -31,6 +33,7 @@ fn unreadable_figures(dossier: Dossier) -> List<Finding> {
 
 fn to_enter(place: Place, titles: [Text]) -> List<Finding> {
   claim are_settled(result) == titles.is_empty()
+  claim every found in result { found.remedy == :enter }
 
   titles.map(title => Finding { remedy: :enter, place, title })
 }

@@ -2,9 +2,10 @@
 import ../credit { Credit, Item }
 import ../dossier { Dossier }
 import ../figures { Figure, Number, measure }
-import ../finding { Change, Finding, are_settled }
+import ../finding { Change, Finding, are_settled, asks_for, awaits_entry }
 import ../specs/entries { line_on }
 import ../specs/form { is_readable }
+import ../specs/remedies
 import ../specs/sums { amount_standing, quantity_standing }
 import ../tally { Tally }
 import ../terms { Kind }
@@ -14,6 +15,12 @@ pub fn check(dossier: Dossier) -> List<Finding> {
   claim if is_readable(dossier) and sums.has_figures(dossier) {
     are_settled(result) == sums.keeps_limits(dossier)
   }
+
+  claim every change: Change {
+    asks_for(result, change) == remedies.limits_call_for(dossier, change)
+  }
+
+  claim not awaits_entry(result)
 
   var found = dossier.credit.items.filter_map(item => check_quantity(dossier, item))
   if check_amount(dossier) is some(finding) { found.push(finding) }
@@ -38,7 +45,10 @@ fn check_quantity(dossier: Dossier, item: Item) -> Finding? {
     (result is none) == sums.is_allowed(dossier.credit, standing)
   }
 
-  claim if result is some(found) { found.is_open() }
+  claim if result is some(found) { found.remedy is :amend | :correct }
+  claim every change: Change {
+    (result?.change == change) == remedies.quantity_calls_for(dossier, item, change)
+  }
 
   tally = try quantity_tally(dossier, item)
   if passes(dossier, tally, dossier.shipment.invoiced(item.id)) { return none }
@@ -51,8 +61,12 @@ fn check_quantity(dossier: Dossier, item: Item) -> Finding? {
     article: "30",
   }
 
-  readings = Kind.all.filter_map(kind => Number(try totals.quantity_by(dossier, kind, item)))
-  if is_in_doubt(tally, readings) { return doubted(finding) }
+  is_in_doubt = Kind.all.any(kind => {
+    totals.quantity_by(dossier, kind, item) is some(reading) and would_move(tally, reading)
+  })
+
+  prove is_in_doubt == not remedies.is_surely_shipped(dossier, item, tally.standing())
+  if is_in_doubt { return doubted(finding) }
   finding.needing(cure(tally, total => :quantity(item.id, total)))
 }
 
@@ -69,7 +83,10 @@ fn check_amount(dossier: Dossier) -> Finding? {
     (result is none) == sums.is_allowed(dossier.credit, standing)
   }
 
-  claim if result is some(found) { found.is_open() }
+  claim if result is some(found) { found.remedy is :amend | :correct }
+  claim every change: Change {
+    (result?.change == change) == remedies.amount_calls_for(dossier, change)
+  }
 
   tally = try amount_tally(dossier)
   if passes(dossier, tally, dossier.shipment.total) { return none }
@@ -80,14 +97,18 @@ fn check_amount(dossier: Dossier) -> Finding? {
     article: "30",
   }
 
-  readings = Kind.all.filter_map(kind => totals.value_by(dossier, kind))
-  if is_in_doubt(tally, readings) { return doubted(finding) }
+  is_in_doubt = Kind.all.any(kind => {
+    totals.value_by(dossier, kind) is some(reading) and would_move(tally, reading)
+  })
+
+  prove is_in_doubt == not remedies.is_surely_drawn(dossier, tally.standing())
+  if is_in_doubt { return doubted(finding) }
   finding.needing(cure(tally, total => :amount(total)))
 }
 
-// Whether some other figure for this shipment would put the total somewhere else.
-fn is_in_doubt(tally: Tally, readings: [Number]) -> Bool {
-  readings.any(current => Tally { ..tally, current }.standing() != tally.standing())
+// Whether another figure for this shipment would put the total somewhere else.
+fn would_move(tally: Tally, current: Number) -> Bool {
+  Tally { ..tally, current }.standing() != tally.standing()
 }
 
 // An amendment costs time and fees, so the buyer isn't troubled over what may be a typing mistake.

@@ -3,10 +3,11 @@ import ../credit { Copies }
 import ../dates
 import ../dossier { Dossier }
 import ../figures { Number }
-import ../finding { Finding, are_settled }
+import ../finding { Change, Finding, are_settled, asks_for, awaits_entry }
 import ../specs/blanks { filled_in_has_figures, is_filled_in }
 import ../specs/form { is_readable, is_required }
 import ../specs/particulars
+import ../specs/remedies { carriage_calls_for }
 import ../terms { Kind, listing_order }
 import ../totals { or_zero }
 import ../unreadable { Field }
@@ -15,6 +16,12 @@ pub fn check(dossier: Dossier) -> List<Finding> {
   claim if is_readable(dossier) and is_filled_in(dossier) {
     are_settled(result) == particulars.are_papers_in_order(dossier)
   }
+
+  claim every change: Change {
+    asks_for(result, change) == carriage_calls_for(dossier, change)
+  }
+
+  claim not awaits_entry(result)
 
   single = [
     wrong_total(dossier),
@@ -32,6 +39,7 @@ pub fn check(dossier: Dossier) -> List<Finding> {
 
 fn present(results: [Finding?]) -> List<Finding> {
   claim are_settled(result) == every one in results { not (one?.is_open() else false) }
+  claim every found: Finding { result.has(found) == results.has(found) }
 
   results.filter_map(found => found)
 }
@@ -42,6 +50,8 @@ fn short_sets(dossier: Dossier) -> List<Finding> {
       not is_required(dossier.credit, kind) or particulars.has_enough(dossier, kind)
     }
   }
+
+  claim every found in result { found.remedy == :correct }
 
   listing_order.filter_map(kind => too_few(dossier, kind))
 }

@@ -2,33 +2,58 @@
 import ../choices
 import ../differences { Difference }
 import ../dossier { Dossier }
-import ../finding { Finding, Remedy, are_settled }
+import ../finding { Change, Finding, Remedy, are_settled, asks_for, awaits_entry }
 import ../ports
-import ../specs/decisions { are_differences_kept }
-import ../specs/entries { shows_every_difference }
+import ../specs/decisions { all_are_kept, are_differences_kept }
+import ../specs/entries { all_are_shown, shows_every_difference }
 import ../specs/harbors { ports_agree }
+import ../specs/remedies { difference_calls_for, rewordings_are_listed, wording_calls_for }
 import ../wording { Likeness }
 
 pub fn check(dossier: Dossier) -> List<Finding> {
   claim shows_every_difference(dossier, result)
   claim are_settled(result) == (ports_agree(dossier) and are_differences_kept(dossier))
+  claim every change: Change {
+    asks_for(result, change) == wording_calls_for(dossier, change)
+  }
+
+  claim not awaits_entry(result)
+
+  all = differences.find_all(dossier)
+  findings = report_all(dossier, ports.conflicts(dossier), all)
+  proof all_are_shown(dossier, all, findings)
+  proof all_are_kept(dossier, all)
+  prove every change: Change {
+    asks_for(findings, change) == wording_calls_for(dossier, change)
+  } by {
+    rewordings_are_listed(dossier, all, change)
+  }
+
+  findings
+}
+
+fn report_all(dossier: Dossier, conflicts: [Difference], all: [Difference]) -> List<Finding> {
+  proved require every one in conflicts { one.source is not none }
+  claim every one in all {
+    any found in result { found.difference == one }
+  }
+
+  claim are_settled(result)
+    == (conflicts.is_empty() and every one in all { choices.chosen(dossier, one) == :keep })
+  claim every change: Change {
+    asks_for(result, change) == any one in all { difference_calls_for(dossier, one, change) }
+  }
+
+  claim not awaits_entry(result)
 
   // While the credit's port is blank, a conflict is among the differences too.
-  conflicts = ports.conflicts(dossier)
-  all = differences.find_all(dossier)
   others = all.filter(difference => not conflicts.has(difference))
   findings = conflicts.map(conflict => report_conflict(conflict))
     + others.map(difference => report(dossier, difference))
-  prove every one in all {
-    any found in findings { found.difference == one }
-  }
-
   prove conflicts.is_empty() or findings[0].is_open()
-  prove are_differences_kept(dossier) == every one in all { choices.chosen(dossier, one) == :keep }
-  prove if conflicts.is_empty() {
-    findings.size == all.size and every at, one in all {
-      findings[at].is_open() == (choices.chosen(dossier, one) != :keep)
-    }
+  prove every one in others { findings.has(report(dossier, one)) }
+  prove every one in conflicts {
+    every change: Change { not difference_calls_for(dossier, one, change) }
   }
 
   findings
@@ -54,6 +79,10 @@ fn report(dossier: Dossier, difference: Difference) -> Finding {
     :correct => Remedy.correct
     :amend => Remedy.amend
     :keep => Remedy.keep
+  }
+
+  claim every change: Change {
+    (result.change == change) == difference_calls_for(dossier, difference, change)
   }
 
   finding = Finding {

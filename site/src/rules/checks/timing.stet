@@ -3,8 +3,9 @@ import time { Date, days_between }
 import ../dates
 import ../deadline { Days }
 import ../dossier { Dossier }
-import ../finding { Change, Finding, are_settled }
+import ../finding { Change, Finding, are_settled, asks_for, awaits_entry }
 import ../specs/particulars { are_all_issued_by, is_in_time }
+import ../specs/remedies { dates_call_for }
 import ../terms { listing_order }
 
 pub fn check(dossier: Dossier, today: Date) -> List<Finding> {
@@ -13,6 +14,12 @@ pub fn check(dossier: Dossier, today: Date) -> List<Finding> {
     are_settled(result)
       == (is_in_time(dossier, judged_on) and are_all_issued_by(dossier, judged_on))
   }
+
+  claim every change: Change {
+    asks_for(result, change) == dates_call_for(dossier, judged_on, change)
+  }
+
+  claim not awaits_entry(result)
 
   day = dossier.presentation_day(today)
   var found = List<Finding>()
@@ -62,6 +69,7 @@ fn stale(dossier: Dossier, day: Date) -> Finding? {
 
 fn postdated(dossier: Dossier, day: Date) -> List<Finding> {
   claim are_settled(result) == are_all_issued_by(dossier, day)
+  claim every found in result { found.remedy == :correct }
 
   listing_order.filter_map(kind => {
     date = try dossier.shipment.document(kind).date

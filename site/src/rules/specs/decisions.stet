@@ -58,3 +58,15 @@ pub proof fn kept_is_accepted(dossier: Dossier) {
 
   claim is_all_accepted(dossier)
 }
+
+pub proof fn all_are_kept(dossier: Dossier, all: [Difference]) {
+  require differences.are_all(dossier, all)
+
+  claim if are_differences_kept(dossier) {
+    every one in all { choices.chosen(dossier, one) == :keep }
+  }
+
+  claim if every one in all { choices.chosen(dossier, one) returns :keep } {
+    are_differences_kept(dossier)
+  }
+}

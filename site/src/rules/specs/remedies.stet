@@ -1,0 +1,128 @@
+// What the buyer has to be asked for. Anything else that's wrong is the clerk's to put right.
+import time { Date, days_between }
+import ../choices
+import ../credit { Item }
+import ../differences { Difference }
+import ../dossier { Dossier }
+import ../finding { Change }
+import ../tally { Standing }
+import ../terms { Kind }
+import ../totals
+import ./entries { line_on, on_paper }
+import ./form { is_removed }
+import ./sums { amount_standing, drawn, drawn_earlier, quantity_standing, shipped, shipped_earlier }
+
+pub spec fn is_called_for(dossier: Dossier, day: Date, change: Change) -> Bool {
+  opaque
+  dates_call_for(dossier, day, change)
+    or limits_call_for(dossier, change)
+    or carriage_calls_for(dossier, change)
+    or wording_calls_for(dossier, change)
+}
+
+pub spec fn dates_call_for(dossier: Dossier, day: Date, change: Change) -> Bool {
+  (credit, shipped_on) = (dossier.credit, dossier.shipment.shipped_on)
+  match change {
+    :expiry(date) => date == day and credit.expiry is some(expiry) and expiry < day
+    :latest_shipment(date) =>
+      date == shipped_on and credit.latest_shipment is some(latest) and latest < date
+    :period(days) => shipped_on is some(start)
+      and days == days_between(start, day)
+      and credit.period is some(period)
+      and period < days
+    else => false
+  }
+}
+
+pub spec fn carriage_calls_for(dossier: Dossier, change: Change) -> Bool {
+  (credit, shipment) = (dossier.credit, dossier.shipment)
+  match change {
+    :allow_transshipment => shipment.routing == :loose and not credit.allows_transshipment
+    :allow_claused_bill => not shipment.is_clean and not credit.allows_claused_bill
+    else => false
+  }
+}
+
+pub spec fn limits_call_for(dossier: Dossier, change: Change) -> Bool {
+  (change == :allow_partial
+      and not dossier.credit.allows_partial
+      and not dossier.earlier.is_empty())
+    or amount_calls_for(dossier, change)
+    or any item in dossier.credit.items { quantity_calls_for(dossier, item, change) }
+}
+
+pub spec fn amount_calls_for(dossier: Dossier, change: Change) -> Bool {
+  opaque
+  match change {
+    :amount(total) => total.units == drawn(dossier) and is_surely_drawn(dossier, :over)
+    :allow_partial => not dossier.credit.allows_partial
+      and dossier.shipment.total is not none
+      and is_surely_drawn(dossier, :short)
+    else => false
+  }
+}
+
+pub spec fn quantity_calls_for(dossier: Dossier, item: Item, change: Change) -> Bool {
+  opaque
+  match change {
+    :quantity(id, total) => id == item.id
+      and total.units == shipped(dossier, item)
+      and is_surely_shipped(dossier, item, :over)
+    :allow_partial => not dossier.credit.allows_partial
+      and line_on(dossier, :invoice, item.id).quantity is not none
+      and is_surely_shipped(dossier, item, :short)
+    else => false
+  }
+}
+
+// A total stands so by the invoice, and by every other document's figures too. What those come to
+// in money is taken from the code.
+pub spec fn is_surely_drawn(dossier: Dossier, how: Standing) -> Bool {
+  dossier.credit.amount is not none
+    and not dossier.unreadable.has(:amount_tolerance(:over))
+    and not dossier.unreadable.has(:amount_tolerance(:under))
+    and amount_standing(dossier.credit, drawn(dossier)) == how
+    and every kind: Kind {
+      if totals.value_by(dossier, kind) is some(value) {
+        amount_standing(dossier.credit, drawn_earlier(dossier) + value.units) == how
+      }
+    }
+}
+
+pub spec fn is_surely_shipped(dossier: Dossier, item: Item, how: Standing) -> Bool {
+  item.quantity is not none
+    and not dossier.unreadable.has(:quantity_tolerance(:over))
+    and not dossier.unreadable.has(:quantity_tolerance(:under))
+    and quantity_standing(dossier.credit, item, shipped(dossier, item)) == how
+    and every kind: Kind {
+      if on_paper(dossier, kind, :quantity(item.id)) is :figure(stated) {
+        quantity_standing(dossier.credit, item, shipped_earlier(dossier, item) + stated.units)
+          == how
+      }
+    }
+}
+
+pub spec fn wording_calls_for(dossier: Dossier, change: Change) -> Bool {
+  opaque
+  :wording(subject, _) = change else return false
+  not is_removed(dossier.credit, subject) and any kind: Kind {
+    differences.find(dossier, kind, subject) is some(one)
+      and difference_calls_for(dossier, one, change)
+  }
+}
+
+// The credit is to take a document's wording, or for a port the bill of lading's.
+pub spec fn difference_calls_for(dossier: Dossier, difference: Difference, change: Change) -> Bool {
+  opaque
+  :wording(subject, text) = change else return false
+  if subject != difference.subject or choices.chosen(dossier, difference) != :amend { return false }
+  if subject is not :term(:loading_port | :discharge_port) { return text == difference.found }
+  on_paper(dossier, :bill_of_lading, subject) == :wording(text)
+}
+
+pub proof fn rewordings_are_listed(dossier: Dossier, all: [Difference], change: Change) {
+  require differences.are_all(dossier, all)
+
+  claim wording_calls_for(dossier, change)
+    == any one in all { difference_calls_for(dossier, one, change) }
+}

@@ -5,25 +5,60 @@ import ./dates
 import ./dossier { Dossier }
 import ./examination { examine }
 import ./figures { Number }
-import ./finding { Change }
+import ./finding { Change, asks_for, can_quote }
+import ./specs/blanks { is_quotable }
+import ./specs/remedies { is_called_for }
+import ./specs/requests { day_after_waiting, is_any_called_for }
 import ./terms { Subject }
 
 // An amendment takes days to arrive. So if one is needed at all, it also has to extend any deadline
 // that would pass in the meantime, or the clerk would have to ask twice.
 pub fn changes_needed(dossier: Dossier, today: Date) -> List<Change> {
-  if examine(dossier, today).all(found => found.change is none) { return [] }
-  arrival = today.plus_days(dossier.days_for_amendment else 0) else today
-
-  var amended = copy dossier, changes = List<Change>()
-  for day in [arrival, today] {
-    for change in examine(amended, day).filter_map(found => found.change) {
-      if changes.has(change) { continue }
-      apply(edit amended.credit, change)
-      changes.push(change)
+  claim result.is_empty() == not (is_quotable(dossier) and is_any_called_for(dossier, today))
+  claim every change: Change {
+    if not result.is_empty() and is_called_for(dossier, day_after_waiting(dossier, today), change) {
+      result.has(change)
     }
   }
 
+  findings = examine(dossier, today)
+  if not can_quote(findings) or findings.all(found => found.change is none) { return [] }
+  prove every found in findings {
+    if found.change is some(change) { asks_for(findings, change) }
+  }
+
+  prove is_any_called_for(dossier, today)
+  arrival = today.plus_days(dossier.days_for_amendment else 0) else today
+
+  // A second look finds what the first changes bring about, as when a new unit has no tolerance.
+  var amended = copy dossier, changes = List<Change>()
+  ask(edit amended, edit changes, arrival)
+  ask(edit amended, edit changes, today)
   changes.sorted_by(change => describe(dossier.credit, change).field)
+}
+
+// Adds the changes that are needed on a day to those that are asked for, and makes them.
+fn ask(edit amended: Dossier, edit changes: List<Change>, today: Date) {
+  spec day = (old amended).presentation_day(today)
+  claim every change: Change {
+    changes.has(change) == ((old changes).has(change) or is_called_for(old amended, day, change))
+  }
+
+  claim changes.size > 0 or identical(amended, old amended)
+
+  findings = examine(amended, today)
+  for at, found in findings {
+    invariant every change: Change {
+      changes.has(change) == ((old changes).has(change) or asks_for(findings[..at], change))
+    }
+
+    invariant changes.size > 0 or identical(amended, old amended)
+
+    change = found.change else continue
+    if changes.has(change) { continue }
+    apply(edit amended.credit, change)
+    changes.push(change)
+  }
 }
 
 // Amends the credit just as the buyer was asked to.

@@ -6,8 +6,8 @@ import ./checks/papers
 import ./checks/texts
 import ./checks/timing
 import ./dossier { Dossier }
-import ./finding { Change, Finding, are_settled, asks_for, awaits_entry }
-import ./specs/blanks { filled_in_has_figures, is_filled_in }
+import ./finding { Change, Finding, are_settled, asks_for, awaits_entry, can_quote }
+import ./specs/blanks { filled_in_has_figures, is_filled_in, is_quotable }
 import ./specs/compliance { complies }
 import ./specs/decisions { is_all_accepted, kept_is_accepted }
 import ./specs/entries { shows_every_difference }
@@ -28,6 +28,7 @@ pub fn examine(dossier: Dossier, today: Date) -> List<Finding> {
   }
 
   claim awaits_entry(result) == not (is_readable(dossier) and is_filled_in(dossier))
+  claim can_quote(result) == is_quotable(dossier)
 
   proof filled_in_has_figures(dossier)
   late = timing.check(dossier, today)
@@ -48,6 +49,7 @@ fn joined(first: [Finding], second: [Finding]) -> List<Finding> {
   }
 
   claim awaits_entry(result) == (awaits_entry(first) or awaits_entry(second))
+  claim can_quote(result) == (can_quote(first) and can_quote(second))
 
   first + second
 }

@@ -58,6 +58,11 @@ pub fn Finding.needing(take self, take change: Change?) -> Finding {
 
 pub fn Finding.is_open(self) -> Bool { @remedy != :keep }
 
+// A request quotes the credit and its running totals, so those have to be complete.
+pub fn can_quote(findings: [Finding]) -> Bool {
+  not findings.any(found => found.remedy == :enter and found.place is :credit | :earlier)
+}
+
 // Whether these findings leave nothing in the way of presenting.
 pub fn are_settled(findings: [Finding]) -> Bool { findings.all(finding => not finding.is_open()) }
 

@@ -17,13 +17,9 @@ import ./letter_sheet { LetterSheet }
 pub view Outcome(dossier: Dossier, findings: List<Finding>) {
   live changes = amendment.changes_needed(dossier, desk.today)
 
-  // A request quotes the credit and its running totals, so those have to be complete.
-  live can_quote =
-    not findings.any(found => found.remedy == :enter and found.place is :credit | :earlier)
-
   if examination.clear(dossier, desk.today) is some(cleared) {
     <CoverSchedule cleared={cleared} findings={findings}/>
-  } else if @can_quote and not @changes.is_empty() {
+  } else if not @changes.is_empty() {
     <AmendmentRequest dossier={dossier} changes={@changes} findings={findings}/>
   } else {
     <Card

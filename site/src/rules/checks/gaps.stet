@@ -2,14 +2,15 @@
 // half-filled form from looking compliant.
 import ../differences
 import ../dossier { Dossier, Drawing }
-import ../finding { Finding, Place, are_settled }
+import ../finding { Finding, Place, are_settled, can_quote }
 import ../specs/blanks
-import ../specs/form { is_readable, is_removed }
+import ../specs/form { are_terms_readable, is_readable, is_removed }
 import ../terms { Kind, Subject, Term, listing_order, need }
 import ../unreadable { Field }
 
 pub fn check(dossier: Dossier) -> List<Finding> {
   claim are_settled(result) == (is_readable(dossier) and blanks.is_filled_in(dossier))
+  claim can_quote(result) == blanks.is_quotable(dossier)
   claim every found in result { found.remedy == :enter }
 
   unreadable_figures(dossier)
@@ -21,6 +22,7 @@ pub fn check(dossier: Dossier) -> List<Finding> {
 
 fn unreadable_figures(dossier: Dossier) -> List<Finding> {
   claim are_settled(result) == is_readable(dossier)
+  claim can_quote(result) == are_terms_readable(dossier)
   claim every found in result { found.remedy == :enter }
 
   fields = dossier.unreadable.keys().filter(field => unreadable.counts(dossier, field))
@@ -33,7 +35,7 @@ fn unreadable_figures(dossier: Dossier) -> List<Finding> {
 
 fn to_enter(place: Place, titles: [Text]) -> List<Finding> {
   claim are_settled(result) == titles.is_empty()
-  claim every found in result { found.remedy == :enter }
+  claim every found in result { found.remedy == :enter and found.place == place }
 
   titles.map(title => Finding { remedy: :enter, place, title })
 }
@@ -44,7 +46,7 @@ fn is_empty<T>(dossier: Dossier, field: Field, figure: T?) -> Bool {
 }
 
 fn in_credit(dossier: Dossier) -> List<Text> {
-  claim if is_readable(dossier) {
+  claim if are_terms_readable(dossier) {
     result.is_empty() == blanks.is_credit_complete(dossier.credit)
   }
 
@@ -68,7 +70,7 @@ fn in_credit(dossier: Dossier) -> List<Text> {
 }
 
 fn in_earlier(dossier: Dossier) -> List<Text> {
-  claim if is_readable(dossier) { result.is_empty() == blanks.is_history_complete(dossier) }
+  claim if are_terms_readable(dossier) { result.is_empty() == blanks.is_history_complete(dossier) }
 
   if not dossier.earlier.any(drawing => has_blanks(dossier, drawing)) { return [] }
   ["Each shipment's amount and quantities"]

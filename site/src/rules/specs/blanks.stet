@@ -3,7 +3,7 @@ import ../credit { Credit }
 import ../dossier { Dossier }
 import ../terms { Kind, Subject, Term }
 import ./entries { in_credit, line_on, on_paper }
-import ./form { is_removed, is_required, item_of }
+import ./form { are_terms_readable, is_removed, is_required, item_of }
 import ./particulars { is_line_priced }
 import ./sums { has_figures }
 
@@ -13,6 +13,13 @@ pub spec fn is_filled_in(dossier: Dossier) -> Bool {
     and is_history_complete(dossier)
     and (every kind: Kind { is_document_complete(dossier, kind) })
     and is_rest_ticked(dossier)
+}
+
+pub spec fn is_quotable(dossier: Dossier) -> Bool {
+  opaque
+  are_terms_readable(dossier)
+    and is_credit_complete(dossier.credit)
+    and is_history_complete(dossier)
 }
 
 pub spec fn is_credit_complete(credit: Credit) -> Bool {

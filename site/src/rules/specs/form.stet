@@ -24,6 +24,23 @@ pub spec fn is_readable(dossier: Dossier) -> Bool {
   every field, _ in dossier.unreadable { has_left_the_form(dossier, field) }
 }
 
+// The same, for just the Credit and Earlier shipments steps.
+pub spec fn are_terms_readable(dossier: Dossier) -> Bool {
+  every field, _ in dossier.unreadable {
+    is_on_a_document(field) or has_left_the_form(dossier, field)
+  }
+}
+
+spec fn is_on_a_document(field: Field) -> Bool {
+  field is :in_hand(_, _)
+    | :stated(_, _)
+    | :total
+    | :charges
+    | :deduction
+    | :originals_issued
+    | :insured
+}
+
 // A field counts unless it has gone with its document, its item or its shipment.
 pub spec fn has_left_the_form(dossier: Dossier, field: Field) -> Bool {
   credit = dossier.credit

@@ -8,7 +8,10 @@ import ./figures { Number }
 import ./finding { Change, asks_for, can_quote }
 import ./specs/blanks { is_quotable }
 import ./specs/remedies { is_called_for }
-import ./specs/requests { day_after_waiting, is_any_called_for }
+import ./specs/requests {
+  day_after_waiting, is_a_concession, is_any_called_for, is_conceded,
+  only_concessions_are_called_for,
+}
 import ./terms { Subject }
 
 // An amendment takes days to arrive. So if one is needed at all, it also has to extend any deadline
@@ -21,6 +24,8 @@ pub fn changes_needed(dossier: Dossier, today: Date) -> List<Change> {
     }
   }
 
+  claim every change in result { is_a_concession(dossier, change) }
+
   findings = examine(dossier, today)
   if not can_quote(findings) or findings.all(found => found.change is none) { return [] }
   prove every found in findings {
@@ -31,34 +36,49 @@ pub fn changes_needed(dossier: Dossier, today: Date) -> List<Change> {
   arrival = today.plus_days(dossier.days_for_amendment else 0) else today
 
   // A second look finds what the first changes bring about, as when a new unit has no tolerance.
-  var amended = copy dossier, changes = List<Change>()
-  ask(edit amended, edit changes, arrival)
-  ask(edit amended, edit changes, today)
-  changes.sorted_by(change => describe(dossier.credit, change).field)
+  first = changes_on(dossier, arrival)
+  amended = Dossier { ..dossier, credit: with_changes(dossier, first) }
+  second = changes_on(amended, today).filter(change => not first.has(change))
+  prove every change in second { is_a_concession(dossier, change) } by {
+    only_concessions_are_called_for(dossier, amended, dossier.presentation_day(today), change)
+  }
+
+  (first + second).sorted_by(change => describe(dossier.credit, change).field)
 }
 
-// Adds the changes that are needed on a day to those that are asked for, and makes them.
-fn ask(edit amended: Dossier, edit changes: List<Change>, today: Date) {
-  spec day = (old amended).presentation_day(today)
-  claim every change: Change {
-    changes.has(change) == ((old changes).has(change) or is_called_for(old amended, day, change))
+// The changes that the findings on a day ask for, each of them once.
+fn changes_on(dossier: Dossier, today: Date) -> List<Change> {
+  spec day = dossier.presentation_day(today)
+  claim every change: Change { result.has(change) == is_called_for(dossier, day, change) }
+  claim every change in result { is_a_concession(dossier, change) } by {
+    only_concessions_are_called_for(dossier, dossier, day, change)
   }
 
-  claim changes.size > 0 or identical(amended, old amended)
-
-  findings = examine(amended, today)
+  findings = examine(dossier, today)
+  var changes = List<Change>()
   for at, found in findings {
-    invariant every change: Change {
-      changes.has(change) == ((old changes).has(change) or asks_for(findings[..at], change))
-    }
+    invariant every change: Change { changes.has(change) == asks_for(findings[..at], change) }
 
-    invariant changes.size > 0 or identical(amended, old amended)
-
-    change = found.change else continue
-    if changes.has(change) { continue }
-    apply(edit amended.credit, change)
-    changes.push(change)
+    if found.change is some(change) and not changes.has(change) { changes.push(change) }
   }
+
+  changes
+}
+
+fn with_changes(dossier: Dossier, changes: [Change]) -> Credit {
+  proved require every change in changes { is_a_concession(dossier, change) }
+  claim is_conceded(dossier, result)
+  claim if changes.is_empty() { identical(result, dossier.credit) }
+
+  var credit = dossier.credit
+  for at, change in changes {
+    invariant is_conceded(dossier, credit)
+    invariant at > 0 or identical(credit, dossier.credit)
+
+    apply(edit credit, change)
+  }
+
+  credit
 }
 
 // Amends the credit just as the buyer was asked to.

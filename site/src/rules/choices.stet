@@ -97,6 +97,9 @@ pub fn chosen(dossier: Dossier, difference: Difference) -> Choice {
   // The buyer is never asked to settle a disagreement between the seller's own documents.
   claim if difference.source is not none { result != :amend }
 
+  // Nor to give the credit another number.
+  claim if difference.subject == :term(:credit_number) { result != :amend }
+
   // Only the clerk lets through more than capitals, spacing and punctuation.
   claim if result == :keep {
     wording.likeness(difference.expected, difference.found) == :cosmetic

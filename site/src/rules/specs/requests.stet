@@ -3,7 +3,10 @@ import time { Date }
 import ../credit { Credit }
 import ../dossier { Dossier }
 import ../finding { Change }
-import ./remedies { is_called_for }
+import ../terms { Kind }
+import ./entries { on_paper, quotes }
+import ./remedies { amount_calls_for, is_called_for, quantity_calls_for, wording_calls_for }
+import ./sums { drawn, shipped, units }
 
 pub spec fn is_any_called_for(dossier: Dossier, today: Date) -> Bool {
   any change: Change {
@@ -14,4 +17,87 @@ pub spec fn is_any_called_for(dossier: Dossier, today: Date) -> Bool {
 // The day that the documents can go to the bank, if the amendment is asked for today.
 pub spec fn day_after_waiting(dossier: Dossier, today: Date) -> Date {
   dossier.presentation_day(today.plus_days(dossier.days_for_amendment else 0) else today)
+}
+
+// This is the harm: a request never takes away what the credit gives, never asks for more than was
+// shipped or drawn, and never asks for words that are on none of the papers.
+pub spec fn is_a_concession(dossier: Dossier, change: Change) -> Bool {
+  opaque
+  credit = dossier.credit
+  match change {
+    :expiry(date) => credit.expiry is some(expiry) and date > expiry
+    :latest_shipment(date) => date == dossier.shipment.shipped_on
+      and credit.latest_shipment is some(latest)
+      and date > latest
+    :period(days) => credit.period is some(period) and days > period
+    :amount(total) => total.units == drawn(dossier) and total.units > units(credit.amount)
+    :quantity(id, total) => any item in credit.items {
+      item.id == id and total.units == shipped(dossier, item) and total.units > units(item.quantity)
+    }
+    :wording(subject, text) => subject != :term(:credit_number)
+      and not text.is_blank()
+      and any kind: Kind { quotes(text, on_paper(dossier, kind, subject)) }
+    :allow_partial => not credit.allows_partial
+    :allow_transshipment => not credit.allows_transshipment
+    :allow_claused_bill => not credit.allows_claused_bill
+  }
+}
+
+// Whether a credit is the same dossier's, but for concessions that have been made.
+pub spec fn is_conceded(dossier: Dossier, amended: Credit) -> Bool {
+  opaque
+  credit = dossier.credit
+  identical(amended.required, credit.required)
+    and (amended.expiry == credit.expiry
+      or (amended.expiry is some(date) and is_a_concession(dossier, :expiry(date))))
+    and (amended.latest_shipment == credit.latest_shipment
+      or (amended.latest_shipment is some(date)
+        and is_a_concession(dossier, :latest_shipment(date))))
+    and (amended.period == credit.period
+      or (amended.period is some(days) and is_a_concession(dossier, :period(days))))
+    and (amended.amount == credit.amount or units(amended.amount) == drawn(dossier))
+    and (amended.allows_partial or not credit.allows_partial)
+    and (amended.allows_transshipment or not credit.allows_transshipment)
+    and (amended.allows_claused_bill or not credit.allows_claused_bill)
+    and amended.items.size == credit.items.size
+    and every at, item in credit.items {
+      amended.items[at].id == item.id
+        and (amended.items[at].quantity == item.quantity
+          or units(amended.items[at].quantity) == shipped(dossier, item))
+    }
+}
+
+pub proof fn only_concessions_are_called_for(
+  dossier: Dossier,
+  amended: Dossier,
+  day: Date,
+  change: Change,
+) {
+  require identical(amended, Dossier { ..dossier, credit: amended.credit })
+  require is_conceded(dossier, amended.credit) and is_called_for(amended, day, change)
+
+  claim is_a_concession(dossier, change)
+
+  match change {
+    :amount(_) => {
+      prove amount_calls_for(amended, change)
+      prove drawn(amended) > units(amended.credit.amount)
+    }
+    :quantity(_, _) => {
+      prove any item in amended.credit.items { quantity_calls_for(amended, item, change) }
+      prove every at, item in amended.credit.items {
+        if quantity_calls_for(amended, item, change) {
+          shipped(amended, item) > units(item.quantity)
+            and shipped(amended, item) == shipped(dossier, dossier.credit.items[at])
+        }
+      }
+    }
+    :wording(subject, _) => {
+      prove wording_calls_for(amended, change)
+      prove every kind: Kind {
+        on_paper(amended, kind, subject) == on_paper(dossier, kind, subject)
+      }
+    }
+    else => {}
+  }
 }

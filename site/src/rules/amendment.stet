@@ -9,8 +9,8 @@ import ./finding { Change, asks_for, can_quote }
 import ./specs/blanks { is_quotable }
 import ./specs/remedies { is_called_for }
 import ./specs/requests {
-  day_after_waiting, is_a_concession, is_any_called_for, is_conceded,
-  only_concessions_are_called_for,
+  day_after_waiting, grants, is_rest_unchanged, is_unrivaled, is_a_concession, is_any_called_for,
+  is_conceded, only_concessions_are_called_for,
 }
 import ./terms { Subject }
 
@@ -83,10 +83,30 @@ fn with_changes(dossier: Dossier, changes: [Change]) -> Credit {
 
 // Amends the credit just as the buyer was asked to.
 pub fn grant_request(edit dossier: Dossier) {
-  for change in replace(edit dossier.shipment.requested, []) { apply(edit dossier.credit, change) }
+  spec asked = (old dossier).shipment.requested
+  claim every change in asked {
+    if is_unrivaled(change, asked) { grants(dossier.credit, change) }
+  }
+
+  claim is_rest_unchanged((old dossier).credit, dossier.credit, asked)
+  claim identical(dossier.earlier, (old dossier).earlier)
+
+  changes = replace(edit dossier.shipment.requested, [])
+  for at, change in changes {
+    invariant every done in changes[..at] {
+      if is_unrivaled(done, asked) { grants(dossier.credit, done) }
+    }
+
+    invariant is_rest_unchanged((old dossier).credit, dossier.credit, changes[..at])
+
+    apply(edit dossier.credit, change)
+  }
 }
 
 fn apply(edit credit: Credit, change: Change) {
+  claim grants(credit, change)
+  claim is_rest_unchanged(old credit, credit, [change])
+
   match change {
     :expiry(date) => credit.expiry = date
     :latest_shipment(date) => credit.latest_shipment = date

@@ -2,8 +2,9 @@
 import time { Date }
 import ../credit { Credit }
 import ../dossier { Dossier }
+import ../figures
 import ../finding { Change }
-import ../terms { Kind }
+import ../terms { Kind, Subject }
 import ./entries { on_paper, quotes }
 import ./remedies { amount_calls_for, is_called_for, quantity_calls_for, wording_calls_for }
 import ./sums { drawn, shipped, units }
@@ -100,4 +101,68 @@ pub proof fn only_concessions_are_called_for(
     }
     else => {}
   }
+}
+
+// Whether a credit says what a change asks for.
+pub spec fn grants(credit: Credit, change: Change) -> Bool {
+  match change {
+    :expiry(date) => credit.expiry == date
+    :latest_shipment(date) => credit.latest_shipment == date
+    :period(days) => credit.period == days
+    :amount(amount) => credit.amount == amount
+    :quantity(id, total) => every item in credit.items { item.id != id or item.quantity == total }
+    :wording(subject, text) => reads(credit, subject, text)
+    :allow_partial => credit.allows_partial
+    :allow_transshipment => credit.allows_transshipment
+    :allow_claused_bill => credit.allows_claused_bill
+  }
+}
+
+spec fn reads(credit: Credit, subject: Subject, text: Text) -> Bool {
+  match subject {
+    :term(term) => credit.terms.get(term) == text
+    :description(id) => every item in credit.items { item.id != id or item.description == text }
+    :unit(id) => every item in credit.items { item.id != id or item.unit == text }
+    :price(id) => every item in credit.items {
+      item.id != id or item.price == figures.parse(text, 4)
+    }
+    :packages | :gross_weight | :quantity(_) => true
+  }
+}
+
+pub spec fn share_a_field(first: Change, second: Change) -> Bool {
+  match (first, second) {
+    (:expiry(_), :expiry(_)) | (:latest_shipment(_), :latest_shipment(_)) => true
+    (:period(_), :period(_)) | (:amount(_), :amount(_)) => true
+    (:quantity(one, _), :quantity(other, _)) => one == other
+    (:wording(one, _), :wording(other, _)) => one == other
+    else => first == second
+  }
+}
+
+// Whether no other change is about the same field.
+pub spec fn is_unrivaled(change: Change, changes: [Change]) -> Bool {
+  every other in changes { other == change or not share_a_field(other, change) }
+}
+
+// Whether two credits agree in all that these changes aren't about.
+pub spec fn is_rest_unchanged(before: Credit, after: Credit, changes: [Change]) -> Bool {
+  Credit { expiry, latest_shipment, period, amount, items, terms, .. } = after
+  Credit { allows_partial, allows_transshipment, allows_claused_bill, .. } = after
+  identical(after, Credit {
+    ..before,
+    expiry,
+    latest_shipment,
+    period,
+    amount,
+    items,
+    terms,
+    allows_partial,
+    allows_transshipment,
+    allows_claused_bill,
+  })
+    and every other: Change {
+      (any change in changes { share_a_field(change, other) })
+        or grants(after, other) == grants(before, other)
+    }
 }

@@ -3,10 +3,15 @@ import widgets/dialog
 import widgets/toasts
 import ./desk
 import ./navigation
+import ./rules/amendment
+import ./rules/drawings
 import ./views/home { Home }
 import ./views/workspace { Workspace }
 
+// None of these can be undone.
 claim before desk.delete(_) { dialog.confirm returned true }
+claim before amendment.grant_request(_) { dialog.confirm returned true }
+claim before drawings.start_next(_, _) { dialog.confirm returned true }
 
 view Page() {
   <header class="masthead screen-only">

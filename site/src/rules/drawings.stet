@@ -1,12 +1,27 @@
 // Moves on from a shipment that has been presented to the next one under the same credit.
 import ./dossier { Dossier, Drawing }
 import ./shipment { Shipment }
-import ./totals { or_zero }
+import ./specs/entries { line_on }
+import ./specs/form { are_terms_readable }
+import ./specs/sums { drawn, shipped }
 
 pub fn start_next(edit dossier: Dossier, drawing_id: Str) {
-  // The amount that was just drawn goes on counting against the credit, exactly once.
+  // What was just drawn and shipped goes on counting against the credit, exactly once.
   claim drawn(dossier) == drawn(old dossier)
+  claim every item in dossier.credit.items { shipped(dossier, item) == shipped(old dossier, item) }
   claim identical(dossier.credit, old dossier.credit)
+
+  // It's added to the earlier shipments as it was, so a blank doesn't become a zero.
+  claim dossier.earlier.last() is some(added)
+    and identical(dossier.earlier, old dossier.earlier + [added])
+    and added.amount == old dossier.shipment.total
+    and every item in dossier.credit.items {
+      added.quantities.get(item.id) == some(line_on(old dossier, :invoice, item.id).quantity)
+    }
+
+  // No paper or decision is carried over, and no unreadable term of the credit is forgotten.
+  claim dossier.shipment == Shipment {}
+  claim if are_terms_readable(dossier) { are_terms_readable(old dossier) }
 
   presented = replace(edit dossier.shipment, Shipment {})
   dossier.unreadable.retain((field, _) => field.place() is not :document(_))
@@ -17,9 +32,4 @@ pub fn start_next(edit dossier: Dossier, drawing_id: Str) {
     amount: presented.total,
     quantities: Map.of(dossier.credit.items, item => (item.id, presented.invoiced(item.id))),
   })
-}
-
-spec fn drawn(dossier: Dossier) -> Int {
-  dossier.earlier.sum(drawing => or_zero(drawing.amount)).units
-    + or_zero(dossier.shipment.total).units
 }

@@ -58,3 +58,15 @@ test "only the letter is printed" {
   expect tab.is_visible("Amendment request")
   expect not tab.is_visible("Beneficiary differs") and not tab.is_visible("Documents")
 }
+
+test "a schedule goes to the bank that's entered, or else to the issuing bank" {
+  tab = open_saved(sample.compliant(today), "letter")
+  tab.type("Presenting to", "HARBOR BANK")
+  tab.type("Payment instructions", "Call Mei.")
+  tab.reload()
+  expect tab.texts(css(".addressing strong")) == ["HARBOR BANK"]
+  expect (tab.value("Presenting to"), tab.value("Payment instructions"))
+    == ("HARBOR BANK", "Call Mei.")
+  tab.type("Presenting to", "")
+  expect tab.texts(css(".addressing strong")) == ["ELBUFER BANK AG, HAMBURG"]
+}

@@ -1,6 +1,7 @@
 import ./choices
 import ./differences
-import ./helpers { day, today }
+import ./figures { Figure }
+import ./helpers { bulk, day, today }
 import ./sample
 import ./terms { Kind, Term }
 import ./totals
@@ -87,4 +88,31 @@ test "a dash for a port isn't taken for where the ship went while the bill of la
   dossier.shipment.document_to_edit(:bill_of_lading).terms[:loading_port] = ""
   dossier.shipment.document_to_edit(:origin).terms[:loading_port] = "-"
   expect changes_needed(dossier, today) == []
+}
+
+test "a new unit that has no tolerance brings its quantity into the same request" {
+  var dossier = bulk(today, 102, "CTNS")
+  dossier.credit.items[0].unit = "MT"
+  dossier.credit.amount = 81_600
+  choices.decide(edit dossier, differences.find_all(dossier)[0], :amend)
+  changes = changes_needed(dossier, today)
+  expect changes == [:wording(:unit("resin"), "CTNS"), :quantity("resin", 102)]
+  expect describe(dossier.credit, changes[0])
+    == Request { field: "45A", name: "Unit of RESIN", now_reads: "MT", should_read: "CTNS" }
+
+  dossier.shipment.requested = changes
+  grant_request(edit dossier)
+  expect examine(dossier, today) == []
+}
+
+test "a price that's asked for is the one that the credit gets" (price: Figure) {
+  var credit = sample.compliant(today).credit
+  apply(edit credit, :wording(:price("panels"), figures.show_entered(price, places: 2)))
+  expect credit.items.map(item => item.price) == [price, 3.15]
+}
+
+test "a request that allows no days is for today" {
+  var dossier = sample.compliant(today)
+  dossier.days_for_amendment = none
+  expect changes_needed(dossier, day("2027-01-24")) == [:period(22)]
 }

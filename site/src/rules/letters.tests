@@ -71,3 +71,37 @@ test "an amendment request quotes each field before and after" {
        Should read: SHEKOU
     """
 }
+
+test "a request gives an amount's increase, a quantity's unit and each permission" {
+  var credit = sample.compliant(today).credit
+  (credit.allows_partial, credit.allows_transshipment) = (false, false)
+  changes: List<Change> = [
+    :amount(190_000),
+    :quantity("downlights", 21_500),
+    :allow_partial,
+    :allow_transshipment,
+    :latest_shipment(today),
+    :wording(:description("downlights"), "LAMPS"),
+  ]
+  expect body_text(amendment_request(credit, changes, today).body) == """
+    1. Field 32B, Amount
+       Now reads: USD 187,000.00
+       Should read: USD 190,000.00
+       This is an increase of USD 3,000.00.
+    2. Field 45A, Quantity of LED DOWNLIGHT 9W 3000K
+       Now reads: 20,000 PCS
+       Should read: 21,500 PCS
+    3. Field 43P, Partial shipments
+       Now reads: Not allowed
+       Should read: Allowed
+    4. Field 43T, Transshipment
+       Now reads: Not allowed
+       Should read: Allowed
+    5. Field 44C, Latest date of shipment
+       Now reads: 5 Jan 2027
+       Should read: 8 Jan 2027
+    6. Field 45A, Description of goods
+       Now reads: LED DOWNLIGHT 9W 3000K
+       Should read: LAMPS
+    """
+}

@@ -1,3 +1,4 @@
+import ./terms { Kind }
 import ./helpers { day }
 
 const message = """
@@ -48,4 +49,18 @@ test "a field that can't be read is left for the clerk, and not guessed" {
 
 test "no text in a field makes the reader panic" (text: Text) {
   expect read_credit(":{each("31D", "32B", "39A", "48", "59")}:{text}\n:20:A") is not none
+}
+
+test "each document that field 46A names is required" {
+  (named, kind) = each(
+    ("PACKING LIST", Kind.packing_list),
+    ("INSURANCE POLICY", Kind.insurance),
+    ("CERTIFICATE OF ORIGIN", Kind.origin),
+  )
+  expect read_credit(":20:LC-1\n:46A:+INVOICE\n+{named}")?.required.keys() == [kind]
+}
+
+test "the issuing bank is read without its account" {
+  tag = each("52A", "52D")
+  expect read_credit(":20:LC-1\n:{tag}:/4411\nCAPE BANK")?.issuing_bank == "CAPE BANK"
 }

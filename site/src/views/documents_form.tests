@@ -47,4 +47,6 @@ test "other documents and conditions hold things up until they're ticked" {
   tab.click("The documents meet these conditions")
   tab.click("Draft at sight: 2 originals in hand")
   expect tab.texts(css(".note")) == []
+  tab.click("The documents meet these conditions")
+  expect tab.texts(css(".note")) == ["To enter: Your check of the other conditions"]
 }

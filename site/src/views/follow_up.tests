@@ -1,4 +1,4 @@
-import test_tabs { css, wait }
+import test_tabs { css, in_row, wait }
 import ../rules/sample
 import ./browsing { open_saved, save, today }
 
@@ -61,4 +61,17 @@ test "an amendment that arrives days later has the dates that were asked for" {
   tab.click("Apply to the credit")
   tab.click("Amend")
   expect tab.texts(css(".deadline strong")) == ["8 Mar 2027"]
+}
+
+test "an amendment isn't applied to a credit that another tab has changed meanwhile" {
+  var dossier = sample.flawed(today)
+  dossier.shipment.requested = [:quantity("panels", 10_800)]
+  tab = open_saved(dossier, "letter")
+  tab.click("Apply to the credit")
+  dossier.credit.items[0].quantity = 12_000
+  save(tab, "saved", dossier)
+  tab.click("Amend")
+  expect tab.is_visible("The credit has changed meanwhile, so nothing was done.")
+  tab.click("Credit")
+  expect tab.value(in_row("item 1", "Quantity")) == "12,000"
 }

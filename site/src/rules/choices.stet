@@ -6,6 +6,7 @@ import ./ports
 import ./shipment { Choice, Decision }
 import ./specs/decisions { has_decided }
 import ./specs/entries { on_paper }
+import ./specs/harbors { is_conflicting }
 import ./wording { Likeness }
 
 pub fn likeness(difference: Difference) -> Likeness {
@@ -15,8 +16,9 @@ pub fn likeness(difference: Difference) -> Likeness {
 
 pub fn offered(dossier: Dossier, difference: Difference) -> List<Choice> {
   // The page knows no geography, so the credit's wording alone never rules a port out.
-  claim if is_about_a_port(difference) and difference.source is none {
-    result.has(:keep) == not is_in_conflict(dossier, difference)
+  claim if difference.subject is :term(:loading_port | :discharge_port)
+      and difference.source is none {
+    result.has(:keep) == not is_conflicting(dossier, difference.kind, difference.subject)
   }
 
   Choice.all.filter(choice => is_offered(dossier, difference, choice))
@@ -74,6 +76,8 @@ pub fn is_about_a_port(difference: Difference) -> Bool {
 }
 
 pub fn is_in_conflict(dossier: Dossier, difference: Difference) -> Bool {
+  claim result == is_conflicting(dossier, difference.kind, difference.subject)
+
   ports.conflict(dossier, difference.kind, difference.subject) is not none
 }
 

@@ -1,6 +1,6 @@
 // Everything that's kept about one credit.
 import json { Json }
-import time { Date }
+import time { Date, days_between }
 import ./credit { Credit }
 import ./deadline { Days }
 import ./figures { Figure }
@@ -37,10 +37,21 @@ pub fn Dossier.can_read(self, fields: [Field]) -> Bool {
 }
 
 pub fn Dossier.deadline(self) -> Date? {
+  claim if @credit.expiry is some(expiry)
+      and @shipment.shipped_on is some(shipped_on)
+      and @credit.period is some(period) {
+    result is some(last_day) and every day: Date {
+      (day <= last_day) == (day <= expiry and days_between(shipped_on, day) <= period)
+    }
+  }
+
   deadline.last_day(try @credit.expiry, try @shipment.shipped_on, try @credit.period)
 }
 
 pub fn Dossier.presentation_day(self, today: Date) -> Date {
+  spec days = [today, @shipment.planned_day else today, @shipment.shipped_on else today]
+  claim days.has(result) and every day in days { day <= result }
+
   deadline.presentation_day(today, @shipment.planned_day, @shipment.shipped_on)
 }
 

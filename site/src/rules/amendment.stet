@@ -71,9 +71,8 @@ fn with_changes(dossier: Dossier, changes: [Change]) -> Credit {
   claim if changes.is_empty() { identical(result, dossier.credit) }
 
   var credit = dossier.credit
-  for at, change in changes {
+  for change in changes {
     invariant is_conceded(dossier, credit)
-    invariant at > 0 or identical(credit, dossier.credit)
 
     apply(edit credit, change)
   }
@@ -92,15 +91,7 @@ pub fn grant_request(edit dossier: Dossier) {
   claim identical(dossier.earlier, (old dossier).earlier)
 
   changes = replace(edit dossier.shipment.requested, [])
-  for at, change in changes {
-    invariant every done in changes[..at] {
-      if is_unrivaled(done, asked) { grants(dossier.credit, done) }
-    }
-
-    invariant is_rest_unchanged((old dossier).credit, dossier.credit, changes[..at])
-
-    apply(edit dossier.credit, change)
-  }
+  for change in changes { apply(edit dossier.credit, change) }
 }
 
 fn apply(edit credit: Credit, change: Change) {

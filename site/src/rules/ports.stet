@@ -99,7 +99,6 @@ fn is_spelled_by_some(letters: Str, all_words: [Text]) -> Bool {
   // Each entry says whether the words so far can make up that many of the letters.
   var reached = List.filled_by(letters.size + 1, end => end == 0)
   for count, word in all_words {
-    invariant reached.size == letters.size + 1
     invariant every end in 0..=letters.size {
       reached[end] == is_picked_from(letters.bytes[..end], all_words[..count])
     }

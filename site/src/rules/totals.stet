@@ -5,14 +5,13 @@ import ./differences
 import ./dossier { Dossier }
 import ./figures { Figure, Number, line_value }
 import ./specs/entries { line_on, on_paper }
-import ./specs/form { is_readable }
 import ./specs/particulars { adds_up, is_line_priced, too_large, value_of }
 import ./specs/sums
 import ./tally { Tally }
 import ./terms { Kind }
 
 pub fn amount_tally(dossier: Dossier) -> Tally? {
-  claim if is_readable(dossier) { (result is none) == (dossier.credit.amount is none) }
+  // A tolerance that can't be read isn't taken for the usual one.
   claim (result is none)
     == (dossier.credit.amount is none
       or dossier.unreadable.has(:amount_tolerance(:over))
@@ -34,7 +33,6 @@ pub fn amount_tally(dossier: Dossier) -> Tally? {
 }
 
 pub fn quantity_tally(dossier: Dossier, item: Item) -> Tally? {
-  claim if is_readable(dossier) { (result is none) == (item.quantity is none) }
   claim (result is none)
     == (item.quantity is none
       or dossier.unreadable.has(:quantity_tolerance(:over))

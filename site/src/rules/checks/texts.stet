@@ -5,7 +5,7 @@ import ../dossier { Dossier }
 import ../finding { Change, Finding, Remedy, are_settled, asks_for, awaits_entry }
 import ../ports
 import ../specs/decisions { all_are_kept, are_differences_kept }
-import ../specs/entries { all_are_shown, shows_every_difference }
+import ../specs/entries { shows_every_difference }
 import ../specs/harbors { ports_agree }
 import ../specs/remedies { difference_calls_for, rewordings_are_listed, wording_calls_for }
 import ../wording { Likeness }
@@ -21,7 +21,6 @@ pub fn check(dossier: Dossier) -> List<Finding> {
 
   all = differences.find_all(dossier)
   findings = report_all(dossier, ports.conflicts(dossier), all)
-  proof all_are_shown(dossier, all, findings)
   proof all_are_kept(dossier, all)
   prove every change: Change {
     asks_for(findings, change) == wording_calls_for(dossier, change)

@@ -1,6 +1,6 @@
 // What the credit and each document say, and where they differ.
 import ../credit { Credit }
-import ../differences { Difference, are_all }
+import ../differences { Difference }
 import ../dossier { Dossier }
 import ../figures { Figure, units_in }
 import ../finding { Finding }
@@ -122,21 +122,6 @@ pub spec fn shows_every_difference(dossier: Dossier, findings: [Finding]) -> Boo
             and is_faithful(dossier, one)
         }
       }
-    }
-  }
-}
-
-pub proof fn all_are_shown(dossier: Dossier, all: [Difference], findings: [Finding]) {
-  require are_all(dossier, all)
-  require every one in all {
-    any found in findings { found.difference == one }
-  }
-
-  claim shows_every_difference(dossier, findings)
-
-  prove every subject: Subject {
-    every kind: Kind {
-      differs(dossier, kind, subject) == (differences.find(dossier, kind, subject) is not none)
     }
   }
 }

@@ -6,7 +6,7 @@ import ../figures
 import ../finding { Change }
 import ../terms { Kind, Subject }
 import ./entries { on_paper, quotes }
-import ./remedies { amount_calls_for, is_called_for, quantity_calls_for, wording_calls_for }
+import ./remedies { is_called_for }
 import ./sums { drawn, shipped, units }
 
 pub spec fn is_any_called_for(dossier: Dossier, today: Date) -> Bool {
@@ -78,29 +78,6 @@ pub proof fn only_concessions_are_called_for(
   require is_conceded(dossier, amended.credit) and is_called_for(amended, day, change)
 
   claim is_a_concession(dossier, change)
-
-  match change {
-    :amount(_) => {
-      prove amount_calls_for(amended, change)
-      prove drawn(amended) > units(amended.credit.amount)
-    }
-    :quantity(_, _) => {
-      prove any item in amended.credit.items { quantity_calls_for(amended, item, change) }
-      prove every at, item in amended.credit.items {
-        if quantity_calls_for(amended, item, change) {
-          shipped(amended, item) > units(item.quantity)
-            and shipped(amended, item) == shipped(dossier, dossier.credit.items[at])
-        }
-      }
-    }
-    :wording(subject, _) => {
-      prove wording_calls_for(amended, change)
-      prove every kind: Kind {
-        on_paper(amended, kind, subject) == on_paper(dossier, kind, subject)
-      }
-    }
-    else => {}
-  }
 }
 
 // Whether a credit says what a change asks for.

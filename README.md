@@ -28,52 +28,85 @@ The menu saves a credit to a file, as a backup or for a colleague.
 
 ## The rules that it keeps
 
+**Papers are cleared for a cover schedule exactly if they comply.** site/src/rules/specs says what that
+means, apart from the code that checks it.
+- *Proved, both ways:* they're cleared if and only if the form is filled in, the next five rules are kept,
+  no document is dated after the day of presentation, the invoice adds up and isn't also an earlier
+  shipment, the bill of lading is on board and has no clause or transshipment that's prohibited, any
+  insurance is enough and starts in time, and there are enough originals and copies.
+- *Where it stops:* at the saved entries on one side and the findings on the other. It also rests on the
+  judgments of wording that are named below as only tested.
+- *Only tested:* that each field and checkbox saves and shows its own entry, and what the schedule says.
+
 **The deadline is the earlier of the expiry and the allowed period after shipment.**
 - *Proved:* a day meets the deadline exactly if it meets both limits. Documents are never cleared
-  for a cover schedule after it, for a day in the past, or for goods that were shipped late.
-- *Only tested:* reading today's date, and that documents which comply are cleared.
+  after it, for a day in the past, or for goods that were shipped late.
+- *Only tested:* reading today's date.
 
 **Partial shipments count together against the quantities and the amount.**
 - *Proved:* documents are never cleared if the earlier shipments and this invoice together exceed the
-  amount or any item's quantity, with its tolerance, and nothing is rounded in that comparison. Nor
-  are they if an earlier shipment lacks its amount or a quantity, or if there is one and partial
-  shipments are prohibited. Starting the next shipment leaves the total amount drawn unchanged.
-- *Only tested:* which tolerance applies to an item, short shipments, that a blank quantity on this
-  invoice holds it up, and carrying quantities over to the next shipment.
+  amount or any item's quantity, with the tolerance given under Decisions, and nothing is rounded in that
+  comparison. Nor are they if any shipment, this one included, lacks its amount or a quantity. If partial
+  shipments are prohibited, nor are they if there's an earlier one, or if this one falls short. However a
+  unit is read, a quantity is never given more than the stated tolerance, or else 5%. Starting the next
+  shipment carries over the amount and each quantity, exactly once, and none of the papers or choices.
+- *Only tested:* taking the capitals, marks and plural off a unit before it's looked up.
 
 **Differences in wording are always shown, even when they look harmless.**
 - *Proved:* if a field of a required document and the credit's are both filled in, and differ by even
-  one character, that's among the findings, whatever the clerk has decided about it. If two documents
-  disagree, at least one has a finding. "Present as it is" is never the choice in force for a price,
-  a quantity, a weight or a number of packages.
-- *Only tested:* which fields each document has, turning figures into text to compare them, judging
-  how harmless a difference looks, that the other choices hold up the schedule, and drawing it.
+  one character, both are in a finding, whatever the clerk has decided about it. If two documents
+  disagree, at least one has a finding. Documents are never cleared while a difference is still to correct
+  or amend, or with a price, a quantity, a weight or a number of packages that differs. Other wording gets
+  through only if the clerk kept those very words, or it's judged to differ only in capitals, spacing or
+  punctuation. The specs have their own list of each document's fields.
+- *Only tested:* judging how harmless a difference looks, which decides whether it may be kept, and drawing it.
 
 **A figure that can't be read is never passed over.** Its text stays in its field, in the browser and
 in a saved file, and Check lists it as still to enter. On the first two steps it holds up an amendment
 request too. It stops counting when its item or shipment is removed, or its document isn't required.
-- *Proved:* documents are never cleared while such text is saved under a field that counts.
-- *Only tested:* that every field saves its text, which fields count, holding up a request, and that a
-  check waits for the figure instead of taking the usual tolerance, or zero.
+- *Proved:* which fields count, that documents are never cleared while one has such text, and that on the
+  first two steps there's then no request. The buyer is never asked about a limit whose tolerance can't be read.
+- *Only tested:* reading a figure, that every field saves its text, how it's listed, and that the other
+  checks wait for the figure instead of taking it for zero.
 
 **No document's port may conflict with the bill of lading's.** It conflicts if the two differ by more than
 capitals, spacing, punctuation, a usual abbreviation, or words only added or only left out. One that
 repeats the credit's own wording never does. A conflict is the clerk's to correct.
-- *Proved:* documents are never cleared while a required one conflicts, whatever the clerk has chosen.
-  "Present as it is" is offered for a port that differs from the credit's exactly if it doesn't conflict.
-- *Only tested:* judging whether two wordings conflict, and showing them together.
+- *Proved:* a conflict is found exactly if that's so, and documents are never cleared while a required one
+  conflicts, whatever the clerk has chosen. "Present as it is" is offered for a port that differs from the
+  credit's exactly if it doesn't conflict.
+- *Only tested:* where a word ends, the list of abbreviations, and showing the two wordings together.
 
-It's also proved that deleting a credit follows a yes to a question. All the proofs are about calls
-that don't panic, as a sum too large to hold would.
+**The buyer is asked only for what the clerk can't put right.**
+- *Proved:* a finding is the buyer's exactly for an expired credit, a late shipment or presentation, a limit
+  that's broken by every document's figures, a prohibited second shipment, transshipment or clause, or a
+  wording whose choice is to amend. A period or a total too large for any credit stays with the clerk.
+  Only a port is to be amended without the clerk choosing that. Something is listed as still to enter
+  exactly if an entry is missing or can't be read.
+- *Only tested:* what a document's quantities come to in money, which wordings may be amended, and each
+  finding's text and place.
 
-Everything else is only tested. That includes who has to act on a finding, the invoice's arithmetic,
-insurance, copies, the SWIFT reader, the letters, saving, and all that the page draws. A test with
-generated mishaps checks that one request cures all of the buyer's findings, and has no needless change.
+**One amendment request asks for all that's needed.**
+- *Proved:* there's a request exactly if a finding is the buyer's, and the credit and the earlier shipments
+  are complete. It has every change that would be needed on the day that the amendment is due. It never
+  shortens a deadline or lowers a limit, a new amount or quantity is just the invoiced total of all the
+  shipments, and a new wording is on one of the papers and isn't blank. Applying it gives the credit each
+  change, unless two are for one field, and alters nothing else.
+- *Only tested:* the letter's text, and reading back a new price. A test with generated mishaps checks
+  that one request cures all of the buyer's findings, and has no needless change. It changes no unit: a
+  request to make a counted unit a measured one may also ask for what the new tolerance would have allowed.
+
+It's also proved that deleting a credit, applying an amendment and closing a shipment each follow a yes to
+a question. All the proofs are about calls that don't panic, as a sum too large to hold would.
+
+Everything else is only tested. That includes the SWIFT reader, the letters, saving, and all that the
+page draws.
 
 ## Decisions where the brief is silent
 
 - The defaults follow UCP 600: 21 days to present, 110% insurance, and 5% either way on goods that are
-  weighed or measured. The articles that findings cite haven't been reviewed by a trade specialist.
+  weighed or measured. The amount may fall 5% short, and never go over. Stating either side of a tolerance
+  does away with the default on both. The articles that findings cite haven't been reviewed by a trade specialist.
 - Those units are KG, KILO, KILOGRAM, LB, MT, TON, TONNE, METRIC TON, M, MTR, METER, METRE, YD, YARD,
   SQM, M2, CBM, M3, LITER and LITRE, singular or plural, whatever their capitals, dots, slashes or spaces.
   Any other is counted, and gets no tolerance unless the credit states one. A finding then says so.
@@ -81,15 +114,17 @@ generated mishaps checks that one request cures all of the buyer's findings, and
 - Documents are judged as of the latest of today, the planned day and the day of shipment.
 - A difference only in capitals, spacing or punctuation is shown, but doesn't hold up the schedule.
   Any other does, until it's dealt with. Differences that are kept stay on the screen beside the
-  letter, and aren't printed in it.
+  letter, and aren't printed in it. A word that's split or joined, as in HONGKONG or M/T, is another
+  spelling, which the clerk may keep. A mark in a number, as in 1.5 or 1/2", is part of the wording, and
+  so is a symbol such as % or #.
 - The page knows no geography. Any port that differs from the credit's can be presented as it is, unless
   it conflicts with the bill of lading's, and the clerk has to know that it's the credit's port or lies
   within its range. A wrong port that the clerk keeps is cleared. Two names for one port, such as
   CANTON and GUANGZHOU, conflict. So do CN and CHINA, since the only abbreviations that it knows are the
   usual ones in trade papers, such as INTL, CO and &.
-- Going over a limit is the buyer's to amend only if it holds by every document's figures. Otherwise
-  it may be a typing mistake, and stays with the clerk.
-- A request asks for the total actually shipped or drawn, and leaves the tolerance alone. It also
+- Going over a limit, or falling short, is the buyer's to amend only if it holds by every document's
+  figures. Otherwise it may be a typing mistake, and stays with the clerk.
+- A request asks for the total shipped or drawn, going by the invoice, and leaves the tolerance alone. It also
   extends any deadline that would pass while waiting, for which it allows seven days unless told otherwise.
 - "Days to allow for the amendment" is no part of the check. Text there that can't be read gets a
   complaint and allows no days, but isn't saved and holds nothing up.
@@ -102,8 +137,9 @@ bank has the last word.
 ## The code
 
 site/src/rules has the rules, with no vars or views. Start at examination.stet, whose `Cleared` is
-the only thing that a cover schedule can be written from. site/src/views has the screens, desk.stet
-the saved state, and navigation.stet the address.
+the only thing that a cover schedule can be written from. rules/specs states the rules a second time, for
+the proofs, starting at compliance.stet. So a rule that changes has to change in both, and the two must
+never be merged. site/src/views has the screens, desk.stet the saved state, and navigation.stet the address.
 
 The page uses Stet's look, data_table, tabs, dialog, menus, toasts, uploads and icons. It leaves out:
 

@@ -1,6 +1,6 @@
 // When papers comply with a credit. The files in this folder say that a second time, from the saved
-// entries, for the checks to be proved against. So don't have them call the checks' own helpers, or
-// one slip would change both.
+// entries, for the checks to be proved against. Where they call the code, one slip would change
+// both, so README.md names each such part as only tested. Don't add to those.
 import time { Date }
 import ../dossier { Dossier }
 import ./blanks { is_filled_in }

@@ -81,8 +81,8 @@ repeats the credit's own wording never does. A conflict is the clerk's to correc
 - *Proved:* a finding is the buyer's exactly for an expired credit, a late shipment or presentation, a limit
   that's broken by every document's figures, a prohibited second shipment, transshipment or clause, or a
   wording whose choice is to amend. A period or a total too large for any credit stays with the clerk.
-  Only a port is to be amended without the clerk choosing that. Something is listed as still to enter
-  exactly if an entry is missing or can't be read.
+  Of the wordings, only a port is to be amended without the clerk choosing that. Something is listed as
+  still to enter exactly if an entry is missing or can't be read.
 - *Only tested:* what a document's quantities come to in money, which wordings may be amended, and each
   finding's text and place.
 
@@ -115,8 +115,8 @@ page draws.
 - A difference only in capitals, spacing or punctuation is shown, but doesn't hold up the schedule.
   Any other does, until it's dealt with. Differences that are kept stay on the screen beside the
   letter, and aren't printed in it. A word that's split or joined, as in HONGKONG or M/T, is another
-  spelling, which the clerk may keep. A mark in a number, as in 1.5 or 1/2", is part of the wording, and
-  so is a symbol such as % or #.
+  spelling, which the clerk may keep. A mark that belongs to a number, as in 1.5 or 1/2", is part of the
+  wording, and so is a symbol such as % or #.
 - The page knows no geography. Any port that differs from the credit's can be presented as it is, unless
   it conflicts with the bill of lading's, and the clerk has to know that it's the credit's port or lies
   within its range. A wrong port that the clerk keeps is cleared. Two names for one port, such as

@@ -1,6 +1,7 @@
 import ../choices
 import ../differences
 import ../credit { StatedTolerance }
+import ../dossier { Drawing }
 import ../examination { examine }
 import ../helpers { bulk, outline, today }
 import ../sample
@@ -95,4 +96,41 @@ test "a limit isn't the buyer's while one document is over it and another falls 
   var dossier = bulk(today, Number(invoiced), "CTNS")
   dossier.shipment.line_to_edit(:packing_list, "resin").quantity = Number(packed)
   expect outline(check(dossier)) == [(:correct, quantity), (:correct, amount)]
+}
+
+test "an invoice in kilograms isn't taken for as many tons" {
+  var dossier = bulk(today, 100_000, "KGS")
+  dossier.credit.items[0].unit = "MT"
+  dossier.shipment.line_to_edit(:invoice, "resin").price = 0.8
+  dossier.shipment.total = 80_000
+  expect outline(check(dossier)) == [(:correct, "Too much shipped of item 1")]
+}
+
+test "an invoice in yuan overdraws the credit for good only if that currency was agreed" {
+  var dossier = bulk(today, 100, "MT")
+  dossier.credit.items[0].price = none
+  dossier.shipment.document_to_edit(:invoice).terms[:currency] = "CNY"
+  dossier.shipment.line_to_edit(:invoice, "resin").price = 5_800
+  dossier.shipment.total = 580_000
+  expect outline(check(dossier)) == [(:correct, "Credit overdrawn")]
+  choices.decide(edit dossier, differences.find_all(dossier)[0], :amend)
+  expect outline(check(dossier)) == [(:amend, "Credit overdrawn")]
+}
+
+test "an invoice that's also among the earlier shipments asks nothing of the buyer" {
+  var dossier = bulk(today, 100, "MT")
+  var again = Drawing { id: "again", reference: "bw-1152 ", amount: 80_000 }
+  again.quantities["resin"] = 100
+  dossier.earlier.push(again)
+  expect outline(check(dossier)) == [
+    (:correct, "Too much shipped of item 1"),
+    (:correct, "Credit overdrawn"),
+    (:correct, "Partial shipment prohibited"),
+  ]
+}
+
+test "a unit that's only spelled another way leaves a limit with the buyer" {
+  var dossier = shipping(4_501, 7_000, 77_862.4)
+  dossier.shipment.line_to_edit(:invoice, "panels").unit = each("pcs.", "PIECES")
+  expect outline(check(dossier)) == [(:amend, "Too much shipped of item 1")]
 }

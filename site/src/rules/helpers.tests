@@ -1,10 +1,12 @@
 import time { Date }
 import ./credit { Item, StatedTolerance }
-import ./dossier { Dossier }
+import ./dossier { Dossier, Drawing }
 import ./figures { Figure }
 import ./finding { Finding, Remedy }
 import ./sample
 import ./shipment { Line }
+import ./terms { Kind }
+import ./totals
 
 pub fn day(text: Str) -> Date { Date.parse(text) else panic("that isn't a date") }
 
@@ -33,4 +35,52 @@ pub fn bulk(on: Date, shipped: Figure, unit: Str) -> Dossier {
 
   dossier.shipment.total = figures.line_value(shipped, 800)
   dossier
+}
+
+// A mistake on paper or in the form, which changes nothing about what was shipped.
+pub type Slip =
+  | quantity(Kind, u16)
+  | carried_quantity(u16)
+  | price(u16)
+  | total(u32)
+  | unit(factor: u8)
+  | currency(rate: u8)
+  | listed_twice
+
+// The dossier has to be from `bulk`.
+pub fn make_slip(edit dossier: Dossier, slip: Slip) {
+  var line = dossier.shipment.document(:invoice).line("resin")
+  (quantity, price) = (line.quantity else panic("it's bulk"), line.price else panic("it's bulk"))
+  match slip {
+    :quantity(kind, typed) => {
+      dossier.shipment.line_to_edit(kind, "resin").quantity = figures.Number(typed)
+      return
+    }
+    :total(typed) => {
+      dossier.shipment.total = figures.Number(typed)
+      return
+    }
+    :listed_twice => {
+      var again = Drawing { id: "again", reference: "BW-1152", amount: dossier.shipment.total }
+      again.quantities["resin"] = quantity
+      dossier.earlier.push(again)
+    }
+    :carried_quantity(typed) => line.quantity = figures.Number(typed)
+    :price(typed) => line.price = figures.Number(typed)
+    :unit(factor) => {
+      line = Line { ..line, unit: "BAGS", quantity: quantity * Int(factor) }
+      for kind in Kind.all {
+        dossier.shipment.document_to_edit(kind).lines["resin"] = line
+      }
+    }
+    :currency(rate) => {
+      dossier.credit.items[0].price = none
+      dossier.shipment.document_to_edit(:invoice).terms[:currency] = "CNY"
+      line.price = price * Int(rate)
+    }
+  }
+
+  // The rest are carried through to the invoice's total.
+  dossier.shipment.document_to_edit(:invoice).lines["resin"] = line
+  dossier.shipment.total = totals.invoice_sum(dossier) else panic("the invoice is complete")
 }

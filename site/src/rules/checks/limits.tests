@@ -3,7 +3,7 @@ import ../differences
 import ../credit { StatedTolerance }
 import ../dossier { Drawing }
 import ../examination { examine }
-import ../helpers { bulk, outline, today }
+import ../helpers { Slip, bulk, make_slip, outline, today }
 import ../sample
 
 // The sample has shipped 6,000 of at most 10,500 panels, and drawn 99,600 of at most 196,350.
@@ -133,4 +133,11 @@ test "a unit that's only spelled another way leaves a limit with the buyer" {
   var dossier = shipping(4_501, 7_000, 77_862.4)
   dossier.shipment.line_to_edit(:invoice, "panels").unit = each("pcs.", "PIECES")
   expect outline(check(dossier)) == [(:amend, "Too much shipped of item 1")]
+}
+
+test "no slip of the clerk's sends a shipment that's within its limits to the buyer" (slip: Slip) {
+  var dossier = bulk(today, 100, each("MT", "CTNS"))
+  dossier.credit.allows_partial = each(false, true)
+  make_slip(edit dossier, slip)
+  expect examine(dossier, today).filter_map(found => found.change) == []
 }

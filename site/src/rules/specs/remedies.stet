@@ -6,10 +6,12 @@ import ../differences { Difference }
 import ../dossier { Dossier }
 import ../finding { Change }
 import ../tally { Standing }
-import ../terms { Kind }
+import ../terms { Kind, Subject }
 import ../totals
+import ../wording
 import ./entries { line_on, on_paper }
 import ./form { is_removed }
+import ./particulars { is_new_invoice, paper }
 import ./sums { amount_standing, drawn, drawn_earlier, quantity_standing, shipped, shipped_earlier }
 
 pub spec fn is_called_for(dossier: Dossier, day: Date, change: Change) -> Bool {
@@ -46,7 +48,8 @@ pub spec fn carriage_calls_for(dossier: Dossier, change: Change) -> Bool {
 pub spec fn limits_call_for(dossier: Dossier, change: Change) -> Bool {
   (change == :allow_partial
       and not dossier.credit.allows_partial
-      and not dossier.earlier.is_empty())
+      and not dossier.earlier.is_empty()
+      and not is_listed_twice(dossier))
     or amount_calls_for(dossier, change)
     or any item in dossier.credit.items { quantity_calls_for(dossier, item, change) }
 }
@@ -79,6 +82,8 @@ pub spec fn quantity_calls_for(dossier: Dossier, item: Item, change: Change) -> 
 // in money is taken from the code.
 pub spec fn is_surely_drawn(dossier: Dossier, how: Standing) -> Bool {
   dossier.credit.amount is not none
+    and is_comparable(dossier, :term(:currency))
+    and (every item in dossier.credit.items { is_comparable(dossier, :unit(item.id)) })
     and not dossier.unreadable.has(:amount_tolerance(:over))
     and not dossier.unreadable.has(:amount_tolerance(:under))
     and amount_standing(dossier.credit, drawn(dossier)) == how
@@ -91,6 +96,7 @@ pub spec fn is_surely_drawn(dossier: Dossier, how: Standing) -> Bool {
 
 pub spec fn is_surely_shipped(dossier: Dossier, item: Item, how: Standing) -> Bool {
   item.quantity is not none
+    and is_comparable(dossier, :unit(item.id))
     and not dossier.unreadable.has(:quantity_tolerance(:over))
     and not dossier.unreadable.has(:quantity_tolerance(:under))
     and quantity_standing(dossier.credit, item, shipped(dossier, item)) == how
@@ -100,6 +106,21 @@ pub spec fn is_surely_shipped(dossier: Dossier, item: Item, how: Standing) -> Bo
           == how
       }
     }
+}
+
+// A total says nothing about a limit if it has this shipment in it twice, or while the invoice's
+// unit or currency is another word than it should be, and is still to be corrected.
+pub spec fn is_comparable(dossier: Dossier, measure: Subject) -> Bool {
+  opaque
+  if is_listed_twice(dossier) { return false }
+  one = differences.find(dossier, :invoice, measure) else return true
+  choices.chosen(dossier, one) != :correct
+    or wording.likeness(one.expected, one.found) is :cosmetic | :respelled
+}
+
+pub spec fn is_listed_twice(dossier: Dossier) -> Bool {
+  opaque
+  not paper(dossier, :invoice).number.is_blank() and not is_new_invoice(dossier)
 }
 
 pub spec fn wording_calls_for(dossier: Dossier, change: Change) -> Bool {

@@ -6,9 +6,11 @@ import ./dossier { Dossier }
 import ./figures { Figure, Number, line_value }
 import ./specs/entries { line_on, on_paper }
 import ./specs/particulars { adds_up, is_line_priced, too_large, value_of }
+import ./specs/remedies
 import ./specs/sums
 import ./tally { Tally }
-import ./terms { Kind }
+import ./terms { Kind, Subject }
+import ./wording
 
 pub fn amount_tally(dossier: Dossier) -> Tally? {
   // A tolerance that can't be read isn't taken for the usual one.
@@ -55,6 +57,26 @@ pub fn quantity_tally(dossier: Dossier, item: Item) -> Tally? {
 
 // A blank counts for nothing in a running total. It's reported separately, as something to enter.
 pub fn or_zero(figure: Figure?) -> Number { figure else 0 }
+
+// Whether this invoice is among the earlier shipments too.
+pub fn is_counted_twice(dossier: Dossier) -> Bool {
+  claim result == remedies.is_listed_twice(dossier)
+
+  number = dossier.shipment.document(:invoice).number
+  not number.is_blank()
+    and dossier.earlier.any(drawing => drawing.reference.trim().equals_no_case_ascii(number.trim()))
+}
+
+// Whether a total in this unit or currency can be set against the credit's figure. Kilograms can't
+// be set against tons, unless the buyer is to change the credit's unit.
+pub fn can_compare(dossier: Dossier, measure: Subject) -> Bool {
+  claim result == remedies.is_comparable(dossier, measure)
+
+  if is_counted_twice(dossier) { return false }
+  difference = differences.find(dossier, :invoice, measure) else return true
+  wording.likeness(difference.expected, difference.found) is :cosmetic | :respelled
+    or choices.chosen(dossier, difference) != :correct
+}
 
 // How much of an item was shipped if this document is to be believed, or else the invoice.
 pub fn quantity_by(dossier: Dossier, kind: Kind, item: Item) -> Figure? {

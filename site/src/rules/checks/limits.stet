@@ -61,6 +61,7 @@ fn check_quantity(dossier: Dossier, item: Item) -> Finding? {
     article: "30",
   }
 
+  if not totals.can_compare(dossier, :unit(item.id)) { return doubted(finding) }
   is_in_doubt = Kind.all.any(kind => {
     totals.quantity_by(dossier, kind, item) is some(reading) and would_move(tally, reading)
   })
@@ -97,6 +98,9 @@ fn check_amount(dossier: Dossier) -> Finding? {
     article: "30",
   }
 
+  is_comparable = totals.can_compare(dossier, :term(:currency))
+    and dossier.credit.items.all(item => totals.can_compare(dossier, :unit(item.id)))
+  if not is_comparable { return doubted(finding) }
   is_in_doubt = Kind.all.any(kind => {
     totals.value_by(dossier, kind) is some(reading) and would_move(tally, reading)
   })
@@ -113,7 +117,7 @@ fn would_move(tally: Tally, current: Number) -> Bool {
 
 // An amendment costs time and fees, so the buyer isn't troubled over what may be a typing mistake.
 fn doubted(take finding: Finding) -> Finding {
-  finding.detail.add(" The figures don't all agree, and correcting them may settle this.")
+  finding.detail.add(" The entries don't all agree, and correcting them may settle this.")
   finding
 }
 
@@ -137,10 +141,12 @@ fn explain(tally: Tally, show: fn(Number) -> Text) -> Text {
 
 fn second_shipment(dossier: Dossier) -> Finding? {
   if dossier.credit.allows_partial or dossier.earlier.is_empty() { return none }
-  Finding {
+  finding = Finding {
     place: :earlier,
     title: "Partial shipment prohibited",
     detail: "The credit allows one shipment, and this is number {dossier.earlier.size + 1}.",
     article: "31",
-  }.needing(:allow_partial)
+  }
+
+  if totals.is_counted_twice(dossier) { doubted(finding) } else { finding.needing(:allow_partial) }
 }

@@ -83,9 +83,8 @@ fn counted_twice(dossier: Dossier) -> Finding? {
     (result is none) == particulars.is_new_invoice(dossier)
   }
 
+  if not totals.is_counted_twice(dossier) { return none }
   number = Text(dossier.shipment.document(:invoice).number.trim())
-  is_used = dossier.earlier.any(drawing => drawing.reference.trim().equals_no_case_ascii(number))
-  if number.is_empty() or not is_used { return none }
   Finding {
     place: :earlier,
     title: "Invoice counted twice",

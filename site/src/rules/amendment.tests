@@ -116,3 +116,20 @@ test "a request that allows no days is for today" {
   dossier.days_for_amendment = none
   expect changes_needed(dossier, day("2027-01-24")) == [:period(22)]
 }
+
+test "a request waits while the invoice and the packing list are over by different amounts" {
+  var dossier = bulk(today, 110, "CTNS")
+  dossier.shipment.line_to_edit(:invoice, "resin").quantity = each(1_100, 101)
+  dossier.shipment.total = totals.invoice_sum(dossier) else panic("the invoice is complete")
+  expect examination.verdict(examine(dossier, today)) == :needs_amendment
+  expect changes_needed(dossier, today) == []
+}
+
+test "a request waits for a total that doesn't add up only if it would quote that total" {
+  var dossier = bulk(today, 110, "CTNS")
+  dossier.shipment.total = 880_000
+  expect changes_needed(dossier, today) == []
+  dossier.credit.amount = 900_000
+  dossier.credit.allows_partial = true
+  expect changes_needed(dossier, today) == [:quantity("resin", 110)]
+}

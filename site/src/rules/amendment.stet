@@ -10,7 +10,7 @@ import ./specs/blanks { is_quotable }
 import ./specs/remedies { is_called_for }
 import ./specs/requests {
   day_after_waiting, grants, is_rest_unchanged, is_unrivaled, is_a_concession, is_any_called_for,
-  is_conceded, only_concessions_are_called_for,
+  is_conceded, is_contradicted, only_concessions_are_called_for,
 }
 import ./terms { Subject }
 
@@ -25,6 +25,7 @@ pub fn changes_needed(dossier: Dossier, today: Date) -> List<Change> {
   }
 
   claim every change in result { is_a_concession(dossier, change) }
+  claim every change in result { not is_contradicted(dossier, change) }
 
   findings = examine(dossier, today)
   if not can_quote(findings) or findings.all(found => found.change is none) { return [] }

@@ -1,7 +1,7 @@
 import ./choices
 import ./differences
 import ./figures { Figure }
-import ./helpers { bulk, day, today }
+import ./helpers { Slip, bulk, day, make_slip, today }
 import ./sample
 import ./terms { Kind, Term }
 import ./totals
@@ -132,4 +132,12 @@ test "a request waits for a total that doesn't add up only if it would quote tha
   dossier.credit.amount = 900_000
   dossier.credit.allows_partial = true
   expect changes_needed(dossier, today) == [:quantity("resin", 110)]
+}
+
+test "no slip of the clerk's gets another figure into a request" (slip: Slip) {
+  var dossier = bulk(today, 110, each("MT", "CTNS"))
+  needed = changes_needed(dossier, today)
+  expect needed == [:amount(88_000), :quantity("resin", 110)]
+  make_slip(edit dossier, slip)
+  expect changes_needed(dossier, today).all(change => needed.has(change))
 }

@@ -5,7 +5,8 @@ import ../dossier { Dossier }
 import ../figures
 import ../finding { Change }
 import ../terms { Kind, Subject }
-import ./entries { on_paper, quotes }
+import ../totals
+import ./entries { line_on, on_paper, quotes }
 import ./remedies { is_called_for }
 import ./sums { drawn, shipped, units }
 
@@ -41,6 +42,21 @@ pub spec fn is_a_concession(dossier: Dossier, change: Change) -> Bool {
     :allow_partial => not credit.allows_partial
     :allow_transshipment => not credit.allows_transshipment
     :allow_claused_bill => not credit.allows_claused_bill
+  }
+}
+
+// Whether a change would quote a total for which some paper has another figure.
+pub spec fn is_contradicted(dossier: Dossier, change: Change) -> Bool {
+  opaque
+  match change {
+    :quantity(id, _) => any kind: Kind {
+      on_paper(dossier, kind, :quantity(id)) is :figure(stated)
+        and stated != line_on(dossier, :invoice, id).quantity
+    }
+    :amount(_) => any kind: Kind {
+      totals.value_by(dossier, kind) is some(value) and value.units != units(dossier.shipment.total)
+    }
+    else => false
   }
 }
 

@@ -9,15 +9,19 @@ import ./finding { Change, asks_for, can_quote }
 import ./specs/blanks { is_quotable }
 import ./specs/remedies { is_called_for }
 import ./specs/requests {
-  day_after_waiting, grants, is_rest_unchanged, is_unrivaled, is_a_concession, is_any_called_for,
-  is_conceded, is_contradicted, only_concessions_are_called_for,
+  awaits_figures, day_after_waiting, grants, is_rest_unchanged, is_unrivaled, is_a_concession,
+  is_any_called_for, is_conceded, is_contradicted, only_concessions_are_called_for,
 }
-import ./terms { Subject }
+import ./terms { Kind, Subject }
+import ./totals { or_zero }
 
 // An amendment takes days to arrive. So if one is needed at all, it also has to extend any deadline
 // that would pass in the meantime, or the clerk would have to ask twice.
 pub fn changes_needed(dossier: Dossier, today: Date) -> List<Change> {
-  claim result.is_empty() == not (is_quotable(dossier) and is_any_called_for(dossier, today))
+  claim result.is_empty()
+    == (not is_quotable(dossier)
+      or not is_any_called_for(dossier, today)
+      or awaits_figures(dossier, today))
   claim every change: Change {
     if not result.is_empty() and is_called_for(dossier, day_after_waiting(dossier, today), change) {
       result.has(change)
@@ -35,16 +39,31 @@ pub fn changes_needed(dossier: Dossier, today: Date) -> List<Change> {
 
   prove is_any_called_for(dossier, today)
   arrival = today.plus_days(dossier.days_for_amendment else 0) else today
+  first = changes_on(dossier, arrival)
+  if first.any(change => is_disputed(dossier, change)) { return [] }
 
   // A second look finds what the first changes bring about, as when a new unit has no tolerance.
-  first = changes_on(dossier, arrival)
   amended = Dossier { ..dossier, credit: with_changes(dossier, first) }
-  second = changes_on(amended, today).filter(change => not first.has(change))
+  second = changes_on(amended, today)
+    .filter(change => { not first.has(change) and not is_disputed(dossier, change) })
+
   prove every change in second { is_a_concession(dossier, change) } by {
     only_concessions_are_called_for(dossier, amended, dossier.presentation_day(today), change)
   }
 
   (first + second).sorted_by(change => describe(dossier.credit, change).field)
+}
+
+// Until the papers agree on a total, nobody can say how far the limit has to be raised.
+fn is_disputed(dossier: Dossier, change: Change) -> Bool {
+  claim result == is_contradicted(dossier, change)
+
+  shipment = dossier.shipment
+  Kind.all.any(kind => match change {
+    :quantity(id, _) => totals.quantity_by(dossier, kind, id) != shipment.invoiced(id)
+    :amount(_) => totals.value_by(dossier, kind) is some(value) and value != or_zero(shipment.total)
+    else => false
+  })
 }
 
 // The changes that the findings on a day ask for, each of them once.

@@ -139,5 +139,9 @@ test "no slip of the clerk's gets another figure into a request" (slip: Slip) {
   needed = changes_needed(dossier, today)
   expect needed == [:amount(88_000), :quantity("resin", 110)]
   make_slip(edit dossier, slip)
-  expect changes_needed(dossier, today).all(change => needed.has(change))
+  asked = changes_needed(dossier, today)
+  expect asked.all(change => needed.has(change))
+
+  // The clerk is never left waiting with nothing to correct.
+  expect asked == needed or examine(dossier, today).any(found => found.remedy == :correct)
 }

@@ -79,16 +79,16 @@ pub fn can_compare(dossier: Dossier, measure: Subject) -> Bool {
 }
 
 // How much of an item was shipped if this document is to be believed, or else the invoice.
-pub fn quantity_by(dossier: Dossier, kind: Kind, item: Item) -> Figure? {
+pub fn quantity_by(dossier: Dossier, kind: Kind, id: Str) -> Figure? {
   claim result
-    == if on_paper(dossier, kind, :quantity(item.id)) is :figure(stated) {
+    == if on_paper(dossier, kind, :quantity(id)) is :figure(stated) {
       some(stated)
     } else {
-      line_on(dossier, :invoice, item.id).quantity
+      line_on(dossier, :invoice, id).quantity
     }
 
-  is_stated = differences.is_stated(dossier, kind, :quantity(item.id))
-  dossier.shipment.document(if is_stated { kind } else { :invoice }).line(item.id).quantity
+  is_stated = differences.is_stated(dossier, kind, :quantity(id))
+  dossier.shipment.document(if is_stated { kind } else { :invoice }).line(id).quantity
 }
 
 // Whether the invoice has all the quantities and prices that its sum needs.
@@ -111,7 +111,7 @@ pub fn invoice_sum(dossier: Dossier) -> Number? {
 
 // What the invoice would come to with this document's quantities, at the prices that were agreed.
 pub fn value_by(dossier: Dossier, kind: Kind) -> Number? {
-  add_up(dossier, item => (quantity_by(dossier, kind, item), agreed_price(dossier, item)))
+  add_up(dossier, item => (quantity_by(dossier, kind, item.id), agreed_price(dossier, item)))
 }
 
 fn agreed_price(dossier: Dossier, item: Item) -> Figure? {

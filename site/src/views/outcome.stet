@@ -6,7 +6,7 @@ import ../desk
 import ../navigation
 import ../rules/amendment
 import ../rules/dossier { Dossier }
-import ../rules/examination { Cleared }
+import ../rules/examination { Cleared, Verdict }
 import ../rules/finding { Change, Finding }
 import ../rules/letters { Letter }
 import ./fields { Card, CountField, TextField }
@@ -22,16 +22,18 @@ pub view Outcome(dossier: Dossier, findings: List<Finding>) {
   } else if not @changes.is_empty() {
     <AmendmentRequest dossier={dossier} changes={@changes} findings={findings}/>
   } else {
-    <Card
-      title="There's no letter yet"
-      about="It will be here once there's nothing left to fix or enter."
-    >
+    <Card title="There's no letter yet" about={what_it_waits_for(examination.verdict(findings))}>
       <div><button on.click={navigation.show(:check)}>"Back to the check"</button></div>
     </Card>
     <FindingGroup dossier={dossier} findings={findings} remedy={:correct}/>
     <FindingGroup dossier={dossier} findings={findings} remedy={:enter}/>
     <FindingGroup dossier={dossier} findings={findings} remedy={:keep}/>
   }
+}
+
+table what_it_waits_for(verdict: Verdict) -> Str {
+  :needs_amendment => "The request quotes the credit and its totals, so those have to be complete and agree."
+  else             => "It will be here once there's nothing left to fix or enter."
 }
 
 view CoverSchedule(cleared: Cleared, findings: List<Finding>) {

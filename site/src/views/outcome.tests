@@ -70,3 +70,12 @@ test "a schedule goes to the bank that's entered, or else to the issuing bank" {
   tab.type("Presenting to", "")
   expect tab.texts(css(".addressing strong")) == ["ELBUFER BANK AG, HAMBURG"]
 }
+
+test "a request that waits for the papers to agree says so, and shows where they don't" {
+  var dossier = sample.flawed(today)
+  dossier.shipment.line_to_edit(:packing_list, "panels").quantity = 4_900
+  tab = open_saved(dossier, "letter")
+  expect tab.count(css(".letter")) == 0
+  expect tab.has_text(css("main"), "so those have to be complete and agree")
+  expect tab.is_visible("Quantity of item 1 differs")
+}

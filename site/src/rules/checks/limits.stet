@@ -63,7 +63,7 @@ fn check_quantity(dossier: Dossier, item: Item) -> Finding? {
 
   if not totals.can_compare(dossier, :unit(item.id)) { return doubted(finding) }
   is_in_doubt = Kind.all.any(kind => {
-    totals.quantity_by(dossier, kind, item) is some(reading) and would_move(tally, reading)
+    totals.quantity_by(dossier, kind, item.id) is some(reading) and would_move(tally, reading)
   })
 
   prove is_in_doubt == not remedies.is_surely_shipped(dossier, item, tally.standing())

@@ -60,6 +60,13 @@ pub spec fn is_contradicted(dossier: Dossier, change: Change) -> Bool {
   }
 }
 
+pub spec fn awaits_figures(dossier: Dossier, today: Date) -> Bool {
+  any change: Change {
+    is_called_for(dossier, day_after_waiting(dossier, today), change)
+      and is_contradicted(dossier, change)
+  }
+}
+
 // Whether a credit is the same dossier's, but for concessions that have been made.
 pub spec fn is_conceded(dossier: Dossier, amended: Credit) -> Bool {
   opaque

@@ -105,3 +105,26 @@ test "a request gives an amount's increase, a quantity's unit and each permissio
        Should read: LAMPS
     """
 }
+
+test "a request that changes a unit or the currency gives its figures in the new one" {
+  changes: List<Change> = [
+    :amount(190_000),
+    :wording(:term(:currency), "EUR"),
+    :quantity("panels", 12_000),
+    :wording(:unit("panels"), "SETS"),
+  ]
+  expect body_text(amendment_request(sample.compliant(today).credit, changes, today).body) == """
+    1. Field 32B, Amount
+       Now reads: USD 187,000.00
+       Should read: EUR 190,000.00
+    2. Field 32B, Currency
+       Now reads: USD
+       Should read: EUR
+    3. Field 45A, Quantity of LED PANEL LIGHT 600X600MM 40W 4000K
+       Now reads: 10,000 PCS
+       Should read: 12,000 SETS
+    4. Field 45A, Unit of LED PANEL LIGHT 600X600MM 40W 4000K
+       Now reads: PCS
+       Should read: SETS
+    """
+}

@@ -128,3 +128,34 @@ test "a request that changes a unit or the currency gives its figures in the new
        Should read: SETS
     """
 }
+
+const one_of_each: List<Change> = [
+  :expiry(today),
+  :latest_shipment(today),
+  :period(29),
+  :amount(190_000),
+  :quantity("panels", 12_000),
+  :wording(:term(:currency), "EUR"),
+  :wording(:term(:loading_port), "SHEKOU"),
+  :wording(:description("panels"), "LAMPS"),
+  :wording(:unit("panels"), "SETS"),
+  :wording(:price("panels"), "11.00"),
+  :allow_partial,
+  :allow_transshipment,
+  :allow_claused_bill,
+]
+
+fn requests_in(credit: Credit, changes: [Change]) -> List<Request> {
+  :requests(requests) = amendment_request(credit, changes, today).body else panic("it's a request")
+  requests
+}
+
+test "each field should read just as it does once the whole request is granted" (picks: List<u8>) {
+  var dossier = sample.compliant(today)
+  changes = picks.map(pick => one_of_each[Int(pick) % one_of_each.size])
+  asked = requests_in(dossier.credit, changes)
+  dossier.shipment.requested = changes
+  amendment.grant_request(edit dossier)
+  expect asked.map(request => request.should_read)
+    == requests_in(dossier.credit, changes).map(request => request.now_reads)
+}

@@ -51,7 +51,7 @@ pub fn changes_needed(dossier: Dossier, today: Date) -> List<Change> {
     only_concessions_are_called_for(dossier, amended, dossier.presentation_day(today), change)
   }
 
-  (first + second).sorted_by(change => describe(dossier.credit, change).field)
+  (first + second).sorted_by(change => heading(dossier.credit, change).0)
 }
 
 // Until the papers agree on a total, nobody can say how far the limit has to be raised.
@@ -145,17 +145,20 @@ fn reword(edit credit: Credit, subject: Subject, text: Str) {
 // One change, as the issuing bank needs it: the MT700 field, and its text before and after.
 pub data Request { field: Text, name: Text, now_reads: Text, should_read: Text, note: Text = "" }
 
-pub fn describe(credit: Credit, change: Change) -> Request {
+// The changes are described together, since a figure is in whatever unit or currency is asked for.
+pub fn describe(credit: Credit, changes: [Change]) -> List<Request> {
   var amended = copy credit
-  apply(edit amended, change)
-  (field, name) = heading(credit, change)
-  Request {
-    field,
-    name,
-    now_reads: reading(credit, change),
-    should_read: reading(amended, change),
-    note: note(credit, change),
-  }
+  for change in changes { apply(edit amended, change) }
+  changes.map(change => {
+    (field, name) = heading(credit, change)
+    Request {
+      field,
+      name,
+      now_reads: reading(credit, change),
+      should_read: reading(amended, change),
+      note: note(credit, amended, change),
+    }
+  })
 }
 
 fn heading(credit: Credit, change: Change) -> (Text, Text) {
@@ -197,8 +200,9 @@ fn permission(is_allowed: Bool) -> Text {
 }
 
 // A bank sends a new amount as an increase, so the letter gives that too.
-fn note(credit: Credit, change: Change) -> Text {
+fn note(credit: Credit, amended: Credit, change: Change) -> Text {
   :amount(amount) = change else return ""
+  if amended.term(:currency) != credit.term(:currency) { return "" }
   increase: Number = amount - (credit.amount else 0)
   "This is an increase of {credit.money(increase)}."
 }

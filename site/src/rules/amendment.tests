@@ -24,7 +24,7 @@ test "a near deadline is no reason for an amendment by itself" {
 }
 
 test "a new amount is given with its increase" {
-  expect describe(sample.compliant(today).credit, :amount(200_000.5)) == Request {
+  expect describe(sample.compliant(today).credit, [:amount(200_000.5)])[0] == Request {
     field: "32B",
     name: "Amount",
     now_reads: "USD 187,000.00",
@@ -97,7 +97,7 @@ test "a new unit that has no tolerance brings its quantity into the same request
   choices.decide(edit dossier, differences.find_all(dossier)[0], :amend)
   changes = changes_needed(dossier, today)
   expect changes == [:wording(:unit("resin"), "CTNS"), :quantity("resin", 102)]
-  expect describe(dossier.credit, changes[0])
+  expect describe(dossier.credit, changes)[0]
     == Request { field: "45A", name: "Unit of RESIN", now_reads: "MT", should_read: "CTNS" }
 
   dossier.shipment.requested = changes

@@ -56,7 +56,7 @@ pub fn amendment_request(credit: Credit, changes: [Change], today: Date) -> Lett
     facts: credit_facts(credit),
     opening: "We cannot present complying documents under this credit as it stands. Please instruct "
       + "the issuing bank to amend it as follows.",
-    body: :requests(changes.map(change => amendment.describe(credit, change))),
+    body: :requests(amendment.describe(credit, changes)),
     closing: "All other terms remain unchanged. Please send us a copy of the amendment (SWIFT MT707) "
       + "as soon as it is issued.",
   }

@@ -25,8 +25,7 @@ pub view AfterAmendment(dossier: Dossier, changes: List<Change>) {
       title="What you asked for"
       about="If the amendment differs from this, edit the credit instead."
     >
-      for at, change in dossier.shipment.requested key at {
-        request = amendment.describe(dossier.credit, change)
+      for at, request in amendment.describe(dossier.credit, dossier.shipment.requested) key at {
         <p class="requested">"{request.name}: " <strong>{request.should_read}</strong></p>
       }
       <div><button on.click={apply_amendment(dossier)}>"Apply to the credit"</button></div>

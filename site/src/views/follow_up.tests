@@ -75,3 +75,11 @@ test "an amendment isn't applied to a credit that another tab has changed meanwh
   tab.click("Credit")
   expect tab.value(in_row("item 1", "Quantity")) == "12,000"
 }
+
+test "a shipment that was presented last month can still be closed" {
+  last_month = today.plus_days(-30) else panic("that's this year")
+  tab = open_saved(sample.compliant(last_month), "letter")
+  tab.click("Start the next shipment")
+  tab.click("Close it")
+  expect tab.value(css(".entry + .entry textarea")) == "BW-1152"
+}

@@ -1,9 +1,21 @@
 // Moves on from a shipment that has been presented to the next one under the same credit.
+import time { Date }
 import ./dossier { Dossier, Drawing }
+import ./examination { clear }
 import ./shipment { Shipment }
+import ./specs/compliance { complies }
 import ./specs/entries { line_on }
 import ./specs/form { are_terms_readable }
 import ./specs/sums { drawn, shipped }
+
+// Whether the documents may have gone to the bank by now.
+pub fn may_close(dossier: Dossier, today: Date) -> Bool {
+  claim result == any day: Date {
+    day <= today and complies(dossier, dossier.presentation_day(day))
+  }
+
+  clear(dossier, today) is not none
+}
 
 pub fn start_next(edit dossier: Dossier, drawing_id: Str) {
   // What was just drawn and shipped goes on counting against the credit, exactly once.

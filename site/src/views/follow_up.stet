@@ -44,6 +44,7 @@ action apply_amendment(seen: Dossier) {
 }
 
 pub view AfterPresenting(dossier: Dossier) {
+  if not drawings.may_close(dossier, desk.today) { return }
   <Card
     title="Once it's presented"
     about="If more is to follow, count this one among the earlier shipments."

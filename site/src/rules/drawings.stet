@@ -8,13 +8,15 @@ import ./specs/entries { line_on }
 import ./specs/form { are_terms_readable }
 import ./specs/sums { drawn, shipped }
 
-// Whether the documents may have gone to the bank by now.
+// Whether the documents may have gone to the bank by now. The clerk often comes back only with the
+// next shipment, long after this one's deadline.
 pub fn may_close(dossier: Dossier, today: Date) -> Bool {
   claim result == any day: Date {
     day <= today and complies(dossier, dossier.presentation_day(day))
   }
 
-  clear(dossier, today) is not none
+  deadline = dossier.deadline() else return false
+  clear(dossier, if deadline < today { deadline } else { today }) is not none
 }
 
 pub fn start_next(edit dossier: Dossier, drawing_id: Str) {

@@ -47,7 +47,7 @@ pub view AfterPresenting(dossier: Dossier) {
   if not drawings.may_close(dossier, desk.today) { return }
   <Card
     title="Once it's presented"
-    about="If more is to follow, count this one among the earlier shipments."
+    about="If these papers reached the bank in time and more is to follow, count them among the earlier shipments."
   >
     <div><button on.click={start_next_shipment(dossier)}>"Start the next shipment"</button></div>
   </Card>

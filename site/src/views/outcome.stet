@@ -25,6 +25,7 @@ pub view Outcome(dossier: Dossier, findings: List<Finding>) {
     <Card title="There's no letter yet" about={what_it_waits_for(examination.verdict(findings))}>
       <div><button on.click={navigation.show(:check)}>"Back to the check"</button></div>
     </Card>
+    <AfterPresenting dossier={dossier}/>
     <FindingGroup dossier={dossier} findings={findings} remedy={:correct}/>
     <FindingGroup dossier={dossier} findings={findings} remedy={:enter}/>
     <FindingGroup dossier={dossier} findings={findings} remedy={:keep}/>
@@ -87,6 +88,7 @@ view AmendmentRequest(dossier: Dossier, changes: List<Change>, findings: List<Fi
         <SendButtons letter={@letter}/>
       </Card>
       <AfterAmendment dossier={dossier} changes={changes}/>
+      <AfterPresenting dossier={dossier}/>
       <FindingGroup dossier={dossier} findings={findings} remedy={:keep}/>
     </div>
   </div>

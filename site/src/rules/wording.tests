@@ -60,3 +60,20 @@ test "each usual abbreviation is a respelling of its word" {
   )
   expect likeness("ACME {short}", "ACME {full}") == :respelled
 }
+
+test "a word processor's dashes and a Chinese keyboard's marks are punctuation too" {
+  expect likeness("NORDLICHT CO-OP", "NORDLICHT CO–OP") == :cosmetic
+  expect likeness("LAMP - WHITE", "LAMP — WHITE") == :cosmetic
+  expect likeness("LAMP (WHITE)", each("LAMP [WHITE]", "LAMP【WHITE】")) == :cosmetic
+  expect likeness("LUMEN CO., LTD.", "LUMEN CO．, LTD．") == :cosmetic
+}
+
+test "a slash that only follows a number is punctuation" {
+  expect likeness("PO 7731, HAMBURG", each("PO 7731/HAMBURG", "PO 7731 / HAMBURG")) == :cosmetic
+}
+
+test "a hyphen between a word and a number is the clerk's to judge, since it may be a minus" {
+  expect likeness("CIF INCOTERMS 2020", "CIF INCOTERMS-2020") == :respelled
+  expect likeness("ELB-LC-204817", "ELB LC 204817") == :respelled
+  expect likeness("KEPT AT -18 C", "KEPT AT-18 C") == :respelled
+}

@@ -77,3 +77,32 @@ test "a hyphen between a word and a number is the clerk's to judge, since it may
   expect likeness("ELB-LC-204817", "ELB LC 204817") == :respelled
   expect likeness("KEPT AT -18 C", "KEPT AT-18 C") == :respelled
 }
+
+// Unicode's dashes, brackets and quotation marks, and what ends a clause in English or Chinese.
+fn every_mark() -> List<Char> {
+  var marks = List<Char>()
+  for mark in ".,;:!?/'\"。，、；：！？．\u{ff0f}".chars { marks.push(mark) }
+  for category in ["Pd", "Ps", "Pe", "Pi", "Pf"] {
+    for range in (unicode.category_ranges(category) else panic("that's a category")).chunks(2) {
+      for point in range[0]..=range[1] { marks.push(Char.of(point) else panic("it's assigned")) }
+    }
+  }
+
+  marks
+}
+
+test "no mark between two words is more than cosmetic" {
+  for mark in every_mark() {
+    for gap in ["{mark}", "{mark} ", " {mark} "] {
+      expect likeness("LED PANEL", "LED{gap}PANEL") == :cosmetic
+    }
+  }
+}
+
+test "no mark between a word and a number makes them other words, unless it's a size's or a sign" {
+  for mark in every_mark() {
+    expect likeness("ORDER 7731", "ORDER{mark}7731") is :cosmetic | :respelled
+    if mark is '\'' | '"' | '‘' | '’' | '“' | '”' { continue }
+    expect likeness("7731 HAMBURG", "7731{mark}HAMBURG") == :cosmetic
+  }
+}

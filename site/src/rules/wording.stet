@@ -13,11 +13,12 @@ pub fn likeness(expected: Str, found: Str) -> Likeness {
   (bare_wanted, bare_got) = (without_marks(wanted), without_marks(got))
   if bare_wanted == bare_got { return :cosmetic }
   if wanted.is_empty() or got.is_empty() { return :different }
-  if bare_wanted.join("") == bare_got.join("") { return :respelled }
+  if are_run_together(bare_wanted, bare_got) { return :respelled }
+  if are_run_together(without_hyphens(bare_wanted), without_hyphens(bare_got)) { return :respelled }
 
   full_wanted = wanted.map(word => spelled_out(word))
   full_got = got.map(word => spelled_out(word))
-  if full_wanted.join("") == full_got.join("") { return :respelled }
+  if are_run_together(full_wanted, full_got) { return :respelled }
   if appear_in_order(full_wanted, full_got) { return :longer }
   if appear_in_order(full_got, full_wanted) { :shorter } else { :different }
 }
@@ -25,7 +26,7 @@ pub fn likeness(expected: Str, found: Str) -> Likeness {
 // The words of a text in lower case, without the punctuation between them.
 pub fn words(text: Str) -> List<Text> {
   var chars = List<Char>()
-  for char in unicode.lower(text).chars { chars.push(char) }
+  for char in unicode.lower(text).chars { chars.push(plain_form(char)) }
 
   var plain = ""
   for at, char in chars {
@@ -36,22 +37,60 @@ pub fn words(text: Str) -> List<Text> {
   unicode.words(plain).map(word => Text(word))
 }
 
-// Splits words at slashes and quotation marks too. After a digit those stay, as in 1/2" PIPE.
+// Splits words at slashes and quotation marks too, except where they give a size, as in 1/2" PIPE.
 fn without_marks(marked: [Text]) -> List<Text> {
+  text = marked.join(" ")
   var plain = "", follows_digit = false
-  for char in marked.join(" ").chars {
-    is_mark = char is '/' | '\u{ff0f}' | '\'' | '"' | '‘' | '’' | '“' | '”'
-    plain.push_char(if is_mark and not follows_digit { ' ' } else { char })
+  for (at, char) in unicode.char_indices(text) {
+    is_gap = if char == '/' {
+      not (follows_digit and starts_with_digit(text[at + 1..].trim()))
+    } else {
+      is_quotation_mark(char) and not follows_digit
+    }
+
+    plain.push_char(if is_gap { ' ' } else { char })
     if char != ' ' { follows_digit = char.is_digit() }
   }
 
   unicode.words(plain).map(word => Text(word))
 }
 
-// The full-width marks are what a Chinese keyboard types.
-fn is_separator(char: Char) -> Bool {
-  char is '.' | ',' | ';' | ':' | '-' | '(' | ')' | '。' | '，' | '、' | '；' | '：' | '（' | '）'
+// Splits words at a hyphen after a letter. Only the clerk can tell "PO-7731" from "AT-18 C".
+fn without_hyphens(marked: [Text]) -> List<Text> {
+  var plain = "", follows_letter = false
+  for char in marked.join(" ").chars {
+    plain.push_char(if char == '-' and follows_letter { ' ' } else { char })
+    follows_letter = unicode.is_letter(char)
+  }
+
+  unicode.words(plain).map(word => Text(word))
 }
+
+// Whether two wordings differ only in where their words are split.
+fn are_run_together(first: [Text], second: [Text]) -> Bool { first.join("") == second.join("") }
+
+fn starts_with_digit(text: Str) -> Bool { text.bytes.first() is some('0'..='9') }
+
+// A word processor has its own dashes, and a Chinese keyboard types full-width marks.
+fn plain_form(char: Char) -> Char {
+  match char {
+    '\u{ff0e}' => '.'
+    '\u{ff0f}' => '/'
+    else => if unicode.category(char) == :dash_punctuation { '-' } else { char }
+  }
+}
+
+fn is_separator(char: Char) -> Bool {
+  match unicode.category(char) {
+    :dash_punctuation | :open_punctuation | :close_punctuation => true
+    :initial_punctuation | :final_punctuation => not is_quotation_mark(char)
+    else =>
+      char is '.' | ',' | ';' | ':' | '!' | '?' | '。' | '，' | '、' | '；' | '：' | '！' | '？'
+  }
+}
+
+// These may also be an apostrophe, or stand for feet or inches.
+fn is_quotation_mark(char: Char) -> Bool { char is '\'' | '"' | '‘' | '’' | '“' | '”' }
 
 // The marks in "1.5 MM" and "-18 C" change the meaning, while the one in "NO.5" doesn't.
 fn is_in_number(chars: [Char], at: Size) -> Bool {

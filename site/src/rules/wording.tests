@@ -106,3 +106,10 @@ test "no mark between a word and a number makes them other words, unless it's a 
     expect likeness("7731 HAMBURG", "7731{mark}HAMBURG") == :cosmetic
   }
 }
+
+test "another number is never a harmless difference" {
+  expect likeness("SHOES, SIZES 36 - 42", "SHOES, SIZES 36, 42") is not :cosmetic | :respelled
+  expect likeness("KEPT AT -.5 C", "KEPT AT .5 C") == :different
+  expect likeness("PIPE 1 1/2", "PIPE 11/2") is not :cosmetic | :respelled
+  expect likeness("NO. 2 50W", "NO. 250W") is not :cosmetic | :respelled
+}

@@ -113,3 +113,25 @@ test "another number is never a harmless difference" {
   expect likeness("PIPE 1 1/2", "PIPE 11/2") is not :cosmetic | :respelled
   expect likeness("NO. 2 50W", "NO. 250W") is not :cosmetic | :respelled
 }
+
+// Each row is another thing to order, in the ways that it might be spaced.
+const sizes: List<List<Text>> = [
+  ["AB"],
+  ["A B"],
+  ["A.B"],
+  ["-A.B"],
+  ["A-B", "A - B", "A -B", "A- B", "A – B"],
+  ["A/B", "A / B", "A /B", "A/ B"],
+  [".AB"],
+  ["-.AB", "–.AB"],
+  ["-AB", "–AB"],
+]
+
+test "two sizes are called harmless just if they're the same size" (a: u8, b: u8) {
+  (first, second) = (each(sizes), each(sizes))
+  texts = [each(first), each(second)].map(size => {
+    "PIPE {size.replace("A", "{a}").replace("B", "{b}")} MM"
+  })
+
+  expect (likeness(texts[0], texts[1]) is :cosmetic | :respelled) == (first == second)
+}

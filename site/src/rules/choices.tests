@@ -1,3 +1,4 @@
+import ./checks/texts
 import ./helpers { today }
 import ./sample
 import ./terms { Kind, Term }
@@ -77,4 +78,11 @@ test "a port that looks unlike the credit's isn't kept until the clerk says so" 
   dossier.credit.terms[:loading_port] = "CHINA MAIN PORT"
   expect all_chosen(dossier) == [:amend, :correct, :amend, :amend, :amend]
   expect offered(dossier, first(dossier)) == [:correct, :amend, :keep]
+}
+
+test "digits that are spaced differently can still be kept, with a warning" {
+  dossier = saying(:invoice, :credit_number, "ELB-LC-204 817")
+  expect all_chosen(dossier) == [:correct]
+  expect offered(dossier, first(dossier)) == [:correct, :keep]
+  expect texts.check(dossier)[0].detail.ends_with("only if it's the same number.")
 }

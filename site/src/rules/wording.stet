@@ -1,9 +1,10 @@
-// How alike two wordings are. This only ever chooses the advice, and never hides a difference.
+// How alike two wordings are. This decides what may be kept, and never hides a difference.
 import unicode
 
 pub type Likeness =
   | cosmetic   // Only capitals, spacing or punctuation differ.
   | respelled  // A usual abbreviation is used, or words are run together.
+  | regrouped  // Only spaces between digits differ, which may make another number.
   | longer     // All the expected words are there, in order, along with others.
   | shorter    // Some of the expected words are left out.
   | different
@@ -19,6 +20,7 @@ pub fn likeness(expected: Str, found: Str) -> Likeness {
   full_wanted = wanted.map(word => spelled_out(word))
   full_got = got.map(word => spelled_out(word))
   if are_run_together(full_wanted, full_got) { return :respelled }
+  if full_wanted.join("") == full_got.join("") { return :regrouped }
   if appear_in_order(full_wanted, full_got) { return :longer }
   if appear_in_order(full_got, full_wanted) { :shorter } else { :different }
 }
@@ -67,7 +69,19 @@ fn without_hyphens(marked: [Text]) -> List<Text> {
 }
 
 // Whether two wordings differ only in where their words are split.
-fn are_run_together(first: [Text], second: [Text]) -> Bool { first.join("") == second.join("") }
+fn are_run_together(first: [Text], second: [Text]) -> Bool { joined(first) == joined(second) }
+
+// Two numbers stay apart, since 1 1/2 isn't 11/2.
+fn joined(parts: [Text]) -> Text {
+  var text = "", follows_digit = false
+  for part in parts {
+    if follows_digit and starts_with_digit(part) { text.add(" ") }
+    text.add(part)
+    follows_digit = part.bytes.last() is some('0'..='9')
+  }
+
+  text
+}
 
 fn starts_with_digit(text: Str) -> Bool { text.bytes.first() is some('0'..='9') }
 
@@ -92,8 +106,13 @@ fn is_separator(char: Char) -> Bool {
 // These may also be an apostrophe, or stand for feet or inches.
 fn is_quotation_mark(char: Char) -> Bool { char is '\'' | '"' | '‘' | '’' | '“' | '”' }
 
-// The marks in "1.5 MM" and "-18 C" change the meaning, while the one in "NO.5" doesn't.
+// The marks in "1.5 MM", "-18 C" and "36 - 42" change the meaning, while the one in "NO.5" doesn't.
 fn is_in_number(chars: [Char], at: Size) -> Bool {
+  if chars[at] == '-'
+      and (chars[at + 1..] is ['.', '0'..='9', ..] or is_between_numbers(chars, at)) {
+    return true
+  }
+
   if not (chars.get(at + 1) else ' ').is_digit() { return false }
   before = chars.get(at - 1) else ' '
   match chars[at] {
@@ -101,6 +120,11 @@ fn is_in_number(chars: [Char], at: Size) -> Bool {
     '.' => not unicode.is_letter(before)
     else => before.is_digit()
   }
+}
+
+fn is_between_numbers(chars: [Char], at: Size) -> Bool {
+  chars[..at].last_where(char => not char.is_space()) is some('0'..='9')
+    and chars[at + 1..].first_where(char => not char.is_space()) is some('0'..='9')
 }
 
 // Banks accept these abbreviations (ISBP 821, A1).

@@ -111,7 +111,7 @@ fn advice(dossier: Dossier, difference: Difference) -> Text {
   }
 
   likeness = choices.likeness(difference)
-  if likeness is :cosmetic | :respelled { return describe(likeness) }
+  if likeness is :cosmetic | :respelled | :regrouped { return describe(likeness) }
   if choices.names_a_range(difference) {
     return "The credit names a range of ports. Present this as it is if it's one of them."
   }
@@ -135,6 +135,7 @@ fn advice(dossier: Dossier, difference: Difference) -> Text {
 table describe(likeness: Likeness) -> Str {
   :cosmetic  => "Only capitals, spacing or punctuation differ. Banks seldom object, but may."
   :respelled => "This looks like an abbreviation or another spelling of the same words."
+  :regrouped => "The digits are spaced differently. Present this only if it's the same number."
   :longer    => "Words are added. That's acceptable only if they don't change the meaning."
   :shorter   => "Some of the credit's words are left out."
   :different => "This isn't what the credit says."

@@ -64,3 +64,14 @@ test "the issuing bank is read without its account" {
   tag = each("52A", "52D")
   expect read_credit(":20:LC-1\n:{tag}:/4411\nCAPE BANK")?.issuing_bank == "CAPE BANK"
 }
+
+test "an amendment that's pasted below its credit doesn't replace the credit's terms" {
+  credit = read_or_panic("{message}\n:20:AMD-1\n:21:LC-5501\n:32B:USD5000,")
+  expect (credit.term(:credit_number), credit.amount) == ("LC-5501", 48_250.5)
+  expect credit.conditions.ends_with("20: AMD-1\n21: LC-5501\n32B: USD5000,")
+}
+
+test "a document is found though its name runs over a line's end, or is in small letters" {
+  credit = read_or_panic(":20:LC-1\n:46A:+INVOICE AND CERTIFICATE OF\nORIGIN\n+Packing list")
+  expect credit.documents() == [:invoice, :packing_list, :bill_of_lading, :origin]
+}

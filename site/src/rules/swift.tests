@@ -75,3 +75,27 @@ test "a document is found though its name runs over a line's end, or is in small
   credit = read_or_panic(":20:LC-1\n:46A:+INVOICE AND CERTIFICATE OF\nORIGIN\n+Packing list")
   expect credit.documents() == [:invoice, :packing_list, :bill_of_lading, :origin]
 }
+
+test "a field that comes again changes no term, and is left for the clerk" (number: u8) {
+  tag = each(fields_of(message)).tag
+  text = each("{number}", "USD{number},", "{number}/{number}", "280101", "ALLOWED", "NOT ALLOWED")
+  (once, twice) = (read_or_panic(message), read_or_panic("{message}\n:{tag}:{text}"))
+  expect twice.conditions == "{once.conditions}\n{tag}: {text}"
+
+  // The goods and the documents may go on in a second message.
+  Credit { conditions, goods_as_sent, documents_as_sent, .. } = once
+  expect Credit { ..twice, conditions, goods_as_sent, documents_as_sent } == once
+}
+
+test "capitals and line breaks never decide which documents are required" (
+  styles: [(Bool, Bool); 8],
+) {
+  var text = ""
+  for at, word in "PACKING LIST AND INSURANCE POLICY CERTIFICATE OF ORIGIN".words().list() {
+    (is_small, ends_line) = styles[at]
+    text.add(if is_small { word.lower_ascii() } else { Text(word) })
+    text.add(if ends_line { " \r\n" } else { " " })
+  }
+
+  expect read_or_panic(":20:LC-1\n:46A:{text}").documents().size == Kind.all.size
+}

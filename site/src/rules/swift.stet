@@ -8,10 +8,15 @@ import ./tally { Percent }
 // Whatever isn't read in full goes among the conditions that are checked by hand, so that no term
 // is dropped. The result is none if the text has no credit number.
 pub fn read_credit(message: Str) -> Credit? {
-  var credit = Credit {}, unread = List<Text>()
+  var credit = Credit {}, unread = List<Text>(), seen = Set<Text>()
   for field in fields_of(message) {
     text = field.text.trim()
-    if not read_field(edit credit, field.tag, text) { unread.push("{field.tag}: {text}") }
+    note_free_text(edit credit, field.tag, text)
+
+    // A tag that comes again is from another message, where it may mean something else.
+    is_read = not seen.has(field.tag) and read_field(edit credit, field.tag, text)
+    if not is_read { unread.push("{field.tag}: {text}") }
+    seen.add(field.tag)
   }
 
   if credit.term(:credit_number).is_blank() { return none }
@@ -60,10 +65,7 @@ fn read_field(edit credit: Credit, tag: Str, text: Str) -> Bool {
     "32B" => return read_amount(edit credit, text)
     "39A" => return read_tolerance(edit credit.amount_tolerance, text)
     "48" => return read_period(edit credit.period, text)
-    else => {
-      note_free_text(edit credit, tag, text)
-      return false
-    }
+    else => return false
   }
 
   true
@@ -118,7 +120,8 @@ fn note_free_text(edit credit: Credit, tag: Str, text: Str) {
   if tag == "45A" { credit.goods_as_sent.add("{text}\n") }
   if tag != "46A" { return }
   credit.documents_as_sent.add("{text}\n")
-  if text.contains("PACKING") { credit.required[:packing_list] = Copies {} }
-  if text.contains("INSURANCE") { credit.required[:insurance] = Copies {} }
-  if text.contains("CERTIFICATE OF ORIGIN") { credit.required[:origin] = Copies {} }
+  prose = text.upper_ascii().words().list().join(" ")
+  if prose.contains("PACKING") { credit.required[:packing_list] = Copies {} }
+  if prose.contains("INSURANCE") { credit.required[:insurance] = Copies {} }
+  if prose.contains("CERTIFICATE OF ORIGIN") { credit.required[:origin] = Copies {} }
 }

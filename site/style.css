@@ -22,7 +22,7 @@ hgroup p { margin-top: 0.2rem }
 tr { --row-background: var(--sheet) }
 thead th { background: var(--sheet) }
 h2 { font-family: var(--font-heading); font-size: 1.3rem }
-button:not([class], [role], [aria-pressed], th *) {
+button:not([class], [role], [aria-pressed], th *, [role=alert] *, [role=status] *) {
   border: 1px solid var(--input);
   background: var(--sheet);
 }

@@ -6,6 +6,7 @@ import ./dossier { Dossier }
 import ./examination { examine }
 import ./figures { Number }
 import ./finding { Change, asks_for, can_quote }
+import ./shipment { Shipment }
 import ./specs/blanks { is_quotable }
 import ./specs/remedies { is_called_for }
 import ./specs/requests {
@@ -108,7 +109,11 @@ pub fn grant_request(edit dossier: Dossier) {
   }
 
   claim is_rest_unchanged((old dossier).credit, dossier.credit, asked)
-  claim identical(dossier.earlier, (old dossier).earlier)
+  claim identical(dossier, Dossier {
+    ..old dossier,
+    credit: dossier.credit,
+    shipment: Shipment { ..(old dossier).shipment, requested: [] },
+  })
 
   changes = replace(edit dossier.shipment.requested, [])
   for change in changes { apply(edit dossier.credit, change) }

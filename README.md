@@ -12,6 +12,30 @@ It's written in Stet, whose pages are experimental. It has been tried only in Ch
     stet prove          # proves the claims
     stet release        # writes the site to site/dist
 
+## Open questions for the owner
+
+The brief doesn't settle these. Each says what happens today, and then the alternative.
+
+1. **A date that's incomplete or impossible** gets a notice, but isn't kept as an unreadable figure is. The
+   check uses the last whole date that the field held, so 30 February may leave 3 February, or a blank. With a
+   blank latest date of shipment, a late shipment is cleared. It could hold up the schedule instead.
+2. **Two kept wordings may contradict each other,** as with WHITE added on the invoice and BLACK on the
+   packing list. Both are shown, but only ports are compared for conflicts. Other fields could be too.
+3. **Amending a unit or the currency converts nothing.** An earlier 60 MT then counts as 60 KGS, until the
+   clerk retypes it. That choice could be withheld once there's an earlier shipment.
+4. **The tick for another document stays** when the credit's name or number of copies for it is changed, so
+   the schedule lists what nobody ticked. It could lapse, as the tick for the conditions does.
+5. **Applying a request sets just what was asked for,** even if the clerk has since entered a higher limit or
+   a later date. It could leave those alone.
+6. **Papers that never complied can't be closed,** even if the buyer waived the discrepancy and the bank
+   paid. The clerk has to add that shipment by hand. The button could always be there.
+7. **A planned day after the deadline is the buyer's to amend,** even while presenting today would do. It
+   could be the clerk's.
+8. **HONGKONG for HONG KONG takes one click,** though only the spacing differs. It could take none, but then
+   so would NOT ABLE for NOTABLE.
+9. **A request to make a counted unit a measured one** may also ask for what the new 5% would have allowed,
+   such as partial shipments for 98 of 100. It could leave that out.
+
 ## Using it
 
 **Try a sample** opens a shipment with five everyday mistakes. For your own:
@@ -49,8 +73,10 @@ means, apart from the code that checks it.
   comparison. Nor are they if any shipment, this one included, lacks its amount or a quantity. If partial
   shipments are prohibited, nor are they if there's an earlier one, or if this one falls short. However a
   unit is read, a quantity is never given more than the stated tolerance, or else 5%. Starting the next
-  shipment carries over the amount and each quantity, exactly once, and none of the papers or choices.
-- *Only tested:* taking the capitals, marks and plural off a unit before it's looked up.
+  shipment carries over the amount and each quantity, exactly once, and none of the papers or choices. It
+  may be started exactly if the papers comply today or would have on an earlier day.
+- *Only tested:* taking the capitals, marks and plural off a unit before it's looked up, and drawing the
+  button for the next shipment.
 
 **Differences in wording are always shown, even when they look harmless.**
 - *Proved:* if a field of a required document and the credit's are both filled in, and differ by even
@@ -80,21 +106,25 @@ repeats the credit's own wording never does. A conflict is the clerk's to correc
 **The buyer is asked only for what the clerk can't put right.**
 - *Proved:* a finding is the buyer's exactly for an expired credit, a late shipment or presentation, a limit
   that's broken by every document's figures, a prohibited second shipment, transshipment or clause, or a
-  wording whose choice is to amend. A period or a total too large for any credit stays with the clerk.
+  wording whose choice is to amend. A period or a total too large for any credit stays with the clerk. So
+  does a limit or a second shipment while the invoice is also listed as an earlier one, and a limit while
+  the invoice's unit or currency is still to be corrected, unless that's judged to be only respelled.
   Of the wordings, only a port is to be amended without the clerk choosing that. Something is listed as
   still to enter exactly if an entry is missing or can't be read.
 - *Only tested:* what a document's quantities come to in money, which wordings may be amended, and each
   finding's text and place.
 
 **One amendment request asks for all that's needed.**
-- *Proved:* there's a request exactly if a finding is the buyer's, and the credit and the earlier shipments
-  are complete. It has every change that would be needed on the day that the amendment is due. It never
-  shortens a deadline or lowers a limit, a new amount or quantity is just the invoiced total of all the
-  shipments, and a new wording is on one of the papers and isn't blank. Applying it gives the credit each
-  change, unless two are for one field, and alters nothing else.
-- *Only tested:* the letter's text, and reading back a new price. A test with generated mishaps checks
-  that one request cures all of the buyer's findings, and has no needless change. It changes no unit: a
-  request to make a counted unit a measured one may also ask for what the new tolerance would have allowed.
+- *Proved:* there's a request exactly if a finding is the buyer's, the credit and the earlier shipments are
+  complete, and no paper contradicts a total that the buyer's findings quote. It has every change that would
+  be the buyer's on the day that the amendment is due. It never asks to shorten a deadline or lower a limit,
+  a new amount or quantity is just the invoiced total of all the shipments, which no paper contradicts, and
+  a new wording is on one of the papers and isn't blank. Applying it gives the credit each change, unless
+  two are for one field, and alters nothing else.
+- *Only tested:* the letter's text, what a paper's quantities come to in money, and reading back a new price.
+  Tests with generated mishaps and slips check that one request cures all of the buyer's findings, that it
+  has no needless change, and that no one slip of the clerk's gets another figure into it. The mishaps
+  change no unit.
 
 It's also proved that deleting a credit, applying an amendment and closing a shipment each follow a yes to
 a question. All the proofs are about calls that don't panic, as a sum too large to hold would.
@@ -115,19 +145,24 @@ page draws.
 - A difference only in capitals, spacing or punctuation is shown, but doesn't hold up the schedule.
   Any other does, until it's dealt with. Differences that are kept stay on the screen beside the
   letter, and aren't printed in it. A word that's split or joined, as in HONGKONG or M/T, is another
-  spelling, which the clerk may keep. A mark that belongs to a number, as in 1.5 or 1/2", is part of the
-  wording, and so is a symbol such as % or #.
+  spelling, which the clerk may keep. So is a hyphen between a letter and a digit, as in PO-7731, which may
+  be a minus. Digits that are spaced differently may be kept too, with a warning. A mark that belongs to a
+  number, as in 1.5, -18, 36 - 42 or 1/2", is part of the wording, and so is a symbol such as % or #. A dash
+  that stands apart after a word, as in AT - 18 C, is taken for punctuation.
 - The page knows no geography. Any port that differs from the credit's can be presented as it is, unless
   it conflicts with the bill of lading's, and the clerk has to know that it's the credit's port or lies
   within its range. A wrong port that the clerk keeps is cleared. Two names for one port, such as
   CANTON and GUANGZHOU, conflict. So do CN and CHINA, since the only abbreviations that it knows are the
   usual ones in trade papers, such as INTL, CO and &.
 - Going over a limit, or falling short, is the buyer's to amend only if it holds by every document's
-  figures. Otherwise it may be a typing mistake, and stays with the clerk.
+  figures. Otherwise it may be a typing mistake, and stays with the clerk. If they're all over, but by
+  different amounts, it's the buyer's, and the whole request waits until they agree.
 - A request asks for the total shipped or drawn, going by the invoice, and leaves the tolerance alone. It also
   extends any deadline that would pass while waiting, for which it allows seven days unless told otherwise.
 - "Days to allow for the amendment" is no part of the check. Text there that can't be read gets a
   complaint and allows no days, but isn't saved and holds nothing up.
+- In a pasted SWIFT message, the first of each field counts. One that comes again, as in an amendment that's
+  pasted below, goes among the conditions that are checked by hand.
 - If two tabs change one credit at the same moment, the later save wins.
 
 It covers sea shipments with one invoice and one bill of lading each, and is in English. It sees only

@@ -99,3 +99,7 @@ test "capitals and line breaks never decide which documents are required" (
 
   expect read_or_panic(":20:LC-1\n:46A:{text}").documents().size == Kind.all.size
 }
+
+test "an empty field doesn't hide a later one" {
+  expect read_credit(":31D:\n:20:\n:20:A")?.title() == "A"
+}

@@ -16,7 +16,7 @@ pub fn read_credit(message: Str) -> Credit? {
     // A tag that comes again is from another message, where it may mean something else.
     is_read = not seen.has(field.tag) and read_field(edit credit, field.tag, text)
     if not is_read { unread.push("{field.tag}: {text}") }
-    seen.add(field.tag)
+    if not text.is_blank() { seen.add(field.tag) }
   }
 
   if credit.term(:credit_number).is_blank() { return none }

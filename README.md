@@ -111,8 +111,8 @@ repeats the credit's own wording never does. A conflict is the clerk's to correc
   the invoice's unit or currency is still to be corrected, unless that's judged to be only respelled.
   Of the wordings, only a port is to be amended without the clerk choosing that. Something is listed as
   still to enter exactly if an entry is missing or can't be read.
-- *Only tested:* what a document's quantities come to in money, which wordings may be amended, and each
-  finding's text and place.
+- *Only tested:* what a document's quantities come to in money, which wordings may be amended, judging a
+  unit or a currency to be respelled, and each finding's text and place.
 
 **One amendment request asks for all that's needed.**
 - *Proved:* there's a request exactly if a finding is the buyer's, the credit and the earlier shipments are

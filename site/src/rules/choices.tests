@@ -86,3 +86,12 @@ test "digits that are spaced differently can still be kept, with a warning" {
   expect offered(dossier, first(dossier)) == [:correct, :keep]
   expect texts.check(dossier)[0].detail.ends_with("only if it's the same number.")
 }
+
+test "a currency or a unit can be amended only to the invoice's" {
+  var dossier = saying(:insurance, :currency, "EUR")
+  dossier.shipment.line_to_edit(:packing_list, "panels").unit = "CTNS"
+  for one in differences.find_all(dossier) { expect offered(dossier, one) == [:correct] }
+  dossier.shipment.document_to_edit(:invoice).terms[:currency] = "EUR"
+  dossier.shipment.line_to_edit(:invoice, "panels").unit = "CTNS"
+  for one in differences.find_all(dossier) { expect offered(dossier, one) == [:correct, :amend] }
+}

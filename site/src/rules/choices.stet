@@ -104,6 +104,11 @@ pub fn chosen(dossier: Dossier, difference: Difference) -> Choice {
   // Nor to give the credit another number.
   claim if difference.subject == :term(:credit_number) { result != :amend }
 
+  // Nor to take a unit or a currency that the totals aren't in.
+  claim if result == :amend and difference.subject is :unit(_) | :term(:currency) {
+    on_paper(dossier, :invoice, difference.subject) == :wording(difference.found)
+  }
+
   // Only the clerk lets through more than capitals, spacing and punctuation.
   claim if result == :keep {
     wording.likeness(difference.expected, difference.found) == :cosmetic

@@ -109,10 +109,10 @@ repeats the credit's own wording never does. A conflict is the clerk's to correc
   wording whose choice is to amend. A period or a total too large for any credit stays with the clerk. So
   does a limit or a second shipment while the invoice is also listed as an earlier one, and a limit while
   the invoice's unit or currency is still to be corrected, unless that's judged to be only respelled.
-  Of the wordings, only a port is to be amended without the clerk choosing that. Something is listed as
-  still to enter exactly if an entry is missing or can't be read.
-- *Only tested:* what a document's quantities come to in money, which wordings may be amended, judging a
-  unit or a currency to be respelled, and each finding's text and place.
+  Of the wordings, only a port is to be amended without the clerk choosing that, and a unit or a currency
+  only to the invoice's. Something is listed as still to enter exactly if an entry is missing or can't be read.
+- *Only tested:* what a document's quantities come to in money, which other wordings may be amended, judging
+  a unit or a currency to be respelled, and each finding's text and place.
 
 **One amendment request asks for all that's needed.**
 - *Proved:* there's a request exactly if a finding is the buyer's, the credit and the earlier shipments are

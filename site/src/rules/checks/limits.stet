@@ -66,6 +66,14 @@ fn check_quantity(dossier: Dossier, item: Item) -> Finding? {
     totals.quantity_by(dossier, kind, item.id) is some(reading) and would_move(tally, reading)
   })
 
+  prove every kind: Kind {
+    if totals.quantity_by(dossier, kind, item.id) is some(reading) {
+      would_move(tally, reading)
+        == (standing
+          != quantity_standing(dossier.credit, item, tally.earlier.units + reading.units))
+    }
+  }
+
   prove is_in_doubt == not remedies.is_surely_shipped(dossier, item, tally.standing())
   if is_in_doubt { return doubted(finding) }
   finding.needing(cure(tally, total => :quantity(item.id, total)))

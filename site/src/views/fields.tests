@@ -185,3 +185,14 @@ test "a place is listed once, with both what can't be read and what's blank" {
   expect still_to_enter(tab)
     == ["Commercial invoice", "Invoice total (can't be read) · Number", "Credit", "Issuing bank"]
 }
+
+test "a latest date of shipment with a two-digit year isn't taken for none" {
+  tab = open_saved(sample.compliant(today), "credit")
+  tab.type("Latest date of shipment", "")
+  tab.type("Latest date of shipment", "0027-02-20")
+  show_step(tab, "Check")
+  tab.reload()
+  expect stamp(tab) == "incomplete"
+  expect still_to_enter(tab) == ["Credit", "Latest date of shipment (can't be read)"]
+  expect letter(tab) is none
+}

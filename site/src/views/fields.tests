@@ -1,6 +1,6 @@
 import test_tabs { BrowserTab, becomes_true, css, open_tab, role }
 import ../rules/dossier { Dossier }
-import ../rules/helpers { bulk }
+import ../rules/helpers { bulk, day }
 import ../rules/sample
 import ../rules/terms { Kind }
 import ./browsing { open_saved, show_step, stamp, today }
@@ -195,4 +195,70 @@ test "a latest date of shipment with a two-digit year isn't taken for none" {
   expect stamp(tab) == "incomplete"
   expect still_to_enter(tab) == ["Credit", "Latest date of shipment (can't be read)"]
   expect letter(tab) is none
+}
+
+// Any input that takes neither a figure nor a tick.
+const date_field = "main input:not([inputmode], [type=checkbox])"
+
+// Each date field, after the form that it's on.
+fn date_fields() -> List<(Text, Text)> {
+  Kind.all.map(kind => ("documents&sheet={kind.name}", Text("Date of issue"))) + [
+    ("credit", "Date of issue"),
+    ("credit", "Expiry date"),
+    ("credit", "Latest date of shipment"),
+    ("earlier", "Shipped on"),
+    ("documents&sheet=bill_of_lading", "Shipped on board"),
+    ("documents&sheet=insurance", "Cover effective from"),
+    ("check", "Day you'll present"),
+  ]
+}
+
+test "no date field is left out of these tests" {
+  set_time_limit(120s)
+  form = each(forms() + ["check", "letter"])
+  tab = open_saved(sample.compliant(today), form)
+  expect tab.count(css(date_field)) == date_fields().count(((on, _)) => on == form)
+}
+
+// These papers comply, but wouldn't if today stood in for the day of shipment or of presentation,
+// or the insurance certificate's date for the start of its cover.
+fn with_no_date_usual() -> Dossier {
+  var dossier = sample.compliant(today)
+  dossier.credit.latest_shipment = day("2027-03-04")
+  dossier.shipment.shipped_on = day("2027-03-03")
+  dossier.shipment.covered_from = day("2027-03-02")
+  dossier.shipment.planned_day = day("2027-03-08")
+  dossier.shipment.document_to_edit(:insurance).date = day("2027-03-05")
+  dossier
+}
+
+test "any one date that can't be read is listed once, and holds up the schedule until it's whole" {
+  set_time_limit(120s)
+  (form, field) = each(date_fields())
+  tab = open_saved(with_no_date_usual(), form)
+  whole = tab.value(field)
+  tab.type(field, "0027-02-20")
+  tab.reload()
+  expect stamp(tab) == "incomplete"
+  expect tab.count(css(".field [role=alert]")) == 1
+  expect tab.attribute(field, "aria-invalid") == "true"
+  expect still_to_enter(tab) is [_, listed]
+    and listed.starts_with(field)
+    and listed.ends_with("(can't be read)")
+    and not listed.contains("·")
+  expect letter(tab) is none
+
+  // Its listing leads back to it.
+  tab.click(css(".findings.tone-enter button"))
+  tab.type(field, whole)
+  expect stamp(tab) == "ready to present"
+  expect tab.count(css(".field [role=alert]")) == 0
+}
+
+test "a date that can't be read holds up a request too, unless it's on a document" {
+  set_time_limit(120s)
+  (form, field) = each(date_fields())
+  tab = open_saved(sample.flawed(today), form)
+  tab.type(field, "0027-02-20")
+  expect (letter(tab) == "Amendment request") == form.starts_with("documents")
 }

@@ -12,30 +12,6 @@ It's written in Stet, whose pages are experimental. It has been tried only in Ch
     stet prove          # proves the claims
     stet release        # writes the site to site/dist
 
-## Open questions for the owner
-
-The brief doesn't settle these. Each says what happens today, and then the alternative.
-
-1. **A date that's incomplete or impossible** gets a notice, but isn't kept as an unreadable figure is. The
-   check uses the last whole date that the field held, so 30 February may leave 3 February, or a blank. With a
-   blank latest date of shipment, a late shipment is cleared. It could hold up the schedule instead.
-2. **Two kept wordings may contradict each other,** as with WHITE added on the invoice and BLACK on the
-   packing list. Both are shown, but only ports are compared for conflicts. Other fields could be too.
-3. **Amending a unit or the currency converts nothing.** An earlier 60 MT then counts as 60 KGS, until the
-   clerk retypes it. That choice could be withheld once there's an earlier shipment.
-4. **The tick for another document stays** when the credit's name or number of copies for it is changed, so
-   the schedule lists what nobody ticked. It could lapse, as the tick for the conditions does.
-5. **Applying a request sets just what was asked for,** even if the clerk has since entered a higher limit or
-   a later date. It could leave those alone.
-6. **Papers that never complied can't be closed,** even if the buyer waived the discrepancy and the bank
-   paid. The clerk has to add that shipment by hand. The button could always be there.
-7. **A planned day after the deadline is the buyer's to amend,** even while presenting today would do. It
-   could be the clerk's.
-8. **HONGKONG for HONG KONG takes one click,** though only the spacing differs. It could take none, but then
-   so would NOT ABLE for NOTABLE.
-9. **A request to make a counted unit a measured one** may also ask for what the new 5% would have allowed,
-   such as partial shipments for 98 of 100. It could leave that out.
-
 ## Using it
 
 **Try a sample** opens a shipment with five everyday mistakes. For your own:
@@ -142,13 +118,14 @@ page draws.
   Any other is counted, and gets no tolerance unless the credit states one. A finding then says so.
 - A deadline on a weekend or a holiday isn't moved, though UCP 600 may allow that. A weekend gets a warning.
 - Documents are judged as of the latest of today, the planned day and the day of shipment.
-- A difference only in capitals, spacing or punctuation is shown, but doesn't hold up the schedule.
-  Any other does, until it's dealt with. Differences that are kept stay on the screen beside the
-  letter, and aren't printed in it. A word that's split or joined, as in HONGKONG or M/T, is another
-  spelling, which the clerk may keep. So is a hyphen between a letter and a digit, as in PO-7731, which may
-  be a minus. Digits that are spaced differently may be kept too, with a warning. A mark that belongs to a
-  number, as in 1.5, -18, 36 - 42 or 1/2", is part of the wording, and so is a symbol such as % or #. A dash
-  that stands apart after a word, as in AT - 18 C, is taken for punctuation.
+- A difference only in capitals, spacing or punctuation is shown, but doesn't hold up the schedule. Any
+  other does, until it's dealt with. Differences that are kept stay on the screen beside the letter, and
+  aren't printed in it. A word that's split or joined, as in HONGKONG or M/T, is another spelling, which the
+  clerk may keep with one click, or NOT ABLE would pass for NOTABLE. So is a hyphen between a letter and a
+  digit, as in PO-7731, which may be a minus. Digits that are spaced differently may be kept too, with a
+  warning. A mark that belongs to a number, as in 1.5, -18, 36 - 42 or 1/2", is part of the wording, and so
+  is a symbol such as % or #. A dash that stands apart after a word, as in AT - 18 C, is taken for
+  punctuation.
 - The page knows no geography. Any port that differs from the credit's can be presented as it is, unless
   it conflicts with the bill of lading's, and the clerk has to know that it's the credit's port or lies
   within its range. A wrong port that the clerk keeps is cleared. Two names for one port, such as
@@ -163,6 +140,11 @@ page draws.
   complaint and allows no days, but isn't saved and holds nothing up.
 - In a pasted SWIFT message, the first of each field counts. One that comes again, as in an amendment that's
   pasted below, goes among the conditions that are checked by hand.
+- Papers that never complied can't be closed, even if the buyer waived the discrepancy and the bank paid.
+  The clerk adds that shipment by hand.
+- A planned day after the deadline is the buyer's to amend, even while presenting today would do.
+- A request to make a counted unit a measured one may also ask for what the new 5% would have allowed, such
+  as partial shipments for 98 of 100.
 - If two tabs change one credit at the same moment, the later save wins.
 
 It covers sea shipments with one invoice and one bill of lading each, and is in English. It sees only

@@ -63,13 +63,15 @@ means, apart from the code that checks it.
   punctuation. The specs have their own list of each document's fields.
 - *Only tested:* judging how harmless a difference looks, which decides whether it may be kept, and drawing it.
 
-**A figure that can't be read is never passed over.** Its text stays in its field, in the browser and
-in a saved file, and Check lists it as still to enter. On the first two steps it holds up an amendment
-request too. It stops counting when its item or shipment is removed, or its document isn't required.
+**A figure or a date that can't be read is never passed over.** Its text stays in its field, in the browser
+and in a saved file, and Check lists it as still to enter, until it's corrected or deleted. On the first two
+steps, or as "Day you'll present", it holds up an amendment request too. It stops counting when its item or
+shipment is removed, or its document isn't required.
 - *Proved:* which fields count, that documents are never cleared while one has such text, and that on the
-  first two steps there's then no request. The buyer is never asked about a limit whose tolerance can't be read.
-- *Only tested:* reading a figure, that every field saves its text, how it's listed, and that the other
-  checks wait for the figure instead of taking it for zero.
+  first two steps, or as the day to present, there's then no request. The buyer is never asked about a limit
+  whose tolerance can't be read, or about the deadline while the day to present can't.
+- *Only tested:* reading a figure or a date, that every field saves its text, how it's listed, and that the
+  other checks wait for it instead of taking it for zero or for another day.
 
 **No document's port may conflict with the bill of lading's.** It conflicts if the two differ by more than
 capitals, spacing, punctuation, a usual abbreviation, or words only added or only left out. One that
@@ -85,6 +87,7 @@ repeats the credit's own wording never does. A conflict is the clerk's to correc
   wording whose choice is to amend. A period or a total too large for any credit stays with the clerk. So
   does a limit or a second shipment while the invoice is also listed as an earlier one, and a limit while
   the invoice's unit or currency is still to be corrected, unless that's judged to be only respelled.
+  Expiry and late presentation aren't judged while the day to present can't be read.
   Of the wordings, only a port is to be amended without the clerk choosing that, and a unit or a currency
   only to the invoice's. Something is listed as still to enter exactly if an entry is missing or can't be read.
 - *Only tested:* what a document's quantities come to in money, which other wordings may be amended, judging
@@ -92,11 +95,11 @@ repeats the credit's own wording never does. A conflict is the clerk's to correc
 
 **One amendment request asks for all that's needed.**
 - *Proved:* there's a request exactly if a finding is the buyer's, the credit and the earlier shipments are
-  complete, and no paper contradicts a total that the buyer's findings quote. It has every change that would
-  be the buyer's on the day that the amendment is due. It never asks to shorten a deadline or lower a limit,
-  a new amount or quantity is just the invoiced total of all the shipments, which no paper contradicts, and
-  a new wording is on one of the papers and isn't blank. Applying it gives the credit each change, unless
-  two are for one field, and alters nothing else.
+  complete, the day to present can be read, and no paper contradicts a total that the buyer's findings quote.
+  It has every change that would be the buyer's on the day that the amendment is due. It never asks to shorten
+  a deadline or lower a limit, a new amount or quantity is just the invoiced total of all the shipments, which
+  no paper contradicts, and a new wording is on one of the papers and isn't blank. Applying it gives the credit
+  each change, unless two are for one field, and alters nothing else.
 - *Only tested:* the letter's text, what a paper's quantities come to in money, and reading back a new price.
   Tests with generated mishaps and slips check that one request cures all of the buyer's findings, that it
   has no needless change, and that no one slip of the clerk's gets another figure into it. The mishaps
@@ -116,6 +119,10 @@ page draws.
 - Those units are KG, KILO, KILOGRAM, LB, MT, TON, TONNE, METRIC TON, M, MTR, METER, METRE, YD, YARD,
   SQM, M2, CBM, M3, LITER and LITRE, singular or plural, whatever their capitals, dots, slashes or spaces.
   Any other is counted, and gets no tolerance unless the credit states one. A finding then says so.
+- A date is typed with its month's name, as in 26 Feb 2027 or FEB. 26, 2027, or year first, as in 2027-02-26,
+  and is then shown in the first form. It can't be read if it's incomplete or impossible, if its year hasn't
+  four digits, or if it's like 02/03/2027, where day and month could be confused. There's no calendar to pick
+  from, since the browser's date field doesn't tell the page about a date that isn't whole.
 - A deadline on a weekend or a holiday isn't moved, though UCP 600 may allow that. A weekend gets a warning.
 - Documents are judged as of the latest of today, the planned day and the day of shipment.
 - A difference only in capitals, spacing or punctuation is shown, but doesn't hold up the schedule. Any

@@ -14,7 +14,7 @@ test "a credit's terms are saved as they're typed" {
   tab.reload()
   expect tab.texts(css("h1")) == ["LC-77"]
   expect tab.value("Amount") == "125,000.50"
-  expect tab.value("Expiry date") == "2027-03-31"
+  expect tab.value("Expiry date") == "31 Mar 2027"
   expect tab.value("Days to present") == "21"
   expect not tab.is_checked("Partial shipments allowed")
 }
@@ -119,12 +119,13 @@ test "a blank form is filled in all the way to a cover schedule" {
 test "retyping a date's month by key leaves the rest of it" {
   tab = open_saved(sample.compliant(today), "credit")
 
-  // Asking about layout moves the test to a real browser, whose date field has parts.
+  // Asking about layout moves the test to a real browser, which has a caret to move.
   expect not tab.overflows_horizontally(css("html"))
   tab.focus("Expiry date")
-  tab.press("0")
-  tab.press("4")
-  expect tab.value("Expiry date") == "2027-04-23"
+  for key in ["home", "right", "right", "right", "delete", "delete", "a", "p"] { tab.press(key) }
+  expect tab.value("Expiry date") == "23 apr 2027"
+  tab.press("tab")
+  expect tab.value("Expiry date") == "23 Apr 2027"
 }
 
 test "two tabs can take turns on one credit without losing either's entries" {

@@ -33,6 +33,7 @@ pub fn go_to(place: Place) {
     :earlier => show(:earlier)
     :document(kind) => show_sheet(kind.name)
     :enclosures => show_sheet("others")
+    :presentation => show(:check)
   }
 }
 

@@ -23,7 +23,7 @@ pub data Dossier {
   presenting_bank: Text = "",
   instructions: Text = "",
   days_for_amendment: Days? = 7,
-  // What was typed in place of a figure, wherever it can't be read as one.
+  // What was typed in place of a figure or a date, wherever it can't be read as one.
   unreadable: Map<Field, Text> = Map(),
 }
 

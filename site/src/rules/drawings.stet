@@ -38,7 +38,7 @@ pub fn start_next(edit dossier: Dossier, drawing_id: Str) {
   claim if are_terms_readable(dossier) { are_terms_readable(old dossier) }
 
   presented = replace(edit dossier.shipment, Shipment {})
-  dossier.unreadable.retain((field, _) => field.place() is not :document(_))
+  dossier.unreadable.retain((field, _) => field.place() is :credit | :earlier)
   dossier.earlier.push(Drawing {
     id: drawing_id,
     reference: presented.document(:invoice).number,

@@ -27,7 +27,7 @@ pub type Remedy =
   | keep     // The wording differs, but may be presented as it is.
 
 // The part of the form that a finding is about.
-pub type Place = credit | earlier | document(Kind) | enclosures
+pub type Place = credit | earlier | document(Kind) | enclosures | presentation
 
 pub fn Place.title(self) -> Text {
   match self {
@@ -35,6 +35,7 @@ pub fn Place.title(self) -> Text {
     :earlier => "Earlier shipments"
     :document(kind) => kind.title
     :enclosures => "Others"
+    :presentation => "Presentation"
   }
 }
 
@@ -58,9 +59,12 @@ pub fn Finding.needing(take self, take change: Change?) -> Finding {
 
 pub fn Finding.is_open(self) -> Bool { @remedy != :keep }
 
-// A request quotes the credit and its running totals, so those have to be complete.
+// A request quotes the credit, its running totals and the day of presentation, so those have to be
+// complete.
 pub fn can_quote(findings: [Finding]) -> Bool {
-  not findings.any(found => found.remedy == :enter and found.place is :credit | :earlier)
+  not findings.any(
+    found => found.remedy == :enter and found.place is :credit | :earlier | :presentation
+  )
 }
 
 // Whether these findings leave nothing in the way of presenting.

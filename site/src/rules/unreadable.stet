@@ -1,5 +1,5 @@
-// The fields that take a figure. Text that can't be read as one leaves the figure blank, and the
-// dossier keeps the text under its field.
+// The fields that take a figure or a date. Text that can't be read as one leaves the entry blank,
+// and the dossier keeps the text under its field.
 import json { Json }
 import ./credit { Credit }
 import ./dossier { Dossier }
@@ -33,6 +33,14 @@ pub type Field =
   | deduction
   | originals_issued
   | insured
+  | issued_on
+  | expiry
+  | latest_shipment
+  | shipped_earlier_on(Text)
+  | dated(Kind)
+  | shipped_on
+  | covered_from
+  | planned_day
 
 pub Field is Json
 
@@ -40,11 +48,13 @@ pub fn Field.place(self) -> Place {
   match self {
     :amount | :amount_tolerance(_) | :quantity_tolerance(_) | :period | :cover_percent => :credit
     :ordered(_) | :required(_, _) | :enclosure(_, _) => :credit
-    :drawn(_) | :shipped(_, _) => :earlier
-    :in_hand(kind, _) | :stated(kind, _) => :document(kind)
+    :issued_on | :expiry | :latest_shipment => :credit
+    :drawn(_) | :shipped(_, _) | :shipped_earlier_on(_) => :earlier
+    :in_hand(kind, _) | :stated(kind, _) | :dated(kind) => :document(kind)
     :total | :charges | :deduction => :document(:invoice)
-    :originals_issued => :document(:bill_of_lading)
-    :insured => :document(:insurance)
+    :originals_issued | :shipped_on => :document(:bill_of_lading)
+    :insured | :covered_from => :document(:insurance)
+    :planned_day => :presentation
   }
 }
 
@@ -56,12 +66,13 @@ pub fn counts(dossier: Dossier, field: Field) -> Bool {
   match field {
     :amount | :amount_tolerance(_) | :quantity_tolerance(_) | :period => true
     :total | :charges | :deduction | :originals_issued => true
-    :cover_percent | :insured => credit.calls_for(:insurance)
-    :required(kind, _) | :in_hand(kind, _) => credit.calls_for(kind)
+    :issued_on | :expiry | :latest_shipment | :shipped_on | :planned_day => true
+    :cover_percent | :insured | :covered_from => credit.calls_for(:insurance)
+    :required(kind, _) | :in_hand(kind, _) | :dated(kind) => credit.calls_for(kind)
     :ordered(subject) => has_subject(credit, subject)
     :stated(kind, subject) => credit.calls_for(kind) and has_subject(credit, subject)
     :enclosure(id, _) => credit.enclosures.any(enclosure => enclosure.id == id)
-    :drawn(id) => dossier.earlier.any(drawing => drawing.id == id)
+    :drawn(id) | :shipped_earlier_on(id) => dossier.earlier.any(drawing => drawing.id == id)
     :shipped(id, item) =>
       dossier.earlier.any(drawing => drawing.id == id) and has_subject(credit, :quantity(item))
   }
@@ -92,6 +103,13 @@ pub fn label(dossier: Dossier, field: Field) -> Text {
     :deduction => "Deductions"
     :originals_issued => "Originals issued"
     :insured => "Insured amount"
+    :issued_on | :dated(_) => "Date of issue"
+    :expiry => "Expiry date"
+    :latest_shipment => "Latest date of shipment"
+    :shipped_earlier_on(id) => "Shipped on, for shipment {shipment_number(dossier, id)}"
+    :shipped_on => "Shipped on board"
+    :covered_from => "Cover effective from"
+    :planned_day => "Day you'll present"
   }
 }
 

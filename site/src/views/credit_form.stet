@@ -54,18 +54,21 @@ view Voyage(credit: Credit) {
     <div class="fields">
       <DateField
         label="Date of issue"
+        field={:issued_on}
         date={credit.issued_on}
         hint="Field 31C"
         on.change={desk.change(it => it.credit.issued_on = value)}
       />
       <DateField
         label="Expiry date"
+        field={:expiry}
         date={credit.expiry}
         hint="Field 31D. If it expires abroad, allow for the courier."
         on.change={desk.change(it => it.credit.expiry = value)}
       />
       <DateField
         label="Latest date of shipment"
+        field={:latest_shipment}
         date={credit.latest_shipment}
         hint="Field 44C"
         on.change={desk.change(it => it.credit.latest_shipment = value)}

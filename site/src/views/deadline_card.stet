@@ -26,6 +26,7 @@ pub view DeadlineCard(dossier: Dossier) {
     }
     <DateField
       label="Day you'll present"
+      field={:planned_day}
       date={dossier.shipment.planned_day}
       hint="Checked as if presented on {dates.show(dossier.presentation_day(desk.today))}."
       on.change={desk.change(it => it.shipment.planned_day = value)}

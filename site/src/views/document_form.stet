@@ -26,6 +26,7 @@ pub view DocumentForm(dossier: Dossier, kind: Kind) {
         />
         <DateField
           label="Date of issue"
+          field={:dated(kind)}
           date={@document.date}
           on.change={change(kind, it => it.date = value)}
         />

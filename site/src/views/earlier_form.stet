@@ -35,6 +35,7 @@ view DrawingFields(credit: Credit, drawing: Drawing, name: Str) {
         />
         <DateField
           label="Shipped on"
+          field={:shipped_earlier_on(drawing.id)}
           date={drawing.shipped_on}
           on.change={change(drawing.id, it => it.shipped_on = value)}
         />

@@ -4,6 +4,7 @@ import time { Date }
 import widgets/dialog
 import ../desk
 import ../rules/credit { Copies, Count, StatedTolerance }
+import ../rules/dates
 import ../rules/figures { Figure }
 import ../rules/unreadable { Field }
 
@@ -17,12 +18,49 @@ pub view TextField(label: Str, text: Text, hint: Str = "", on.change: Text) {
   </div>
 }
 
-pub view DateField(label: Str, date: Date?, hint: Str = "", on.change: Date?) {
+// A browser's own date field says nothing of a date that isn't whole, so this one takes text. What
+// can't be read counts as a blank and is saved under `field`, as for a figure.
+pub view DateField(label: Str, field: Field, date: Date?, hint: Str = "", on.change: Date?) {
+  // What was last typed is shown for as long as it stands for the current date.
+  var typed: Text? = none
+  live text = if unreadable_in(field) is some(saved) {
+    saved
+  } else if @typed is some(typed) and dates.parse(typed) == date {
+    typed
+  } else {
+    dates.show_entered(date)
+  }
+
+  live is_unreadable = unreadable_in(field) is not none
+
+  fn enter(entry: Text) {
+    read = dates.parse(entry)
+    is_readable = read is not none or entry.is_blank()
+    @typed = if is_readable { entry } else { none }
+    on.change(read)
+    set_unreadable(field, if is_readable { none } else { entry })
+  }
+
   <div class="field">
     <label>
-      {label} <input type="date" max="9999-12-31" value={date} on.input={on.change(value)}/>
+      {label}
+      <input
+        autocomplete="off"
+        spellcheck="false"
+        placeholder="YYYY-MM-DD"
+        aria-invalid={@is_unreadable}
+        value={@text}
+        on.input={enter(value)}
+        on.blur={@typed = none}
+      />
     </label>
-    <Hint text={hint}/>
+    if @is_unreadable {
+      <small class="danger" role="alert">
+        "Enter a whole date, such as 31 Dec 2027 or 2027-12-31, or clear the field."
+      </small>
+    } else {
+      <Hint text={hint}/>
+    }
   </div>
 }
 
@@ -56,13 +94,11 @@ pub view FigureField(
     on.change(read)
 
     known = field else return
-    if read is none and not entry.is_blank() {
-      // Only the saved text is shown, since another tab may correct it.
-      @typed = none
-      desk.change(it => it.unreadable[known] = entry)
-    } else if unreadable_in(known) is not none {
-      desk.change(it => _ = it.unreadable.swap_remove(known))
-    }
+    is_readable = read is not none or entry.is_blank()
+
+    // Only the saved text is shown, since another tab may correct it.
+    if not is_readable { @typed = none }
+    set_unreadable(known, if is_readable { none } else { entry })
   }
 
   <div class="field">
@@ -86,6 +122,14 @@ pub view FigureField(
 }
 
 fn unreadable_in(field: Field?) -> Text? { (try desk.open_dossier).unreadable.get(try field) }
+
+fn set_unreadable(field: Field, text: Text?) {
+  if text is some(entry) {
+    desk.change(it => it.unreadable[field] = entry)
+  } else if unreadable_in(field) is not none {
+    desk.change(it => _ = it.unreadable.swap_remove(field))
+  }
+}
 
 fn read_entry(text: Str, places: Size, most: Figure?) -> Figure? {
   figure = try figures.parse(text, places)

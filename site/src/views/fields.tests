@@ -18,6 +18,15 @@ fn letter(tab: BrowserTab) -> Text? {
   tab.texts(css(".letter h2")).first()
 }
 
+fn save_and_open_file(tab: BrowserTab) {
+  tab.click("More")
+  tab.click("Save to a file")
+  file = tab.downloads()[0]
+  tab.click("All credits")
+  tab.add_file(file.name, "application/json", file.body)
+  tab.type(css("input[type=file]"), file.name)
+}
+
 test "a weight that can't be read stays in its field, and holds up the schedule" {
   tab = open_saved(sample.compliant(today), "documents")
   tab.type("Gross weight, kg", "12,640 KGS")
@@ -44,12 +53,7 @@ test "a weight that can't be read stays in its field, and holds up the schedule"
 test "packages that can't be read are saved to a file, and count while their document does" {
   tab = open_saved(sample.compliant(today), "documents&sheet=packing_list")
   tab.type("Packages", "1,010 CTNS")
-  tab.click("More")
-  tab.click("Save to a file")
-  file = tab.downloads()[0]
-  tab.click("All credits")
-  tab.add_file(file.name, "application/json", file.body)
-  tab.type(css("input[type=file]"), file.name)
+  save_and_open_file(tab)
   expect letter(tab) is none
   tab.click("Go to Packing list")
   expect tab.value("Packages") == "1,010 CTNS"
@@ -186,15 +190,63 @@ test "a place is listed once, with both what can't be read and what's blank" {
     == ["Commercial invoice", "Invoice total (can't be read) · Number", "Credit", "Issuing bank"]
 }
 
-test "a latest date of shipment with a two-digit year isn't taken for none" {
+test "a latest date of shipment with a two-digit year, or no year, isn't taken for none" {
+  set_time_limit(120s)
   tab = open_saved(sample.compliant(today), "credit")
   tab.type("Latest date of shipment", "")
-  tab.type("Latest date of shipment", "0027-02-20")
+  tab.type("Latest date of shipment", each("0027-02-20", "02/20/27", "20 Feb 27", "20 Feb"))
   show_step(tab, "Check")
   tab.reload()
   expect stamp(tab) == "incomplete"
   expect still_to_enter(tab) == ["Credit", "Latest date of shipment (can't be read)"]
   expect letter(tab) is none
+
+  tab.click("Go to Credit")
+  tab.type("Latest date of shipment", "20 Feb 2027")
+  show_step(tab, "Check")
+  expect tab.has_text(css(".findings.tone-amend"), "3 days after the latest date of 20 Feb 2027")
+  show_step(tab, "Credit")
+  tab.type("Latest date of shipment", "20 Feb")
+  tab.type("Latest date of shipment", "")
+  expect stamp(tab) == "ready to present"
+}
+
+test "30 February isn't taken for the 3rd, here or in a saved file" {
+  tab = open_saved(sample.compliant(today), "credit")
+  tab.type("Latest date of shipment", each("2027-02-30", "30 Feb 2027"))
+  for step in ["Letter", "Check"] {
+    show_step(tab, step)
+    expect not tab.screen().replace("23 Feb", "").contains("3 Feb")
+  }
+
+  expect stamp(tab) == "incomplete"
+  save_and_open_file(tab)
+  expect stamp(tab) == "incomplete"
+  expect still_to_enter(tab) == ["Credit", "Latest date of shipment (can't be read)"]
+}
+
+test "a document's impossible date counts until it's corrected or cleared, or the document goes" {
+  tab = open_saved(sample.compliant(today), "documents&sheet=packing_list")
+  tab.type("Date of issue", "30 Feb 2027")
+  expect letter(tab) is none
+  if each(some("20 Feb 2027"), some(""), none) is some(mended) {
+    tab.click("Go to Packing list")
+    tab.type("Date of issue", mended)
+  } else {
+    show_step(tab, "Credit")
+    tab.click(role(:checkbox, "Packing list"))
+  }
+
+  expect letter(tab) == "Cover schedule"
+}
+
+test "a date that can't be read shows in another tab, and goes from both when it's cleared" {
+  first = open_saved(sample.compliant(today), "credit")
+  second = open_tab("/?credit=saved&step=credit")
+  first.type("Expiry date", "23 Mar")
+  expect becomes_true(5s, () => second.value("Expiry date") == "23 Mar")
+  second.type("Expiry date", "")
+  expect becomes_true(5s, () => first.value("Expiry date") == "")
 }
 
 // Any input that takes neither a figure nor a tick.

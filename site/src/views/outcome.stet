@@ -33,7 +33,7 @@ pub view Outcome(dossier: Dossier, findings: List<Finding>) {
 }
 
 table what_it_waits_for(verdict: Verdict) -> Str {
-  :needs_amendment => "The request quotes the credit and its totals, so those have to be complete and agree."
+  :needs_amendment => "The request quotes the credit, its totals and your dates, so those have to be complete and agree."
   else             => "It will be here once there's nothing left to fix or enter."
 }
 

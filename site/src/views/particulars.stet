@@ -45,6 +45,7 @@ view BillFields(shipment: Shipment) {
     <div class="pair">
       <DateField
         label="Shipped on board"
+        field={:shipped_on}
         date={shipment.shipped_on}
         on.change={desk.change(it => it.shipment.shipped_on = value)}
       />
@@ -86,6 +87,7 @@ view InsuranceFields(shipment: Shipment) {
     />
     <DateField
       label="Cover effective from"
+      field={:covered_from}
       date={shipment.covered_from}
       hint="Only if the certificate gives such a date"
       on.change={desk.change(it => it.shipment.covered_from = value)}

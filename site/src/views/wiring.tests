@@ -52,9 +52,9 @@ test "each field of the credit saves and shows its own term" {
     ("Issuing bank", "CAPE BANK"),
     ("Other conditions", "IN ENGLISH"),
     ("Amount", "900.50"),
-    ("Date of issue", "2027-01-01"),
-    ("Expiry date", "2027-04-02"),
-    ("Latest date of shipment", "2027-03-03"),
+    ("Date of issue", "1 Jan 2027"),
+    ("Expiry date", "2 Apr 2027"),
+    ("Latest date of shipment", "3 Mar 2027"),
     ("Days to present", "15"),
     ("Amount over, %", "1"),
     ("Amount under, %", "2"),
@@ -114,7 +114,7 @@ test "each field of an earlier shipment saves and shows its own entry" {
   for at, edit drawing in expected.earlier {
     n = at + 1
     entries += in_group("shipment {n}", [
-      ("Invoice number", "INV-{n}"), ("Shipped on", "2027-01-0{n}"), ("Amount drawn", "{n}00.00"),
+      ("Invoice number", "INV-{n}"), ("Shipped on", "{n} Jan 2027"), ("Amount drawn", "{n}00.00"),
       ("Quantity of item 1", "{n}1"), ("Quantity of item 2", "{n}2"),
     ])
     drawing.reference = "INV-{n}"
@@ -170,11 +170,11 @@ fn particulars(edit shipment: Shipment, kind: Kind) -> Entries {
     :bill_of_lading => {
       (shipment.shipped_on, shipment.originals_issued, shipment.routing) =
         (day("2027-02-02"), 3, :in_containers)
-      [("Shipped on board", "2027-02-02"), ("Originals issued", "3"), ("Route", "in_containers")]
+      [("Shipped on board", "2 Feb 2027"), ("Originals issued", "3"), ("Route", "in_containers")]
     }
     :insurance => {
       (shipment.insured, shipment.covered_from) = (400, day("2027-02-03"))
-      [("Insured amount", "400.00"), ("Cover effective from", "2027-02-03")]
+      [("Insured amount", "400.00"), ("Cover effective from", "3 Feb 2027")]
     }
     :packing_list | :origin => []
   }
@@ -184,7 +184,7 @@ test "each field of a document saves and shows its own entry" {
   set_time_limit(120s)
   kind = each(Kind.all)
   var entries: Entries = [
-    ("Number", "NO-1"), ("Date of issue", "2027-02-01"), ("Originals in hand", "1"),
+    ("Number", "NO-1"), ("Date of issue", "1 Feb 2027"), ("Originals in hand", "1"),
     ("Copies in hand", "2"), ("Packages", "40"),
   ]
 

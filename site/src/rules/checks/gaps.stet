@@ -13,16 +13,17 @@ pub fn check(dossier: Dossier) -> List<Finding> {
   claim can_quote(result) == blanks.is_quotable(dossier)
   claim every found in result { found.remedy == :enter }
 
-  unreadable_figures(dossier)
+  unreadable_entries(dossier)
     + to_enter(:credit, in_credit(dossier))
     + to_enter(:earlier, in_earlier(dossier))
     + listing_order.flat_map(kind => to_enter(:document(kind), in_document(dossier, kind)))
     + to_enter(:enclosures, in_enclosures(dossier))
 }
 
-fn unreadable_figures(dossier: Dossier) -> List<Finding> {
+fn unreadable_entries(dossier: Dossier) -> List<Finding> {
   claim are_settled(result) == is_readable(dossier)
-  claim can_quote(result) == are_terms_readable(dossier)
+  claim can_quote(result)
+    == (are_terms_readable(dossier) and not dossier.unreadable.has(:planned_day))
   claim every found in result { found.remedy == :enter }
 
   fields = dossier.unreadable.keys().filter(field => unreadable.counts(dossier, field))
@@ -40,9 +41,9 @@ fn to_enter(place: Place, titles: [Text]) -> List<Finding> {
   titles.map(title => Finding { remedy: :enter, place, title })
 }
 
-// A field whose text can't be read has no figure either, but mustn't be listed twice.
-fn is_empty<T>(dossier: Dossier, field: Field, figure: T?) -> Bool {
-  figure is none and not dossier.unreadable.has(field)
+// A field whose text can't be read has no entry either, but mustn't be listed twice.
+fn is_empty<T>(dossier: Dossier, field: Field, entry: T?) -> Bool {
+  entry is none and not dossier.unreadable.has(field)
 }
 
 fn in_credit(dossier: Dossier) -> List<Text> {
@@ -55,7 +56,7 @@ fn in_credit(dossier: Dossier) -> List<Text> {
   var gaps = blank_terms.map(term => Text(term.label))
   if credit.issuing_bank.is_blank() { gaps.push("Issuing bank") }
   if is_empty(dossier, :amount, credit.amount) { gaps.push("Amount") }
-  if credit.expiry is none { gaps.push("Expiry date") }
+  if is_empty(dossier, :expiry, credit.expiry) { gaps.push("Expiry date") }
   if is_empty(dossier, :period, credit.period) { gaps.push("Days to present") }
   if credit.calls_for(:insurance) and is_empty(dossier, :cover_percent, credit.cover_percent) {
     gaps.push("Insurance cover")
@@ -101,13 +102,19 @@ fn in_particulars(dossier: Dossier, kind: Kind) -> List<Text> {
   if kind == :invoice and document.number.is_blank() { gaps.push("Number") }
 
   // Banks don't insist on a date for the others (ISBP 821, A11).
-  if kind is :bill_of_lading | :insurance and document.date is none { gaps.push("Date of issue") }
+  if kind is :bill_of_lading | :insurance and is_empty(dossier, :dated(kind), document.date) {
+    gaps.push("Date of issue")
+  }
+
   if is_empty(dossier, :in_hand(kind, :originals), document.in_hand.originals) {
     gaps.push("Originals in hand")
   }
 
   if kind == :invoice and is_empty(dossier, :total, shipment.total) { gaps.push("Invoice total") }
-  if kind == :bill_of_lading and shipment.shipped_on is none { gaps.push("Shipped on board") }
+  if kind == :bill_of_lading and is_empty(dossier, :shipped_on, shipment.shipped_on) {
+    gaps.push("Shipped on board")
+  }
+
   if kind == :bill_of_lading and is_empty(dossier, :originals_issued, shipment.originals_issued) {
     gaps.push("Originals issued")
   }

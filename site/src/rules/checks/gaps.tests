@@ -112,3 +112,14 @@ test "it stops counting when its document is no longer required" {
   expect no_longer_listed(dossier)
     == ["Originals required: Draft at sight", "Insurance cover, %", "Insured amount"]
 }
+
+test "a date that can't be read stops counting with its shipment or its document" {
+  var dossier = sample.compliant(today)
+  fields: List<Field> = [:shipped_earlier_on("first"), :dated(:insurance), :covered_from]
+  dossier.unreadable = Map.of(fields, field => (field, Text("30 Feb")))
+  expect missing(dossier).size == 3
+  dossier.earlier.clear()
+  expect missing(dossier).size == 2
+  _ = dossier.credit.required.swap_remove(:insurance)
+  expect missing(dossier) == []
+}

@@ -151,11 +151,12 @@ fn underinsured(dossier: Dossier) -> Finding? {
 
 fn insured_late(dossier: Dossier) -> Finding? {
   claim if result is some(found) { found.remedy == :correct }
-  claim if is_filled_in(dossier) {
+  claim if is_readable(dossier) and is_filled_in(dossier) {
     (result is none)
       == (not is_required(dossier.credit, :insurance) or particulars.is_covered_in_time(dossier))
   }
 
+  if not dossier.can_read([:covered_from]) { return none }
   covered_from = try (dossier.shipment.covered_from else dossier.shipment.document(:insurance).date)
   shipped_on = try dossier.shipment.shipped_on
   if covered_from <= shipped_on or not dossier.credit.calls_for(:insurance) { return none }

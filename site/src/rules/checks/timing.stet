@@ -4,13 +4,14 @@ import ../dates
 import ../deadline { Days }
 import ../dossier { Dossier }
 import ../finding { Change, Finding, are_settled, asks_for, awaits_entry }
+import ../specs/form { is_readable }
 import ../specs/particulars { are_all_issued_by, is_in_time }
 import ../specs/remedies { dates_call_for }
 import ../terms { listing_order }
 
 pub fn check(dossier: Dossier, today: Date) -> List<Finding> {
   spec judged_on = dossier.presentation_day(today)
-  claim if dossier.deadline() is not none {
+  claim if is_readable(dossier) and dossier.deadline() is not none {
     are_settled(result)
       == (is_in_time(dossier, judged_on) and are_all_issued_by(dossier, judged_on))
   }
@@ -24,8 +25,12 @@ pub fn check(dossier: Dossier, today: Date) -> List<Finding> {
   day = dossier.presentation_day(today)
   var found = List<Finding>()
   if late_shipment(dossier) is some(finding) { found.push(finding) }
+
+  // Today mustn't be checked in place of a day that can't be read, which may be a later one.
+  if not dossier.can_read([:planned_day]) { return found }
   if expired(dossier, day) is some(finding) { found.push(finding) }
   if stale(dossier, day) is some(finding) { found.push(finding) }
+  if not dossier.can_read([:shipped_on]) { return found }
   found + postdated(dossier, day)
 }
 

@@ -36,3 +36,17 @@ test "a mistyped year and a postdated invoice are the clerk's to fix" {
   expect outline(check(dossier, today))
     == [(:correct, "Late presentation"), (:correct, "Dated after presentation")]
 }
+
+test "today isn't checked in place of a day that can't be read" {
+  var dossier = sample.compliant(today)
+  dossier.shipment.document_to_edit(:invoice).date = day("2027-02-02")
+  expect check(dossier, day("2027-02-01")).size == 3
+  dossier.unreadable[:planned_day] = "3 Feb"
+  expect check(dossier, day("2027-02-01")) == []
+
+  // The credit has expired whenever the goods went on board.
+  dossier.unreadable.clear()
+  dossier.shipment.shipped_on = none
+  dossier.unreadable[:shipped_on] = "3 Feb"
+  expect outline(check(dossier, day("2027-02-01"))) == [(:amend, "Credit expired")]
+}

@@ -18,6 +18,7 @@ pub spec fn is_filled_in(dossier: Dossier) -> Bool {
 pub spec fn is_quotable(dossier: Dossier) -> Bool {
   opaque
   are_terms_readable(dossier)
+    and not dossier.unreadable.has(:planned_day)
     and is_credit_complete(dossier.credit)
     and is_history_complete(dossier)
 }

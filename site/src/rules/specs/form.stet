@@ -27,7 +27,7 @@ pub spec fn is_readable(dossier: Dossier) -> Bool {
 // The same, for just the Credit and Earlier shipments steps.
 pub spec fn are_terms_readable(dossier: Dossier) -> Bool {
   every field, _ in dossier.unreadable {
-    is_on_a_document(field) or has_left_the_form(dossier, field)
+    is_on_a_document(field) or field == :planned_day or has_left_the_form(dossier, field)
   }
 }
 
@@ -39,6 +39,9 @@ spec fn is_on_a_document(field: Field) -> Bool {
     | :deduction
     | :originals_issued
     | :insured
+    | :dated(_)
+    | :shipped_on
+    | :covered_from
 }
 
 // A field counts unless it has gone with its document, its item or its shipment.
@@ -52,8 +55,8 @@ pub spec fn has_left_the_form(dossier: Dossier, field: Field) -> Bool {
 
 spec fn document_of(field: Field) -> Kind? {
   match field {
-    :required(kind, _) | :in_hand(kind, _) | :stated(kind, _) => kind
-    :cover_percent | :insured => :insurance
+    :required(kind, _) | :in_hand(kind, _) | :stated(kind, _) | :dated(kind) => kind
+    :cover_percent | :insured | :covered_from => :insurance
     else => none
   }
 }
@@ -68,7 +71,7 @@ spec fn subject_of(field: Field) -> Subject? {
 
 spec fn shipment_of(field: Field) -> Text? {
   match field {
-    :drawn(id) | :shipped(id, _) => id
+    :drawn(id) | :shipped(id, _) | :shipped_earlier_on(id) => id
     else => none
   }
 }

@@ -24,6 +24,7 @@ pub spec fn is_called_for(dossier: Dossier, day: Date, change: Change) -> Bool {
 
 pub spec fn dates_call_for(dossier: Dossier, day: Date, change: Change) -> Bool {
   (credit, shipped_on) = (dossier.credit, dossier.shipment.shipped_on)
+  if change is :expiry(_) | :period(_) and dossier.unreadable.has(:planned_day) { return false }
   match change {
     :expiry(date) => date == day and credit.expiry is some(expiry) and expiry < day
     :latest_shipment(date) =>

@@ -37,3 +37,16 @@ test "a pasted message starts a credit, and other text is refused" {
   expect tab.value("Amount") == "1,250.50"
   expect tab.has_text(css(".telex"), "40 CARTONS OF BOLTS")
 }
+
+test "a pasted date that can't be read counts as if it had been typed" {
+  set_time_limit(120s)
+  (tag, field) =
+    each(("31C", "Date of issue"), ("31D", "Expiry date"), ("44C", "Latest date of shipment"))
+  (text, is_readable) = each(("270230", false), ("2702", false), ("270226CHINA", true), ("", true))
+  tab = open_tab("/")
+  tab.click("Paste a SWIFT message")
+  tab.paste("Text of the MT700", ":20:LC-9\n:{tag}:{text}")
+  tab.click("Fill in the form")
+  expect tab.texts(css(".note", showing: "can't be read"))
+    == if is_readable { [] } else { ["To enter: {field} (can't be read)"] }
+}

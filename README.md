@@ -146,7 +146,8 @@ page draws.
 - "Days to allow for the amendment" is no part of the check. Text there that can't be read gets a
   complaint and allows no days, but isn't saved and holds nothing up.
 - In a pasted SWIFT message, the first of each field counts. One that comes again, as in an amendment that's
-  pasted below, goes among the conditions that are checked by hand.
+  pasted below, goes among the conditions that are checked by hand. So does a date that can't be read, which
+  also counts in its field as if it had been typed.
 - Papers that never complied can't be closed, even if the buyer waived the discrepancy and the bank paid.
   The clerk adds that shipment by hand.
 - A planned day after the deadline is the buyer's to amend, even while presenting today would do.

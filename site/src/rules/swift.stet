@@ -2,12 +2,34 @@
 import time { Date }
 import ./credit { Copies, Credit, StatedTolerance }
 import ./deadline { Days }
+import ./dossier { Dossier }
 import ./figures
 import ./tally { Percent }
+import ./unreadable
+
+// A date that can't be read goes in its field too, since a blank one would mean no limit.
+pub fn read_dossier(message: Str) -> Dossier? {
+  credit = try read_credit(message)
+  dates: List<(Text, unreadable.Field, Date?)> = [
+    ("31C", :issued_on, credit.issued_on),
+    ("31D", :expiry, credit.expiry),
+    ("44C", :latest_shipment, credit.latest_shipment),
+  ]
+
+  var dossier = Dossier { credit }
+  sent = fields_of(message).filter(field => not field.text.is_blank())
+  for (tag, field, date) in dates {
+    if date is none and sent.first_where(one => one.tag == tag) is some(first) {
+      dossier.unreadable[field] = "{tag}: {first.text.trim()}"
+    }
+  }
+
+  dossier
+}
 
 // Whatever isn't read in full goes among the conditions that are checked by hand, so that no term
 // is dropped. The result is none if the text has no credit number.
-pub fn read_credit(message: Str) -> Credit? {
+fn read_credit(message: Str) -> Credit? {
   var credit = Credit {}, unread = List<Text>(), seen = Set<Text>()
   for field in fields_of(message) {
     text = field.text.trim()

@@ -2,7 +2,6 @@
 import widgets/dialog
 import widgets/toasts
 import ../desk
-import ../rules/dossier { Dossier }
 import ../rules/swift
 
 pub view SwiftButton() {
@@ -11,13 +10,13 @@ pub view SwiftButton() {
   var is_refused = false
 
   fn start() {
-    credit = swift.read_credit(@message) else {
+    dossier = swift.read_dossier(@message) else {
       @is_refused = true
       return
     }
 
     @is_open = false
-    desk.add(Dossier { credit }, :credit)
+    desk.add(dossier, :credit)
     toasts.show("Check what was filled in, and then enter the goods and the documents.")
   }
 

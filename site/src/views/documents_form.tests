@@ -1,6 +1,6 @@
-import test_tabs { css, role }
+import test_tabs { BrowserTab, css, in_row, role }
 import ../rules/sample
-import ./browsing { open_saved, today }
+import ./browsing { open_saved, show_step, stamp, today }
 
 with test_tabs
 
@@ -49,4 +49,30 @@ test "other documents and conditions hold things up until they're ticked" {
   expect tab.texts(css(".note")) == []
   tab.click("The documents meet these conditions")
   expect tab.texts(css(".note")) == ["To enter: Your check of the other conditions"]
+}
+
+fn show_others(tab: BrowserTab) {
+  show_step(tab, "Documents")
+  tab.click(css("[role=tab]", showing: "Others"))
+}
+
+// The sample's draft is ticked just as every earlier release saved a tick.
+test "another document's tick lapses when its numbers or its name change" {
+  tab = open_saved(sample.compliant(today), "credit")
+  expect stamp(tab) == "ready to present"
+  tab.type(css("[aria-label='Draft at sight'] .pair > :first-child input"), "3")
+  show_others(tab)
+  expect not tab.is_checked("Draft at sight: 3 originals in hand")
+  expect tab.texts(css(".note")) == ["To enter: Draft at sight"]
+
+  tab.click("Draft at sight: 3 originals in hand")
+  expect stamp(tab) == "ready to present"
+  show_step(tab, "Letter")
+  expect tab.texts(css(".letter tr:last-child td")) == ["Draft at sight", "", "3", "0"]
+
+  show_step(tab, "Credit")
+  tab.type("Other document", "Inspection certificate")
+  show_others(tab)
+  expect not tab.is_checked("Inspection certificate: 3 originals in hand")
+  expect stamp(tab) == "incomplete"
 }

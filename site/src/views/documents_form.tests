@@ -1,4 +1,5 @@
 import test_tabs { BrowserTab, css, in_row, role }
+import ../rules/credit { Copies, Enclosure }
 import ../rules/sample
 import ./browsing { open_saved, show_step, stamp, today }
 
@@ -75,4 +76,21 @@ test "another document's tick lapses when its numbers or its name change" {
   show_others(tab)
   expect not tab.is_checked("Inspection certificate: 3 originals in hand")
   expect stamp(tab) == "incomplete"
+}
+
+test "whichever field of another document is changed, its tick goes and no other does" {
+  set_time_limit(120s)
+  var dossier = sample.compliant(today)
+  report = Enclosure { id: "report", name: "Report", required: Copies { originals: 1, copies: 2 } }
+  dossier.credit.enclosures.push(report)
+  dossier.shipment.enclosures_in_hand.push(report.id)
+  tab = open_saved(dossier, "credit")
+
+  // A field that's added later has to be added here too.
+  fields = ["textarea", ".pair > :nth-child(1) input", ".pair > :nth-child(2) input"]
+  expect tab.count(css("[aria-label=Report] :is(input, textarea)")) == fields.size
+  tab.paste(css("[aria-label=Report] {each(fields)}"), each("7", "x"))
+  tab.reload()
+  show_others(tab)
+  expect tab.texts(css("label:has(:checked)")) == ["Draft at sight: 2 originals in hand"]
 }

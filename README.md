@@ -73,6 +73,11 @@ shipment is removed, or its document isn't required.
 - *Only tested:* reading a figure or a date, that every field saves its text, how it's listed, and that the
   other checks wait for it instead of taking it for zero or for another day.
 
+**The schedule lists only papers that are in hand.** Another document's tick lapses when its name or numbers
+change, and doesn't come back if they're changed back.
+- *Proved:* changing such a document drops its tick, and no other.
+- *Only tested:* that the form makes its changes in that way.
+
 **No document's port may conflict with the bill of lading's.** It conflicts if the two differ by more than
 capitals, spacing, punctuation, a usual abbreviation, or words only added or only left out. One that
 repeats the credit's own wording never does. A conflict is the clerk's to correct.

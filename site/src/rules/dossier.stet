@@ -1,7 +1,7 @@
 // Everything that's kept about one credit.
 import json { Json }
 import time { Date, days_between }
-import ./credit { Credit }
+import ./credit { Credit, Enclosure }
 import ./deadline { Days }
 import ./figures { Figure }
 import ./shipment { Shipment }
@@ -34,6 +34,28 @@ pub fn Drawing.quantity(self, id: Str) -> Figure? { try @quantities.get(id) }
 // Some blanks stand for a usual value, which mustn't be checked in place of what was typed.
 pub fn Dossier.can_read(self, fields: [Field]) -> Bool {
   fields.all(field => not @unreadable.has(field))
+}
+
+pub fn Dossier.change_enclosure(edit self, changed: Enclosure) {
+  claim if any one in old @credit.enclosures { one.id == changed.id } { @credit.enclosures.has(changed) }
+
+  // No document is in hand but one that was ticked with just this name and these numbers.
+  claim every enclosure in @credit.enclosures {
+    if @shipment.enclosures_in_hand.has(enclosure.id) {
+      (old @credit.enclosures).has(enclosure) and (old @shipment.enclosures_in_hand).has(enclosure.id)
+    }
+  }
+
+  // No other tick is lost.
+  claim every id in old @shipment.enclosures_in_hand {
+    if id != changed.id or (old @credit.enclosures).has(changed) {
+      @shipment.enclosures_in_hand.has(id)
+    }
+  }
+
+  if @credit.enclosures.has(changed) { return }
+  @credit.enclosures = @credit.enclosures.map(one => if one.id == changed.id { changed } else { one })
+  @shipment.enclosures_in_hand.retain(id => id != changed.id)
 }
 
 pub fn Dossier.deadline(self) -> Date? {

@@ -69,7 +69,7 @@ test "another document's tick lapses when its numbers or its name change" {
   tab.click("Draft at sight: 3 originals in hand")
   expect stamp(tab) == "ready to present"
   show_step(tab, "Letter")
-  expect tab.texts(css(".letter tr:last-child td")) == ["Draft at sight", "", "3", "0"]
+  expect tab.texts(css(".letter td"))[20..] == ["Draft at sight", "", "3", "0"]
 
   show_step(tab, "Credit")
   tab.type("Other document", "Inspection certificate")

@@ -80,13 +80,7 @@ fn add_enclosure() {
   desk.change(it => it.credit.enclosures.push(Enclosure { id }))
 }
 
-fn save(changed: Enclosure) {
-  desk.change(it => {
-    for edit enclosure in it.credit.enclosures {
-      if enclosure.id == changed.id { enclosure = changed }
-    }
-  })
-}
+fn save(changed: Enclosure) { desk.change(it => it.change_enclosure(changed)) }
 
 view Particulars(credit: Credit) {
   <Card

@@ -1,0 +1,20 @@
+import test_tabs { css, role }
+import ../rules/sample
+import ./browsing { open_saved, show_step, stamp, today }
+
+with test_tabs
+
+test "a document that's unticked and ticked again is needed in the same numbers" {
+  var dossier = sample.compliant(today)
+  dossier.shipment.document_to_edit(:packing_list).in_hand = Copies { originals: 1, copies: 0 }
+  tab = open_saved(dossier, "credit")
+  expect stamp(tab) == "needs correction"
+  tab.click(role(:checkbox, "Packing list"))
+  expect stamp(tab) == "ready to present"
+  tab.reload()
+  tab.click(role(:checkbox, "Packing list"))
+  show_step(tab, "Letter")
+  expect tab.is_visible("There's no letter yet")
+  expect tab.texts(css("article p"))
+    == ["The bank needs 2 originals and 2 copies, and you have 1 original."]
+}

@@ -74,8 +74,10 @@ shipment is removed, or its document isn't required.
   other checks wait for it instead of taking it for zero or for another day.
 
 **The schedule lists only papers that are in hand.** Another document's tick lapses when its name or numbers
-change, and doesn't come back if they're changed back.
-- *Proved:* changing such a document drops its tick, and no other.
+change, and doesn't come back if they're changed back. A required document that's unticked gets its numbers back
+when it's ticked again.
+- *Proved:* changing another document drops its tick, and no other. Ticking or unticking a required one
+  changes no document's numbers.
 - *Only tested:* that the form makes its changes in that way.
 
 **No document's port may conflict with the bill of lading's.** It conflicts if the two differ by more than

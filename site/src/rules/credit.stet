@@ -42,6 +42,8 @@ pub data Credit {
   allows_claused_bill: Bool = false,
   items: List<Item> = [],
   required: Map<Kind, Copies> = Map(),
+  // The numbers of the documents that were unticked, in case they're ticked again.
+  no_longer_required: Map<Kind, Copies> = Map(),
   enclosures: List<Enclosure> = [],
   // UCP 600, 28(f) asks for 110% unless the credit says otherwise.
   cover_percent: Count? = 110,
@@ -123,6 +125,26 @@ pub fn Credit.calls_for(self, kind: Kind) -> Bool {
 pub fn Credit.documents(self) -> List<Kind> { listing_order.filter(kind => @calls_for(kind)) }
 
 pub fn Credit.copies_of(self, kind: Kind) -> Copies { @required.get(kind) else Copies {} }
+
+pub fn Credit.set_required(edit self, kind: Kind, is_required: Bool) {
+  claim every one: Kind {
+    @required.has(one) == if one == kind { is_required } else { (old @required).has(one) }
+  }
+
+  claim every one: Kind { entered_for(self, one) == entered_for(old self, one) }
+
+  if is_required == @required.has(kind) { return }
+  if is_required {
+    @required[kind] = @no_longer_required.swap_remove(kind) else Copies {}
+  } else {
+    @no_longer_required[kind] = @required.swap_remove(kind) else panic("it's required")
+  }
+}
+
+// A document's numbers, whether or not it's required just now.
+spec fn entered_for(credit: Credit, kind: Kind) -> Copies {
+  credit.required.get(kind) else (credit.no_longer_required.get(kind) else Copies {})
+}
 
 // What every document has to say about a subject, or nothing if the credit leaves it open. An
 // item's quantity is for the whole order, so it isn't something that one shipment has to repeat.

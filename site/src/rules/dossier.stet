@@ -37,12 +37,15 @@ pub fn Dossier.can_read(self, fields: [Field]) -> Bool {
 }
 
 pub fn Dossier.change_enclosure(edit self, changed: Enclosure) {
-  claim if any one in old @credit.enclosures { one.id == changed.id } { @credit.enclosures.has(changed) }
+  claim if any one in old @credit.enclosures { one.id == changed.id } {
+    @credit.enclosures.has(changed)
+  }
 
   // No document is in hand but one that was ticked with just this name and these numbers.
   claim every enclosure in @credit.enclosures {
     if @shipment.enclosures_in_hand.has(enclosure.id) {
-      (old @credit.enclosures).has(enclosure) and (old @shipment.enclosures_in_hand).has(enclosure.id)
+      (old @credit.enclosures).has(enclosure)
+        and (old @shipment.enclosures_in_hand).has(enclosure.id)
     }
   }
 
@@ -54,7 +57,8 @@ pub fn Dossier.change_enclosure(edit self, changed: Enclosure) {
   }
 
   if @credit.enclosures.has(changed) { return }
-  @credit.enclosures = @credit.enclosures.map(one => if one.id == changed.id { changed } else { one })
+  @credit.enclosures =
+    @credit.enclosures.map(one => if one.id == changed.id { changed } else { one })
   @shipment.enclosures_in_hand.retain(id => id != changed.id)
 }
 

@@ -2,7 +2,7 @@
 import icons { Icon }
 import page
 import ../desk
-import ../rules/credit { Copies, Credit, Enclosure, is_always_required }
+import ../rules/credit { Credit, Enclosure, is_always_required }
 import ../rules/terms { Kind, listing_order }
 import ./credit_form { TermField }
 import ./fields { Card, Checkbox, CopiesFields, CountField, RemoveButton, TextField }
@@ -28,7 +28,7 @@ view Requirement(credit: Credit, kind: Kind) {
       label={kind.title}
       is_checked={credit.calls_for(kind)}
       is_disabled={is_always_required(kind)}
-      on.change={set_required(kind, value)}
+      on.change={desk.change(it => it.credit.set_required(kind, value))}
     />
     if credit.calls_for(kind) {
       <CopiesFields
@@ -39,16 +39,6 @@ view Requirement(credit: Credit, kind: Kind) {
       />
     }
   </div>
-}
-
-fn set_required(kind: Kind, is_required: Bool) {
-  desk.change(it => {
-    if is_required {
-      it.credit.required[kind] = Copies {}
-    } else {
-      _ = it.credit.required.swap_remove(kind)
-    }
-  })
 }
 
 view EnclosureFields(enclosure: Enclosure) {

@@ -1,4 +1,5 @@
 import test_tabs { css, in_row, role }
+import ../rules/credit { Copies }
 import ../rules/sample
 import ./browsing { open_saved, show_step, stamp, today }
 
@@ -7,6 +8,7 @@ with test_tabs
 test "a document that's unticked and ticked again is needed in the same numbers" {
   var dossier = sample.compliant(today)
   dossier.shipment.document_to_edit(:packing_list).in_hand = Copies { originals: 1, copies: 0 }
+
   tab = open_saved(dossier, "credit")
   expect stamp(tab) == "needs correction"
   tab.click(role(:checkbox, "Packing list"))

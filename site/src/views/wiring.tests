@@ -254,7 +254,10 @@ test "each checkbox of the credit changes just its own term" {
     it => it.credit.wants_number_on_all = true,
   )
   for kind in [Kind.packing_list, :insurance, :origin] {
-    expect_ticked(tab, kind.title, it => _ = it.credit.required.swap_remove(kind))
+    expect_ticked(tab, kind.title, it => {
+      _ = it.credit.required.swap_remove(kind)
+      it.credit.no_longer_required[kind] = Copies {}
+    })
   }
 }
 

@@ -107,9 +107,10 @@ pub fn chosen(dossier: Dossier, difference: Difference) -> Choice {
   // Nor to give the credit another number.
   claim if difference.subject == :term(:credit_number) { result != :amend }
 
-  // Nor to take a unit or a currency that the totals aren't in.
+  // Nor to take a unit or a currency that the totals aren't in, or the earlier shipments weren't.
   claim if result == :amend and difference.subject is :unit(_) | :term(:currency) {
     on_paper(dossier, :invoice, difference.subject) == :wording(difference.found)
+      and dossier.earlier.is_empty()
   }
 
   // Only the clerk lets through more than capitals, spacing and punctuation.

@@ -22,7 +22,8 @@ pub spec fn day_after_waiting(dossier: Dossier, today: Date) -> Date {
 }
 
 // This is the harm: a request never takes away what the credit gives, never asks for more than was
-// shipped or drawn, and never asks for words that are on none of the papers.
+// shipped or drawn, never asks for words that are on none of the papers, and never changes what an
+// earlier shipment's figures mean.
 pub spec fn is_a_concession(dossier: Dossier, change: Change) -> Bool {
   opaque
   credit = dossier.credit
@@ -37,6 +38,7 @@ pub spec fn is_a_concession(dossier: Dossier, change: Change) -> Bool {
       item.id == id and total.units == shipped(dossier, item) and total.units > units(item.quantity)
     }
     :wording(subject, text) => subject != :term(:credit_number)
+      and (subject is not :unit(_) | :term(:currency) or dossier.earlier.is_empty())
       and not text.is_blank()
       and any kind: Kind { quotes(text, on_paper(dossier, kind, subject)) }
     :allow_partial => not credit.allows_partial

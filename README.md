@@ -96,7 +96,8 @@ repeats the credit's own wording never does. A conflict is the clerk's to correc
   the invoice's unit or currency is still to be corrected, unless that's judged to be only respelled.
   Expiry and late presentation aren't judged while the day to present can't be read.
   Of the wordings, only a port is to be amended without the clerk choosing that, and a unit or a currency
-  only to the invoice's. Something is listed as still to enter exactly if an entry is missing or can't be read.
+  only to the invoice's, and never while there's an earlier shipment. Something is listed as still to enter
+  exactly if an entry is missing or can't be read.
 - *Only tested:* what a document's quantities come to in money, which other wordings may be amended, judging
   a unit or a currency to be respelled, and each finding's text and place.
 
@@ -150,6 +151,8 @@ page draws.
   different amounts, it's the buyer's, and the whole request waits until they agree.
 - A request asks for the total shipped or drawn, going by the invoice, and leaves the tolerance alone. It also
   extends any deadline that would pass while waiting, for which it allows seven days unless told otherwise.
+- Amending a unit or the currency converts no figure, and the finding says so. While there's an earlier
+  shipment it isn't offered, the finding says why, and such a choice that's already saved doesn't count.
 - "Days to allow for the amendment" is no part of the check. Text there that can't be read gets a
   complaint and allows no days, but isn't saved and holds nothing up.
 - In a pasted SWIFT message, the first of each field counts. One that comes again, as in an amendment that's

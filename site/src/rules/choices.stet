@@ -38,8 +38,10 @@ fn may_amend(dossier: Dossier, difference: Difference) -> Bool {
   match difference.subject {
     :term(:credit_number) => false
     :term(term) if term.is_port() => is_where_the_ship_went(dossier, difference)
-    // A request's totals are the invoice's, so they're in its unit and its currency.
-    :unit(_) | :term(:currency) => differences.is_stated(dossier, :invoice, difference.subject)
+    // A request's totals are the invoice's, so they're in its unit and its currency. An earlier
+    // shipment's figures are in the credit's, and nothing converts them.
+    :unit(_) | :term(:currency) => dossier.earlier.is_empty()
+      and differences.is_stated(dossier, :invoice, difference.subject)
       and dossier.shipment.says(:invoice, difference.subject) == difference.found
     else => true
   }

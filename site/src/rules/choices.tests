@@ -88,10 +88,18 @@ test "digits that are spaced differently can still be kept, with a warning" {
 }
 
 test "a currency or a unit can be amended only to the invoice's" {
-  var dossier = saying(:insurance, :currency, "EUR")
+  var dossier = Dossier { ..saying(:insurance, :currency, "EUR"), earlier: [] }
   dossier.shipment.line_to_edit(:packing_list, "panels").unit = "CTNS"
   for one in differences.find_all(dossier) { expect offered(dossier, one) == [:correct] }
   dossier.shipment.document_to_edit(:invoice).terms[:currency] = "EUR"
   dossier.shipment.line_to_edit(:invoice, "panels").unit = "CTNS"
   for one in differences.find_all(dossier) { expect offered(dossier, one) == [:correct, :amend] }
+}
+
+test "a unit that's only respelled can still be kept after an earlier shipment" {
+  var dossier = sample.compliant(today)
+  dossier.shipment.line_to_edit(:invoice, "panels").unit = "PIECES"
+  expect offered(dossier, first(dossier)) == [:correct, :keep]
+  dossier.earlier.clear()
+  expect offered(dossier, first(dossier)) == [:correct, :amend, :keep]
 }

@@ -87,7 +87,7 @@ fn report(dossier: Dossier, difference: Difference) -> Finding {
   finding = Finding {
     place: :document(difference.kind),
     title: "{dossier.credit.label_of(difference.subject)} differs",
-    detail: advice(dossier, difference),
+    detail: advice(dossier, difference) + note_on_measure(dossier, difference),
     article: article(difference),
     difference,
   }
@@ -130,6 +130,19 @@ fn advice(dossier: Dossier, difference: Difference) -> Text {
   }
 
   describe(likeness)
+}
+
+// Says why a unit or the currency can't be amended, or what to beware of if it can.
+fn note_on_measure(dossier: Dossier, difference: Difference) -> Text {
+  if difference.subject is not :unit(_) | :term(:currency) { return "" }
+  if difference.source is not none or choices.likeness(difference) == :cosmetic { return "" }
+  if not dossier.earlier.is_empty() {
+    return " Amending it isn't offered, since the earlier shipments are counted in the credit's "
+      + "{difference.subject.label().lower_ascii()}."
+  }
+
+  if not choices.offered(dossier, difference).has(:amend) { return "" }
+  " If the credit is amended, no figure is converted."
 }
 
 table describe(likeness: Likeness) -> Str {

@@ -1,6 +1,7 @@
 import test_tabs { css, in_row, wait }
+import ../rules/helpers { day }
 import ../rules/sample
-import ./browsing { open_saved, save, today }
+import ./browsing { open_saved, save, show_step, stamp, today }
 
 with test_tabs
 
@@ -89,4 +90,23 @@ test "papers that never complied can't be closed, before their deadline or after
   tab = open_saved(sample.flawed(entered_on), "letter")
   expect tab.is_visible("Amendment request")
   expect not tab.is_visible("Start the next shipment")
+}
+
+test "applying a request leaves the later expiry that the buyer gave" {
+  var dossier = sample.compliant(today)
+  dossier.credit.expiry = day("2027-02-28")
+  dossier.credit.latest_shipment = day("2027-02-21")
+  tab = open_saved(dossier, "letter")
+  expect tab.texts(css(".letter li strong")) == ["8 Mar 2027", "23 Feb 2027"]
+  tab.click("Mark as sent")
+  show_step(tab, "Credit")
+  tab.type("Expiry date", "30 Apr 2027")
+  show_step(tab, "Letter")
+  expect tab.texts(css(".requested strong")) == ["8 Mar 2027", "23 Feb 2027"]
+  tab.click("Apply to the credit")
+  tab.click("Amend")
+  expect stamp(tab) == "ready to present"
+  show_step(tab, "Credit")
+  expect tab.value("Expiry date") == "30 Apr 2027"
+  expect tab.value("Latest date of shipment") == "23 Feb 2027"
 }

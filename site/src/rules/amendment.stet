@@ -11,7 +11,7 @@ import ./specs/blanks { is_quotable }
 import ./specs/remedies { is_called_for }
 import ./specs/requests {
   awaits_figures, day_after_waiting, grants, is_rest_unchanged, is_unrivaled, is_a_concession,
-  is_any_called_for, is_conceded, is_contradicted, only_concessions_are_called_for,
+  is_any_called_for, is_conceded, is_contradicted, is_no_stricter, only_concessions_are_called_for,
 }
 import ./terms { Kind, Subject }
 import ./totals { or_zero }
@@ -108,6 +108,7 @@ pub fn grant_request(edit dossier: Dossier) {
     if is_unrivaled(change, asked) { grants(dossier.credit, change) }
   }
 
+  claim is_no_stricter((old dossier).credit, dossier.credit)
   claim is_rest_unchanged((old dossier).credit, dossier.credit, asked)
   claim identical(dossier, Dossier {
     ..old dossier,

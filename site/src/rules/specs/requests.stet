@@ -105,6 +105,24 @@ pub proof fn only_concessions_are_called_for(
   claim is_a_concession(dossier, change)
 }
 
+// This is the harm of applying a request, whatever it asks for: no deadline comes sooner and no
+// limit is lower. A credit with no latest date of shipment doesn't gain one.
+pub spec fn is_no_stricter(before: Credit, after: Credit) -> Bool {
+  is_no_sooner(before.expiry, after.expiry)
+    and is_no_sooner(before.latest_shipment, after.latest_shipment)
+    and (before.latest_shipment is not none or after.latest_shipment is none)
+    and (after.period else 0) >= (before.period else 0)
+    and units(after.amount) >= units(before.amount)
+    and after.items.size == before.items.size
+    and every at, item in before.items {
+      after.items[at].id == item.id and units(after.items[at].quantity) >= units(item.quantity)
+    }
+}
+
+spec fn is_no_sooner(before: Date?, after: Date?) -> Bool {
+  if before is some(was) { after is some(now) and now >= was } else { true }
+}
+
 // Whether a credit says what a change asks for.
 pub spec fn grants(credit: Credit, change: Change) -> Bool {
   match change {

@@ -106,8 +106,10 @@ repeats the credit's own wording never does. A conflict is the clerk's to correc
   complete, the day to present can be read, and no paper contradicts a total that the buyer's findings quote.
   It has every change that would be the buyer's on the day that the amendment is due. It never asks to shorten
   a deadline or lower a limit, a new amount or quantity is just the invoiced total of all the shipments, which
-  no paper contradicts, and a new wording is on one of the papers and isn't blank. Applying it gives the credit
-  each change, unless two are for one field, and alters nothing else.
+  no paper contradicts, and a new wording is on one of the papers and isn't blank. Applying it never brings a
+  deadline forward, or lowers the amount or a quantity. It leaves alone a later date, a longer period and a
+  higher amount or quantity, gives the credit each other change, unless two are for one field, and alters
+  nothing else.
 - *Only tested:* the letter's text, what a paper's quantities come to in money, and reading back a new price.
   Tests with generated mishaps and slips check that one request cures all of the buyer's findings, that it
   has no needless change, and that no one slip of the clerk's gets another figure into it. The mishaps
@@ -151,8 +153,11 @@ page draws.
   different amounts, it's the buyer's, and the whole request waits until they agree.
 - A request asks for the total shipped or drawn, going by the invoice, and leaves the tolerance alone. It also
   extends any deadline that would pass while waiting, for which it allows seven days unless told otherwise.
+- Applying a request leaves a blank latest date of shipment blank, since that's no limit at all. A unit that it
+  sets brings its own usual tolerance, which may be less.
 - Amending a unit or the currency converts no figure, and the finding says so. While there's an earlier
-  shipment it isn't offered, the finding says why, and such a choice that's already saved doesn't count.
+  shipment it isn't offered, the finding says why, and such a choice that's already saved doesn't count. A request
+  that was already marked as sent is still applied as it went, since the bank may have advised it.
 - "Days to allow for the amendment" is no part of the check. Text there that can't be read gets a
   complaint and allows no days, but isn't saved and holds nothing up.
 - In a pasted SWIFT message, the first of each field counts. One that comes again, as in an amendment that's

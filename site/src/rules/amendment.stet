@@ -10,8 +10,9 @@ import ./shipment { Shipment }
 import ./specs/blanks { is_quotable }
 import ./specs/remedies { is_called_for }
 import ./specs/requests {
-  awaits_figures, day_after_waiting, grants, is_rest_unchanged, is_unrivaled, is_a_concession,
-  is_any_called_for, is_conceded, is_contradicted, is_no_stricter, only_concessions_are_called_for,
+  awaits_figures, day_after_waiting, gives_more, grants, is_rest_unchanged, is_unrivaled,
+  is_a_concession, is_any_called_for, is_conceded, is_contradicted, is_no_stricter,
+  only_concessions_are_called_for,
 }
 import ./terms { Kind, Subject }
 import ./totals { or_zero }
@@ -101,28 +102,58 @@ fn with_changes(dossier: Dossier, changes: [Change]) -> Credit {
   credit
 }
 
-// Amends the credit just as the buyer was asked to.
+// Amends the credit as the buyer was asked to, except where it already gives more.
 pub fn grant_request(edit dossier: Dossier) {
-  spec asked = (old dossier).shipment.requested
-  claim every change in asked {
-    if is_unrivaled(change, asked) { grants(dossier.credit, change) }
+  spec due =
+    (old dossier).shipment.requested.filter(change => not gives_more((old dossier).credit, change))
+  claim every change in due {
+    if is_unrivaled(change, due) { grants(dossier.credit, change) }
   }
 
   claim is_no_stricter((old dossier).credit, dossier.credit)
-  claim is_rest_unchanged((old dossier).credit, dossier.credit, asked)
+  claim is_rest_unchanged((old dossier).credit, dossier.credit, due)
   claim identical(dossier, Dossier {
     ..old dossier,
     credit: dossier.credit,
     shipment: Shipment { ..(old dossier).shipment, requested: [] },
   })
 
-  changes = replace(edit dossier.shipment.requested, [])
-  for change in changes { apply(edit dossier.credit, change) }
+  asked = replace(edit dossier.shipment.requested, [])
+  changes = asked.filter(change => not is_surpassed(dossier.credit, change))
+  for change in changes {
+    invariant is_no_stricter((old dossier).credit, dossier.credit)
+
+    apply(edit dossier.credit, change)
+  }
+}
+
+fn is_surpassed(credit: Credit, change: Change) -> Bool {
+  claim result == gives_more(credit, change)
+
+  match change {
+    :expiry(date) => date < (credit.expiry else date)
+    // With no latest date, any day will do.
+    :latest_shipment(date) => date < (credit.latest_shipment else return true)
+    :period(days) => days < (credit.period else days)
+    :amount(amount) => amount < or_zero(credit.amount)
+    :quantity(id, total) =>
+      credit.items.any(item => item.id == id and total < or_zero(item.quantity))
+    :wording(_, _) | :allow_partial | :allow_transshipment | :allow_claused_bill => false
+  }
 }
 
 fn apply(edit credit: Credit, change: Change) {
   claim grants(credit, change)
   claim is_rest_unchanged(old credit, credit, [change])
+  claim credit.items.size == (old credit).items.size and every at, item in (old credit).items {
+    credit.items[at].id == item.id
+      and credit.items[at].quantity
+        == if change is :quantity(id, total) and id == item.id {
+          some(total)
+        } else {
+          item.quantity
+        }
+  }
 
   match change {
     :expiry(date) => credit.expiry = date

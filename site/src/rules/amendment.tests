@@ -145,3 +145,18 @@ test "no slip of the clerk's gets another figure into a request" (slip: Slip) {
   // The clerk is never left waiting with nothing to correct.
   expect asked == needed or examine(dossier, today).any(found => found.remedy == :correct)
 }
+
+test "applying a request leaves whatever is later, longer or higher, and sets the rest" {
+  var dossier = sample.compliant(today)
+  dossier.credit.latest_shipment = each(some(day("2027-01-05")), none)
+  var expected = copy dossier.credit
+  dossier.shipment.requested = [
+    :expiry(day("2027-01-29")), :latest_shipment(day("2027-01-04")), :period(20), :amount(186_999),
+    :quantity("panels", 9_999), :quantity("downlights", 20_001), :wording(:price("panels"), "1.00"),
+  ]
+
+  grant_request(edit dossier)
+  expected.items[0].price = 1
+  expected.items[1].quantity = 20_001
+  expect dossier.credit == expected
+}

@@ -1,4 +1,4 @@
-import ./helpers { today }
+import ./helpers { day, today }
 import ./sample
 
 fn schedule_text(dossier: Dossier) -> Text {
@@ -130,7 +130,7 @@ test "a request that changes a unit or the currency gives its figures in the new
 }
 
 const one_of_each: List<Change> = [
-  :expiry(today),
+  :expiry(day("2027-02-15")),
   :latest_shipment(today),
   :period(29),
   :amount(190_000),

@@ -23,7 +23,7 @@ pub view AfterAmendment(dossier: Dossier, changes: List<Change>) {
   if not dossier.shipment.requested.is_empty() {
     <Card
       title="What you asked for"
-      about="If the amendment differs from this, edit the credit instead."
+      about="If the amendment differs from this, edit the credit instead. Applying never shortens a deadline or lowers a limit."
     >
       for at, request in amendment.describe(dossier.credit, dossier.shipment.requested) key at {
         <p class="requested">"{request.name}: " <strong>{request.should_read}</strong></p>

@@ -123,6 +123,24 @@ spec fn is_no_sooner(before: Date?, after: Date?) -> Bool {
   if before is some(was) { after is some(now) and now >= was } else { true }
 }
 
+// Whether a credit has a later date, a longer period or a higher limit than a change asks for.
+pub spec fn gives_more(credit: Credit, change: Change) -> Bool {
+  match change {
+    :expiry(date) => credit.expiry is some(given) and given > date
+    :latest_shipment(date) => if credit.latest_shipment is some(given) {
+      given > date
+    } else {
+      true
+    }
+    :period(days) => credit.period is some(given) and given > days
+    :amount(total) => units(credit.amount) > total.units
+    :quantity(id, total) => any item in credit.items {
+      item.id == id and units(item.quantity) > total.units
+    }
+    else => false
+  }
+}
+
 // Whether a credit says what a change asks for.
 pub spec fn grants(credit: Credit, change: Change) -> Bool {
   match change {

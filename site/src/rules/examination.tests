@@ -1,6 +1,8 @@
+import ./figures { Figure }
 import ./helpers { outline, today }
 import ./sample
 import ./shipment { Shipment }
+import ./terms { Kind }
 
 test "compliant documents are cleared" {
   expect examine(sample.compliant(today), today) == []
@@ -38,4 +40,21 @@ test "whatever is entered, a finding is the buyer's just when it has a change" (
   day: Date,
 ) {
   expect examine(dossier, day).all(found => (found.remedy == :amend) == (found.change is not none))
+}
+
+fn shipping(panels: Figure, downlights: Figure, total: Figure) -> Dossier {
+  var dossier = sample.compliant(today)
+  for kind in Kind.all {
+    dossier.shipment.line_to_edit(kind, "panels").quantity = panels
+    dossier.shipment.line_to_edit(kind, "downlights").quantity = downlights
+  }
+
+  dossier.shipment.total = total
+  dossier
+}
+
+test "a shipment of nothing is the clerk's to correct, but one of a single item isn't" {
+  expect outline(examine(shipping(0, 0, 0), today)) == [(:correct, "Nothing shipped")]
+  expect clear(shipping(0, 0, 0), today) is none
+  expect examine(shipping(0, 7_000, 22_050), today) == []
 }

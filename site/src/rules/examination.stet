@@ -13,7 +13,7 @@ import ./specs/decisions { is_all_accepted, kept_is_accepted }
 import ./specs/entries { shows_every_difference }
 import ./specs/form { is_readable }
 import ./specs/remedies { is_called_for }
-import ./specs/sums { is_as_ordered, limits_protect_the_buyer }
+import ./specs/sums { is_as_ordered, limits_protect_the_buyer, shipped, shipped_earlier }
 
 pub fn examine(dossier: Dossier, today: Date) -> List<Finding> {
   // Every difference is reported, however harmless it looks and whatever the clerk has decided.
@@ -74,6 +74,9 @@ pub type Cleared { pub readonly dossier: Dossier, pub readonly day: Date }
   claim complies(@dossier, @day)
   claim is_as_ordered(@dossier)
   claim is_all_accepted(@dossier)
+  claim any item in @dossier.credit.items {
+    shipped(@dossier, item) > shipped_earlier(@dossier, item)
+  }
 
 pub fn clear(dossier: Dossier, today: Date) -> Cleared? {
   claim (result is not none) == complies(dossier, dossier.presentation_day(today))

@@ -31,9 +31,9 @@ The menu saves a credit to a file, as a backup or for a colleague.
 **Papers are cleared for a cover schedule exactly if they comply.** site/src/rules/specs says what that
 means, apart from the code that checks it.
 - *Proved, both ways:* they're cleared if and only if the form is filled in, the next five rules are kept,
-  no document is dated after the day of presentation, the invoice adds up and isn't also an earlier
-  shipment, the bill of lading is on board and has no clause or transshipment that's prohibited, any
-  insurance is enough and starts in time, and there are enough originals and copies.
+  no document is dated after the day of presentation, the invoice has a quantity above 0, adds up and isn't
+  also an earlier shipment, the bill of lading is on board and has no clause or transshipment that's
+  prohibited, any insurance is enough and starts in time, and there are enough originals and copies.
 - *Where it stops:* at the saved entries on one side and the findings on the other. It also rests on the
   judgments of wording that are named below as only tested.
 - *Only tested:* that each field and checkbox saves and shows its own entry, and what the schedule says.
@@ -73,13 +73,6 @@ shipment is removed, or its document isn't required.
 - *Only tested:* reading a figure or a date, that every field saves its text, how it's listed, and that the
   other checks wait for it instead of taking it for zero or for another day.
 
-**The schedule lists only papers that are in hand.** Another document's tick lapses when its name or numbers
-change, and doesn't come back if they're changed back. A required document that's unticked gets its numbers back
-when it's ticked again.
-- *Proved:* changing another document drops its tick, and no other. Ticking or unticking a required one
-  changes no document's numbers.
-- *Only tested:* that the form makes its changes in that way.
-
 **No document's port may conflict with the bill of lading's.** It conflicts if the two differ by more than
 capitals, spacing, punctuation, a usual abbreviation, or words only added or only left out. One that
 repeats the credit's own wording never does. A conflict is the clerk's to correct.
@@ -87,6 +80,13 @@ repeats the credit's own wording never does. A conflict is the clerk's to correc
   conflicts, whatever the clerk has chosen. "Present as it is" is offered for a port that differs from the
   credit's exactly if it doesn't conflict.
 - *Only tested:* where a word ends, the list of abbreviations, and showing the two wordings together.
+
+**The schedule lists only papers that are in hand.** Another document's tick lapses when its name or numbers
+change, and doesn't come back if they're changed back. A required document that's unticked gets its numbers back
+when it's ticked again.
+- *Proved:* changing another document drops its tick, and no other. Ticking or unticking a required one
+  changes no document's numbers.
+- *Only tested:* that the form makes its changes in that way.
 
 **The buyer is asked only for what the clerk can't put right.**
 - *Proved:* a finding is the buyer's exactly for an expired credit, a late shipment or presentation, a limit

@@ -58,3 +58,18 @@ test "a shipment of nothing is the clerk's to correct, but one of a single item 
   expect clear(shipping(0, 0, 0), today) is none
   expect examine(shipping(0, 7_000, 22_050), today) == []
 }
+
+test "a shipment of nothing keeps its other findings, and a blank quantity isn't taken for 0" {
+  var dossier = Dossier { ..shipping(0, 0, 0), earlier: [] }
+  dossier.credit.allows_partial = false
+  expect outline(examine(dossier, today)) == [
+    (:amend, "Too little shipped of item 1"),
+    (:amend, "Too little shipped of item 2"),
+    (:amend, "Credit underdrawn"),
+    (:correct, "Nothing shipped"),
+  ]
+
+  dossier = shipping(0, 0, 0)
+  dossier.shipment.line_to_edit(:invoice, "panels").quantity = none
+  expect verdict(examine(dossier, today)) == :incomplete
+}

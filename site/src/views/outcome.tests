@@ -79,3 +79,15 @@ test "a request that waits for the papers to agree says so, and shows where they
   expect tab.has_text(css("main"), "so those have to be complete and agree")
   expect tab.is_visible("Quantity of item 1 differs")
 }
+
+test "there's no schedule for a shipment of nothing" {
+  var dossier = sample.compliant(today)
+  for _, edit document in dossier.shipment.documents {
+    for _, edit line in document.lines { line.quantity = 0 }
+  }
+
+  dossier.shipment.total = 0
+  tab = open_saved(dossier, "letter")
+  expect tab.is_visible("There's no letter yet")
+  expect tab.texts(css(".tone-correct h3")) == ["Nothing shipped"]
+}

@@ -24,6 +24,7 @@ pub fn check(dossier: Dossier) -> List<Finding> {
   claim not awaits_entry(result)
 
   single = [
+    nothing_shipped(dossier),
     wrong_total(dossier),
     counted_twice(dossier),
     not_on_board(dossier),
@@ -54,6 +55,19 @@ fn short_sets(dossier: Dossier) -> List<Finding> {
   claim every found in result { found.remedy == :correct }
 
   listing_order.filter_map(kind => too_few(dossier, kind))
+}
+
+fn nothing_shipped(dossier: Dossier) -> Finding? {
+  claim if result is some(found) { found.remedy == :correct }
+  claim if is_filled_in(dossier) { (result is none) == particulars.ships_something(dossier) }
+
+  items = dossier.credit.items
+  if items.is_empty() or items.any(item => dossier.shipment.invoiced(item.id) != 0) { return none }
+  Finding {
+    place: :document(:invoice),
+    title: "Nothing shipped",
+    detail: "Every quantity on the invoice is 0. Enter what's in this shipment.",
+  }
 }
 
 fn wrong_total(dossier: Dossier) -> Finding? {

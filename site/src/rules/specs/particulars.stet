@@ -31,7 +31,8 @@ pub spec fn are_all_issued_by(dossier: Dossier, day: Date) -> Bool {
 pub spec fn are_papers_in_order(dossier: Dossier) -> Bool {
   opaque
   (credit, shipment) = (dossier.credit, dossier.shipment)
-  adds_up(dossier)
+  ships_something(dossier)
+    and adds_up(dossier)
     and is_new_invoice(dossier)
     and shipment.is_on_board
     and (shipment.is_clean or credit.allows_claused_bill)
@@ -39,6 +40,10 @@ pub spec fn are_papers_in_order(dossier: Dossier) -> Bool {
     and (not is_required(credit, :insurance)
       or (is_covered(dossier) and is_covered_in_time(dossier)))
     and every kind: Kind { not is_required(credit, kind) or has_enough(dossier, kind) }
+}
+
+pub spec fn ships_something(dossier: Dossier) -> Bool {
+  any item in dossier.credit.items { line_on(dossier, :invoice, item.id).quantity != 0 }
 }
 
 // Each line is rounded half up to the cent.

@@ -137,3 +137,47 @@ test "the currency can be amended only without an earlier shipment, and the find
   expect tab.count(amend_button) == 2
   expect tab.count(css("article"), showing: "no figure is converted") == 2
 }
+
+const panels = "LED PANEL LIGHT 600X600MM 40W 4000K"
+
+// Each of these documents adds something to its description of item 1.
+fn adding(additions: [(Kind, Str)]) -> Dossier {
+  var dossier = sample.compliant(today)
+  for (kind, added) in additions {
+    dossier.shipment.line_to_edit(kind, "panels").description = "{panels}{added}"
+  }
+
+  dossier
+}
+
+// The other documents' wordings in each finding, and whether it has the warning.
+fn other_wordings(tab: BrowserTab, finding: Str) -> (List<Text>, Bool) {
+  (
+    tab.texts(css("{finding} .other-wordings > *")),
+    tab.has_text(css(finding), "mustn't contradict each other"),
+  )
+}
+
+fn finding_on(kind: Kind) -> Text { "article:has([aria-label='Go to {kind.title}'])" }
+
+test "two descriptions that may contradict each other are shown together, even once they're kept" {
+  tab = open_saved(adding([(:invoice, " WHITE"), (:packing_list, " BLACK")]), "check")
+  for is_kept in [false, true] {
+    if is_kept {
+      keep_all_that_may_be(tab)
+      expect stamp(tab) == "ready to present"
+      tab.click("See the cover schedule")
+      expect tab.texts(css(".letter h2")) == ["Cover schedule"]
+    }
+
+    expect other_wordings(tab, finding_on(:invoice)) == (["Packing list", "{panels} BLACK"], true)
+    expect other_wordings(tab, finding_on(:packing_list))
+      == (["Commercial invoice", "{panels} WHITE"], true)
+  }
+}
+
+test "two descriptions that differ only in capitals aren't shown together" {
+  tab = open_saved(adding([(:invoice, " WHITE"), (:packing_list, " white")]), "check")
+  expect other_wordings(tab, finding_on(:invoice)) == ([], false)
+  expect other_wordings(tab, finding_on(:packing_list)) == ([], false)
+}

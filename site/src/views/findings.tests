@@ -4,7 +4,7 @@ import ../rules/differences
 import ../rules/dossier { Dossier }
 import ../rules/sample
 import ../rules/shipment { Decision }
-import ../rules/terms { Kind }
+import ../rules/terms { Kind, listing_order }
 import ./browsing { open_saved, show_step, stamp, today }
 
 with test_tabs
@@ -141,9 +141,9 @@ test "the currency can be amended only without an earlier shipment, and the find
 const panels = "LED PANEL LIGHT 600X600MM 40W 4000K"
 
 // Each of these documents adds something to its description of item 1.
-fn adding(additions: [(Kind, Str)]) -> Dossier {
+fn adding(endings: [(Kind, Str)]) -> Dossier {
   var dossier = sample.compliant(today)
-  for (kind, added) in additions {
+  for (kind, added) in endings {
     dossier.shipment.line_to_edit(kind, "panels").description = "{panels}{added}"
   }
 
@@ -180,4 +180,36 @@ test "two descriptions that differ only in capitals aren't shown together" {
   tab = open_saved(adding([(:invoice, " WHITE"), (:packing_list, " white")]), "check")
   expect other_wordings(tab, finding_on(:invoice)) == ([], false)
   expect other_wordings(tab, finding_on(:packing_list)) == ([], false)
+}
+
+// What's added to a description, and what that means. The credit's own adds nothing.
+const additions: List<(Text, Text)> = [
+  ("", ""), (" WHITE", "white"), (".", ""), (" BLACK", "black"), (",  (white)", "white"),
+  (" OFF WHITE", "off white"),
+]
+
+test "whichever documents have them, a finding shows each description with another meaning" {
+  set_time_limit(120s)
+  shift = each(0..additions.size)
+  added = Map.of(Kind.all, kind => (kind, additions[(Int(kind) + shift) % additions.size]))
+  var dossier = adding(Kind.all.map(kind => (kind, added[kind].0[..])))
+  if each(false, true) { _ = dossier.credit.required.swap_remove(:origin) }
+  required = listing_order.filter(kind => kind != :origin or dossier.credit.required.has(kind))
+  tab = open_saved(dossier, "check")
+  for kind in required.filter(kind => added[kind].0 != "") {
+    others = required.filter(other => added[other].1 != "" and added[other].1 != added[kind].1)
+    shown =
+      others.flat_map(other => [Text(other.title), "{panels}{added[other].0}".replace("  ", " ")])
+    expect other_wordings(tab, finding_on(kind)) == (shown, not others.is_empty())
+  }
+}
+
+test "only a finding on that item's description shows the other wordings" {
+  var dossier = adding([(:packing_list, " BLACK")])
+  dossier.shipment.line_to_edit(:invoice, "downlights").description = "LAMPS"
+  dossier.shipment.line_to_edit(:insurance, "panels").unit = "SETS"
+  dossier.shipment.line_to_edit(:origin, "panels").unit = "CTNS"
+  tab = open_saved(dossier, "check")
+  expect tab.count(css("article")) == 4
+  expect other_wordings(tab, "article") == ([], false)
 }

@@ -62,6 +62,7 @@ means, apart from the code that checks it.
   through only if the clerk kept those very words, or it's judged to differ only in capitals, spacing or
   punctuation. The specs have their own list of each document's fields.
 - *Only tested:* judging how harmless a difference looks, which decides whether it may be kept, and drawing it.
+  So is showing the other documents' descriptions beside it, as under Decisions.
 
 **A figure or a date that can't be read is never passed over.** Its text stays in its field, in the browser
 and in a saved file, and Check lists it as still to enter, until it's corrected or deleted. On the first two
@@ -143,6 +144,10 @@ page draws.
   warning. A mark that belongs to a number, as in 1.5, -18, 36 - 42 or 1/2", is part of the wording, and so
   is a symbol such as % or #. A dash that stands apart after a word, as in AT - 18 C, is taken for
   punctuation.
+- The page can't tell whether two descriptions contradict each other. If the clerk keeps WHITE on the invoice
+  and BLACK on the packing list, the papers are cleared. So a finding on a description also shows each other
+  required document's wording of that item, with a warning, if it differs from both this one and the credit's
+  by more than capitals, spacing or punctuation. No other field's findings do that, apart from a port's conflict.
 - The page knows no geography. Any port that differs from the credit's can be presented as it is, unless
   it conflicts with the bill of lading's, and the clerk has to know that it's the credit's port or lies
   within its range. A wrong port that the clerk keeps is cleared. Two names for one port, such as

@@ -3,7 +3,8 @@ import ./credit { Credit }
 import ./dossier { Dossier }
 import ./specs/entries { differs, in_credit, is_faithful, leader, on_paper }
 import ./specs/form { is_removed }
-import ./terms { Kind, Subject, Term, need }
+import ./terms { Kind, Subject, Term, listing_order, need }
+import ./wording
 
 // `source` is the document that has the expected text, or none if that's the credit.
 pub data Difference { kind: Kind, subject: Subject, source: Kind?, expected: Text, found: Text }
@@ -66,6 +67,19 @@ pub fn find_all(dossier: Dossier) -> List<Difference> {
 
   subjects(dossier.credit)
     .flat_map(subject => Kind.all.filter_map(kind => find(dossier, kind, subject)))
+}
+
+// The other documents' descriptions of the same item that could contradict this one, which only the
+// clerk can judge.
+pub fn other_descriptions(dossier: Dossier, difference: Difference) -> List<(Kind, Text)> {
+  subject = difference.subject
+  if subject is not :description(_) { return [] }
+  in_view = [difference.found, dossier.credit.says(subject)]
+  listing_order.filter_map(kind => {
+    text = dossier.shipment.says(kind, subject)
+    is_new = in_view.all(shown => wording.likeness(shown, text) != :cosmetic)
+    if is_stated(dossier, kind, subject) and is_new { (kind, text) } else { none }
+  })
 }
 
 // Whether a list has each difference that `find` gives, and no other.

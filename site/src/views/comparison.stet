@@ -1,6 +1,7 @@
 // Two wordings, one above the other, with the parts that differ marked.
 import diff { ChangeKind }
-import ../rules/differences { Difference }
+import ../rules/differences { Difference, other_descriptions }
+import ../rules/dossier { Dossier }
 
 pub view DifferenceView(difference: Difference) {
   <Comparison
@@ -9,6 +10,22 @@ pub view DifferenceView(difference: Difference) {
     document={difference.kind.title}
     found={difference.found}
   />
+}
+
+// Each is marked where it differs from the finding's own wording.
+pub view OtherDescriptions(dossier: Dossier, difference: Difference) {
+  live others = other_descriptions(dossier, difference)
+
+  if @others.is_empty() { return }
+  <dl class="comparison other-wordings">
+    for (kind, text) in @others key kind {
+      <dt>{kind.title}</dt>
+      <dd><Marked expected={difference.found} found={text} side={:added}/></dd>
+    }
+  </dl>
+  <p class="warning">
+    "The documents describe this item in different words, and mustn't contradict each other. Only you can tell whether they do."
+  </p>
 }
 
 pub view Comparison(source: Str, expected: Str, document: Str, found: Str) {

@@ -5,7 +5,7 @@ import ../rules/choices
 import ../rules/differences { Difference }
 import ../rules/dossier { Dossier }
 import ../rules/finding { Finding, Place, Remedy }
-import ./comparison { DifferenceView }
+import ./comparison { DifferenceView, OtherDescriptions }
 import ./status { heading_for, tone_for }
 
 pub view FindingGroup(dossier: Dossier, findings: List<Finding>, remedy: Remedy) {
@@ -36,6 +36,7 @@ view FindingRow(dossier: Dossier, found: Finding) {
     <p>{found.detail}</p>
     if found.difference is some(difference) {
       <DifferenceView difference={difference}/>
+      <OtherDescriptions dossier={dossier} difference={difference}/>
       <Choices dossier={dossier} difference={difference}/>
     }
   </article>

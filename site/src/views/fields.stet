@@ -56,7 +56,7 @@ pub view DateField(label: Str, field: Field, date: Date?, hint: Str = "", on.cha
     </label>
     if @is_unreadable {
       <small class="danger" role="alert">
-        "Enter a whole date, such as 31 Dec 2027 or 2027-12-31, or clear the field."
+        "Enter a whole date, such as 31 Dec 2027, or clear the field."
       </small>
     } else {
       <Hint text={hint}/>

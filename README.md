@@ -83,8 +83,8 @@ repeats the credit's own wording never does. A conflict is the clerk's to correc
 - *Only tested:* where a word ends, the list of abbreviations, and showing the two wordings together.
 
 **The schedule lists only papers that are in hand.** Another document's tick lapses when its name or numbers
-change, and doesn't come back if they're changed back. A required document that's unticked gets its numbers back
-when it's ticked again.
+change, and doesn't come back if they're changed back. A required document that's unticked gets its numbers
+back when it's ticked again.
 - *Proved:* changing another document drops its tick, and no other. Ticking or unticking a required one
   changes no document's numbers.
 - *Only tested:* that the form makes its changes in that way.
@@ -147,7 +147,7 @@ page draws.
 - The page can't tell whether two descriptions contradict each other. If the clerk keeps WHITE on the invoice
   and BLACK on the packing list, the papers are cleared. So a finding on a description also shows each other
   required document's wording of that item, with a warning, if it differs from both this one and the credit's
-  by more than capitals, spacing or punctuation. No other field's findings do that, apart from a port's conflict.
+  by more than capitals, spacing or punctuation. Of the other fields, only ports are compared for conflicts.
 - The page knows no geography. Any port that differs from the credit's can be presented as it is, unless
   it conflicts with the bill of lading's, and the clerk has to know that it's the credit's port or lies
   within its range. A wrong port that the clerk keeps is cleared. Two names for one port, such as
@@ -161,13 +161,13 @@ page draws.
 - Applying a request leaves a blank latest date of shipment blank, since that's no limit at all. A unit that it
   sets brings its own usual tolerance, which may be less.
 - Amending a unit or the currency converts no figure, and the finding says so. While there's an earlier
-  shipment it isn't offered, the finding says why, and such a choice that's already saved doesn't count. A request
-  that was already marked as sent is still applied as it went, since the bank may have advised it.
+  shipment it isn't offered, the finding says why, and such a choice that's already saved doesn't count.
+  A request that was marked as sent still sets its unit or currency, since the bank may have advised it.
 - "Days to allow for the amendment" is no part of the check. Text there that can't be read gets a
   complaint and allows no days, but isn't saved and holds nothing up.
 - In a pasted SWIFT message, the first of each field counts. One that comes again, as in an amendment that's
-  pasted below, goes among the conditions that are checked by hand. So does a date that can't be read, which
-  also counts in its field as if it had been typed.
+  pasted below, goes among the conditions that are checked by hand. So does a date that can't be read,
+  which also counts in its field as if it had been typed.
 - Papers that never complied can't be closed, even if the buyer waived the discrepancy and the bank paid.
   The clerk adds that shipment by hand.
 - A planned day after the deadline is the buyer's to amend, even while presenting today would do.

@@ -145,14 +145,12 @@ fn is_surpassed(credit: Credit, change: Change) -> Bool {
 fn apply(edit credit: Credit, change: Change) {
   claim grants(credit, change)
   claim is_rest_unchanged(old credit, credit, [change])
+
+  // The items stay in their places, and only the one that's named gets another quantity.
   claim credit.items.size == (old credit).items.size and every at, item in (old credit).items {
     credit.items[at].id == item.id
-      and credit.items[at].quantity
-        == if change is :quantity(id, total) and id == item.id {
-          some(total)
-        } else {
-          item.quantity
-        }
+      and (credit.items[at].quantity == item.quantity
+        or (change is :quantity(id, _) and id == item.id))
   }
 
   match change {

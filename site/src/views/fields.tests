@@ -3,7 +3,7 @@ import ../rules/dossier { Dossier }
 import ../rules/helpers { bulk, day }
 import ../rules/sample
 import ../rules/terms { Kind }
-import ./browsing { open_saved, show_step, stamp, today }
+import ./browsing { open_saved, save, show_step, stamp, today }
 
 with test_tabs
 
@@ -122,6 +122,16 @@ test "any one figure that can't be read is listed once, at its place, until it's
     expect tab.texts(css(".note")) is [note] and note.ends_with("(can't be read)")
     expect tab.has_text(css(".note"), tab.name_of(field).cut(',').0)
     tab.type(field, readable)
+
+    // The draft's number was changed on the way, so it has lost its tick, and nothing else.
+    if readable != "" and tab.count(css("[aria-label='Draft at sight'] :focus")) == 1 {
+      var dossier =
+        Dossier.from_file(tab.stored_file("credits/saved")?.text() else "") else panic("it's saved")
+      expect dossier.shipment.enclosures_in_hand == []
+      dossier.shipment.enclosures_in_hand = ["draft"]
+      save(tab, "saved", dossier)
+    }
+
     expect stamp(tab) == "ready to present"
   })
 }

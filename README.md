@@ -3,6 +3,7 @@
 A page that compares an exporter's invoice, packing list, bill of lading, insurance certificate and
 certificate of origin with a letter of credit. It separates what the clerk can fix from what the
 buyer has to amend, and ends in a cover schedule for the bank or an amendment request for the buyer.
+Or the papers go as they are, with their discrepancies declared, and the buyer is asked to waive them.
 It has no server, and keeps each credit in the browser.
 
 It's written in Stet, whose pages are experimental. It has been tried only in Chromium.
@@ -23,6 +24,10 @@ It's written in Stet, whose pages are experimental. It has been tried only in Ch
 4. **Check.** Read the findings. Where wording differs, choose whether to correct the document, ask
    for an amendment or, if a bank might accept it, present it as it is.
 5. **Letter.** Print or copy it. Afterward, apply the amendment to the credit, or start the next shipment.
+
+While the papers need an amendment, Letter also offers **Ask for a waiver**. That gives a waiver request for
+the buyer and a presentation with discrepancies for the bank. Tick each discrepancy that the buyer waives, and
+start the next shipment once the bank has paid or accepted the documents. The bank may refuse even after a waiver.
 
 The menu saves a credit to a file, as a backup or for a colleague.
 
@@ -116,6 +121,15 @@ back when it's ticked again.
   has no needless change, and that no one slip of the clerk's gets another figure into it. The mishaps
   change no unit.
 
+**A presentation with discrepancies leaves out nothing that keeps the papers from complying.** Its discrepancies
+are the buyer's findings on the day of presentation, and the very same wording on several documents is one. There's
+neither it nor a waiver request while anything is left to correct or enter, or a unit or the currency is to be amended.
+
+**A discrepancy is called waived only while a tick counts for it.** That's while its facts, and the invoice's number
+and total, are as they were when it was ticked. A waiver of expiry or late presentation also covers an earlier day.
+
+**A waiver never changes the credit, clears the papers or carries over to another shipment.**
+
 It's also proved that deleting a credit, applying an amendment and closing a shipment each follow a yes to
 a question. All the proofs are about calls that don't panic, as a sum too large to hold would.
 
@@ -168,8 +182,15 @@ page draws.
 - In a pasted SWIFT message, the first of each field counts. One that comes again, as in an amendment that's
   pasted below, goes among the conditions that are checked by hand. So does a date that can't be read,
   which also counts in its field as if it had been typed.
-- Papers that never complied can't be closed, even if the buyer waived the discrepancy and the bank paid.
-  The clerk adds that shipment by hand.
+- Papers that never complied can be closed only from a presentation with discrepancies, so on the waiver route.
+- A discrepancy's facts are what the letters print about it. That includes the item's description in the credit,
+  a limit's earlier and present shares, and which documents have a wording. The invoice's total includes its currency.
+- A tick that has stopped counting is kept, and counts again if the facts come back. Unticking takes away every
+  tick that counts just then, including one for a later day.
+- A tick names the day of presentation that's shown when it's made. With no planned day that's today, so a tick for
+  expiry or late presentation stops counting tomorrow.
+- The waiver's two letters are shown one at a time, so that each prints by itself. The request is dated today, and
+  the bank's letter on the day of presentation.
 - A planned day after the deadline is the buyer's to amend, even while presenting today would do.
 - A request to make a counted unit a measured one may also ask for what the new 5% would have allowed, such
   as partial shipments for 98 of 100.

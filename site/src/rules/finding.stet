@@ -3,6 +3,7 @@ import json { Json }
 import time { Date }
 import ./deadline { Days }
 import ./differences { Difference }
+import ./discrepancy { Discrepancy }
 import ./figures { Figure }
 import ./terms { Kind, Subject }
 
@@ -39,7 +40,7 @@ pub fn Place.title(self) -> Text {
   }
 }
 
-// A finding is the buyer's just when it says what to ask for.
+// A finding is the buyer's just when it says what to ask for, and what to declare instead.
 pub data Finding {
   remedy: Remedy = :correct,
   place: Place,
@@ -48,13 +49,18 @@ pub data Finding {
   // This is the article of UCP 600 that a bank would cite.
   article: Text = "",
   change: Change? = none,
+  discrepancy: Discrepancy? = none,
   difference: Difference? = none,
-} where (remedy == :amend) == (change is not none)
+} where (remedy == :amend) == (change is not none) and (change is none) == (discrepancy is none)
 
 // Makes a finding the buyer's. The change is none if no credit could hold it, as with a period of
 // ten years. That's surely a slip in the form, so the finding then stays with the clerk.
-pub fn Finding.needing(take self, take change: Change?) -> Finding {
-  Finding { ..self, remedy: if change is none { :correct } else { :amend }, change }
+pub fn Finding.needing(take self, take change: Change?, take discrepancy: Discrepancy) -> Finding {
+  if change is none {
+    return Finding { ..self, remedy: :correct, change, discrepancy: none }
+  }
+
+  Finding { ..self, remedy: :amend, change, discrepancy }
 }
 
 pub fn Finding.is_open(self) -> Bool { @remedy != :keep }
@@ -69,6 +75,16 @@ pub fn can_quote(findings: [Finding]) -> Bool {
 
 // Whether these findings leave nothing in the way of presenting.
 pub fn are_settled(findings: [Finding]) -> Bool { findings.all(finding => not finding.is_open()) }
+
+// The buyer's findings, as the bank is told of them. Those on one wording come to one discrepancy.
+pub fn discrepancies(findings: [Finding]) -> List<Discrepancy> {
+  var listed = List<Discrepancy>()
+  for found in findings {
+    if found.discrepancy is some(one) and not listed.has(one) { listed.push(one) }
+  }
+
+  listed
+}
 
 pub spec fn asks_for(findings: [Finding], change: Change) -> Bool {
   any found in findings { found.change == change }

@@ -17,6 +17,15 @@ pub fn outline(findings: [Finding]) -> List<(Remedy, Text)> {
   findings.map(found => (found.remedy, found.title))
 }
 
+// The sample with the clerk's own two mistakes put right, which leaves two for the buyer.
+pub fn late_sample(on: Date) -> Dossier {
+  var dossier = sample.flawed(on)
+  dossier.shipment.line_to_edit(:invoice, "panels").description =
+    dossier.credit.items[0].description
+  dossier.shipment.insured = 89_727
+  dossier
+}
+
 // A credit for 100 units at USD 800 in one shipment, with no tolerance stated and no insurance.
 // Every document shows the quantity that was shipped.
 pub fn bulk(on: Date, shipped: Figure, unit: Str) -> Dossier {

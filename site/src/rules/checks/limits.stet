@@ -1,5 +1,6 @@
 // Checks all the shipments together against the credit's amount and quantities.
 import ../credit { Credit, Item }
+import ../discrepancy { Breach }
 import ../dossier { Dossier }
 import ../figures { Figure, Number, measure }
 import ../finding { Change, Finding, are_settled, asks_for, awaits_entry }
@@ -76,7 +77,10 @@ fn check_quantity(dossier: Dossier, item: Item) -> Finding? {
 
   prove is_in_doubt == not remedies.is_surely_shipped(dossier, item, tally.standing())
   if is_in_doubt { return doubted(finding) }
-  finding.needing(cure(tally, total => :quantity(item.id, total)))
+  finding.needing(
+    cure(tally, total => :quantity(item.id, total)),
+    :quantity(item.id, item.description, item.unit, breach(tally)),
+  )
 }
 
 // The clerk may know that a unit is a measure when the page doesn't.
@@ -115,7 +119,7 @@ fn check_amount(dossier: Dossier) -> Finding? {
 
   prove is_in_doubt == not remedies.is_surely_drawn(dossier, tally.standing())
   if is_in_doubt { return doubted(finding) }
-  finding.needing(cure(tally, total => :amount(total)))
+  finding.needing(cure(tally, total => :amount(total)), :amount(breach(tally)))
 }
 
 // Whether another figure for this shipment would put the total somewhere else.
@@ -131,6 +135,12 @@ fn doubted(take finding: Finding) -> Finding {
 
 fn cure(tally: Tally, raise_to: fn(Figure) -> Change) -> Change? {
   if tally.standing() == :short { :allow_partial } else { raise_to(try Figure.of(tally.total())) }
+}
+
+fn breach(tally: Tally) -> Breach {
+  is_over = tally.standing() == :over
+  limit = if is_over { tally.most() } else { tally.least() }
+  Breach { is_over, limit, earlier: tally.earlier, current: tally.current }
 }
 
 fn explain(tally: Tally, show: fn(Number) -> Text) -> Text {
@@ -149,12 +159,14 @@ fn explain(tally: Tally, show: fn(Number) -> Text) -> Text {
 
 fn second_shipment(dossier: Dossier) -> Finding? {
   if dossier.credit.allows_partial or dossier.earlier.is_empty() { return none }
+  number = dossier.earlier.size + 1
   finding = Finding {
     place: :earlier,
     title: "Partial shipment prohibited",
-    detail: "The credit allows one shipment, and this is number {dossier.earlier.size + 1}.",
+    detail: "The credit allows one shipment, and this is number {number}.",
     article: "31",
   }
 
-  if totals.is_counted_twice(dossier) { doubted(finding) } else { finding.needing(:allow_partial) }
+  if totals.is_counted_twice(dossier) { return doubted(finding) }
+  finding.needing(:allow_partial, :second_shipment(number))
 }

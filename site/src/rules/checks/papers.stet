@@ -124,7 +124,7 @@ fn claused(dossier: Dossier) -> Finding? {
     detail: "The carrier noted a defect in the goods or their packing. Banks take only clean bills, "
       + "unless the credit says otherwise.",
     article: "27",
-  }.needing(:allow_claused_bill)
+  }.needing(:allow_claused_bill, :claused_bill)
 }
 
 fn transshipped(dossier: Dossier) -> Finding? {
@@ -134,7 +134,7 @@ fn transshipped(dossier: Dossier) -> Finding? {
     title: "Transshipment prohibited",
     detail: "The goods change ships, which this credit allows only if they're in containers.",
     article: "20(c)",
-  }.needing(:allow_transshipment)
+  }.needing(:allow_transshipment, :transshipment)
 }
 
 fn underinsured(dossier: Dossier) -> Finding? {

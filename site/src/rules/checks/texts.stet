@@ -1,6 +1,7 @@
 // Turns every difference into a finding, with advice on it.
 import ../choices
 import ../differences { Difference }
+import ../discrepancy { Discrepancy }
 import ../dossier { Dossier }
 import ../finding { Change, Finding, Remedy, are_settled, asks_for, awaits_entry }
 import ../ports
@@ -8,6 +9,7 @@ import ../specs/decisions { all_are_kept, are_differences_kept }
 import ../specs/entries { shows_every_difference }
 import ../specs/harbors { ports_agree }
 import ../specs/remedies { difference_calls_for, rewordings_are_listed, wording_calls_for }
+import ../terms { listing_order }
 import ../wording { Likeness }
 
 pub fn check(dossier: Dossier) -> List<Finding> {
@@ -95,8 +97,21 @@ fn report(dossier: Dossier, difference: Difference) -> Finding {
   match choices.chosen(dossier, difference) {
     :correct => finding
     :keep => Finding { ..finding, remedy: :keep }
-    :amend => finding.needing(:wording(difference.subject, text_to_ask_for(dossier, difference)))
+    :amend => finding.needing(
+      :wording(difference.subject, text_to_ask_for(dossier, difference)),
+      as_discrepancy(dossier, difference),
+    )
   }
+}
+
+// It names every document that has the very same wording.
+fn as_discrepancy(dossier: Dossier, difference: Difference) -> Discrepancy {
+  subject = difference.subject
+  goods = if subject.item_id() is some(id) { dossier.credit.says(:description(id)) } else { "" }
+  documents = listing_order.filter(
+    kind => differences.find(dossier, kind, subject)?.found == difference.found
+  )
+  :wording(subject, goods, difference.expected, difference.found, documents)
 }
 
 // Documents may punctuate a port in different ways, and the credit should follow the carrier's.

@@ -44,7 +44,7 @@ fn late_shipment(dossier: Dossier) -> Finding? {
     detail: "The goods went on board on {dates.show(shipped_on)}, {lateness} after the latest date "
       + "of {dates.show(latest)}. A bill of lading must never be backdated.",
     article: "20(a)",
-  }.needing(:latest_shipment(shipped_on))
+  }.needing(:latest_shipment(shipped_on), :late_shipment(latest, shipped_on))
 }
 
 fn expired(dossier: Dossier, day: Date) -> Finding? {
@@ -56,7 +56,7 @@ fn expired(dossier: Dossier, day: Date) -> Finding? {
     detail: "The credit ends on {dates.show(expiry)}, and the documents would reach the bank on "
       + "{dates.show(day)}.",
     article: "6(e)",
-  }.needing(:expiry(day))
+  }.needing(:expiry(day), :expired(expiry, day))
 }
 
 fn stale(dossier: Dossier, day: Date) -> Finding? {
@@ -69,7 +69,10 @@ fn stale(dossier: Dossier, day: Date) -> Finding? {
     detail: "The documents would reach the bank {dates.days(age)} after shipment, and the credit "
       + "allows {period}.",
     article: "14(c)",
-  }.needing(Days.of(age).map(days => Change.period(days)))
+  }.needing(
+    Days.of(age).map(days => Change.period(days)),
+    :late_presentation(period, shipped_on, day),
+  )
 }
 
 fn postdated(dossier: Dossier, day: Date) -> List<Finding> {

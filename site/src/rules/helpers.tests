@@ -26,6 +26,11 @@ pub fn late_sample(on: Date) -> Dossier {
   dossier
 }
 
+pub fn on_waiver_route(take dossier: Dossier) -> Dossier {
+  dossier.shipment.letter_route = :waiver
+  dossier
+}
+
 // A credit for 100 units at USD 800 in one shipment, with no tolerance stated and no insurance.
 // Every document shows the quantity that was shipped.
 pub fn bulk(on: Date, shipped: Figure, unit: Str) -> Dossier {

@@ -2,6 +2,7 @@
 import json { Json }
 import time { Date }
 import ./credit { Copies, Count }
+import ./discrepancy { Discrepancy }
 import ./figures { Figure, show_entered }
 import ./finding { Change }
 import ./terms { Kind, Subject, Term }
@@ -40,6 +41,15 @@ pub table Choice | label: Str {
 // A decision names both texts, so it lapses as soon as either of them is edited.
 pub data Decision { subject: Subject, expected: Text, found: Text, choice: Choice }
 
+// What the buyer is asked for, while the papers need an amendment.
+pub table LetterRoute | label: Str {
+  amendment           | "Ask for an amendment"
+  waiver              | "Ask for a waiver"
+}
+
+// The clerk's tick that the buyer has waived a discrepancy, with the invoice as it was then.
+pub data Waiver { discrepancy: Discrepancy, invoice_number: Text, currency: Text, total: Figure? }
+
 pub data Shipment {
   documents: Map<Kind, Document> = Map(),
   // These are from the invoice.
@@ -62,6 +72,8 @@ pub data Shipment {
   planned_day: Date? = none,
   // A request's dates move as the days pass, so the one that went to the buyer is kept.
   requested: List<Change> = [],
+  letter_route: LetterRoute = :amendment,
+  waivers: List<Waiver> = [],
 }
 
 pub Shipment is Json

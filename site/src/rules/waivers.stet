@@ -1,0 +1,68 @@
+// Presenting papers with their discrepancies declared, and keeping track of which the buyer waives.
+import time { Date }
+import ./discrepancy { Discrepancy }
+import ./dossier { Dossier }
+import ./examination { examine }
+import ./finding { Finding }
+import ./shipment { Waiver }
+
+// Documents that may be presented on `day` with these discrepancies. Only `declare` makes one, and
+// neither of the waiver's letters can be written without it.
+pub type Declared {
+  pub readonly dossier: Dossier,
+  pub readonly day: Date,
+  pub readonly discrepancies: List<Discrepancy>,
+}
+
+pub fn declare(dossier: Dossier, today: Date) -> Declared? {
+  if dossier.shipment.letter_route != :waiver { return none }
+  findings = examine(dossier, today)
+  if findings.any(found => found.remedy is :correct | :enter) or is_in_another_measure(findings) {
+    return none
+  }
+
+  discrepancies = finding.discrepancies(findings)
+  if discrepancies.is_empty() { return none }
+  Declared { dossier, day: dossier.presentation_day(today), discrepancies }
+}
+
+// Shipments can't be added up against the credit while a unit or the currency is to be amended.
+pub fn is_in_another_measure(findings: [Finding]) -> Bool {
+  findings.any(found => found.change is some(:wording(:unit(_) | :term(:currency), _)))
+}
+
+// What a tick on this discrepancy records.
+pub fn waiver_for(dossier: Dossier, discrepancy: Discrepancy) -> Waiver {
+  Waiver {
+    discrepancy,
+    invoice_number: dossier.shipment.document(:invoice).number,
+    currency: dossier.credit.term(:currency),
+    total: dossier.shipment.total,
+  }
+}
+
+pub fn is_waived(dossier: Dossier, discrepancy: Discrepancy) -> Bool {
+  wanted = waiver_for(dossier, discrepancy)
+  dossier.shipment.waivers.any(ticked => covers(ticked, wanted))
+}
+
+// Ticks that no longer count are kept, since they count again if their facts come back.
+pub fn set_waived(edit dossier: Dossier, waiver: Waiver, is_ticked: Bool) {
+  edit waivers = dossier.shipment.waivers
+  if not is_ticked {
+    waivers.retain(ticked => not covers(ticked, waiver))
+  } else if not waivers.has(waiver) {
+    waivers.push(waiver)
+  }
+}
+
+fn covers(ticked: Waiver, wanted: Waiver) -> Bool {
+  if Waiver { ..ticked, discrepancy: wanted.discrepancy } != wanted { return false }
+  match (ticked.discrepancy, wanted.discrepancy) {
+    (:expired(expiry, named), :expired(_, day)) =>
+      day <= named and wanted.discrepancy == :expired(expiry, day)
+    (:late_presentation(period, shipped_on, named), :late_presentation(_, _, day)) =>
+      day <= named and wanted.discrepancy == :late_presentation(period, shipped_on, day)
+    else => ticked.discrepancy == wanted.discrepancy
+  }
+}

@@ -1,4 +1,4 @@
-import ./helpers { day, today }
+import ./helpers { day, late_sample, on_waiver_route, today }
 import ./sample
 
 fn schedule_text(dossier: Dossier) -> Text {
@@ -158,4 +158,85 @@ test "each field should read just as it does once the whole request is granted" 
   amendment.grant_request(edit dossier)
   expect asked.map(request => request.should_read)
     == requests_in(dossier.credit, changes).map(request => request.now_reads)
+}
+
+// The late sample, planned for 12 January, with its first few discrepancies ticked.
+fn declared_with_ticks(count: Size) -> Declared {
+  var dossier = on_waiver_route(late_sample(today))
+  dossier.instructions = "Credit our account 4411."
+  dossier.shipment.planned_day = day("2027-01-12")
+  for one in finding.discrepancies(examination.examine(dossier, today))[..count] {
+    waivers.set_waived(edit dossier, waivers.waiver_for(dossier, one), true)
+  }
+
+  waivers.declare(dossier, today) else panic("it has discrepancies")
+}
+
+test "a waiver request gives the invoice and what isn't waived yet, until nothing is left" {
+  expect waiver_request(declared_with_ticks(2), today) is none
+  expect waiver_request(declared_with_ticks(1), today)?.plain_text() == """
+    WAIVER REQUEST
+    To: NORDLICHT HANDELS GMBH, HAMBURG
+    Date: 8 Jan 2027
+
+    Credit number: ELB-LC-204817
+    Issuing bank: ELBUFER BANK AG, HAMBURG
+    Date of issue: 30 Oct 2026
+    Invoice number: BW-1152
+    Invoice total: USD 81,570.00
+
+    We ask you to waive the following discrepancies in our documents under this credit.
+
+    1. Too much shipped of LED PANEL LIGHT 600X600MM 40W 4000K
+       Credit requires: At most 10,500 PCS, including any tolerance
+       Documents show: 10,800 PCS (6,000 PCS earlier and 4,800 PCS now)
+
+    Please tell the issuing bank that you accept the documents despite these discrepancies, and let us know once you have.
+
+    Yours faithfully,
+    SHENZHEN BRIGHTWELL LIGHTING CO., LTD.
+    """
+}
+
+test "a presentation with discrepancies has the schedule's parts, and each discrepancy's status" {
+  expect presentation(declared_with_ticks(1)).plain_text() == """
+    PRESENTATION WITH DISCREPANCIES
+    To: Pearl River Bank, Shenzhen Branch
+    Date: 12 Jan 2027
+
+    Credit number: ELB-LC-204817
+    Issuing bank: ELBUFER BANK AG, HAMBURG
+    Date of issue: 30 Oct 2026
+    Credit amount: USD 187,000.00
+    Drawn earlier: USD 99,600.00
+    This drawing: USD 81,570.00
+    Shipped on board: 2 Jan 2027
+    Last day to present: 23 Jan 2027
+
+    We present the following documents under this credit.
+
+    1. Commercial invoice BW-1152: 2 originals and 2 copies
+    2. Packing list BW-1152-PL: 2 originals and 2 copies
+    3. Bill of lading YTNHAM408216: 3 originals and 2 copies
+    4. Insurance certificate MC-773190: 1 original and 1 copy
+    5. Certificate of origin CO-4403-5518: 1 original and 1 copy
+    6. Draft at sight: 2 originals
+
+    The documents have these discrepancies:
+
+    1. Late shipment
+       Credit requires: Shipment by 31 Dec 2026
+       Documents show: Shipment on 2 Jan 2027
+       Status: waived by the applicant
+    2. Too much shipped of LED PANEL LIGHT 600X600MM 40W 4000K
+       Credit requires: At most 10,500 PCS, including any tolerance
+       Documents show: 10,800 PCS (6,000 PCS earlier and 4,800 PCS now)
+       Status: not yet waived
+
+    Please seek the issuing bank's acceptance of the documents despite these discrepancies, and tell us of any other at once.
+    Credit our account 4411.
+
+    Yours faithfully,
+    SHENZHEN BRIGHTWELL LIGHTING CO., LTD.
+    """
 }

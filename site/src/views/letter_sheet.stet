@@ -2,7 +2,7 @@
 import extra/data_table { column }
 import ../rules/amendment { Request }
 import ../rules/dates
-import ../rules/letters { Enclosed, Letter }
+import ../rules/letters { Enclosed, Letter, Noted, declaration_lead }
 
 pub view LetterSheet(letter: Letter) {
   <article class="letter light">
@@ -24,6 +24,12 @@ pub view LetterSheet(letter: Letter) {
     match letter.body {
       :documents(lines) => <Schedule lines={lines}/>
       :requests(requests) => <Requests requests={requests}/>
+      :to_waive(discrepancies) => <Discrepancies discrepancies={discrepancies}/>
+      :declaration(lines, discrepancies) => {
+        <Schedule lines={lines}/>
+        <p>{declaration_lead}</p>
+        <Discrepancies discrepancies={discrepancies}/>
+      }
     }
     <p>{letter.closing}</p>
     <footer>
@@ -57,6 +63,22 @@ view Requests(requests: List<Request>) {
           <dd><strong>{request.should_read}</strong></dd>
         </dl>
         if request.note != "" { <p>{request.note}</p> }
+      </li>
+    }
+  </ol>
+}
+
+view Discrepancies(discrepancies: List<Noted>) {
+  <ol>
+    for at, noted in discrepancies key at {
+      <li>
+        <h3>{noted.statement.title}</h3>
+        <dl>
+          for (name, value) in noted.rows() key name {
+            <dt>{name}</dt>
+            <dd>{value}</dd>
+          }
+        </dl>
       </li>
     }
   </ol>

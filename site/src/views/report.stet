@@ -23,6 +23,8 @@ pub view Report(dossier: Dossier, findings: List<Finding>) {
       <button class="primary" on.click={navigation.show(:letter)}>
         if verdict(findings) == :ready {
           "See the cover schedule"
+        } else if dossier.shipment.letter_route == :waiver {
+          "See the waiver's letters"
         } else {
           "See the amendment request"
         }

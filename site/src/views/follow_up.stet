@@ -8,7 +8,8 @@ import ../rules/amendment
 import ../rules/dossier { Dossier }
 import ../rules/drawings
 import ../rules/finding { Change }
-import ./fields { Card }
+import ../rules/waivers { Declared }
+import ./fields { Card, Checkbox }
 
 pub view AfterAmendment(dossier: Dossier, changes: List<Change>) {
   if dossier.shipment.requested != changes {
@@ -41,6 +42,28 @@ action apply_amendment(seen: Dossier) {
   if has_changed_since(seen) { return }
   desk.change(amendment.grant_request)
   navigation.show(:check)
+}
+
+pub view BuyersAnswer(declared: Declared) {
+  dossier = declared.dossier
+
+  <Card title="The buyer's answer" about="Tick each discrepancy that the buyer has waived.">
+    for at, one in declared.discrepancies key at {
+      statement = one.describe(dossier.credit.term(:currency))
+      // A tick is for the invoice that the clerk sees, even if another tab has just changed it.
+      waiver = waivers.waiver_for(dossier, one)
+      <Checkbox
+        label="{statement.title}: {statement.shown}"
+        is_checked={waivers.is_waived(dossier, one)}
+        on.change={desk.change(it => waivers.set_waived(edit it, waiver, value))}
+      />
+    }
+    if declared.discrepancies.any(one => one is :expired(_, _) | :late_presentation(_, _, _)) {
+      <small class="muted">
+        "A waiver covers no later day than it names, so set “Day you'll present” on Check before you ask."
+      </small>
+    }
+  </Card>
 }
 
 pub view AfterPresenting(dossier: Dossier) {

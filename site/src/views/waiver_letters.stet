@@ -6,6 +6,7 @@ import ../rules/letters
 import ../rules/waivers { Declared }
 import ./fields { Card }
 import ./findings { FindingGroup }
+import ./follow_up { BuyersAnswer }
 import ./letter_sheet { LetterSheet }
 import ./outcome { BankCard, SendButtons }
 
@@ -46,6 +47,7 @@ pub view WaiverLetters(declared: Declared, findings: List<Finding>) {
       } else {
         <BankCard dossier={declared.dossier} letter={@letter}/>
       }
+      <BuyersAnswer declared={declared}/>
       <FindingGroup dossier={declared.dossier} findings={findings} remedy={:keep}/>
     </div>
   </tabs.Panel>

@@ -1,4 +1,4 @@
-import test_tabs { BrowserTab, css, open_tab, role }
+import test_tabs { BrowserTab, becomes_true, css, in_row, open_tab, role, wait }
 import ../rules/dossier { Dossier }
 import ../rules/helpers { day, late_sample, on_waiver_route }
 import ../rules/sample
@@ -158,4 +158,102 @@ test "there's neither letter while the currency is to be amended, and the page s
   expect has_no_letter(tab) and tab.has_text(css("main"), "the shipments couldn't be added up")
   tab.click("Ask for an amendment")
   expect tab.texts(css(".letter li dd")) == ["EUR", "USD"]
+}
+
+const late_tick = "Late shipment: Shipment on 23 Feb 2027"
+const panels_tick = too_many_panels + ": 10,800 PCS (6,000 PCS earlier and 4,800 PCS now)"
+const waived = "waived by the applicant"
+const not_waived = "not yet waived"
+
+// Types into a field on another step, and comes back to the letter.
+fn retype(tab: BrowserTab, step: Str, label: Str, text: Str) {
+  show_step(tab, step)
+  tab.type(label, text)
+  show_step(tab, "Letter")
+}
+
+test "ticks last through a reload and a file, and change neither the verdict nor the credit" {
+  set_time_limit(120s)
+  tab = open_saved(late_sample(today), "letter")
+  tab.click("Ask for a waiver")
+  tab.click(late_tick)
+  tab.reload()
+  expect tab.is_checked(late_tick) and not tab.is_checked(panels_tick)
+  show_letter(tab, request)
+  expect listed(tab) == [too_many_panels]
+  expect statuses(tab) == [waived, not_waived]
+
+  tab.click(panels_tick)
+  tab.click("More")
+  tab.click("Save to a file")
+  file = tab.downloads()[0]
+  tab.click("All credits")
+  tab.add_file(file.name, "application/json", file.body)
+  tab.type(css("input[type=file]"), file.name)
+  expect stamp(tab) == "needs amendment" and not tab.address().contains("saved")
+  show_step(tab, "Letter")
+  expect letters_offered(tab) == [presentation]
+  expect statuses(tab) == [waived, waived]
+
+  tab.click("Ask for an amendment")
+  expect tab.texts(css(".letter li dd"))
+    == ["21 Feb 2027", "23 Feb 2027", "10,000 PCS", "10,800 PCS"]
+  show_step(tab, "Credit")
+  expect tab.value("Latest date of shipment") == "21 Feb 2027"
+  expect tab.value(in_row("item 1", "Quantity")) == "10,000"
+}
+
+test "a tick counts only while its facts and the invoice are as they were" {
+  set_time_limit(120s)
+  tab = open_waiver(late_sample(today))
+  tab.click(late_tick)
+  tab.click(panels_tick)
+  expect tab.texts(css(".letter h2")) == [presentation]
+  retype(tab, "Earlier shipments", "Quantity of item 1", "6,100")
+  expect statuses(tab) == [waived, not_waived] and tab.has_text(css(".letter"), "10,900 PCS")
+  retype(tab, "Earlier shipments", "Quantity of item 1", "6,000")
+  expect statuses(tab) == [waived, waived]
+  tab.click(late_tick)
+  expect statuses(tab) == [not_waived, waived]
+  tab.click(late_tick)
+  retype(tab, "Documents", "Number", "BW-1153")
+  expect statuses(tab) == [not_waived, not_waived]
+  expect not tab.is_checked(late_tick) and not tab.is_checked(panels_tick)
+}
+
+test "a waiver of late presentation covers the day that it named and any earlier one" {
+  set_time_limit(120s)
+  tab = open_waiver(sample.compliant(today))
+  retype(tab, "Check", "Day you'll present", "18 Mar 2027")
+  shown = "Presentation on 18 Mar 2027, 23 days after shipment on 23 Feb 2027"
+  expect tab.texts(css(".letter li dd")) == ["Presentation within 21 days after shipment", shown]
+  tab.click("Late presentation: {shown}")
+  retype(tab, "Check", "Day you'll present", "17 Mar 2027")
+  expect statuses(tab) == [waived]
+  retype(tab, "Check", "Day you'll present", "19 Mar 2027")
+  expect statuses(tab) == [not_waived]
+  retype(tab, "Check", "Day you'll present", "24 Mar 2027")
+  expect statuses(tab) == [not_waived, not_waived]
+  expect listed(tab) == ["Credit expired", "Late presentation"]
+  retype(tab, "Check", "Day you'll present", "")
+  expect tab.texts(css(".letter h2")) == ["Cover schedule"] and letters_offered(tab) == []
+}
+
+test "with no planned day, a tick for late presentation lapses overnight" {
+  var dossier = sample.compliant(today)
+  dossier.credit.period = 5
+  tab = open_waiver(dossier)
+  tab.click("Late presentation: Presentation on 1 Mar 2027, 6 days after shipment on 23 Feb 2027")
+  expect statuses(tab) == [waived]
+  wait(25h)
+  expect statuses(tab) == [not_waived]
+}
+
+test "two tabs can each tick a discrepancy without losing the other's" {
+  first = open_waiver(late_sample(today))
+  second = open_tab("/?credit=saved&step=letter")
+  first.click(late_tick)
+  second.click(panels_tick)
+  expect becomes_true(5s, () => first.is_checked(panels_tick) and second.is_checked(late_tick))
+  expect statuses(first) == [waived, waived]
 }

@@ -66,22 +66,45 @@ pub view BuyersAnswer(declared: Declared) {
   </Card>
 }
 
-pub view AfterPresenting(dossier: Dossier) {
+pub view AfterPresenting(dossier: Dossier, has_discrepancies: Bool = false) {
   if not drawings.may_close(dossier, desk.today) { return }
+
+  condition = if has_discrepancies {
+    "the bank has paid or accepted these papers"
+  } else {
+    "these papers reached the bank in time"
+  }
+
   <Card
     title="Once it's presented"
-    about="If these papers reached the bank in time and more is to follow, count them among the earlier shipments."
+    about="If {condition} and more is to follow, count them among the earlier shipments."
   >
-    <div><button on.click={start_next_shipment(dossier)}>"Start the next shipment"</button></div>
+    <div>
+      <button on.click={start_next_shipment(dossier, has_discrepancies)}>
+        "Start the next shipment"
+      </button>
+    </div>
   </Card>
 }
 
-action start_next_shipment(seen: Dossier) {
+action start_next_shipment(seen: Dossier, has_discrepancies: Bool) {
   skip if running
 
+  letter = if has_discrepancies { "letters" } else { "schedule" }
   detail =
-    "Its amount and quantities are kept. Its documents are cleared, so print the schedule first."
-  if not await dialog.confirm("Close this shipment?", detail: detail, accept: "Close it") { return }
+    "Its amount and quantities are kept. Its documents are cleared, so print the {letter} first."
+  is_agreed = if has_discrepancies {
+    await dialog.confirm(
+      "Has the bank paid or accepted the documents?",
+      detail: "If so, this shipment is closed. {detail}",
+      accept: "Yes",
+      decline: "No",
+    )
+  } else {
+    await dialog.confirm("Close this shipment?", detail: detail, accept: "Close it")
+  }
+
+  if not is_agreed { return }
   if has_changed_since(seen) { return }
   id = page.uuid()
   desk.change(it => drawings.start_next(edit it, id))

@@ -85,7 +85,7 @@ test "a shipment that was presented last month can still be closed" {
   expect tab.value(css(".entry + .entry textarea")) == "BW-1152"
 }
 
-test "papers that never complied can't be closed, before their deadline or after it" {
+test "papers that never complied can't be closed on the amendment route, early or late" {
   entered_on = today.plus_days(each(0, -30)) else panic("that's this year")
   tab = open_saved(sample.flawed(entered_on), "letter")
   expect tab.is_visible("Amendment request")

@@ -6,7 +6,7 @@ import ../rules/letters
 import ../rules/waivers { Declared }
 import ./fields { Card }
 import ./findings { FindingGroup }
-import ./follow_up { BuyersAnswer }
+import ./follow_up { AfterPresenting, BuyersAnswer }
 import ./letter_sheet { LetterSheet }
 import ./outcome { BankCard, SendButtons }
 
@@ -48,6 +48,7 @@ pub view WaiverLetters(declared: Declared, findings: List<Finding>) {
         <BankCard dossier={declared.dossier} letter={@letter}/>
       }
       <BuyersAnswer declared={declared}/>
+      <AfterPresenting dossier={declared.dossier} has_discrepancies={true}/>
       <FindingGroup dossier={declared.dossier} findings={findings} remedy={:keep}/>
     </div>
   </tabs.Panel>

@@ -2,7 +2,8 @@ import test_tabs { BrowserTab, becomes_true, css, in_row, open_tab, role, wait }
 import ../rules/dossier { Dossier }
 import ../rules/helpers { day, late_sample, on_waiver_route }
 import ../rules/sample
-import ./browsing { open_saved, show_step, stamp, today }
+import ../rules/terms { Kind }
+import ./browsing { open_saved, save, show_step, stamp, today }
 
 with test_tabs
 
@@ -256,4 +257,64 @@ test "two tabs can each tick a discrepancy without losing the other's" {
   second.click(panels_tick)
   expect becomes_true(5s, () => first.is_checked(panels_tick) and second.is_checked(late_tick))
   expect statuses(first) == [waived, waived]
+}
+
+const question = "Has the bank paid or accepted the documents?"
+
+fn stored(tab: BrowserTab) -> Dossier {
+  file = tab.stored_file("credits/saved") else panic("it's saved")
+  Dossier.from_file(file.body.utf8_lossy()) else panic("it's a dossier")
+}
+
+test "a shipment with discrepancies is closed in full once the bank has paid, and raises no limit" {
+  set_time_limit(120s)
+  in_march = open_waiver(late_sample(today))
+  in_march.click(late_tick)
+  before = stored(in_march)
+  in_march.close()
+  wait(24h * 50)
+  tab = open_tab("/?credit=saved&step=letter")
+  expect tab.has_text(css(".addressing"), "20 Apr 2027")
+  tab.click("Start the next shipment")
+  expect tab.is_visible(question)
+  tab.click("No")
+  expect stored(tab) == before
+
+  tab.click("Start the next shipment")
+  tab.click("Yes")
+  expect tab.value(css(".entry + .entry textarea")) == "BW-1152"
+  var next = stored(tab)
+  expect next.credit == before.credit
+  expect next.earlier.map(drawing => drawing.reference) == ["BW-1107", "BW-1152"]
+  closed = next.earlier[1]
+  expect (closed.amount, closed.quantity("panels"), closed.quantity("downlights"))
+    == (81_570, 4_800, 7_000)
+
+  // Only the papers are entered, so the route and the ticks are as closing left them.
+  edit shipment = next.shipment
+  shipment.documents = before.shipment.documents
+  shipment.document_to_edit(:invoice).number = "BW-1200"
+  for kind in Kind.all {
+    shipment.line_to_edit(kind, "panels").quantity = 0
+    shipment.line_to_edit(kind, "downlights").quantity = 1_000
+  }
+
+  (shipment.total, shipment.insured, shipment.originals_issued) = (3_150, 3_465, 3)
+  shipment.shipped_on = day("2027-02-23")
+  shipment.enclosures_in_hand = ["draft"]
+  save(tab, "saved", next)
+  show_step(tab, "Letter")
+  expect tab.texts(css(".letter h2")) == ["Amendment request"]
+  expect not tab.is_visible("Start the next shipment")
+  tab.click("Ask for a waiver")
+  expect listed(tab) == ["Late shipment", "Credit expired", "Late presentation", too_many_panels]
+  expect tab.has_text(css(".letter"), "10,800 PCS (10,800 PCS earlier and 0 PCS now)")
+  expect statuses(tab) == [not_waived, not_waived, not_waived, not_waived]
+}
+
+test "closing asks about the bank with no ticks, and even if the papers complied last month" {
+  last_month = today.plus_days(-30) else panic("that's this year")
+  tab = open_waiver(each(late_sample(today), sample.compliant(last_month)))
+  tab.click("Start the next shipment")
+  expect tab.is_visible(question)
 }

@@ -12,9 +12,10 @@ import ./waivers { declare }
 // Whether the documents may have gone to the bank by now, complying or with their discrepancies
 // declared. The clerk often comes back only with the next shipment, long after this one's deadline.
 pub fn may_close(dossier: Dossier, today: Date) -> Bool {
-  claim result == (declare(dossier, today) is not none or any day: Date {
-    day <= today and complies(dossier, dossier.presentation_day(day))
-  })
+  claim result
+    == (declare(dossier, today) is not none or any day: Date {
+      day <= today and complies(dossier, dossier.presentation_day(day))
+    })
 
   if declare(dossier, today) is not none { return true }
   deadline = dossier.deadline() else return false
@@ -35,7 +36,8 @@ pub fn start_next(edit dossier: Dossier, drawing_id: Str) {
       added.quantities.get(item.id) == some(line_on(old dossier, :invoice, item.id).quantity)
     }
 
-  // No paper, decision or waiver is carried over, and no unreadable term of the credit is forgotten.
+  // No paper, decision or waiver is carried over, and no unreadable term of the credit is
+  // forgotten.
   claim dossier.shipment == Shipment {}
   claim if are_terms_readable(dossier) { are_terms_readable(old dossier) }
 

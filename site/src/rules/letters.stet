@@ -6,10 +6,11 @@ import ./amendment { Request }
 import ./checks/papers
 import ./credit { Copies, Credit }
 import ./dates
-import ./discrepancy { Statement }
+import ./discrepancy { Discrepancy, Statement }
 import ./dossier { Dossier }
 import ./examination { Cleared }
 import ./finding { Change }
+import ./specs/ticks { has_a_tick }
 import ./totals
 import ./waivers { Declared, is_waived }
 
@@ -70,6 +71,12 @@ pub fn amendment_request(credit: Credit, changes: [Change], today: Date) -> Lett
 }
 
 pub fn waiver_request(declared: Declared, today: Date) -> Letter? {
+  spec unwaived = declared.discrepancies.filter(one => not has_a_tick(declared.dossier, one))
+  claim (result is none) == unwaived.is_empty()
+  claim if result is some(letter) {
+    letter.body is :to_waive(listed) and states(listed, unwaived, declared.dossier.credit)
+  }
+
   (dossier, credit) = (declared.dossier, declared.dossier.credit)
   open = declared.discrepancies.filter(one => not is_waived(dossier, one))
   if open.is_empty() { return none }
@@ -92,6 +99,17 @@ pub fn waiver_request(declared: Declared, today: Date) -> Letter? {
 }
 
 pub fn presentation(declared: Declared) -> Letter {
+  claim result.body is :declaration(_, listed)
+    and states(listed, declared.discrepancies, declared.dossier.credit)
+    and every at, one in declared.discrepancies {
+      listed[at].status
+        == if has_a_tick(declared.dossier, one) {
+          "waived by the applicant"
+        } else {
+          "not yet waived"
+        }
+    }
+
   dossier = declared.dossier
   noted = declared.discrepancies.map(one => Noted {
     statement: one.describe(dossier.credit.term(:currency)),
@@ -110,6 +128,12 @@ pub fn presentation(declared: Declared) -> Letter {
       "Please seek the issuing bank's acceptance of the documents despite these "
         + "discrepancies, and tell us of any other at once.\n{dossier.instructions}"
     ).trim(),
+  }
+}
+
+spec fn states(listed: [Noted], discrepancies: [Discrepancy], credit: Credit) -> Bool {
+  listed.size == discrepancies.size and every at, one in discrepancies {
+    listed[at].statement == one.describe(credit.term(:currency))
   }
 }
 

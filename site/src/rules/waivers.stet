@@ -4,7 +4,8 @@ import ./discrepancy { Discrepancy }
 import ./dossier { Dossier }
 import ./examination { examine }
 import ./finding { Finding }
-import ./shipment { Waiver }
+import ./shipment { Shipment, Waiver }
+import ./specs/ticks { has_a_tick }
 
 // Documents that may be presented on `day` with these discrepancies. Only `declare` makes one, and
 // neither of the waiver's letters can be written without it.
@@ -42,12 +43,28 @@ pub fn waiver_for(dossier: Dossier, discrepancy: Discrepancy) -> Waiver {
 }
 
 pub fn is_waived(dossier: Dossier, discrepancy: Discrepancy) -> Bool {
+  claim result == has_a_tick(dossier, discrepancy)
+
   wanted = waiver_for(dossier, discrepancy)
   dossier.shipment.waivers.any(ticked => covers(ticked, wanted))
 }
 
 // Ticks that no longer count are kept, since they count again if their facts come back.
 pub fn set_waived(edit dossier: Dossier, waiver: Waiver, is_ticked: Bool) {
+  claim if waiver == waiver_for(old dossier, waiver.discrepancy) {
+    has_a_tick(dossier, waiver.discrepancy) == is_ticked
+  }
+
+  // No other tick appears, and neither the credit nor any paper changes.
+  claim every tick in dossier.shipment.waivers {
+    (old dossier).shipment.waivers.has(tick) or (is_ticked and tick == waiver)
+  }
+
+  claim identical(dossier, Dossier {
+    ..old dossier,
+    shipment: Shipment { ..(old dossier).shipment, waivers: dossier.shipment.waivers },
+  })
+
   edit waivers = dossier.shipment.waivers
   if not is_ticked {
     waivers.retain(ticked => not covers(ticked, waiver))

@@ -5,11 +5,15 @@ import ./checks/limits
 import ./checks/papers
 import ./checks/texts
 import ./checks/timing
+import ./discrepancy { Discrepancy }
 import ./dossier { Dossier }
-import ./finding { Change, Finding, are_settled, asks_for, awaits_entry, can_quote }
+import ./finding {
+  Change, Finding, are_settled, are_settled_but_for, asks_for, awaits_entry, can_quote, reports,
+}
 import ./specs/blanks { filled_in_has_figures, is_filled_in, is_quotable }
 import ./specs/compliance { complies }
 import ./specs/decisions { is_all_accepted, kept_is_accepted }
+import ./specs/declarations { complies_but_for, is_real }
 import ./specs/entries { shows_every_difference }
 import ./specs/form { is_readable }
 import ./specs/remedies { is_called_for }
@@ -29,6 +33,16 @@ pub fn examine(dossier: Dossier, today: Date) -> List<Finding> {
 
   claim awaits_entry(result) == not (is_readable(dossier) and is_filled_in(dossier))
   claim can_quote(result) == is_quotable(dossier)
+
+  // The buyer's findings have their facts right, and those are all that's wrong if no other is
+  // open.
+  claim every one: Discrepancy {
+    if reports(result, one) { is_real(dossier, day, one) }
+  }
+
+  claim every listed: List<Discrepancy> {
+    if are_settled_but_for(result, listed) { complies_but_for(dossier, day, listed) }
+  }
 
   proof filled_in_has_figures(dossier)
   late = timing.check(dossier, today)
@@ -50,6 +64,14 @@ fn joined(first: [Finding], second: [Finding]) -> List<Finding> {
 
   claim awaits_entry(result) == (awaits_entry(first) or awaits_entry(second))
   claim can_quote(result) == (can_quote(first) and can_quote(second))
+  claim every one: Discrepancy {
+    reports(result, one) == (reports(first, one) or reports(second, one))
+  }
+
+  claim every listed: List<Discrepancy> {
+    are_settled_but_for(result, listed)
+      == (are_settled_but_for(first, listed) and are_settled_but_for(second, listed))
+  }
 
   first + second
 }

@@ -78,12 +78,28 @@ pub fn are_settled(findings: [Finding]) -> Bool { findings.all(finding => not fi
 
 // The buyer's findings, as the bank is told of them. Those on one wording come to one discrepancy.
 pub fn discrepancies(findings: [Finding]) -> List<Discrepancy> {
+  claim every one: Discrepancy { result.has(one) == reports(findings, one) }
+  claim every later in 0..result.size { not result[..later].has(result[later]) }
+
   var listed = List<Discrepancy>()
-  for found in findings {
+  for at, found in findings {
+    invariant every one: Discrepancy { listed.has(one) == reports(findings[..at], one) }
+
     if found.discrepancy is some(one) and not listed.has(one) { listed.push(one) }
   }
 
   listed
+}
+
+pub spec fn reports(findings: [Finding], discrepancy: Discrepancy) -> Bool {
+  any found in findings { found.discrepancy == discrepancy }
+}
+
+// Whether these findings leave nothing in the way but what's listed.
+pub spec fn are_settled_but_for(findings: [Finding], listed: [Discrepancy]) -> Bool {
+  every found in findings {
+    found.remedy == :keep or (found.discrepancy is some(one) and listed.has(one))
+  }
 }
 
 pub spec fn asks_for(findings: [Finding], change: Change) -> Bool {

@@ -3,8 +3,10 @@ import time { Date }
 import ./discrepancy { Discrepancy }
 import ./dossier { Dossier }
 import ./examination { examine }
-import ./finding { Finding }
+import ./finding { Finding, reports }
 import ./shipment { Shipment, Waiver }
+import ./specs/compliance { complies }
+import ./specs/declarations { complies_but_for, is_real }
 import ./specs/ticks { has_a_tick }
 
 // Documents that may be presented on `day` with these discrepancies. Only `declare` makes one, and
@@ -14,8 +16,28 @@ pub type Declared {
   pub readonly day: Date,
   pub readonly discrepancies: List<Discrepancy>,
 }
+  claim complies_but_for(@dossier, @day, @discrepancies)
+  claim every one in @discrepancies { is_real(@dossier, @day, one) }
+
+  // Whatever is ticked, these papers don't get a cover schedule.
+  claim not complies(@dossier, @day)
 
 pub fn declare(dossier: Dossier, today: Date) -> Declared? {
+  spec examined = examine(dossier, today)
+  claim (result is not none)
+    == (dossier.shipment.letter_route == :waiver
+      and (any found in examined { found.remedy == :amend })
+      and every found in examined {
+        found.remedy is :amend | :keep
+          and found.discrepancy is not some(:wording(:unit(_) | :term(:currency), _, _, _, _))
+      })
+
+  claim if result is some(declared) {
+    identical(declared.dossier, dossier)
+      and declared.day == dossier.presentation_day(today)
+      and every one: Discrepancy { declared.discrepancies.has(one) == reports(examined, one) }
+  }
+
   if dossier.shipment.letter_route != :waiver { return none }
   findings = examine(dossier, today)
   if findings.any(found => found.remedy is :correct | :enter) or is_in_another_measure(findings) {
@@ -29,7 +51,9 @@ pub fn declare(dossier: Dossier, today: Date) -> Declared? {
 
 // Shipments can't be added up against the credit while a unit or the currency is to be amended.
 pub fn is_in_another_measure(findings: [Finding]) -> Bool {
-  findings.any(found => found.change is some(:wording(:unit(_) | :term(:currency), _)))
+  findings.any(
+    found => found.discrepancy is some(:wording(:unit(_) | :term(:currency), _, _, _, _))
+  )
 }
 
 // What a tick on this discrepancy records.

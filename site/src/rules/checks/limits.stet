@@ -1,9 +1,12 @@
 // Checks all the shipments together against the credit's amount and quantities.
 import ../credit { Credit, Item }
-import ../discrepancy { Breach }
+import ../discrepancy { Breach, Discrepancy }
 import ../dossier { Dossier }
 import ../figures { Figure, Number, measure }
-import ../finding { Change, Finding, are_settled, asks_for, awaits_entry }
+import ../finding {
+  Change, Finding, are_settled, are_settled_but_for, asks_for, awaits_entry, reports,
+}
+import ../specs/declarations
 import ../specs/entries { line_on }
 import ../specs/form { is_readable }
 import ../specs/remedies
@@ -22,6 +25,15 @@ pub fn check(dossier: Dossier) -> List<Finding> {
   }
 
   claim not awaits_entry(result)
+  claim every one: Discrepancy {
+    if reports(result, one) { declarations.gives_limit(dossier, one) }
+  }
+
+  claim every listed: List<Discrepancy> {
+    if is_readable(dossier) and sums.has_figures(dossier) and are_settled_but_for(result, listed) {
+      declarations.are_limits_declared(dossier, listed)
+    }
+  }
 
   var found = dossier.credit.items.filter_map(item => check_quantity(dossier, item))
   if check_amount(dossier) is some(finding) { found.push(finding) }
@@ -50,6 +62,8 @@ fn check_quantity(dossier: Dossier, item: Item) -> Finding? {
   claim every change: Change {
     (result?.change == change) == remedies.quantity_calls_for(dossier, item, change)
   }
+
+  claim if result?.discrepancy is some(one) { declarations.gives_quantity(dossier, item, one) }
 
   tally = try quantity_tally(dossier, item)
   if passes(dossier, tally, dossier.shipment.invoiced(item.id)) { return none }
@@ -100,6 +114,8 @@ fn check_amount(dossier: Dossier) -> Finding? {
   claim every change: Change {
     (result?.change == change) == remedies.amount_calls_for(dossier, change)
   }
+
+  claim if result?.discrepancy is some(one) { declarations.gives_amount(dossier, one) }
 
   tally = try amount_tally(dossier)
   if passes(dossier, tally, dossier.shipment.total) { return none }

@@ -1,10 +1,14 @@
 // Checks what's particular to each document, and that there are enough of them.
 import ../credit { Copies }
 import ../dates
+import ../discrepancy { Discrepancy }
 import ../dossier { Dossier }
 import ../figures { Number }
-import ../finding { Change, Finding, are_settled, asks_for, awaits_entry }
+import ../finding {
+  Change, Finding, are_settled, are_settled_but_for, asks_for, awaits_entry, reports,
+}
 import ../specs/blanks { filled_in_has_figures, is_filled_in }
+import ../specs/declarations { gives_carriage, is_carriage_declared }
 import ../specs/form { is_readable, is_required }
 import ../specs/particulars
 import ../specs/remedies { carriage_calls_for }
@@ -22,6 +26,15 @@ pub fn check(dossier: Dossier) -> List<Finding> {
   }
 
   claim not awaits_entry(result)
+  claim every one: Discrepancy {
+    if reports(result, one) { gives_carriage(dossier, one) }
+  }
+
+  claim every listed: List<Discrepancy> {
+    if is_readable(dossier) and is_filled_in(dossier) and are_settled_but_for(result, listed) {
+      particulars.are_particulars_right(dossier) and is_carriage_declared(dossier, listed)
+    }
+  }
 
   single = [
     nothing_shipped(dossier),

@@ -3,9 +3,14 @@ import ../choices
 import ../differences { Difference }
 import ../discrepancy { Discrepancy }
 import ../dossier { Dossier }
-import ../finding { Change, Finding, Remedy, are_settled, asks_for, awaits_entry }
+import ../finding {
+  Change, Finding, Remedy, are_settled, are_settled_but_for, asks_for, awaits_entry, reports,
+}
 import ../ports
 import ../specs/decisions { all_are_kept, are_differences_kept }
+import ../specs/declarations {
+  are_wordings_declared, gives_any_wording, gives_wording, is_kept_or_declared,
+}
 import ../specs/entries { shows_every_difference }
 import ../specs/harbors { ports_agree }
 import ../specs/remedies { difference_calls_for, rewordings_are_listed, wording_calls_for }
@@ -20,6 +25,15 @@ pub fn check(dossier: Dossier) -> List<Finding> {
   }
 
   claim not awaits_entry(result)
+  claim every one: Discrepancy {
+    if reports(result, one) { gives_any_wording(dossier, one) }
+  }
+
+  claim every listed: List<Discrepancy> {
+    if are_settled_but_for(result, listed) {
+      ports_agree(dossier) and are_wordings_declared(dossier, listed)
+    }
+  }
 
   all = differences.find_all(dossier)
   findings = report_all(dossier, ports.conflicts(dossier), all)
@@ -46,6 +60,17 @@ fn report_all(dossier: Dossier, conflicts: [Difference], all: [Difference]) -> L
   }
 
   claim not awaits_entry(result)
+  claim every one: Discrepancy {
+    if reports(result, one) {
+      any difference in all { gives_wording(dossier, difference, one) }
+    }
+  }
+
+  claim every listed: List<Discrepancy> {
+    if are_settled_but_for(result, listed) {
+      conflicts.is_empty() and every one in all { is_kept_or_declared(dossier, one, listed) }
+    }
+  }
 
   // While the credit's port is blank, a conflict is among the differences too.
   others = all.filter(difference => not conflicts.has(difference))
@@ -85,6 +110,8 @@ fn report(dossier: Dossier, difference: Difference) -> Finding {
   claim every change: Change {
     (result.change == change) == difference_calls_for(dossier, difference, change)
   }
+
+  claim if result.discrepancy is some(one) { gives_wording(dossier, difference, one) }
 
   finding = Finding {
     place: :document(difference.kind),

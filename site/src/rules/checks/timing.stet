@@ -2,8 +2,12 @@
 import time { Date, days_between }
 import ../dates
 import ../deadline { Days }
+import ../discrepancy { Discrepancy }
 import ../dossier { Dossier }
-import ../finding { Change, Finding, are_settled, asks_for, awaits_entry }
+import ../finding {
+  Change, Finding, are_settled, are_settled_but_for, asks_for, awaits_entry, reports,
+}
+import ../specs/declarations { are_dates_declared, gives_dates }
 import ../specs/form { is_readable }
 import ../specs/particulars { are_all_issued_by, is_in_time }
 import ../specs/remedies { dates_call_for }
@@ -21,6 +25,17 @@ pub fn check(dossier: Dossier, today: Date) -> List<Finding> {
   }
 
   claim not awaits_entry(result)
+  claim every one: Discrepancy {
+    if reports(result, one) { gives_dates(dossier, judged_on, one) }
+  }
+
+  claim every listed: List<Discrepancy> {
+    if is_readable(dossier)
+        and dossier.deadline() is not none
+        and are_settled_but_for(result, listed) {
+      are_dates_declared(dossier, judged_on, listed) and are_all_issued_by(dossier, judged_on)
+    }
+  }
 
   day = dossier.presentation_day(today)
   var found = List<Finding>()

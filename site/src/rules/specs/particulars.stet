@@ -31,12 +31,19 @@ pub spec fn are_all_issued_by(dossier: Dossier, day: Date) -> Bool {
 pub spec fn are_papers_in_order(dossier: Dossier) -> Bool {
   opaque
   (credit, shipment) = (dossier.credit, dossier.shipment)
+  are_particulars_right(dossier)
+    and (shipment.is_clean or credit.allows_claused_bill)
+    and (shipment.routing != :loose or credit.allows_transshipment)
+}
+
+// These are the clerk's to get right, and can't be declared as discrepancies.
+pub spec fn are_particulars_right(dossier: Dossier) -> Bool {
+  opaque
+  (credit, shipment) = (dossier.credit, dossier.shipment)
   ships_something(dossier)
     and adds_up(dossier)
     and is_new_invoice(dossier)
     and shipment.is_on_board
-    and (shipment.is_clean or credit.allows_claused_bill)
-    and (shipment.routing != :loose or credit.allows_transshipment)
     and (not is_required(credit, :insurance)
       or (is_covered(dossier) and is_covered_in_time(dossier)))
     and every kind: Kind { not is_required(credit, kind) or has_enough(dossier, kind) }

@@ -3,10 +3,11 @@ import time { Date }
 import ./discrepancy { Discrepancy }
 import ./dossier { Dossier }
 import ./examination { examine }
-import ./finding { Finding, reports }
+import ./finding { Change, Finding, reports }
 import ./shipment { Shipment, Waiver }
 import ./specs/compliance { complies }
 import ./specs/declarations { complies_but_for, is_real }
+import ./specs/remedies { is_called_for }
 import ./specs/ticks { has_a_tick }
 
 // Documents that may be presented on `day` with these discrepancies. Only `declare` makes one, and
@@ -106,4 +107,18 @@ fn covers(ticked: Waiver, wanted: Waiver) -> Bool {
       day <= named and wanted.discrepancy == :late_presentation(period, shipped_on, day)
     else => ticked.discrepancy == wanted.discrepancy
   }
+}
+
+// No route or tick makes papers comply, or changes what the buyer has to be asked for.
+pub proof fn waivers_change_nothing(before: Dossier, after: Dossier, day: Date, change: Change) {
+  spec letter_route = after.shipment.letter_route
+  spec waivers = after.shipment.waivers
+
+  require identical(after, Dossier {
+    ..before,
+    shipment: Shipment { ..before.shipment, letter_route, waivers },
+  })
+
+  claim complies(after, day) == complies(before, day)
+  claim is_called_for(after, day, change) == is_called_for(before, day, change)
 }

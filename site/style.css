@@ -115,6 +115,7 @@ button:not([class], [role], [aria-pressed], th *, [role=alert] *, [role=status] 
 .fields.compact { grid-template-columns: repeat(auto-fit, minmax(9rem, 1fr)) }
 .pair { display: grid; grid-template-columns: 1fr 1fr; gap: 0.75rem }
 .options { display: flex; flex-wrap: wrap; gap: 0.6rem 1.5rem }
+label:has([type=checkbox]) { overflow-wrap: anywhere }
 .field { display: grid; align-content: start; gap: 0.25rem; min-width: 0 }
 .field :is(input, textarea) { width: 100%; min-width: 0; font-family: var(--font-typed) }
 .field textarea { min-height: 2rem; padding-block: 5px; line-height: 20px; resize: none }

@@ -10,7 +10,7 @@ p, dd { max-width: none; overflow-wrap: anywhere; white-space: pre-wrap }
 header { padding-bottom: 0.8rem; border-bottom: 3px double; text-align: center }
 header p { letter-spacing: 0.06em }
 h2 { margin-top: 0.3rem; font-size: 1.9rem }
-h3 { margin: 0; font: inherit; font-weight: 700 }
+h3 { margin: 0; font: inherit; font-weight: 700; overflow-wrap: anywhere }
 .addressing { display: flex; flex-wrap: wrap; justify-content: space-between; gap: 0 2rem }
 
 dl {

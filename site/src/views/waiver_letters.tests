@@ -318,3 +318,24 @@ test "closing asks about the bank with no ticks, and even if the papers complied
   tab.click("Start the next shipment")
   expect tab.is_visible(question)
 }
+
+test "both letters and their ticks fit a phone, even with a long word" {
+  set_time_limit(120s)
+  var dossier = late_sample(today)
+  dossier.credit.items[0].description = "600X600MM_".repeat(8)
+  for kind in Kind.all {
+    dossier.shipment.line_to_edit(kind, "panels").description = dossier.credit.items[0].description
+  }
+
+  tab = open_waiver(dossier)
+  tab.resize(360, 740)
+  for title in [request, presentation] {
+    show_letter(tab, title)
+    expect not tab.overflows_horizontally(css("html"))
+  }
+}
+
+test "random use doesn't break the waiver route" {
+  set_time_limit(120s)
+  open_waiver(late_sample(today)).run_random_steps(40)
+}

@@ -55,7 +55,8 @@ means, apart from the code that checks it.
   shipments are prohibited, nor are they if there's an earlier one, or if this one falls short. However a
   unit is read, a quantity is never given more than the stated tolerance, or else 5%. Starting the next
   shipment carries over the amount and each quantity, exactly once, and none of the papers or choices. It
-  may be started exactly if the papers comply today or would have on an earlier day.
+  may be started exactly if the papers comply today, would have on an earlier day, or have a presentation
+  with discrepancies.
 - *Only tested:* taking the capitals, marks and plural off a unit before it's looked up, and drawing the
   button for the next shipment.
 
@@ -122,18 +123,31 @@ back when it's ticked again.
   change no unit.
 
 **A presentation with discrepancies leaves out nothing that keeps the papers from complying.** Its discrepancies
-are the buyer's findings on the day of presentation, and the very same wording on several documents is one. There's
-neither it nor a waiver request while anything is left to correct or enter, or a unit or the currency is to be amended.
+are the buyer's findings on the day of presentation, and the very same wording on several documents is one.
+- *Proved:* the waiver's letters can be written exactly if that route is chosen, a finding is the buyer's, nothing
+  is left to correct or enter, and no unit or currency is to be amended. Each rule of compliance is then kept, or
+  just how it's broken is in the bank's letter. Each discrepancy is listed once, and is real: its dates, totals,
+  limit and wordings come from the entries, and a wording names exactly the documents that have it.
+- *Only tested:* that one wording's findings come to a single discrepancy, putting a discrepancy into words, the rest
+  of each letter, and drawing or copying it. This rests on the same judgments of wording as the cover schedule does.
 
 **A discrepancy is called waived only while a tick counts for it.** That's while its facts, and the invoice's number
 and total, are as they were when it was ticked. A waiver of expiry or late presentation also covers an earlier day.
+- *Proved:* the bank's letter says "waived by the applicant" exactly if a saved tick counts, and otherwise "not yet
+  waived". The request has just those that aren't waived, and there's one exactly if there are any. Ticking makes
+  a tick count, unticking leaves none that does, and neither adds any other tick.
+- *Only tested:* that each checkbox shows and saves its own tick, and that ticks last through a reload or a file.
 
 **A waiver never changes the credit, clears the papers or carries over to another shipment.**
+- *Proved:* ticking changes nothing but the ticks. No route or tick alters whether the papers comply, or which changes
+  their findings call for. Papers that have a presentation with discrepancies don't comply. The next shipment starts on
+  the amendment route, with no ticks and the same credit.
+- *Only tested:* that the findings' text and the amendment request stay the same too, and which question closing asks.
 
 It's also proved that deleting a credit, applying an amendment and closing a shipment each follow a yes to
 a question. All the proofs are about calls that don't panic, as a sum too large to hold would.
 
-Everything else is only tested. That includes the SWIFT reader, the letters, saving, and all that the
+Everything else is only tested. That includes the SWIFT reader, the letters' text, saving, and all that the
 page draws.
 
 ## Decisions where the brief is silent
@@ -189,6 +203,8 @@ page draws.
   tick that counts just then, including one for a later day.
 - A tick names the day of presentation that's shown when it's made. With no planned day that's today, so a tick for
   expiry or late presentation stops counting tomorrow.
+- A wording becomes a discrepancy by being the buyer's, so by "Ask the buyer to amend" on Check. As before, that
+  can be chosen for only one wording of a field at a time.
 - The waiver's two letters are shown one at a time, so that each prints by itself. The request is dated today, and
   the bank's letter on the day of presentation.
 - A planned day after the deadline is the buyer's to amend, even while presenting today would do.
@@ -203,7 +219,8 @@ bank has the last word.
 ## The code
 
 site/src/rules has the rules, with no vars or views. Start at examination.stet, whose `Cleared` is
-the only thing that a cover schedule can be written from. rules/specs states the rules a second time, for
+the only thing that a cover schedule can be written from, as `Declared` in waivers.stet is for the waiver's
+letters. rules/specs states the rules a second time, for
 the proofs, starting at compliance.stet. So a rule that changes has to change in both, and the two must
 never be merged. site/src/views has the screens, desk.stet the saved state, and navigation.stet the address.
 

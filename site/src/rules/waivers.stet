@@ -19,6 +19,7 @@ pub type Declared {
 }
   claim complies_but_for(@dossier, @day, @discrepancies)
   claim every one in @discrepancies { is_real(@dossier, @day, one) }
+  claim every at, one in @discrepancies { not @discrepancies[..at].has(one) }
 
   // Whatever is ticked, these papers don't get a cover schedule.
   claim not complies(@dossier, @day)

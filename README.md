@@ -29,6 +29,10 @@ While the papers need an amendment, Letter also offers **Ask for a waiver**. Tha
 the buyer and a presentation with discrepancies for the bank. Tick each discrepancy that the buyer waives, and
 start the next shipment once the bank has paid or accepted the documents. The bank may refuse even after a waiver.
 
+On the day that the papers reach the bank, choose **Mark as presented** beside the bank's letter. The countdown
+stops, and the findings and that letter stay as they were. You can still tick what the buyer waives, and start the
+next shipment. To change anything else, first choose **Not presented after all**.
+
 The menu saves a credit to a file, as a backup or for a colleague.
 
 ## The rules that it keeps
@@ -144,6 +148,11 @@ and total, are as they were when it was ticked. A waiver of expiry or late prese
   the amendment route, with no ticks and the same credit.
 - *Only tested:* that the findings' text and the amendment request stay the same too, and which question closing asks.
 
+**Presented papers stay as they were on that day.** They can be marked while the bank's letter is dated today. The
+passing of days then adds no finding and makes no tick lapse.
+
+**Marking or unmarking changes no term of the credit, no paper and no tick.**
+
 It's also proved that deleting a credit, applying an amendment and closing a shipment each follow a yes to
 a question. All the proofs are about calls that don't panic, as a sum too large to hold would.
 
@@ -163,7 +172,8 @@ page draws.
   four digits, or if it's like 02/03/2027, where day and month could be confused. There's no calendar to pick
   from, since the browser's date field doesn't tell the page about a date that isn't whole.
 - A deadline on a weekend or a holiday isn't moved, though UCP 600 may allow that. A weekend gets a warning.
-- Documents are judged as of the latest of today, the planned day and the day of shipment.
+- Documents are judged as of the latest of today, the planned day and the day of shipment. Once they're marked as
+  presented, they're judged as of that day.
 - A difference only in capitals, spacing or punctuation is shown, but doesn't hold up the schedule. Any
   other does, until it's dealt with. Differences that are kept stay on the screen beside the letter, and
   aren't printed in it. A word that's split or joined, as in HONGKONG or M/T, is another spelling, which the
@@ -202,11 +212,17 @@ page draws.
 - A tick that has stopped counting is kept, and counts again if the facts come back. Unticking takes away every
   tick that counts just then, including one for a later day.
 - A tick names the day of presentation that's shown when it's made. With no planned day that's today, so a tick for
-  expiry or late presentation stops counting tomorrow.
+  expiry or late presentation stops counting tomorrow, unless the papers are marked as presented.
 - A wording becomes a discrepancy by being the buyer's, so by "Ask the buyer to amend" on Check. As before, that
   can be chosen for only one wording of a field at a time.
 - The waiver's two letters are shown one at a time, so that each prints by itself. The request is dated today, and
   the bank's letter on the day of presentation.
+- While papers are marked as presented, the forms can be read but not changed, or the letter would no longer be the
+  one that went. That includes the credit, the earlier shipments, the choices on wording, the bank's name and the
+  payment instructions. So an amendment that arrives meanwhile is entered once the next shipment is started.
+- "Not presented after all" is on Check and on Letter, and asks no question. Only today can be recorded, so a mark
+  that's taken off on a later day can't be made again for its own.
+- In the list, presented credits are in order of deadline among themselves. Sorting by a column mixes them with the rest.
 - A planned day after the deadline is the buyer's to amend, even while presenting today would do.
 - A request to make a counted unit a measured one may also ask for what the new 5% would have allowed, such
   as partial shipments for 98 of 100.

@@ -74,11 +74,19 @@ pub fn Dossier.deadline(self) -> Date? {
   deadline.last_day(try @credit.expiry, try @shipment.shipped_on, try @credit.period)
 }
 
+pub fn Dossier.is_presented(self) -> Bool { @shipment.presented_on is not none }
+
+// Every check takes its day from here, so the calendar stops for papers that have been presented.
 pub fn Dossier.presentation_day(self, today: Date) -> Date {
   spec days = [today, @shipment.planned_day else today, @shipment.shipped_on else today]
-  claim days.has(result) and every day in days { day <= result }
+  claim if @shipment.presented_on is some(presented_on) {
+    result == presented_on
+  } else {
+    days.has(result) and every day in days { day <= result }
+  }
 
-  deadline.presentation_day(today, @shipment.planned_day, @shipment.shipped_on)
+  @shipment.presented_on
+    else deadline.presentation_day(today, @shipment.planned_day, @shipment.shipped_on)
 }
 
 pub fn Dossier.from_file(text: Str) -> Dossier? {

@@ -103,7 +103,8 @@ pub type Cleared { pub readonly dossier: Dossier, pub readonly day: Date }
 pub fn clear(dossier: Dossier, today: Date) -> Cleared? {
   claim (result is not none) == complies(dossier, dossier.presentation_day(today))
   claim (result is not none) == are_settled(examine(dossier, today))
-  claim if result is some(cleared) { cleared.day >= today and identical(cleared.dossier, dossier) }
+  claim if result is some(cleared) { identical(cleared.dossier, dossier) }
+  claim if result is some(cleared) { cleared.day >= (dossier.shipment.presented_on else today) }
   claim if result is some(cleared) { cleared.day == dossier.presentation_day(today) }
 
   if not are_settled(examine(dossier, today)) { return none }

@@ -3,6 +3,7 @@ import ./credit { Item, StatedTolerance }
 import ./dossier { Dossier, Drawing }
 import ./figures { Figure }
 import ./finding { Finding, Remedy }
+import ./presenting
 import ./sample
 import ./shipment { Line }
 import ./terms { Kind }
@@ -28,6 +29,12 @@ pub fn late_sample(on: Date) -> Dossier {
 
 pub fn on_waiver_route(take dossier: Dossier) -> Dossier {
   dossier.shipment.letter_route = :waiver
+  dossier
+}
+
+pub fn presented(take dossier: Dossier, on: Date) -> Dossier {
+  presenting.mark(edit dossier, on)
+  if not dossier.is_presented() { panic("there's no letter for the bank on that day") }
   dossier
 }
 

@@ -74,6 +74,8 @@ pub data Shipment {
   requested: List<Change> = [],
   letter_route: LetterRoute = :amendment,
   waivers: List<Waiver> = [],
+  // The day that these papers reached the bank, once the clerk has marked them as presented.
+  presented_on: Date? = none,
 }
 
 pub Shipment is Json

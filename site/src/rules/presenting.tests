@@ -1,0 +1,68 @@
+import ./drawings
+import ./examination { examine }
+import ./helpers { day, late_sample, on_waiver_route, presented, today }
+import ./letters { Letter }
+import ./sample
+import ./waivers { set_waived, waiver_for }
+
+fn bank_letter(dossier: Dossier, on: Date) -> Letter? {
+  if clear(dossier, on) is some(cleared) { return letters.cover_schedule(cleared) }
+  letters.presentation(try declare(dossier, on))
+}
+
+// The sample on the waiver route, with a tick on each discrepancy that it has on that day.
+fn all_waived(is_late: Bool, on: Date) -> Dossier {
+  var dossier = on_waiver_route(if is_late { late_sample(today) } else { sample.compliant(today) })
+  for one in declare(dossier, on)?.discrepancies else [] {
+    set_waived(edit dossier, waiver_for(dossier, one), true)
+  }
+
+  dossier
+}
+
+test "papers can be marked just while the bank's letter is dated today" {
+  expect may_mark(sample.compliant(today), today)
+  expect may_mark(on_waiver_route(late_sample(today)), today)
+  expect not may_mark(late_sample(today), today)
+  expect not may_mark(sample.flawed(today), today)
+  expect not may_mark(on_waiver_route(sample.flawed(today)), today)
+  expect not may_mark(Dossier {}, today)
+
+  // The deadline is 23 January.
+  expect may_mark(sample.compliant(today), day("2027-01-23"))
+  expect not may_mark(sample.compliant(today), day("2027-01-24"))
+
+  // The goods go on board on 2 January.
+  expect bank_letter(sample.compliant(today), day("2027-01-01"))?.date == day("2027-01-02")
+  expect not may_mark(sample.compliant(today), day("2027-01-01"))
+}
+
+test "a second mark doesn't move the day" {
+  var dossier = presented(sample.compliant(today), today)
+  mark(edit dossier, day("2027-01-09"))
+  expect dossier.shipment.presented_on == today
+}
+
+// The days run from well within the deadline to after the expiry.
+type Delay = Int where 0 <= it <= 30
+
+test "presented papers keep their findings, ticks and letter on any other day" (
+  is_late: Bool,
+  delay: Delay,
+  other_day: Date,
+) {
+  on = today.plus_days(delay) else panic("that's this year")
+  before = all_waived(is_late, on)
+  after = presented(before, on)
+  expect examine(after, other_day) == examine(before, on)
+  expect bank_letter(before, on)?.date == on
+  expect bank_letter(after, other_day) == bank_letter(before, on)
+  expect drawings.may_close(after, other_day)
+}
+
+test "taking the mark off leaves the dossier as it was" {
+  before = all_waived(each(false, true), today)
+  var dossier = presented(before, today)
+  unmark(edit dossier)
+  expect dossier == before
+}

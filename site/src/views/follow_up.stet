@@ -1,5 +1,6 @@
 // What the clerk does once a letter has been acted on.
 import page
+import time { Date }
 import widgets/dialog
 import widgets/toasts
 import ../desk
@@ -8,8 +9,10 @@ import ../rules/amendment
 import ../rules/dossier { Dossier }
 import ../rules/drawings
 import ../rules/finding { Change }
+import ../rules/presenting
 import ../rules/waivers { Declared }
 import ./fields { Card, Checkbox }
+import ./status { presented_on }
 
 pub view AfterAmendment(dossier: Dossier, changes: List<Change>) {
   if dossier.shipment.requested != changes {
@@ -58,12 +61,31 @@ pub view BuyersAnswer(declared: Declared) {
         on.change={desk.change(it => waivers.set_waived(edit it, waiver, value))}
       />
     }
-    if declared.discrepancies.any(one => one is :expired(_, _) | :late_presentation(_, _, _)) {
+    if not dossier.is_presented() and declared.discrepancies.any(one => one is :expired(_, _) | :late_presentation(_, _, _)) {
       <small class="muted">
         "A waiver covers no later day than it names, so set “Day you'll present” on Check before you ask."
       </small>
     }
   </Card>
+}
+
+// This goes beside the bank's letter.
+pub view PresentedMark(dossier: Dossier) {
+  if dossier.shipment.presented_on is some(day) {
+    <Card title={presented_on(day)} about="The findings and the bank's letter stay as they were.">
+      <div><UnmarkButton/></div>
+    </Card>
+  } else if presenting.may_mark(dossier, desk.today) {
+    <Card title="At the bank" about="If these papers reached the bank today, stop the countdown.">
+      <div><button on.click={mark_as_presented(desk.today)}>"Mark as presented"</button></div>
+    </Card>
+  }
+}
+
+fn mark_as_presented(today: Date) { desk.change(it => presenting.mark(edit it, today)) }
+
+pub view UnmarkButton() {
+  <button on.click={desk.change(presenting.unmark)}>"Not presented after all"</button>
 }
 
 pub view AfterPresenting(dossier: Dossier, has_discrepancies: Bool = false) {

@@ -13,7 +13,7 @@ import ../rules/shipment { LetterRoute }
 import ../rules/waivers
 import ./fields { Card, CountField, TextField }
 import ./findings { FindingGroup }
-import ./follow_up { AfterAmendment, AfterPresenting }
+import ./follow_up { AfterAmendment, AfterPresenting, PresentedMark }
 import ./letter_sheet { LetterSheet }
 import ./waiver_letters { WaiverLetters }
 
@@ -21,7 +21,7 @@ pub view Outcome(dossier: Dossier, findings: List<Finding>) {
   live verdict = examination.verdict(findings)
   live changes = amendment.changes_needed(dossier, desk.today)
 
-  if @verdict == :needs_amendment { <RouteChoice chosen={dossier.shipment.letter_route}/> }
+  if @verdict == :needs_amendment and not dossier.is_presented() { <RouteChoice chosen={dossier.shipment.letter_route}/> }
   if examination.clear(dossier, desk.today) is some(cleared) {
     <CoverSchedule cleared={cleared} findings={findings}/>
   } else if waivers.declare(dossier, desk.today) is some(declared) {
@@ -81,6 +81,7 @@ view CoverSchedule(cleared: Cleared, findings: List<Finding>) {
     <LetterSheet letter={@letter}/>
     <div class="stack screen-only">
       <BankCard dossier={cleared.dossier} letter={@letter}/>
+      <PresentedMark dossier={cleared.dossier}/>
       <FindingGroup dossier={cleared.dossier} findings={findings} remedy={:keep}/>
       <AfterPresenting dossier={cleared.dossier}/>
     </div>

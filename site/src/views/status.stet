@@ -24,6 +24,8 @@ pub fn countdown(today: Date, deadline: Date) -> Text {
   if left > 0 { "{dates.days(left)} left" } else { "Passed {dates.days(-left)} ago" }
 }
 
+pub fn presented_on(day: Date) -> Text { "Presented on {dates.show(day)}" }
+
 pub view Stamp(verdict: Verdict) {
   <p class="stamp {tone_of(verdict)}" role="status">{title_of(verdict)}</p>
 }

@@ -6,7 +6,7 @@ import ../rules/letters
 import ../rules/waivers { Declared }
 import ./fields { Card }
 import ./findings { FindingGroup }
-import ./follow_up { AfterPresenting, BuyersAnswer }
+import ./follow_up { AfterPresenting, BuyersAnswer, PresentedMark }
 import ./letter_sheet { LetterSheet }
 import ./outcome { BankCard, SendButtons }
 
@@ -16,7 +16,7 @@ table Reader | label: Str {
 }
 
 pub view WaiverLetters(declared: Declared, findings: List<Finding>) {
-  var chosen = Reader.buyer
+  var chosen = if declared.dossier.is_presented() { Reader.bank } else { Reader.buyer }
   live request = letters.waiver_request(declared, desk.today)
   live readers = Reader.all.filter(reader => reader == :bank or @request is not none)
   live reader = if @readers.has(@chosen) { @chosen } else { Reader.bank }
@@ -47,6 +47,7 @@ pub view WaiverLetters(declared: Declared, findings: List<Finding>) {
       } else {
         <BankCard dossier={declared.dossier} letter={@letter}/>
       }
+      <PresentedMark dossier={declared.dossier}/>
       <BuyersAnswer declared={declared}/>
       <AfterPresenting dossier={declared.dossier} has_discrepancies={true}/>
       <FindingGroup dossier={declared.dossier} findings={findings} remedy={:keep}/>

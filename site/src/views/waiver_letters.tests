@@ -1,9 +1,9 @@
-import test_tabs { BrowserTab, becomes_true, css, in_row, open_tab, role, wait }
+import test_tabs { BrowserTab, becomes_true, css, in_row, open_tab, wait }
 import ../rules/dossier { Dossier }
 import ../rules/helpers { day, late_sample, on_waiver_route }
 import ../rules/sample
 import ../rules/terms { Kind }
-import ./browsing { open_saved, save, show_step, stamp, today }
+import ./browsing { open_saved, save, show_letter, show_step, stamp, stored, today }
 
 with test_tabs
 
@@ -15,11 +15,6 @@ fn open_waiver(dossier: Dossier) -> BrowserTab { open_saved(on_waiver_route(doss
 
 fn letters_offered(tab: BrowserTab) -> List<Text> {
   tab.texts(css("[aria-label=Letters] [role=tab]"))
-}
-
-fn show_letter(tab: BrowserTab, title: Str) {
-  tab.click(role(:tab, title))
-  expect tab.texts(css(".letter h2")) == [title]
 }
 
 fn listed(tab: BrowserTab) -> List<Text> { tab.texts(css(".letter li h3")) }
@@ -260,11 +255,6 @@ test "two tabs can each tick a discrepancy without losing the other's" {
 }
 
 const question = "Has the bank paid or accepted the documents?"
-
-fn stored(tab: BrowserTab) -> Dossier {
-  file = tab.stored_file("credits/saved") else panic("it's saved")
-  Dossier.from_file(file.body.utf8_lossy()) else panic("it's a dossier")
-}
 
 test "a shipment with discrepancies is closed in full once the bank has paid, and raises no limit" {
   set_time_limit(120s)

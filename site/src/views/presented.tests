@@ -1,0 +1,154 @@
+// Marking papers as presented, and coming back to them on a later day.
+import test_tabs { BrowserTab, css, open_tab, wait }
+import time { days_between }
+import ../rules/dossier { Dossier }
+import ../rules/helpers { day, late_sample, on_waiver_route }
+import ../rules/sample
+import ../rules/shipment { Shipment }
+import ./browsing { open_saved, show_letter, show_step, stamp, stored, today }
+
+with test_tabs
+
+const mark = "Mark as presented"
+const unmark = "Not presented after all"
+const request = "Waiver request"
+const presentation = "Presentation with discrepancies"
+const too_many_panels = "Too much shipped of LED PANEL LIGHT 600X600MM 40W 4000K"
+const late_tick = "Late shipment: Shipment on 23 Feb 2027"
+
+fn open_marked(dossier: Dossier) -> BrowserTab {
+  tab = open_saved(dossier, "letter")
+  tab.click(mark)
+  tab
+}
+
+// Closes the tab, and opens the same address on a later day.
+fn come_back(tab: BrowserTab, on: Str) -> BrowserTab {
+  address = tab.address()
+  tab.close()
+  wait(24h * days_between(time.date(Clock.now()), day(on)))
+  open_tab(address)
+}
+
+fn letter_date(tab: BrowserTab) -> List<Text> { tab.texts(css(".addressing p + p")) }
+
+fn listed(tab: BrowserTab) -> List<Text> { tab.texts(css(".letter li h3")) }
+
+fn statuses(tab: BrowserTab) -> List<Text> { tab.texts(css(".letter li dd:last-child")) }
+
+test "the cover schedule stays as it went, to copy or print again" {
+  in_march = open_saved(sample.compliant(today), "letter")
+  in_march.click("Copy as text")
+  as_it_went = in_march.copied() else panic("it's copied")
+  in_march.click(mark)
+  expect not in_march.is_visible(mark)
+
+  tab = come_back(in_march, "2027-04-20")
+  expect letter_date(tab) == ["1 Mar 2027"]
+  tab.click("Copy as text")
+  expect tab.is_visible("The letter is copied.") and tab.copied() == as_it_went
+  expect tab.is_visible(unmark)
+  tab.set_printing(true)
+  expect tab.is_visible("Cover schedule") and not tab.is_visible(unmark)
+}
+
+test "presented discrepancies don't grow, and both letters go on following the ticks" {
+  set_time_limit(120s)
+  in_march = open_saved(on_waiver_route(late_sample(today)), "letter")
+  expect in_march.is_visible("Ask for an amendment")
+  in_march.click(mark)
+
+  tab = come_back(in_march, "2027-03-24")
+  expect tab.texts(css(".letter h2")) == [presentation] and letter_date(tab) == ["1 Mar 2027"]
+  expect listed(tab) == ["Late shipment", too_many_panels]
+  show_letter(tab, request)
+  expect listed(tab) == ["Late shipment", too_many_panels] and letter_date(tab) == ["24 Mar 2027"]
+  expect not tab.is_visible("Ask for an amendment") and not tab.is_visible("Ask for a waiver")
+
+  tab.click(late_tick)
+  expect listed(tab) == [too_many_panels]
+  show_letter(tab, presentation)
+  expect statuses(tab) == ["waived by the applicant", "not yet waived"]
+  expect letter_date(tab) == ["1 Mar 2027"] and stored(tab).shipment.presented_on == today
+  tab.click(late_tick)
+  expect statuses(tab) == ["not yet waived", "not yet waived"]
+}
+
+test "a tick for late presentation doesn't lapse once the papers are presented" {
+  set_time_limit(120s)
+  on_the_18th = come_back(open_saved(sample.compliant(today), "letter"), "2027-03-18")
+  on_the_18th.click("Ask for a waiver")
+  shown = "Presentation on 18 Mar 2027, 23 days after shipment on 23 Feb 2027"
+  on_the_18th.click("Late presentation: {shown}")
+  expect on_the_18th.screen().contains("Day you'll present")
+  on_the_18th.click(mark)
+
+  tab = come_back(on_the_18th, "2027-03-25")
+  expect tab.texts(css(".letter li dd"))
+    == ["Presentation within 21 days after shipment", shown, "waived by the applicant"]
+  expect not tab.screen().contains("expired") and not tab.screen().contains("Day you'll present")
+  show_step(tab, "Check")
+  expect tab.texts(css("h3")) == ["Late presentation"] and not tab.screen().contains("expired")
+}
+
+test "taking the mark off leaves the page as if it had never been made" {
+  set_time_limit(120s)
+  in_march = open_marked(sample.compliant(today))
+  in_march.click(unmark)
+  expect stored(in_march) == sample.compliant(today)
+  show_step(in_march, "Check")
+  expect stamp(in_march) == "ready to present" and in_march.is_visible("15 days left")
+  show_step(in_march, "Letter")
+  in_march.click(mark)
+
+  tab = come_back(in_march, "2027-03-17")
+  tab.click(unmark)
+  expect tab.texts(css(".letter h2")) == ["Amendment request"]
+  show_step(tab, "Check")
+  expect stamp(tab) == "needs amendment" and tab.texts(css("h3")) == ["Late presentation"]
+  expect tab.has_text(css("article"), "22 days after shipment")
+}
+
+test "papers with no letter for the bank can't be marked" {
+  dossier = each(sample.flawed(today), on_waiver_route(sample.flawed(today)), late_sample(today))
+  tab = open_saved(dossier, "letter")
+  expect tab.is_visible("Ask for a waiver") and not tab.is_visible(mark)
+}
+
+test "papers that are planned for a later day can be marked once it comes" {
+  set_time_limit(120s)
+  var dossier = each(sample.compliant(today), on_waiver_route(late_sample(today)))
+  dossier.shipment.planned_day = day("2027-03-05")
+  early = open_saved(dossier, "letter")
+  expect early.is_visible("Copy as text") and not early.is_visible(mark)
+
+  tab = come_back(early, "2027-03-05")
+  tab.click(mark)
+  expect tab.is_visible("Presented on 5 Mar 2027")
+  expect stored(tab).shipment.presented_on == day("2027-03-05")
+}
+
+// A route that was chosen earlier doesn't matter to papers that complied.
+test "closing clean papers in April asks what it would have in March, and leaves no mark" {
+  set_time_limit(120s)
+  dossier = each(sample.compliant(today), on_waiver_route(sample.compliant(today)))
+  tab = come_back(open_marked(dossier), "2027-04-20")
+  tab.click("Start the next shipment")
+  expect tab.is_visible("Close this shipment?")
+  tab.click("Close it")
+
+  next = stored(tab)
+  expect next.earlier.map(drawing => drawing.reference) == ["BW-1107", "BW-1152"]
+  closed = next.earlier[1]
+  expect (closed.amount, closed.quantity("panels"), closed.quantity("downlights"))
+    == (71_650, 4_000, 7_000)
+  expect next.shipment == Shipment {} and stamp(tab) == "needs amendment"
+}
+
+test "closing papers that went with discrepancies asks about the bank" {
+  tab = come_back(open_marked(on_waiver_route(late_sample(today))), "2027-04-20")
+  tab.click("Start the next shipment")
+  expect tab.is_visible("Has the bank paid or accepted the documents?")
+  tab.click("Yes")
+  expect stored(tab).earlier[1].amount == 81_570 and stored(tab).shipment == Shipment {}
+}

@@ -121,7 +121,7 @@ test "a request waits while the invoice and the packing list are over by differe
   var dossier = bulk(today, 110, "CTNS")
   dossier.shipment.line_to_edit(:invoice, "resin").quantity = each(1_100, 101)
   dossier.shipment.total = totals.invoice_sum(dossier) else panic("the invoice is complete")
-  expect examination.verdict(examine(dossier, today)) == :needs_amendment
+  expect examination.verdict(dossier, examine(dossier, today)) == :needs_amendment
   expect changes_needed(dossier, today) == []
 }
 

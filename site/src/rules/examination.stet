@@ -76,14 +76,31 @@ fn joined(first: [Finding], second: [Finding]) -> List<Finding> {
   first + second
 }
 
-pub type Verdict = needs_amendment | needs_correction | incomplete | ready
+pub type Verdict =
+  | needs_amendment
+  | needs_correction
+  | incomplete
+  | ready
+  | presented_with_discrepancies
+  | presented
 
 // The slowest remedy comes first, since that's the one to start on.
-pub fn verdict(findings: [Finding]) -> Verdict {
-  claim (result == :ready) == are_settled(findings)
-  claim (result == :needs_amendment) == any found in findings { found.change is not none }
-  claim (result == :incomplete)
-    == (awaits_entry(findings) and every found in findings { found.remedy is :enter | :keep })
+pub fn verdict(dossier: Dossier, findings: [Finding]) -> Verdict {
+  spec is_marked = dossier.shipment.presented_on is not none
+  claim (result is :presented | :presented_with_discrepancies) == is_marked
+  claim (result is :ready | :presented) == are_settled(findings)
+  claim if not is_marked {
+    (result == :needs_amendment) == any found in findings { found.change is not none }
+  }
+
+  claim if not is_marked {
+    (result == :incomplete)
+      == (awaits_entry(findings) and every found in findings { found.remedy is :enter | :keep })
+  }
+
+  if dossier.is_presented() {
+    return if are_settled(findings) { :presented } else { :presented_with_discrepancies }
+  }
 
   if findings.any(found => found.remedy == :amend) { return :needs_amendment }
   if findings.any(found => found.remedy == :correct) { return :needs_correction }

@@ -18,7 +18,7 @@ test "the sample's mistakes are divided between the buyer and the clerk" {
     (:correct, "Description of item 1 differs"),
     (:correct, "Underinsured"),
   ]
-  expect verdict(found) == :needs_amendment
+  expect verdict(sample.flawed(today), found) == :needs_amendment
 }
 
 test "a harmless difference is reported without holding anything up" {
@@ -29,10 +29,10 @@ test "a harmless difference is reported without holding anything up" {
 }
 
 test "a blank form is incomplete, and isn't taken for a short shipment" {
-  expect verdict(examine(Dossier {}, today)) == :incomplete
+  expect verdict(Dossier {}, examine(Dossier {}, today)) == :incomplete
   var dossier = Dossier { ..sample.compliant(today), earlier: [], shipment: Shipment {} }
   dossier.credit.allows_partial = false
-  expect verdict(examine(dossier, today)) == :incomplete
+  expect verdict(dossier, examine(dossier, today)) == :incomplete
 }
 
 test "whatever is entered, a finding is the buyer's just when it has a change" (
@@ -71,5 +71,5 @@ test "a shipment of nothing keeps its other findings, and a blank quantity isn't
 
   dossier = shipping(0, 0, 0)
   dossier.shipment.line_to_edit(:invoice, "panels").quantity = none
-  expect verdict(examine(dossier, today)) == :incomplete
+  expect verdict(dossier, examine(dossier, today)) == :incomplete
 }

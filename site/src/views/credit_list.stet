@@ -1,4 +1,4 @@
-// The saved credits, with the nearest deadline first.
+// The saved credits, with the nearest deadline first and those that are presented last.
 import fields
 import time { Date }
 import extra/data_table { column }
@@ -8,7 +8,7 @@ import ../rules/dossier { Dossier }
 import ../rules/examination { Verdict, examine }
 import ./status
 
-data Row { id: Text, number: Text, buyer: Text, amount: Text, deadline: Date?, verdict: Verdict }
+data Row { id: Text, number: Text, buyer: Text, amount: Text, deadline: Date?, verdict: Verdict, presented_on: Date?, is_presented: Bool }
 Row is fields.Fields
 
 fn row_for(id: Str, dossier: Dossier, today: Date) -> Row {
@@ -20,7 +20,9 @@ fn row_for(id: Str, dossier: Dossier, today: Date) -> Row {
     amount: credit.amount.map(amount => credit.money(amount)) else "",
     // Until the goods are shipped, the expiry is the only limit that's known.
     deadline: dossier.deadline() else credit.expiry,
-    verdict: examination.verdict(examine(dossier, today)),
+    verdict: examination.verdict(dossier, examine(dossier, today)),
+    presented_on: dossier.shipment.presented_on,
+    is_presented: dossier.is_presented(),
   }
 }
 
@@ -32,9 +34,10 @@ pub view CreditList() {
     column("amount", "Amount", sortable: false, numeric: true),
     column("deadline", "Present by"),
     column("verdict", "Status"),
+    column("is_presented", "Presented", hidden: true),
   ]
   live table =
-    data_table.table(@rows, row => row.id, @columns, default_sort: "deadline", is_paged: false)
+    data_table.table(@rows, row => row.id, @columns, default_sort: "is_presented,deadline", is_paged: false)
 
   <data_table.Table table={@table} label="Your credits">
     view cell(row, field) {
@@ -43,7 +46,7 @@ pub view CreditList() {
         "deadline" => if row.deadline is some(day) {
           <span>
             "{dates.show(day)} "
-            <small class="muted">"· {status.countdown(desk.today, day)}"</small>
+            <small class="muted">"· {status.timing(row.presented_on, desk.today, day)}"</small>
           </span>
         }
         "verdict" => <span class="tag {status.tone_of(row.verdict)}">

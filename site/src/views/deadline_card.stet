@@ -4,19 +4,20 @@ import ../desk
 import ../rules/dates
 import ../rules/dossier { Dossier }
 import ./fields { Card, DateField }
-import ./status { countdown }
+import ./follow_up { UnmarkButton }
+import ./status { timing }
 
 const friday = 5
 
 pub view DeadlineCard(dossier: Dossier) {
   <Card title="Present by">
     if dossier.deadline() is some(deadline) {
-      <p class="deadline {urgency(days_between(desk.today, deadline))}">
+      <p class="deadline {urgency(dossier, deadline)}">
         <strong>{dates.show(deadline)}</strong>
-        <span class="tag">{countdown(desk.today, deadline)}</span>
+        <span class="tag">{timing(dossier.shipment.presented_on, desk.today, deadline)}</span>
       </p>
       <Limits dossier={dossier} deadline={deadline}/>
-      if deadline.weekday() > friday {
+      if deadline.weekday() > friday and not dossier.is_presented() {
         <p class="warning">"That's a weekend, so aim for the Friday before."</p>
       }
     } else {
@@ -24,21 +25,28 @@ pub view DeadlineCard(dossier: Dossier) {
         "This needs the expiry date, the days to present and the date of shipment."
       </p>
     }
-    <DateField
-      label="Day you'll present"
-      field={:planned_day}
-      date={dossier.shipment.planned_day}
-      hint="Checked as if presented on {dates.show(dossier.presentation_day(desk.today))}."
-      on.change={desk.change(it => it.shipment.planned_day = value)}
-    />
+    if dossier.is_presented() {
+      <div><UnmarkButton/></div>
+    } else {
+      <DateField
+        label="Day you'll present"
+        field={:planned_day}
+        date={dossier.shipment.planned_day}
+        hint="Checked as if presented on {dates.show(dossier.presentation_day(desk.today))}."
+        on.change={desk.change(it => it.shipment.planned_day = value)}
+      />
+    }
   </Card>
 }
 
-fn urgency(days_left: Int) -> Literal {
+fn urgency(dossier: Dossier, deadline: Date) -> Literal {
+  if dossier.is_presented() { return "tone-keep" }
+  days_left = days_between(desk.today, deadline)
   if days_left < 0 { "tone-amend" } else if days_left <= 3 { "tone-correct" } else { "tone-ready" }
 }
 
-data Scale { first: Date, last: Date }
+// The line is drawn at today, or at the day that the papers were presented.
+data Scale { first: Date, last: Date, line: Date }
 
 fn Scale.percent(self, day: Date) -> Int {
   days_between(@first, day) * 100 / max(days_between(@first, @last), 1)
@@ -49,8 +57,9 @@ view Limits(dossier: Dossier, deadline: Date) {
   expiry = dossier.credit.expiry else return
   period = dossier.credit.period else return
   period_end = shipped_on.plus_days(period) else return
-  days = [shipped_on, expiry, period_end, desk.today].sorted()
-  scale = Scale { first: days[0], last: days[3] }
+  line = dossier.shipment.presented_on else desk.today
+  days = [shipped_on, expiry, period_end, line].sorted()
+  scale = Scale { first: days[0], last: days[3], line }
 
   <Limit
     name="{dates.days(period)} after shipment"
@@ -60,7 +69,12 @@ view Limits(dossier: Dossier, deadline: Date) {
     deadline={deadline}
   />
   <Limit name="Credit expires" from={scale.first} to={expiry} scale={scale} deadline={deadline}/>
-  <p class="key">"Shipped {dates.show(shipped_on)}" <span class="key-line">"Today"</span></p>
+  <p class="key">
+    "Shipped {dates.show(shipped_on)}"
+    <span class="key-line">
+      if dossier.is_presented() { "Day presented" } else { "Today" }
+    </span>
+  </p>
 }
 
 view Limit(name: Str, from: Date, to: Date, scale: Scale, deadline: Date) {
@@ -72,7 +86,7 @@ view Limit(name: Str, from: Date, to: Date, scale: Scale, deadline: Date) {
         style.left="{scale.percent(from)}%"
         style.right="{100 - scale.percent(to)}%"
       ></i>
-      <i class="line" style.left="{scale.percent(desk.today)}%"></i>
+      <i class="line" style.left="{scale.percent(scale.line)}%"></i>
     </div>
   </div>
 }

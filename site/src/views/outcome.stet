@@ -18,10 +18,10 @@ import ./letter_sheet { LetterSheet }
 import ./waiver_letters { WaiverLetters }
 
 pub view Outcome(dossier: Dossier, findings: List<Finding>) {
-  live verdict = examination.verdict(findings)
+  live verdict = examination.verdict(dossier, findings)
   live changes = amendment.changes_needed(dossier, desk.today)
 
-  if @verdict == :needs_amendment and not dossier.is_presented() { <RouteChoice chosen={dossier.shipment.letter_route}/> }
+  if @verdict == :needs_amendment { <RouteChoice chosen={dossier.shipment.letter_route}/> }
   if examination.clear(dossier, desk.today) is some(cleared) {
     <CoverSchedule cleared={cleared} findings={findings}/>
   } else if waivers.declare(dossier, desk.today) is some(declared) {

@@ -2,10 +2,10 @@
 import test_tabs { BrowserTab, css, open_tab, wait }
 import time { days_between }
 import ../rules/dossier { Dossier }
-import ../rules/helpers { day, late_sample, on_waiver_route }
+import ../rules/helpers { day, late_sample, on_waiver_route, presented }
 import ../rules/sample
 import ../rules/shipment { Shipment }
-import ./browsing { open_saved, show_letter, show_step, stamp, stored, today }
+import ./browsing { open_saved, save, show_letter, show_step, stamp, stored, today }
 
 with test_tabs
 
@@ -36,14 +36,27 @@ fn listed(tab: BrowserTab) -> List<Text> { tab.texts(css(".letter li h3")) }
 
 fn statuses(tab: BrowserTab) -> List<Text> { tab.texts(css(".letter li dd:last-child")) }
 
-test "the cover schedule stays as it went, to copy or print again" {
+// Check, for the clean sample that was presented on 1 March.
+fn expect_clean_check(tab: BrowserTab) {
+  show_step(tab, "Check")
+  expect stamp(tab) == "presented" and tab.texts(css("h3")) == []
+  expect tab.texts(css(".deadline > *")) == ["16 Mar 2027", "Presented on 1 Mar 2027"]
+  expect tab.attribute(css(".is-binding .line"), "style") == "left: 21%;"
+}
+
+test "the check and the cover schedule stay as they were, to copy or print again" {
+  set_time_limit(120s)
   in_march = open_saved(sample.compliant(today), "letter")
   in_march.click("Copy as text")
   as_it_went = in_march.copied() else panic("it's copied")
   in_march.click(mark)
   expect not in_march.is_visible(mark)
+  in_march.reload()
+  expect_clean_check(in_march)
 
   tab = come_back(in_march, "2027-04-20")
+  expect_clean_check(tab)
+  tab.click("See the cover schedule")
   expect letter_date(tab) == ["1 Mar 2027"]
   tab.click("Copy as text")
   expect tab.is_visible("The letter is copied.") and tab.copied() == as_it_went
@@ -59,6 +72,9 @@ test "presented discrepancies don't grow, and both letters go on following the t
   in_march.click(mark)
 
   tab = come_back(in_march, "2027-03-24")
+  show_step(tab, "Check")
+  expect stamp(tab) == "presented with discrepancies"
+  tab.click("See the waiver's letters")
   expect tab.texts(css(".letter h2")) == [presentation] and letter_date(tab) == ["1 Mar 2027"]
   expect listed(tab) == ["Late shipment", too_many_panels]
   show_letter(tab, request)
@@ -102,11 +118,12 @@ test "taking the mark off leaves the page as if it had never been made" {
   in_march.click(mark)
 
   tab = come_back(in_march, "2027-03-17")
-  tab.click(unmark)
-  expect tab.texts(css(".letter h2")) == ["Amendment request"]
   show_step(tab, "Check")
+  tab.click(unmark)
   expect stamp(tab) == "needs amendment" and tab.texts(css("h3")) == ["Late presentation"]
   expect tab.has_text(css("article"), "22 days after shipment")
+  show_step(tab, "Letter")
+  expect tab.texts(css(".letter h2")) == ["Amendment request"]
 }
 
 test "papers with no letter for the bank can't be marked" {
@@ -151,4 +168,57 @@ test "closing papers that went with discrepancies asks about the bank" {
   expect tab.is_visible("Has the bank paid or accepted the documents?")
   tab.click("Yes")
   expect stored(tab).earlier[1].amount == 81_570 and stored(tab).shipment == Shipment {}
+}
+
+test "neither a form's side panel nor a weekend hurries papers that are presented" {
+  var dossier = sample.compliant(today)
+  dossier.credit.expiry = day("2027-03-06")
+  tab = open_saved(presented(dossier, today), "check")
+  expect tab.count(css("p.warning")) == 0
+  show_step(tab, "Credit")
+  expect stamp(tab) == "presented" and tab.is_visible("Presented on 1 Mar 2027")
+  expect not tab.screen().contains("days left")
+}
+
+fn deadlines_and_statuses(tab: BrowserTab) -> List<Text> { tab.texts(css("td:nth-child(n + 4)")) }
+
+test "a presented credit is listed below an open one, and its file keeps the day" {
+  set_time_limit(120s)
+  in_march = open_marked(sample.compliant(today))
+  var second = sample.compliant(today)
+  second.credit.period = 30
+  save(in_march, "second", second)
+
+  tab = come_back(in_march, "2027-03-10")
+  tab.click("More")
+  tab.click("Save to a file")
+  file = tab.downloads()[0]
+  tab.click("All credits")
+  expect deadlines_and_statuses(tab) == [
+    "23 Mar 2027 · 13 days left", "Ready to present",
+    "16 Mar 2027 · Presented on 1 Mar 2027", "Presented",
+  ]
+
+  tab.add_file(file.name, "application/json", file.body)
+  tab.type(css("input[type=file]"), file.name)
+  expect not tab.address().contains("saved")
+  expect_clean_check(tab)
+}
+
+test "presented credits come even after one with no deadline, until a column is sorted" {
+  set_time_limit(120s)
+  var early = on_waiver_route(late_sample(today))
+  early.credit.period = 10
+  tab = open_tab("/")
+  save(tab, "clean", presented(sample.compliant(today), today))
+  save(tab, "early", presented(early, today))
+  save(tab, "blank", Dossier {})
+  tab.reload()
+  marked: List<Text> = [
+    "5 Mar 2027 · Presented on 1 Mar 2027", "Presented with discrepancies",
+    "16 Mar 2027 · Presented on 1 Mar 2027", "Presented",
+  ]
+  expect deadlines_and_statuses(tab) == ["", "Incomplete"] + marked
+  tab.click("Present by")
+  expect deadlines_and_statuses(tab) == marked + ["", "Incomplete"]
 }

@@ -7,7 +7,7 @@ import ../rules/dossier { Dossier }
 import ../rules/examination { verdict }
 import ../rules/finding { Finding, Place }
 import ./documents_form { sheets }
-import ./status { Stamp, countdown, tone_for }
+import ./status { Stamp, countdown, presented_on, tone_for }
 
 pub view WithProgress(dossier: Dossier, findings: List<Finding>, place: Place, children: view()) {
   <div class="with-side">
@@ -16,8 +16,10 @@ pub view WithProgress(dossier: Dossier, findings: List<Finding>, place: Place, c
       <NextButton places={[Place.credit, Place.earlier] + sheets(dossier.credit)} place={place}/>
     </div>
     <aside class="panel stack" aria-label="Progress">
-      <Stamp verdict={verdict(findings)}/>
-      if dossier.deadline() is some(day) {
+      <Stamp verdict={verdict(dossier, findings)}/>
+      if dossier.shipment.presented_on is some(day) {
+        <p>{presented_on(day)}</p>
+      } else if dossier.deadline() is some(day) {
         <p>"Present by " <strong>{dates.show(day)}</strong> " · {countdown(desk.today, day)}"</p>
       }
       <Outstanding place={place} findings={findings.filter(found => found.place == place)}/>

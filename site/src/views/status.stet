@@ -9,6 +9,8 @@ pub table title_of(verdict: Verdict) -> Str {
   :needs_correction => "Needs correction"
   :incomplete       => "Incomplete"
   :ready            => "Ready to present"
+  :presented_with_discrepancies => "Presented with discrepancies"
+  :presented => "Presented"
 }
 
 pub table tone_of(verdict: Verdict) -> Literal {
@@ -16,6 +18,8 @@ pub table tone_of(verdict: Verdict) -> Literal {
   :needs_correction => "tone-correct"
   :incomplete       => "tone-enter"
   :ready            => "tone-ready"
+  :presented_with_discrepancies => "tone-amend"
+  :presented => "tone-keep"
 }
 
 pub fn countdown(today: Date, deadline: Date) -> Text {
@@ -25,6 +29,11 @@ pub fn countdown(today: Date, deadline: Date) -> Text {
 }
 
 pub fn presented_on(day: Date) -> Text { "Presented on {dates.show(day)}" }
+
+// What's said beside a deadline.
+pub fn timing(presented: Date?, today: Date, deadline: Date) -> Text {
+  if presented is some(day) { presented_on(day) } else { countdown(today, deadline) }
+}
 
 pub view Stamp(verdict: Verdict) {
   <p class="stamp {tone_of(verdict)}" role="status">{title_of(verdict)}</p>

@@ -113,6 +113,12 @@ button:not([class], [role], [aria-pressed], th *, [role=alert] *, [role=status] 
   gap: 1rem 1.25rem;
 }
 .fields.compact { grid-template-columns: repeat(auto-fit, minmax(9rem, 1fr)) }
+.entries { min-width: 0; margin: 0; padding: 0; border: 0 }
+.entries:disabled .field :is(input, textarea) {
+  background: var(--desk);
+  color: var(--foreground);
+  opacity: 1;
+}
 .pair { display: grid; grid-template-columns: 1fr 1fr; gap: 0.75rem }
 .options { display: flex; flex-wrap: wrap; gap: 0.6rem 1.5rem }
 label:has([type=checkbox]) { overflow-wrap: anywhere }

@@ -5,6 +5,10 @@ import storage
 import time { Date }
 import ./navigation { Step }
 import ./rules/dossier { Dossier }
+import ./rules/drawings
+import ./rules/presenting
+import ./rules/shipment { Waiver }
+import ./rules/waivers
 
 live saved = storage.records<Dossier>("credits")
 
@@ -30,8 +34,24 @@ pub fn add(take dossier: Dossier, step: Step) {
   navigation.open(id, step)
 }
 
-// Changes the open dossier, and saves it.
-pub fn change(make_change: fn(edit Dossier)) { @saved.change(navigation.open_id, make_change) }
+// Changes the open dossier and saves it, unless its papers have been presented.
+pub fn change(make_change: fn(edit Dossier)) {
+  save(it => presenting.change_entries(edit it, make_change))
+}
+
+// These three are all that can be done to presented papers.
+pub fn set_waived(waiver: Waiver, is_ticked: Bool) {
+  save(it => waivers.set_waived(edit it, waiver, is_ticked))
+}
+
+pub fn unmark() { save(presenting.unmark) }
+
+pub fn start_next_shipment() {
+  id = page.uuid()
+  save(it => drawings.start_next(edit it, id))
+}
+
+fn save(make_change: fn(edit Dossier)) { @saved.change(navigation.open_id, make_change) }
 
 pub fn delete(id: Str) {
   @saved.remove(id)

@@ -17,3 +17,9 @@ pub fn mark(edit dossier: Dossier, today: Date) {
 }
 
 pub fn unmark(edit dossier: Dossier) { dossier.shipment.presented_on = none }
+
+// The findings and the bank's letter are worked out from the entries, so those have to stay as they
+// went.
+pub fn change_entries(edit dossier: Dossier, make_change: fn(edit Dossier)) {
+  if not dossier.is_presented() { make_change(edit dossier) }
+}

@@ -6,7 +6,7 @@ import ../rules/credit { Credit }
 import ../rules/dossier { Dossier }
 import ../rules/finding { Finding, Place }
 import ./document_form { DocumentForm }
-import ./fields { Card, Checkbox }
+import ./fields { Card, Checkbox, Entries }
 import ./status { FindingCount }
 
 pub fn sheets(credit: Credit) -> List<Place> {
@@ -35,11 +35,13 @@ pub view DocumentsForm(dossier: Dossier, findings: List<Finding>) {
     }
   </tabs.Tabs>
   <tabs.Panel id="sheets" class="stack">
-    if open_sheet(dossier.credit) is :document(kind) {
-      <DocumentForm key={kind.name} dossier={dossier} kind={kind}/>
-    } else {
-      <Checklist dossier={dossier}/>
-    }
+    <Entries dossier={dossier}>
+      if open_sheet(dossier.credit) is :document(kind) {
+        <DocumentForm key={kind.name} dossier={dossier} kind={kind}/>
+      } else {
+        <Checklist dossier={dossier}/>
+      }
+    </Entries>
   </tabs.Panel>
 }
 

@@ -5,6 +5,7 @@ import widgets/dialog
 import ../desk
 import ../rules/credit { Copies, Count, StatedTolerance }
 import ../rules/dates
+import ../rules/dossier { Dossier }
 import ../rules/figures { Figure }
 import ../rules/unreadable { Field }
 
@@ -221,6 +222,11 @@ pub view Checkbox(label: Str, is_checked: Bool, is_disabled: Bool = false, on.ch
 
 view Hint(text: Str) {
   if text != "" { <small class="muted">{text}</small> }
+}
+
+// Fields that can only be read once the papers have been presented.
+pub view Entries(dossier: Dossier, children: view()) {
+  <fieldset class="entries stack" disabled={dossier.is_presented()}>children()</fieldset>
 }
 
 // A titled part of a form.

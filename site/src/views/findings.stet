@@ -50,6 +50,7 @@ view Choices(dossier: Dossier, difference: Difference) {
     for choice in @offered {
       <button
         class="small"
+        disabled={dossier.is_presented()}
         aria-pressed={choices.chosen(dossier, difference) == choice}
         on.click={desk.change(it => choices.decide(edit it, difference, choice))}
       >

@@ -1,5 +1,4 @@
 // What the clerk does once a letter has been acted on.
-import page
 import time { Date }
 import widgets/dialog
 import widgets/toasts
@@ -58,10 +57,11 @@ pub view BuyersAnswer(declared: Declared) {
       <Checkbox
         label="{statement.title}: {statement.shown}"
         is_checked={waivers.is_waived(dossier, one)}
-        on.change={desk.change(it => waivers.set_waived(edit it, waiver, value))}
+        on.change={desk.set_waived(waiver, value)}
       />
     }
-    if not dossier.is_presented() and declared.discrepancies.any(one => one is :expired(_, _) | :late_presentation(_, _, _)) {
+    if not dossier.is_presented()
+        and declared.discrepancies.any(one => one is :expired(_, _) | :late_presentation(_, _, _)) {
       <small class="muted">
         "A waiver covers no later day than it names, so set “Day you'll present” on Check before you ask."
       </small>
@@ -85,7 +85,7 @@ pub view PresentedMark(dossier: Dossier) {
 fn mark_as_presented(today: Date) { desk.change(it => presenting.mark(edit it, today)) }
 
 pub view UnmarkButton() {
-  <button on.click={desk.change(presenting.unmark)}>"Not presented after all"</button>
+  <button on.click={desk.unmark()}>"Not presented after all"</button>
 }
 
 pub view AfterPresenting(dossier: Dossier, has_discrepancies: Bool = false) {
@@ -128,8 +128,7 @@ action start_next_shipment(seen: Dossier, has_discrepancies: Bool) {
 
   if not is_agreed { return }
   if has_changed_since(seen) { return }
-  id = page.uuid()
-  desk.change(it => drawings.start_next(edit it, id))
+  desk.start_next_shipment()
   navigation.show(:earlier)
 }
 

@@ -11,7 +11,7 @@ import ../rules/finding { Change, Finding }
 import ../rules/letters { Letter }
 import ../rules/shipment { LetterRoute }
 import ../rules/waivers
-import ./fields { Card, CountField, TextField }
+import ./fields { Card, CountField, Entries, TextField }
 import ./findings { FindingGroup }
 import ./follow_up { AfterAmendment, AfterPresenting, PresentedMark }
 import ./letter_sheet { LetterSheet }
@@ -28,7 +28,7 @@ pub view Outcome(dossier: Dossier, findings: List<Finding>) {
     <WaiverLetters declared={declared} findings={findings}/>
   } else if @verdict == :needs_amendment and dossier.shipment.letter_route == :waiver {
     <NoLetter dossier={dossier} findings={findings} reason={what_a_waiver_waits_for(findings)}/>
-  } else if not @changes.is_empty() {
+  } else if @verdict == :needs_amendment and not @changes.is_empty() {
     <AmendmentRequest dossier={dossier} changes={@changes} findings={findings}/>
   } else {
     <NoLetter dossier={dossier} findings={findings} reason={what_it_waits_for(@verdict)}/>
@@ -70,8 +70,9 @@ fn what_a_waiver_waits_for(findings: [Finding]) -> Text {
 }
 
 table what_it_waits_for(verdict: Verdict) -> Str {
-  :needs_amendment => "The request quotes the credit, its totals and your dates, so those have to be complete and agree."
-  else             => "It will be here once there's nothing left to fix or enter."
+  :needs_amendment              => "The request quotes the credit, its totals and your dates, so those have to be complete and agree."
+  :presented_with_discrepancies => "These papers are marked as presented, but no letter fits what's saved. Take the mark off on Check."
+  else                          => "It will be here once there's nothing left to fix or enter."
 }
 
 view CoverSchedule(cleared: Cleared, findings: List<Finding>) {
@@ -90,18 +91,20 @@ view CoverSchedule(cleared: Cleared, findings: List<Finding>) {
 
 pub view BankCard(dossier: Dossier, letter: Letter) {
   <Card title="For the bank">
-    <TextField
-      label="Presenting to"
-      text={dossier.presenting_bank}
-      hint="If it's blank, the issuing bank."
-      on.change={desk.change(it => it.presenting_bank = value)}
-    />
-    <TextField
-      label="Payment instructions"
-      text={dossier.instructions}
-      hint="Such as your account, and whom to call"
-      on.change={desk.change(it => it.instructions = value)}
-    />
+    <Entries dossier={dossier}>
+      <TextField
+        label="Presenting to"
+        text={dossier.presenting_bank}
+        hint="If it's blank, the issuing bank."
+        on.change={desk.change(it => it.presenting_bank = value)}
+      />
+      <TextField
+        label="Payment instructions"
+        text={dossier.instructions}
+        hint="Such as your account, and whom to call"
+        on.change={desk.change(it => it.instructions = value)}
+      />
+    </Entries>
     <SendButtons letter={letter}/>
   </Card>
 }

@@ -1,6 +1,7 @@
 // Marking papers as presented, and coming back to them on a later day.
-import test_tabs { BrowserTab, css, open_tab, wait }
+import test_tabs { BrowserTab, becomes_true, css, open_tab, wait }
 import time { days_between }
+import ../navigation
 import ../rules/dossier { Dossier }
 import ../rules/helpers { day, late_sample, on_waiver_route, presented }
 import ../rules/sample
@@ -221,4 +222,76 @@ test "presented credits come even after one with no deadline, until a column is 
   expect deadlines_and_statuses(tab) == ["", "Incomplete"] + marked
   tab.click("Present by")
   expect deadlines_and_statuses(tab) == marked + ["", "Incomplete"]
+}
+
+test "presented entries can be read but not changed, until the mark is off" {
+  set_time_limit(120s)
+  (step, control) = each(
+    ("Credit", "Expiry date"),
+    ("Earlier shipments", "Add an earlier shipment"),
+    ("Documents", "Invoice total"),
+    ("Check", "Correct the document"),
+    ("Letter", "Payment instructions"),
+  )
+  tab = open_saved(presented(on_waiver_route(late_sample(today)), today), "letter")
+  show_step(tab, step)
+  expect tab.is_disabled(control)
+  show_step(tab, "Letter")
+  tab.click(unmark)
+  show_letter(tab, presentation)
+  show_step(tab, step)
+  expect not tab.is_disabled(control)
+}
+
+test "every document of a presented shipment can still be opened" {
+  set_time_limit(120s)
+  tab = open_saved(presented(sample.compliant(today), today), "documents")
+  tab.click(css("[role=tab]", showing: "Insurance"))
+  expect tab.value("Insured amount") == "78,815.00" and tab.is_disabled("Insured amount")
+  tab.click(css("[role=tab]", showing: "Others"))
+  expect tab.is_disabled(css("[type=checkbox]"))
+  tab.click("Next: Check")
+  expect_clean_check(tab)
+}
+
+test "a change that one tab has begun doesn't reach papers that another marks meanwhile" {
+  set_time_limit(120s)
+  editing = open_saved(sample.compliant(today), "earlier")
+  marking = open_tab("/?credit=saved&step=letter")
+  editing.click("Remove shipment 1")
+  marking.click(mark)
+  expect becomes_true(5s, () => stamp(editing) == "presented")
+  editing.click("Remove")
+  expect editing.count(css(".entry")) == 1
+  expect stored(marking) == presented(sample.compliant(today), today)
+}
+
+// Only a file that was edited by hand is like this.
+test "marked papers that no letter fits get no request, and can be unmarked" {
+  var dossier = late_sample(today)
+  dossier.shipment.presented_on = today
+  tab = open_saved(dossier, "letter")
+  expect tab.is_visible("There's no letter yet") and tab.count(css(".letter")) == 0
+  tab.click("Back to the check")
+  expect stamp(tab) == "presented with discrepancies"
+  tab.click(unmark)
+  expect stamp(tab) == "needs amendment"
+}
+
+test "presented papers fit a phone, on every step and in the list" {
+  set_time_limit(120s)
+  tab = open_saved(presented(on_waiver_route(late_sample(today)), today), "credit")
+  tab.resize(360, 740)
+  for step in navigation.Step.all {
+    show_step(tab, step.label)
+    expect not tab.overflows_horizontally(css("html"))
+  }
+
+  tab.click("All credits")
+  expect not tab.overflows_horizontally(css("html"))
+}
+
+test "random use doesn't break presented papers" {
+  set_time_limit(120s)
+  open_marked(on_waiver_route(late_sample(today))).run_random_steps(40)
 }

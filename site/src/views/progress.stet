@@ -12,6 +12,12 @@ import ./status { Stamp, countdown, presented_on, tone_for }
 pub view WithProgress(dossier: Dossier, findings: List<Finding>, place: Place, children: view()) {
   <div class="with-side">
     <div class="stack">
+      if dossier.is_presented() {
+        <p class="panel">
+          "These entries stay as they were presented. To change them, first start the next shipment or "
+          "choose “Not presented after all”, both on Letter."
+        </p>
+      }
       children()
       <NextButton places={[Place.credit, Place.earlier] + sheets(dossier.credit)} place={place}/>
     </div>

@@ -9,6 +9,7 @@ import ../rules/finding { Finding }
 import ./credit_form { CreditForm }
 import ./documents_form { DocumentsForm, open_sheet }
 import ./earlier_form { EarlierForm }
+import ./fields { Entries }
 import ./files { CreditMenu }
 import ./outcome { Outcome }
 import ./progress { WithProgress }
@@ -51,10 +52,10 @@ pub view Workspace(dossier: Dossier) {
 view OpenStep(dossier: Dossier, findings: List<Finding>) {
   match navigation.step {
     :credit => <WithProgress dossier={dossier} findings={findings} place={:credit}>
-      <CreditForm credit={dossier.credit}/>
+      <Entries dossier={dossier}><CreditForm credit={dossier.credit}/></Entries>
     </WithProgress>
     :earlier => <WithProgress dossier={dossier} findings={findings} place={:earlier}>
-      <EarlierForm dossier={dossier}/>
+      <Entries dossier={dossier}><EarlierForm dossier={dossier}/></Entries>
     </WithProgress>
     :documents => <WithProgress
       dossier={dossier}

@@ -8,7 +8,16 @@ import ../rules/dossier { Dossier }
 import ../rules/examination { Verdict, examine }
 import ./status
 
-data Row { id: Text, number: Text, buyer: Text, amount: Text, deadline: Date?, verdict: Verdict, presented_on: Date?, is_presented: Bool }
+data Row {
+  id: Text,
+  number: Text,
+  buyer: Text,
+  amount: Text,
+  deadline: Date?,
+  verdict: Verdict,
+  presented_on: Date?,
+}
+
 Row is fields.Fields
 
 fn row_for(id: Str, dossier: Dossier, today: Date) -> Row {
@@ -22,22 +31,23 @@ fn row_for(id: Str, dossier: Dossier, today: Date) -> Row {
     deadline: dossier.deadline() else credit.expiry,
     verdict: examination.verdict(dossier, examine(dossier, today)),
     presented_on: dossier.shipment.presented_on,
-    is_presented: dossier.is_presented(),
   }
 }
 
 pub view CreditList() {
   live rows = desk.dossiers.map((id, dossier) => row_for(id, dossier, desk.today))
+    .sorted_by(row => (row.presented_on is not none, row.deadline is none, row.deadline else desk.today))
+  // No column gives that order once a credit is presented, so the table then leaves it alone.
+  live default_sort = if @rows.any(row => row.presented_on is not none) { "" } else { "deadline" }
   live columns = [
     column("number", "Credit"),
     column("buyer", "Buyer", cell_class: "wrap"),
     column("amount", "Amount", sortable: false, numeric: true),
-    column("deadline", "Present by"),
-    column("verdict", "Status"),
-    column("is_presented", "Presented", hidden: true),
+    column("deadline", "Present by", cell_class: "wrap"),
+    column("verdict", "Status", cell_class: "wrap"),
   ]
   live table =
-    data_table.table(@rows, row => row.id, @columns, default_sort: "is_presented,deadline", is_paged: false)
+    data_table.table(@rows, row => row.id, @columns, default_sort: @default_sort, is_paged: false)
 
   <data_table.Table table={@table} label="Your credits">
     view cell(row, field) {

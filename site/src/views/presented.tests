@@ -222,6 +222,8 @@ test "presented credits come even after one with no deadline, until a column is 
   expect deadlines_and_statuses(tab) == ["", "Incomplete"] + marked
   tab.click("Present by")
   expect deadlines_and_statuses(tab) == marked + ["", "Incomplete"]
+  for _ in 0..2 { tab.click("Present by") }
+  expect deadlines_and_statuses(tab) == ["", "Incomplete"] + marked
 }
 
 test "presented entries can be read but not changed, until the mark is off" {

@@ -1,0 +1,2 @@
+small { display: inline-block }
+.tag { display: inline-block; white-space: normal }

@@ -36,7 +36,7 @@ pub fn start_next(edit dossier: Dossier, drawing_id: Str) {
       added.quantities.get(item.id) == some(line_on(old dossier, :invoice, item.id).quantity)
     }
 
-  // No paper, decision or waiver is carried over, and no unreadable term of the credit is
+  // No paper, decision, waiver or mark is carried over, and no unreadable term of the credit is
   // forgotten.
   claim dossier.shipment == Shipment {}
   claim if are_terms_readable(dossier) { are_terms_readable(old dossier) }

@@ -45,7 +45,7 @@ pub fn examine(dossier: Dossier, today: Date) -> List<Finding> {
   }
 
   proof filled_in_has_figures(dossier)
-  late = timing.check(dossier, today)
+  late = timing.check(dossier, dossier.presentation_day(today))
   excessive = limits.check(dossier)
   missing = gaps.check(dossier)
   joined(

@@ -1,5 +1,3 @@
-import ./drawings
-import ./examination { examine }
 import ./helpers { day, late_sample, on_waiver_route, presented, today }
 import ./letters { Letter }
 import ./sample
@@ -57,7 +55,7 @@ test "presented papers keep their findings, ticks and letter on any other day" (
   expect examine(after, other_day) == examine(before, on)
   expect bank_letter(before, on)?.date == on
   expect bank_letter(after, other_day) == bank_letter(before, on)
-  expect drawings.may_close(after, other_day)
+  expect may_close(after, other_day)
 }
 
 test "taking the mark off leaves the dossier as it was" {

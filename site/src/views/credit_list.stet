@@ -35,8 +35,12 @@ fn row_for(id: Str, dossier: Dossier, today: Date) -> Row {
 }
 
 pub view CreditList() {
-  live rows = desk.dossiers.map((id, dossier) => row_for(id, dossier, desk.today))
-    .sorted_by(row => (row.presented_on is not none, row.deadline is none, row.deadline else desk.today))
+  live rows = desk.dossiers
+    .map((id, dossier) => row_for(id, dossier, desk.today))
+    .sorted_by(
+      row => (row.presented_on is not none, row.deadline is none, row.deadline else desk.today)
+    )
+
   // No column gives that order once a credit is presented, so the table then leaves it alone.
   live default_sort = if @rows.any(row => row.presented_on is not none) { "" } else { "deadline" }
   live columns = [

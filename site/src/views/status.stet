@@ -5,21 +5,21 @@ import ../rules/examination { Verdict }
 import ../rules/finding { Finding, Remedy }
 
 pub table title_of(verdict: Verdict) -> Str {
-  :needs_amendment  => "Needs amendment"
-  :needs_correction => "Needs correction"
-  :incomplete       => "Incomplete"
-  :ready            => "Ready to present"
+  :needs_amendment              => "Needs amendment"
+  :needs_correction             => "Needs correction"
+  :incomplete                   => "Incomplete"
+  :ready                        => "Ready to present"
   :presented_with_discrepancies => "Presented with discrepancies"
-  :presented => "Presented"
+  :presented                    => "Presented"
 }
 
 pub table tone_of(verdict: Verdict) -> Literal {
-  :needs_amendment  => "tone-amend"
-  :needs_correction => "tone-correct"
-  :incomplete       => "tone-enter"
-  :ready            => "tone-ready"
+  :needs_amendment              => "tone-amend"
+  :needs_correction             => "tone-correct"
+  :incomplete                   => "tone-enter"
+  :ready                        => "tone-ready"
   :presented_with_discrepancies => "tone-amend"
-  :presented => "tone-keep"
+  :presented                    => "tone-keep"
 }
 
 pub fn countdown(today: Date, deadline: Date) -> Text {

@@ -13,31 +13,29 @@ import ../specs/particulars { are_all_issued_by, is_in_time }
 import ../specs/remedies { dates_call_for }
 import ../terms { listing_order }
 
-pub fn check(dossier: Dossier, today: Date) -> List<Finding> {
-  spec judged_on = dossier.presentation_day(today)
+// `day` is the day of presentation.
+pub fn check(dossier: Dossier, day: Date) -> List<Finding> {
   claim if is_readable(dossier) and dossier.deadline() is not none {
-    are_settled(result)
-      == (is_in_time(dossier, judged_on) and are_all_issued_by(dossier, judged_on))
+    are_settled(result) == (is_in_time(dossier, day) and are_all_issued_by(dossier, day))
   }
 
   claim every change: Change {
-    asks_for(result, change) == dates_call_for(dossier, judged_on, change)
+    asks_for(result, change) == dates_call_for(dossier, day, change)
   }
 
   claim not awaits_entry(result)
   claim every one: Discrepancy {
-    if reports(result, one) { gives_dates(dossier, judged_on, one) }
+    if reports(result, one) { gives_dates(dossier, day, one) }
   }
 
   claim every listed: List<Discrepancy> {
     if is_readable(dossier)
         and dossier.deadline() is not none
         and are_settled_but_for(result, listed) {
-      are_dates_declared(dossier, judged_on, listed) and are_all_issued_by(dossier, judged_on)
+      are_dates_declared(dossier, day, listed) and are_all_issued_by(dossier, day)
     }
   }
 
-  day = dossier.presentation_day(today)
   var found = List<Finding>()
   if late_shipment(dossier) is some(finding) { found.push(finding) }
 

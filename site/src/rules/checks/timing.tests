@@ -1,3 +1,4 @@
+import ../examination { examine }
 import ../helpers { day, outline, today }
 import ../sample
 
@@ -17,7 +18,7 @@ test "an expiry cuts the period short" {
 test "a plan that has passed doesn't excuse late documents" {
   var dossier = sample.compliant(today)
   dossier.shipment.planned_day = today
-  changes = check(dossier, day("2027-02-01")).filter_map(found => found.change)
+  changes = examine(dossier, day("2027-02-01")).filter_map(found => found.change)
   expect changes == [:expiry(day("2027-02-01")), :period(30)]
 }
 

@@ -49,7 +49,8 @@ means, apart from the code that checks it.
 
 **The deadline is the earlier of the expiry and the allowed period after shipment.**
 - *Proved:* a day meets the deadline exactly if it meets both limits. Documents are never cleared
-  after it, for a day in the past, or for goods that were shipped late.
+  for a day after it, or for goods that were shipped late. Nor are they for a day in the past, unless they're
+  marked as presented on that day.
 - *Only tested:* reading today's date.
 
 **Partial shipments count together against the quantities and the amount.**
@@ -60,7 +61,7 @@ means, apart from the code that checks it.
   unit is read, a quantity is never given more than the stated tolerance, or else 5%. Starting the next
   shipment carries over the amount and each quantity, exactly once, and none of the papers or choices. It
   may be started exactly if the papers comply today, would have on an earlier day, or have a presentation
-  with discrepancies.
+  with discrepancies. For presented papers, only their own day counts.
 - *Only tested:* taking the capitals, marks and plural off a unit before it's looked up, and drawing the
   button for the next shipment.
 
@@ -148,10 +149,19 @@ and total, are as they were when it was ticked. A waiver of expiry or late prese
   the amendment route, with no ticks and the same credit.
 - *Only tested:* that the findings' text and the amendment request stay the same too, and which question closing asks.
 
-**Presented papers stay as they were on that day.** They can be marked while the bank's letter is dated today. The
-passing of days then adds no finding and makes no tick lapse.
+**The passing of days never adds a finding to presented papers, and never makes a tick on them lapse.**
+- *Proved:* papers can be marked exactly if they aren't yet, neither the planned day nor the day of shipment is
+  still to come, and they comply today or have a presentation with discrepancies. They're then judged as of that day.
+  On any two days they have the very same findings, and the same discrepancies for the ticks to match. Their status is
+  "Presented" exactly if no finding is open, and otherwise "Presented with discrepancies". An edit leaves them as they are.
+- *Only tested:* that the findings' and the letter's text are the same just after marking as just before, that the forms
+  are locked and save their edits in that way, the words on the screen, the list's order, and that the mark lasts
+  through a reload or a file.
 
 **Marking or unmarking changes no term of the credit, no paper and no tick.**
+- *Proved:* each changes nothing but the mark, and marking again doesn't move its day. For a given day of presentation,
+  no mark alters whether the papers comply, which changes they call for, or which ticks count. The next shipment isn't marked.
+- *Only tested:* drawing the two buttons, and which question closing asks.
 
 It's also proved that deleting a credit, applying an amendment and closing a shipment each follow a yes to
 a question. All the proofs are about calls that don't panic, as a sum too large to hold would.
@@ -220,6 +230,7 @@ page draws.
 - While papers are marked as presented, the forms can be read but not changed, or the letter would no longer be the
   one that went. That includes the credit, the earlier shipments, the choices on wording, the bank's name and the
   payment instructions. So an amendment that arrives meanwhile is entered once the next shipment is started.
+- For presented papers, Letter opens on the bank's letter, and the waiver request is the other tab.
 - "Not presented after all" is on Check and on Letter, and asks no question. Only today can be recorded, so a mark
   that's taken off on a later day can't be made again for its own.
 - In the list, presented credits are in order of deadline among themselves. Sorting by a column mixes them with the rest.

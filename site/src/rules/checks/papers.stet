@@ -48,7 +48,10 @@ pub fn check(dossier: Dossier) -> List<Finding> {
   ]
 
   proof filled_in_has_figures(dossier)
-  present(single) + short_sets(dossier)
+  findings = present(single) + short_sets(dossier)
+  prove if claused(dossier) is some(found) { findings.has(found) }
+  prove if transshipped(dossier) is some(found) { findings.has(found) }
+  findings
 }
 
 fn present(results: [Finding?]) -> List<Finding> {

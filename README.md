@@ -37,137 +37,141 @@ The menu saves a credit to a file, as a backup or for a colleague.
 
 ## The rules that it keeps
 
-**Papers are cleared for a cover schedule exactly if they comply.** site/src/rules/specs says what that
-means, apart from the code that checks it.
-- *Proved, both ways:* they're cleared if and only if the form is filled in, the next five rules are kept,
-  no document is dated after the day of presentation, the invoice has a quantity above 0, adds up and isn't
-  also an earlier shipment, the bill of lading is on board and has no clause or transshipment that's
-  prohibited, any insurance is enough and starts in time, and there are enough originals and copies.
-- *Where it stops:* at the saved entries on one side and the findings on the other. It also rests on the
-  judgments of wording that are named below as only tested.
-- *Only tested:* that each field and checkbox saves and shows its own entry, and what the schedule says.
+The proofs begin at the saved entries, which they take as true, and end at the findings and what goes into each
+letter. They're about calls that don't panic, as a sum too large to hold would. Unless a rule below says more, these
+parts of every rule are **only tested:**
+
+- Reading a figure, a date, a SWIFT message or today's date.
+- The screen: that each field, checkbox and button does its own job, and that entries, ticks and the mark last
+  through a reload or a file.
+- The words of each finding and letter, including the numbers of originals and copies on a schedule.
+- Judging how harmless a difference in wording is, and so whether it may be kept or amended. That includes refusing
+  to keep another unit or currency, which the totals depend on. REVIEWS.md has wordings that are misjudged.
+- What a document's quantities come to in money, when that's used to tell a typing mistake from a broken limit.
+
+So is anything else that isn't called proved below.
+
+**Papers are cleared for a cover schedule exactly if they comply.**
+- *Proved:* they're cleared if all of these hold, and never otherwise:
+  - The form is filled in and can be read, and the other documents and conditions are ticked.
+  - They keep the rules below on the deadline, partial shipments, wording and ports.
+  - No document is dated after the day of presentation, and there are enough originals and copies.
+  - The invoice has a quantity above 0 and adds up, and no earlier shipment has its number.
+  - The bill of lading is on board. It's clean and shows no transshipment, unless the credit allows otherwise.
+    Transshipment in containers always passes, even if the credit prohibits transshipment (UCP 600, 20(c)).
+  - Any required insurance is enough, and starts in time.
 
 **The deadline is the earlier of the expiry and the allowed period after shipment.**
-- *Proved:* a day meets the deadline exactly if it meets both limits. Documents are never cleared
-  for a day after it, or for goods that were shipped late. Nor are they for a day in the past, unless they're
-  marked as presented on that day.
-- *Only tested:* reading today's date.
+- *Proved:* a day meets the deadline exactly if it meets both limits. Papers are never cleared for a day after it, or
+  for goods that were shipped late. They're cleared for a past day only if they're marked as presented on that day.
 
-**Partial shipments count together against the quantities and the amount.**
-- *Proved:* documents are never cleared if the earlier shipments and this invoice together exceed the
-  amount or any item's quantity, with the tolerance given under Decisions, and nothing is rounded in that
-  comparison. Nor are they if any shipment, this one included, lacks its amount or a quantity. If partial
-  shipments are prohibited, nor are they if there's an earlier one, or if this one falls short. However a
-  unit is read, a quantity is never given more than the stated tolerance, or else 5%. Starting the next
-  shipment carries over the amount and each quantity, exactly once, and none of the papers or choices. It
-  may be started exactly if the papers comply today, would have on an earlier day, or have a presentation
-  with discrepancies. For presented papers, only their own day counts.
-- *Only tested:* taking the capitals, marks and plural off a unit before it's looked up, and drawing the
-  button for the next shipment.
+**Partial shipments count together against the quantities and the amount.** An earlier shipment that's entered twice
+counts twice, with no warning.
+- *Proved:* papers are never cleared if the earlier shipments and this invoice together exceed the amount or an item's
+  quantity, with the tolerance given under Decisions. Nothing is rounded in that comparison, and no shipment may lack
+  its amount or a quantity. However a unit is read, its tolerance is never more than the stated one, or else 5%.
+- *Proved:* if partial shipments are prohibited, papers are never cleared after an earlier shipment, or if they fall
+  short by more than the tolerance.
+- *Proved:* starting the next shipment carries over the amount and each quantity, exactly once, and none of the papers
+  or choices. It's allowed exactly if the papers comply, would have on an earlier day, or have a presentation with
+  discrepancies. They needn't have been presented yet. If they have been, only that day counts.
+- *Only tested:* recognizing a unit whatever its capitals, marks or plural.
 
 **Differences in wording are always shown, even when they look harmless.**
-- *Proved:* if a field of a required document and the credit's are both filled in, and differ by even
-  one character, both are in a finding, whatever the clerk has decided about it. If two documents
-  disagree, at least one has a finding. Documents are never cleared while a difference is still to correct
-  or amend, or with a price, a quantity, a weight or a number of packages that differs. Other wording gets
-  through only if the clerk kept those very words, or it's judged to differ only in capitals, spacing or
-  punctuation. The specs have their own list of each document's fields.
-- *Only tested:* judging how harmless a difference looks, which decides whether it may be kept, and drawing it.
-  So is showing the other documents' descriptions beside it, as under Decisions.
+- *Proved:* if a required document and the credit both fill in a field, and differ by even one character, a finding
+  has both wordings, whatever the clerk has decided. If two documents disagree, at least one has a finding.
+- *Proved:* papers are never cleared while a difference is still to correct or amend, or while a price, a quantity, a
+  weight or a number of packages differs. Other wording gets through only if the clerk kept those very words, or it's
+  judged to differ only in capitals, spacing or punctuation.
+- *Only tested:* showing the other documents' descriptions beside a finding, as under Decisions.
 
-**A figure or a date that can't be read is never passed over.** Its text stays in its field, in the browser
-and in a saved file, and Check lists it as still to enter, until it's corrected or deleted. On the first two
-steps, or as "Day you'll present", it holds up an amendment request too. It stops counting when its item or
-shipment is removed, or its document isn't required.
-- *Proved:* which fields count, that documents are never cleared while one has such text, and that on the
-  first two steps, or as the day to present, there's then no request. The buyer is never asked about a limit
-  whose tolerance can't be read, or about the deadline while the day to present can't.
-- *Only tested:* reading a figure or a date, that every field saves its text, how it's listed, and that the
-  other checks wait for it instead of taking it for zero or for another day.
+**A figure or a date that can't be read is never passed over.** Its text stays in its field, and Check lists it as
+still to enter, until it's corrected or deleted. It stops counting when its item or shipment is removed, or its
+document isn't required.
+- *Proved:* papers are never cleared while such text counts. If it's on the first two steps, or is the day to present,
+  there's no amendment request either. The buyer is never asked about a limit whose tolerance can't be read, or about
+  the deadline while the day to present can't.
+- *Only tested:* that the other checks wait for it, instead of taking it for zero or for another day.
 
 **No document's port may conflict with the bill of lading's.** It conflicts if the two differ by more than
 capitals, spacing, punctuation, a usual abbreviation, or words only added or only left out. One that
 repeats the credit's own wording never does. A conflict is the clerk's to correct.
-- *Proved:* a conflict is found exactly if that's so, and documents are never cleared while a required one
-  conflicts, whatever the clerk has chosen. "Present as it is" is offered for a port that differs from the
-  credit's exactly if it doesn't conflict.
-- *Only tested:* where a word ends, the list of abbreviations, and showing the two wordings together.
+- *Proved:* ports are judged by just that rule, and papers are never cleared while a required document conflicts,
+  whatever the clerk has chosen. A port that differs from the credit's can be presented as it is exactly if it
+  doesn't conflict.
+- *Only tested:* where a word ends, the list of abbreviations, and that each conflict gets its own finding.
 
-**The schedule lists only papers that are in hand.** Another document's tick lapses when its name or numbers
-change, and doesn't come back if they're changed back. A required document that's unticked gets its numbers
+**The schedule lists only papers that are in hand.** The tick for a document under "Others" lapses when its name or
+numbers change, and doesn't come back if they're changed back. A required document that's unticked gets its numbers
 back when it's ticked again.
-- *Proved:* changing another document drops its tick, and no other. Ticking or unticking a required one
+- *Proved:* changing one of those others drops its tick, and no other tick. Ticking or unticking a required document
   changes no document's numbers.
-- *Only tested:* that the form makes its changes in that way.
 
 **The buyer is asked only for what the clerk can't put right.**
-- *Proved:* a finding is the buyer's exactly for an expired credit, a late shipment or presentation, a limit
-  that's broken by every document's figures, a prohibited second shipment, transshipment or clause, or a
-  wording whose choice is to amend. A period or a total too large for any credit stays with the clerk. So
-  does a limit or a second shipment while the invoice is also listed as an earlier one, and a limit while
-  the invoice's unit or currency is still to be corrected, unless that's judged to be only respelled.
-  Expiry and late presentation aren't judged while the day to present can't be read.
-  Of the wordings, only a port is to be amended without the clerk choosing that, and a unit or a currency
-  only to the invoice's, and never while there's an earlier shipment. Something is listed as still to enter
-  exactly if an entry is missing or can't be read.
-- *Only tested:* what a document's quantities come to in money, which other wordings may be amended, judging
-  a unit or a currency to be respelled, and each finding's text and place.
+- *Proved:* the buyer's findings are just these:
+  - An expired credit, a late shipment or a late presentation.
+  - A limit that's broken by every document's figures.
+  - A prohibited second shipment, transshipment or clause.
+  - A wording that's to be amended. That takes the clerk's choice, except for a port. A unit or the currency can be
+    amended only to the invoice's, and only if there's no earlier shipment.
+- *Proved:* even these stay with the clerk:
+  - A period or a total that's too large for any credit.
+  - A limit or a second shipment, while the invoice is also listed as an earlier one.
+  - A limit, while the invoice's unit or currency is still to be corrected and isn't just another spelling.
+- *Proved:* something is listed as still to enter exactly if an entry is missing or can't be read.
+- *Only tested:* that the list names each such entry.
 
 **One amendment request asks for all that's needed.**
 - *Proved:* there's a request exactly if a finding is the buyer's, the credit and the earlier shipments are
-  complete, the day to present can be read, and no paper contradicts a total that the buyer's findings quote.
-  It has every change that would be the buyer's on the day that the amendment is due. It never asks to shorten
-  a deadline or lower a limit, a new amount or quantity is just the invoiced total of all the shipments, which
-  no paper contradicts, and a new wording is on one of the papers and isn't blank. Applying it never brings a
-  deadline forward, or lowers the amount or a quantity. It leaves alone a later date, a longer period and a
-  higher amount or quantity, gives the credit each other change, unless two are for one field, and alters
-  nothing else.
-- *Only tested:* the letter's text, what a paper's quantities come to in money, and reading back a new price.
-  Tests with generated mishaps and slips check that one request cures all of the buyer's findings, that it
-  has no needless change, and that no one slip of the clerk's gets another figure into it. The mishaps
-  change no unit.
+  complete, the day to present can be read, and no paper contradicts a total that it would quote. It has every change
+  that would be the buyer's on the day that the amendment is due.
+- *Proved:* it never asks for an earlier date, a shorter period, or a smaller amount or quantity. A new amount or
+  quantity is just the invoiced total of all the shipments, and a new wording is on one of the papers. But a new unit
+  or currency keeps the old figure, which may then be worth less.
+- *Proved:* applying it leaves alone a later date, a longer period and a higher amount or quantity. It makes each
+  other change, unless two are for one field, and alters nothing else.
+- *Only tested:* that one request cures all of the buyer's findings and has no needless change, and that no one slip
+  of the clerk's gets a wrong total into it. The tests of the first two change no unit. Applying a new price is only
+  tested too.
 
 **A presentation with discrepancies leaves out nothing that keeps the papers from complying.** Its discrepancies
 are the buyer's findings on the day of presentation, and the very same wording on several documents is one.
 - *Proved:* the waiver's letters can be written exactly if that route is chosen, a finding is the buyer's, nothing
-  is left to correct or enter, and no unit or currency is to be amended. Each rule of compliance is then kept, or
-  just how it's broken is in the bank's letter. Each discrepancy is listed once, and is real: its dates, totals,
-  limit and wordings come from the entries, and a wording names exactly the documents that have it.
-- *Only tested:* that one wording's findings come to a single discrepancy, putting a discrepancy into words, the rest
-  of each letter, and drawing or copying it. This rests on the same judgments of wording as the cover schedule does.
+  is left to correct or enter, and no unit or currency is to be amended. The bank's letter then lists every way in
+  which the papers don't comply.
+- *Proved:* each discrepancy is listed once, and is real. Its dates, totals, limit and wordings come from the entries,
+  and a wording names exactly the documents that have it.
+- *Only tested:* that one wording's findings come to a single discrepancy.
 
 **A discrepancy is called waived only while a tick counts for it.** That's while its facts, and the invoice's number
 and total, are as they were when it was ticked. A waiver of expiry or late presentation also covers an earlier day.
 - *Proved:* the bank's letter says "waived by the applicant" exactly if a saved tick counts, and otherwise "not yet
-  waived". The request has just those that aren't waived, and there's one exactly if there are any. Ticking makes
-  a tick count, unticking leaves none that does, and neither adds any other tick.
-- *Only tested:* that each checkbox shows and saves its own tick, and that ticks last through a reload or a file.
+  waived". The waiver request lists just those that aren't waived, and exists exactly if there are any. Ticking a
+  discrepancy makes it waived, unticking undoes that, and neither adds any other tick.
+- *Only tested:* that the other ticks stay.
 
 **A waiver never changes the credit, clears the papers or carries over to another shipment.**
 - *Proved:* ticking changes nothing but the ticks. No route or tick alters whether the papers comply, or which changes
   their findings call for. Papers that have a presentation with discrepancies don't comply. The next shipment starts on
   the amendment route, with no ticks and the same credit.
-- *Only tested:* that the findings' text and the amendment request stay the same too, and which question closing asks.
+- *Only tested:* that the findings' text and the amendment request stay the same too.
 
 **The passing of days never adds a finding to presented papers, and never makes a tick on them lapse.**
-- *Proved:* papers can be marked exactly if they aren't yet, neither the planned day nor the day of shipment is
-  still to come, and they comply today or have a presentation with discrepancies. They're then judged as of that day.
-  On any two days they have the very same findings, and the same discrepancies for the ticks to match. Their status is
-  "Presented" exactly if no finding is open, and otherwise "Presented with discrepancies". An edit leaves them as they are.
-- *Only tested:* that the findings' and the letter's text are the same just after marking as just before, that the forms
-  are locked and save their edits in that way, the words on the screen, the list's order, and that the mark lasts
-  through a reload or a file.
+- *Proved:* unmarked papers can be marked exactly while there's a letter for the bank that's dated today. They're then
+  judged as of that day, so on any two days they have the very same findings and discrepancies. Their status is
+  "Presented" if they comply, and otherwise "Presented with discrepancies".
+- *Only tested:* that the findings and the letter read the same just after marking as just before, and the list's
+  order. An edit to presented papers is proved to change nothing, but that every form goes through that lock is
+  only tested.
 
 **Marking or unmarking changes no term of the credit, no paper and no tick.**
 - *Proved:* each changes nothing but the mark, and marking again doesn't move its day. For a given day of presentation,
-  no mark alters whether the papers comply, which changes they call for, or which ticks count. The next shipment isn't marked.
-- *Only tested:* drawing the two buttons, and which question closing asks.
+  no mark alters whether the papers comply, which changes they call for, or which ticks count. The next shipment isn't
+  marked.
 
-It's also proved that deleting a credit, applying an amendment and closing a shipment each follow a yes to
-a question. All the proofs are about calls that don't panic, as a sum too large to hold would.
-
-Everything else is only tested. That includes the SWIFT reader, the letters' text, saving, and all that the
-page draws.
+**Deleting a credit, applying an amendment and closing a shipment each ask first.**
+- *Proved:* each follows a yes to a question.
+- *Only tested:* which question is asked.
 
 ## Decisions where the brief is silent
 

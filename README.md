@@ -46,7 +46,7 @@ parts of every rule are **only tested:**
   through a reload or a file.
 - The words of each finding and letter, including the numbers of originals and copies on a schedule.
 - Judging how harmless a difference in wording is, and so whether it may be kept or amended. That includes refusing
-  to keep another unit or currency, which the totals depend on. REVIEWS.md has wordings that are misjudged.
+  to keep another unit or currency, which the totals depend on.
 - What a document's quantities come to in money, when that's used to tell a typing mistake from a broken limit.
 
 So is anything else that isn't called proved below.
@@ -84,6 +84,9 @@ counts twice, with no warning.
   weight or a number of packages differs. Other wording gets through only if the clerk kept those very words, or it's
   judged to differ only in capitals, spacing or punctuation.
 - *Only tested:* showing the other documents' descriptions beside a finding, as under Decisions.
+
+**A number never loses or changes its sign, range or inch mark in cleared papers without the clerk's say.**
+- *Only tested,* on generated pairs of numbers with any spacing and brackets. Decisions says which marks count.
 
 **A figure or a date that can't be read is never passed over.** Its text stays in its field, and Check lists it as
 still to enter, until it's corrected or deleted. It stops counting when its item or shipment is removed, or its
@@ -192,10 +195,14 @@ and total, are as they were when it was ticked. A waiver of expiry or late prese
   other does, until it's dealt with. Differences that are kept stay on the screen beside the letter, and
   aren't printed in it. A word that's split or joined, as in HONGKONG or M/T, is another spelling, which the
   clerk may keep with one click, or NOT ABLE would pass for NOTABLE. So is a hyphen between a letter and a
-  digit, as in PO-7731, which may be a minus. Digits that are spaced differently may be kept too, with a
-  warning. A mark that belongs to a number, as in 1.5, -18, 36 - 42 or 1/2", is part of the wording, and so
-  is a symbol such as % or #. A dash that stands apart after a word, as in AT - 18 C, is taken for
-  punctuation.
+  digit, as in PO-7731, which may be a minus.
+- A mark that belongs to a number, as in 1.5, 1/2" or ½', is part of the wording, and so is a symbol such as % or #.
+  So is a dash before a number, even with spaces or brackets between, as in +/- 5%, (-)18 and 5% - 10%.
+- These may be kept with a click and a warning, even if harmless punctuation differs too:
+  - Other spacing beside a number, as in 1201, 12/F for 1201,12/F. A space that can't change the number, as in NO. 5
+    for NO.5, needs no click.
+  - A dash before a number that stands apart after a word, as in AT - 18 C, since it may be just a separator.
+  - Another mark that may make or unmake a range, as in M8-M12, 5 ... 10 and 5, -10.
 - The page can't tell whether two descriptions contradict each other. If the clerk keeps WHITE on the invoice
   and BLACK on the packing list, the papers are cleared. So a finding on a description also shows each other
   required document's wording of that item, with a warning, if it differs from both this one and the credit's

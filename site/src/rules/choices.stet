@@ -55,7 +55,7 @@ fn is_where_the_ship_went(dossier: Dossier, difference: Difference) -> Bool {
 // Whether a bank might accept the text as it is, going by its words alone.
 fn may_keep(difference: Difference) -> Bool {
   how = likeness(difference)
-  if how is :cosmetic | :respelled | :regrouped { return true }
+  if how is :cosmetic | :respelled | :regrouped | :dashed { return true }
   match difference.subject {
     // Only the invoice has to repeat the credit's description (UCP 600, 14(e) and 18(c)).
     :description(_) => difference.kind != :invoice or how == :longer

@@ -135,6 +135,8 @@ test "nor is a sign or a range that doesn't touch its number" {
     ("PANEL -20 ... +40 C", "PANEL -20, +40 C"),
     ("PANEL 5 - 10", "PANEL 5, - 10"),
     ("PANEL 5 -10", "PANEL 5, -10"),
+    ("PANEL 5MM--10", "PANEL 5MM,-10"),
+    ("PANEL 5 ... -10", "PANEL 5, -10"),
     ("PANEL A - 5 B 6", "PANEL A 5 B - 6"),
   )
   expect clear(describing(marked, unmarked), today) is none

@@ -1,71 +1,81 @@
 // How alike two wordings are. This decides what may be kept, and never hides a difference.
 import unicode
+import ./punctuation { Piece, Role, is_comma, is_numeral, is_quotation_mark, pieces_of }
 
 pub type Likeness =
   | cosmetic   // Only capitals, spacing or punctuation differ.
   | respelled  // A usual abbreviation is used, or words are run together.
-  | regrouped  // Only spaces between digits differ, which may make another number.
+  | regrouped  // Only the spacing beside a number differs, which may make another number.
+  | dashed     // Only a mark differs that may make a minus or a range, or may just part words.
   | longer     // All the expected words are there, in order, along with others.
   | shorter    // Some of the expected words are left out.
   | different
 
 pub fn likeness(expected: Str, found: Str) -> Likeness {
-  (wanted, got) = (words(expected), words(found))
+  (wanted, got) = (pieces_of(expected), pieces_of(found))
+  how = likeness_of_words(wanted, got)
+  has_same_words = how is :cosmetic | :respelled
+  if not has_same_words and not are_respaced(wanted, got) { return how }
+  if doubtful_marks(wanted) != doubtful_marks(got) { return :dashed }
+  if has_same_words { how } else { :regrouped }
+}
+
+fn likeness_of_words(expected: [Piece], found: [Piece]) -> Likeness {
+  (wanted, got) = (words_with(expected, in_words), words_with(found, in_words))
   (bare_wanted, bare_got) = (without_marks(wanted), without_marks(got))
   if bare_wanted == bare_got { return :cosmetic }
   if wanted.is_empty() or got.is_empty() { return :different }
   if are_run_together(bare_wanted, bare_got) { return :respelled }
-  if are_run_together(without_hyphens(bare_wanted), without_hyphens(bare_got)) { return :respelled }
+  if are_run_together(without_hyphens(expected), without_hyphens(found)) { return :respelled }
 
-  full_wanted = wanted.map(word => spelled_out(word))
-  full_got = got.map(word => spelled_out(word))
+  (full_wanted, full_got) = (wanted.map(spelled_out), got.map(spelled_out))
   if are_run_together(full_wanted, full_got) { return :respelled }
-  if full_wanted.join("") == full_got.join("") { return :regrouped }
   if appear_in_order(full_wanted, full_got) { return :longer }
   if appear_in_order(full_got, full_wanted) { :shorter } else { :different }
 }
 
-// The words of a text in lower case, without the punctuation between them.
-pub fn words(text: Str) -> List<Text> {
-  var chars = List<Char>()
-  for char in unicode.lower(text).chars { chars.push(plain_form(char)) }
+const in_words: List<Role> = [:plain, :firm, :hyphen]
 
+// The words of a text in lower case, without the punctuation between them.
+pub fn words(text: Str) -> List<Text> { words_with(pieces_of(text), in_words) }
+
+// A piece with any other role ends a word.
+fn words_with(pieces: [Piece], roles: [Role]) -> List<Text> {
   var plain = ""
-  for at, char in chars {
-    is_kept = not is_separator(char) or is_in_number(chars, at)
-    plain.push_char(if is_kept { char } else { ' ' })
+  for piece in pieces {
+    plain.push_char(if roles.has(piece.role) { piece.char } else { ' ' })
   }
 
   unicode.words(plain).map(word => Text(word))
+}
+
+// The words that have a part of a number in them, which tell "40W" from "40 W".
+pub fn numbers(text: Str) -> List<Text> {
+  without_marks(words(text)).filter(word => word.chars.any(char => is_numeral(char) or char == '-'))
 }
 
 // Splits words at slashes and quotation marks too, except where they give a size, as in 1/2" PIPE.
 fn without_marks(marked: [Text]) -> List<Text> {
   text = marked.join(" ")
-  var plain = "", follows_digit = false
+  var plain = "", follows_numeral = false, follows_feet = false
   for (at, char) in unicode.char_indices(text) {
     is_gap = if char == '/' {
-      not (follows_digit and starts_with_digit(text[at + 1..].trim()))
+      not (follows_numeral and starts_with_numeral(text[at + 1..].trim()))
     } else {
-      is_quotation_mark(char) and not follows_digit
+      // Inches may be typed as two marks for feet.
+      is_quotation_mark(char) and not follows_numeral and not follows_feet
     }
 
     plain.push_char(if is_gap { ' ' } else { char })
-    if char != ' ' { follows_digit = char.is_digit() }
+    follows_feet = follows_numeral and char is '\'' | '‘' | '’'
+    if char != ' ' { follows_numeral = is_numeral(char) }
   }
 
   unicode.words(plain).map(word => Text(word))
 }
 
-// Splits words at a hyphen after a letter. Only the clerk can tell "PO-7731" from "AT-18 C".
-fn without_hyphens(marked: [Text]) -> List<Text> {
-  var plain = "", follows_letter = false
-  for char in marked.join(" ").chars {
-    plain.push_char(if char == '-' and follows_letter { ' ' } else { char })
-    follows_letter = unicode.is_letter(char)
-  }
-
-  unicode.words(plain).map(word => Text(word))
+fn without_hyphens(pieces: [Piece]) -> List<Text> {
+  without_marks(words_with(pieces, [:plain, :firm]))
 }
 
 // Whether two wordings differ only in where their words are split.
@@ -73,58 +83,51 @@ fn are_run_together(first: [Text], second: [Text]) -> Bool { joined(first) == jo
 
 // Two numbers stay apart, since 1 1/2 isn't 11/2.
 fn joined(parts: [Text]) -> Text {
-  var text = "", follows_digit = false
+  var text = "", follows_numeral = false
   for part in parts {
-    if follows_digit and starts_with_digit(part) { text.add(" ") }
+    if follows_numeral and starts_with_numeral(part) { text.add(" ") }
     text.add(part)
-    follows_digit = part.bytes.last() is some('0'..='9')
+    follows_numeral = is_numeral(part.chars.next_back() else ' ')
   }
 
   text
 }
 
-fn starts_with_digit(text: Str) -> Bool { text.bytes.first() is some('0'..='9') }
+fn starts_with_numeral(text: Str) -> Bool { is_numeral(text.chars.next() else ' ') }
 
-// A word processor has its own dashes, and a Chinese keyboard types full-width marks.
-fn plain_form(char: Char) -> Char {
-  match char {
-    '\u{ff0e}' => '.'
-    '\u{ff0f}' => '/'
-    else => if unicode.category(char) == :dash_punctuation { '-' } else { char }
-  }
+// Whether two wordings are the same but for spacing, and for marks that aren't firm.
+fn are_respaced(first: [Piece], second: [Piece]) -> Bool {
+  (one, other) = (words_with(first, [:plain]), words_with(second, [:plain]))
+  has_same_letters = without_marks(one).join("") == without_marks(other).join("")
+    or one.map(spelled_out).join("") == other.map(spelled_out).join("")
+  has_same_letters and has_marks_of(first, second) and has_marks_of(second, first)
 }
 
-fn is_separator(char: Char) -> Bool {
-  match unicode.category(char) {
-    :dash_punctuation | :open_punctuation | :close_punctuation => true
-    :initial_punctuation | :final_punctuation => not is_quotation_mark(char)
-    else =>
-      char is '.' | ',' | ';' | ':' | '!' | '?' | '。' | '，' | '、' | '；' | '：' | '！' | '？'
-  }
+// Spacing can change a mark's role, as in "1,5" and "1, 5", so a firm one need only be there.
+fn has_marks_of(pieces: [Piece], other: [Piece]) -> Bool {
+  appear_in_order(
+    marks(other, piece => piece.role == :firm),
+    marks(pieces, piece => piece.role == :firm or piece.is_before_number),
+  )
 }
 
-// These may also be an apostrophe, or stand for feet or inches.
-fn is_quotation_mark(char: Char) -> Bool { char is '\'' | '"' | '‘' | '’' | '“' | '”' }
-
-// The marks in "1.5 MM", "-18 C" and "36 - 42" change the meaning, while the one in "NO.5" doesn't.
-fn is_in_number(chars: [Char], at: Size) -> Bool {
-  if chars[at] == '-'
-      and (chars[at + 1..] is ['.', '0'..='9', ..] or is_between_numbers(chars, at)) {
-    return true
-  }
-
-  if not (chars.get(at + 1) else ' ').is_digit() { return false }
-  before = chars.get(at - 1) else ' '
-  match chars[at] {
-    '-' => true
-    '.' => not unicode.is_letter(before)
-    else => before.is_digit()
-  }
+// Any comma is as good as another.
+fn doubtful_marks(pieces: [Piece]) -> List<Mark> {
+  marks(pieces, piece => piece.role == :doubtful)
+    .map(mark => if is_comma(mark.char) { Mark { ..mark, char: ',' } } else { mark })
 }
 
-fn is_between_numbers(chars: [Char], at: Size) -> Bool {
-  chars[..at].last_where(char => not char.is_space()) is some('0'..='9')
-    and chars[at + 1..].first_where(char => not char.is_space()) is some('0'..='9')
+// A mark's place is the number of numerals before it, which no spacing or abbreviation changes.
+data Mark { place: Int, char: Char }
+
+fn marks(pieces: [Piece], is_wanted: fn(Piece) -> Bool) -> List<Mark> {
+  var found = List<Mark>(), place = 0
+  for piece in pieces {
+    if is_numeral(piece.char) { place += 1 }
+    if is_wanted(piece) { found.push(Mark { place, char: piece.char }) }
+  }
+
+  found
 }
 
 // Banks accept these abbreviations (ISBP 821, A1).
@@ -145,11 +148,11 @@ pub fn spelled_out(word: Str) -> Text {
   }
 }
 
-fn appear_in_order(some_words: [Text], all_words: [Text]) -> Bool {
+fn appear_in_order<T: Equal>(some_parts: [T], all_parts: [T]) -> Bool {
   var matched = 0
-  for word in all_words {
-    if matched < some_words.size and some_words[matched] == word { matched += 1 }
+  for part in all_parts {
+    if matched < some_parts.size and some_parts[matched] == part { matched += 1 }
   }
 
-  matched == some_words.size
+  matched == some_parts.size
 }

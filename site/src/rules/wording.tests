@@ -135,3 +135,33 @@ test "two sizes are called harmless just if they're the same size" (a: u8, b: u8
 
   expect (likeness(texts[0], texts[1]) is :cosmetic | :respelled) == (first == second)
 }
+
+test "a dash before a number may be a separator only if it stands apart after a word" {
+  for dashed in ["AT - 18 C", "AT- 18 C", "AT: - 18 C", "(AT) -- 18 C", "AT\n— (18 C)"] {
+    expect likeness(dashed, "AT 18 C") == :dashed
+  }
+
+  expect likeness("AT - 18 C", "AT -18 C") == :dashed
+  expect likeness("AT - 18 KG", "AT 18 KILOGRAMS") == :dashed
+  expect likeness("AT - 18 C", "at – 18 C.") == :cosmetic
+  expect likeness(each("AT (-)18 C", "AT ( - ) 18 C", "AT -(18) C"), "AT 18 C") == :shorter
+  expect likeness("- 18 C", "18 C") == :shorter
+}
+
+test "a separator before a number doesn't hide that words are only added" {
+  expect likeness("PANEL - 600X600MM", "PANEL 600X600MM WHITE") == :longer
+}
+
+test "punctuation that's no part of a number stays cosmetic, even beside one" {
+  expect likeness("PO 7731 - HAMBURG 20457", "PO 7731, HAMBURG 20457") == :cosmetic
+  expect likeness("40W, TEMP: -18 C", "40W TEMP -18 C") == :cosmetic
+  expect likeness("AT 5, -18 C", "AT 5，-18 C") == :cosmetic
+  expect likeness(`PIPE 36" "WHITE"`, `PIPE 36" WHITE`) == :cosmetic
+}
+
+test "spacing beside a number may differ along with an abbreviation, but not with another mark" {
+  expect likeness("ACME LTD, ROOM 1201,12/F", "ACME LIMITED ROOM 1201, 12/F") == :regrouped
+  expect likeness("SIZES 36,38, 40", "SIZES 36, 38 40") == :regrouped
+  expect likeness("CABLE 1.5 MM", "CABLE 1, 5 MM") == :different
+  expect likeness("NO. X .5", "NO. X 5") == :different
+}

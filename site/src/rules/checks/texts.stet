@@ -153,7 +153,12 @@ fn advice(dossier: Dossier, difference: Difference) -> Text {
   }
 
   likeness = choices.likeness(difference)
-  if likeness is :cosmetic | :respelled | :regrouped { return describe(likeness) }
+  if likeness == :respelled
+      and wording.numbers(difference.expected) != wording.numbers(difference.found) {
+    return describe(:regrouped)
+  }
+
+  if likeness is :cosmetic | :respelled | :regrouped | :dashed { return describe(likeness) }
   if choices.names_a_range(difference) {
     return "The credit names a range of ports. Present this as it is if it's one of them."
   }
@@ -190,7 +195,8 @@ fn note_on_measure(dossier: Dossier, difference: Difference) -> Text {
 table describe(likeness: Likeness) -> Str {
   :cosmetic  => "Only capitals, spacing or punctuation differ. Banks seldom object, but may."
   :respelled => "This looks like an abbreviation or another spelling of the same words."
-  :regrouped => "The digits are spaced differently. Present this only if it's the same number."
+  :regrouped => "A number is spaced differently. Present this only if it's the same number."
+  :dashed    => "A mark differs that may make a minus or a range, or may be just a separator. Present this only if it's the same number."
   :longer    => "Words are added. That's acceptable only if they don't change the meaning."
   :shorter   => "Some of the credit's words are left out."
   :different => "This isn't what the credit says."

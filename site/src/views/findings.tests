@@ -5,7 +5,7 @@ import ../rules/dossier { Dossier }
 import ../rules/sample
 import ../rules/shipment { Decision }
 import ../rules/terms { Kind, listing_order }
-import ./browsing { open_saved, show_step, stamp, today }
+import ./browsing { open_saved, show_letter, show_step, stamp, today }
 
 with test_tabs
 
@@ -84,6 +84,44 @@ test "the clerk decides whether a port is in the credit's range" {
   ]
   show_step(tab, "Letter")
   expect tab.is_visible("There's no letter yet")
+}
+
+// The other four papers repeat the credit's "YANTIAN, CHINA".
+fn sailing_from_shanghai() -> Dossier {
+  var dossier = sample.compliant(today)
+  dossier.shipment.document_to_edit(:bill_of_lading).terms[:loading_port] = "SHANGHAI, CHINA"
+  dossier
+}
+
+const other_papers = listing_order.filter(kind => kind != :bill_of_lading)
+
+test "repeating the credit is a conflict while the bill of lading's port is to be amended" {
+  set_time_limit(120s)
+  tab = open_saved(sailing_from_shanghai(), "check")
+  expect to_correct(tab)
+    == other_papers.map(kind => "Bill of lading|SHANGHAI, CHINA|{kind.title}|YANTIAN, CHINA")
+  show_step(tab, "Letter")
+  expect tab.texts(css(".letter li strong")) == ["SHANGHAI, CHINA"]
+  tab.click("Ask for a waiver")
+  expect tab.is_visible("There's no letter yet")
+
+  for kind in other_papers {
+    tab.click("Go to {kind.title}")
+    tab.type("Port of loading", "SHANGHAI, CHINA")
+    show_step(tab, "Letter")
+  }
+
+  show_letter(tab, "Presentation with discrepancies")
+  expect tab.count(css(".letter li")) == 1
+  for kind in Kind.all {
+    expect tab.texts(css(".letter li"))[0].lower_ascii().contains(kind.noun)
+  }
+}
+
+test "it's no conflict once the bill of lading's port is presented as it is" {
+  tab = open_saved(sailing_from_shanghai(), "check")
+  tab.click("Present as it is")
+  expect stamp(tab) == "ready to present" and tab.count(css("article")) == 1
 }
 
 const amend_button = css("button", text: "Ask the buyer to amend")

@@ -114,7 +114,9 @@ pub fn is_comma(char: Char) -> Bool { char is ',' | ';' | '，' | '、' | '；' 
 
 fn is_opening(char: Char) -> Bool { unicode.category(char) == :open_punctuation }
 
-fn is_space(char: Char) -> Bool { char.is_space() or unicode.category(char) == :space_separator }
+fn is_space(char: Char) -> Bool {
+  char.is_space() or unicode.category(char) == :space_separator
+}
 
 // These may also be an apostrophe, or stand for feet or inches.
 pub fn is_quotation_mark(char: Char) -> Bool { char is '\'' | '"' | '‘' | '’' | '“' | '”' }

@@ -7,6 +7,7 @@ import ./finding { Change, Finding, reports }
 import ./shipment { Shipment, Waiver }
 import ./specs/compliance { complies }
 import ./specs/declarations { complies_but_for, is_real }
+import ./specs/harbors { all_follow_the_bill }
 import ./specs/remedies { is_called_for }
 import ./specs/ticks { has_a_tick }
 
@@ -20,6 +21,13 @@ pub type Declared {
   claim complies_but_for(@dossier, @day, @discrepancies)
   claim every one in @discrepancies { is_real(@dossier, @day, one) }
   claim every at, one in @discrepancies { not @discrepancies[..at].has(one) }
+
+  // The bank is never told of one port while a paper names another.
+  claim every one in @discrepancies {
+    if one is :wording(:term(port), _, _, _, _) and port is :loading_port | :discharge_port {
+      all_follow_the_bill(@dossier, :term(port))
+    }
+  }
 
   // Whatever is ticked, these papers don't get a cover schedule.
   claim not complies(@dossier, @day)

@@ -5,6 +5,7 @@ import ../ports
 import ../terms { Kind, Subject, Term }
 import ../wording
 import ./entries { on_paper }
+import ./remedies { wording_calls_for }
 
 pub spec fn ports_agree(dossier: Dossier) -> Bool {
   opaque
@@ -22,6 +23,22 @@ pub spec fn is_conflicting(dossier: Dossier, kind: Kind, subject: Subject) -> Bo
   port is :loading_port | :discharge_port
     and not are_one_port(on_bill, on_other)
     and letters_in(on_other) != letters_in(dossier.credit.terms.get(port) else "")
+}
+
+// Whether each paper that names this port names the bill of lading's, whatever the credit says.
+pub spec fn all_follow_the_bill(dossier: Dossier, subject: Subject) -> Bool {
+  :wording(on_bill) = on_paper(dossier, :bill_of_lading, subject) else return false
+  every kind: Kind {
+    if on_paper(dossier, kind, subject) is :wording(on_other) { are_one_port(on_bill, on_other) }
+  }
+}
+
+// This is the harm: the buyer is never asked for a port while a paper with another gets no finding.
+pub proof fn no_conflict_waits_for_the_amendment(dossier: Dossier, port: Term, text: Text) {
+  require port is :loading_port | :discharge_port
+  require wording_calls_for(dossier, :wording(:term(port), text))
+
+  claim all_follow_the_bill(dossier, :term(port)) or not ports_agree(dossier)
 }
 
 pub spec fn are_one_port(first: Str, second: Str) -> Bool {

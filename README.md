@@ -98,10 +98,13 @@ document isn't required.
 
 **No document's port may conflict with the bill of lading's.** It conflicts if the two differ by more than
 capitals, spacing, punctuation, a usual abbreviation, or words only added or only left out. One that
-repeats the credit's own wording never does. A conflict is the clerk's to correct.
-- *Proved:* ports are judged by just that rule, and papers are never cleared while a required document conflicts,
-  whatever the clerk has chosen. A port that differs from the credit's can be presented as it is exactly if it
-  doesn't conflict.
+repeats the credit's own wording is excused, except while the bill of lading's port is the buyer's to amend. A
+conflict is the clerk's to correct.
+- *Proved:* ports are judged by just that rule, and neither letter for the bank is written while a required document
+  conflicts, whatever the clerk has chosen. A port that differs from the credit's can be presented as it is exactly if
+  it doesn't conflict.
+- *Proved:* the bank is never told of one port while a paper names another. While a finding asks the buyer for a
+  port, any paper that names another is in conflict.
 - *Only tested:* where a word ends, the list of abbreviations, and that each conflict gets its own finding.
 
 **The schedule lists only papers that are in hand.** The tick for a document under "Others" lapses when its name or
@@ -212,6 +215,8 @@ and total, are as they were when it was ticked. A waiver of expiry or late prese
   within its range. A wrong port that the clerk keeps is cleared. Two names for one port, such as
   CANTON and GUANGZHOU, conflict. So do CN and CHINA, since the only abbreviations that it knows are the
   usual ones in trade papers, such as INTL, CO and &.
+- The bill of lading's port counts as the buyer's to amend whichever paper's finding asks for it. That matters only if
+  the papers punctuate it differently, since each wording has a choice of its own.
 - Going over a limit, or falling short, is the buyer's to amend only if it holds by every document's
   figures. Otherwise it may be a typing mistake, and stays with the clerk. If they're all over, but by
   different amounts, it's the buyer's, and the whole request waits until they agree.

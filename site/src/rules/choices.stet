@@ -7,6 +7,7 @@ import ./shipment { Choice, Decision }
 import ./specs/decisions { has_decided }
 import ./specs/entries { on_paper }
 import ./specs/harbors { is_conflicting }
+import ./terms { Kind, Subject }
 import ./wording { Likeness }
 
 pub fn likeness(difference: Difference) -> Likeness {
@@ -25,11 +26,16 @@ pub fn offered(dossier: Dossier, difference: Difference) -> List<Choice> {
 }
 
 fn is_offered(dossier: Dossier, difference: Difference, choice: Choice) -> Bool {
+  choice == :correct
+    or (not is_in_conflict(dossier, difference) and is_possible(dossier, difference, choice))
+}
+
+// What's on offer, unless a conflict rules it out.
+fn is_possible(dossier: Dossier, difference: Difference, choice: Choice) -> Bool {
   match choice {
     :correct => true
     :amend => may_amend(dossier, difference)
-    :keep => (may_keep(difference) or is_other_port(difference))
-      and not is_in_conflict(dossier, difference)
+    :keep => may_keep(difference) or is_other_port(difference)
   }
 }
 
@@ -86,8 +92,24 @@ pub fn is_in_conflict(dossier: Dossier, difference: Difference) -> Bool {
   ports.conflict(dossier, difference.kind, difference.subject) is not none
 }
 
-fn usual(dossier: Dossier, difference: Difference) -> Choice {
-  if is_in_conflict(dossier, difference) { return :correct }
+// Whether the buyer is to be asked for the bill of lading's port. Papers that word it differently
+// have a choice each, and any of those can ask for it.
+pub fn is_port_to_amend(dossier: Dossier, subject: Subject) -> Bool {
+  Kind.all.any(kind => {
+    differences.find(dossier, kind, subject) is some(one)
+      and not ports.names_another(dossier, kind, subject)
+      and preferred(dossier, one) == :amend
+  })
+}
+
+// The clerk's choice, or else the usual one, unless a conflict rules it out.
+fn preferred(dossier: Dossier, difference: Difference) -> Choice {
+  for decision in dossier.shipment.decisions {
+    if is_about(decision, difference) and is_possible(dossier, difference, decision.choice) {
+      return decision.choice
+    }
+  }
+
   if likeness(difference) == :cosmetic { return :keep }
 
   // Retyping a document can't change where the ship went.
@@ -142,13 +164,7 @@ pub fn chosen(dossier: Dossier, difference: Difference) -> Choice {
     is_about_a_port(difference) or has_decided(dossier, difference, :amend)
   }
 
-  for decision in dossier.shipment.decisions {
-    if is_about(decision, difference) and is_offered(dossier, difference, decision.choice) {
-      return decision.choice
-    }
-  }
-
-  usual(dossier, difference)
+  if is_in_conflict(dossier, difference) { :correct } else { preferred(dossier, difference) }
 }
 
 // The choice applies to every document that has the same difference. A credit can only be amended

@@ -1,11 +1,13 @@
 // Finds documents that name another port than the bill of lading does. Comparing each with the
 // credit isn't enough, since a credit may allow several ports.
 import unicode
+import ./choices
 import ./differences { Difference, is_stated }
 import ./dossier { Dossier }
 import ./specs/entries { on_paper }
 import ./specs/harbors {
-  are_one_port, is_conflicting, is_picked_from, letters_among, letters_in, ports_agree,
+  are_one_port, is_another_port, is_conflicting, is_picked_from, letters_among, letters_in,
+  ports_agree,
 }
 import ./terms { Kind, Subject, Term }
 import ./wording
@@ -35,18 +37,31 @@ pub fn conflict(dossier: Dossier, kind: Kind, subject: Subject) -> Difference? {
       and on_paper(dossier, kind, subject) == :wording(one.found)
   }
 
-  if not (subject is :term(term) and term.is_port()) { return none }
-  if not is_stated(dossier, kind, subject) or not is_stated(dossier, :bill_of_lading, subject) {
-    return none
-  }
-
+  if not names_another(dossier, kind, subject) { return none }
   expected = dossier.shipment.says(:bill_of_lading, subject)
   found = dossier.shipment.says(kind, subject)
-  if may_be_one_port(expected, found) or repeats(dossier.credit.says(subject), found) {
+
+  // Repeating the credit is an excuse only while the credit is to stay as it is.
+  if repeats(dossier.credit.says(subject), found)
+      and not choices.is_port_to_amend(dossier, subject) {
     return none
   }
 
   Difference { kind, subject, source: :bill_of_lading, expected, found }
+}
+
+// Whether a document names another port than the bill of lading does, whatever the credit says.
+pub fn names_another(dossier: Dossier, kind: Kind, subject: Subject) -> Bool {
+  claim result == is_another_port(dossier, kind, subject)
+
+  subject is :term(term)
+    and term.is_port()
+    and is_stated(dossier, kind, subject)
+    and is_stated(dossier, :bill_of_lading, subject)
+    and not may_be_one_port(
+      dossier.shipment.says(:bill_of_lading, subject),
+      dossier.shipment.says(kind, subject),
+    )
 }
 
 // Whether two wordings are the same but for capitals, spacing and punctuation.

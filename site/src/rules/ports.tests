@@ -1,7 +1,9 @@
+import ./amendment
 import ./choices
 import ./examination { clear }
 import ./helpers { outline, today }
 import ./sample
+import ./shipment { Choice }
 import ./terms { Term }
 
 test may_be_one_port {
@@ -126,4 +128,32 @@ test "a conflict is shown once and can only be corrected, even while the credit'
   for one in differences.find_all(dossier).filter(one => one.kind == :origin) {
     expect choices.offered(dossier, one) == [:correct]
   }
+}
+
+fn conflicting_kinds(dossier: Dossier) -> List<Kind> { conflicts(dossier).map(one => one.kind) }
+
+test "repeating the credit is a conflict just while the bill of lading's port is to be amended" {
+  (port, choice) = (each(Term.loading_port, Term.discharge_port), each(Choice.all))
+  in_credit = each("YANTIAN, CHINA", "ANY PORT IN CHINA")
+  var dossier =
+    naming(port, in_credit, "SHANGHAI, CHINA", :origin, each(in_credit, in_credit.lower_ascii()))
+  choices.decide(edit dossier, differences.find_all(dossier)[0], choice)
+  expect conflicting_kinds(dossier) == if choice == :amend { [:origin] } else { [] }
+}
+
+test "it's a conflict too if another paper's choice asks for the bill of lading's port" {
+  var dossier = naming(:loading_port, "YANTIAN", "SHANGHAI, CHINA", :origin, "YANTIAN")
+  dossier.shipment.document_to_edit(:invoice).terms[:loading_port] = "Shanghai China"
+  choices.decide(edit dossier, differences.find_all(dossier)[0], :keep)
+  expect amendment.changes_needed(dossier, today)
+    == [:wording(:term(:loading_port), "SHANGHAI, CHINA")]
+  expect conflicting_kinds(dossier) == [:origin]
+}
+
+test "an amendment of one port excuses the other as before, and so does a port that's only longer" {
+  var dossier = naming(:loading_port, "YANTIAN", "YANTIAN, CHINA", :origin, "YANTIAN")
+  dossier.credit.terms[:discharge_port] = "ANY PORT IN GERMANY"
+  dossier.shipment.document_to_edit(:origin).terms[:discharge_port] = "ANY PORT IN GERMANY"
+  choices.decide(edit dossier, differences.find_all(dossier)[0], :amend)
+  expect choices.is_port_to_amend(dossier, :term(:loading_port)) and conflicts(dossier) == []
 }

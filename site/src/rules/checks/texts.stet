@@ -92,8 +92,8 @@ fn report_conflict(conflict: Difference) -> Finding {
   Finding {
     place: :document(conflict.kind),
     title: "{conflict.subject.label()} conflicts with the bill of lading",
-    detail: "Both have to name the same port, even if the credit allows several. Correct whichever "
-      + "of the two is wrong.",
+    detail: "Both have to name the same port, whatever the credit says. Correct whichever of the "
+      + "two is wrong.",
     article: "14(d)",
     difference: conflict,
   }

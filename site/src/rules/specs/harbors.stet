@@ -1,5 +1,6 @@
 // When a document's port conflicts with the bill of lading's.
 import unicode
+import ../choices
 import ../dossier { Dossier }
 import ../ports
 import ../terms { Kind, Subject, Term }
@@ -18,11 +19,28 @@ pub spec fn ports_agree(dossier: Dossier) -> Bool {
 pub spec fn is_conflicting(dossier: Dossier, kind: Kind, subject: Subject) -> Bool {
   opaque
   :term(port) = subject else return false
+  :wording(on_other) = on_paper(dossier, kind, subject) else return false
+  is_another_port(dossier, kind, subject)
+    and (letters_in(on_other) != letters_in(dossier.credit.terms.get(port) else "")
+      or choices.is_port_to_amend(dossier, subject))
+}
+
+pub spec fn is_another_port(dossier: Dossier, kind: Kind, subject: Subject) -> Bool {
   :wording(on_bill) = on_paper(dossier, :bill_of_lading, subject) else return false
   :wording(on_other) = on_paper(dossier, kind, subject) else return false
-  port is :loading_port | :discharge_port
-    and not are_one_port(on_bill, on_other)
-    and letters_in(on_other) != letters_in(dossier.credit.terms.get(port) else "")
+  subject is :term(:loading_port | :discharge_port) and not are_one_port(on_bill, on_other)
+}
+
+// `is_conflicting` takes from the code whether a port is to be amended. That's so just when the
+// findings ask the buyer for the bill of lading's.
+pub proof fn a_port_to_amend_is_asked_for(dossier: Dossier, port: Term) {
+  spec subject = Subject.term(port)
+
+  require port is :loading_port | :discharge_port
+
+  claim choices.is_port_to_amend(dossier, subject)
+    == (on_paper(dossier, :bill_of_lading, subject) is :wording(text)
+      and wording_calls_for(dossier, :wording(subject, text)))
 }
 
 // Whether each paper that names this port names the bill of lading's, whatever the credit says.
@@ -39,6 +57,9 @@ pub proof fn no_conflict_waits_for_the_amendment(dossier: Dossier, port: Term, t
   require wording_calls_for(dossier, :wording(:term(port), text))
 
   claim all_follow_the_bill(dossier, :term(port)) or not ports_agree(dossier)
+  claim every kind: Kind {
+    if is_another_port(dossier, kind, :term(port)) { is_conflicting(dossier, kind, :term(port)) }
+  }
 }
 
 pub spec fn are_one_port(first: Str, second: Str) -> Bool {

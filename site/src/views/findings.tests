@@ -3,8 +3,8 @@ import ../rules/choices
 import ../rules/differences
 import ../rules/dossier { Dossier }
 import ../rules/sample
-import ../rules/shipment { Decision }
-import ../rules/terms { Kind, listing_order }
+import ../rules/shipment { Choice, Decision }
+import ../rules/terms { Kind, Subject, listing_order }
 import ./browsing { open_saved, show_letter, show_step, stamp, today }
 
 with test_tabs
@@ -174,6 +174,82 @@ test "the currency can be amended only without an earlier shipment, and the find
   show_step(tab, "Check")
   expect tab.count(amend_button) == 2
   expect tab.count(css("article"), showing: "no figure is converted") == 2
+}
+
+fn choices_on(tab: BrowserTab, title: Str) -> List<Text> {
+  at = tab.texts(css("article h3")).find(title) else panic("there's no such finding")
+  text = tab.texts(css("article"))[at]
+  Choice.all.map(choice => Text(choice.label)).filter(label => text.contains(label))
+}
+
+fn expect_no_request(tab: BrowserTab) {
+  expect stamp(tab) == "needs correction"
+  show_step(tab, "Letter")
+  expect tab.is_visible("There's no letter yet")
+}
+
+// As an earlier release would have saved it.
+fn with_amendment_chosen(take dossier: Dossier, subject: Subject) -> Dossier {
+  for one in differences.find_all(dossier).filter(one => one.subject == subject) {
+    choices.decide(edit dossier, one, :amend)
+  }
+
+  dossier
+}
+
+test "the forwarder can't be made the beneficiary, even by a choice that's already saved" {
+  var dossier = sample.compliant(today)
+  dossier.shipment.document_to_edit(:bill_of_lading).terms[:beneficiary] = "PEARL FORWARDING LTD"
+  if each(false, true) {
+    dossier = with_amendment_chosen(dossier, :term(:beneficiary))
+  }
+
+  tab = open_saved(dossier, "check")
+  expect choices_on(tab, "Beneficiary differs") == ["Correct the document", "Present as it is"]
+  expect_no_request(tab)
+}
+
+test "the beneficiary can be amended to the invoice's wording" {
+  name = "SHENZHEN BRIGHTWELL OPTICS CO., LTD."
+  var dossier = sample.compliant(today)
+  dossier.shipment.document_to_edit(:invoice).terms[:beneficiary] = name
+  tab = open_saved(dossier, "check")
+  tab.click(amend_button)
+  tab.click("See the amendment request")
+  expect tab.texts(css(".letter li strong")) == [name]
+}
+
+test "a price per kilogram can't be asked for per ton, even by a choice that's already saved" {
+  var dossier = in_kilograms()
+  if each(false, true) { dossier = with_amendment_chosen(dossier, :price("panels")) }
+  tab = open_saved(dossier, "check")
+  expect choices_on(tab, "Unit price of item 1 differs") == []
+  expect tab.has_text(
+    css("article", showing: "Unit price of item 1 differs"),
+    "Amending it isn't offered while the invoice's unit is still to correct",
+  )
+  expect_no_request(tab)
+}
+
+test "a price can be amended once the invoice's currency is right" {
+  set_time_limit(120s)
+  var dossier = sample.compliant(today)
+  dossier.shipment.line_to_edit(:invoice, "panels").price = 11.5
+  dossier.shipment.total = 68_050
+  dossier.shipment.document_to_edit(:invoice).terms[:currency] = "EUR"
+  tab = open_saved(dossier, "check")
+  expect tab.count(amend_button) == 0
+  expect tab.has_text(
+    css("article", showing: "Unit price of item 1 differs"),
+    "Amending it isn't offered while the invoice's currency is still to correct",
+  )
+
+  show_step(tab, "Documents")
+  tab.type("Currency", "USD")
+  show_step(tab, "Check")
+  tab.click(amend_button)
+  tab.click("See the amendment request")
+  expect tab.texts(css(".letter li strong")) == ["USD 11.50"]
 }
 
 const panels = "LED PANEL LIGHT 600X600MM 40W 4000K"

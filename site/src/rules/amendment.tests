@@ -3,6 +3,7 @@ import ./differences
 import ./figures { Figure }
 import ./helpers { Slip, bulk, day, make_slip, today }
 import ./sample
+import ./shipment { Choice }
 import ./terms { Kind, Term }
 import ./totals
 
@@ -109,6 +110,30 @@ test "a price that's asked for is the one that the credit gets" (price: Figure) 
   var credit = sample.compliant(today).credit
   apply(edit credit, :wording(:price("panels"), figures.show_entered(price, places: 2)))
   expect credit.items.map(item => item.price) == [price, 3.15]
+}
+
+test "a request has a new price just if that will be in the invoice's unit and currency" {
+  (unit, is_same_unit) = each(("MT", true), ("M/T", true), ("METRIC TONS", true), ("KGS", false))
+  (currency, is_same_currency) = each(("USD", true), ("usd", true), ("EUR", false))
+  (for_unit, for_currency) = (each(Choice.all), each(Choice.all))
+  var dossier = bulk(today, 100, "MT")
+  dossier.credit.allows_partial = true
+  dossier.shipment.document_to_edit(:invoice).terms[:currency] = currency
+  edit line = dossier.shipment.line_to_edit(:invoice, "resin")
+  (line.unit, line.price) = (unit, 0.8)
+  dossier.shipment.total = 80
+  for one in differences.find_all(dossier) {
+    choices.decide(edit dossier, one, match one.subject {
+      :price(_) => :amend
+      :unit(_) => for_unit
+      else => for_currency
+    })
+  }
+
+  changes = changes_needed(dossier, today)
+  expect changes.has(:wording(:price("resin"), "0.80"))
+    == ((is_same_unit or changes.has(:wording(:unit("resin"), unit)))
+      and (is_same_currency or changes.has(:wording(:term(:currency), currency))))
 }
 
 test "a request that allows no days is for today" {

@@ -1,13 +1,16 @@
 // What an amendment request may ask for, and what granting it does to the credit.
 import time { Date }
+import ../choices
 import ../credit { Credit }
+import ../differences
 import ../dossier { Dossier }
 import ../figures
 import ../finding { Change }
 import ../terms { Kind, Subject }
 import ../totals
+import ../wording
 import ./entries { line_on, on_paper, quotes }
-import ./remedies { is_called_for }
+import ./remedies { is_called_for, wording_calls_for }
 import ./sums { drawn, shipped, units }
 
 pub spec fn is_any_called_for(dossier: Dossier, today: Date) -> Bool {
@@ -22,8 +25,8 @@ pub spec fn day_after_waiting(dossier: Dossier, today: Date) -> Date {
 }
 
 // This is the harm: a request never takes away what the credit gives, never asks for more than was
-// shipped or drawn, never asks for words that are on none of the papers, and never changes what an
-// earlier shipment's figures mean.
+// shipped or drawn, never asks for words that are on none of the papers, never has anyone paid but
+// the seller on the invoice, and never changes what an earlier shipment's figures mean.
 pub spec fn is_a_concession(dossier: Dossier, change: Change) -> Bool {
   opaque
   credit = dossier.credit
@@ -39,11 +42,25 @@ pub spec fn is_a_concession(dossier: Dossier, change: Change) -> Bool {
     }
     :wording(subject, text) => subject != :term(:credit_number)
       and (subject is not :unit(_) | :term(:currency) or dossier.earlier.is_empty())
+      and (subject != :term(:beneficiary) or on_paper(dossier, :invoice, subject) == :wording(text))
       and not text.is_blank()
       and any kind: Kind { quotes(text, on_paper(dossier, kind, subject)) }
     :allow_partial => not credit.allows_partial
     :allow_transshipment => not credit.allows_transshipment
     :allow_claused_bill => not credit.allows_claused_bill
+  }
+}
+
+// This is a harm too: the invoice's price is asked for only if the credit will then count it in
+// the invoice's unit and currency, or in what the clerk has kept as the same.
+pub proof fn a_price_keeps_its_measure(dossier: Dossier, id: Text, price: Text, measure: Subject) {
+  require wording_calls_for(dossier, :wording(:price(id), price))
+  require measure == :term(:currency) or measure == :unit(id)
+
+  claim if differences.find(dossier, :invoice, measure) is some(one) {
+    wording.likeness(one.expected, one.found) is :cosmetic | :respelled
+      or choices.chosen(dossier, one) == :keep
+      or wording_calls_for(dossier, :wording(measure, one.found))
   }
 }
 

@@ -119,26 +119,27 @@ back when it's ticked again.
   - A limit that's broken by every document's figures.
   - A prohibited second shipment, transshipment or clause.
   - A wording that's to be amended. That takes the clerk's choice, except for a port. A unit or the currency can be
-    amended only to the invoice's, and only if there's no earlier shipment.
+    amended only to the invoice's, and only if there's no earlier shipment. The beneficiary can be amended only to
+    the invoice's wording.
 - *Proved:* even these stay with the clerk:
   - A period or a total that's too large for any credit.
   - A limit or a second shipment, while the invoice is also listed as an earlier one.
-  - A limit, while the invoice's unit or currency is still to be corrected and isn't just another spelling.
+  - A limit or a price, while the invoice's unit or currency is still to be corrected and isn't just another spelling.
 - *Proved:* something is listed as still to enter exactly if an entry is missing or can't be read.
-- *Only tested:* that the list names each such entry.
+- *Only tested:* that the list names each such entry, and that a price or the beneficiary can be amended otherwise.
 
 **One amendment request asks for all that's needed.**
 - *Proved:* there's a request exactly if a finding is the buyer's, the credit and the earlier shipments are
   complete, the day to present can be read, and no paper contradicts a total that it would quote. It has every change
   that would be the buyer's on the day that the amendment is due.
 - *Proved:* it never asks for an earlier date, a shorter period, or a smaller amount or quantity. A new amount or
-  quantity is just the invoiced total of all the shipments, and a new wording is on one of the papers. But a new unit
-  or currency keeps the old figure, which may then be worth less.
+  quantity is just the invoiced total of all the shipments, and a new wording is on one of the papers, which for the
+  beneficiary is the invoice. But a new unit or currency keeps the old figure, which may then be worth less.
 - *Proved:* applying it leaves alone a later date, a longer period and a higher amount or quantity. It makes each
   other change, unless two are for one field, and alters nothing else.
 - *Only tested:* that one request cures all of the buyer's findings and has no needless change, and that no one slip
   of the clerk's gets a wrong total into it. The tests of the first two change no unit. Applying a new price is only
-  tested too.
+  tested too, and so is that the request has no price that the findings don't ask for.
 
 **A presentation with discrepancies leaves out nothing that keeps the papers from complying.** Its discrepancies
 are the buyer's findings on the day of presentation, and the very same wording on several documents is one.
@@ -226,7 +227,8 @@ and total, are as they were when it was ticked. A waiver of expiry or late prese
   sets brings its own usual tolerance, which may be less.
 - Amending a unit or the currency converts no figure, and the finding says so. While there's an earlier
   shipment it isn't offered, the finding says why, and such a choice that's already saved doesn't count.
-  A request that was marked as sent still sets its unit or currency, since the bank may have advised it.
+  Nor does a saved choice to amend a price or the beneficiary count while it isn't offered. A request that was
+  marked as sent still makes each of those changes, since the bank may have advised it.
 - "Days to allow for the amendment" is no part of the check. Text there that can't be read gets a
   complaint and allows no days, but isn't saved and holds nothing up.
 - In a pasted SWIFT message, the first of each field counts. One that comes again, as in an amendment that's

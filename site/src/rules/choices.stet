@@ -27,10 +27,28 @@ pub fn offered(dossier: Dossier, difference: Difference) -> List<Choice> {
 
 fn is_offered(dossier: Dossier, difference: Difference, choice: Choice) -> Bool {
   choice == :correct
-    or (not is_in_conflict(dossier, difference) and is_possible(dossier, difference, choice))
+    or (not must_correct(dossier, difference) and is_possible(dossier, difference, choice))
 }
 
-// What's on offer, unless a conflict rules it out.
+// Whether some other finding leaves the clerk no choice about this one.
+fn must_correct(dossier: Dossier, difference: Difference) -> Bool {
+  is_in_conflict(dossier, difference) or measure_in_the_way(dossier, difference) is not none
+}
+
+// A price means nothing without its currency and its unit, so it waits for either that's wrong.
+pub fn measure_in_the_way(dossier: Dossier, difference: Difference) -> Subject? {
+  :price(id) = difference.subject else return none
+  [Subject.term(:currency), :unit(id)].first_where(measure => is_wrong(dossier, measure))
+}
+
+// Whether the invoice's unit or currency is still to correct, and isn't just another spelling.
+pub fn is_wrong(dossier: Dossier, measure: Subject) -> Bool {
+  difference = differences.find(dossier, :invoice, measure) else return false
+  wording.likeness(difference.expected, difference.found) is not :cosmetic | :respelled
+    and preferred(dossier, difference) == :correct
+}
+
+// What's on offer, unless another finding rules it out.
 fn is_possible(dossier: Dossier, difference: Difference, choice: Choice) -> Bool {
   match choice {
     :correct => true
@@ -46,11 +64,17 @@ fn may_amend(dossier: Dossier, difference: Difference) -> Bool {
     :term(term) if term.is_port() => is_where_the_ship_went(dossier, difference)
     // A request's totals are the invoice's, so they're in its unit and its currency. An earlier
     // shipment's figures are in the credit's, and nothing converts them.
-    :unit(_) | :term(:currency) => dossier.earlier.is_empty()
-      and differences.is_stated(dossier, :invoice, difference.subject)
-      and dossier.shipment.says(:invoice, difference.subject) == difference.found
+    :unit(_) | :term(:currency) =>
+      dossier.earlier.is_empty() and is_on_the_invoice(dossier, difference)
+    // The beneficiary is who's paid, and another paper may name a forwarder or an agent.
+    :term(:beneficiary) => is_on_the_invoice(dossier, difference)
     else => true
   }
+}
+
+fn is_on_the_invoice(dossier: Dossier, difference: Difference) -> Bool {
+  differences.is_stated(dossier, :invoice, difference.subject)
+    and dossier.shipment.says(:invoice, difference.subject) == difference.found
 }
 
 fn is_where_the_ship_went(dossier: Dossier, difference: Difference) -> Bool {
@@ -102,7 +126,7 @@ pub fn is_port_to_amend(dossier: Dossier, subject: Subject) -> Bool {
   })
 }
 
-// The clerk's choice, or else the usual one, unless a conflict rules it out.
+// The clerk's choice, or else the usual one, unless another finding rules it out.
 fn preferred(dossier: Dossier, difference: Difference) -> Choice {
   for decision in dossier.shipment.decisions {
     if is_about(decision, difference) and is_possible(dossier, difference, decision.choice) {
@@ -137,6 +161,11 @@ pub fn chosen(dossier: Dossier, difference: Difference) -> Choice {
       and dossier.earlier.is_empty()
   }
 
+  // Nor to pay anyone but the seller on the invoice.
+  claim if result == :amend and difference.subject == :term(:beneficiary) {
+    on_paper(dossier, :invoice, difference.subject) == :wording(difference.found)
+  }
+
   // Only the clerk lets through more than capitals, spacing and punctuation.
   claim if result == :keep {
     wording.likeness(difference.expected, difference.found) == :cosmetic
@@ -164,7 +193,7 @@ pub fn chosen(dossier: Dossier, difference: Difference) -> Choice {
     is_about_a_port(difference) or has_decided(dossier, difference, :amend)
   }
 
-  if is_in_conflict(dossier, difference) { :correct } else { preferred(dossier, difference) }
+  if must_correct(dossier, difference) { :correct } else { preferred(dossier, difference) }
 }
 
 // The choice applies to every document that has the same difference. A credit can only be amended

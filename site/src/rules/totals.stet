@@ -10,7 +10,6 @@ import ./specs/remedies
 import ./specs/sums
 import ./tally { Tally }
 import ./terms { Kind, Subject }
-import ./wording
 
 pub fn amount_tally(dossier: Dossier) -> Tally? {
   // A tolerance that can't be read isn't taken for the usual one.
@@ -70,12 +69,10 @@ pub fn is_counted_twice(dossier: Dossier) -> Bool {
 // Whether a total in this unit or currency can be set against the credit's figure. Kilograms can't
 // be set against tons, unless the buyer is to change the credit's unit.
 pub fn can_compare(dossier: Dossier, measure: Subject) -> Bool {
+  proved require measure is :unit(_) | :term(:currency)
   claim result == remedies.is_comparable(dossier, measure)
 
-  if is_counted_twice(dossier) { return false }
-  difference = differences.find(dossier, :invoice, measure) else return true
-  wording.likeness(difference.expected, difference.found) is :cosmetic | :respelled
-    or choices.chosen(dossier, difference) != :correct
+  not is_counted_twice(dossier) and not choices.is_wrong(dossier, measure)
 }
 
 // How much of an item was shipped if this document is to be believed, or else the invoice.

@@ -179,8 +179,14 @@ fn advice(dossier: Dossier, difference: Difference) -> Text {
   describe(likeness)
 }
 
-// Says why a unit or the currency can't be amended, or what to beware of if it can.
+// Says why a price, a unit or the currency can't be amended, or what to beware of if it can.
 fn note_on_measure(dossier: Dossier, difference: Difference) -> Text {
+  if choices.measure_in_the_way(dossier, difference) is some(measure) {
+    name = measure.label().lower_ascii()
+    return " Amending it isn't offered while the invoice's {name} is still to correct, since the "
+      + "new price would be in the credit's {name}."
+  }
+
   if difference.subject is not :unit(_) | :term(:currency) { return "" }
   if difference.source is not none or choices.likeness(difference) == :cosmetic { return "" }
   if not dossier.earlier.is_empty() {

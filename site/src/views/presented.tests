@@ -146,6 +146,44 @@ test "papers that are planned for a later day can be marked once it comes" {
   expect stored(tab).shipment.presented_on == day("2027-03-05")
 }
 
+// The page looks at the calendar once a minute, so it hasn't yet noticed the new day.
+fn open_across_midnight(dossier: Dossier, night: Str) -> BrowserTab {
+  closed = open_saved(dossier, "letter")
+  address = closed.address()
+  closed.close()
+  wait((time.parse("{night}T23:59:45Z") else panic("that's a time")) - Clock.now())
+  tab = open_tab(address)
+  wait(30s)
+  tab
+}
+
+const day_has_changed = "The day has changed, so nothing was marked. Check the letter again."
+
+test "a click just after the last day marks nothing, and the papers are late" {
+  set_time_limit(120s)
+  tab = open_across_midnight(sample.compliant(today), "2027-03-16")
+  expect letter_date(tab) == ["16 Mar 2027"]
+  tab.click(mark)
+  expect stored(tab) == sample.compliant(today)
+  expect tab.is_visible(day_has_changed) and tab.texts(css(".letter h2")) == ["Amendment request"]
+  show_step(tab, "Check")
+  expect stamp(tab) == "needs amendment" and tab.texts(css("h3")) == ["Late presentation"]
+  expect tab.has_text(css("article"), "22 days after shipment")
+}
+
+test "a click just after any midnight marks nothing, and the next one records the new day" {
+  set_time_limit(120s)
+  dossier = each(sample.compliant(today), on_waiver_route(late_sample(today)))
+  tab = open_across_midnight(dossier, "2027-03-01")
+  tab.click(mark)
+  expect stored(tab) == dossier
+  expect tab.is_visible(day_has_changed) and letter_date(tab) == ["2 Mar 2027"]
+  wait(2s)
+  tab.click(mark)
+  expect stored(tab).shipment.presented_on == day("2027-03-02")
+  expect tab.is_visible("Presented on 2 Mar 2027")
+}
+
 // A route that was chosen earlier doesn't matter to papers that complied.
 test "closing clean papers in April asks what it would have in March, and leaves no mark" {
   set_time_limit(120s)

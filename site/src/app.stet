@@ -5,6 +5,7 @@ import ./desk
 import ./navigation
 import ./rules/amendment
 import ./rules/drawings
+import ./rules/presenting
 import ./views/home { Home }
 import ./views/workspace { Workspace }
 
@@ -12,6 +13,9 @@ import ./views/workspace { Workspace }
 claim before desk.delete(_) { dialog.confirm returned true }
 claim before amendment.grant_request(_) { dialog.confirm returned true }
 claim before drawings.start_next(_, _) { dialog.confirm returned true }
+
+// A mark records what the clock says at the click, and never a day that the page has remembered.
+claim before presenting.mark(_, day) { last desk.local_today returned day }
 
 view Page() {
   <header class="masthead screen-only">

@@ -18,7 +18,7 @@ pub live is_loading = @saved.is_loading
 
 pub var today = local_today()
 
-fn local_today() -> Date { locale.local_date(Clock.now()) else time.date(Clock.now()) }
+pub fn local_today() -> Date { locale.local_date(Clock.now()) else time.date(Clock.now()) }
 
 // A deadline can pass while the page is left open overnight.
 task follow_the_calendar {

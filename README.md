@@ -171,6 +171,11 @@ and total, are as they were when it was ticked. A waiver of expiry or late prese
   order. An edit to presented papers is proved to change nothing, but that every form goes through that lock is
   only tested.
 
+**A mark never records any day but that of the click.** If the day has changed since the letter was shown, the click
+marks nothing and says so, and the page goes on to the new day. Otherwise it notices a new day within a minute.
+- *Proved:* the day that's recorded is one that was read from the clock in answer to that click.
+- *Only tested:* that a click on a letter for another day marks nothing, and what the page then shows.
+
 **Marking or unmarking changes no term of the credit, no paper and no tick.**
 - *Proved:* each changes nothing but the mark, and marking again doesn't move its day. For a given day of presentation,
   no mark alters whether the papers comply, which changes they call for, or which ticks count. The next shipment isn't

@@ -39,6 +39,16 @@ pub fn change(make_change: fn(edit Dossier)) {
   save(it => presenting.change_entries(edit it, make_change))
 }
 
+// `shown` is the date on the letter, which may be over, since `today` lags behind the clock. Then
+// this only brings `today` up to date, and returns false.
+pub fn mark(shown: Date) -> Bool {
+  now = local_today()
+  @today = now
+  if now != shown { return false }
+  change(it => presenting.mark(edit it, now))
+  true
+}
+
 // These three are all that can be done to presented papers.
 pub fn set_waived(waiver: Waiver, is_ticked: Bool) {
   save(it => waivers.set_waived(edit it, waiver, is_ticked))

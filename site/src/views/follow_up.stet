@@ -82,7 +82,10 @@ pub view PresentedMark(dossier: Dossier) {
   }
 }
 
-fn mark_as_presented(today: Date) { desk.change(it => presenting.mark(edit it, today)) }
+fn mark_as_presented(shown: Date) {
+  if desk.mark(shown) { return }
+  toasts.show("The day has changed, so nothing was marked. Check the letter again.", kind: :warning)
+}
 
 pub view UnmarkButton() {
   <button on.click={desk.unmark()}>"Not presented after all"</button>

@@ -1,5 +1,5 @@
-import test_tabs { css, open_tab }
-import ./browsing { save, today }
+import test_tabs { BrowserTab, css, open_tab }
+import ./browsing { open_saved, save, today }
 
 with test_tabs
 
@@ -24,6 +24,40 @@ test "credits are listed by deadline, with their status" {
     "16 Mar 2027 · 15 days left",
     "Needs amendment",
   ]
+}
+
+// Types in a field of the saved credit, and reads the list's "Present by".
+fn listed_after_typing(tab: BrowserTab, step: Str, field: Str, text: Str) -> List<Text> {
+  tab.visit("/?credit=saved&step={step}&sheet=bill_of_lading")
+  tab.type(field, text)
+  tab.click("All credits")
+  tab.texts(css("td:nth-child(4)"))
+}
+
+test "the list gives no day while the shipping date or the period can't be told" {
+  set_time_limit(120s)
+  tab = open_saved(sample.compliant(today), "check")
+  for (step, field, text, listed) in [
+    ("documents", "Shipped on board", "2027/2/23", "Not known"),
+    ("documents", "Shipped on board", "", "23 Mar 2027 · 22 days left"),
+    ("documents", "Shipped on board", "23 Feb 2027", "16 Mar 2027 · 15 days left"),
+    ("credit", "Days to present", "", "Not known"),
+    ("credit", "Days to present", "ten", "Not known"),
+  ] {
+    expect listed_after_typing(tab, step, field, text) == [listed]
+  }
+}
+
+test "the dot stays on the deadline's line, however narrow the list is" {
+  set_time_limit(120s)
+  tab = open_saved(sample.compliant(today), "check")
+  tab.click("All credits")
+  for width in [360, 480, 640, 760, 900, 1280] {
+    tab.resize(width, 740)
+    cell = tab.bounding_box(css("td:nth-child(4) > span"))
+    dot = tab.bounding_box(css("td small", showing: "·"))
+    expect dot.y < cell.y + dot.height / 2.0 and dot.x > cell.x
+  }
 }
 
 test "a pasted message starts a credit, and other text is refused" {

@@ -74,6 +74,24 @@ pub fn Dossier.deadline(self) -> Date? {
   deadline.last_day(try @credit.expiry, try @shipment.shipped_on, try @credit.period)
 }
 
+// The day to count down to. Until the goods are shipped, the expiry is the only limit that's known.
+pub fn Dossier.present_by(self) -> Date? {
+  spec is_shipped = @shipment.shipped_on is not none or @unreadable.has(:shipped_on)
+  claim if not is_shipped { result == @credit.expiry }
+  claim if @deadline() is not none and @can_read([:shipped_on, :period]) { result == @deadline() }
+
+  // This is the harm: shipped goods are never given a day that may be too late.
+  claim if is_shipped and result is some(day) {
+    @credit.expiry is some(expiry)
+      and @shipment.shipped_on is some(shipped_on)
+      and @credit.period is some(period)
+      and day <= expiry
+      and days_between(shipped_on, day) <= period
+  }
+
+  @deadline() else @credit.expiry
+}
+
 pub fn Dossier.is_presented(self) -> Bool { @shipment.presented_on is not none }
 
 // Every check takes its day from here, so the calendar stops for papers that have been presented.

@@ -27,8 +27,7 @@ fn row_for(id: Str, dossier: Dossier, today: Date) -> Row {
     number: credit.title(),
     buyer: credit.buyer(),
     amount: credit.amount.map(amount => credit.money(amount)) else "",
-    // Until the goods are shipped, the expiry is the only limit that's known.
-    deadline: dossier.deadline() else credit.expiry,
+    deadline: dossier.present_by(),
     verdict: examination.verdict(dossier, examine(dossier, today)),
     presented_on: dossier.shipment.presented_on,
   }

@@ -64,6 +64,9 @@ So is anything else that isn't called proved below.
 **The deadline is the earlier of the expiry and the allowed period after shipment.**
 - *Proved:* a day meets the deadline exactly if it meets both limits. Papers are never cleared for a day after it, or
   for goods that were shipped late. They're cleared for a past day only if they're marked as presented on that day.
+- *Proved:* the day for the list of credits is the expiry while the shipping date is blank. Otherwise it's the deadline,
+  and there's none while the shipping date, the expiry or "Days to present" is missing or can't be read.
+- *Only tested:* that the list says "Not known" if that's for the shipping date or the days.
 
 **Partial shipments count together against the quantities and the amount.** An earlier shipment that's entered twice
 counts twice, with no warning.
@@ -256,6 +259,7 @@ marks nothing and says so, and the page goes on to the new day. Otherwise it not
 - For presented papers, Letter opens on the bank's letter, and the waiver request is the other tab.
 - "Not presented after all" is on Check and on Letter, and asks no question. Only today can be recorded, so a mark
   that's taken off on a later day can't be made again for its own.
+- In the list, a credit whose day is "Not known" comes after those that have one.
 - In the list, presented credits are in order of deadline among themselves. Sorting by a column mixes them with the rest.
 - A planned day after the deadline is the buyer's to amend, even while presenting today would do.
 - A request to make a counted unit a measured one may also ask for what the new 5% would have allowed, such

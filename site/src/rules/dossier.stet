@@ -82,14 +82,22 @@ pub fn Dossier.present_by(self) -> Date? {
 
   // This is the harm: shipped goods are never given a day that may be too late.
   claim if is_shipped and result is some(day) {
-    @credit.expiry is some(expiry)
+    @can_read([:shipped_on, :period])
+      and @credit.expiry is some(expiry)
       and @shipment.shipped_on is some(shipped_on)
       and @credit.period is some(period)
       and day <= expiry
       and days_between(shipped_on, day) <= period
   }
 
+  if @is_deadline_unknown() { return none }
   @deadline() else @credit.expiry
+}
+
+// Whether the period after shipment is running, or may be, with no telling when it ends.
+pub fn Dossier.is_deadline_unknown(self) -> Bool {
+  not @can_read([:shipped_on])
+    or (@shipment.shipped_on is not none and (@credit.period is none or not @can_read([:period])))
 }
 
 pub fn Dossier.is_presented(self) -> Bool { @shipment.presented_on is not none }

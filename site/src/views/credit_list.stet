@@ -14,6 +14,7 @@ data Row {
   buyer: Text,
   amount: Text,
   deadline: Date?,
+  is_deadline_unknown: Bool,
   verdict: Verdict,
   presented_on: Date?,
 }
@@ -28,6 +29,7 @@ fn row_for(id: Str, dossier: Dossier, today: Date) -> Row {
     buyer: credit.buyer(),
     amount: credit.amount.map(amount => credit.money(amount)) else "",
     deadline: dossier.present_by(),
+    is_deadline_unknown: dossier.is_deadline_unknown(),
     verdict: examination.verdict(dossier, examine(dossier, today)),
     presented_on: dossier.shipment.presented_on,
   }
@@ -58,9 +60,12 @@ pub view CreditList() {
         "number" => <a class="row-link" href="/?credit={row.id}&step=check">{row.number}</a>
         "deadline" => if row.deadline is some(day) {
           <span>
-            "{dates.show(day)} "
-            <small class="muted">"· {status.timing(row.presented_on, desk.today, day)}"</small>
+            <span class="day">"{dates.show(day)} " <small class="muted">"·"</small></span>
+            " "
+            <small class="muted">{status.timing(row.presented_on, desk.today, day)}</small>
           </span>
+        } else if row.is_deadline_unknown {
+          "Not known"
         }
         "verdict" => <span class="tag {status.tone_of(row.verdict)}">
           {status.title_of(row.verdict)}

@@ -14,8 +14,8 @@ claim before desk.delete(_) { dialog.confirm returned true }
 claim before amendment.grant_request(_) { dialog.confirm returned true }
 claim before drawings.start_next(_, _) { dialog.confirm returned true }
 
-// A mark records what the clock says at the click, and never a day that the page has remembered.
-claim before presenting.mark(_, day) { last desk.local_today returned day }
+// Papers are marked only by the function that reads the clock for it.
+claim never uses presenting.mark except [desk.mark]
 
 view Page() {
   <header class="masthead screen-only">

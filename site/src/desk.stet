@@ -18,7 +18,7 @@ pub live is_loading = @saved.is_loading
 
 pub var today = local_today()
 
-pub fn local_today() -> Date { locale.local_date(Clock.now()) else time.date(Clock.now()) }
+fn local_today() -> Date { locale.local_date(Clock.now()) else time.date(Clock.now()) }
 
 // A deadline can pass while the page is left open overnight.
 task follow_the_calendar {
@@ -42,6 +42,9 @@ pub fn change(make_change: fn(edit Dossier)) {
 // `shown` is the date on the letter, which may be over, since `today` lags behind the clock. Then
 // this only brings `today` up to date, and returns false.
 pub fn mark(shown: Date) -> Bool {
+  // A mark records what the clock says at the click, and only if that's the day that was shown.
+  claim before presenting.mark(_, day) { last local_today returned day and day == shown }
+
   now = local_today()
   @today = now
   if now != shown { return false }

@@ -6,7 +6,7 @@ import ./ports
 import ./shipment { Choice, Decision }
 import ./specs/decisions { has_decided }
 import ./specs/entries { on_paper }
-import ./specs/harbors { is_conflicting }
+import ./specs/harbors { is_bills_port_to_amend, is_conflicting }
 import ./terms { Kind, Subject }
 import ./wording { Likeness }
 
@@ -79,7 +79,9 @@ fn is_on_the_invoice(dossier: Dossier, difference: Difference) -> Bool {
 
 fn is_where_the_ship_went(dossier: Dossier, difference: Difference) -> Bool {
   on_the_bill = dossier.shipment.says(:bill_of_lading, difference.subject)
-  not on_the_bill.is_blank() and wording.likeness(on_the_bill, difference.found) == :cosmetic
+  not on_the_bill.is_blank()
+    and not ports.names_another(dossier, difference.kind, difference.subject)
+    and wording.likeness(on_the_bill, difference.found) == :cosmetic
 }
 
 // Whether a bank might accept the text as it is, going by its words alone.
@@ -119,15 +121,15 @@ pub fn is_in_conflict(dossier: Dossier, difference: Difference) -> Bool {
 // Whether the buyer is to be asked for the bill of lading's port. Papers that word it differently
 // have a choice each, and any of those can ask for it.
 pub fn is_port_to_amend(dossier: Dossier, subject: Subject) -> Bool {
+  claim result == is_bills_port_to_amend(dossier, subject)
+
   Kind.all.any(kind => {
-    differences.find(dossier, kind, subject) is some(one)
-      and not ports.names_another(dossier, kind, subject)
-      and preferred(dossier, one) == :amend
+    differences.find(dossier, kind, subject) is some(one) and preferred(dossier, one) == :amend
   })
 }
 
 // The clerk's choice, or else the usual one, unless another finding rules it out.
-fn preferred(dossier: Dossier, difference: Difference) -> Choice {
+pub fn preferred(dossier: Dossier, difference: Difference) -> Choice {
   for decision in dossier.shipment.decisions {
     if is_about(decision, difference) and is_possible(dossier, difference, decision.choice) {
       return decision.choice

@@ -7,7 +7,8 @@ import ./examination { clear, examine }
 import ./finding { Change }
 import ./shipment { Shipment }
 import ./specs/compliance { complies }
-import ./specs/remedies { is_called_for }
+import ./specs/decisions { choices_are_the_same }
+import ./specs/remedies { is_called_for, limits_are_the_same }
 import ./specs/ticks { has_a_tick }
 import ./waivers { declare }
 
@@ -82,4 +83,7 @@ pub proof fn marks_change_nothing(
   claim complies(after, day) == complies(before, day)
   claim is_called_for(after, day, change) == is_called_for(before, day, change)
   claim has_a_tick(after, one) == has_a_tick(before, one)
+
+  choices_are_the_same(before, after)
+  limits_are_the_same(before, after, change)
 }

@@ -6,9 +6,10 @@ import ./examination { examine }
 import ./finding { Change, Finding, reports }
 import ./shipment { Shipment, Waiver }
 import ./specs/compliance { complies }
-import ./specs/declarations { complies_but_for, is_real }
+import ./specs/decisions { choices_are_the_same }
+import ./specs/declarations { a_declared_port_is_on_every_paper, complies_but_for, is_real }
 import ./specs/harbors { all_follow_the_bill }
-import ./specs/remedies { is_called_for }
+import ./specs/remedies { is_called_for, limits_are_the_same }
 import ./specs/ticks { has_a_tick }
 
 // Documents that may be presented on `day` with these discrepancies. Only `declare` makes one, and
@@ -56,6 +57,15 @@ pub fn declare(dossier: Dossier, today: Date) -> Declared? {
 
   discrepancies = finding.discrepancies(findings)
   if discrepancies.is_empty() { return none }
+  prove reports(findings, discrepancies[0])
+  prove every one in discrepancies {
+    if one is :wording(:term(port), _, _, _, _) and port is :loading_port | :discharge_port {
+      all_follow_the_bill(dossier, :term(port))
+    }
+  } by {
+    a_declared_port_is_on_every_paper(dossier, dossier.presentation_day(today), one)
+  }
+
   Declared { dossier, day: dossier.presentation_day(today), discrepancies }
 }
 
@@ -130,4 +140,7 @@ pub proof fn waivers_change_nothing(before: Dossier, after: Dossier, day: Date, 
 
   claim complies(after, day) == complies(before, day)
   claim is_called_for(after, day, change) == is_called_for(before, day, change)
+
+  choices_are_the_same(before, after)
+  limits_are_the_same(before, after, change)
 }

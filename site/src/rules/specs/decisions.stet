@@ -2,11 +2,14 @@
 import ../choices
 import ../differences { Difference }
 import ../dossier { Dossier }
+import ../finding { Change }
 import ../shipment { Choice, Decision }
 import ../terms { Kind, Subject }
 import ../wording
 import ./entries { Entry, differs, expected, on_paper }
 import ./form { is_removed }
+import ./harbors { is_bills_port_to_amend, is_conflicting, ports_agree }
+import ./remedies { wording_calls_for }
 
 // "Present as it is" is the choice in force for every difference.
 pub spec fn are_differences_kept(dossier: Dossier) -> Bool {
@@ -53,10 +56,56 @@ spec fn is_accepted(dossier: Dossier, kind: Kind, subject: Subject) -> Bool {
   }
 }
 
+// The choices in force, and so the conflicts, follow from the wordings and the decisions alone.
+pub proof fn choices_are_the_same(before: Dossier, after: Dossier) {
+  require identical(after.credit, before.credit) and identical(after.earlier, before.earlier)
+  require identical(after.shipment.documents, before.shipment.documents)
+  require identical(after.shipment.decisions, before.shipment.decisions)
+
+  claim every subject: Subject {
+    every kind: Kind {
+      differences.find(after, kind, subject) == differences.find(before, kind, subject)
+    }
+  }
+
+  claim every one: Difference {
+    choices.preferred(after, one) == choices.preferred(before, one)
+  }
+
+  claim every subject: Subject {
+    is_bills_port_to_amend(after, subject) == is_bills_port_to_amend(before, subject)
+  }
+
+  claim every subject: Subject {
+    every kind: Kind {
+      is_conflicting(after, kind, subject) == is_conflicting(before, kind, subject)
+    }
+  }
+
+  claim every measure: Subject {
+    choices.is_wrong(after, measure) == choices.is_wrong(before, measure)
+  }
+
+  claim every one: Difference { choices.chosen(after, one) == choices.chosen(before, one) }
+  claim ports_agree(after) == ports_agree(before)
+  claim are_differences_kept(after) == are_differences_kept(before)
+  claim every change: Change {
+    wording_calls_for(after, change) == wording_calls_for(before, change)
+  }
+}
+
 pub proof fn kept_is_accepted(dossier: Dossier) {
   require are_differences_kept(dossier)
 
   claim is_all_accepted(dossier)
+
+  prove every subject: Subject {
+    every kind: Kind {
+      if not is_removed(dossier.credit, subject) { is_accepted(dossier, kind, subject) }
+    }
+  } by {
+    cases differs(dossier, kind, subject)
+  }
 }
 
 pub proof fn all_are_kept(dossier: Dossier, all: [Difference]) {

@@ -10,7 +10,7 @@ import ./blanks { is_filled_in }
 import ./compliance { complies }
 import ./entries { differs }
 import ./form { is_readable, is_removed }
-import ./harbors { ports_agree }
+import ./harbors { all_follow_the_bill, is_bills_port_to_amend, ports_agree }
 import ./particulars { are_all_issued_by, are_particulars_right }
 import ./sums {
   Margins, amount_margins, amount_standing, drawn, drawn_earlier, is_allowed, quantity_margins,
@@ -95,6 +95,19 @@ pub spec fn is_real(dossier: Dossier, day: Date, one: Discrepancy) -> Bool {
     or gives_limit(dossier, one)
     or gives_carriage(dossier, one)
     or gives_any_wording(dossier, one)
+}
+
+pub proof fn a_declared_port_is_on_every_paper(dossier: Dossier, day: Date, one: Discrepancy) {
+  require is_real(dossier, day, one) and ports_agree(dossier)
+
+  claim if one is :wording(:term(port), _, _, _, _) and port is :loading_port | :discharge_port {
+    all_follow_the_bill(dossier, :term(port))
+  }
+
+  if one is :wording(:term(port), _, _, _, _) and port is :loading_port | :discharge_port {
+    prove gives_any_wording(dossier, one)
+    prove is_bills_port_to_amend(dossier, :term(port))
+  }
 }
 
 pub spec fn gives_dates(dossier: Dossier, day: Date, one: Discrepancy) -> Bool {

@@ -1,6 +1,7 @@
 // When a document's port conflicts with the bill of lading's.
 import unicode
 import ../choices
+import ../differences
 import ../dossier { Dossier }
 import ../ports
 import ../terms { Kind, Subject, Term }
@@ -22,7 +23,16 @@ pub spec fn is_conflicting(dossier: Dossier, kind: Kind, subject: Subject) -> Bo
   :wording(on_other) = on_paper(dossier, kind, subject) else return false
   is_another_port(dossier, kind, subject)
     and (letters_in(on_other) != letters_in(dossier.credit.terms.get(port) else "")
-      or choices.is_port_to_amend(dossier, subject))
+      or is_bills_port_to_amend(dossier, subject))
+}
+
+// The lemma below says what this comes to in the findings.
+pub spec fn is_bills_port_to_amend(dossier: Dossier, subject: Subject) -> Bool {
+  opaque
+  any kind: Kind {
+    differences.find(dossier, kind, subject) is some(one)
+      and choices.preferred(dossier, one) == :amend
+  }
 }
 
 pub spec fn is_another_port(dossier: Dossier, kind: Kind, subject: Subject) -> Bool {
@@ -31,16 +41,21 @@ pub spec fn is_another_port(dossier: Dossier, kind: Kind, subject: Subject) -> B
   subject is :term(:loading_port | :discharge_port) and not are_one_port(on_bill, on_other)
 }
 
-// `is_conflicting` takes from the code whether a port is to be amended. That's so just when the
-// findings ask the buyer for the bill of lading's.
+// A port counts as to be amended just when the findings ask the buyer for the bill of lading's.
 pub proof fn a_port_to_amend_is_asked_for(dossier: Dossier, port: Term) {
   spec subject = Subject.term(port)
 
   require port is :loading_port | :discharge_port
 
-  claim choices.is_port_to_amend(dossier, subject)
+  claim is_bills_port_to_amend(dossier, subject)
     == (on_paper(dossier, :bill_of_lading, subject) is :wording(text)
       and wording_calls_for(dossier, :wording(subject, text)))
+
+  prove every kind: Kind {
+    if differences.find(dossier, kind, subject) is some(one) {
+      (choices.chosen(dossier, one) == :amend) == (choices.preferred(dossier, one) == :amend)
+    }
+  }
 }
 
 // Whether each paper that names this port names the bill of lading's, whatever the credit says.
@@ -60,6 +75,8 @@ pub proof fn no_conflict_waits_for_the_amendment(dossier: Dossier, port: Term, t
   claim every kind: Kind {
     if is_another_port(dossier, kind, :term(port)) { is_conflicting(dossier, kind, :term(port)) }
   }
+
+  a_port_to_amend_is_asked_for(dossier, port)
 }
 
 pub spec fn are_one_port(first: Str, second: Str) -> Bool {

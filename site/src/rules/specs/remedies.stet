@@ -5,10 +5,12 @@ import ../credit { Item }
 import ../differences { Difference }
 import ../dossier { Dossier }
 import ../finding { Change }
+import ../shipment { Shipment }
 import ../tally { Standing }
 import ../terms { Kind, Subject }
 import ../totals
 import ../wording
+import ./decisions { choices_are_the_same }
 import ./entries { line_on, on_paper }
 import ./form { is_removed }
 import ./particulars { is_new_invoice, paper }
@@ -20,6 +22,37 @@ pub spec fn is_called_for(dossier: Dossier, day: Date, change: Change) -> Bool {
     or limits_call_for(dossier, change)
     or carriage_calls_for(dossier, change)
     or wording_calls_for(dossier, change)
+}
+
+// What the limits call for follows from the entries, and not from what's done about the letters.
+pub proof fn limits_are_the_same(before: Dossier, after: Dossier, change: Change) {
+  spec now = after.shipment
+
+  require identical(after, Dossier {
+    ..before,
+    shipment: Shipment {
+      ..before.shipment,
+      letter_route: now.letter_route,
+      waivers: now.waivers,
+      presented_on: now.presented_on,
+    },
+  })
+
+  claim limits_call_for(after, change) == limits_call_for(before, change)
+
+  choices_are_the_same(before, after)
+  prove every measure: Subject {
+    is_comparable(after, measure) == is_comparable(before, measure)
+  }
+
+  prove every kind: Kind {
+    totals.value_by(after, kind) == totals.value_by(before, kind)
+  }
+
+  prove amount_calls_for(after, change) == amount_calls_for(before, change)
+  prove every item in before.credit.items {
+    quantity_calls_for(after, item, change) == quantity_calls_for(before, item, change)
+  }
 }
 
 pub spec fn dates_call_for(dossier: Dossier, day: Date, change: Change) -> Bool {

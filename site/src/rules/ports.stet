@@ -22,6 +22,9 @@ pub fn conflicts(dossier: Dossier) -> List<Difference> {
     every kind: Kind {
       if conflict(dossier, kind, :term(term)) is some(one) { found.has(one) }
     }
+  } by {
+    spec on_term = Kind.all.filter_map(other => conflict(dossier, other, :term(term)))
+    prove every listed in on_term { found.has(listed) }
   }
 
   found

@@ -40,13 +40,8 @@ pub proof fn limits_are_the_same(before: Dossier, after: Dossier, change: Change
 
   claim limits_call_for(after, change) == limits_call_for(before, change)
 
-  choices_are_the_same(before, after)
   prove every measure: Subject {
     is_comparable(after, measure) == is_comparable(before, measure)
-  }
-
-  prove every kind: Kind {
-    totals.value_by(after, kind) == totals.value_by(before, kind)
   }
 
   prove amount_calls_for(after, change) == amount_calls_for(before, change)

@@ -306,7 +306,32 @@ test "a change that one tab has begun doesn't reach papers that another marks me
   expect stored(marking) == presented(sample.compliant(today), today)
 }
 
-// Only a file that was edited by hand is like this.
+test "papers that an earlier release let through are judged by today's rules, as of their day" {
+  set_time_limit(120s)
+  var dossier = on_waiver_route(sample.compliant(today))
+  dossier.shipment.presented_on = today
+  edit bill = dossier.shipment.document_to_edit(:bill_of_lading)
+  has_other_port = each(false, true)
+  if has_other_port {
+    bill.terms[:loading_port] = "SHANGHAI, CHINA"
+  } else {
+    bill.lines["downlights"].description = "LED DOWNLIGHT (-)9W 3000K"
+  }
+
+  tab = come_back(open_saved(dossier, "check"), "2027-04-20")
+  expect stamp(tab) == "presented with discrepancies"
+  expect tab.texts(css(".tone-correct h3"))
+    == if has_other_port {
+      List.filled(4, Text("Port of loading conflicts with the bill of lading"))
+    } else {
+      ["Description of item 2 differs"]
+    }
+
+  show_step(tab, "Letter")
+  expect tab.is_visible("There's no letter yet") and stored(tab) == dossier
+}
+
+// A file that was edited by hand may be like this too.
 test "marked papers that no letter fits get no request, and can be unmarked" {
   var dossier = late_sample(today)
   dossier.shipment.presented_on = today

@@ -256,6 +256,9 @@ marks nothing and says so, and the page goes on to the new day. Otherwise it not
 - While papers are marked as presented, the forms can be read but not changed, or the letter would no longer be the
   one that went. That includes the credit, the earlier shipments, the choices on wording, the bank's name and the
   payment instructions. So an amendment that arrives meanwhile is entered once the next shipment is started.
+- Presented papers are judged by this release's rules, even if an earlier one marked them. If that leaves something to
+  correct, they're "Presented with discrepancies", and have no letter and can't be closed until the mark is off and
+  it's dealt with.
 - For presented papers, Letter opens on the bank's letter, and the waiver request is the other tab.
 - "Not presented after all" is on Check and on Letter, and asks no question. Only today can be recorded, so a mark
   that's taken off on a later day can't be made again for its own.
@@ -266,9 +269,27 @@ marks nothing and says so, and the page goes on to the new day. Otherwise it not
   as partial shipments for 98 of 100.
 - If two tabs change one credit at the same moment, the later save wins.
 
+## Limits
+
 It covers sea shipments with one invoice and one bill of lading each, and is in English. It sees only
 what's entered, so signatures, endorsements and free-text conditions have to be checked by eye, and the
-bank has the last word.
+bank has the last word. REVIEWS.md has an input for each of these:
+
+- Capitals and punctuation that carry meaning are shown, but need no click, as with GRADE A- for GRADE A, 5 MW for
+  5 mW, and S, XL for S-XL.
+- A bill of lading may repeat ANY PORT IN CHINA, and name no real port. Its originals in hand aren't compared with the
+  number that it says were issued, if the credit gives a number.
+- There's no way to say that a credit excludes article 20(c), so transshipment in containers never gets a finding.
+- An invoice's number is recognized among the earlier shipments only as it's spelled, so BW 1152 isn't BW-1152.
+- A request may ask for an expiry on the day of shipment, unless "Day you'll present" is set, and repeats a mistyped
+  year with no warning. If partial shipments are prohibited, a lower price can make it ask for them too.
+- A shipment can be closed before it has gone. An excess that was waived comes back with each later shipment.
+- A price has at most four decimals, an amount two and a tolerance none. Each line of an invoice is rounded before
+  they're added. PC for PCS, SET for SETS and MTS for MT can't be kept.
+- Pasting a SWIFT message also ticks documents, by single words, and can get them wrong: INSURANCE TO BE COVERED BY
+  APPLICANT requires an insurance certificate, and CERTIFICATES OF ORIGIN is missed. A field that's only partly
+  understood still fills in the form, as with 43P PERMITTED, a period in words, or an MT710's reference. Check them all.
+- A blank credit's own file is refused.
 
 ## The code
 

@@ -1,19 +1,19 @@
 import ./choices
 import ./differences
 import ./figures { Figure }
-import ./helpers { Slip, bulk, day, make_slip, today }
+import ./helpers { Slip, bulk, day, january_8, make_slip }
 import ./sample
 import ./shipment { Choice }
 import ./terms { Kind, Term }
 import ./totals
 
 test "only the buyer's findings are asked for" {
-  expect changes_needed(sample.flawed(today), today)
+  expect changes_needed(sample.flawed(january_8), january_8)
     == [:latest_shipment(day("2027-01-02")), :quantity("panels", 10_800)]
 }
 
 test "deadlines that would pass while waiting are extended too" {
-  changes = changes_needed(sample.flawed(today), day("2027-01-24"))
+  changes = changes_needed(sample.flawed(january_8), day("2027-01-24"))
   expect changes == [
     :expiry(day("2027-01-31")), :latest_shipment(day("2027-01-02")), :quantity("panels", 10_800),
     :period(29),
@@ -21,11 +21,11 @@ test "deadlines that would pass while waiting are extended too" {
 }
 
 test "a near deadline is no reason for an amendment by itself" {
-  expect changes_needed(sample.compliant(today), day("2027-01-23")) == []
+  expect changes_needed(sample.compliant(january_8), day("2027-01-23")) == []
 }
 
 test "a new amount is given with its increase" {
-  expect describe(sample.compliant(today).credit, [:amount(200_000.5)])[0] == Request {
+  expect describe(sample.compliant(january_8).credit, [:amount(200_000.5)])[0] == Request {
     field: "32B",
     name: "Amount",
     now_reads: "USD 187,000.00",
@@ -47,7 +47,7 @@ type Mishap =
 
 fn suffer(edit dossier: Dossier, mishap: Mishap) {
   match mishap {
-    :ship_later(days) => dossier.shipment.shipped_on = today.plus_days(days)
+    :ship_later(days) => dossier.shipment.shipped_on = january_8.plus_days(days)
     :ship_panels(count) => for kind in Kind.all {
       dossier.shipment.line_to_edit(kind, "panels").quantity = Number(count)
     }
@@ -67,14 +67,14 @@ fn needs_buyer(take dossier: Dossier, changes: [Change], day: Date) -> Bool {
 }
 
 test "one amendment is enough, and every change in it is needed" (mishaps: [Mishap; 4], delay: u8) {
-  var dossier = sample.compliant(today)
+  var dossier = sample.compliant(january_8)
   for mishap in mishaps { suffer(edit dossier, mishap) }
   dossier.shipment.total = totals.invoice_sum(dossier) else panic("the invoice is complete")
   for difference in differences.find_all(dossier) {
     choices.decide(edit dossier, difference, :amend)
   }
 
-  asked_on = today.plus_days(delay) else panic("that's this year")
+  asked_on = january_8.plus_days(delay) else panic("that's this year")
   arrival = asked_on.plus_days(7) else panic("that's this year")
   changes = changes_needed(dossier, asked_on)
   expect changes.is_empty() == not needs_buyer(dossier, [], asked_on)
@@ -85,29 +85,29 @@ test "one amendment is enough, and every change in it is needed" (mishaps: [Mish
 }
 
 test "a dash for a port isn't taken for where the ship went while the bill of lading has none" {
-  var dossier = sample.compliant(today)
+  var dossier = sample.compliant(january_8)
   dossier.shipment.document_to_edit(:bill_of_lading).terms[:loading_port] = ""
   dossier.shipment.document_to_edit(:origin).terms[:loading_port] = "-"
-  expect changes_needed(dossier, today) == []
+  expect changes_needed(dossier, january_8) == []
 }
 
 test "a new unit that has no tolerance brings its quantity into the same request" {
-  var dossier = bulk(today, 102, "CTNS")
+  var dossier = bulk(january_8, 102, "CTNS")
   dossier.credit.items[0].unit = "MT"
   dossier.credit.amount = 81_600
   choices.decide(edit dossier, differences.find_all(dossier)[0], :amend)
-  changes = changes_needed(dossier, today)
+  changes = changes_needed(dossier, january_8)
   expect changes == [:wording(:unit("resin"), "CTNS"), :quantity("resin", 102)]
   expect describe(dossier.credit, changes)[0]
     == Request { field: "45A", name: "Unit of RESIN", now_reads: "MT", should_read: "CTNS" }
 
   dossier.shipment.requested = changes
   grant_request(edit dossier)
-  expect examine(dossier, today) == []
+  expect examine(dossier, january_8) == []
 }
 
 test "a price that's asked for is the one that the credit gets" (price: Figure) {
-  var credit = sample.compliant(today).credit
+  var credit = sample.compliant(january_8).credit
   apply(edit credit, :wording(:price("panels"), figures.show_entered(price, places: 2)))
   expect credit.items.map(item => item.price) == [price, 3.15]
 }
@@ -116,7 +116,7 @@ test "a request has a new price just if that will be in the invoice's unit and c
   (unit, is_same_unit) = each(("MT", true), ("M/T", true), ("METRIC TONS", true), ("KGS", false))
   (currency, is_same_currency) = each(("USD", true), ("usd", true), ("EUR", false))
   (for_unit, for_currency) = (each(Choice.all), each(Choice.all))
-  var dossier = bulk(today, 100, "MT")
+  var dossier = bulk(january_8, 100, "MT")
   dossier.credit.allows_partial = true
   dossier.shipment.document_to_edit(:invoice).terms[:currency] = currency
   edit line = dossier.shipment.line_to_edit(:invoice, "resin")
@@ -130,49 +130,49 @@ test "a request has a new price just if that will be in the invoice's unit and c
     })
   }
 
-  changes = changes_needed(dossier, today)
+  changes = changes_needed(dossier, january_8)
   expect changes.has(:wording(:price("resin"), "0.80"))
     == ((is_same_unit or changes.has(:wording(:unit("resin"), unit)))
       and (is_same_currency or changes.has(:wording(:term(:currency), currency))))
 }
 
 test "a request that allows no days is for today" {
-  var dossier = sample.compliant(today)
+  var dossier = sample.compliant(january_8)
   dossier.days_for_amendment = none
   expect changes_needed(dossier, day("2027-01-24")) == [:period(22)]
 }
 
 test "a request waits while the invoice and the packing list are over by different amounts" {
-  var dossier = bulk(today, 110, "CTNS")
+  var dossier = bulk(january_8, 110, "CTNS")
   dossier.shipment.line_to_edit(:invoice, "resin").quantity = each(1_100, 101)
   dossier.shipment.total = totals.invoice_sum(dossier) else panic("the invoice is complete")
-  expect examination.verdict(dossier, examine(dossier, today)) == :needs_amendment
-  expect changes_needed(dossier, today) == []
+  expect examination.verdict(dossier, examine(dossier, january_8)) == :needs_amendment
+  expect changes_needed(dossier, january_8) == []
 }
 
 test "a request waits for a total that doesn't add up only if it would quote that total" {
-  var dossier = bulk(today, 110, "CTNS")
+  var dossier = bulk(january_8, 110, "CTNS")
   dossier.shipment.total = 880_000
-  expect changes_needed(dossier, today) == []
+  expect changes_needed(dossier, january_8) == []
   dossier.credit.amount = 900_000
   dossier.credit.allows_partial = true
-  expect changes_needed(dossier, today) == [:quantity("resin", 110)]
+  expect changes_needed(dossier, january_8) == [:quantity("resin", 110)]
 }
 
 test "no slip of the clerk's gets another figure into a request" (slip: Slip) {
-  var dossier = bulk(today, 110, each("MT", "CTNS"))
-  needed = changes_needed(dossier, today)
+  var dossier = bulk(january_8, 110, each("MT", "CTNS"))
+  needed = changes_needed(dossier, january_8)
   expect needed == [:amount(88_000), :quantity("resin", 110)]
   make_slip(edit dossier, slip)
-  asked = changes_needed(dossier, today)
+  asked = changes_needed(dossier, january_8)
   expect asked.all(change => needed.has(change))
 
   // The clerk is never left waiting with nothing to correct.
-  expect asked == needed or examine(dossier, today).any(found => found.remedy == :correct)
+  expect asked == needed or examine(dossier, january_8).any(found => found.remedy == :correct)
 }
 
 test "applying a request leaves whatever is later, longer or higher, and sets the rest" {
-  var dossier = sample.compliant(today)
+  var dossier = sample.compliant(january_8)
   dossier.credit.latest_shipment = each(some(day("2027-01-05")), none)
   var expected = copy dossier.credit
   dossier.shipment.requested = [

@@ -1,10 +1,10 @@
 import ./checks/texts
-import ./helpers { today }
+import ./helpers { january_8 }
 import ./sample
 import ./terms { Kind, Term }
 
 fn saying(kind: Kind, term: Term, text: Str) -> Dossier {
-  var dossier = sample.compliant(today)
+  var dossier = sample.compliant(january_8)
   dossier.shipment.document_to_edit(kind).terms[term] = text
   dossier
 }
@@ -37,7 +37,7 @@ test "another port needs the buyer only if the bill of lading shows it" {
 }
 
 test "a port within a range may be kept, once the clerk says so" {
-  var dossier = sample.compliant(today)
+  var dossier = sample.compliant(january_8)
   dossier.credit.terms[:loading_port] = "ANY CHINESE PORT"
   expect all_chosen(dossier) == List.filled(5, Choice.correct)
   decide(edit dossier, first(dossier), :keep)
@@ -45,7 +45,7 @@ test "a port within a range may be kept, once the clerk says so" {
 }
 
 test "goods may be described in general terms everywhere but on the invoice" {
-  var dossier = sample.compliant(today)
+  var dossier = sample.compliant(january_8)
   dossier.shipment.line_to_edit(:bill_of_lading, "panels").description = "LAMPS"
   dossier.shipment.line_to_edit(:invoice, "panels").description = "LAMPS"
   decide(edit dossier, first(dossier), :keep)
@@ -97,7 +97,7 @@ test "a currency or a unit can be amended only to the invoice's" {
 }
 
 test "a unit that's only respelled can still be kept after an earlier shipment" {
-  var dossier = sample.compliant(today)
+  var dossier = sample.compliant(january_8)
   dossier.shipment.line_to_edit(:invoice, "panels").unit = "PIECES"
   expect offered(dossier, first(dossier)) == [:correct, :keep]
   dossier.earlier.clear()

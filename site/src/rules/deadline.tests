@@ -17,9 +17,9 @@ test "a tie, no period at all and the end of the calendar" {
 }
 
 test "documents are presented no earlier than today, the plan and the shipment" {
-  today = day("2027-01-08")
-  expect presentation_day(today, none, none) == today
-  expect presentation_day(today, day("2027-01-02"), day("2027-01-01")) == today
-  expect presentation_day(today, day("2027-01-12"), day("2027-01-10")) == day("2027-01-12")
-  expect presentation_day(today, day("2027-01-12"), day("2027-01-20")) == day("2027-01-20")
+  january_8 = day("2027-01-08")
+  expect presentation_day(january_8, none, none) == january_8
+  expect presentation_day(january_8, day("2027-01-02"), day("2027-01-01")) == january_8
+  expect presentation_day(january_8, day("2027-01-12"), day("2027-01-10")) == day("2027-01-12")
+  expect presentation_day(january_8, day("2027-01-12"), day("2027-01-20")) == day("2027-01-20")
 }

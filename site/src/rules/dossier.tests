@@ -1,4 +1,4 @@
-import ./helpers { today }
+import ./helpers { january_8 }
 import ./sample
 import ./shipment { Decision }
 
@@ -10,7 +10,7 @@ test "a dossier survives being saved, however little of it is filled in" (dossie
 }
 
 test "a credit that the first release saved opens with all its entries" {
-  var entered = sample.flawed(today)
+  var entered = sample.flawed(january_8)
   entered.credit.terms[:loading_port] = "ANY PORT IN CHINA"
   entered.shipment.document_to_edit(:invoice).terms[:loading_port] = "SHANGHAI, CHINA"
   entered.shipment.charges = 350

@@ -11,8 +11,9 @@ import ./totals
 
 pub fn day(text: Str) -> Date { Date.parse(text) else panic("that isn't a date") }
 
-// On this day the sample was shipped on 2 January, and its credit expires on the 30th.
-pub const today = day("2027-01-08")
+// The day that the tests of the rules take for today. The sample was then shipped on 2 January, and
+// its credit expires on the 30th. The page tests have a clock, and go by `browsing.today`.
+pub const january_8 = day("2027-01-08")
 
 pub fn outline(findings: [Finding]) -> List<(Remedy, Text)> {
   findings.map(found => (found.remedy, found.title))

@@ -1,12 +1,13 @@
-import ./helpers { day, late_sample, on_waiver_route, today }
+import ./helpers { day, january_8, late_sample, on_waiver_route }
 import ./sample
 
 fn schedule_text(dossier: Dossier) -> Text {
-  cover_schedule(examination.clear(dossier, today) else panic("it isn't compliant")).plain_text()
+  cover_schedule(examination.clear(dossier, january_8) else panic("it isn't compliant"))
+    .plain_text()
 }
 
 test "a cover schedule gives the drawing and lists every document" {
-  expect schedule_text(sample.compliant(today)) == """
+  expect schedule_text(sample.compliant(january_8)) == """
     COVER SCHEDULE
     To: Pearl River Bank, Shenzhen Branch
     Date: 8 Jan 2027
@@ -37,21 +38,21 @@ test "a cover schedule gives the drawing and lists every document" {
 }
 
 test "a schedule lists no copies that the clerk doesn't have" {
-  var dossier = sample.compliant(today)
+  var dossier = sample.compliant(january_8)
   dossier.shipment.document_to_edit(:invoice).in_hand = Copies { originals: 9, copies: 1 }
   expect schedule_text(dossier).contains("BW-1152: 3 originals and 1 copy\n")
 }
 
 test "an amendment request quotes each field before and after" {
-  credit = sample.compliant(today).credit
+  credit = sample.compliant(january_8).credit
   changes: List<Change> = [
-    :expiry(today),
+    :expiry(january_8),
     :allow_claused_bill,
     :period(29),
     :wording(:price("panels"), "12.455"),
     :wording(:term(:loading_port), "SHEKOU"),
   ]
-  letter = amendment_request(credit, changes, today)
+  letter = amendment_request(credit, changes, january_8)
   expect letter.recipient == "NORDLICHT HANDELS GMBH, HAMBURG"
   expect body_text(letter.body) == """
     1. Field 31D, Date of expiry
@@ -73,17 +74,17 @@ test "an amendment request quotes each field before and after" {
 }
 
 test "a request gives an amount's increase, a quantity's unit and each permission" {
-  var credit = sample.compliant(today).credit
+  var credit = sample.compliant(january_8).credit
   (credit.allows_partial, credit.allows_transshipment) = (false, false)
   changes: List<Change> = [
     :amount(190_000),
     :quantity("downlights", 21_500),
     :allow_partial,
     :allow_transshipment,
-    :latest_shipment(today),
+    :latest_shipment(january_8),
     :wording(:description("downlights"), "LAMPS"),
   ]
-  expect body_text(amendment_request(credit, changes, today).body) == """
+  expect body_text(amendment_request(credit, changes, january_8).body) == """
     1. Field 32B, Amount
        Now reads: USD 187,000.00
        Should read: USD 190,000.00
@@ -113,25 +114,26 @@ test "a request that changes a unit or the currency gives its figures in the new
     :quantity("panels", 12_000),
     :wording(:unit("panels"), "SETS"),
   ]
-  expect body_text(amendment_request(sample.compliant(today).credit, changes, today).body) == """
-    1. Field 32B, Amount
-       Now reads: USD 187,000.00
-       Should read: EUR 190,000.00
-    2. Field 32B, Currency
-       Now reads: USD
-       Should read: EUR
-    3. Field 45A, Quantity of LED PANEL LIGHT 600X600MM 40W 4000K
-       Now reads: 10,000 PCS
-       Should read: 12,000 SETS
-    4. Field 45A, Unit of LED PANEL LIGHT 600X600MM 40W 4000K
-       Now reads: PCS
-       Should read: SETS
-    """
+  expect body_text(amendment_request(sample.compliant(january_8).credit, changes, january_8).body)
+    == """
+      1. Field 32B, Amount
+         Now reads: USD 187,000.00
+         Should read: EUR 190,000.00
+      2. Field 32B, Currency
+         Now reads: USD
+         Should read: EUR
+      3. Field 45A, Quantity of LED PANEL LIGHT 600X600MM 40W 4000K
+         Now reads: 10,000 PCS
+         Should read: 12,000 SETS
+      4. Field 45A, Unit of LED PANEL LIGHT 600X600MM 40W 4000K
+         Now reads: PCS
+         Should read: SETS
+      """
 }
 
 const one_of_each: List<Change> = [
   :expiry(day("2027-02-15")),
-  :latest_shipment(today),
+  :latest_shipment(january_8),
   :period(29),
   :amount(190_000),
   :quantity("panels", 12_000),
@@ -146,12 +148,13 @@ const one_of_each: List<Change> = [
 ]
 
 fn requests_in(credit: Credit, changes: [Change]) -> List<Request> {
-  :requests(requests) = amendment_request(credit, changes, today).body else panic("it's a request")
+  :requests(requests) =
+    amendment_request(credit, changes, january_8).body else panic("it's a request")
   requests
 }
 
 test "each field should read just as it does once the whole request is granted" (picks: List<u8>) {
-  var dossier = sample.compliant(today)
+  var dossier = sample.compliant(january_8)
   changes = picks.map(pick => one_of_each[Int(pick) % one_of_each.size])
   asked = requests_in(dossier.credit, changes)
   dossier.shipment.requested = changes
@@ -162,19 +165,19 @@ test "each field should read just as it does once the whole request is granted" 
 
 // The late sample, planned for 12 January, with its first few discrepancies ticked.
 fn declared_with_ticks(count: Size) -> Declared {
-  var dossier = on_waiver_route(late_sample(today))
+  var dossier = on_waiver_route(late_sample(january_8))
   dossier.instructions = "Credit our account 4411."
   dossier.shipment.planned_day = day("2027-01-12")
-  for one in finding.discrepancies(examination.examine(dossier, today))[..count] {
+  for one in finding.discrepancies(examination.examine(dossier, january_8))[..count] {
     waivers.set_waived(edit dossier, waivers.waiver_for(dossier, one), true)
   }
 
-  waivers.declare(dossier, today) else panic("it has discrepancies")
+  waivers.declare(dossier, january_8) else panic("it has discrepancies")
 }
 
 test "a waiver request gives the invoice and what isn't waived yet, until nothing is left" {
-  expect waiver_request(declared_with_ticks(2), today) is none
-  expect waiver_request(declared_with_ticks(1), today)?.plain_text() == """
+  expect waiver_request(declared_with_ticks(2), january_8) is none
+  expect waiver_request(declared_with_ticks(1), january_8)?.plain_text() == """
     WAIVER REQUEST
     To: NORDLICHT HANDELS GMBH, HAMBURG
     Date: 8 Jan 2027

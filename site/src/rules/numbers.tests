@@ -5,7 +5,7 @@ import ./choices
 import ./differences
 import ./dossier { Dossier }
 import ./examination { clear }
-import ./helpers { today }
+import ./helpers { january_8 }
 import ./sample
 
 table Sign | text: Str {
@@ -78,7 +78,7 @@ fn Layout.of(self, sizes: Sizes) -> Text {
 
 // Only the invoice describes item 1.
 fn describing(in_credit: Str, on_invoice: Str) -> Dossier {
-  var dossier = sample.compliant(today)
+  var dossier = sample.compliant(january_8)
   dossier.credit.items[0].description = in_credit
   for kind, edit document in dossier.shipment.documents {
     document.lines["panels"].description = if kind == :invoice { on_invoice } else { "" }
@@ -109,7 +109,7 @@ test "no other sign, range or mark is cleared without the clerk's say" (
   on_invoice: Layout,
 ) {
   for other in altered(sizes) {
-    expect clear(describing(in_credit.of(sizes), on_invoice.of(other)), today) is none
+    expect clear(describing(in_credit.of(sizes), on_invoice.of(other)), january_8) is none
   }
 }
 
@@ -119,10 +119,10 @@ test "the same numbers can be kept in any layout, with a warning if that takes a
   on_invoice: Layout,
 ) {
   var dossier = describing(in_credit.of(sizes), on_invoice.of(sizes))
-  if clear(dossier, today) is not none { return }
+  if clear(dossier, january_8) is not none { return }
   expect texts.check(dossier)[0].detail.ends_with("only if it's the same number.")
   choices.decide(edit dossier, differences.find_all(dossier)[0], :keep)
-  expect clear(dossier, today) is not none
+  expect clear(dossier, january_8) is not none
 }
 
 test "nor is a sign or a range that doesn't touch its number" {
@@ -139,6 +139,6 @@ test "nor is a sign or a range that doesn't touch its number" {
     ("PANEL 5 ... -10", "PANEL 5, -10"),
     ("PANEL A - 5 B 6", "PANEL A 5 B - 6"),
   )
-  expect clear(describing(marked, unmarked), today) is none
-  expect clear(describing(unmarked, marked), today) is none
+  expect clear(describing(marked, unmarked), january_8) is none
+  expect clear(describing(unmarked, marked), january_8) is none
 }

@@ -1,7 +1,7 @@
 import ./amendment
 import ./choices
 import ./examination { clear }
-import ./helpers { outline, today }
+import ./helpers { january_8, outline }
 import ./sample
 import ./shipment { Choice }
 import ./terms { Term }
@@ -83,7 +83,7 @@ fn Wording.includes(self, other: Wording) -> Bool { other.parts().all(part => @p
 
 // Only the credit, the bill of lading and one other document name this port.
 fn naming(port: Term, in_credit: Str, on_bill: Str, kind: Kind, on_other: Str) -> Dossier {
-  var dossier = sample.compliant(today)
+  var dossier = sample.compliant(january_8)
   dossier.credit.terms[port] = in_credit
   for any_kind in Kind.all { dossier.shipment.document_to_edit(any_kind).terms[port] = "" }
   dossier.shipment.document_to_edit(:bill_of_lading).terms[port] = on_bill
@@ -93,7 +93,7 @@ fn naming(port: Term, in_credit: Str, on_bill: Str, kind: Kind, on_other: Str) -
 
 fn is_cleared_once_kept(take dossier: Dossier) -> Bool {
   for one in differences.find_all(dossier) { choices.decide(edit dossier, one, :keep) }
-  clear(dossier, today) is not none
+  clear(dossier, january_8) is not none
 }
 
 test "kept ports are cleared just when one paper's says all that the other's does" (
@@ -123,7 +123,7 @@ test "a document that isn't required conflicts with nothing" {
 
 test "a conflict is shown once and can only be corrected, even while the credit's port is blank" {
   dossier = naming(:discharge_port, each("", "ANY PORT"), "ANY GERMAN PORT", :origin, "ROTTERDAM")
-  found = examination.examine(dossier, today).filter(one => one.difference?.source is not none)
+  found = examination.examine(dossier, january_8).filter(one => one.difference?.source is not none)
   expect outline(found) == [(:correct, "Port of discharge conflicts with the bill of lading")]
   for one in differences.find_all(dossier).filter(one => one.kind == :origin) {
     expect choices.offered(dossier, one) == [:correct]
@@ -145,7 +145,7 @@ test "it's a conflict too if another paper's choice asks for the bill of lading'
   var dossier = naming(:loading_port, "YANTIAN", "SHANGHAI, CHINA", :origin, "YANTIAN")
   dossier.shipment.document_to_edit(:invoice).terms[:loading_port] = "Shanghai China"
   choices.decide(edit dossier, differences.find_all(dossier)[0], :keep)
-  expect amendment.changes_needed(dossier, today)
+  expect amendment.changes_needed(dossier, january_8)
     == [:wording(:term(:loading_port), "SHANGHAI, CHINA")]
   expect conflicting_kinds(dossier) == [:origin]
 }

@@ -1,4 +1,4 @@
-import ./helpers { day, late_sample, on_waiver_route, presented, today }
+import ./helpers { day, january_8, late_sample, on_waiver_route, presented }
 import ./letters { Letter }
 import ./sample
 import ./waivers { set_waived, waiver_for }
@@ -10,7 +10,8 @@ fn bank_letter(dossier: Dossier, on: Date) -> Letter? {
 
 // The sample on the waiver route, with a tick on each discrepancy that it has on that day.
 fn all_waived(is_late: Bool, on: Date) -> Dossier {
-  var dossier = on_waiver_route(if is_late { late_sample(today) } else { sample.compliant(today) })
+  var dossier =
+    on_waiver_route(if is_late { late_sample(january_8) } else { sample.compliant(january_8) })
   for one in declare(dossier, on)?.discrepancies else [] {
     set_waived(edit dossier, waiver_for(dossier, one), true)
   }
@@ -19,26 +20,26 @@ fn all_waived(is_late: Bool, on: Date) -> Dossier {
 }
 
 test "papers can be marked just while the bank's letter is dated today" {
-  expect may_mark(sample.compliant(today), today)
-  expect may_mark(on_waiver_route(late_sample(today)), today)
-  expect not may_mark(late_sample(today), today)
-  expect not may_mark(sample.flawed(today), today)
-  expect not may_mark(on_waiver_route(sample.flawed(today)), today)
-  expect not may_mark(Dossier {}, today)
+  expect may_mark(sample.compliant(january_8), january_8)
+  expect may_mark(on_waiver_route(late_sample(january_8)), january_8)
+  expect not may_mark(late_sample(january_8), january_8)
+  expect not may_mark(sample.flawed(january_8), january_8)
+  expect not may_mark(on_waiver_route(sample.flawed(january_8)), january_8)
+  expect not may_mark(Dossier {}, january_8)
 
   // The deadline is 23 January.
-  expect may_mark(sample.compliant(today), day("2027-01-23"))
-  expect not may_mark(sample.compliant(today), day("2027-01-24"))
+  expect may_mark(sample.compliant(january_8), day("2027-01-23"))
+  expect not may_mark(sample.compliant(january_8), day("2027-01-24"))
 
   // The goods go on board on 2 January.
-  expect bank_letter(sample.compliant(today), day("2027-01-01"))?.date == day("2027-01-02")
-  expect not may_mark(sample.compliant(today), day("2027-01-01"))
+  expect bank_letter(sample.compliant(january_8), day("2027-01-01"))?.date == day("2027-01-02")
+  expect not may_mark(sample.compliant(january_8), day("2027-01-01"))
 }
 
 test "a second mark doesn't move the day" {
-  var dossier = presented(sample.compliant(today), today)
+  var dossier = presented(sample.compliant(january_8), january_8)
   mark(edit dossier, day("2027-01-09"))
-  expect dossier.shipment.presented_on == today
+  expect dossier.shipment.presented_on == january_8
 }
 
 // The days run from well within the deadline to after the expiry.
@@ -49,7 +50,7 @@ test "presented papers keep their findings, ticks and letter on any other day" (
   delay: Delay,
   other_day: Date,
 ) {
-  on = today.plus_days(delay) else panic("that's this year")
+  on = january_8.plus_days(delay) else panic("that's this year")
   before = all_waived(is_late, on)
   after = presented(before, on)
   expect examine(after, other_day) == examine(before, on)
@@ -59,8 +60,8 @@ test "presented papers keep their findings, ticks and letter on any other day" (
 }
 
 test "taking the mark off leaves the dossier as it was" {
-  before = all_waived(each(false, true), today)
-  var dossier = presented(before, today)
+  before = all_waived(each(false, true), january_8)
+  var dossier = presented(before, january_8)
   unmark(edit dossier)
   expect dossier == before
 }

@@ -1,13 +1,13 @@
 import ./choices
 import ./differences
-import ./helpers { bulk, day, late_sample, on_waiver_route, today }
+import ./helpers { bulk, day, january_8, late_sample, on_waiver_route }
 import ./sample
 import ./terms { Kind }
 import ./amendment
 import ./drawings
 
 fn listed(dossier: Dossier) -> List<Discrepancy> {
-  declare(dossier, today)?.discrepancies else panic("there's no presentation")
+  declare(dossier, january_8)?.discrepancies else panic("there's no presentation")
 }
 
 fn waived(dossier: Dossier) -> List<Bool> { listed(dossier).map(one => is_waived(dossier, one)) }
@@ -25,18 +25,18 @@ fn all_ticked(take dossier: Dossier) -> Dossier {
 }
 
 test "discrepancies are declared only on the waiver route, once the clerk's part is done" {
-  expect listed(on_waiver_route(late_sample(today))).size == 2
-  expect declare(late_sample(today), today) is none
-  expect declare(on_waiver_route(sample.flawed(today)), today) is none
-  expect declare(on_waiver_route(sample.compliant(today)), today) is none
+  expect listed(on_waiver_route(late_sample(january_8))).size == 2
+  expect declare(late_sample(january_8), january_8) is none
+  expect declare(on_waiver_route(sample.flawed(january_8)), january_8) is none
+  expect declare(on_waiver_route(sample.compliant(january_8)), january_8) is none
 }
 
 test "nothing is declared while a unit is to be amended" {
-  var dossier = on_waiver_route(bulk(today, 100, "CTNS"))
+  var dossier = on_waiver_route(bulk(january_8, 100, "CTNS"))
   dossier.credit.items[0].unit = "MT"
   choices.decide(edit dossier, differences.find_all(dossier)[0], :amend)
-  expect examine(dossier, today).all(found => found.remedy == :amend)
-  expect declare(dossier, today) is none
+  expect examine(dossier, january_8).all(found => found.remedy == :amend)
+  expect declare(dossier, january_8) is none
 }
 
 test "a tick lapses with its own facts, and with no others" {
@@ -51,7 +51,7 @@ test "a tick lapses with its own facts, and with no others" {
     ("currency", [false, false]),
     ("others", [true, true]),
   )
-  var dossier = all_ticked(late_sample(today))
+  var dossier = all_ticked(late_sample(january_8))
   match change {
     "latest" => dossier.credit.latest_shipment = day("2027-01-01")
     "shipped" => dossier.shipment.shipped_on = day("2027-01-01")
@@ -78,7 +78,7 @@ test "a tick lapses with its own facts, and with no others" {
 }
 
 test "a wording's tick lapses when another document turns out to have it" {
-  var entered = sample.compliant(today)
+  var entered = sample.compliant(january_8)
   entered.credit.terms[:discharge_port] = "BREMERHAVEN, GERMANY"
   entered.shipment.document_to_edit(:origin).terms[:discharge_port] = ""
   var dossier = all_ticked(entered)
@@ -88,7 +88,7 @@ test "a wording's tick lapses when another document turns out to have it" {
 }
 
 fn ticked_for_february() -> Dossier {
-  var dossier = sample.compliant(today)
+  var dossier = sample.compliant(january_8)
   dossier.shipment.planned_day = day("2027-02-02")
   all_ticked(dossier)
 }
@@ -117,16 +117,16 @@ test "unticking takes away a tick that was made for a later day" {
 }
 
 test "neither the route nor any tick changes a finding or a request" (waivers: List<Waiver>) {
-  plain = late_sample(today)
+  plain = late_sample(january_8)
   var dossier = all_ticked(plain)
   dossier.shipment.waivers += waivers
-  expect examine(dossier, today) == examine(plain, today)
-  expect amendment.changes_needed(dossier, today) == amendment.changes_needed(plain, today)
-  expect examination.clear(dossier, today) is none
+  expect examine(dossier, january_8) == examine(plain, january_8)
+  expect amendment.changes_needed(dossier, january_8) == amendment.changes_needed(plain, january_8)
+  expect examination.clear(dossier, january_8) is none
 }
 
 test "no tick carries over, even to a shipment with the same facts" {
-  var dossier = all_ticked(late_sample(today))
+  var dossier = all_ticked(late_sample(january_8))
   late = listed(dossier)[0]
   drawings.start_next(edit dossier, "second")
   expect dossier.shipment.letter_route == :amendment

@@ -1,4 +1,4 @@
-import ../helpers { today }
+import ../helpers { january_8 }
 import ../sample
 import ../shipment { Line }
 
@@ -6,10 +6,10 @@ fn missing(dossier: Dossier) -> List<(Place, Text)> {
   check(dossier).map(gap => (gap.place, gap.title))
 }
 
-test "a complete form lacks nothing" { expect missing(sample.compliant(today)) == [] }
+test "a complete form lacks nothing" { expect missing(sample.compliant(january_8)) == [] }
 
 test "a term is needed on a document only if the credit states it" {
-  var dossier = sample.compliant(today)
+  var dossier = sample.compliant(january_8)
   dossier.shipment.document_to_edit(:bill_of_lading).terms[:notify_party] = " "
   expect missing(dossier) == [(:document(:bill_of_lading), "Notify party")]
   dossier.credit.terms[:notify_party] = ""
@@ -17,7 +17,7 @@ test "a term is needed on a document only if the credit states it" {
 }
 
 test "the credit's number is needed everywhere if the credit says so" {
-  var dossier = sample.compliant(today)
+  var dossier = sample.compliant(january_8)
   dossier.shipment.document_to_edit(:origin).terms[:credit_number] = ""
   expect missing(dossier) == []
   dossier.credit.wants_number_on_all = true
@@ -25,7 +25,7 @@ test "the credit's number is needed everywhere if the credit says so" {
 }
 
 test "an item that isn't shipped needs a 0, and nothing else" {
-  var dossier = sample.compliant(today)
+  var dossier = sample.compliant(january_8)
   dossier.shipment.line_to_edit(:invoice, "downlights").quantity = none
   expect missing(dossier) == [(:document(:invoice), "Quantity of item 2")]
   for kind in Kind.all {
@@ -37,13 +37,13 @@ test "an item that isn't shipped needs a 0, and nothing else" {
 }
 
 test "a blank in an earlier shipment isn't taken for zero" {
-  var dossier = sample.compliant(today)
+  var dossier = sample.compliant(january_8)
   dossier.earlier[0].quantities["panels"] = none
   expect missing(dossier) == [(:earlier, "Each shipment's amount and quantities")]
 }
 
 test "conditions have to be checked again when they change" {
-  var dossier = sample.compliant(today)
+  var dossier = sample.compliant(january_8)
   dossier.credit.conditions = "ALL DOCUMENTS IN ENGLISH"
   dossier.shipment.checked_conditions = "ALL DOCUMENTS IN ENGLISH"
   expect missing(dossier) == []
@@ -53,7 +53,7 @@ test "conditions have to be checked again when they change" {
 
 // One field of each sort that can leave the form.
 fn garbled() -> Dossier {
-  var dossier = sample.compliant(today)
+  var dossier = sample.compliant(january_8)
   fields: List<Field> = [
     :ordered(:price("downlights")),
     :required(:origin, :copies),
@@ -114,7 +114,7 @@ test "it stops counting when its document is no longer required" {
 }
 
 test "a date that can't be read stops counting with its shipment or its document" {
-  var dossier = sample.compliant(today)
+  var dossier = sample.compliant(january_8)
   fields: List<Field> = [:shipped_earlier_on("first"), :dated(:insurance), :covered_from]
   dossier.unreadable = Map.of(fields, field => (field, Text("30 Feb")))
   expect missing(dossier).size == 3

@@ -3,12 +3,12 @@ import ../differences
 import ../credit { StatedTolerance }
 import ../dossier { Drawing }
 import ../examination { examine }
-import ../helpers { Slip, bulk, make_slip, outline, today }
+import ../helpers { Slip, bulk, january_8, make_slip, outline }
 import ../sample
 
 // The sample has shipped 6,000 of at most 10,500 panels, and drawn 99,600 of at most 196,350.
 fn shipping(panels: Figure, downlights: Figure, total: Figure) -> Dossier {
-  var dossier = sample.compliant(today)
+  var dossier = sample.compliant(january_8)
   for kind in Kind.all {
     dossier.shipment.line_to_edit(kind, "panels").quantity = panels
     dossier.shipment.line_to_edit(kind, "downlights").quantity = downlights
@@ -60,30 +60,30 @@ test "with partial shipments prohibited, the only one has to reach the tolerance
 
 test "goods that are weighed or measured may be 5% short, however the unit is spelled" {
   unit = each("MT", "M/T", "M.T.", "METRIC TON", "TON", "KILOS", "METER", "SQ.M")
-  expect examine(bulk(today, 98, unit), today) == []
-  expect examine(bulk(today, 95, unit), today) == []
-  short = check(bulk(today, 94.9, unit))[0]
+  expect examine(bulk(january_8, 98, unit), january_8) == []
+  expect examine(bulk(january_8, 95, unit), january_8) == []
+  short = check(bulk(january_8, 94.9, unit))[0]
   expect short.title == "Too little shipped of item 1"
   expect short.detail.ends_with("the least allowed is 95 {unit}.")
 }
 
 test "a finding says when it took a unit as counted" {
-  expect check(bulk(today, 98, "CTNS")).map(found => (found.title, found.detail)) == [
+  expect check(bulk(january_8, 98, "CTNS")).map(found => (found.title, found.detail)) == [
     (
       "Too little shipped of item 1",
       "This shipment is 98 CTNS. With partial shipments prohibited, the least allowed is 100 CTNS. "
         + "CTNS was taken as counted, so there's no tolerance.",
     ),
   ]
-  expect check(bulk(today, 101, "CTNS"))[0].detail.contains("CTNS was taken as counted")
-  expect check(bulk(today, 101, " "))[0].detail.contains("A blank unit was taken as counted")
-  expect not check(bulk(today, 106, "M/T"))[0].detail.contains("counted")
+  expect check(bulk(january_8, 101, "CTNS"))[0].detail.contains("CTNS was taken as counted")
+  expect check(bulk(january_8, 101, " "))[0].detail.contains("A blank unit was taken as counted")
+  expect not check(bulk(january_8, 106, "M/T"))[0].detail.contains("counted")
 }
 
 test "a stated tolerance applies to counted goods, and then the unit doesn't matter" {
-  var dossier = bulk(today, 98, "CTNS")
+  var dossier = bulk(january_8, 98, "CTNS")
   dossier.credit.quantity_tolerance = StatedTolerance { plus: 5, minus: 5 }
-  expect examine(dossier, today) == []
+  expect examine(dossier, january_8) == []
   dossier.credit.quantity_tolerance = StatedTolerance { plus: 0 }
   expect check(dossier)[0].detail.ends_with("the least allowed is 100 CTNS.")
 }
@@ -93,13 +93,13 @@ test "a limit isn't the buyer's while one document is over it and another falls 
     (1_000, 90, "Too much shipped of item 1", "Credit overdrawn"),
     (10, 110, "Too little shipped of item 1", "Credit underdrawn"),
   )
-  var dossier = bulk(today, Number(invoiced), "CTNS")
+  var dossier = bulk(january_8, Number(invoiced), "CTNS")
   dossier.shipment.line_to_edit(:packing_list, "resin").quantity = Number(packed)
   expect outline(check(dossier)) == [(:correct, quantity), (:correct, amount)]
 }
 
 test "an invoice in kilograms isn't taken for as many tons" {
-  var dossier = bulk(today, 100_000, "KGS")
+  var dossier = bulk(january_8, 100_000, "KGS")
   dossier.credit.items[0].unit = "MT"
   dossier.shipment.line_to_edit(:invoice, "resin").price = 0.8
   dossier.shipment.total = 80_000
@@ -107,7 +107,7 @@ test "an invoice in kilograms isn't taken for as many tons" {
 }
 
 test "an invoice in yuan overdraws the credit for good only if that currency was agreed" {
-  var dossier = bulk(today, 100, "MT")
+  var dossier = bulk(january_8, 100, "MT")
   dossier.credit.items[0].price = none
   dossier.shipment.document_to_edit(:invoice).terms[:currency] = "CNY"
   dossier.shipment.line_to_edit(:invoice, "resin").price = 5_800
@@ -118,7 +118,7 @@ test "an invoice in yuan overdraws the credit for good only if that currency was
 }
 
 test "an invoice that's also among the earlier shipments asks nothing of the buyer" {
-  var dossier = bulk(today, 100, "MT")
+  var dossier = bulk(january_8, 100, "MT")
   var again = Drawing { id: "again", reference: "bw-1152 ", amount: 80_000 }
   again.quantities["resin"] = 100
   dossier.earlier.push(again)
@@ -136,8 +136,8 @@ test "a unit that's only spelled another way leaves a limit with the buyer" {
 }
 
 test "no slip of the clerk's sends a shipment that's within its limits to the buyer" (slip: Slip) {
-  var dossier = bulk(today, 100, each("MT", "CTNS"))
+  var dossier = bulk(january_8, 100, each("MT", "CTNS"))
   dossier.credit.allows_partial = each(false, true)
   make_slip(edit dossier, slip)
-  expect examine(dossier, today).filter_map(found => found.change) == []
+  expect examine(dossier, january_8).filter_map(found => found.change) == []
 }

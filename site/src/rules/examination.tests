@@ -1,8 +1,6 @@
-import ./figures { Figure }
-import ./helpers { january_8, outline }
+import ./helpers { january_8, outline, shipping }
 import ./sample
 import ./shipment { Shipment }
-import ./terms { Kind }
 
 test "compliant documents are cleared" {
   expect examine(sample.compliant(january_8), january_8) == []
@@ -35,22 +33,9 @@ test "a blank form is incomplete, and isn't taken for a short shipment" {
   expect verdict(dossier, examine(dossier, january_8)) == :incomplete
 }
 
-test "whatever is entered, a finding is the buyer's just when it has a change" (
-  dossier: Dossier,
-  day: Date,
-) {
+test "no entry makes the check panic" (dossier: Dossier, day: Date) {
+  // `Finding` guarantees this, so the test can fail only by a panic on the way.
   expect examine(dossier, day).all(found => (found.remedy == :amend) == (found.change is not none))
-}
-
-fn shipping(panels: Figure, downlights: Figure, total: Figure) -> Dossier {
-  var dossier = sample.compliant(january_8)
-  for kind in Kind.all {
-    dossier.shipment.line_to_edit(kind, "panels").quantity = panels
-    dossier.shipment.line_to_edit(kind, "downlights").quantity = downlights
-  }
-
-  dossier.shipment.total = total
-  dossier
 }
 
 test "a shipment of nothing is the clerk's to correct, but one of a single item isn't" {

@@ -1,5 +1,6 @@
 import time { Date }
 import ./credit { Item, StatedTolerance }
+import ./discrepancy { Discrepancy }
 import ./dossier { Dossier, Drawing }
 import ./figures { Figure }
 import ./finding { Finding, Remedy }
@@ -8,6 +9,7 @@ import ./sample
 import ./shipment { Line }
 import ./terms { Kind }
 import ./totals
+import ./waivers
 
 pub fn day(text: Str) -> Date { Date.parse(text) else panic("that isn't a date") }
 
@@ -28,9 +30,28 @@ pub fn late_sample(on: Date) -> Dossier {
   dossier
 }
 
+// The sample has shipped 6,000 of at most 10,500 panels, and drawn 99,600 of at most 196,350.
+pub fn shipping(panels: Figure, downlights: Figure, total: Figure) -> Dossier {
+  var dossier = sample.compliant(january_8)
+  for kind in Kind.all {
+    dossier.shipment.line_to_edit(kind, "panels").quantity = panels
+    dossier.shipment.line_to_edit(kind, "downlights").quantity = downlights
+  }
+
+  dossier.shipment.total = total
+  dossier
+}
+
 pub fn on_waiver_route(take dossier: Dossier) -> Dossier {
   dossier.shipment.letter_route = :waiver
   dossier
+}
+
+// Ticks each of these as waived by the buyer, or takes its tick away.
+pub fn tick(edit dossier: Dossier, discrepancies: [Discrepancy], is_ticked: Bool = true) {
+  for one in discrepancies {
+    waivers.set_waived(edit dossier, waivers.waiver_for(dossier, one), is_ticked)
+  }
 }
 
 pub fn presented(take dossier: Dossier, on: Date) -> Dossier {

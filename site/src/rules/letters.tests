@@ -1,4 +1,4 @@
-import ./helpers { day, january_8, late_sample, on_waiver_route }
+import ./helpers { day, january_8, late_sample, on_waiver_route, tick }
 import ./sample
 
 fn schedule_text(dossier: Dossier) -> Text {
@@ -168,10 +168,7 @@ fn declared_with_ticks(count: Size) -> Declared {
   var dossier = on_waiver_route(late_sample(january_8))
   dossier.instructions = "Credit our account 4411."
   dossier.shipment.planned_day = day("2027-01-12")
-  for one in finding.discrepancies(examination.examine(dossier, january_8))[..count] {
-    waivers.set_waived(edit dossier, waivers.waiver_for(dossier, one), true)
-  }
-
+  tick(edit dossier, finding.discrepancies(examination.examine(dossier, january_8))[..count])
   waivers.declare(dossier, january_8) else panic("it has discrepancies")
 }
 

@@ -1,7 +1,6 @@
-import ./helpers { day, january_8, late_sample, on_waiver_route, presented }
+import ./helpers { day, january_8, late_sample, on_waiver_route, presented, tick }
 import ./letters { Letter }
 import ./sample
-import ./waivers { set_waived, waiver_for }
 
 fn bank_letter(dossier: Dossier, on: Date) -> Letter? {
   if clear(dossier, on) is some(cleared) { return letters.cover_schedule(cleared) }
@@ -9,13 +8,10 @@ fn bank_letter(dossier: Dossier, on: Date) -> Letter? {
 }
 
 // The sample on the waiver route, with a tick on each discrepancy that it has on that day.
-fn all_waived(is_late: Bool, on: Date) -> Dossier {
+fn ticked_sample(is_late: Bool, on: Date) -> Dossier {
   var dossier =
     on_waiver_route(if is_late { late_sample(january_8) } else { sample.compliant(january_8) })
-  for one in declare(dossier, on)?.discrepancies else [] {
-    set_waived(edit dossier, waiver_for(dossier, one), true)
-  }
-
+  tick(edit dossier, declare(dossier, on)?.discrepancies else [])
   dossier
 }
 
@@ -51,7 +47,7 @@ test "presented papers keep their findings, ticks and letter on any other day" (
   other_day: Date,
 ) {
   on = january_8.plus_days(delay) else panic("that's this year")
-  before = all_waived(is_late, on)
+  before = ticked_sample(is_late, on)
   after = presented(before, on)
   expect examine(after, other_day) == examine(before, on)
   expect bank_letter(before, on)?.date == on
@@ -60,7 +56,7 @@ test "presented papers keep their findings, ticks and letter on any other day" (
 }
 
 test "taking the mark off leaves the dossier as it was" {
-  before = all_waived(each(false, true), january_8)
+  before = ticked_sample(each(false, true), january_8)
   var dossier = presented(before, january_8)
   unmark(edit dossier)
   expect dossier == before

@@ -1,6 +1,6 @@
 import ./choices
 import ./differences
-import ./helpers { bulk, day, january_8, late_sample, on_waiver_route }
+import ./helpers { bulk, day, january_8, late_sample, on_waiver_route, tick }
 import ./sample
 import ./terms { Kind }
 import ./amendment
@@ -12,15 +12,9 @@ fn listed(dossier: Dossier) -> List<Discrepancy> {
 
 fn waived(dossier: Dossier) -> List<Bool> { listed(dossier).map(one => is_waived(dossier, one)) }
 
-fn tick_all(edit dossier: Dossier, is_ticked: Bool = true) {
-  for one in listed(copy dossier) {
-    set_waived(edit dossier, waiver_for(dossier, one), is_ticked)
-  }
-}
-
 fn all_ticked(take dossier: Dossier) -> Dossier {
   var ticked = on_waiver_route(dossier)
-  tick_all(edit ticked)
+  tick(edit ticked, listed(ticked))
   ticked
 }
 
@@ -112,7 +106,7 @@ test "a waiver of expiry or lateness covers its day and earlier ones, under the 
 test "unticking takes away a tick that was made for a later day" {
   var dossier = ticked_for_february()
   dossier.shipment.planned_day = day("2027-02-01")
-  tick_all(edit dossier, is_ticked: false)
+  tick(edit dossier, listed(dossier), is_ticked: false)
   expect waived(dossier) == [false, false]
 }
 

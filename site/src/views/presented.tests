@@ -7,15 +7,12 @@ import ../rules/helpers { day, late_sample, on_waiver_route, presented }
 import ../rules/sample
 import ../rules/shipment { Shipment }
 import ./browsing { open_saved, save, show_letter, show_step, stamp, stored, today }
+import ./waiving { late_tick, listed, presentation, request, statuses, too_many_panels }
 
 with test_tabs
 
 const mark = "Mark as presented"
 const unmark = "Not presented after all"
-const request = "Waiver request"
-const presentation = "Presentation with discrepancies"
-const too_many_panels = "Too much shipped of LED PANEL LIGHT 600X600MM 40W 4000K"
-const late_tick = "Late shipment: Shipment on 23 Feb 2027"
 
 fn open_marked(dossier: Dossier) -> BrowserTab {
   tab = open_saved(dossier, "letter")
@@ -32,10 +29,6 @@ fn come_back(tab: BrowserTab, on: Str) -> BrowserTab {
 }
 
 fn letter_date(tab: BrowserTab) -> List<Text> { tab.texts(css(".addressing p + p")) }
-
-fn listed(tab: BrowserTab) -> List<Text> { tab.texts(css(".letter li h3")) }
-
-fn statuses(tab: BrowserTab) -> List<Text> { tab.texts(css(".letter li dd:last-child")) }
 
 // Check, for the clean sample that was presented on 1 March.
 fn expect_clean_check(tab: BrowserTab) {

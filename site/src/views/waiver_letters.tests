@@ -4,12 +4,9 @@ import ../rules/helpers { day, late_sample, on_waiver_route }
 import ../rules/sample
 import ../rules/terms { Kind }
 import ./browsing { open_saved, save, show_letter, show_step, stamp, stored, today }
+import ./waiving { late_tick, listed, presentation, request, statuses, too_many_panels }
 
 with test_tabs
-
-const request = "Waiver request"
-const presentation = "Presentation with discrepancies"
-const too_many_panels = "Too much shipped of LED PANEL LIGHT 600X600MM 40W 4000K"
 
 fn open_waiver(dossier: Dossier) -> BrowserTab { open_saved(on_waiver_route(dossier), "letter") }
 
@@ -17,11 +14,9 @@ fn letters_offered(tab: BrowserTab) -> List<Text> {
   tab.texts(css("[aria-label=Letters] [role=tab]"))
 }
 
-fn listed(tab: BrowserTab) -> List<Text> { tab.texts(css(".letter li h3")) }
-
-fn statuses(tab: BrowserTab) -> List<Text> {
+fn statuses_for_bank(tab: BrowserTab) -> List<Text> {
   show_letter(tab, presentation)
-  tab.texts(css(".letter li dd:last-child"))
+  statuses(tab)
 }
 
 fn has_no_letter(tab: BrowserTab) -> Bool {
@@ -65,7 +60,7 @@ test "the sample gets both letters once the clerk's own mistakes are put right" 
   }
 
   expect tab.count(css(".letter tbody tr")) == 6
-  expect statuses(tab) == ["not yet waived", "not yet waived"]
+  expect statuses_for_bank(tab) == ["not yet waived", "not yet waived"]
 }
 
 test "each letter is printed and copied by itself" {
@@ -156,7 +151,6 @@ test "there's neither letter while the currency is to be amended, and the page s
   expect tab.texts(css(".letter li dd")) == ["EUR", "USD"]
 }
 
-const late_tick = "Late shipment: Shipment on 23 Feb 2027"
 const panels_tick = too_many_panels + ": 10,800 PCS (6,000 PCS earlier and 4,800 PCS now)"
 const waived = "waived by the applicant"
 const not_waived = "not yet waived"
@@ -177,7 +171,7 @@ test "ticks last through a reload and a file, and change neither the verdict nor
   expect tab.is_checked(late_tick) and not tab.is_checked(panels_tick)
   show_letter(tab, request)
   expect listed(tab) == [too_many_panels]
-  expect statuses(tab) == [waived, not_waived]
+  expect statuses_for_bank(tab) == [waived, not_waived]
 
   tab.click(panels_tick)
   tab.click("More")
@@ -189,7 +183,7 @@ test "ticks last through a reload and a file, and change neither the verdict nor
   expect stamp(tab) == "needs amendment" and not tab.address().contains("saved")
   show_step(tab, "Letter")
   expect letters_offered(tab) == [presentation]
-  expect statuses(tab) == [waived, waived]
+  expect statuses_for_bank(tab) == [waived, waived]
 
   tab.click("Ask for an amendment")
   expect tab.texts(css(".letter li dd"))
@@ -206,14 +200,15 @@ test "a tick counts only while its facts and the invoice are as they were" {
   tab.click(panels_tick)
   expect tab.texts(css(".letter h2")) == [presentation]
   retype(tab, "Earlier shipments", "Quantity of item 1", "6,100")
-  expect statuses(tab) == [waived, not_waived] and tab.has_text(css(".letter"), "10,900 PCS")
+  expect statuses_for_bank(tab) == [waived, not_waived]
+    and tab.has_text(css(".letter"), "10,900 PCS")
   retype(tab, "Earlier shipments", "Quantity of item 1", "6,000")
-  expect statuses(tab) == [waived, waived]
+  expect statuses_for_bank(tab) == [waived, waived]
   tab.click(late_tick)
-  expect statuses(tab) == [not_waived, waived]
+  expect statuses_for_bank(tab) == [not_waived, waived]
   tab.click(late_tick)
   retype(tab, "Documents", "Number", "BW-1153")
-  expect statuses(tab) == [not_waived, not_waived]
+  expect statuses_for_bank(tab) == [not_waived, not_waived]
   expect not tab.is_checked(late_tick) and not tab.is_checked(panels_tick)
 }
 
@@ -225,11 +220,11 @@ test "a waiver of late presentation covers the day that it named and any earlier
   expect tab.texts(css(".letter li dd")) == ["Presentation within 21 days after shipment", shown]
   tab.click("Late presentation: {shown}")
   retype(tab, "Check", "Day you'll present", "17 Mar 2027")
-  expect statuses(tab) == [waived]
+  expect statuses_for_bank(tab) == [waived]
   retype(tab, "Check", "Day you'll present", "19 Mar 2027")
-  expect statuses(tab) == [not_waived]
+  expect statuses_for_bank(tab) == [not_waived]
   retype(tab, "Check", "Day you'll present", "24 Mar 2027")
-  expect statuses(tab) == [not_waived, not_waived]
+  expect statuses_for_bank(tab) == [not_waived, not_waived]
   expect listed(tab) == ["Credit expired", "Late presentation"]
   retype(tab, "Check", "Day you'll present", "")
   expect tab.texts(css(".letter h2")) == ["Cover schedule"] and letters_offered(tab) == []
@@ -240,9 +235,9 @@ test "with no planned day, a tick for late presentation lapses overnight" {
   dossier.credit.period = 5
   tab = open_waiver(dossier)
   tab.click("Late presentation: Presentation on 1 Mar 2027, 6 days after shipment on 23 Feb 2027")
-  expect statuses(tab) == [waived]
+  expect statuses_for_bank(tab) == [waived]
   wait(25h)
-  expect statuses(tab) == [not_waived]
+  expect statuses_for_bank(tab) == [not_waived]
 }
 
 test "two tabs can each tick a discrepancy without losing the other's" {
@@ -251,7 +246,7 @@ test "two tabs can each tick a discrepancy without losing the other's" {
   first.click(late_tick)
   second.click(panels_tick)
   expect becomes_true(5s, () => first.is_checked(panels_tick) and second.is_checked(late_tick))
-  expect statuses(first) == [waived, waived]
+  expect statuses_for_bank(first) == [waived, waived]
 }
 
 const question = "Has the bank paid or accepted the documents?"
@@ -299,7 +294,7 @@ test "a shipment with discrepancies is closed in full once the bank has paid, an
   tab.click("Ask for a waiver")
   expect listed(tab) == ["Late shipment", "Credit expired", "Late presentation", too_many_panels]
   expect tab.has_text(css(".letter"), "10,800 PCS (10,800 PCS earlier and 0 PCS now)")
-  expect statuses(tab) == [not_waived, not_waived, not_waived, not_waived]
+  expect statuses_for_bank(tab) == [not_waived, not_waived, not_waived, not_waived]
 }
 
 test "closing asks about the bank with no ticks, and even if the papers complied last month" {

@@ -3,20 +3,7 @@ import ../differences
 import ../credit { StatedTolerance }
 import ../dossier { Drawing }
 import ../examination { examine }
-import ../helpers { Slip, bulk, january_8, make_slip, outline }
-import ../sample
-
-// The sample has shipped 6,000 of at most 10,500 panels, and drawn 99,600 of at most 196,350.
-fn shipping(panels: Figure, downlights: Figure, total: Figure) -> Dossier {
-  var dossier = sample.compliant(january_8)
-  for kind in Kind.all {
-    dossier.shipment.line_to_edit(kind, "panels").quantity = panels
-    dossier.shipment.line_to_edit(kind, "downlights").quantity = downlights
-  }
-
-  dossier.shipment.total = total
-  dossier
-}
+import ../helpers { Slip, bulk, january_8, make_slip, outline, shipping }
 
 test "the last piece and the last cent of the tolerance may be used" {
   expect check(shipping(4_500, 13_000, 96_750)) == []

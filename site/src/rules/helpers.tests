@@ -42,6 +42,18 @@ pub fn shipping(panels: Figure, downlights: Figure, total: Figure) -> Dossier {
   dossier
 }
 
+// The clean sample, with these descriptions of item 1.
+pub fn describing(on: Date, in_credit: Str, on_invoice: Str, on_others: Str) -> Dossier {
+  var dossier = sample.compliant(on)
+  dossier.credit.items[0].description = in_credit
+  for kind in Kind.all {
+    dossier.shipment.line_to_edit(kind, "panels").description =
+      if kind == :invoice { on_invoice } else { on_others }
+  }
+
+  dossier
+}
+
 pub fn on_waiver_route(take dossier: Dossier) -> Dossier {
   dossier.shipment.letter_route = :waiver
   dossier

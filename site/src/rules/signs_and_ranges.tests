@@ -3,10 +3,8 @@
 import ./checks/texts
 import ./choices
 import ./differences
-import ./dossier { Dossier }
 import ./examination { clear }
-import ./helpers { january_8 }
-import ./sample
+import ./helpers { describing, january_8 }
 
 table Sign | text: Str {
   unsigned | ""
@@ -77,14 +75,8 @@ fn Layout.of(self, sizes: Sizes) -> Text {
 }
 
 // Only the invoice describes item 1.
-fn describing(in_credit: Str, on_invoice: Str) -> Dossier {
-  var dossier = sample.compliant(january_8)
-  dossier.credit.items[0].description = in_credit
-  for kind, edit document in dossier.shipment.documents {
-    document.lines["panels"].description = if kind == :invoice { on_invoice } else { "" }
-  }
-
-  dossier
+fn is_cleared(in_credit: Str, on_invoice: Str) -> Bool {
+  clear(describing(january_8, in_credit, on_invoice, ""), january_8) is not none
 }
 
 // Each way to give one number another sign or mark, or to turn a range into a list or back.
@@ -109,7 +101,7 @@ test "no other sign, range or mark is cleared without the clerk's say" (
   on_invoice: Layout,
 ) {
   for other in altered(sizes) {
-    expect clear(describing(in_credit.of(sizes), on_invoice.of(other)), january_8) is none
+    expect not is_cleared(in_credit.of(sizes), on_invoice.of(other))
   }
 }
 
@@ -118,7 +110,7 @@ test "the same numbers can be kept in any layout, with a warning if that takes a
   in_credit: Layout,
   on_invoice: Layout,
 ) {
-  var dossier = describing(in_credit.of(sizes), on_invoice.of(sizes))
+  var dossier = describing(january_8, in_credit.of(sizes), on_invoice.of(sizes), "")
   if clear(dossier, january_8) is not none { return }
   expect texts.check(dossier)[0].detail.ends_with("only if it's the same number.")
   choices.decide(edit dossier, differences.find_all(dossier)[0], :keep)
@@ -139,6 +131,6 @@ test "nor is a sign or a range that doesn't touch its number" {
     ("PANEL 5 ... -10", "PANEL 5, -10"),
     ("PANEL A - 5 B 6", "PANEL A 5 B - 6"),
   )
-  expect clear(describing(marked, unmarked), january_8) is none
-  expect clear(describing(unmarked, marked), january_8) is none
+  expect not is_cleared(marked, unmarked)
+  expect not is_cleared(unmarked, marked)
 }

@@ -1,9 +1,9 @@
 // What Check makes of the marks and spaces beside a number.
 import test_tabs { BrowserTab, css }
-import ../rules/dossier { Dossier }
-import ../rules/sample
-import ../rules/terms { Kind }
-import ./browsing { open_saved, show_step, stamp, today }
+import ../../rules/helpers { describing }
+import ../../rules/sample
+import ../../rules/terms { Kind }
+import ../browsing { open_saved, show_step, stamp, today }
 
 with test_tabs
 
@@ -11,16 +11,10 @@ const amend = "Ask the buyer to amend"
 const keep = "Present as it is"
 const warning = "only if it's the same number."
 
-// The other documents describe item 1 as the credit does.
-fn describing(in_credit: Str, on_invoice: Str) -> Dossier {
-  var dossier = sample.compliant(today)
-  dossier.credit.items[0].description = "PANEL {in_credit}"
-  for kind in Kind.all {
-    dossier.shipment.line_to_edit(kind, "panels").description =
-      "PANEL {if kind == :invoice { on_invoice } else { in_credit }}"
-  }
-
-  dossier
+// Item 1 is a PANEL with these endings, and the other documents describe it as the credit does.
+fn check_panel(in_credit: Str, on_invoice: Str) -> BrowserTab {
+  dossier = describing(today, "PANEL {in_credit}", "PANEL {on_invoice}", "PANEL {in_credit}")
+  open_saved(dossier, "check")
 }
 
 fn expect_ready_once_kept(tab: BrowserTab) {
@@ -39,7 +33,7 @@ test "a lost sign, range or inch mark holds up the schedule, and may be amended"
     (`36" - 42"`, `36", 42"`),
     (`½"`, "½'"),
   )
-  tab = open_saved(describing(in_credit, on_invoice), "check")
+  tab = check_panel(in_credit, on_invoice)
   expect stamp(tab) == "needs correction"
   expect tab.texts(css("article .segmented button")) == ["Correct the document", amend]
   show_step(tab, "Letter")
@@ -47,12 +41,12 @@ test "a lost sign, range or inch mark holds up the schedule, and may be amended"
 }
 
 test "a dash that stands apart after a word is kept with a click and a warning" {
-  expect_ready_once_kept(open_saved(describing("- 600X600MM", "600X600MM"), "check"))
+  expect_ready_once_kept(check_panel("- 600X600MM", "600X600MM"))
 }
 
 test "a dash before a word, and brackets around a number, are shown but need no click" {
   (in_credit, on_invoice) = each(("- WHITE", "WHITE"), ("(40W)", "40W"))
-  tab = open_saved(describing(in_credit, on_invoice), "check")
+  tab = check_panel(in_credit, on_invoice)
   expect stamp(tab) == "ready to present"
   expect tab.texts(css(".tone-keep h3")) == ["Description of item 1 differs"]
 }
@@ -65,7 +59,7 @@ test "other spacing beside a number is kept with a click and a warning" {
     ("+/- 5%", "+/-5%"),
     ("40W", "40 W"),
   )
-  expect_ready_once_kept(open_saved(describing(in_credit, on_invoice), "check"))
+  expect_ready_once_kept(check_panel(in_credit, on_invoice))
 }
 
 test "it can be kept even if harmless punctuation differs too" {

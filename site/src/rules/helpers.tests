@@ -47,8 +47,11 @@ pub fn describing(on: Date, in_credit: Str, on_invoice: Str, on_others: Str) -> 
   var dossier = sample.compliant(on)
   dossier.credit.items[0].description = in_credit
   for kind in Kind.all {
-    dossier.shipment.line_to_edit(kind, "panels").description =
-      if kind == :invoice { on_invoice } else { on_others }
+    dossier.shipment.line_to_edit(kind, "panels").description = if kind == :invoice {
+      on_invoice
+    } else {
+      on_others
+    }
   }
 
   dossier

@@ -176,6 +176,35 @@ test "a figure can be typed by key, though it can't be read on the way" {
   expect stamp(tab) == "ready to present"
 }
 
+test "a date or a figure stays as it's typed until its field is left" {
+  (field, typed, tidied) =
+    each(("Expiry date", "march 23, 2027", "23 Mar 2027"), ("Amount", "187000.5", "187,000.50"))
+  tab = open_saved(sample.compliant(today), "credit")
+  tab.type(field, typed)
+  expect tab.is_focused(field) and tab.value(field) == typed
+  tab.press("tab")
+  expect tab.value(field) == tidied and stamp(tab) == "ready to present"
+}
+
+test "days to allow that can't be read allow none, and stay in their field until a reload" {
+  set_time_limit(120s)
+  (field, changes) = ("Days to allow for the amendment", css(".letter li strong"))
+  tab = open_saved(sample.flawed(today), "letter")
+  expect tab.texts(changes) == ["23 Feb 2027", "10,800 PCS"]
+  tab.type(field, "20")
+  expect tab.texts(changes) == ["23 Feb 2027", "10,800 PCS", "26 days after shipment"]
+
+  tab.type(field, "ten")
+  tab.press("tab")
+  expect tab.value(field) == "ten" and not tab.is_focused(field)
+  expect tab.texts(css(".field [role=alert]")) == ["Enter a whole number up to 99."]
+  expect tab.texts(changes) == ["23 Feb 2027", "10,800 PCS"]
+
+  tab.reload()
+  expect tab.value(field) == "" and tab.count(css(".field [role=alert]")) == 0
+  expect tab.texts(changes) == ["23 Feb 2027", "10,800 PCS"]
+}
+
 test "the next shipment starts without this one's unreadable text" {
   var dossier = sample.compliant(today)
   dossier.shipment.document_to_edit(:origin).packages = none

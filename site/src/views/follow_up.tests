@@ -1,5 +1,5 @@
 import test_tabs { css, in_row, wait }
-import ../rules/helpers { day }
+import ../rules/helpers { day, late_sample, on_waiver_route }
 import ../rules/sample
 import ./browsing { open_saved, save, show_step, stamp, today }
 
@@ -109,4 +109,29 @@ test "applying a request leaves the later expiry that the buyer gave" {
   show_step(tab, "Credit")
   expect tab.value("Expiry date") == "30 Apr 2027"
   expect tab.value("Latest date of shipment") == "23 Feb 2027"
+}
+
+test "closing is worded for papers that complied, or for those that went with discrepancies" {
+  set_time_limit(120s)
+  kept = "Its amount and quantities are kept. Its documents are cleared, so print the"
+  (dossier, condition, detail, answers) = each(
+    (
+      sample.compliant(today),
+      "these papers reached the bank in time",
+      "{kept} schedule first.",
+      ["Cancel", "Close it"],
+    ),
+    (
+      on_waiver_route(late_sample(today)),
+      "the bank has paid or accepted these papers",
+      "If so, this shipment is closed. {kept} letters first.",
+      ["No", "Yes"],
+    ),
+  )
+  tab = open_saved(dossier, "letter")
+  expect tab.is_visible(
+    "If {condition} and more is to follow, count them among the earlier shipments."
+  )
+  tab.click("Start the next shipment")
+  expect tab.is_visible(detail) and answers.all(answer => tab.is_visible(answer))
 }

@@ -1,4 +1,5 @@
 import test_tabs { BrowserTab, css, open_tab }
+import ../rules/helpers { presented }
 import ./browsing { open_saved, save, today }
 
 with test_tabs
@@ -46,6 +47,31 @@ test "the list gives no day while the shipping date or the period can't be told"
   ] {
     expect listed_after_typing(tab, step, field, text) == [listed]
   }
+}
+
+test "a credit whose day isn't known comes after those that have one, however they're sorted" {
+  set_time_limit(120s)
+  tab = open_tab("/")
+  for name in ["A", "B", "C", "D"] {
+    var dossier = sample.compliant(today)
+    match name {
+      "A" => dossier.credit.period = none
+      "B" => dossier.shipment.shipped_on = none
+      "D" => dossier = presented(dossier, today)
+      else => {}
+    }
+
+    save(tab, name, dossier)
+  }
+
+  tab.reload()
+  (a, b, c) = ("Not known", "23 Mar 2027 · 22 days left", "16 Mar 2027 · 15 days left")
+  d = "16 Mar 2027 · Presented on 1 Mar 2027"
+  expect tab.texts(css("td:nth-child(4)")) == [c, b, a, d]
+  tab.click("Present by")
+  expect tab.texts(css("td:nth-child(4)")) == [c, d, b, a]
+  tab.click("Present by")
+  expect tab.texts(css("td:nth-child(4)")) == [b, c, d, a]
 }
 
 test "the dot stays on the deadline's line, however narrow the list is" {

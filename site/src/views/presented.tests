@@ -84,6 +84,11 @@ test "presented discrepancies don't grow, and both letters go on following the t
   expect statuses(tab) == ["not yet waived", "not yet waived"]
 }
 
+test "marking the papers leaves the same letter showing" {
+  tab = open_marked(on_waiver_route(late_sample(today)))
+  expect tab.is_visible(unmark) and tab.texts(css(".letter h2")) == [request]
+}
+
 test "a tick for late presentation doesn't lapse once the papers are presented" {
   set_time_limit(120s)
   on_the_18th = come_back(open_saved(sample.compliant(today), "letter"), "2027-03-18")

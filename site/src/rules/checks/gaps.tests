@@ -8,6 +8,21 @@ fn missing(dossier: Dossier) -> List<(Place, Text)> {
 
 test "a complete form lacks nothing" { expect missing(sample.compliant(january_8)) == [] }
 
+test "a blank figure or date is listed by its field's name" {
+  var dossier = sample.compliant(january_8)
+  edit credit = dossier.credit
+  (credit.amount, credit.expiry, credit.period, credit.cover_percent) = (none, none, none, none)
+  edit shipment = dossier.shipment
+  (shipment.total, shipment.shipped_on) = (none, none)
+  (shipment.originals_issued, shipment.insured) = (none, none)
+  edit bill = shipment.document_to_edit(:bill_of_lading)
+  (bill.date, bill.in_hand.originals) = (none, none)
+  expect missing(dossier).map(((_, title)) => title) == [
+    "Amount", "Expiry date", "Days to present", "Insurance cover", "Invoice total", "Date of issue",
+    "Originals in hand", "Shipped on board", "Originals issued", "Insured amount",
+  ]
+}
+
 test "a term is needed on a document only if the credit states it" {
   var dossier = sample.compliant(january_8)
   dossier.shipment.document_to_edit(:bill_of_lading).terms[:notify_party] = " "

@@ -113,3 +113,30 @@ test "it's no conflict once the bill of lading's port is presented as it is" {
   tab.click("Present as it is")
   expect stamp(tab) == "ready to present" and tab.count(css("article")) == 1
 }
+
+test "only the bill of lading's port is asked for, and a paper with less of it has no conflict" {
+  var dossier = sample.compliant(today)
+  for (kind, port) in [
+    (Kind.bill_of_lading, "ROTTERDAM, NETHERLANDS"),
+    (Kind.origin, "ROTTERDAM"),
+    (Kind.packing_list, ""),
+  ] {
+    dossier.shipment.document_to_edit(kind).terms[:discharge_port] = port
+  }
+
+  tab = open_saved(dossier, "check")
+  expect tab.texts(css(".tone-amend header button")) == ["Bill of lading"]
+  expect to_correct(tab) == [
+    "Bill of lading|ROTTERDAM, NETHERLANDS|Commercial invoice|HAMBURG, GERMANY",
+    "Bill of lading|ROTTERDAM, NETHERLANDS|Insurance certificate|HAMBURG, GERMANY",
+    "Credit|HAMBURG, GERMANY|Certificate of origin|ROTTERDAM",
+  ]
+  expect tab.texts(css(".tone-correct .segmented button"))
+    == ["Correct the document", "Present as it is"]
+  expect tab.count(css("article")) == 4
+
+  show_step(tab, "Letter")
+  expect tab.texts(css(".letter li h3")) == ["Field 44F, Port of discharge"]
+  expect tab.texts(css(".letter li strong")) == ["ROTTERDAM, NETHERLANDS"]
+  expect tab.has_text(css(".alert"), "You still have 3 things to fix or enter")
+}

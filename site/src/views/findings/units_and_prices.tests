@@ -71,11 +71,17 @@ test "a price per kilogram can't be asked for per ton, even by a choice that's a
   expect_no_request(tab)
 }
 
-test "a price can be amended once the invoice's currency is right" {
-  set_time_limit(120s)
+// The invoice asks 11.50 for a panel, and the credit gives 12.40.
+fn with_cheaper_panels() -> Dossier {
   var dossier = sample.compliant(today)
   dossier.shipment.line_to_edit(:invoice, "panels").price = 11.5
   dossier.shipment.total = 68_050
+  dossier
+}
+
+test "a price can be amended once the invoice's currency is right" {
+  set_time_limit(120s)
+  var dossier = with_cheaper_panels()
   dossier.shipment.document_to_edit(:invoice).terms[:currency] = "EUR"
   tab = open_saved(dossier, "check")
   expect tab.count(amend_button) == 0
@@ -90,4 +96,34 @@ test "a price can be amended once the invoice's currency is right" {
   tab.click(amend_button)
   tab.click("See the amendment request")
   expect tab.texts(css(".letter li strong")) == ["USD 11.50"]
+}
+
+test "a unit that's only spaced differently gets a warning, and doesn't hold up its price" {
+  var dossier = with_cheaper_panels()
+  dossier.credit.items[0].unit = "M3"
+  for kind in Kind.all {
+    dossier.shipment.line_to_edit(kind, "panels").unit = if kind == :invoice { "M 3" } else { "M3" }
+  }
+
+  tab = open_saved(dossier, "check")
+  expect tab.texts(css("article > p"))[0]
+    == "A number is spaced differently. Present this only if it's the same number. Amending it "
+      + "isn't offered, since the earlier shipments are counted in the credit's unit."
+  expect choices_on(tab, "Unit of item 1 differs") == ["Correct the document", "Present as it is"]
+  expect choices_on(tab, "Unit price of item 1 differs")
+    == ["Correct the document", "Ask the buyer to amend"]
+}
+
+test "a price can be amended once the invoice's currency is to be amended too" {
+  var dossier = Dossier { ..with_cheaper_panels(), earlier: [] }
+  for kind in [Kind.invoice, Kind.insurance] {
+    dossier.shipment.document_to_edit(kind).terms[:currency] = "EUR"
+  }
+
+  tab = open_saved(dossier, "check")
+  expect choices_on(tab, "Unit price of item 1 differs") == []
+  tab.click(css("article:first-of-type button", text: "Ask the buyer to amend"))
+  expect tab.texts(css(".tone-amend h3")) == ["Currency differs", "Currency differs"]
+  expect choices_on(tab, "Unit price of item 1 differs")
+    == ["Correct the document", "Ask the buyer to amend"]
 }

@@ -74,3 +74,23 @@ test "it can be kept even if harmless punctuation differs too" {
     "{name} CO.,LTD, ROOM 1201, 12/F"
   expect_ready_once_kept(open_saved(dossier, "check"))
 }
+
+test "the advice tells a number's spacing from an abbreviation, and both from a range" {
+  set_time_limit(120s)
+  (in_credit, on_invoice, advice) = each(
+    ("PO-7731", "PO 7731", "A number is spaced differently. Present this {warning}"),
+    (
+      "INTL",
+      "INTERNATIONAL",
+      "This looks like an abbreviation or another spelling of the same words.",
+    ),
+    (
+      "M8-M12",
+      "M8, M12",
+      "A mark differs that may make a minus or a range, or may be just a separator. "
+        + "Present this {warning}",
+    ),
+  )
+  tab = check_panel(in_credit, on_invoice)
+  expect stamp(tab) == "needs correction" and tab.texts(css("article > p")) == [advice]
+}

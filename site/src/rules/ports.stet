@@ -1,16 +1,79 @@
-// Finds documents that name another port than the bill of lading does. Comparing each with the
-// credit isn't enough, since a credit may allow several ports.
+// The rules on ports. A port is compared with the credit's, as any wording is. It's also compared
+// with the bill of lading's, since a credit may allow several ports and a ship uses only one.
 import unicode
-import ./choices
 import ./differences { Difference, is_stated }
 import ./dossier { Dossier }
+import ./options { Options }
 import ./specs/entries { on_paper }
 import ./specs/harbors {
-  are_one_port, is_another_port, is_conflicting, is_picked_from, letters_among, letters_in,
-  ports_agree,
+  are_one_port, is_another_port, is_bills_port_to_amend, is_conflicting, is_picked_from,
+  letters_among, letters_in, ports_agree,
 }
 import ./terms { Kind, Subject, Term }
-import ./wording
+import ./wording { Likeness }
+
+// What may be done about a difference in a port.
+pub fn options_for(dossier: Dossier, difference: Difference) -> Options {
+  options = options_before_conflicts(dossier, difference)
+  is_in_conflict = conflict(dossier, difference.kind, difference.subject) is not none
+  if is_in_conflict { options.only_correcting(:port_conflict) } else { options }
+}
+
+pub fn options_before_conflicts(dossier: Dossier, difference: Difference) -> Options {
+  var options = Options.alone(dossier, difference)
+
+  // The page knows no geography, so the clerk may keep any port in place of the credit's.
+  if difference.source is none or names_a_range(difference) { options.may_keep = true }
+
+  if not options.allows(:amend) { return options }
+  if not is_where_the_ship_went(dossier, difference) {
+    options.obstacle_to_amending = :not_as_on(:bill_of_lading)
+  } else if is_unlike_the_credits(difference, options.likeness) {
+    // Retyping a document can't change where the ship went.
+    options.usual = :amend
+  }
+
+  options
+}
+
+// A credit may say "ANY CHINESE PORT", and the documents then have to name the real one.
+pub fn names_a_range(difference: Difference) -> Bool {
+  difference.subject.is_port() and wording.words(difference.expected).has("any")
+}
+
+// Whether this looks like another port than the credit's, though the clerk may know better.
+pub fn is_unlike_the_credits(difference: Difference, likeness: Likeness) -> Bool {
+  difference.subject.is_port()
+    and difference.source is none
+    and likeness == :different
+    and not names_a_range(difference)
+}
+
+fn is_where_the_ship_went(dossier: Dossier, difference: Difference) -> Bool {
+  on_the_bill = dossier.shipment.says(:bill_of_lading, difference.subject)
+  not on_the_bill.is_blank()
+    and not is_unlike_the_bills(dossier, difference.kind, difference.subject)
+    and wording.likeness(on_the_bill, difference.found) == :cosmetic
+}
+
+// Documents may punctuate a port in different ways, and the credit should follow the carrier's.
+pub fn wording_to_ask_for(dossier: Dossier, subject: Subject) -> Text {
+  dossier.shipment.says(:bill_of_lading, subject)
+}
+
+// Whether the buyer is to be asked for the bill of lading's port. Papers that word it differently
+// have a choice each, and any of those can ask for it.
+//
+// Conflicts depend on this, so it can't ask `choices.chosen`, which depends on them. Nor need it,
+// since only the bill of lading's own port can be asked for, and that's never in conflict.
+fn is_to_be_amended(dossier: Dossier, subject: Subject) -> Bool {
+  claim result == is_bills_port_to_amend(dossier, subject)
+
+  Kind.all.any(kind => {
+    differences.find(dossier, kind, subject) is some(one)
+      and options_before_conflicts(dossier, one).pick(dossier, one) == :amend
+  })
+}
 
 pub fn conflicts(dossier: Dossier) -> List<Difference> {
   claim result.is_empty() == ports_agree(dossier)
@@ -30,7 +93,7 @@ pub fn conflicts(dossier: Dossier) -> List<Difference> {
   found
 }
 
-pub fn conflict(dossier: Dossier, kind: Kind, subject: Subject) -> Difference? {
+fn conflict(dossier: Dossier, kind: Kind, subject: Subject) -> Difference? {
   claim (result is not none) == is_conflicting(dossier, kind, subject)
   claim if result is some(one) {
     one.kind == kind
@@ -40,13 +103,12 @@ pub fn conflict(dossier: Dossier, kind: Kind, subject: Subject) -> Difference? {
       and on_paper(dossier, kind, subject) == :wording(one.found)
   }
 
-  if not names_another(dossier, kind, subject) { return none }
+  if not is_unlike_the_bills(dossier, kind, subject) { return none }
   expected = dossier.shipment.says(:bill_of_lading, subject)
   found = dossier.shipment.says(kind, subject)
 
   // Repeating the credit is an excuse only while the credit is to stay as it is.
-  if repeats(dossier.credit.says(subject), found)
-      and not choices.is_port_to_amend(dossier, subject) {
+  if repeats(dossier.credit.says(subject), found) and not is_to_be_amended(dossier, subject) {
     return none
   }
 
@@ -54,11 +116,10 @@ pub fn conflict(dossier: Dossier, kind: Kind, subject: Subject) -> Difference? {
 }
 
 // Whether a document names another port than the bill of lading does, whatever the credit says.
-pub fn names_another(dossier: Dossier, kind: Kind, subject: Subject) -> Bool {
+fn is_unlike_the_bills(dossier: Dossier, kind: Kind, subject: Subject) -> Bool {
   claim result == is_another_port(dossier, kind, subject)
 
-  subject is :term(term)
-    and term.is_port()
+  subject.is_port()
     and is_stated(dossier, kind, subject)
     and is_stated(dossier, :bill_of_lading, subject)
     and not may_be_one_port(

@@ -155,5 +155,5 @@ test "an amendment of one port excuses the other as before, and so does a port t
   dossier.credit.terms[:discharge_port] = "ANY PORT IN GERMANY"
   dossier.shipment.document_to_edit(:origin).terms[:discharge_port] = "ANY PORT IN GERMANY"
   choices.decide(edit dossier, differences.find_all(dossier)[0], :amend)
-  expect choices.is_port_to_amend(dossier, :term(:loading_port)) and conflicts(dossier) == []
+  expect is_to_be_amended(dossier, :term(:loading_port)) and conflicts(dossier) == []
 }

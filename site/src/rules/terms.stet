@@ -84,6 +84,8 @@ pub fn Subject.is_figure(self) -> Bool {
   self is :packages | :gross_weight | :quantity(_) | :price(_)
 }
 
+pub fn Subject.is_port(self) -> Bool { self is :term(term) and term.is_port() }
+
 pub fn Subject.item_id(self) -> Str? {
   match self {
     :description(id) | :unit(id) | :quantity(id) | :price(id) => id

@@ -72,7 +72,7 @@ pub fn can_compare(dossier: Dossier, measure: Subject) -> Bool {
   proved require measure is :unit(_) | :term(:currency)
   claim result == remedies.is_comparable(dossier, measure)
 
-  not is_counted_twice(dossier) and not choices.is_wrong(dossier, measure)
+  not is_counted_twice(dossier) and not choices.has_wrong_unit_or_currency(dossier, measure)
 }
 
 // How much of an item was shipped if this document is to be believed, or else the invoice.

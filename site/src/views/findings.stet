@@ -46,12 +46,15 @@ view Choices(dossier: Dossier, difference: Difference) {
   live offered = choices.offered(dossier, difference)
 
   if @offered.size < 2 { return }
+
+  chosen = choices.chosen(dossier, difference)
+
   <div class="segmented" role="group" aria-label="What to do">
     for choice in @offered {
       <button
         class="small"
         disabled={dossier.is_presented()}
-        aria-pressed={choices.chosen(dossier, difference) == choice}
+        aria-pressed={chosen == choice}
         on.click={desk.change(it => choices.decide(edit it, difference, choice))}
       >
         {choice.label}

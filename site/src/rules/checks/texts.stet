@@ -6,6 +6,7 @@ import ../dossier { Dossier }
 import ../finding {
   Change, Finding, Remedy, are_settled, are_settled_but_for, asks_for, awaits_entry, reports,
 }
+import ../options { Obstacle, Options }
 import ../ports
 import ../specs/decisions { all_are_kept, are_differences_kept }
 import ../specs/declarations {
@@ -14,7 +15,7 @@ import ../specs/declarations {
 import ../specs/entries { shows_every_difference }
 import ../specs/harbors { ports_agree }
 import ../specs/remedies { difference_calls_for, rewordings_are_listed, wording_calls_for }
-import ../terms { listing_order }
+import ../terms { Subject, listing_order }
 import ../wording { Likeness }
 
 pub fn check(dossier: Dossier) -> List<Finding> {
@@ -113,15 +114,17 @@ fn report(dossier: Dossier, difference: Difference) -> Finding {
 
   claim if result.discrepancy is some(one) { gives_wording(dossier, difference, one) }
 
+  options = choices.options_for(dossier, difference)
   finding = Finding {
     place: :document(difference.kind),
     title: "{dossier.credit.label_of(difference.subject)} differs",
-    detail: advice(dossier, difference) + note_on_measure(dossier, difference),
+    detail: advice(difference, options)
+      + note_on_amending(difference.subject, options.obstacle_to_amending),
     article: article(difference),
     difference,
   }
 
-  match choices.chosen(dossier, difference) {
+  match options.pick(dossier, difference) {
     :correct => finding
     :keep => Finding { ..finding, remedy: :keep }
     :amend => finding.needing(
@@ -141,29 +144,28 @@ fn as_discrepancy(dossier: Dossier, difference: Difference) -> Discrepancy {
   :wording(subject, goods, difference.expected, difference.found, documents)
 }
 
-// Documents may punctuate a port in different ways, and the credit should follow the carrier's.
 fn text_to_ask_for(dossier: Dossier, difference: Difference) -> Text {
-  if not choices.is_about_a_port(difference) { return difference.found }
-  dossier.shipment.says(:bill_of_lading, difference.subject)
+  subject = difference.subject
+  if subject.is_port() { ports.wording_to_ask_for(dossier, subject) } else { difference.found }
 }
 
-fn advice(dossier: Dossier, difference: Difference) -> Text {
-  if choices.is_in_conflict(dossier, difference) {
+fn advice(difference: Difference, options: Options) -> Text {
+  if options.obstacle_to_amending == :port_conflict {
     return "This isn't what the credit says, and it conflicts with the bill of lading too."
   }
 
-  likeness = choices.likeness(difference)
+  likeness = options.likeness
   if likeness == :respelled
       and wording.numbers(difference.expected) != wording.numbers(difference.found) {
     return describe(:regrouped)
   }
 
   if likeness is :cosmetic | :respelled | :regrouped | :dashed { return describe(likeness) }
-  if choices.names_a_range(difference) {
+  if ports.names_a_range(difference) {
     return "The credit names a range of ports. Present this as it is if it's one of them."
   }
 
-  if choices.is_other_port(difference) {
+  if ports.is_unlike_the_credits(difference, likeness) {
     return "This isn't what the credit says. Presenting it unchanged is right only if this is the "
       + "credit's port or lies within its range."
   }
@@ -180,22 +182,20 @@ fn advice(dossier: Dossier, difference: Difference) -> Text {
 }
 
 // Says why a price, a unit or the currency can't be amended, or what to beware of if it can.
-fn note_on_measure(dossier: Dossier, difference: Difference) -> Text {
-  if choices.measure_in_the_way(dossier, difference) is some(measure) {
-    name = measure.label().lower_ascii()
-    return " Amending it isn't offered while the invoice's {name} is still to correct, since the "
-      + "new price would be in the credit's {name}."
+fn note_on_amending(subject: Subject, obstacle: Obstacle?) -> Text {
+  match obstacle {
+    some(:wrong_measure(measure)) => {
+      name = measure.label().lower_ascii()
+      " Amending it isn't offered while the invoice's {name} is still to correct, since the "
+        + "new price would be in the credit's {name}."
+    }
+    some(:earlier_shipments) =>
+      " Amending it isn't offered, since the earlier shipments are counted in the credit's "
+        + "{subject.label().lower_ascii()}."
+    none if subject is :unit(_) | :term(:currency) =>
+      " If the credit is amended, no figure is converted."
+    else => ""
   }
-
-  if difference.subject is not :unit(_) | :term(:currency) { return "" }
-  if difference.source is not none or choices.likeness(difference) == :cosmetic { return "" }
-  if not dossier.earlier.is_empty() {
-    return " Amending it isn't offered, since the earlier shipments are counted in the credit's "
-      + "{difference.subject.label().lower_ascii()}."
-  }
-
-  if not choices.offered(dossier, difference).has(:amend) { return "" }
-  " If the credit is amended, no figure is converted."
 }
 
 table describe(likeness: Likeness) -> Str {
@@ -213,6 +213,6 @@ fn article(difference: Difference) -> Text {
     return if difference.kind == :invoice { "18(c)" } else { "14(e)" }
   }
 
-  is_route = difference.kind == :bill_of_lading and choices.is_about_a_port(difference)
+  is_route = difference.kind == :bill_of_lading and difference.subject.is_port()
   if is_route { "20(a)" } else { "14(d)" }
 }

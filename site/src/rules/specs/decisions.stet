@@ -3,12 +3,13 @@ import ../choices
 import ../differences { Difference }
 import ../dossier { Dossier }
 import ../finding { Change }
+import ../options { Options }
 import ../shipment { Choice, Decision }
 import ../terms { Kind, Subject }
 import ../wording
 import ./entries { Entry, differs, expected, on_paper }
 import ./form { is_removed }
-import ./harbors { is_bills_port_to_amend, is_conflicting, ports_agree }
+import ./harbors { choice_before_conflicts, is_bills_port_to_amend, is_conflicting, ports_agree }
 import ./remedies { wording_calls_for }
 
 // "Present as it is" is the choice in force for every difference.
@@ -69,7 +70,11 @@ pub proof fn choices_are_the_same(before: Dossier, after: Dossier) {
   }
 
   claim every one: Difference {
-    choices.preferred(after, one) == choices.preferred(before, one)
+    Options.alone(after, one).pick(after, one) == Options.alone(before, one).pick(before, one)
+  }
+
+  claim every one: Difference {
+    choice_before_conflicts(after, one) == choice_before_conflicts(before, one)
   }
 
   claim every subject: Subject {
@@ -83,7 +88,8 @@ pub proof fn choices_are_the_same(before: Dossier, after: Dossier) {
   }
 
   claim every measure: Subject {
-    choices.is_wrong(after, measure) == choices.is_wrong(before, measure)
+    choices.has_wrong_unit_or_currency(after, measure)
+      == choices.has_wrong_unit_or_currency(before, measure)
   }
 
   claim every one: Difference { choices.chosen(after, one) == choices.chosen(before, one) }

@@ -1,9 +1,10 @@
 // When a document's port conflicts with the bill of lading's.
 import unicode
 import ../choices
-import ../differences
+import ../differences { Difference }
 import ../dossier { Dossier }
 import ../ports
+import ../shipment { Choice }
 import ../terms { Kind, Subject, Term }
 import ../wording
 import ./entries { on_paper }
@@ -31,8 +32,13 @@ pub spec fn is_bills_port_to_amend(dossier: Dossier, subject: Subject) -> Bool {
   opaque
   any kind: Kind {
     differences.find(dossier, kind, subject) is some(one)
-      and choices.preferred(dossier, one) == :amend
+      and choice_before_conflicts(dossier, one) == :amend
   }
+}
+
+// This is taken from the code.
+pub spec fn choice_before_conflicts(dossier: Dossier, difference: Difference) -> Choice {
+  ports.options_before_conflicts(dossier, difference).pick(dossier, difference)
 }
 
 pub spec fn is_another_port(dossier: Dossier, kind: Kind, subject: Subject) -> Bool {
@@ -53,7 +59,7 @@ pub proof fn a_port_to_amend_is_asked_for(dossier: Dossier, port: Term) {
 
   prove every kind: Kind {
     if differences.find(dossier, kind, subject) is some(one) {
-      (choices.chosen(dossier, one) == :amend) == (choices.preferred(dossier, one) == :amend)
+      (choices.chosen(dossier, one) == :amend) == (choice_before_conflicts(dossier, one) == :amend)
     }
   }
 }

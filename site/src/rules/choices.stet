@@ -32,7 +32,7 @@ pub fn options_for(dossier: Dossier, difference: Difference) -> Options {
 pub fn has_wrong_unit_or_currency(dossier: Dossier, measure: Subject) -> Bool {
   difference = differences.find(dossier, :invoice, measure) else return false
   alone = Options.alone(dossier, difference)
-  alone.likeness is not :cosmetic | :respelled and alone.pick(dossier, difference) == :correct
+  not alone.likeness.has_same_words() and alone.pick(dossier, difference) == :correct
 }
 
 // The choices that the clerk is shown.

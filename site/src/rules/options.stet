@@ -60,7 +60,7 @@ fn is_on_the_invoice(dossier: Dossier, difference: Difference) -> Bool {
 
 // Whether a bank might accept the text as it is.
 fn may_keep(difference: Difference, likeness: Likeness) -> Bool {
-  if likeness is :cosmetic | :respelled | :regrouped | :dashed { return true }
+  if likeness.is_close() { return true }
   match difference.subject {
     // Only the invoice has to repeat the credit's description (UCP 600, 14(e) and 18(c)).
     :description(_) => difference.kind != :invoice or likeness == :longer

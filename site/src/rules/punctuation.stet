@@ -1,4 +1,6 @@
-// Tells the punctuation that only parts words from the marks that belong to a number.
+// Tells the punctuation that only parts words from the marks that belong to a number. `pieces_of`
+// judges dashes, dots, commas and brackets. `split_at_loose_marks` judges slashes and quotation
+// marks afterward, so that a word such as INT'L can be looked up whole first.
 import unicode
 
 pub type Role =
@@ -37,6 +39,26 @@ pub fn pieces_of(text: Str) -> List<Piece> {
   }
 
   pieces
+}
+
+// Splits words at each slash and quotation mark, unless it gives a size, as both do in 1/2" PIPE.
+pub fn split_at_loose_marks(marked: [Text]) -> List<Text> {
+  text = marked.join(" ")
+  var plain = "", follows_numeral = false, follows_feet = false
+  for (at, char) in unicode.char_indices(text) {
+    is_gap = if char == '/' {
+      not (follows_numeral and starts_with_numeral(text[at + 1..].trim()))
+    } else {
+      // Inches may be typed as two marks for feet.
+      is_quotation_mark(char) and not follows_numeral and not follows_feet
+    }
+
+    plain.push_char(if is_gap { ' ' } else { char })
+    follows_feet = follows_numeral and char is '\'' | '‘' | '’'
+    if char != ' ' { follows_numeral = is_numeral(char) }
+  }
+
+  unicode.words(plain).map(word => Text(word))
 }
 
 // For each character, whether a number follows it, with no word or end of a clause between.
@@ -119,7 +141,9 @@ fn is_space(char: Char) -> Bool {
 }
 
 // These may also be an apostrophe, or stand for feet or inches.
-pub fn is_quotation_mark(char: Char) -> Bool { char is '\'' | '"' | '‘' | '’' | '“' | '”' }
+fn is_quotation_mark(char: Char) -> Bool { char is '\'' | '"' | '‘' | '’' | '“' | '”' }
 
 // That includes ½ and the full-width digits.
 pub fn is_numeral(char: Char) -> Bool { unicode.category(char) is :decimal_number | :other_number }
+
+pub fn starts_with_numeral(text: Str) -> Bool { is_numeral(text.chars.next() else ' ') }

@@ -1,38 +1,64 @@
 // How alike two wordings are. This decides what may be kept, and never hides a difference.
 import unicode
-import ./punctuation { Piece, Role, is_comma, is_numeral, is_quotation_mark, pieces_of }
+import ./punctuation {
+  Piece, Role, is_comma, is_numeral, pieces_of, split_at_loose_marks, starts_with_numeral,
+}
 
 pub type Likeness =
   | cosmetic   // Only capitals, spacing or punctuation differ.
-  | respelled  // A usual abbreviation is used, or words are run together.
-  | regrouped  // Only the spacing beside a number differs, which may make another number.
+  | respelled  // A usual abbreviation is used, or words are run together, as in HONGKONG.
+  | respaced   // A number is parted from its word or joined to it, as in 40W and 40 W.
+  | regrouped  // Spacing within a number or a list of them differs, as in 36,38 and 36, 38.
   | dashed     // Only a mark differs that may make a minus or a range, or may just part words.
   | longer     // All the expected words are there, in order, along with others.
   | shorter    // Some of the expected words are left out.
   | different
 
+// Whether the two have the same words, however those are spelled or split.
+pub fn Likeness.has_same_words(self) -> Bool { self is :cosmetic | :respelled | :respaced }
+
+// Whether the two may well mean the same, though only the clerk can tell if a number does.
+pub fn Likeness.is_close(self) -> Bool { @has_same_words() or self is :regrouped | :dashed }
+
+// The words are compared first, and two closer looks at the numbers may then overrule that.
 pub fn likeness(expected: Str, found: Str) -> Likeness {
   (wanted, got) = (pieces_of(expected), pieces_of(found))
-  how = likeness_of_words(wanted, got)
-  has_same_words = how is :cosmetic | :respelled
-  if not has_same_words and not are_respaced(wanted, got) { return how }
-  if doubtful_marks(wanted) != doubtful_marks(got) { return :dashed }
-  if has_same_words { how } else { :regrouped }
+  var how = likeness_of_words(wanted, got)
+
+  // A space can make two words of "36,38", so words that differ get a second look without spaces.
+  if not how.has_same_words() and are_regrouped(wanted, got) { how = :regrouped }
+
+  // Both of those pass over a doubtful mark. It comes last, since its warning mustn't be lost to
+  // either, and it mustn't make words that really differ look close.
+  if how.is_close() and doubtful_marks(wanted) != doubtful_marks(got) { :dashed } else { how }
 }
 
+// The closest likeness is tried first, since wordings that pass one test may pass a later one too.
 fn likeness_of_words(expected: [Piece], found: [Piece]) -> Likeness {
   (wanted, got) = (words_with(expected, in_words), words_with(found, in_words))
-  (bare_wanted, bare_got) = (without_marks(wanted), without_marks(got))
+  (bare_wanted, bare_got) = (split_at_loose_marks(wanted), split_at_loose_marks(got))
   if bare_wanted == bare_got { return :cosmetic }
   if wanted.is_empty() or got.is_empty() { return :different }
-  if are_run_together(bare_wanted, bare_got) { return :respelled }
-  if are_run_together(without_hyphens(expected), without_hyphens(found)) { return :respelled }
 
+  if are_run_together(bare_wanted, bare_got)
+      or are_run_together(without_hyphens(expected), without_hyphens(found)) {
+    return respelling(bare_wanted, bare_got)
+  }
+
+  // These go by the words with their marks, since INT'L is an abbreviation only while it's whole.
   (full_wanted, full_got) = (wanted.map(spelled_out), got.map(spelled_out))
-  if are_run_together(full_wanted, full_got) { return :respelled }
+  if are_run_together(full_wanted, full_got) { return respelling(bare_wanted, bare_got) }
   if appear_in_order(full_wanted, full_got) { return :longer }
   if appear_in_order(full_got, full_wanted) { :shorter } else { :different }
 }
+
+// Tells whether another spelling of the same words leaves their numbers alone.
+fn respelling(wanted: [Text], got: [Text]) -> Likeness {
+  if wanted.filter(is_numeric) == got.filter(is_numeric) { :respelled } else { :respaced }
+}
+
+// Whether a word has a numeral in it, or a number's dash.
+fn is_numeric(word: Str) -> Bool { word.chars.any(char => is_numeral(char) or char == '-') }
 
 const in_words: List<Role> = [:plain, :firm, :hyphen]
 
@@ -49,33 +75,8 @@ fn words_with(pieces: [Piece], roles: [Role]) -> List<Text> {
   unicode.words(plain).map(word => Text(word))
 }
 
-// The words that have a part of a number in them, which tell "40W" from "40 W".
-pub fn numbers(text: Str) -> List<Text> {
-  without_marks(words(text)).filter(word => word.chars.any(char => is_numeral(char) or char == '-'))
-}
-
-// Splits words at slashes and quotation marks too, except where they give a size, as in 1/2" PIPE.
-fn without_marks(marked: [Text]) -> List<Text> {
-  text = marked.join(" ")
-  var plain = "", follows_numeral = false, follows_feet = false
-  for (at, char) in unicode.char_indices(text) {
-    is_gap = if char == '/' {
-      not (follows_numeral and starts_with_numeral(text[at + 1..].trim()))
-    } else {
-      // Inches may be typed as two marks for feet.
-      is_quotation_mark(char) and not follows_numeral and not follows_feet
-    }
-
-    plain.push_char(if is_gap { ' ' } else { char })
-    follows_feet = follows_numeral and char is '\'' | '‘' | '’'
-    if char != ' ' { follows_numeral = is_numeral(char) }
-  }
-
-  unicode.words(plain).map(word => Text(word))
-}
-
 fn without_hyphens(pieces: [Piece]) -> List<Text> {
-  without_marks(words_with(pieces, [:plain, :firm]))
+  split_at_loose_marks(words_with(pieces, [:plain, :firm]))
 }
 
 // Whether two wordings differ only in where their words are split.
@@ -93,12 +94,10 @@ fn joined(parts: [Text]) -> Text {
   text
 }
 
-fn starts_with_numeral(text: Str) -> Bool { is_numeral(text.chars.next() else ' ') }
-
 // Whether two wordings are the same but for spacing, and for marks that aren't firm.
-fn are_respaced(first: [Piece], second: [Piece]) -> Bool {
+fn are_regrouped(first: [Piece], second: [Piece]) -> Bool {
   (one, other) = (words_with(first, [:plain]), words_with(second, [:plain]))
-  has_same_letters = without_marks(one).join("") == without_marks(other).join("")
+  has_same_letters = split_at_loose_marks(one).join("") == split_at_loose_marks(other).join("")
     or one.map(spelled_out).join("") == other.map(spelled_out).join("")
   has_same_letters and has_marks_of(first, second) and has_marks_of(second, first)
 }

@@ -16,6 +16,12 @@ test "abbreviations and joined words are respellings" {
   expect likeness("HONG KONG", "HONGKONG") == :respelled
 }
 
+test "a number that's parted from its word is respaced, even along with an abbreviation" {
+  expect likeness("PANEL 40W", "PANEL 40 W") == :respaced
+  expect likeness("ACME LTD 40W", "ACME LIMITED 40 W") == :respaced
+  expect likeness("ACME LTD 40W", "ACME LIMITED 40W") == :respelled
+}
+
 test "added, dropped, changed and reordered words are told apart" {
   expect likeness("HAMBURG", "HAMBURG, GERMANY") == :longer
   expect likeness("LED PANEL 40W", "LED PANEL") == :shorter
@@ -73,9 +79,9 @@ test "a slash that only follows a number is punctuation" {
 }
 
 test "a hyphen between a word and a number is the clerk's to judge, since it may be a minus" {
-  expect likeness("CIF INCOTERMS 2020", "CIF INCOTERMS-2020") == :respelled
-  expect likeness("ELB-LC-204817", "ELB LC 204817") == :respelled
-  expect likeness("KEPT AT -18 C", "KEPT AT-18 C") == :respelled
+  expect likeness("CIF INCOTERMS 2020", "CIF INCOTERMS-2020") == :respaced
+  expect likeness("ELB-LC-204817", "ELB LC 204817") == :respaced
+  expect likeness("KEPT AT -18 C", "KEPT AT-18 C") == :respaced
 }
 
 // Unicode's dashes, brackets and quotation marks, and what ends a clause in English or Chinese.
@@ -101,7 +107,7 @@ test "no mark between two words is more than cosmetic" {
 
 test "no mark between a word and a number makes them other words, unless it's a size's or a sign" {
   for mark in every_mark() {
-    expect likeness("ORDER 7731", "ORDER{mark}7731") is :cosmetic | :respelled
+    expect likeness("ORDER 7731", "ORDER{mark}7731") is :cosmetic | :respelled | :respaced
     if mark is '\'' | '"' | '‘' | '’' | '“' | '”' { continue }
     expect likeness("7731 HAMBURG", "7731{mark}HAMBURG") == :cosmetic
   }
@@ -109,9 +115,10 @@ test "no mark between a word and a number makes them other words, unless it's a 
 
 test "another number is never a harmless difference" {
   expect likeness("SHOES, SIZES 36 - 42", "SHOES, SIZES 36, 42") is not :cosmetic | :respelled
+    | :respaced
   expect likeness("KEPT AT -.5 C", "KEPT AT .5 C") == :different
-  expect likeness("PIPE 1 1/2", "PIPE 11/2") is not :cosmetic | :respelled
-  expect likeness("NO. 2 50W", "NO. 250W") is not :cosmetic | :respelled
+  expect likeness("PIPE 1 1/2", "PIPE 11/2") is not :cosmetic | :respelled | :respaced
+  expect likeness("NO. 2 50W", "NO. 250W") is not :cosmetic | :respelled | :respaced
 }
 
 // Each row is another thing to order, in the ways that it might be spaced.
@@ -133,7 +140,7 @@ test "two sizes are called harmless just if they're the same size" (a: u8, b: u8
     "PIPE {size.replace("A", "{a}").replace("B", "{b}")} MM"
   })
 
-  expect (likeness(texts[0], texts[1]) is :cosmetic | :respelled) == (first == second)
+  expect (likeness(texts[0], texts[1]) is :cosmetic | :respelled | :respaced) == (first == second)
 }
 
 test "a dash before a number may be a separator only if it stands apart after a word" {

@@ -155,12 +155,7 @@ fn advice(difference: Difference, options: Options) -> Text {
   }
 
   likeness = options.likeness
-  if likeness == :respelled
-      and wording.numbers(difference.expected) != wording.numbers(difference.found) {
-    return describe(:regrouped)
-  }
-
-  if likeness is :cosmetic | :respelled | :regrouped | :dashed { return describe(likeness) }
+  if likeness.is_close() { return describe(likeness) }
   if ports.names_a_range(difference) {
     return "The credit names a range of ports. Present this as it is if it's one of them."
   }
@@ -198,10 +193,13 @@ fn note_on_amending(subject: Subject, obstacle: Obstacle?) -> Text {
   }
 }
 
+const spacing_warning = "A number is spaced differently. Present this only if it's the same number."
+
 table describe(likeness: Likeness) -> Str {
   :cosmetic  => "Only capitals, spacing or punctuation differ. Banks seldom object, but may."
   :respelled => "This looks like an abbreviation or another spelling of the same words."
-  :regrouped => "A number is spaced differently. Present this only if it's the same number."
+  :respaced  => spacing_warning
+  :regrouped => spacing_warning
   :dashed    => "A mark differs that may make a minus or a range, or may be just a separator. Present this only if it's the same number."
   :longer    => "Words are added. That's acceptable only if they don't change the meaning."
   :shorter   => "Some of the credit's words are left out."

@@ -144,7 +144,7 @@ pub spec fn is_comparable(dossier: Dossier, measure: Subject) -> Bool {
   if is_listed_twice(dossier) { return false }
   one = differences.find(dossier, :invoice, measure) else return true
   choices.chosen(dossier, one) != :correct
-    or wording.likeness(one.expected, one.found) is :cosmetic | :respelled
+    or wording.likeness(one.expected, one.found) is :cosmetic | :respelled | :respaced
 }
 
 pub spec fn is_listed_twice(dossier: Dossier) -> Bool {

@@ -58,7 +58,7 @@ pub proof fn a_price_keeps_its_measure(dossier: Dossier, id: Text, price: Text, 
   require measure == :term(:currency) or measure == :unit(id)
 
   claim if differences.find(dossier, :invoice, measure) is some(one) {
-    wording.likeness(one.expected, one.found) is :cosmetic | :respelled
+    wording.likeness(one.expected, one.found) is :cosmetic | :respelled | :respaced
       or choices.chosen(dossier, one) == :keep
       or wording_calls_for(dossier, :wording(measure, one.found))
   }

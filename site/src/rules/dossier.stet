@@ -62,6 +62,7 @@ pub fn Dossier.change_enclosure(edit self, changed: Enclosure) {
   @shipment.enclosures_in_hand.retain(id => id != changed.id)
 }
 
+// The last day to present. It's none until the expiry, the shipping date and the period are entered.
 pub fn Dossier.deadline(self) -> Date? {
   claim if @credit.expiry is some(expiry)
       and @shipment.shipped_on is some(shipped_on)
@@ -72,32 +73,6 @@ pub fn Dossier.deadline(self) -> Date? {
   }
 
   deadline.last_day(try @credit.expiry, try @shipment.shipped_on, try @credit.period)
-}
-
-// The day to count down to. Until the goods are shipped, the expiry is the only limit that's known.
-pub fn Dossier.present_by(self) -> Date? {
-  spec is_shipped = @shipment.shipped_on is not none or @unreadable.has(:shipped_on)
-  claim if not is_shipped { result == @credit.expiry }
-  claim if @deadline() is not none and @can_read([:shipped_on, :period]) { result == @deadline() }
-
-  // This is the harm: shipped goods are never given a day that may be too late.
-  claim if is_shipped and result is some(day) {
-    @can_read([:shipped_on, :period])
-      and @credit.expiry is some(expiry)
-      and @shipment.shipped_on is some(shipped_on)
-      and @credit.period is some(period)
-      and day <= expiry
-      and days_between(shipped_on, day) <= period
-  }
-
-  if @is_deadline_unknown() { return none }
-  @deadline() else @credit.expiry
-}
-
-// Whether the period after shipment is running, or may be, with no telling when it ends.
-pub fn Dossier.is_deadline_unknown(self) -> Bool {
-  not @can_read([:shipped_on])
-    or (@shipment.shipped_on is not none and (@credit.period is none or not @can_read([:period])))
 }
 
 pub fn Dossier.is_presented(self) -> Bool { @shipment.presented_on is not none }

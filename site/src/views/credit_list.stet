@@ -1,4 +1,4 @@
-// The saved credits, with the nearest deadline first and those that are presented last.
+// The saved credits, with the nearest day first and those that are presented last.
 import fields
 import time { Date }
 import extra/data_table { column }
@@ -6,6 +6,7 @@ import ../desk
 import ../rules/dates
 import ../rules/dossier { Dossier }
 import ../rules/examination { Verdict, examine }
+import ../rules/listed_day { ListedDay }
 import ./status
 
 data Row {
@@ -13,8 +14,9 @@ data Row {
   number: Text,
   buyer: Text,
   amount: Text,
-  deadline: Date?,
-  is_deadline_unknown: Bool,
+  listed_day: ListedDay,
+  // The table can't sort by the date inside `listed_day`, so this repeats it. It's never shown.
+  sort_date: Date?,
   verdict: Verdict,
   presented_on: Date?,
 }
@@ -23,13 +25,14 @@ Row is fields.Fields
 
 fn row_for(id: Str, dossier: Dossier, today: Date) -> Row {
   credit = dossier.credit
+  listed_day = ListedDay.of(dossier)
   Row {
     id,
     number: credit.title(),
     buyer: credit.buyer(),
     amount: credit.amount.map(amount => credit.money(amount)) else "",
-    deadline: dossier.present_by(),
-    is_deadline_unknown: dossier.is_deadline_unknown(),
+    listed_day,
+    sort_date: listed_day.date(),
     verdict: examination.verdict(dossier, examine(dossier, today)),
     presented_on: dossier.shipment.presented_on,
   }
@@ -39,16 +42,16 @@ pub view CreditList() {
   live rows = desk.dossiers
     .map((id, dossier) => row_for(id, dossier, desk.today))
     .sorted_by(
-      row => (row.presented_on is not none, row.deadline is none, row.deadline else desk.today)
+      row => (row.presented_on is not none, row.sort_date is none, row.sort_date else desk.today)
     )
 
   // No column gives that order once a credit is presented, so the table then leaves it alone.
-  live default_sort = if @rows.any(row => row.presented_on is not none) { "" } else { "deadline" }
+  live default_sort = if @rows.any(row => row.presented_on is not none) { "" } else { "sort_date" }
   live columns = [
     column("number", "Credit"),
     column("buyer", "Buyer", cell_class: "wrap"),
     column("amount", "Amount", sortable: false, numeric: true),
-    column("deadline", "Present by", cell_class: "wrap"),
+    column("sort_date", "Present by", cell_class: "wrap"),
     column("verdict", "Status", cell_class: "wrap"),
   ]
   live table =
@@ -58,15 +61,7 @@ pub view CreditList() {
     view cell(row, field) {
       match field {
         "number" => <a class="row-link" href="/?credit={row.id}&step=check">{row.number}</a>
-        "deadline" => if row.deadline is some(day) {
-          <span>
-            <span class="day">"{dates.show(day)} " <small class="muted">"·"</small></span>
-            " "
-            <small class="muted">{status.timing(row.presented_on, desk.today, day)}</small>
-          </span>
-        } else if row.is_deadline_unknown {
-          "Not known"
-        }
+        "sort_date" => <DayCell row={row}/>
         "verdict" => <span class="tag {status.tone_of(row.verdict)}">
           {status.title_of(row.verdict)}
         </span>
@@ -74,4 +69,16 @@ pub view CreditList() {
       }
     }
   </data_table.Table>
+}
+
+view DayCell(row: Row) {
+  match row.listed_day {
+    :by(day) => <span>
+      <span class="day">"{dates.show(day)} " <small class="muted">"·"</small></span>
+      " "
+      <small class="muted">{status.timing(row.presented_on, desk.today, day)}</small>
+    </span>
+    :not_known => "Not known"
+    :no_expiry => {}
+  }
 }

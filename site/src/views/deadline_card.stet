@@ -1,4 +1,5 @@
-// The deadline, with the two limits that it's the earlier of drawn on one scale.
+// The deadline, with the two limits that it's the earlier of drawn on one scale. Unlike the list of
+// credits, which goes by `ListedDay`, this never gives the expiry for want of a deadline.
 import time { Date, days_between }
 import ../desk
 import ../rules/dates

@@ -3,7 +3,7 @@ import ../rules/dossier { Dossier }
 import ../rules/figures { Number, show }
 import ../rules/tally { Tally }
 import ../rules/totals { amount_tally, quantity_tally }
-import ./fields { Card }
+import ./card { Card }
 
 pub view BalanceCard(dossier: Dossier) {
   <Card title="All shipments together">

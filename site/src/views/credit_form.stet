@@ -2,7 +2,8 @@
 import ../desk
 import ../rules/credit { Credit }
 import ../rules/terms { Term }
-import ./fields { Card, Checkbox, CountField, DateField, MoneyField, TextField, ToleranceFields }
+import ./card { Card }
+import ./fields { Checkbox, CountField, DateField, MoneyField, TextField, ToleranceFields }
 import ./goods_form { GoodsForm }
 import ./requirements_form { RequirementsForm }
 

@@ -4,7 +4,8 @@ import time { Date, days_between }
 import ../desk
 import ../rules/dates
 import ../rules/dossier { Dossier }
-import ./fields { Card, DateField }
+import ./card { Card }
+import ./fields { DateField }
 import ./follow_up { UnmarkButton }
 import ./status { timing }
 

@@ -6,8 +6,9 @@ import ../rules/differences
 import ../rules/dossier { Dossier }
 import ../rules/shipment { Document, Line }
 import ../rules/terms { Kind, Subject, Term, need }
+import ./card { Card }
 import ./comparison { DifferenceView }
-import ./fields { Card, CopiesFields, DateField, FigureField, TextField }
+import ./fields { CopiesFields, DateField, FigureField, TextField }
 import ./particulars { Particulars }
 
 pub view DocumentForm(dossier: Dossier, kind: Kind) {

@@ -5,8 +5,9 @@ import ../navigation
 import ../rules/credit { Credit }
 import ../rules/dossier { Dossier }
 import ../rules/finding { Finding, Place }
+import ./card { Card }
 import ./document_form { DocumentForm }
-import ./fields { Card, Checkbox, Entries }
+import ./fields { Checkbox, Entries }
 import ./status { FindingCount }
 
 pub fn sheets(credit: Credit) -> List<Place> {

@@ -4,7 +4,9 @@ import page
 import ../desk
 import ../rules/credit { Credit }
 import ../rules/dossier { Dossier, Drawing }
-import ./fields { Card, DateField, FigureField, MoneyField, RemoveButton, TextField }
+import ./card { Card }
+import ./fields { DateField, FigureField, MoneyField, TextField }
+import ./remove_button { RemoveButton }
 
 pub view EarlierForm(dossier: Dossier) {
   <Card

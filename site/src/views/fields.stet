@@ -1,7 +1,5 @@
 // The kinds of field that the forms are made of. Each one reports every change as it's made.
-import icons { Icon }
 import time { Date }
-import widgets/dialog
 import ../desk
 import ../rules/credit { Copies, Count, StatedTolerance }
 import ../rules/dates
@@ -229,17 +227,6 @@ pub view Entries(dossier: Dossier, children: view()) {
   <fieldset class="entries stack" disabled={dossier.is_presented()}>children()</fieldset>
 }
 
-// A titled part of a form.
-pub view Card(title: Str, about: Str = "", children: view()) {
-  <section class="panel stack">
-    <hgroup>
-      <h2>{title}</h2>
-      if about != "" { <p>{about}</p> }
-    </hgroup>
-    children()
-  </section>
-}
-
 pub view CopiesFields(
   originals_field: Field,
   copies_field: Field,
@@ -261,18 +248,4 @@ pub view CopiesFields(
       on.change={on.change(Copies { ..copies, copies: value })}
     />
   </div>
-}
-
-pub view RemoveButton(name: Str, on.remove) {
-  <button
-    class="ghost icon"
-    aria-label="Remove {name}"
-    on.click={
-      if await dialog.confirm("Remove {name}?", accept: "Remove", is_destructive: true) {
-        await on.remove()
-      }
-    }
-  >
-    <Icon name={icons.x}/>
-  </button>
 }

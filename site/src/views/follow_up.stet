@@ -10,7 +10,8 @@ import ../rules/drawings
 import ../rules/finding { Change }
 import ../rules/presenting
 import ../rules/waivers { Declared }
-import ./fields { Card, Checkbox }
+import ./card { Card }
+import ./fields { Checkbox }
 import ./status { presented_on }
 
 pub view AfterAmendment(dossier: Dossier, changes: List<Change>) {

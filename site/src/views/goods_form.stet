@@ -3,8 +3,10 @@ import icons { Icon }
 import page
 import ../desk
 import ../rules/credit { Credit, Item }
+import ./card { Card }
 import ./credit_form { TermField }
-import ./fields { Card, FigureField, RemoveButton, TextField, ToleranceFields }
+import ./fields { FigureField, TextField, ToleranceFields }
+import ./remove_button { RemoveButton }
 
 pub view GoodsForm(credit: Credit) {
   <Card

@@ -11,7 +11,8 @@ import ../rules/finding { Change, Finding }
 import ../rules/letters { Letter }
 import ../rules/shipment { LetterRoute }
 import ../rules/waivers
-import ./fields { Card, CountField, Entries, TextField }
+import ./card { Card }
+import ./fields { CountField, Entries, TextField }
 import ./findings { FindingGroup }
 import ./follow_up { AfterAmendment, AfterPresenting, PresentedMark }
 import ./letter_sheet { LetterSheet }

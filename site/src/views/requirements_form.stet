@@ -4,8 +4,10 @@ import page
 import ../desk
 import ../rules/credit { Credit, Enclosure, is_always_required }
 import ../rules/terms { Kind, listing_order }
+import ./card { Card }
 import ./credit_form { TermField }
-import ./fields { Card, Checkbox, CopiesFields, CountField, RemoveButton, TextField }
+import ./fields { Checkbox, CopiesFields, CountField, TextField }
+import ./remove_button { RemoveButton }
 
 pub view RequirementsForm(credit: Credit) {
   <Card

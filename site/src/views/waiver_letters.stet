@@ -4,7 +4,7 @@ import ../desk
 import ../rules/finding { Finding }
 import ../rules/letters
 import ../rules/waivers { Declared }
-import ./fields { Card }
+import ./card { Card }
 import ./findings { FindingGroup }
 import ./follow_up { AfterPresenting, BuyersAnswer, PresentedMark }
 import ./letter_sheet { LetterSheet }

@@ -62,7 +62,7 @@ pub fn Dossier.change_enclosure(edit self, changed: Enclosure) {
   @shipment.enclosures_in_hand.retain(id => id != changed.id)
 }
 
-// The last day to present. It's none until the expiry, the shipping date and the period are entered.
+// The last day to present, once the expiry, the shipping date and the period are all entered.
 pub fn Dossier.deadline(self) -> Date? {
   claim if @credit.expiry is some(expiry)
       and @shipment.shipped_on is some(shipped_on)

@@ -5,8 +5,8 @@ import time { Date, days_between }
 import ./dossier { Dossier }
 
 pub type ListedDay =
-  | by(Date)  // It's the deadline, or the expiry until the goods are shipped.
-  | not_known      // The period after shipment is running, or may be, with no telling when it ends.
+  | by(Date)   // It's the deadline, or the expiry until the goods are shipped.
+  | not_known  // The period after shipment may be running, with no telling when it ends.
   | no_expiry
 
 pub ListedDay is fields.Fields

@@ -17,103 +17,61 @@ pub view TextField(label: Str, text: Text, hint: Str = "", on.change: Text) {
   </div>
 }
 
-// A browser's own date field says nothing of a date that isn't whole, so this one takes text. What
-// can't be read counts as a blank and is saved under `field`, as for a figure.
-pub view DateField(label: Str, field: Field, date: Date?, hint: Str = "", on.change: Date?) {
-  // What was last typed is shown for as long as it stands for the current date.
-  var typed: Text? = none
-  live text = if unreadable_in(field) is some(saved) {
-    saved
-  } else if @typed is some(typed) and dates.parse(typed) == date {
-    typed
-  } else {
-    dates.show_entered(date)
-  }
-
-  live is_unreadable = unreadable_in(field) is not none
-
-  fn enter(entry: Text) {
-    read = dates.parse(entry)
-    is_readable = read is not none or entry.is_blank()
-    @typed = if is_readable { entry } else { none }
-    on.change(read)
-    set_unreadable(field, if is_readable { none } else { entry })
-  }
-
-  <div class="field">
-    <label>
-      {label}
-      <input
-        autocomplete="off"
-        spellcheck="false"
-        placeholder="YYYY-MM-DD"
-        aria-invalid={@is_unreadable}
-        value={@text}
-        on.input={enter(value)}
-        on.blur={@typed = none}
-      />
-    </label>
-    if @is_unreadable {
-      <small class="danger" role="alert">
-        "Enter a whole date, such as 31 Dec 2027, or clear the field."
-      </small>
-    } else {
-      <Hint text={hint}/>
-    }
-  </div>
-}
-
-// Text that isn't a figure counts as a blank, so that an old figure is never checked in its place.
-// The text itself is saved under `field`, which is none only if no check reads the figure.
-pub view FigureField(
+// A field whose text is read as a date or a figure. Text that can't be read counts as a blank, so
+// that an old entry is never checked in its place. That text is saved under `field`, which is none
+// only if no check reads the entry.
+view ReadField<T: Equal + Copy + Owned>(
   label: Str,
   field: Field?,
-  figure: Figure?,
-  places: Size = 0,
-  most_places: Size = 4,
-  most: Figure? = none,
-  hint: Str = "",
-  on.change: Figure?,
+  entry: T?,
+  read: fn(Str) -> T?,
+  show: fn(T?) -> Text,
+  complaint: Str,
+  hint: Str,
+  on.change: T?,
+  ...input,
 ) {
-  // What was last typed is shown for as long as it stands for the current figure.
+  // What was last typed is shown for as long as it stands for the entry. Leaving the field tidies
+  // it, unless it can't be read.
   var typed: Text? = none
   live text = if unreadable_in(field) is some(saved) {
     saved
-  } else if @typed is some(typed) and read_entry(typed, most_places, most) == figure {
+  } else if @typed is some(typed) and read(typed) == entry {
     typed
   } else {
-    figures.show_entered(figure, places: places)
+    show(entry)
   }
 
-  live is_unreadable = figure is none and not @text.is_blank()
+  // With no `field` to save it under, text that can't be read is only in `typed`.
+  live is_unreadable = unreadable_in(field) is not none or (entry is none and not @text.is_blank())
 
-  fn enter(entry: Text) {
-    read = read_entry(entry, most_places, most)
-    @typed = entry
-    on.change(read)
+  fn enter(text: Text) {
+    next = read(text)
+    @typed = text
+    on.change(next)
 
     known = field else return
-    is_readable = read is not none or entry.is_blank()
+    is_readable = next is not none or text.is_blank()
 
     // Only the saved text is shown, since another tab may correct it.
     if not is_readable { @typed = none }
-    set_unreadable(known, if is_readable { none } else { entry })
+    set_unreadable(known, if is_readable { none } else { text })
   }
 
   <div class="field">
     <label>
       {label}
       <input
-        inputmode="decimal"
         autocomplete="off"
         aria-invalid={@is_unreadable}
         value={@text}
         on.input={enter(value)}
         on.blur={if not @is_unreadable { @typed = none }}
+        ...
       />
     </label>
     if @is_unreadable {
-      <small class="danger" role="alert">{how_to_write(most_places, most)}</small>
+      <small class="danger" role="alert">{complaint}</small>
     } else {
       <Hint text={hint}/>
     }
@@ -130,7 +88,46 @@ fn set_unreadable(field: Field, text: Text?) {
   }
 }
 
-fn read_entry(text: Str, places: Size, most: Figure?) -> Figure? {
+// A browser's own date field says nothing of a date that isn't whole, so this one takes text.
+pub view DateField(label: Str, field: Field, date: Date?, hint: Str = "", on.change: Date?) {
+  <ReadField
+    label={label}
+    field={field}
+    entry={date}
+    read={dates.parse}
+    show={dates.show_entered}
+    complaint="Enter a whole date, such as 31 Dec 2027, or clear the field."
+    hint={hint}
+    on.change={on.change(value)}
+    spellcheck="false"
+    placeholder="YYYY-MM-DD"
+  />
+}
+
+pub view FigureField(
+  label: Str,
+  field: Field?,
+  figure: Figure?,
+  places: Size = 0,
+  most_places: Size = 4,
+  most: Figure? = none,
+  hint: Str = "",
+  on.change: Figure?,
+) {
+  <ReadField
+    label={label}
+    field={field}
+    entry={figure}
+    read={text => read_figure(text, most_places, most)}
+    show={entered => figures.show_entered(entered, places: places)}
+    complaint={how_to_write(most_places, most)}
+    hint={hint}
+    on.change={on.change(value)}
+    inputmode="decimal"
+  />
+}
+
+fn read_figure(text: Str, places: Size, most: Figure?) -> Figure? {
   figure = try figures.parse(text, places)
   if figure <= (most else figure) { figure } else { none }
 }

@@ -1,5 +1,5 @@
-// The fields that take a figure or a date. Text that can't be read as one leaves the entry blank,
-// and the dossier keeps the text under its field.
+// The fields that take a figure or a date, and their names. Text that can't be read as one leaves
+// the entry blank, and the dossier keeps the text under its field.
 import json { Json }
 import ./credit { Credit }
 import ./dossier { Dossier }
@@ -83,20 +83,18 @@ fn has_subject(credit: Credit, subject: Subject) -> Bool {
   credit.items.any(item => item.id == id)
 }
 
-// Tells a field that counts from the others in its place.
-pub fn label(dossier: Dossier, field: Field) -> Text {
-  match field {
+// A field's name in its form.
+pub fn Field.label(self) -> Text {
+  match self {
     :amount => "Amount"
     :amount_tolerance(side) => "Amount {side.name}, %"
     :quantity_tolerance(side) => "Quantity {side.name}, %"
     :period => "Days to present"
     :cover_percent => "Insurance cover, %"
-    :ordered(subject) | :stated(_, subject) => dossier.credit.label_of(subject)
-    :required(kind, sort) => "{sort.label} required: {kind.title}"
-    :enclosure(id, sort) => "{sort.label} required: {enclosure_title(dossier.credit, id)}"
-    :drawn(id) => "Amount drawn in shipment {shipment_number(dossier, id)}"
-    :shipped(id, item) =>
-      "{dossier.credit.label_of(:quantity(item))} in shipment {shipment_number(dossier, id)}"
+    :ordered(subject) | :stated(_, subject) => subject.label()
+    :required(_, sort) | :enclosure(_, sort) => sort.label
+    :drawn(_) => "Amount drawn"
+    :shipped(_, item) => Subject.quantity(item).label()
     :in_hand(_, sort) => "{sort.label} in hand"
     :total => "Invoice total"
     :charges => "Charges added"
@@ -106,10 +104,25 @@ pub fn label(dossier: Dossier, field: Field) -> Text {
     :issued_on | :dated(_) => "Date of issue"
     :expiry => "Expiry date"
     :latest_shipment => "Latest date of shipment"
-    :shipped_earlier_on(id) => "Shipped on, for shipment {shipment_number(dossier, id)}"
+    :shipped_earlier_on(_) => "Shipped on"
     :shipped_on => "Shipped on board"
     :covered_from => "Cover effective from"
     :planned_day => "Day you'll present"
+  }
+}
+
+// The name of a field that counts, with its item, document or shipment if its form has several.
+pub fn full_label(dossier: Dossier, field: Field) -> Text {
+  label = field.label()
+  match field {
+    :ordered(subject) | :stated(_, subject) => dossier.credit.label_of(subject)
+    :required(kind, _) => "{label} required: {kind.title}"
+    :enclosure(id, _) => "{label} required: {enclosure_title(dossier.credit, id)}"
+    :drawn(id) => "{label} in shipment {shipment_number(dossier, id)}"
+    :shipped(id, item) =>
+      "{label} of {dossier.credit.name_of(item)} in shipment {shipment_number(dossier, id)}"
+    :shipped_earlier_on(id) => "{label}, for shipment {shipment_number(dossier, id)}"
+    else => label
   }
 }
 

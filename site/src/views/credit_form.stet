@@ -32,14 +32,12 @@ view Parties(credit: Credit) {
       <div class="pair">
         <TermField credit={credit} term={:currency}/>
         <MoneyField
-          label="Amount"
           field={:amount}
           amount={credit.amount}
           on.change={desk.change(it => it.credit.amount = value)}
         />
       </div>
       <ToleranceFields
-        name="Amount"
         over_field={:amount_tolerance(:over)}
         under_field={:amount_tolerance(:under)}
         tolerance={credit.amount_tolerance}
@@ -54,28 +52,24 @@ view Voyage(credit: Credit) {
   <Card title="Dates and voyage">
     <div class="fields">
       <DateField
-        label="Date of issue"
         field={:issued_on}
         date={credit.issued_on}
         hint="Field 31C"
         on.change={desk.change(it => it.credit.issued_on = value)}
       />
       <DateField
-        label="Expiry date"
         field={:expiry}
         date={credit.expiry}
         hint="Field 31D. If it expires abroad, allow for the courier."
         on.change={desk.change(it => it.credit.expiry = value)}
       />
       <DateField
-        label="Latest date of shipment"
         field={:latest_shipment}
         date={credit.latest_shipment}
         hint="Field 44C"
         on.change={desk.change(it => it.credit.latest_shipment = value)}
       />
       <CountField
-        label="Days to present"
         field={:period}
         count={credit.period}
         hint="Field 48, counted from shipment. It's 21 if not stated."

@@ -31,7 +31,6 @@ pub view DeadlineCard(dossier: Dossier) {
       <div><UnmarkButton/></div>
     } else {
       <DateField
-        label="Day you'll present"
         field={:planned_day}
         date={dossier.shipment.planned_day}
         hint="Checked as if presented on {dates.show(dossier.presentation_day(desk.today))}."

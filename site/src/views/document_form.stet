@@ -26,7 +26,6 @@ pub view DocumentForm(dossier: Dossier, kind: Kind) {
           on.change={change(kind, it => it.number = value)}
         />
         <DateField
-          label="Date of issue"
           field={:dated(kind)}
           date={@document.date}
           on.change={change(kind, it => it.date = value)}
@@ -36,7 +35,6 @@ pub view DocumentForm(dossier: Dossier, kind: Kind) {
         originals_field={:in_hand(kind, :originals)}
         copies_field={:in_hand(kind, :copies)}
         copies={@document.in_hand}
-        suffix=" in hand"
         on.change={change(kind, it => it.in_hand = value)}
       />
     </div>

@@ -36,13 +36,11 @@ view DrawingFields(credit: Credit, drawing: Drawing, name: Str) {
           on.change={change(drawing.id, it => it.reference = value)}
         />
         <DateField
-          label="Shipped on"
           field={:shipped_earlier_on(drawing.id)}
           date={drawing.shipped_on}
           on.change={change(drawing.id, it => it.shipped_on = value)}
         />
         <MoneyField
-          label="Amount drawn"
           field={:drawn(drawing.id)}
           amount={drawing.amount}
           on.change={change(drawing.id, it => it.amount = value)}

@@ -89,9 +89,9 @@ fn set_unreadable(field: Field, text: Text?) {
 }
 
 // A browser's own date field says nothing of a date that isn't whole, so this one takes text.
-pub view DateField(label: Str, field: Field, date: Date?, hint: Str = "", on.change: Date?) {
+pub view DateField(field: Field, date: Date?, hint: Str = "", on.change: Date?) {
   <ReadField
-    label={label}
+    label={field.label()}
     field={field}
     entry={date}
     read={dates.parse}
@@ -104,10 +104,11 @@ pub view DateField(label: Str, field: Field, date: Date?, hint: Str = "", on.cha
   />
 }
 
+// It goes by its field's name, unless it's given a `label`.
 pub view FigureField(
-  label: Str,
   field: Field?,
   figure: Figure?,
+  label: Text? = none,
   places: Size = 0,
   most_places: Size = 4,
   most: Figure? = none,
@@ -115,7 +116,7 @@ pub view FigureField(
   on.change: Figure?,
 ) {
   <ReadField
-    label={label}
+    label={label else (field?.label() else panic("it needs a label or a field"))}
     field={field}
     entry={figure}
     read={text => read_figure(text, most_places, most)}
@@ -141,9 +142,8 @@ fn how_to_write(places: Size, most: Figure?) -> Text {
   }
 }
 
-pub view MoneyField(label: Str, field: Field, amount: Figure?, hint: Str = "", on.change: Figure?) {
+pub view MoneyField(field: Field, amount: Figure?, hint: Str = "", on.change: Figure?) {
   <FigureField
-    label={label}
     field={field}
     figure={amount}
     places={2}
@@ -154,9 +154,9 @@ pub view MoneyField(label: Str, field: Field, amount: Figure?, hint: Str = "", o
 }
 
 pub view CountField(
-  label: Str,
   field: Field?,
   count: Count?,
+  label: Text? = none,
   most: Count = 999,
   hint: Str = "",
   on.change: Count?,
@@ -175,7 +175,6 @@ pub view CountField(
 fn as_figure(count: Count) -> Figure { figures.Number(count) }
 
 pub view ToleranceFields(
-  name: Str,
   over_field: Field,
   under_field: Field,
   tolerance: StatedTolerance,
@@ -185,14 +184,12 @@ pub view ToleranceFields(
   <div class="field">
     <div class="pair">
       <CountField
-        label="{name} over, %"
         field={over_field}
         count={tolerance.plus}
         most={99}
         on.change={on.change(StatedTolerance { ..tolerance, plus: value })}
       />
       <CountField
-        label="{name} under, %"
         field={under_field}
         count={tolerance.minus}
         most={99}
@@ -228,18 +225,15 @@ pub view CopiesFields(
   originals_field: Field,
   copies_field: Field,
   copies: Copies,
-  suffix: Str = "",
   on.change: Copies,
 ) {
   <div class="pair">
     <CountField
-      label="Originals{suffix}"
       field={originals_field}
       count={copies.originals}
       on.change={on.change(Copies { ..copies, originals: value })}
     />
     <CountField
-      label="Copies{suffix}"
       field={copies_field}
       count={copies.copies}
       on.change={on.change(Copies { ..copies, copies: value })}

@@ -19,7 +19,6 @@ pub view GoodsForm(credit: Credit) {
     <div class="fields">
       <TermField credit={credit} term={:trade_term} example="such as FOB SHENZHEN"/>
       <ToleranceFields
-        name="Quantity"
         over_field={:quantity_tolerance(:over)}
         under_field={:quantity_tolerance(:under)}
         tolerance={credit.quantity_tolerance}
@@ -51,7 +50,6 @@ view ItemFields(item: Item, name: Str) {
     </div>
     <div class="fields compact">
       <FigureField
-        label="Quantity"
         field={:ordered(:quantity(item.id))}
         figure={item.quantity}
         on.change={change_item(item.id, it => it.quantity = value)}
@@ -62,7 +60,6 @@ view ItemFields(item: Item, name: Str) {
         on.change={change_item(item.id, it => it.unit = value)}
       />
       <FigureField
-        label="Unit price"
         field={:ordered(:price(item.id))}
         figure={item.price}
         places={2}

@@ -17,21 +17,18 @@ pub view Particulars(dossier: Dossier, kind: Kind) {
 view InvoiceFields(shipment: Shipment) {
   <div class="fields compact">
     <MoneyField
-      label="Invoice total"
       field={:total}
       amount={shipment.total}
       hint="The amount that you're drawing"
       on.change={desk.change(it => it.shipment.total = value)}
     />
     <MoneyField
-      label="Charges added"
       field={:charges}
       amount={shipment.charges}
       hint="Such as freight on its own line"
       on.change={desk.change(it => it.shipment.charges = value)}
     />
     <MoneyField
-      label="Deductions"
       field={:deduction}
       amount={shipment.deduction}
       hint="Such as an advance payment"
@@ -44,13 +41,11 @@ view BillFields(shipment: Shipment) {
   <div class="fields">
     <div class="pair">
       <DateField
-        label="Shipped on board"
         field={:shipped_on}
         date={shipment.shipped_on}
         on.change={desk.change(it => it.shipment.shipped_on = value)}
       />
       <CountField
-        label="Originals issued"
         field={:originals_issued}
         count={shipment.originals_issued}
         on.change={desk.change(it => it.shipment.originals_issued = value)}
@@ -80,13 +75,11 @@ view BillFields(shipment: Shipment) {
 view InsuranceFields(shipment: Shipment) {
   <div class="fields">
     <MoneyField
-      label="Insured amount"
       field={:insured}
       amount={shipment.insured}
       on.change={desk.change(it => it.shipment.insured = value)}
     />
     <DateField
-      label="Cover effective from"
       field={:covered_from}
       date={shipment.covered_from}
       hint="Only if the certificate gives such a date"

@@ -90,7 +90,6 @@ view Particulars(credit: Credit) {
       <TermField credit={credit} term={:origin}/>
       if credit.calls_for(:insurance) {
         <CountField
-          label="Insurance cover, %"
           field={:cover_percent}
           count={credit.cover_percent}
           hint="Of the invoice's value. It's 110 if not stated."

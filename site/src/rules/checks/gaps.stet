@@ -30,7 +30,7 @@ fn unreadable_entries(dossier: Dossier) -> List<Finding> {
   fields.map(field => Finding {
     remedy: :enter,
     place: field.place(),
-    title: "{unreadable.label(dossier, field)} (can't be read)",
+    title: "{unreadable.full_label(dossier, field)} (can't be read)",
   })
 }
 
@@ -46,6 +46,10 @@ fn is_empty<T>(dossier: Dossier, field: Field, entry: T?) -> Bool {
   entry is none and not dossier.unreadable.has(field)
 }
 
+fn list_if_empty<T>(edit gaps: List<Text>, dossier: Dossier, field: Field, entry: T?) {
+  if is_empty(dossier, field, entry) { gaps.push(field.label()) }
+}
+
 fn in_credit(dossier: Dossier) -> List<Text> {
   claim if are_terms_readable(dossier) {
     result.is_empty() == blanks.is_credit_complete(dossier.credit)
@@ -55,9 +59,11 @@ fn in_credit(dossier: Dossier) -> List<Text> {
   blank_terms = Term.all.filter(term => term.is_in_every_credit() and credit.term(term).is_blank())
   var gaps = blank_terms.map(term => Text(term.label))
   if credit.issuing_bank.is_blank() { gaps.push("Issuing bank") }
-  if is_empty(dossier, :amount, credit.amount) { gaps.push("Amount") }
-  if is_empty(dossier, :expiry, credit.expiry) { gaps.push("Expiry date") }
-  if is_empty(dossier, :period, credit.period) { gaps.push("Days to present") }
+  list_if_empty(edit gaps, dossier, :amount, credit.amount)
+  list_if_empty(edit gaps, dossier, :expiry, credit.expiry)
+  list_if_empty(edit gaps, dossier, :period, credit.period)
+
+  // This one is listed without the ", %" that ends its field's name.
   if credit.calls_for(:insurance) and is_empty(dossier, :cover_percent, credit.cover_percent) {
     gaps.push("Insurance cover")
   }
@@ -102,25 +108,19 @@ fn in_particulars(dossier: Dossier, kind: Kind) -> List<Text> {
   if kind == :invoice and document.number.is_blank() { gaps.push("Number") }
 
   // Banks don't insist on a date for the others (ISBP 821, A11).
-  if kind is :bill_of_lading | :insurance and is_empty(dossier, :dated(kind), document.date) {
-    gaps.push("Date of issue")
+  if kind is :bill_of_lading | :insurance {
+    list_if_empty(edit gaps, dossier, :dated(kind), document.date)
   }
 
-  if is_empty(dossier, :in_hand(kind, :originals), document.in_hand.originals) {
-    gaps.push("Originals in hand")
-  }
-
-  if kind == :invoice and is_empty(dossier, :total, shipment.total) { gaps.push("Invoice total") }
-  if kind == :bill_of_lading and is_empty(dossier, :shipped_on, shipment.shipped_on) {
-    gaps.push("Shipped on board")
-  }
-
-  if kind == :bill_of_lading and is_empty(dossier, :originals_issued, shipment.originals_issued) {
-    gaps.push("Originals issued")
-  }
-
-  if kind == :insurance and is_empty(dossier, :insured, shipment.insured) {
-    gaps.push("Insured amount")
+  list_if_empty(edit gaps, dossier, :in_hand(kind, :originals), document.in_hand.originals)
+  match kind {
+    :invoice => list_if_empty(edit gaps, dossier, :total, shipment.total)
+    :bill_of_lading => {
+      list_if_empty(edit gaps, dossier, :shipped_on, shipment.shipped_on)
+      list_if_empty(edit gaps, dossier, :originals_issued, shipment.originals_issued)
+    }
+    :insurance => list_if_empty(edit gaps, dossier, :insured, shipment.insured)
+    :packing_list | :origin => {}
   }
 
   gaps

@@ -6,7 +6,7 @@ import ../rules/dates
 import ../rules/dossier { Dossier }
 import ./card { Card }
 import ./fields { DateField }
-import ./follow_up { UnmarkButton }
+import ./presented_mark { UnmarkButton }
 import ./status { timing }
 
 const friday = 5

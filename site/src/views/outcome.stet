@@ -1,21 +1,20 @@
-// The last step: whichever letter the findings call for, and what to do once it's sent.
-import icons { Icon }
-import page
-import widgets/toasts
+// The last step: whichever letter the findings call for.
 import ../desk
 import ../navigation
 import ../rules/amendment
 import ../rules/dossier { Dossier }
 import ../rules/examination { Cleared, Verdict }
-import ../rules/finding { Change, Finding }
-import ../rules/letters { Letter }
+import ../rules/finding { Finding }
+import ../rules/letters
 import ../rules/shipment { LetterRoute }
 import ../rules/waivers
+import ./amendment_request { AmendmentRequest }
 import ./card { Card }
-import ./fields { CountField, Entries, TextField }
+import ./closing { AfterPresenting }
 import ./findings { FindingGroup }
-import ./follow_up { AfterAmendment, AfterPresenting, PresentedMark }
 import ./letter_sheet { LetterSheet }
+import ./presented_mark { PresentedMark }
+import ./sending { BankCard }
 import ./waiver_letters { WaiverLetters }
 
 pub view Outcome(dossier: Dossier, findings: List<Finding>) {
@@ -88,73 +87,4 @@ view CoverSchedule(cleared: Cleared, findings: List<Finding>) {
       <AfterPresenting dossier={cleared.dossier}/>
     </div>
   </div>
-}
-
-pub view BankCard(dossier: Dossier, letter: Letter) {
-  <Card title="For the bank">
-    <Entries dossier={dossier}>
-      <TextField
-        label="Presenting to"
-        text={dossier.presenting_bank}
-        hint="If it's blank, the issuing bank."
-        on.change={desk.change(it => it.presenting_bank = value)}
-      />
-      <TextField
-        label="Payment instructions"
-        text={dossier.instructions}
-        hint="Such as your account, and whom to call"
-        on.change={desk.change(it => it.instructions = value)}
-      />
-    </Entries>
-    <SendButtons letter={letter}/>
-  </Card>
-}
-
-view AmendmentRequest(dossier: Dossier, changes: List<Change>, findings: List<Finding>) {
-  live letter = letters.amendment_request(dossier.credit, changes, desk.today)
-  live own_count = findings.count(found => found.remedy is :correct | :enter)
-
-  <div class="with-side">
-    <LetterSheet letter={@letter}/>
-    <div class="stack screen-only">
-      <Card title="For the buyer">
-        if @own_count > 0 {
-          <p class="alert warning">
-            "You still have {@own_count.with_noun("thing", "things")} to fix or enter, which could change this request."
-          </p>
-        }
-        <CountField
-          label="Days to allow for the amendment"
-          field={none}
-          count={dossier.days_for_amendment}
-          most={99}
-          hint="A deadline that would pass in that time is extended too."
-          on.change={desk.change(it => it.days_for_amendment = value)}
-        />
-        <SendButtons letter={@letter}/>
-      </Card>
-      <AfterAmendment dossier={dossier} changes={changes}/>
-      <AfterPresenting dossier={dossier}/>
-      <FindingGroup dossier={dossier} findings={findings} remedy={:keep}/>
-    </div>
-  </div>
-}
-
-pub view SendButtons(letter: Letter) {
-  <div class="row">
-    <button class="primary" on.click={Window.print()}><Icon name={icons.printer}/>"Print"</button>
-    <button on.click={copy_text(letter.plain_text())}>
-      <Icon name={icons.clipboard}/>"Copy as text"
-    </button>
-  </div>
-}
-
-action copy_text(text: Text) {
-  skip if running
-
-  if await Clipboard.write(text) {
-    toasts.show("The letter is copied.", kind: :success)
-  } else {
-    toasts.show("This browser wouldn't copy the letter.", kind: :error)
-  }
 }

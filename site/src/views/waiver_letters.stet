@@ -1,14 +1,17 @@
-// The waiver route's two letters. Only one is drawn at a time, so that each prints by itself.
+// The waiver route's two letters, and the buyer's answer. Only one letter is drawn at a time, so
+// that each prints by itself.
 import widgets/tabs
 import ../desk
 import ../rules/finding { Finding }
 import ../rules/letters
 import ../rules/waivers { Declared }
 import ./card { Card }
+import ./closing { AfterPresenting }
+import ./fields { Checkbox }
 import ./findings { FindingGroup }
-import ./follow_up { AfterPresenting, BuyersAnswer, PresentedMark }
 import ./letter_sheet { LetterSheet }
-import ./outcome { BankCard, SendButtons }
+import ./presented_mark { PresentedMark }
+import ./sending { BankCard, SendButtons }
 
 table Reader | label: Str {
   buyer      | "Waiver request"
@@ -53,4 +56,27 @@ pub view WaiverLetters(declared: Declared, findings: List<Finding>) {
       <FindingGroup dossier={declared.dossier} findings={findings} remedy={:keep}/>
     </div>
   </tabs.Panel>
+}
+
+view BuyersAnswer(declared: Declared) {
+  dossier = declared.dossier
+
+  <Card title="The buyer's answer" about="Tick each discrepancy that the buyer has waived.">
+    for at, one in declared.discrepancies key at {
+      statement = one.describe(dossier.credit.term(:currency))
+      // A tick is for the invoice that the clerk sees, even if another tab has just changed it.
+      waiver = waivers.waiver_for(dossier, one)
+      <Checkbox
+        label="{statement.title}: {statement.shown}"
+        is_checked={waivers.is_waived(dossier, one)}
+        on.change={desk.set_waived(waiver, value)}
+      />
+    }
+    if not dossier.is_presented()
+        and declared.discrepancies.any(one => one is :expired(_, _) | :late_presentation(_, _, _)) {
+      <small class="muted">
+        "A waiver covers no later day than it names, so set “Day you'll present” on Check before you ask."
+      </small>
+    }
+  </Card>
 }

@@ -1,5 +1,5 @@
 import test_tabs { css, in_row, wait }
-import ../rules/helpers { day, late_sample, on_waiver_route }
+import ../rules/helpers { day }
 import ../rules/sample
 import ./browsing { open_saved, save, show_step, stamp, today }
 
@@ -39,18 +39,6 @@ test "canceling leaves the credit unamended" {
   expect tab.count(css(".letter li")) == 2
 }
 
-test "a shipment that another tab has closed isn't closed twice" {
-  var dossier = sample.compliant(today)
-  tab = open_saved(dossier, "letter")
-  tab.click("Start the next shipment")
-  drawings.start_next(edit dossier, "second")
-  save(tab, "saved", dossier)
-  tab.click("Close it")
-  expect tab.is_visible("The credit has changed meanwhile, so nothing was done.")
-  tab.click("Earlier shipments")
-  expect tab.count(css(".entry")) == 2
-}
-
 test "an amendment that arrives days later has the dates that were asked for" {
   var dossier = sample.flawed(today)
   dossier.credit.expiry = today
@@ -77,21 +65,6 @@ test "an amendment isn't applied to a credit that another tab has changed meanwh
   expect tab.value(in_row("item 1", "Quantity")) == "12,000"
 }
 
-test "a shipment that was presented last month can still be closed" {
-  last_month = today.plus_days(-30) else panic("that's this year")
-  tab = open_saved(sample.compliant(last_month), "letter")
-  tab.click("Start the next shipment")
-  tab.click("Close it")
-  expect tab.value(css(".entry + .entry textarea")) == "BW-1152"
-}
-
-test "papers that never complied can't be closed on the amendment route, early or late" {
-  entered_on = today.plus_days(each(0, -30)) else panic("that's this year")
-  tab = open_saved(sample.flawed(entered_on), "letter")
-  expect tab.is_visible("Amendment request")
-  expect not tab.is_visible("Start the next shipment")
-}
-
 test "applying a request leaves the later expiry that the buyer gave" {
   var dossier = sample.compliant(today)
   dossier.credit.expiry = day("2027-02-28")
@@ -109,29 +82,4 @@ test "applying a request leaves the later expiry that the buyer gave" {
   show_step(tab, "Credit")
   expect tab.value("Expiry date") == "30 Apr 2027"
   expect tab.value("Latest date of shipment") == "23 Feb 2027"
-}
-
-test "closing is worded for papers that complied, or for those that went with discrepancies" {
-  set_time_limit(120s)
-  kept = "Its amount and quantities are kept. Its documents are cleared, so print the"
-  (dossier, condition, detail, answers) = each(
-    (
-      sample.compliant(today),
-      "these papers reached the bank in time",
-      "{kept} schedule first.",
-      ["Cancel", "Close it"],
-    ),
-    (
-      on_waiver_route(late_sample(today)),
-      "the bank has paid or accepted these papers",
-      "If so, this shipment is closed. {kept} letters first.",
-      ["No", "Yes"],
-    ),
-  )
-  tab = open_saved(dossier, "letter")
-  expect tab.is_visible(
-    "If {condition} and more is to follow, count them among the earlier shipments."
-  )
-  tab.click("Start the next shipment")
-  expect tab.is_visible(detail) and answers.all(answer => tab.is_visible(answer))
 }

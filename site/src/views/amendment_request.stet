@@ -7,7 +7,7 @@ import ../rules/dossier { Dossier }
 import ../rules/finding { Change, Finding }
 import ../rules/letters
 import ./card { Card }
-import ./closing { AfterPresenting }
+import ./closing { ClosingCard }
 import ./fields { CountField }
 import ./findings { FindingGroup }
 import ./letter_sheet { LetterSheet }
@@ -38,7 +38,7 @@ pub view AmendmentRequest(dossier: Dossier, changes: List<Change>, findings: Lis
         <SendButtons letter={@letter}/>
       </Card>
       <SentRequest dossier={dossier} changes={changes}/>
-      <AfterPresenting dossier={dossier}/>
+      <ClosingCard dossier={dossier}/>
       <FindingGroup dossier={dossier} findings={findings} remedy={:keep}/>
     </div>
   </div>

@@ -7,45 +7,45 @@ import ../rules/drawings
 import ./card { Card }
 import ./questions { has_changed_since }
 
-pub view AfterPresenting(dossier: Dossier, has_discrepancies: Bool = false) {
-  if not drawings.may_close(dossier, desk.today) { return }
+// The card's words, and those of the question that it asks.
+pub data Closing { condition: Text, question: Text, detail: Text, accept: Text, decline: Text? }
 
-  condition = if has_discrepancies {
-    "the bank has paid or accepted these papers"
-  } else {
-    "these papers reached the bank in time"
-  }
+const what_is_kept = "Its amount and quantities are kept. Its documents are cleared"
+
+const for_complying_papers = Closing {
+  condition: "these papers reached the bank in time",
+  question: "Close this shipment?",
+  detail: "{what_is_kept}, so print the schedule first.",
+  accept: "Close it",
+  decline: none,
+}
+
+pub const for_discrepancies = Closing {
+  condition: "the bank has paid or accepted these papers",
+  question: "Has the bank paid or accepted the documents?",
+  detail: "If so, this shipment is closed. {what_is_kept}, so print the letters first.",
+  accept: "Yes",
+  decline: "No",
+}
+
+pub view ClosingCard(dossier: Dossier, words: Closing = for_complying_papers) {
+  if not drawings.may_close(dossier, desk.today) { return }
 
   <Card
     title="Once it's presented"
-    about="If {condition} and more is to follow, count them among the earlier shipments."
+    about="If {words.condition} and more is to follow, count them among the earlier shipments."
   >
     <div>
-      <button on.click={start_next_shipment(dossier, has_discrepancies)}>
-        "Start the next shipment"
-      </button>
+      <button on.click={start_next_shipment(dossier, words)}>"Start the next shipment"</button>
     </div>
   </Card>
 }
 
-action start_next_shipment(seen: Dossier, has_discrepancies: Bool) {
+action start_next_shipment(seen: Dossier, words: Closing) {
   skip if running
 
-  letter = if has_discrepancies { "letters" } else { "schedule" }
-  detail =
-    "Its amount and quantities are kept. Its documents are cleared, so print the {letter} first."
-  is_agreed = if has_discrepancies {
-    await dialog.confirm(
-      "Has the bank paid or accepted the documents?",
-      detail: "If so, this shipment is closed. {detail}",
-      accept: "Yes",
-      decline: "No",
-    )
-  } else {
-    await dialog.confirm("Close this shipment?", detail: detail, accept: "Close it")
-  }
-
-  if not is_agreed { return }
+  Closing { question, detail, accept, decline, .. } = words
+  if not await dialog.confirm(question, detail: detail, accept: accept, decline: decline) { return }
   if has_changed_since(seen) { return }
   desk.start_next_shipment()
   navigation.show(:earlier)

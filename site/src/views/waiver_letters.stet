@@ -6,7 +6,7 @@ import ../rules/finding { Finding }
 import ../rules/letters
 import ../rules/waivers { Declared }
 import ./card { Card }
-import ./closing { AfterPresenting }
+import ./closing { ClosingCard }
 import ./fields { Checkbox }
 import ./findings { FindingGroup }
 import ./letter_sheet { LetterSheet }
@@ -52,7 +52,7 @@ pub view WaiverLetters(declared: Declared, findings: List<Finding>) {
       }
       <PresentedMark dossier={declared.dossier}/>
       <BuyersAnswer declared={declared}/>
-      <AfterPresenting dossier={declared.dossier} has_discrepancies={true}/>
+      <ClosingCard dossier={declared.dossier} words={closing.for_discrepancies}/>
       <FindingGroup dossier={declared.dossier} findings={findings} remedy={:keep}/>
     </div>
   </tabs.Panel>

@@ -103,6 +103,15 @@ pub fn chosen(dossier: Dossier, difference: Difference) -> Choice {
     difference.subject.is_port() or has_decided(dossier, difference, :amend)
   }
 
+  // These are why the rules that `chosen` depends on can do without it.
+  claim if difference.subject is :unit(_) | :term(:currency) {
+    result == Options.alone(dossier, difference).pick(dossier, difference)
+  }
+
+  claim if difference.subject.is_port() {
+    (result == :amend) == (ports.choice_before_conflicts(dossier, difference) == :amend)
+  }
+
   options_for(dossier, difference).pick(dossier, difference)
 }
 

@@ -4,6 +4,7 @@ import unicode
 import ./differences { Difference, is_stated }
 import ./dossier { Dossier }
 import ./options { Options }
+import ./shipment { Choice }
 import ./specs/entries { on_paper }
 import ./specs/harbors {
   are_one_port, is_another_port, is_bills_port_to_amend, is_conflicting, is_picked_from,
@@ -19,7 +20,7 @@ pub fn options_for(dossier: Dossier, difference: Difference) -> Options {
   if is_in_conflict { options.only_correcting(:port_conflict) } else { options }
 }
 
-pub fn options_before_conflicts(dossier: Dossier, difference: Difference) -> Options {
+fn options_before_conflicts(dossier: Dossier, difference: Difference) -> Options {
   var options = Options.alone(dossier, difference)
 
   // The page knows no geography, so the clerk may keep any port in place of the credit's.
@@ -34,6 +35,10 @@ pub fn options_before_conflicts(dossier: Dossier, difference: Difference) -> Opt
   }
 
   options
+}
+
+pub fn choice_before_conflicts(dossier: Dossier, difference: Difference) -> Choice {
+  options_before_conflicts(dossier, difference).pick(dossier, difference)
 }
 
 // A credit may say "ANY CHINESE PORT", and the documents then have to name the real one.
@@ -71,7 +76,7 @@ fn is_to_be_amended(dossier: Dossier, subject: Subject) -> Bool {
 
   Kind.all.any(kind => {
     differences.find(dossier, kind, subject) is some(one)
-      and options_before_conflicts(dossier, one).pick(dossier, one) == :amend
+      and choice_before_conflicts(dossier, one) == :amend
   })
 }
 

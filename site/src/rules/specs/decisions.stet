@@ -4,12 +4,13 @@ import ../differences { Difference }
 import ../dossier { Dossier }
 import ../finding { Change }
 import ../options { Options }
+import ../ports
 import ../shipment { Choice, Decision }
 import ../terms { Kind, Subject }
 import ../wording
 import ./entries { Entry, differs, expected, on_paper }
 import ./form { is_removed }
-import ./harbors { choice_before_conflicts, is_bills_port_to_amend, is_conflicting, ports_agree }
+import ./harbors { is_bills_port_to_amend, is_conflicting, ports_agree }
 import ./remedies { wording_calls_for }
 
 // "Present as it is" is the choice in force for every difference.
@@ -74,7 +75,7 @@ pub proof fn choices_are_the_same(before: Dossier, after: Dossier) {
   }
 
   claim every one: Difference {
-    choice_before_conflicts(after, one) == choice_before_conflicts(before, one)
+    ports.choice_before_conflicts(after, one) == ports.choice_before_conflicts(before, one)
   }
 
   claim every subject: Subject {

@@ -1,10 +1,9 @@
 // When a document's port conflicts with the bill of lading's.
 import unicode
 import ../choices
-import ../differences { Difference }
+import ../differences
 import ../dossier { Dossier }
 import ../ports
-import ../shipment { Choice }
 import ../terms { Kind, Subject, Term }
 import ../wording
 import ./entries { on_paper }
@@ -32,13 +31,8 @@ pub spec fn is_bills_port_to_amend(dossier: Dossier, subject: Subject) -> Bool {
   opaque
   any kind: Kind {
     differences.find(dossier, kind, subject) is some(one)
-      and choice_before_conflicts(dossier, one) == :amend
+      and ports.choice_before_conflicts(dossier, one) == :amend
   }
-}
-
-// This is taken from the code.
-pub spec fn choice_before_conflicts(dossier: Dossier, difference: Difference) -> Choice {
-  ports.options_before_conflicts(dossier, difference).pick(dossier, difference)
 }
 
 pub spec fn is_another_port(dossier: Dossier, kind: Kind, subject: Subject) -> Bool {
@@ -59,7 +53,8 @@ pub proof fn a_port_to_amend_is_asked_for(dossier: Dossier, port: Term) {
 
   prove every kind: Kind {
     if differences.find(dossier, kind, subject) is some(one) {
-      (choices.chosen(dossier, one) == :amend) == (choice_before_conflicts(dossier, one) == :amend)
+      (choices.chosen(dossier, one) == :amend)
+        == (ports.choice_before_conflicts(dossier, one) == :amend)
     }
   }
 }

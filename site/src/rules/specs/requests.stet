@@ -10,7 +10,8 @@ import ../terms { Kind, Subject }
 import ../totals
 import ../wording
 import ./entries { line_on, on_paper, quotes }
-import ./remedies { is_called_for, wording_calls_for }
+import ./form { is_removed }
+import ./remedies { difference_calls_for, is_called_for, wording_calls_for }
 import ./sums { drawn, shipped, units }
 
 pub spec fn is_any_called_for(dossier: Dossier, today: Date) -> Bool {
@@ -61,6 +62,18 @@ pub proof fn a_price_keeps_its_measure(dossier: Dossier, id: Text, price: Text, 
     wording.likeness(one.expected, one.found) is :cosmetic | :respelled | :respaced
       or choices.chosen(dossier, one) == :keep
       or wording_calls_for(dossier, :wording(measure, one.found))
+  }
+
+  prove not is_removed(dossier.credit, measure)
+  prove not choices.has_wrong_unit_or_currency(dossier, measure)
+  prove if differences.find(dossier, :invoice, measure) is some(one) {
+    wording.likeness(one.expected, one.found) is :cosmetic | :respelled | :respaced
+      or choices.chosen(dossier, one) != :correct
+  }
+
+  prove if differences.find(dossier, :invoice, measure) is some(one) {
+    choices.chosen(dossier, one) != :amend
+      or difference_calls_for(dossier, one, :wording(measure, one.found))
   }
 }
 

@@ -94,6 +94,7 @@ fn with_changes(dossier: Dossier, changes: [Change]) -> Credit {
 
   var credit = dossier.credit
   for change in changes {
+    // Each change is a concession, so the credit has only ever gained.
     invariant is_conceded(dossier, credit)
 
     apply(edit credit, change)

@@ -83,6 +83,7 @@ pub fn discrepancies(findings: [Finding]) -> List<Discrepancy> {
 
   var listed = List<Discrepancy>()
   for at, found in findings {
+    // The list has just the discrepancies of the findings so far.
     invariant every one: Discrepancy { listed.has(one) == reports(findings[..at], one) }
 
     if found.discrepancy is some(one) and not listed.has(one) { listed.push(one) }

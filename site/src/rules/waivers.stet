@@ -5,11 +5,14 @@ import ./dossier { Dossier }
 import ./examination { examine }
 import ./finding { Change, Finding, reports }
 import ./shipment { Shipment, Waiver }
+import ./specs/blanks { is_filled_in }
 import ./specs/compliance { complies }
 import ./specs/decisions { choices_are_the_same }
 import ./specs/declarations { a_declared_port_is_on_every_paper, complies_but_for, is_real }
 import ./specs/harbors { all_follow_the_bill }
+import ./specs/particulars { are_papers_in_order }
 import ./specs/remedies { is_called_for, limits_are_the_same }
+import ./specs/sums { keeps_limits }
 import ./specs/ticks { has_a_tick }
 
 // Documents that may be presented on `day` with these discrepancies. Only `declare` makes one, and
@@ -143,4 +146,9 @@ pub proof fn waivers_change_nothing(before: Dossier, after: Dossier, day: Date, 
 
   choices_are_the_same(before, after)
   limits_are_the_same(before, after, change)
+
+  // The prover is quicker and steadier if it takes the larger parts of `complies` one at a time.
+  prove is_filled_in(after) == is_filled_in(before)
+  prove keeps_limits(after) == keeps_limits(before)
+  prove are_papers_in_order(after) == are_papers_in_order(before)
 }

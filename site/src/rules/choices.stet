@@ -14,6 +14,7 @@ import ./specs/harbors { is_conflicting }
 import ./terms { Subject }
 import ./wording
 
+// A difference's options, once the other findings have had their say.
 pub fn options_for(dossier: Dossier, difference: Difference) -> Options {
   if difference.subject.is_port() { return ports.options_for(dossier, difference) }
   alone = Options.alone(dossier, difference)

@@ -37,6 +37,7 @@ fn options_before_conflicts(dossier: Dossier, difference: Difference) -> Options
   options
 }
 
+// This is what `is_to_be_amended` goes by, and the specs with it.
 pub fn choice_before_conflicts(dossier: Dossier, difference: Difference) -> Choice {
   options_before_conflicts(dossier, difference).pick(dossier, difference)
 }
